@@ -1,0 +1,146 @@
+// Finds the ends of strings and comments, which are the parts of a program that aren't code.
+// Each function looks only at what its text begins with.
+import ./language { Language }
+import ./quotes { Quote }
+
+pub data Extent { size: Int, is_closed: Bool = true }
+
+// What a string's reader is in the middle of.
+type Nest = text(Quote) | hole
+
+const letters = ascii_set_where(c => c is 'a'..='z' | 'A'..='Z' | '0'..='9' | '_')
+const blanks = ascii_set(" \t")
+const heredoc_padding = ascii_set(" '\"")
+
+pub fn comment(code: [u8], language: Language) -> Extent? {
+  match code {
+    ['/', '*', ..] => block_comment(code, language.nests_comments)
+    ['/', '/', ..] if language != :css => line_comment(code, language)
+    ['#', ..] if language == :php and not code.starts_with("#[") => line_comment(code, language)
+    // Scripts and styles are often pasted with the HTML around them.
+    ['<', '!', '-', '-', ..] if language is :javascript | :css => through(code, "-->")
+    else => none
+  }
+}
+
+fn through(code: [u8], closer: Str) -> Extent {
+  at = code.find_bytes(closer) else return Extent { size: code.size, is_closed: false }
+  Extent { size: at + closer.size }
+}
+
+fn line_comment(code: [u8], language: Language) -> Extent {
+  for at in 1..code.size {
+    is_continued = language is :c | :cpp and code[at - 1] == '\\'
+    if code[at] == '\n' and not is_continued { return Extent { size: at } }
+    if language == :php and code[at..].starts_with("?>") { return Extent { size: at } }
+  }
+
+  Extent { size: code.size }
+}
+
+fn block_comment(code: [u8], can_nest: Bool) -> Extent {
+  var at = 2, depth = 1
+  while at < code.size and depth > 0 {
+    match code[at..] {
+      ['*', '/', ..] => (at, depth) = (at + 2, depth - 1)
+      ['/', '*', ..] if can_nest => (at, depth) = (at + 2, depth + 1)
+      else => at += 1
+    }
+  }
+
+  Extent { size: at, is_closed: depth == 0 }
+}
+
+// A string takes in its holes, and any strings inside those.
+pub fn string(code: [u8], language: Language) -> Extent? {
+  if language == :php and code.starts_with("<<<") { return heredoc(code) }
+  quote = try quotes.opening(code, language)
+  whole = quoted(code, quote, language)
+  if whole.is_closed or quote.hole is none { return whole }
+
+  // A hole that was left open shouldn't swallow the code after its string.
+  quoted(code, Quote { ..quote, hole: none }, language)
+}
+
+fn quoted(code: [u8], outer: Quote, language: Language) -> Extent {
+  var nests: List<Nest> = [:text(outer)]
+  var at: Int = outer.opener.size
+  while at < code.size and nests.last() is some(nest) {
+    spans_lines = if nest is :text(quote) { quote.spans_lines } else { outer.spans_lines }
+    if code[at] == '\n' and not spans_lines { break }
+    at += match copy nest {
+      :text(quote) => step_in_text(code[at..], quote, edit nests)
+      :hole => step_in_hole(code[at..], language, edit nests)
+    }
+  }
+
+  Extent { size: min(at, code.size), is_closed: nests.is_empty() }
+}
+
+// Each step returns the number of bytes that it read.
+fn step_in_text(code: [u8], quote: Quote, edit nests: List<Nest>) -> Int {
+  if quote.escape == :backslash and code[0] == '\\' { return 2 }
+  if quote.escape == :doubling and code.starts_with(`""`) { return 2 }
+  if code.starts_with(quote.closer) {
+    _ = nests.pop()
+    return quote.closer.size
+  }
+
+  hole = quote.hole else return 1
+  if not code.starts_with(hole) { return 1 }
+  if code.starts_with(`{{`) { return 2 }
+  nests.push(:hole)
+  hole.size
+}
+
+fn step_in_hole(code: [u8], language: Language, edit nests: List<Nest>) -> Int {
+  if comment(code, language) is some(found) { return found.size }
+  if quotes.opening(code, language) is some(quote) {
+    nests.push(:text(quote))
+    return quote.opener.size
+  }
+
+  if code[0] == '{' { nests.push(:hole) }
+  if code[0] == '}' { _ = nests.pop() }
+  1
+}
+
+// PHP's <<<END runs to the next line that begins with the word END.
+fn heredoc(code: [u8]) -> Extent? {
+  start = code.skip(3, heredoc_padding)
+  label = code[start..code.skip(start, letters)]
+  if label.is_empty() { return none }
+  for at, byte in code {
+    if byte != '\n' { continue }
+    word = code.skip(at + 1, blanks)
+    end = code.skip(word, letters)
+    if code[word..end] == label { return Extent { size: end } }
+  }
+
+  Extent { size: code.size, is_closed: false }
+}
+
+// JavaScript's /pattern/flags. It's none if the line has no closing slash.
+pub fn pattern(code: [u8]) -> Extent? {
+  var at = 1, is_in_class = false
+  while at < code.size and code[at] != '\n' {
+    match code[at] {
+      '\\' => at += 1
+      '[' => is_in_class = true
+      ']' => is_in_class = false
+      '/' if not is_in_class => return Extent { size: code.skip(at + 1, letters) }
+      else => {}
+    }
+
+    at += 1
+  }
+
+  none
+}
+
+// The HTML of a PHP file, up to and including the tag that begins its next code.
+pub fn markup(code: [u8]) -> Extent {
+  at = code.find_bytes("<?") else return Extent { size: code.size }
+  tag = ["<?php", "<?="].first_where(start => code[at..].starts_with(start)) else "<?"
+  Extent { size: at + tag.size }
+}
