@@ -1,0 +1,27 @@
+// The words that aren't names. One list serves every language, so it leaves out any word that's a
+// keyword in one of them and a likely name in another, such as "data" or "type".
+
+fn set_of(words: Str) -> Set<Text> { Set.of(words.words().list().map(word => "{word}")) }
+
+// These head a block that belongs to the function around it.
+pub const control = set_of("if else for foreach while do switch try catch finally elseif case")
+
+// These carry on from the statement before them.
+pub const sequels = set_of("else elseif catch finally")
+pub const containers = set_of("class struct interface enum namespace impl trait")
+pub const functions = set_of("function func fun fn")
+pub const binders = set_of("let var const val final mut")
+pub const types = set_of("int long short char float double bool boolean byte void unsigned auto")
+
+// A value comes next, so a name after one of these is being read.
+pub const leads = set_of(
+  "return new throw case else do in of is typeof instanceof sizeof await yield echo delete extends implements throws"
+)
+
+const others = set_of(
+  "public private protected static abstract async import export using package break continue default true false null this $this self super as"
+)
+
+const groups = [control, sequels, containers, functions, binders, types, leads, others]
+
+pub fn has(word: Str) -> Bool { groups.any(group => group.has(word)) }

@@ -1,0 +1,153 @@
+// Cuts a program into tokens. A string or a comment is one token, which doesn't keep its text. The
+// code that works out selections is given only tokens, so it can't see a bracket inside either.
+import ./keywords
+import ./language { Language }
+import ./prose { Extent }
+
+pub table Shape | opener: Str | closer: Str {
+  round         | "("         | ")"
+  square        | "["         | "]"
+  curly         | `{`         | `}`
+}
+
+// Markup is the HTML between pieces of PHP.
+pub type Kind = word | number | symbol | open(Shape) | close(Shape) | string | comment | markup
+
+pub fn Kind.is_prose(self) -> Bool { self is :string | :comment | :markup }
+
+pub type Token {
+  pub readonly kind: Kind,
+  pub readonly text: Text,
+  // These are offsets in the source's bytes, and `end` is just past the token.
+  pub readonly start: Int,
+  pub readonly end: Int,
+  // Lines count from 1, as they do everywhere in this program.
+  pub readonly line: Int,
+  pub readonly last_line: Int,
+  // How far the token's line is indented.
+  pub readonly indent: Int,
+  pub readonly is_closed: Bool,
+}
+  claim if @kind.is_prose() { @text == "" }
+
+pub fn Token.is_name(self) -> Bool { @kind == :word and not keywords.has(@text) }
+
+const blanks = ascii_set(" \t")
+const no_break_space = "\u{a0}"
+const tab_width = 4
+
+// Longer ones come first. ">>" is left out, since it also ends types such as List<List<Int>>.
+const operators = "=== !== <<= >>= ??= **= ... == != <= >= += -= *= /= %= &= |= ^= .= := ++ -- && || << -> => :: ?. ?? ..".words()
+  .list()
+  .map(word => "{word}")
+
+pub fn scan(source: Str, language: Language) -> List<Token> {
+  code = source.bytes
+  var tokens = List<Token>(), at = 0, line = 1, indent = indent_of(code)
+  while at < code.size {
+    rest = code[at..]
+    if rest[0] == '\n' { (line, indent) = (line + 1, indent_of(rest[1..])) }
+    if space_size(rest) > 0 {
+      at += space_size(rest)
+      continue
+    }
+
+    previous = tokens.last_where(token => token.kind != :comment)
+    (kind, extent) = read_prose(rest, previous, at, language) else read_code(rest)
+    end = at + extent.size
+    text = if kind.is_prose() { "" } else { code[at..end].utf8_lossy() }
+    last_line = line + code[at..end].count(byte => byte == '\n')
+    tokens.push(Token {
+      kind,
+      text,
+      start: at,
+      end,
+      line,
+      last_line,
+      indent,
+      is_closed: extent.is_closed,
+    })
+
+    (at, line) = (end, last_line)
+  }
+
+  tokens
+}
+
+// The width of the space at the start of a line.
+pub fn indent_of(line: [u8]) -> Int {
+  line[..line.skip(0, blanks)].sum(byte => if byte == '\t' { tab_width } else { 1 })
+}
+
+fn space_size(code: [u8]) -> Int {
+  if code[0] <= ' ' {
+    1
+  } else if code.starts_with(no_break_space) {
+    no_break_space.size
+  } else {
+    0
+  }
+}
+
+fn read_prose(code: [u8], previous: read Token?, at: Int, language: Language) -> (Kind, Extent)? {
+  if language == :php and (code.starts_with("?>") or (previous is none and code[0] == '<')) {
+    return (:markup, prose.markup(code))
+  }
+
+  if prose.comment(code, language) is some(extent) { return (:comment, extent) }
+  if language == :javascript and not expects_value(previous) {
+    // This is an apostrophe in the text of some HTML or JSX, as in <p>Don't</p>.
+    if code[0] == '\'' and previous?.kind == :word and previous?.end == at { return none }
+  } else if language == :javascript and code[0] == '/' {
+    return (:string, try prose.pattern(code))
+  }
+
+  (:string, try prose.string(code, language))
+}
+
+// Where a value has to come next, a slash begins a pattern. Elsewhere it divides, or is in a tag.
+fn expects_value(previous: read Token?) -> Bool {
+  token = previous else return true
+  match token.kind {
+    :open(_) => true
+    :symbol => token.text is not "<" | ">" | "++" | "--"
+    :word => keywords.leads.has(token.text) or token.text is "from" | "import"
+    else => false
+  }
+}
+
+fn read_code(code: [u8]) -> (Kind, Extent) {
+  for shape in Shape.all {
+    if code.starts_with(shape.opener) { return (:open(shape), Extent { size: 1 }) }
+    if code.starts_with(shape.closer) { return (:close(shape), Extent { size: 1 }) }
+  }
+
+  if code[0].is_digit() { return (:number, Extent { size: number_size(code) }) }
+  if word_size(code) > 0 { return (:word, Extent { size: word_size(code) }) }
+  (
+    :symbol,
+    Extent { size: operators.first_where(operator => code.starts_with(operator))?.size else 1 },
+  )
+}
+
+// A word may have any letters, such as those of Yoruba or Igbo.
+pub fn word_size(code: [u8]) -> Int {
+  for at, byte in code {
+    is_letter = match byte {
+      'a'..='z' | 'A'..='Z' | '0'..='9' | '_' | '$' => true
+      128..=255 => not code[at..].starts_with(no_break_space) and not code[at..].starts_with("“")
+      else => false
+    }
+
+    if not is_letter { return at }
+  }
+
+  code.size
+}
+
+// A number may have a point in it, or C++'s separators, as in 1'000.5.
+fn number_size(code: [u8]) -> Int {
+  var size = word_size(code)
+  while code[size..] is ['.' | '\'', '0'..='9', ..] { size += 1 + word_size(code[size + 1..]) }
+  size
+}

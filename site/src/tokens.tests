@@ -1,0 +1,48 @@
+fn pieces(source: Str, language: Language) -> Text {
+  scan(source, language).map(token => "{source[token.start..token.end]}").join(" | ")
+}
+
+fn brackets(source: Str, language: Language) -> Text {
+  scan(source, language)
+    .filter(token => token.kind is :open(_) | :close(_))
+    .map(token => token.text)
+    .join("")
+}
+
+test "code is cut into words, numbers and operators" {
+  expect pieces("a[i]+=1.5f;", :c) == "a | [ | i | ] | += | 1.5f | ;"
+  expect pieces("f(1'000, ')')", :cpp) == "f | ( | 1'000 | , | ')' | )"
+  expect pieces("$ọjọ́\u{a0}= $a->b", :php) == "$ọjọ́ | = | $a | -> | b"
+  expect pieces("0..10", :rust) == "0 | .. | 10"
+}
+
+test "a token knows its lines and its indent" {
+  found =
+    scan("a\n\t/* b\n*/ c\n\n  d", :c).map(token => (token.line, token.last_line, token.indent))
+  expect found == [(1, 1, 0), (2, 3, 4), (3, 3, 4), (5, 5, 2)]
+}
+
+test "a slash begins a pattern only where a value belongs" {
+  expect brackets("s.split(/[(]/)", :javascript) == "()"
+  expect brackets("return /\\)/", :javascript) == ""
+  expect brackets("a / (b) / [c]", :javascript) == "()[]"
+  expect brackets("a /* half */ / (b) / [c]", :javascript) == "()[]"
+  expect brackets("a = // why\n /[(]/", :javascript) == ""
+  expect brackets("i++ / (b / 2)", :javascript) == "()"
+  expect brackets(`<b>a</b>{c}<i>d</i>`, :javascript) == `{}`
+}
+
+test "an apostrophe that opens no string hides no brackets" {
+  expect brackets(`<p>Don't {go}</p>`, :javascript) == `{}`
+  expect brackets("fn f<'a>(x: &'a str)", :rust) == "()"
+  expect brackets("<p>it's :(</p><?php f(); ?> it's [", :php) == "()"
+}
+
+test "any text is cut up in order, between its characters" (source: Text, language: Language) {
+  var at = 0
+  for token in scan(source, language) {
+    expect at <= token.start < token.end <= source.size
+    expect source.is_boundary(token.start) and source.is_boundary(token.end)
+    at = token.end
+  }
+}
