@@ -6,21 +6,24 @@ pub data Pair { open: Int, close: Int, shape: Shape }
 
 pub fn pair_up(code: [Token]) -> List<Pair> {
   // Only real brackets are paired, and never a string or a comment.
-  claim every pair in result {
-    0 <= pair.open < pair.close < code.size
-      and code[pair.open].kind == :open(pair.shape)
-      and code[pair.close].kind == :close(pair.shape)
-  }
-
-  // Of any two pairs, one is before the other or inside it.
-  claim every later in 0..result.size {
-    every earlier in 0..later { is_before_or_inside(result[earlier], result[later]) }
-  }
+  claim every pair in result { joins_brackets(pair, code) }
+  claim never_cross(result)
 
   var pairs = List<Pair>(), waiting = List<Int>()
   var closers_left = code.count(token => token.kind == :close(:curly))
   var openers_left = code.count(token => token.kind == :open(:curly))
   for at, token in code {
+    invariant never_cross(pairs)
+    invariant every pair in pairs { joins_brackets(pair, code) and pair.close < at }
+    invariant every open in waiting { 0 <= open < at }
+    invariant every j in 0..waiting.size {
+      every i in 0..j { waiting[i] < waiting[j] }
+    }
+
+    invariant every open in waiting {
+      every pair in pairs { open < pair.open or pair.close < open }
+    }
+
     if token.kind is :open(_) { waiting.push(at) }
     :close(shape) = token.kind else continue
     found = if shape == :curly {
@@ -37,6 +40,19 @@ pub fn pair_up(code: [Token]) -> List<Pair> {
   }
 
   pairs
+}
+
+spec fn joins_brackets(pair: Pair, code: [Token]) -> Bool {
+  0 <= pair.open < pair.close < code.size
+    and code[pair.open].kind == :open(pair.shape)
+    and code[pair.close].kind == :close(pair.shape)
+}
+
+// Of any two pairs, one is before the other or inside it.
+spec fn never_cross(pairs: [Pair]) -> Bool {
+  every j in 0..pairs.size {
+    every i in 0..j { is_before_or_inside(pairs[i], pairs[j]) }
+  }
 }
 
 spec fn is_before_or_inside(a: Pair, b: Pair) -> Bool {
