@@ -6,8 +6,6 @@ fn set_of(words: Str) -> Set<Text> { Set.of(words.words().list().map(word => "{w
 // These head a block that belongs to the function around it.
 pub const control = set_of("if else for foreach while do switch try catch finally elseif case")
 
-// These carry on from the statement before them.
-pub const sequels = set_of("else elseif catch finally")
 pub const containers = set_of("class struct interface enum namespace impl trait")
 pub const functions = set_of("function func fun fn")
 pub const binders = set_of("let var const val final mut")
@@ -22,6 +20,6 @@ const others = set_of(
   "public private protected static abstract async import export using package break continue default true false null this $this self super as"
 )
 
-const groups = [control, sequels, containers, functions, binders, types, leads, others]
+const groups = [control, containers, functions, binders, types, leads, others]
 
 pub fn has(word: Str) -> Bool { groups.any(group => group.has(word)) }

@@ -1,0 +1,100 @@
+// Cuts the inside of a block into clauses. A clause is a simple statement, a header with its
+// braces, or a header that has none, such as `if (a)` or `case 1:`.
+//
+// This goes by the look of the code and not by a grammar, so it also works on code that won't
+// compile. `ends` is always the answer of `brackets.group_ends`.
+import ./keywords
+import ./tokens { Token }
+
+// What a clause is the header of, besides any braces of its own.
+pub type Reach = nothing | next_statement | until_next_label
+
+// `first` and `last` are the positions of tokens.
+pub data Clause { first: Int, last: Int, reach: Reach }
+
+pub fn cut(code: [Token], ends: [Int], from: Int, to: Int) -> List<Clause> {
+  var found = List<Clause>(), first = from
+  for item in items(ends, from, to) {
+    is_final = ends[item] >= to
+    reach = if is_final { Reach.nothing } else { reach_after(code, ends, first, item) }
+    if is_final or reach != :nothing or stops_after(code, ends, first, item) {
+      found.push(Clause { first, last: ends[item], reach })
+      first = ends[item] + 1
+    }
+  }
+
+  found
+}
+
+// The positions from `from` through `to`, where a group in brackets counts as just its opener.
+pub fn items(ends: [Int], from: Int, to: Int) -> List<Int> {
+  var found = List<Int>(), at = from
+  while at <= to {
+    found.push(at)
+    at = ends[at] + 1
+  }
+
+  found
+}
+
+// It's empty beyond either end of the code.
+pub fn text_at(code: [Token], at: Int) -> Str {
+  token = code.get(at) else return ""
+  token.text
+}
+
+// Whether this is a brace around statements, and not around data such as {1, 2}.
+pub fn opens_block(code: [Token], ends: [Int], at: Int) -> Bool {
+  if code[at].kind != :open(:curly) { return false }
+  if items(ends, at + 1, ends[at]).any(item => code[item].text == ";") { return true }
+  before = text_at(code, at - 1)
+  before is not "=" | "(" | "[" | "]" | "," | ":" | "?" | "||" | "??" | `{` | "return" | "import"
+    and not keywords.binders.has(before)
+}
+
+fn reach_after(code: [Token], ends: [Int], first: Int, item: Int) -> Reach {
+  next = code[ends[item] + 1]
+  if next.text is `{` | ";" { return :nothing }
+
+  keyword = if code[first].text == "else" and item > first { first + 1 } else { first }
+  is_condition = item == keyword + 1 and code[item].text == "("
+  match code[keyword].text {
+    "case" | "default" if code[item].text == ":" => :until_next_label
+    "else" | "do" if item == first and next.text != "if" => :next_statement
+    "if" | "elseif" | "for" | "foreach" | "while" if is_condition and can_begin(next) =>
+      :next_statement
+    else => :nothing
+  }
+}
+
+fn stops_after(code: [Token], ends: [Int], first: Int, item: Int) -> Bool {
+  last = code[ends[item]]
+  next = code[ends[item] + 1]
+  is_line_end = next.line > last.last_line
+  is_control = keywords.control.has(code[first].text)
+  if last.kind == :markup or next.kind == :markup { return true }
+
+  if opens_block(code, ends, item) {
+    if is_control or is_line_end { return true }
+
+    // One word may follow the braces, as in `typedef struct { … } Student;`.
+    return next.kind == :word and next.text != "else" and text_at(code, ends[item] + 2) != ";"
+  }
+
+  // Go's headers have bare semicolons, as in `for i := 0; i < n; i++ {`.
+  if last.text == ";" {
+    return is_line_end or not is_control or code[first + 1].text == "("
+  }
+
+  // Some languages need no semicolons, and in the others they get forgotten.
+  is_line_end and (can_end(last) or code[first].text == "#") and can_begin(next)
+}
+
+fn can_end(token: Token) -> Bool {
+  token.kind != :symbol or token.text is "++" | "--" | ">" | "!"
+}
+
+fn can_begin(token: Token) -> Bool {
+  if token.kind != :word { return token.text is "++" | "--" | "#" | "@" }
+  token.text is not "extends" | "implements" | "throws"
+}

@@ -1,0 +1,158 @@
+// The structure of a program: its brackets, its statements, and which of them holds which.
+import ./brackets { Pair }
+import ./clauses { Clause }
+import ./keywords
+import ./tokens { Token }
+
+// A container is a class or the like. Any other header that isn't control counts as a function's.
+pub type Role = simple | control | function | container
+
+// All but `parent` are positions in the outline's `code`.
+pub data Statement {
+  role: Role,
+  first: Int,
+  // The header ends here. A simple statement is all header.
+  header_last: Int,
+  last: Int,
+  // This takes in any `else`, `catch` or `finally` that follows.
+  chain_last: Int,
+  // The statement that it's in. An `else` counts as being in its `if`.
+  parent: Int? = none,
+}
+
+pub data Outline {
+  comments: List<Token>,
+  // Every token but the comments.
+  code: List<Token>,
+  pairs: List<Pair>,
+  statements: List<Statement>,
+  // These have an entry for each token of `code`: where its group ends, the innermost bracket
+  // that's open around it, and the innermost statement that it's in.
+  ends: List<Int>,
+  openers: List<Int?>,
+  owners: List<Int>,
+}
+
+pub fn Outline.new(all: [Token]) -> Outline {
+  comments = all.filter(token => token.kind == :comment)
+  code = all.filter(token => token.kind != :comment)
+  pairs = brackets.pair_up(code)
+  ends = brackets.group_ends(code, pairs)
+
+  // What's inside comes later, and so writes over what's around it.
+  var openers: List<Int?> = List.filled(code.size, none)
+  for at, end in ends { openers[at + 1..end + 1].fill(Int(at)) }
+
+  var statements = find_statements(code, pairs, ends)
+  var owners: List<Int?> = List.filled(code.size, none)
+  for index, edit statement in statements {
+    statement.parent = owners[statement.first]
+    owners[statement.first..statement.chain_last + 1].fill(Int(index))
+  }
+
+  Outline {
+    comments,
+    code,
+    pairs,
+    statements,
+    ends,
+    openers,
+    owners: owners.map(owner => owner else panic("every token is in a statement")),
+  }
+}
+
+pub fn Outline.text(self, at: Int) -> Str { clauses.text_at(@code, at) }
+
+pub fn Outline.statement_at(self, at: Int) -> Statement { @statements[@owners[at]] }
+
+// The statements that a token is in, from the inside out.
+pub fn Outline.statements_around(self, at: Int) -> List<Statement> {
+  var found = List<Statement>()
+  var next: Int? = @owners[at]
+  while next is some(index) {
+    found.push(@statements[index])
+    next = @statements[index].parent
+  }
+
+  found
+}
+
+// The brackets that are open around a token, from the inside out.
+pub fn Outline.openers_around(self, at: Int) -> List<Int> {
+  var found = List<Int>(), inner = at
+  while @openers[inner] is some(open) {
+    found.push(open)
+    inner = open
+  }
+
+  found
+}
+
+fn find_statements(code: [Token], pairs: [Pair], ends: [Int]) -> List<Statement> {
+  closed = Set.of(pairs.map(pair => pair.open))
+  var found = join(code, ends, clauses.cut(code, ends, 0, code.size - 1))
+  for open, end in ends {
+    if not clauses.opens_block(code, ends, open) { continue }
+    last_inside = if closed.has(open) { end - 1 } else { end }
+    found.append(join(code, ends, clauses.cut(code, ends, open + 1, last_inside)))
+  }
+
+  found.sorted_by(statement => statement.first)
+}
+
+// Makes a statement of each of one block's clauses, along with the later ones that it heads.
+fn join(code: [Token], ends: [Int], parts: [Clause]) -> List<Statement> {
+  // For each clause, the clause that ends its statement, and the one that ends its chain.
+  var lasts = List.filled(parts.size, 0), chain_lasts = List.filled(parts.size, 0)
+  var next_label: Int = parts.size
+  for at, part in reverse parts {
+    lasts[at] = match part.reach {
+      :nothing => at
+      :next_statement => chain_lasts[at + 1]
+      :until_next_label => replace(edit next_label, at) - 1
+    }
+
+    next = lasts[at] + 1
+    goes_on = next < parts.size and is_sequel(code, part, parts[next])
+    chain_lasts[at] = if goes_on { chain_lasts[next] } else { lasts[at] }
+  }
+
+  List.filled_by(parts.size, at => {
+    part = parts[at]
+    header = clauses.items(ends, part.first, part.last)
+    brace = header.find_where(item => clauses.opens_block(code, ends, item))
+    Statement {
+      role: role_of(code, header, brace),
+      first: part.first,
+      header_last: brace.map(index => header[index]) else part.last,
+      last: parts[lasts[at]].last,
+      chain_last: parts[chain_lasts[at]].last,
+    }
+  })
+}
+
+fn is_sequel(code: [Token], before: Clause, after: Clause) -> Bool {
+  next = code[after.first].text
+  match code[before.first].text {
+    "if" | "elseif" => next is "else" | "elseif"
+    "else" => code[before.first + 1].text == "if" and next is "else" | "elseif"
+    "try" | "catch" => next is "catch" | "finally"
+    "do" => next == "while"
+    else => false
+  }
+}
+
+fn role_of(code: [Token], items: [Int], brace: Int?) -> Role {
+  lead = code[items[0]].text
+  if keywords.control.has(lead) or lead == "default" { return :control }
+  header = items[..brace else return :simple]
+  if header.is_empty() or lead is "when" | "match" | "loop" | "using" { return :control }
+
+  // In C, `struct Node *make() {` heads a function.
+  has_parameters = header.any(at => code[at].text == "(")
+  is_container = header.any(at => {
+    code[at].text == "class" or (keywords.containers.has(code[at].text) and not has_parameters)
+  })
+
+  if is_container { :container } else { :function }
+}
