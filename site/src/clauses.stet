@@ -91,7 +91,7 @@ fn stops_after(code: [Token], ends: [Int], first: Int, item: Int) -> Bool {
 }
 
 fn can_end(token: Token) -> Bool {
-  token.kind != :symbol or token.text is "++" | "--" | ">" | "!"
+  token.kind is not :symbol | :dot | :arrow or token.text is "++" | "--" | ">" | "!"
 }
 
 fn can_begin(token: Token) -> Bool {

@@ -65,6 +65,11 @@ pub fn Outline.text(self, at: Int) -> Str { clauses.text_at(@code, at) }
 
 pub fn Outline.statement_at(self, at: Int) -> Statement { @statements[@owners[at]] }
 
+// The opener that this token closes, or else the token itself.
+pub fn Outline.group_start(self, at: Int) -> Int {
+  if @openers[at] is some(open) and @ends[open] == at { open } else { at }
+}
+
 // The statements that a token is in, from the inside out.
 pub fn Outline.statements_around(self, at: Int) -> List<Statement> {
   var found = List<Statement>()

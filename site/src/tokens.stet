@@ -10,8 +10,19 @@ pub table Shape | opener: Str | closer: Str {
   curly         | `{`         | `}`
 }
 
+// A dot reaches for a member, and an arrow leads to a lambda's body. "->" may be either.
 // Markup is the HTML between pieces of PHP.
-pub type Kind = word | number | symbol | open(Shape) | close(Shape) | string | comment | markup
+pub type Kind =
+  | word
+  | number
+  | symbol
+  | dot
+  | arrow
+  | open(Shape)
+  | close(Shape)
+  | string
+  | comment
+  | markup
 
 pub fn Kind.is_prose(self) -> Bool { self is :string | :comment | :markup }
 
@@ -37,9 +48,11 @@ const no_break_space = "\u{a0}"
 const tab_width = 4
 
 // Longer ones come first. ">>" is left out, since it also ends types such as List<List<Int>>.
-const operators = "=== !== <<= >>= ??= **= ... == != <= >= += -= *= /= %= &= |= ^= .= := ++ -- && || << -> => :: ?. ?? ..".words()
-  .list()
-  .map(word => "{word}")
+const operators = [
+  "===", "!==", "<<=", ">>=", "??=", "**=", "...", "==", "!=", "<=", ">=", "+=", "-=", "*=", "/=",
+  "%=", "&=", "|=", "^=", ".=", ":=", "++", "--", "&&", "||", "<<", "->", "=>", "::", "?.", "??",
+  "..",
+]
 
 pub fn scan(source: Str, language: Language) -> List<Token> {
   code = source.bytes
@@ -53,7 +66,7 @@ pub fn scan(source: Str, language: Language) -> List<Token> {
     }
 
     previous = tokens.last_where(token => token.kind != :comment)
-    (kind, extent) = read_prose(rest, previous, at, language) else read_code(rest)
+    (kind, extent) = read_prose(rest, previous, at, language) else read_code(rest, language)
     end = at + extent.size
     text = if kind.is_prose() { "" } else { code[at..end].utf8_lossy() }
     last_line = line + code[at..end].count(byte => byte == '\n')
@@ -109,14 +122,14 @@ fn read_prose(code: [u8], previous: read Token?, at: Int, language: Language) ->
 fn expects_value(previous: read Token?) -> Bool {
   token = previous else return true
   match token.kind {
-    :open(_) => true
+    :open(_) | :arrow => true
     :symbol => token.text is not "<" | ">" | "++" | "--"
     :word => keywords.leads.has(token.text) or token.text is "from" | "import"
     else => false
   }
 }
 
-fn read_code(code: [u8]) -> (Kind, Extent) {
+fn read_code(code: [u8], language: Language) -> (Kind, Extent) {
   for shape in Shape.all {
     if code.starts_with(shape.opener) { return (:open(shape), Extent { size: 1 }) }
     if code.starts_with(shape.closer) { return (:close(shape), Extent { size: 1 }) }
@@ -124,10 +137,16 @@ fn read_code(code: [u8]) -> (Kind, Extent) {
 
   if code[0].is_digit() { return (:number, Extent { size: number_size(code) }) }
   if word_size(code) > 0 { return (:word, Extent { size: word_size(code) }) }
-  (
-    :symbol,
-    Extent { size: operators.first_where(operator => code.starts_with(operator))?.size else 1 },
-  )
+  size = operators.first_where(operator => code.starts_with(operator))?.size else 1
+  (operator_kind(code[..size].utf8_lossy(), language), Extent { size })
+}
+
+table operator_kind(text: Str, language: Language) -> Kind {
+  "->"                        | :java or :kotlin or :rust       => :arrow
+  "=>"                        | :csharp or :dart or :javascript => :arrow
+  "."                         | :php or :css                    => :symbol
+  "." or "?." or "->" or "::" | _                               => :dot
+  _                           | _                               => :symbol
 }
 
 // A word may have any letters, such as those of Yoruba or Igbo.

@@ -1,0 +1,120 @@
+// The selections that a tap can widen through, such as from word to brackets to block.
+import ./outline { Outline }
+import ./tokens { Token }
+
+// A run of the source's bytes. `end` is just past it.
+pub data Span { start: Int, end: Int }
+
+pub fn Span.holds(self, other: Span) -> Bool { @start <= other.start and other.end <= @end }
+
+pub fn span_of(token: Token) -> Span { Span { start: token.start, end: token.end } }
+
+pub type Level =
+  | word
+  | string
+  | comment
+  | markup
+  | lines
+  | brackets
+  | expression
+  | statement
+  | block
+  | branches
+  | everything
+
+pub data Rung { span: Span, level: Level }
+
+// The selections that hold `tapped`, from the narrowest to the widest.
+pub fn ladder(parsed: Outline, tapped: Span) -> List<Rung> {
+  // Widening never lets go of anything, and always takes in something more.
+  claim every rung in result {
+    rung.span.start <= tapped.start and tapped.end <= rung.span.end
+  }
+
+  claim every i in 1..result.size { is_wider(result[i].span, result[i - 1].span) }
+
+  var rungs = List<Rung>()
+  for rung in candidates(parsed, tapped).sorted_by(it => it.span.end - it.span.start) {
+    if not rung.span.holds(tapped) { continue }
+    if rungs.last() is some(last) and (rung.span == last.span or not rung.span.holds(last.span)) {
+      continue
+    }
+
+    rungs.push(rung)
+  }
+
+  rungs
+}
+
+spec fn is_wider(outer: Span, inner: Span) -> Bool {
+  outer.start <= inner.start and inner.end <= outer.end and outer != inner
+}
+
+// Where two have the same span, the earlier one names it.
+fn candidates(parsed: Outline, tapped: Span) -> List<Rung> {
+  code = parsed.code
+  var found = parsed.comments.map(comment => Rung { span: span_of(comment), level: :comment })
+  touched = code.find_where(token => span_of(token).holds(tapped))
+  if touched is some(at) and level_of(code[at].kind) is some(level) {
+    found.push(between(code, at, at, level))
+  }
+
+  for statement in parsed.statements {
+    level: Level = if statement.role == :simple { :statement } else { :block }
+    found.push(between(code, statement.first, statement.last, level))
+    if not is_later_branch(code[statement.first]) {
+      found.push(between(code, statement.first, statement.chain_last, :branches))
+    }
+  }
+
+  for pair in parsed.pairs {
+    // A block's braces are selected along with its header.
+    owner = parsed.statement_at(pair.open)
+    rung = between(code, pair.open, pair.close, :brackets)
+    if owner.header_last == pair.open or not rung.span.holds(tapped) { continue }
+    found.push(rung)
+    if pair.shape != :curly { found.push(expression_at(parsed, pair.open)) }
+  }
+
+  if touched is some(at) and is_operand(code[at]) { found.push(expression_at(parsed, at)) }
+  if not code.is_empty() { found.push(between(code, 0, code.size - 1, :everything)) }
+  found
+}
+
+// A bracket or an operator isn't worth selecting alone.
+table level_of(kind: tokens.Kind) -> Level? {
+  :word or :number => :word
+  :string          => :string
+  :markup          => :markup
+  else             => none
+}
+
+fn between(code: [Token], first: Int, last: Int, level: Level) -> Rung {
+  Rung { span: Span { start: code[first].start, end: code[last].end }, level }
+}
+
+fn is_later_branch(token: Token) -> Bool { token.text is "else" | "elseif" | "catch" | "finally" }
+
+fn is_operand(token: Token) -> Bool {
+  token.is_name() or token.kind == :string or token.text is "this" | "$this" | "self" | "super"
+}
+
+// The whole of a chain such as `class.students[i].name()`, from one of its words or openers.
+fn expression_at(parsed: Outline, at: Int) -> Rung {
+  code = parsed.code
+  var first = at, last = parsed.ends[at]
+  while first > 0 and are_chained(code[first - 1], code[first]) {
+    first = parsed.group_start(first - 1)
+  }
+
+  while last + 1 < code.size and are_chained(code[last], code[last + 1]) {
+    last = parsed.ends[last + 1]
+  }
+
+  between(code, first, last, :expression)
+}
+
+fn are_chained(left: Token, right: Token) -> Bool {
+  if left.kind == :dot { return right.kind == :word }
+  (is_operand(left) or left.text is ")" | "]") and (right.kind == :dot or right.text is "(" | "[")
+}
