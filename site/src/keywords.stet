@@ -1,7 +1,7 @@
 // The words that aren't names. One list serves every language, so it leaves out any word that's a
 // keyword in one of them and a likely name in another, such as "data" or "type".
 
-fn set_of(words: Str) -> Set<Text> { Set.of(words.words().list().map(word => "{word}")) }
+pub fn set_of(words: Str) -> Set<Text> { Set.of(words.words().list().map(word => "{word}")) }
 
 // These head a block that belongs to the function around it.
 pub const control = set_of("if else for foreach while do switch try catch finally elseif case")
@@ -23,3 +23,7 @@ const others = set_of(
 const groups = [control, containers, functions, binders, types, leads, others]
 
 pub fn has(word: Str) -> Bool { groups.any(group => group.has(word)) }
+
+pub fn introduces_name(word: Str) -> Bool {
+  binders.has(word) or functions.has(word) or containers.has(word) or word == "as"
+}

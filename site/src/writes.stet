@@ -1,0 +1,110 @@
+// Tells, from the tokens around a name, whether it's being declared or given a value.
+import ./keywords
+import ./outline { Outline }
+
+const assigners = keywords.set_of("= += -= *= /= %= &= |= ^= .= <<= >>= ??= **= ++ --")
+const after_declared = keywords.set_of(`= ; , ) : [ ( { => in of extends implements struct`)
+
+const changing_methods = keywords.set_of(
+  "add addall append clear insert pop push push_back put remove reverse set shift sort splice unshift"
+)
+
+// These write to their first argument.
+const filling_functions = keywords.set_of("array_push fgets gets memset sort sprintf strcat strcpy")
+
+pub fn declares(parsed: Outline, at: Int) -> Bool {
+  (before, after) = (parsed.text(at - 1), parsed.text(at + 1))
+  statement = parsed.statement_at(at)
+  lead = parsed.text(statement.first)
+  if lead == "import" { return after != "." }
+  if is_member(parsed, at) { return false }
+  if before is "let" | "var" | "val" | "define" | "for" { return true }
+  if lead == "foreach" and before == "=>" { return true }
+  if after == ":=" or (after == "," and parsed.text(at + 3) == ":=") { return true }
+  if begins_type(parsed, at) { return false }
+  if is_parameter(parsed, at) { return true }
+
+  is_in_header = statement.role == :function and at < statement.header_last
+  if is_in_header and at == statement.first and after == "(" { return true }
+  if at == statement.first or not (after_declared.has(after) or at == statement.last) {
+    return false
+  }
+
+  keywords.introduces_name(before) or ends_type(parsed, at - 1, is_in_header)
+}
+
+pub fn is_member(parsed: Outline, at: Int) -> Bool { parsed.code.get(at - 1)?.kind == :dot }
+
+// As `Student` does in `Student s`, `Student[] all` and `Student *next`.
+fn begins_type(parsed: Outline, at: Int) -> Bool {
+  next = parsed.code[at + 1..].first_where(token => token.text is not "[" | "]" | "*" | "&")
+    else return false
+  parsed.text(at)[0] is 'A'..='Z' and next.is_name() and next.line == parsed.code[at].line
+}
+
+// This includes the names in a pattern, as in `const [a, b] = pair`.
+fn is_parameter(parsed: Outline, at: Int) -> Bool {
+  if is_before_arrow(parsed, at) { return true }
+  if parsed.text(at - 1) is not "(" | "[" | `{` | "," | "..." | "&" { return false }
+  if parsed.text(at + 1) is "<" | "." | "::" { return false }
+  statement = parsed.statement_at(at)
+  parsed.openers_around(at).first_items(2).any(open => {
+    before = parsed.text(open - 1)
+    is_list = is_before_arrow(parsed, parsed.ends[open])
+      or before is "function" | "catch"
+      or keywords.binders.has(before)
+      or (statement.role == :function and open < statement.header_last)
+    open > statement.first and is_list
+  })
+}
+
+pub fn is_before_arrow(parsed: Outline, at: Int) -> Bool { parsed.code.get(at + 1)?.kind == :arrow }
+
+// Whether this token ends a type, such as `Student`, `int[]`, `List<Student>` or `char *`.
+fn ends_type(parsed: Outline, last: Int, is_in_header: Bool) -> Bool {
+  var at = last
+  while parsed.text(at) is "*" | "&" | "?" { at -= 1 }
+  token = parsed.code.get(at) else return false
+  if token.text == "]" { return parsed.text(at - 1) == "[" }
+  if token.text == ">" { return ends_type_arguments(parsed, at) }
+  if not token.is_name() { return keywords.types.has(token.text) }
+
+  // Anywhere else, `a * b` multiplies.
+  at == last
+    or is_in_header
+    or at == parsed.statement_at(at).first
+    or parsed.text(at - 1) is "struct" | "const"
+}
+
+fn ends_type_arguments(parsed: Outline, at: Int) -> Bool {
+  stop = parsed.code[..at].last_where(token => {
+    token.kind is not :word | :dot and token.text is not "," | ">" | "[" | "]" | "?"
+  })
+
+  stop?.text == "<"
+}
+
+// Whether the name, or a part of what it names, gets a new value here.
+pub fn assigns(parsed: Outline, at: Int) -> Bool {
+  var next = at + 1
+  while parsed.text(next) == "[" or is_member(parsed, next + 1) {
+    next = if parsed.text(next) == "[" { parsed.ends[next] + 1 } else { next + 2 }
+  }
+
+  if assigners.has(parsed.text(next)) and parsed.owners[next] == parsed.owners[at] { return true }
+  is_method_call = next > at + 1 and parsed.text(next) == "("
+  if is_method_call {
+    return changing_methods.has(parsed.text(next - 1).lower_ascii())
+  }
+
+  at > parsed.statement_at(at).first and is_filled(parsed, at)
+}
+
+// As in `++n`, `scanf("%d", &n)`, `cin >> n`, `gets(name)` and `getline(cin, name)`.
+fn is_filled(parsed: Outline, at: Int) -> Bool {
+  match (parsed.text(at - 2), parsed.text(at - 1)) {
+    (_, "++" | "--") | ("(" | ",", "&") | (">", ">") | ("cin", ",") => true
+    (function, "(") => filling_functions.has(function)
+    else => false
+  }
+}
