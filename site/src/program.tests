@@ -1,0 +1,27 @@
+test "lines are numbered as in an editor, whatever ends them" {
+  expect Program("\n a;\r\nb;\rc;\n\n", :c).lines == ["", " a;", "b;", "c;"]
+}
+
+test "a run of lines and its span agree, even on blank lines" {
+  parsed = Program("  a; \n\n  \nb;", :c)
+  expect parsed.span_of(Lines { first: 1, last: 1 }) == Span { start: 2, end: 4 }
+  for first in 1..=4 {
+    for last in first..=4 {
+      expect parsed.lines_of(parsed.span_of(Lines { first, last })) == Lines { first, last }
+    }
+  }
+}
+
+fn slip_in(source: Str) -> Text? { Program(source, :c).slip()?.message }
+
+test "the slip that's reported is the cause, and not what follows from it" {
+  expect slip_in("a;\nf(\"b);") == "The string on line 2 is never closed."
+  expect slip_in("f(/* b);") == "The comment on line 1 is never closed."
+  expect slip_in("f(\n  () \{\n    a;\n);") == `The { on line 2 seems to have no partner.`
+  expect slip_in(`f(":("); // :)`) is none
+}
+
+test "any text can be read" (source: Text, language: Language) {
+  parsed = Program(source, language)
+  expect parsed.lines.join("\n") == parsed.source
+}
