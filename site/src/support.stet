@@ -1,0 +1,97 @@
+// Gathers the earlier lines that a selection depends on: the headers around it, the lines that set
+// its names, and in turn whatever those depend on.
+import ./names { Mention, Variable }
+import ./outline { Statement }
+import ./program { Lines, Program }
+import ./selection { Span }
+
+pub type Reason = header | declares(Text) | sets(Text)
+
+// A statement that's longer than this, such as a table of data, is shown by its first line.
+const max_statement_lines = 5
+
+// The supporting lines, by their numbers.
+pub fn gather(parsed: Program, span: Span) -> Map<Int, Reason> {
+  code = parsed.outline.code
+  selected = parsed.lines_of(span)
+  first = code.partition_point(token => token.end <= span.start)
+  end = code.partition_point(token => token.start < span.end)
+
+  var search = Search {
+    selected,
+    by_line: parsed.mentions.group_by(mention => code[mention.at].line),
+  }
+
+  if first < code.size { search.add_headers(parsed, first) }
+  for mention in involved(parsed, selected, first, end) { search.follow(mention.variable) }
+
+  writes = parsed.mentions
+    .filter(mention => mention.use != :reads and mention.at < end)
+    .group_by(mention => mention.variable.name)
+  while search.waiting.pop_front() is some(variable) {
+    namesakes = writes.get(variable.name) else continue
+    for write in namesakes {
+      if variable.may_be(write.variable) { search.add_write(parsed, write) }
+    }
+  }
+
+  var found = take search.found
+  found.retain((line, _) => line < selected.first)
+  found
+}
+
+// The names among the selected tokens. If there are none, the names on their lines stand in.
+fn involved(parsed: Program, selected: Lines, first: Int, end: Int) -> List<Mention> {
+  inside = parsed.mentions.filter(mention => first <= mention.at < end)
+  if not inside.is_empty() { return inside }
+  parsed.mentions.filter(mention => selected.has(parsed.outline.code[mention.at].line))
+}
+
+type Search {
+  selected: Lines,
+  by_line: Map<Int, List<Mention>>,
+  found: Map<Int, Reason> = Map(),
+  seen: Set<Variable> = Set(),
+  waiting: Deque<Variable> = Deque(),
+}
+
+fn Search.follow(edit self, variable: Variable) {
+  if @seen.has(variable) { return }
+  @seen.add(variable)
+  @waiting.push_back(variable)
+}
+
+fn Search.add_line(edit self, line: Int, reason: Reason) {
+  if @found.has(line) { return }
+  @found[line] = reason
+  on_line = copy @by_line.get(line) else return
+  for mention in on_line {
+    if mention.use == :reads { @follow(mention.variable) }
+  }
+}
+
+// A write comes with its own headers, or one that's in an `if` would seem to happen every time.
+fn Search.add_write(edit self, parsed: Program, write: Mention) {
+  token = parsed.outline.code[write.at]
+  reason: Reason = if write.use == :declares { :declares(token.text) } else { :sets(token.text) }
+  @add_line(token.line, reason)
+  for line in header_lines(parsed, parsed.outline.statement_at(write.at)) {
+    @add_line(line, reason)
+  }
+
+  @add_headers(parsed, write.at)
+}
+
+fn Search.add_headers(edit self, parsed: Program, at: Int) {
+  around = parsed.outline
+  headers = around.statements_around(at).flat_map(statement => header_lines(parsed, statement))
+  for line in headers + around.openers_around(at).map(open => around.code[open].line) {
+    if line < @selected.first { @add_line(line, :header) }
+  }
+}
+
+fn header_lines(parsed: Program, statement: Statement) -> List<Int> {
+  first = parsed.outline.code[statement.first].line
+  count = parsed.outline.code[statement.header_last].last_line - first + 1
+  List.filled_by(if count > max_statement_lines { 1 } else { count }, offset => first + offset)
+}

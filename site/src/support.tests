@@ -1,0 +1,159 @@
+import ./language { Language }
+
+// Checks a program in which the selection is between « and », and each line that should be
+// gathered ends with a comment that gives its reason.
+fn check(marked: Str, language: Language = :java) {
+  start = marked.find_bytes("«") else panic("nothing is selected")
+  end = marked.replace("«", "").find_bytes("»") else panic("the selection has no end")
+  parsed = Program(marked.replace("«", "").replace("»", ""), language)
+  found = gather(parsed, Span { start, end })
+  for index, line in parsed.lines {
+    reason: Text? = found.get(index + 1).map(it => match it {
+      :header => "header"
+      :declares(name) => "declares {name}"
+      :sets(name) => "sets {name}"
+    })
+
+    expect "{line}: {reason else ""}" == "{line}: {line.cut_text("// ").1 else ""}"
+  }
+}
+
+test "headers and earlier assignments are gathered, and nothing else" {
+  check("""
+    class Shop \{           // header
+      void run() \{         // header
+        int price = 5;     // declares price
+        int other = 2;
+        print(price);
+        price += 1;        // sets price
+        print(«price», other);
+        price = 9;
+      }
+    }
+    """)
+}
+
+test "an assignment brings what it depends on, and the condition that it's under" {
+  check("""
+    int rate = 2;          // declares rate
+    int unused = rate;
+    boolean late = true;   // declares late
+    int fee = 0;           // declares fee
+    if (late)              // header
+      fee = rate * 3;      // sets fee
+    «print(fee);»
+    """)
+}
+
+test "selecting the name that's assigned follows its new value" {
+  check("""
+    int a = 1;             // declares a
+    int «b» = a;
+    """)
+}
+
+test "another function's local and another loop's counter are left out, but a field isn't" {
+  check("""
+    class A \{                         // header
+      int total;                      // declares total
+      void reset() \{                  // header
+        int n = 0;
+        this.total = 0;               // sets total
+      }
+      void run(int n) \{               // header
+        for (int i = 0; i < 3; i++) \{ }
+        for (int i = 0; i < 5; i++) \{ // header
+          «total += n * i;»
+        }
+      }
+    }
+    """)
+}
+
+test "a name that's declared twice shows both places" {
+  check(
+    """
+      let grade = "F"        // declares grade
+      if (passed) \{          // header
+        let grade = "A"      // declares grade
+      }
+      show(«grade»)
+      """,
+    language: :javascript,
+  )
+}
+
+test "an else brings the conditions that failed, and a case its switch" {
+  check("""
+    switch (a) \{           // header
+      case 1:
+        break;
+      case 2:              // header
+        if (b) \{           // header
+          f();
+        } else if (c) \{    // header
+          g();
+        } else \{           // header
+          «/* here */»
+        }
+    }
+    """)
+}
+
+test "a function that's called is shown by its header" {
+  check(
+    """
+      int twice(int n)       // declares twice
+      \{                      // declares twice
+        return n * 2;
+      }
+      int n = «twice(4)»;
+      """,
+    language: :c,
+  )
+}
+
+test "long data is shown by its first line, and nested calls by the lines that open them" {
+  check(
+    """
+      final rows = [         // declares rows
+        1,
+        2,
+        3,
+        4,
+      ];
+      show(Page(             // header
+        title: 'a',
+        body: Column(        // header
+          gap: 1,
+          children: «rows»,
+        ),
+      ));
+      """,
+    language: :dart,
+  )
+}
+
+test "a PHP variable belongs to its function" {
+  check(
+    """
+      function a() \{
+        $n = 1;
+      }
+      function b() \{         // header
+        if (ready()) \{       // header
+          $n = 2;            // sets $n
+        }
+        echo «"got $n"»;
+      }
+      """,
+    language: :php,
+  )
+}
+
+test "a selection with no names uses those on its line" {
+  check("""
+    int a = 1;             // declares a
+    print(a / «2»);
+    """)
+}
