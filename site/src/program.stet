@@ -6,7 +6,7 @@ import ./outline { Outline }
 import ./selection { Span }
 import ./tokens { Token }
 
-pub data Lines { first: Int, last: Int }
+pub data Lines { first: Int, last: Int } where first <= last
 
 pub fn Lines.has(self, line: Int) -> Bool { @first <= line <= @last }
 

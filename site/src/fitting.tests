@@ -1,0 +1,17 @@
+fn shown(limit: Int, added: List<Int> = []) -> List<Int> {
+  wishes = Wishes { selected: Lines { first: 7, last: 8 }, added, supporting: [5, 1, 3], limit }
+  fates = fit(10, wishes)
+  List.filled_by(10, index => Int(index) + 1).filter(line => fates[line - 1].is_shown)
+}
+
+test "the farthest supporting line goes first, and the selected lines never go" {
+  expect shown(each(5, 99)) == [1, 3, 5, 7, 8]
+  expect shown(4) == [3, 5, 7, 8]
+  expect shown(3) == [5, 7, 8]
+  expect shown(each(2, 1, 0)) == [7, 8]
+}
+
+test "a line that's added by hand stays, and takes a supporting line's room" {
+  expect shown(4, added: [1]) == [1, 5, 7, 8]
+  expect shown(1, added: [2, 10]) == [2, 7, 8, 10]
+}
