@@ -1,0 +1,89 @@
+// The numbered excerpt: the lines that are shown, and a marker for each run of those that aren't.
+import ./fitting { Fate }
+import ./tokens
+
+pub type Row = line(number: Int, text: Text, is_selected: Bool) | gap(first: Int, last: Int)
+
+pub fn Row.first(self) -> Int {
+  match self {
+    :line(number, _, _) | :gap(number, _) => number
+  }
+}
+
+pub fn Row.last(self) -> Int {
+  match self {
+    :line(number, _, _) | :gap(_, number) => number
+  }
+}
+
+pub fn rows(lines: [Text], fates: [Fate]) -> List<Row> {
+  require lines.size == fates.size
+
+  // Every line of the program is accounted for once, in order, by a row of its own or by a gap.
+  claim covers(result, lines.size)
+  claim every row in result { is_true_to(row, lines, fates) }
+
+  var found = List<Row>()
+  for index, fate in fates {
+    invariant covers(found, index)
+    invariant every row in found { is_true_to(row, lines, fates) }
+
+    number = index + 1
+    if fate.is_shown {
+      found.push(:line(number, lines[index], fate == :selected))
+    } else if found.last() is some(:gap(first, _)) {
+      found[found.size - 1] = :gap(first, number)
+    } else {
+      found.push(:gap(number, number))
+    }
+  }
+
+  found
+}
+
+spec fn covers(all: [Row], line_count: Int) -> Bool {
+  if all.is_empty() { return line_count == 0 }
+  all[0].first() == 1
+    and all[all.size - 1].last() == line_count
+    and every i in 1..all.size { all[i].first() == all[i - 1].last() + 1 }
+}
+
+// A line has the number and the text that it had in the program, and a gap hides no line to show.
+spec fn is_true_to(row: Row, lines: [Text], fates: [Fate]) -> Bool {
+  1 <= row.first() <= row.last() <= lines.size and match row {
+    :line(number, text, is_selected) => text == lines[number - 1]
+      and fates[number - 1].is_shown
+      and is_selected == (fates[number - 1] == :selected)
+    :gap(first, last) => every i in first - 1..last { not fates[i].is_shown }
+  }
+}
+
+// A row as it's written in the message, which is its margin and then its text.
+pub data Printed { row: Row, margin: Text, text: Text }
+
+// A chat bubble is narrow, so each depth of indent that's in use becomes two spaces.
+pub fn print(all: [Row]) -> List<Printed> {
+  var indents = List<Int>(), width = 1
+  for row in all {
+    :line(number, text, _) = row else continue
+    width = "{number}".size
+    indent = tokens.indent_of(text)
+    if not text.is_blank() and not indents.has(indent) { indents.push(indent) }
+  }
+
+  all.map(row => match row {
+    :line(number, text, is_selected) => {
+      depth = indents.count(indent => indent < tokens.indent_of(text))
+      margin = "{number}".pad_start(width) + if is_selected { "> " } else { "| " }
+      Printed {
+        row,
+        margin,
+        text: if text.is_blank() { "" } else { "  ".repeat(depth) + text.trim() },
+      }
+    }
+    :gap(first, last) => {
+      count = (last - first + 1).with_noun("line", "lines")
+      Printed { row, margin: ": ".pad_start(width + 2), text: "... {count}" }
+    }
+  })
+}

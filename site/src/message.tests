@@ -1,0 +1,66 @@
+import ./fitting { Wishes }
+import ./program { Lines }
+
+const source = "a;\nb \{\n\n\n        c;\n        d;\ne;\nf;\ng;\n\t\t\th(x);  \ni;"
+
+fn written(parsed: Program, span: Span, wording: Wording = Wording {}) -> Text {
+  wishes = Wishes { selected: parsed.lines_of(span), added: [], supporting: [2, 5, 6], limit: 9 }
+  compose(parsed, span, fitting.fit(parsed.lines.size, wishes), wording).text()
+}
+
+test "a message has its labels, the original numbers, and a marker for every gap" {
+  parsed = Program(source, :c)
+  wording = Wording { question: " Why? ", expected: "1", happened: "2" }
+  expect written(parsed, parsed.span_of(Lines { first: 10, last: 10 }), wording: wording) == """
+    Why?
+    Expected: 1
+    Happened: 2
+    See line 10 (C):
+    ```
+      : ... 1 line
+     2| b \{
+      : ... 2 lines
+     5|   c;
+     6|   d;
+      : ... 3 lines
+    10>     h(x);
+      : ... 1 line
+    ```
+    """
+}
+
+test "blank labels are left out, and a part of a line is quoted" {
+  text =
+    written(Program("f(x);", :c), Span { start: 2, end: 3 }, wording: Wording { expected: " " })
+  expect text == "See `x` on line 1 (C):\n```\n1> f(x);\n```"
+}
+
+test "code that has a fence of its own goes without ours" {
+  expect written(Program("// ```", :c), Span { start: 0, end: 6 }) == "See line 1 (C):\n1> // ```"
+}
+
+test "a reader can count through the sent text to every line of the program" (fates: List<Fate>) {
+  if fates.is_empty() { return }
+  parsed = Program(
+    List.filled_by(fates.size, index => "{" ".repeat(index % 3)}v{index + 1};").join("\n"),
+    :c,
+  )
+  sent = compose(parsed, Span { start: 0, end: 1 }, fates, Wording {}).text()
+  rows = sent.lines()
+  var next = 1
+  for row in rows[2..rows.size - 1] {
+    words = row.words().list()
+    if words is [":", "...", count, _] {
+      for _ in 0..count.parse_int() {
+        expect not fates[next - 1].is_shown
+        next += 1
+      }
+    } else {
+      expect fates[next - 1].is_shown
+      expect words == ["{next}{if fates[next - 1] == :selected { ">" } else { "|" }}", "v{next};"]
+      next += 1
+    }
+  }
+
+  expect next == fates.size + 1
+}
