@@ -103,7 +103,8 @@ fn space_size(code: [u8]) -> Int {
 }
 
 fn read_prose(code: [u8], previous: read Token?, at: Int, language: Language) -> (Kind, Extent)? {
-  if language == :php and (code.starts_with("?>") or (previous is none and code[0] == '<')) {
+  begins_with_tag = previous is none and code[0] == '<' and not code.starts_with("<<<")
+  if language == :php and (code.starts_with("?>") or begins_with_tag) {
     return (:markup, prose.markup(code))
   }
 

@@ -46,3 +46,7 @@ test "any text is cut up in order, between its characters" (source: Text, langua
     at = token.end
   }
 }
+
+test "a heredoc at the very start isn't taken for HTML" {
+  expect brackets("<<<A\n(\nA; f[0]", :php) == "[]"
+}
