@@ -1,0 +1,112 @@
+// A question as it's being written, and what each tap does to it. Each method that takes a Program
+// expects the one that was read from the draft's own code.
+import ./fitting { Fate, Wishes }
+import ./language { Language }
+import ./message { Wording }
+import ./program { Lines, Program }
+import ./selection { Rung }
+import ./support
+
+pub const min_limit = 1
+pub const max_limit = 40
+
+// What was tapped to begin the selection.
+pub type Anchor = token(start: Int) | lines(Lines)
+
+pub data Draft {
+  code: Text = "",
+  // It's none while the language is left to be guessed.
+  language: Language? = none,
+  anchor: Anchor? = none,
+  // How many times the selection has been widened.
+  rung: Int = 0,
+  wording: Wording = Wording {},
+  // The most lines of code that the excerpt should have.
+  limit: Int = 12,
+  // The numbers of the lines that were put in or taken out by hand.
+  added: List<Int> = [],
+  removed: List<Int> = [],
+}
+
+// A selection is a place in the old code, so it goes when the code changes.
+pub fn Draft.set_code(edit self, code: Str) {
+  if code == @code { return }
+  @code = code
+  if code.is_blank() { @language = none }
+  @select(none)
+}
+
+pub fn Draft.set_language(edit self, language: Language) {
+  @language = language
+  @select(none)
+}
+
+pub fn Draft.select(edit self, anchor: Anchor?) {
+  (@anchor, @rung) = (anchor, 0)
+  @forget_adjustments()
+}
+
+pub fn Draft.forget_adjustments(edit self) {
+  @added.clear()
+  @removed.clear()
+}
+
+// It's empty if nothing is selected.
+pub fn ladder(parsed: Program, anchor: Anchor?) -> List<Rung> {
+  match anchor {
+    some(:token(start)) => {
+      token = parsed.tokens.first_where(it => it.start == start) else return []
+      selection.ladder(parsed.outline, selection.span_of(token))
+    }
+    some(:lines(lines)) if 1 <= lines.first and lines.last <= parsed.lines.size => {
+      span = parsed.span_of(lines)
+      var rungs = selection.ladder(parsed.outline, span).filter(rung => rung.span != span)
+      rungs.insert(0, Rung { span, level: :lines })
+      rungs
+    }
+    else => []
+  }
+}
+
+// A tap inside the selection widens it. Any other tap begins a new one, and so does a tap on a
+// selection that can't get any wider.
+pub fn Draft.tap_token(edit self, parsed: Program, start: Int) {
+  rungs = ladder(parsed, @anchor)
+  is_inside = rungs.get(@rung) is some(rung) and rung.span.start <= start < rung.span.end
+  if is_inside and @rung + 1 < rungs.size { @rung += 1 } else { @select(:token(start)) }
+}
+
+// The line whose number was tapped, if it's still waiting for the other end of its run.
+pub fn Draft.lone_line(self) -> Int? {
+  :lines(lines) = try @anchor else return none
+  if lines.first == lines.last and @rung == 0 { lines.first } else { none }
+}
+
+pub fn Draft.tap_line_number(edit self, line: Int) {
+  if @lone_line() == line { return @select(none) }
+  other = @lone_line() else line
+  @select(:lines(Lines { first: min(line, other), last: max(line, other) }))
+}
+
+pub fn Draft.fates(self, parsed: Program, selected: Lines, supporting: [Int]) -> List<Fate> {
+  wanted = supporting.filter(line => not @removed.has(line))
+  fitting.fit(parsed.lines.size, Wishes {
+    selected,
+    added: @added,
+    supporting: wanted,
+    limit: @limit,
+  })
+}
+
+pub fn Draft.remove_line(edit self, line: Int) {
+  @added.retain(other => other != line)
+  if not @removed.has(line) { @removed.push(line) }
+}
+
+// A supporting line that's only being put back isn't pinned, so it can still be cut later.
+pub fn Draft.add_line(edit self, parsed: Program, line: Int) {
+  span = ladder(parsed, @anchor).get(@rung)?.span else return
+  @removed.retain(other => other != line)
+  fates = @fates(parsed, parsed.lines_of(span), support.gather(parsed, span).keys())
+  if not fates[line - 1].is_shown { @added.push(line) }
+}
