@@ -1,0 +1,22 @@
+.page {
+  display: grid;
+  grid-template: auto 1fr / minmax(0, 1fr);
+  max-width: 72rem;
+  min-height: 100dvh;
+  margin: 0 auto;
+  padding: 0 1rem;
+}
+
+header { display: flex; align-items: center; justify-content: space-between; min-height: 3.5rem }
+h1 { display: flex; align-items: center; gap: 0.5rem; font-size: 1.15rem }
+
+.logo {
+  padding: 0.45rem 0.3rem;
+  border-radius: 0.55rem;
+  background: #0b5c40;
+  color: var(--marker);
+  font: 700 0.95rem/1 var(--mono);
+}
+
+main { display: flex; flex-direction: column }
+.step { display: flex; flex: 1; flex-direction: column; gap: 1rem; padding-top: 1rem }

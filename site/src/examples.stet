@@ -1,0 +1,41 @@
+// Programs to try the page on. Each has a mistake that students often make.
+import ./message { Wording }
+
+pub data Example { key title: Text, language: Text, code: Text, wording: Wording }
+
+const results: Str = embed "examples/Results.java"
+const airtime: Str = embed "examples/airtime.js"
+const fares: Str = embed "examples/fares.c"
+
+pub const all: List<Example> = [
+  Example {
+    title: "A GPA that's too low",
+    language: "Java",
+    code: results,
+    wording: Wording {
+      question: "Why does my GPA lose its decimals?",
+      expected: "4.125",
+      happened: "4.0",
+    },
+  },
+  Example {
+    title: "Airtime that adds up wrong",
+    language: "JavaScript",
+    code: airtime,
+    wording: Wording {
+      question: "Why is my balance so big after one top-up?",
+      expected: "₦700",
+      happened: "₦200500",
+    },
+  },
+  Example {
+    title: "A bus fare that never changes",
+    language: "C",
+    code: fares,
+    wording: Wording {
+      question: "Why does everyone get the student fare?",
+      expected: "800 for a worker",
+      happened: "400 for everyone",
+    },
+  },
+]

@@ -1,0 +1,34 @@
+// The page's one draft, and everything that follows from it.
+import ./draft { Draft }
+import ./examples { Example }
+import ./guess
+import ./language { Language }
+import ./message { Wording }
+import ./program { Program }
+
+pub var current = Draft {}
+
+pub live has_code = not @current.code.is_blank()
+
+// The code has a value of its own, so that a tap doesn't have the program read again.
+live code = @current.code
+live guessed_language = guess.language_of(@code)
+pub live code_language = @current.language else @guessed_language
+pub live parsed = Program(@code, @code_language)
+
+pub fn set_code(text: Str) {
+  if text == @current.code { return }
+
+  // An example's question shouldn't be sent with someone's own code.
+  if examples.all.any(example => example.wording == @current.wording) {
+    @current.wording = Wording {}
+  }
+
+  @current.set_code(text)
+}
+
+pub fn set_language(choice: Language) { @current.set_language(choice) }
+
+pub fn load(example: Example) {
+  @current = Draft { code: example.code, wording: example.wording }
+}
