@@ -23,12 +23,17 @@ pub fn gather(parsed: Program, span: Span) -> Map<Int, Reason> {
   }
 
   if first < code.size { search.add_headers(parsed, first) }
-  for mention in involved(parsed, selected, first, end) { search.follow(mention.variable) }
+  for mention in involved(parsed, selected, first, end) {
+    search.waiting.push_back(mention.variable)
+  }
 
   writes = parsed.mentions
     .filter(mention => mention.use != :reads and mention.at < end)
     .group_by(mention => mention.variable.name)
+  var seen = Set<Variable>()
   while search.waiting.pop_front() is some(variable) {
+    if seen.has(variable) { continue }
+    seen.add(variable)
     namesakes = writes.get(variable.name) else continue
     for write in namesakes {
       if variable.may_be(write.variable) { search.add_write(parsed, write) }
@@ -51,22 +56,16 @@ type Search {
   selected: Lines,
   by_line: Map<Int, List<Mention>>,
   found: Map<Int, Reason> = Map(),
-  seen: Set<Variable> = Set(),
+  // The variables whose writes haven't been looked for yet.
   waiting: Deque<Variable> = Deque(),
-}
-
-fn Search.follow(edit self, variable: Variable) {
-  if @seen.has(variable) { return }
-  @seen.add(variable)
-  @waiting.push_back(variable)
 }
 
 fn Search.add_line(edit self, line: Int, reason: Reason) {
   if @found.has(line) { return }
   @found[line] = reason
-  on_line = copy @by_line.get(line) else return
+  on_line = @by_line.get(line) else return
   for mention in on_line {
-    if mention.use == :reads { @follow(mention.variable) }
+    if mention.use == :reads { @waiting.push_back(mention.variable) }
   }
 }
 
