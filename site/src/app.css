@@ -20,3 +20,17 @@ h1 { display: flex; align-items: center; gap: 0.5rem; font-size: 1.15rem }
 
 main { display: flex; flex-direction: column }
 .step { display: flex; flex: 1; flex-direction: column; gap: 1rem; padding-top: 1rem }
+
+.steps { display: flex; gap: 0 }
+.steps :global([role="tab"]) { flex: 1; justify-content: center; min-height: 2.75rem }
+
+.step-number {
+  width: 1.4rem;
+  border-radius: 50%;
+  background: var(--border);
+  font-size: 0.8rem;
+  line-height: 1.4rem;
+  text-align: center;
+}
+
+.steps :global([aria-selected="true"]) .step-number { background: var(--primary); color: var(--primary-foreground) }

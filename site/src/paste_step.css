@@ -2,7 +2,7 @@ h2 { font-size: clamp(1.6rem, 4vw, 2.1rem); line-height: 1.2; letter-spacing: -0
 hgroup p { margin-top: 0.5rem }
 mark { padding: 0 0.2em; border-radius: 0.25em; background: var(--marker); color: var(--marker-ink) }
 
-.code-field { --code-min-height: 10rem; --code-max-height: 42dvh }
+.code-field { --code-min-height: 10rem; --code-max-height: 34dvh }
 
 .examples { display: grid; gap: 0.5rem }
 .examples h3 { font-size: 0.9rem; font-weight: 500; color: var(--muted-foreground) }

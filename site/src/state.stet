@@ -5,6 +5,7 @@ import ./guess
 import ./language { Language }
 import ./message { Wording }
 import ./program { Program }
+import ./support
 
 pub var current = Draft {}
 
@@ -15,6 +16,14 @@ live code = @current.code
 live guessed_language = guess.language_of(@code)
 pub live code_language = @current.language else @guessed_language
 pub live parsed = Program(@code, @code_language)
+pub live slip = @parsed.slip()
+
+live anchor = @current.anchor
+pub live ladder = draft.ladder(@parsed, @anchor)
+pub live span = @ladder.get(@current.rung)?.span
+pub live selected_lines = @span.map(it => @parsed.lines_of(it))
+pub live reasons = @span.map(it => support.gather(@parsed, it)) else Map()
+pub live fates = @selected_lines.map(it => @current.fates(@parsed, it, @reasons.keys())) else []
 
 pub fn set_code(text: Str) {
   if text == @current.code { return }
@@ -32,3 +41,13 @@ pub fn set_language(choice: Language) { @current.set_language(choice) }
 pub fn load(example: Example) {
   @current = Draft { code: example.code, wording: example.wording }
 }
+
+pub fn tap_token(start: Int) { @current.tap_token(@parsed, start) }
+
+pub fn tap_line_number(line: Int) { @current.tap_line_number(line) }
+
+pub fn go_to_rung(index: Int) {
+  if 0 <= index < @ladder.size { @current.rung = index }
+}
+
+pub fn deselect() { @current.select(none) }

@@ -1,0 +1,53 @@
+// The program, drawn so that any piece of it or any line number can be tapped.
+import ./listing { Line }
+import ./selection { Span }
+import ./state
+
+pub view CodeLines() {
+  live lines = listing.lay_out(state.parsed)
+
+  <div class="code" role="group" aria-label="Code to select from">
+    for line in @lines {
+      <CodeLine
+        line={line}
+        span={if state.selected_lines?.has(line.number) == true { state.span } else { none }}
+        is_shown={state.fates.get(line.number - 1)?.is_shown == true}
+      />
+    }
+  </div>
+}
+
+// Only a selected line is given the span, so that a tap redraws few lines.
+view CodeLine(line: Line, span: Span?, is_shown: Bool) {
+  <div
+    class="line"
+    id="line-{line.number}"
+    class.selected={span is not none}
+    class.supporting={is_shown and span is none}
+  >
+    <button
+      class="plain line-number"
+      aria-label="Line {line.number}"
+      aria-pressed={span is not none}
+      tabindex="-1"
+      disabled={line.pieces.is_empty()}
+      on.click={state.tap_line_number(line.number)}
+    >
+      "{line.number}"
+    </button>
+    <code style.padding-left="min({line.indent}ch * 0.75 + 2ch, 40%)">
+      for piece in line.pieces {
+        is_picked = span is some(picked) and picked.start <= piece.start < picked.end
+        <span
+          class="piece ink-{piece.ink.name}"
+          class.picked={is_picked}
+          class.first={span?.start == piece.start}
+          on.click={state.tap_token(piece.start)}
+        >
+          {piece.space}
+          <span class="token" class.slip={state.slip?.start == piece.start}>{piece.text}</span>
+        </span>
+      }
+    </code>
+  </div>
+}

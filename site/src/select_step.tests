@@ -1,0 +1,73 @@
+import test_tabs { css }
+import ./helpers { open_example, open_with, picked, tap }
+
+with test_tabs
+
+test "each tap widens the selection, and the ladder narrows it again" {
+  tab = open_example()
+  expect tab.is_disabled("Ask about this")
+  for expected in ["units", "units [ i ]", "load += units [ i ] ;"] {
+    tap(tab, 15, "units")
+    expect picked(tab) == expected
+  }
+
+  tap(tab, 15, "units")
+  expect tab.texts(css(".line.selected .line-number")) == ["13", "14", "15", "16"]
+  expect tab.texts(css(".ladder [aria-pressed=true]")) == ["block 13–16"]
+  tab.click("word")
+  expect picked(tab) == "units"
+  tab.click("Deselect")
+  expect picked(tab) == "" and tab.is_disabled("Ask about this")
+}
+
+test "a brace in a string doesn't end its block" {
+  tab = open_example()
+  tap(tab, 20, `{`)
+  expect tab.texts(css(".line.selected .line-number")) == ["20", "21", "22"]
+}
+
+test "the supporting lines are marked and counted" {
+  tab = open_example()
+  tap(tab, 18, "load")
+  expect tab.texts(css(".line.supporting .line-number")) == ["1", "2", "4", "7", "13", "15"]
+  expect tab.texts(css(".key")) == ["Selected line 18", "6 supporting lines"]
+}
+
+test "two line numbers select a run, and the hints say what a tap will do" {
+  tab = open_with("a;\nb;\nc;")
+  tab.click("Line 3")
+  expect tab.is_visible("Tap another number for a run of lines.")
+  tab.click("Line 2")
+  expect picked(tab) == "b ; c ;" and tab.is_visible("Tap the yellow part again to widen it.")
+  tap(tab, 2, "b")
+  expect tab.is_visible("That's the widest. Tap a word to start over.")
+  tap(tab, 2, "b")
+  expect picked(tab) == "b"
+}
+
+test "a brace with no partner is pointed out" {
+  tab = open_with("f() \{\n  if (a) \{\n    b;\n}")
+  expect tab.is_visible(`The { on line 2 seems to have no partner. That may be your bug.`)
+  expect tab.texts(css("#line-2 .slip")) == [`{`]
+}
+
+test "Back keeps the selection, but changing the code drops it" {
+  tab = open_with("a;\nb;")
+  tap(tab, 2, "b")
+  tab.back()
+  tab.click("Select a part")
+  expect picked(tab) == "b"
+  tab.back()
+  tab.type("Your code", "a;\nc;")
+  tab.click("Select a part")
+  expect picked(tab) == ""
+}
+
+test "on a small phone, a tap doesn't move the dock over what was tapped" {
+  tab = open_example()
+  tab.resize(320, 640)
+  before = tab.bounding_box(css(".dock"))
+  tap(tab, 4, "2")
+  expect tab.bounding_box(css(".dock")) == before
+  expect not tab.overflows_horizontally(css("html"))
+}
