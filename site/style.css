@@ -42,3 +42,5 @@ body { background: light-dark(#f6f4ee, #11100e) }
 @media (min-width: 60rem) {
   .dock { margin: 0; border: 1px solid var(--border); border-radius: var(--radius); padding: 0.75rem }
 }
+
+.toasts { --toasts-inset: auto 1rem 5rem auto }

@@ -34,3 +34,21 @@ main { display: flex; flex-direction: column }
 }
 
 .steps :global([aria-selected="true"]) .step-number { background: var(--primary); color: var(--primary-foreground) }
+
+aside { display: none }
+.waiting { padding: 6rem 1rem; color: var(--muted-foreground); text-align: center }
+
+@media (min-width: 60rem) {
+  .page { grid-template-columns: minmax(0, 1fr) 27rem; column-gap: 2.5rem; padding: 0.75rem 2rem 1rem }
+  header { grid-column: 1 / -1 }
+  main { align-self: start }
+
+  aside {
+    position: sticky;
+    top: 1rem;
+    display: block;
+    align-self: start;
+    max-height: calc(100dvh - 2rem);
+    overflow-y: auto;
+  }
+}

@@ -1,6 +1,11 @@
 import widgets/tabs
+import widgets/toasts
+import ./ask_step { AskStep }
+import ./examples
 import ./paste_step { PasteStep }
+import ./preview { Bubble, Chat }
 import ./select_step { SelectStep }
+import ./state
 import ./steps { Step }
 
 view Page() {
@@ -25,9 +30,24 @@ view Page() {
       <tabs.Panel id="steps" class="step">
         match steps.shown {
           :paste => <PasteStep on.done={steps.go_to(:select)}/>
-          :select => <SelectStep/>
+          :select => <SelectStep on.done={steps.go_to(:ask)}/>
+          :ask => if state.outgoing is some(sent) { <AskStep sent={sent}/> }
         }
       </tabs.Panel>
     </main>
+    <aside><SidePreview/></aside>
+    <toasts.ToastList/>
   </div>
+}
+
+view SidePreview() {
+  if state.outgoing is some(sent) {
+    <Chat title={state.summary}><Bubble sent={sent}/></Chat>
+  } else if state.has_code {
+    <Chat title="Your message">
+      <p class="waiting">"It will appear here once you select a part."</p>
+    </Chat>
+  } else {
+    <Chat title="A message looks like this"><Bubble sent={examples.sample_message()}/></Chat>
+  }
 }

@@ -1,5 +1,8 @@
 // Programs to try the page on. Each has a mistake that students often make.
-import ./message { Wording }
+import ./draft { Draft }
+import ./message { Message, Wording }
+import ./program { Lines, Program }
+import ./support
 
 pub data Example { key title: Text, language: Text, code: Text, wording: Wording }
 
@@ -39,3 +42,12 @@ pub const all: List<Example> = [
     },
   },
 ]
+
+// What the first example gives when the line with its mistake is selected.
+pub fn sample_message() -> Message {
+  parsed = Program(results, :java)
+  lines = Lines { first: 18, last: 18 }
+  span = parsed.span_of(lines)
+  fates = Draft {}.fates(parsed, lines, support.gather(parsed, span).keys())
+  message.compose(parsed, span, fates, all[0].wording)
+}

@@ -1,6 +1,7 @@
 // The page's one draft, and everything that follows from it.
 import ./draft { Draft }
 import ./examples { Example }
+import ./fitting
 import ./guess
 import ./language { Language }
 import ./message { Wording }
@@ -24,6 +25,10 @@ pub live span = @ladder.get(@current.rung)?.span
 pub live selected_lines = @span.map(it => @parsed.lines_of(it))
 pub live reasons = @span.map(it => support.gather(@parsed, it)) else Map()
 pub live fates = @selected_lines.map(it => @current.fates(@parsed, it, @reasons.keys())) else []
+pub live outgoing = @span.map(it => message.compose(@parsed, it, @fates, @current.wording))
+
+pub live summary =
+  "Your message shows {fitting.shown_count(@fates)} of {@fates.size.with_noun("line", "lines")}"
 
 pub fn set_code(text: Str) {
   if text == @current.code { return }
@@ -51,3 +56,5 @@ pub fn go_to_rung(index: Int) {
 }
 
 pub fn deselect() { @current.select(none) }
+
+pub fn reword(wording: Wording) { @current.wording = wording }

@@ -5,9 +5,17 @@ import ./state
 pub table Step | label: Str {
   paste        | "Paste"
   select       | "Select"
+  ask          | "Ask"
 }
 
-live furthest: Step = if state.has_code { :select } else { :paste }
+live furthest: Step = if state.span is not none {
+  :ask
+} else if state.has_code {
+  :select
+} else {
+  :paste
+}
+
 live wanted = Step.from_name(router.query("step") else "") else :paste
 
 pub live shown = if Int(@wanted) <= Int(@furthest) { @wanted } else { @furthest }

@@ -1,0 +1,66 @@
+import test_tabs { css }
+import ./helpers { open_example, open_with, tap }
+
+with test_tabs
+
+test "what's copied is the labeled excerpt that the preview shows" {
+  tab = open_example()
+  tap(tab, 18, "load")
+  tab.click("Ask about this")
+  tab.type("Your question", "Is load right?")
+  tab.type("What you expected", "8")
+  tab.type("What happened", "No idea")
+  tab.click("Copy message")
+  expected = """
+    Is load right?
+    Expected: 8
+    Happened: No idea
+    See `load` on line 18 (Java):
+    ```
+     1| public class Results \{
+     2|   public static void main(String[] args) \{
+      : ... 1 line
+     4|     int[] units = \{3, 2, 3};
+      : ... 2 lines
+     7|     int load = 0;
+      : ... 5 lines
+    13|     for (int i = 0; i < 3; i++) \{
+      : ... 1 line
+    15|       load += units[i];
+      : ... 2 lines
+    18>     double gpa = points / load;
+      : ... 8 lines
+    ```
+    """
+  expect tab.copied() == expected
+  expect tab.is_visible("Copied. Paste it into your chat.")
+  expect tab.texts(css("aside h2")) == ["Your message shows 7 of 26 lines"]
+  previewed = tab.texts(css("aside .bubble p, aside .excerpt-row")).map(row => row.replace(" ", ""))
+  expect previewed == expected.lines().filter(row => row != "```").map(row => row.replace(" ", ""))
+}
+
+test "the WhatsApp link carries the whole message" {
+  tab = open_with("a = b & c + d % 2; // #1?")
+  tab.click("Line 1")
+  tab.click("Ask about this")
+  sent = "See line 1 (JavaScript):\n```\n1> a = b & c + d % 2; // #1?\n```"
+  expect tab.attribute("WhatsApp", "href") == "https://wa.me/?text={sent.percent_encode()}"
+}
+
+test "an example's question doesn't stay with someone's own code" {
+  tab = open_example()
+  tab.back()
+  tab.type("Your code", "a;")
+  tab.click("Select a part")
+  tab.click("Line 1")
+  tab.click("Ask about this")
+  expect tab.value("Your question") == "" and tab.value("What happened") == ""
+}
+
+test "a phone shows the message under the question" {
+  tab = open_with("x".repeat(200))
+  tab.resize(320, 640)
+  tab.click("Line 1")
+  tab.click("Ask about this")
+  expect tab.is_visible(css("main .bubble")) and not tab.overflows_horizontally(css("html"))
+}
