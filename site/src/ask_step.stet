@@ -1,6 +1,7 @@
 // The last step, where the question is worded and the message is sent on its way.
 import icons { Icon }
 import widgets/toasts
+import ./adjust { LengthLimit, LineChooser }
 import ./message { Message, Wording }
 import ./preview { Bubble, Chat }
 import ./state
@@ -18,6 +19,7 @@ pub view AskStep(sent: Message) {
   }
 
   <WordingFields/>
+  <LengthLimit/>
   <div class="small-screens"><Chat title={state.summary}><Bubble sent={sent}/></Chat></div>
   if not sent.is_fenced() {
     <p class="alert warning">
@@ -28,10 +30,11 @@ pub view AskStep(sent: Message) {
   if @was_refused {
     <label>
       "This browser wouldn't copy it. Select this and copy it yourself."
-      <textarea id="by-hand" readonly autofocus value={sent.text()}></textarea>
+      <textarea readonly autofocus value={sent.text()}></textarea>
     </label>
   }
 
+  <LineChooser/>
   <div class="dock">
     <div class="dock-buttons">
       <a class="button" href="https://wa.me/?text={sent.text()}" target="_blank" rel="noreferrer">

@@ -20,3 +20,18 @@ pub fn tap(tab: BrowserTab, line: Int, text: Str) {
 
 // The selected tokens, with a space between each two.
 pub fn picked(tab: BrowserTab) -> Text { tab.texts(css(".picked .token")).join(" ") }
+
+// The first example, at the last step, with the word `load` of line 18 selected.
+pub fn open_question() -> BrowserTab {
+  tab = open_example()
+  tap(tab, 18, "load")
+  tab.click("Ask about this")
+  tab
+}
+
+// Copies the message, and returns the numbers of its lines.
+pub fn copied_lines(tab: BrowserTab) -> List<Int> {
+  tab.click("Copy message")
+  text = tab.copied() else panic("nothing was copied")
+  text.lines().filter_map(row => row.cut_in(ascii_set("|>")).0.trim().to_int())
+}

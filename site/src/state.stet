@@ -58,3 +58,11 @@ pub fn go_to_rung(index: Int) {
 pub fn deselect() { @current.select(none) }
 
 pub fn reword(wording: Wording) { @current.wording = wording }
+
+pub fn set_limit(limit: Int) { @current.limit = limit }
+
+pub fn set_line_shown(line: Int, is_shown: Bool) {
+  if is_shown { @current.add_line(@parsed, line) } else { @current.remove_line(line) }
+}
+
+pub fn forget_adjustments() { @current.forget_adjustments() }

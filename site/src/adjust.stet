@@ -1,0 +1,113 @@
+// The controls that change which lines are in the excerpt.
+import ./draft
+import ./excerpt
+import ./fitting { Fate }
+import ./program { Lines }
+import ./state
+import ./support { Reason }
+
+pub view LengthLimit() {
+  live limit = state.current.limit
+  live cut_count = state.fates.count(fate => fate == :cut)
+
+  <div class="limit">
+    <label for="limit">"At most {@limit.with_noun("line", "lines")}"</label>
+    <input
+      id="limit"
+      type="range"
+      min={draft.min_limit}
+      max={draft.max_limit}
+      value={@limit}
+      on.input={state.set_limit(value)}
+    />
+    <small role="status">
+      if fitting.shown_count(state.fates) > @limit {
+        "It's longer, since lines you chose always stay."
+      } else if @cut_count > 0 {
+        "{@cut_count.with_noun("distant line was", "distant lines were")} cut to fit."
+      } else {
+        "Nothing had to be cut."
+      }
+    </small>
+  </div>
+}
+
+pub view LineChooser() {
+  // The runs of other lines that have been unfolded.
+  var opened: List<Lines> = []
+
+  // A line that's been unticked stays listed, so that it can be ticked again.
+  live listed = List.filled_by(state.fates.size, index => {
+    line = index + 1
+    is_listed = state.fates[index] != :unused
+      or state.current.removed.has(line)
+      or @opened.any(run => run.has(line))
+    if is_listed { Fate.added } else { Fate.unused }
+  })
+
+  <section>
+    <header>
+      <h2>"Choose the lines yourself"</h2>
+      <button
+        class="ghost small"
+        disabled={state.current.added.is_empty() and state.current.removed.is_empty()}
+        on.click={
+          state.forget_adjustments()
+          @opened.clear()
+        }
+      >
+        "Reset"
+      </button>
+    </header>
+    <div class="choices" tabindex="-1">
+      for row in excerpt.rows(state.parsed.lines, @listed) key row.first() {
+        match row {
+          :line(number, text, _) => <Choice number={number} text={text}/>
+          :gap(first, last) => {
+            run = Lines { first, last }
+            if not state.parsed.lines[first - 1..last].all(line => line.is_blank()) {
+              <button class="plain unfold" on.click={@opened.push(run)}>
+                "Show {run.label()}"
+              </button>
+            }
+          }
+        }
+      }
+    </div>
+  </section>
+}
+
+view Choice(number: Int, text: Str) {
+  fate = state.fates.get(number - 1) else return
+
+  <label class="choice fate-{fate.name}">
+    <input
+      type="checkbox"
+      id="keep-{number}"
+      checked={fate.is_shown}
+      disabled={fate == :selected}
+      on.change={state.set_line_shown(number, checked)}
+    />
+    <span class="choice-number">"{number}"</span>
+    <span class="choice-text">
+      <code>{text.trim()}</code>
+      <small>{explain(fate, state.reasons.get(number))}</small>
+    </span>
+  </label>
+}
+
+fn explain(fate: Fate, reason: read Reason?) -> Text {
+  why: Text = match reason {
+    some(:header) => "header"
+    some(:declares(name)) => "declares {name}"
+    some(:sets(name)) => "sets {name}"
+    none => ""
+  }
+
+  match fate {
+    :selected => "selected"
+    :added => "added by you"
+    :cut => "{why}, cut to fit"
+    :supporting | :unused => why
+  }
+}
