@@ -1,3 +1,4 @@
+import icons { Icon }
 import widgets/tabs
 import widgets/toasts
 import ./ask_step { AskStep }
@@ -12,6 +13,17 @@ view Page() {
   <div class="page">
     <header>
       <h1><span class="logo" aria-hidden="true">`{?}`</span>"Tap to Ask"</h1>
+      if state.has_code {
+        <button
+          class="ghost"
+          on.click={
+            state.start_over()
+            steps.go_to(:paste)
+          }
+        >
+          <Icon name={icons.plus}/>"New question"
+        </button>
+      }
     </header>
     <main>
       <tabs.Tabs

@@ -1,4 +1,5 @@
 import test_tabs { css, open_tab }
+import ./helpers { copied_lines, open_question, tap }
 
 with test_tabs
 
@@ -20,4 +21,57 @@ test "the examples are offered only while there's no code to lose" {
   expect tab.is_visible("A GPA that's too low")
   tab.type("Your code", "a")
   expect not tab.is_visible("A GPA that's too low")
+}
+
+test "a reload loses nothing" {
+  tab = open_question()
+  tab.type("Your question", "Half a ques")
+  tab.type(css("#limit"), "4")
+  tab.click(css("#keep-13"))
+  tab.reload()
+  expect tab.value("Your question") == "Half a ques"
+  expect copied_lines(tab) == [4, 7, 15, 18]
+}
+
+test "a new question can be undone, until there's new code" {
+  tab = open_question()
+  tab.click("New question")
+  expect tab.value("Your code") == ""
+  tab.click("Undo")
+  expect tab.value("Your code").starts_with("public class Results")
+  tab.click(css("[role=tab]:nth-child(3)"))
+  expect copied_lines(tab) == [1, 2, 4, 7, 13, 15, 18]
+  tab.click("New question")
+  tab.type("Your code", "a")
+  expect not tab.is_visible("Undo")
+}
+
+test "a link to a later step begins at the first, and typing doesn't leave it" {
+  tab = open_tab("/?step=ask")
+  tab.type("Your code", "a")
+  expect tab.is_visible("Select a part")
+}
+
+test "two tabs can each work on a question" {
+  first = open_question()
+  second = open_tab("/")
+  second.type("Your code", "a;")
+  first.type(css("#limit"), "2")
+  second.click("Select a part")
+  tap(second, 1, "a")
+  second.click("Ask about this")
+  expect copied_lines(first) == [15, 18]
+  expect copied_lines(second) == [1]
+}
+
+test "a saved selection that doesn't fit its code is ignored" {
+  tab = open_tab("/?step=ask")
+  tab.store(:local, "draft", `{"code":"a;","anchor":{"lines":{"first":5,"last":9}},"rung":3}`)
+  tab.visit("/?step=ask")
+  expect tab.is_disabled("Ask about this")
+}
+
+test "random use doesn't break the page" {
+  set_time_limit(120s)
+  open_question().run_random_steps(80)
 }

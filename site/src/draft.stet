@@ -1,5 +1,6 @@
 // A question as it's being written, and what each tap does to it. Each method that takes a Program
 // expects the one that was read from the draft's own code.
+import json { Json }
 import ./fitting { Fate, Wishes }
 import ./language { Language }
 import ./message { Wording }
@@ -12,6 +13,7 @@ pub const max_limit = 40
 
 // What was tapped to begin the selection.
 pub type Anchor = token(start: Int) | lines(Lines)
+Anchor is Json
 
 pub data Draft {
   code: Text = "",
@@ -27,6 +29,8 @@ pub data Draft {
   added: List<Int> = [],
   removed: List<Int> = [],
 }
+
+Draft is Json
 
 // A selection is a place in the old code, so it goes when the code changes.
 pub fn Draft.set_code(edit self, code: Str) {

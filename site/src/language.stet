@@ -1,5 +1,6 @@
 // The languages that the page can read. They all use braces, and differ in how they write strings
 // and comments.
+import json { Json }
 
 pub table Language | label: Str   | nests_comments: Bool {
   c                | "C"          | false
@@ -14,3 +15,5 @@ pub table Language | label: Str   | nests_comments: Bool {
   php              | "PHP"        | false
   rust             | "Rust"       | true
 }
+
+Language is Json

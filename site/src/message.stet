@@ -1,10 +1,12 @@
 // The message that goes to the group chat.
+import json { Json }
 import ./excerpt { Printed }
 import ./fitting { Fate }
 import ./program { Program }
 import ./selection { Span }
 
 pub data Wording { question: Text = "", expected: Text = "", happened: Text = "" }
+Wording is Json
 
 pub data Message { heading: List<Text>, rows: List<Printed> }
 

@@ -1,4 +1,5 @@
 // A pasted program, and all that's worked out from it before anything is selected.
+import json { Json }
 import ./brackets
 import ./language { Language }
 import ./names { Mention }
@@ -7,6 +8,7 @@ import ./selection { Span }
 import ./tokens { Token }
 
 pub data Lines { first: Int, last: Int } where first <= last
+Lines is Json
 
 pub fn Lines.has(self, line: Int) -> Bool { @first <= line <= @last }
 

@@ -1,4 +1,6 @@
 // The page's one draft, and everything that follows from it.
+import storage
+import widgets/toasts
 import ./draft { Draft }
 import ./examples { Example }
 import ./fitting
@@ -8,7 +10,17 @@ import ./message { Wording }
 import ./program { Program }
 import ./support
 
-pub var current = Draft {}
+live saved = storage.slot("draft", Draft {})
+
+// Each tab keeps its own draft, so that opening a second question doesn't change the first.
+pub var current = @saved.value
+
+// A phone often closes the page while its owner is in the chat app.
+task save {
+  restart on @current
+
+  if @current != @saved.value { @saved.set(@current) }
+}
 
 pub live has_code = not @current.code.is_blank()
 
@@ -39,6 +51,9 @@ pub fn set_code(text: Str) {
   }
 
   @current.set_code(text)
+
+  // An Undo that came now would lose the new code.
+  start_over.stop()
 }
 
 pub fn set_language(choice: Language) { @current.set_language(choice) }
@@ -66,3 +81,10 @@ pub fn set_line_shown(line: Int, is_shown: Bool) {
 }
 
 pub fn forget_adjustments() { @current.forget_adjustments() }
+
+pub action start_over() {
+  restart if running
+
+  before = replace(edit @current, Draft {})
+  if await toasts.show_with_button("Cleared.", "Undo") { @current = before }
+}

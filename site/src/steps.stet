@@ -21,6 +21,13 @@ live wanted = Step.from_name(router.query("step") else "") else :paste
 pub live shown = if Int(@wanted) <= Int(@furthest) { @wanted } else { @furthest }
 pub live out_of_reach = Step.all.map(step => Int(step)).filter(index => index > Int(@furthest))
 
+// Otherwise the page would jump ahead by itself as soon as the wanted step came within reach.
+task correct_address {
+  run while @shown != @wanted
+
+  router.replace("?step={@shown.name}")
+}
+
 pub fn go_to(step: Step) {
   router.push("?step={step.name}")
   Window.scroll("html", 0, 0)
