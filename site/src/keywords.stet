@@ -8,6 +8,7 @@ pub const control = set_of("if else for foreach while do switch try catch finall
 
 pub const containers = set_of("class struct interface enum namespace impl trait")
 pub const functions = set_of("function func fun fn")
+pub const selves = set_of("this $this self super")
 pub const binders = set_of("let var const val final mut")
 pub const types = set_of("int long short char float double bool boolean byte void unsigned auto")
 
@@ -17,10 +18,10 @@ pub const leads = set_of(
 )
 
 const others = set_of(
-  "public private protected static abstract async import export using package break continue default true false null this $this self super as"
+  "public private protected static abstract async import export using package break continue default true false null as"
 )
 
-const groups = [control, containers, functions, binders, types, leads, others]
+const groups = [control, containers, functions, selves, binders, types, leads, others]
 
 pub fn has(word: Str) -> Bool { groups.any(group => group.has(word)) }
 

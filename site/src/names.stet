@@ -10,8 +10,12 @@ pub type Use = reads | declares | assigns
 // everywhere, since without types there's no telling whose field `x.total` is.
 pub type Scope = everywhere | header(Int) | body(Int)
 
+// Which of a variable's fields a mention is about.
+pub type Fields = all | one(Text) | no_fields
+
 pub data Variable {
   name: Text,
+  fields: Fields = :all,
   scope: Scope = :everywhere,
   // The first token of the function in which it's mentioned.
   function: Int? = none,
@@ -41,6 +45,7 @@ pub fn mentions(parsed: Outline, source: Str) -> List<Mention> {
 // Whether a write to `other` could explain what's in this variable. Two locals of one function that
 // have the same name count as one, since declaring it twice is often the very mistake.
 pub fn Variable.may_be(self, other: Variable) -> Bool {
+  if other.fields is :one(_) and @fields != :all and @fields != other.fields { return false }
   is_neighbor = @function == other.function and other.scope is not :header(_)
   @name == other.name and (@scope == other.scope or is_neighbor)
 }
@@ -70,10 +75,17 @@ fn unresolved(parsed: Outline, source: Str) -> List<Mention> {
     }
 
     // PHP's field `$total` is read as `$this->total`.
-    found.push(Mention { at, use, variable: Variable { name: token.text.trim_prefix("$") } })
+    variable = Variable { name: token.text.trim_prefix("$"), fields: fields_at(parsed, at) }
+    found.push(Mention { at, use, variable })
   }
 
   found
+}
+
+// A method may use any field.
+fn fields_at(parsed: Outline, at: Int) -> Fields {
+  is_field = writes.is_member(parsed, at + 2) and parsed.text(at + 3) != "("
+  if is_field { :one(parsed.text(at + 2)) } else { :all }
 }
 
 // The names in "$a", "${b + c}" and C#'s $"{d}".

@@ -30,8 +30,11 @@ test "parameters and patterns are declared without a type" {
 }
 
 test "a name is assigned in many ways, but not by a comparison" {
-  expect named(:assigns, "a = x; b += x; c++; --d; e[x] = x; f.g = x; x == x; x <= x;", :c)
-    == "a b c d e f g"
+  expect named(
+    :assigns,
+    "a = x; b += x; c++; --d; e[x] = x; f.x = x; this.g = x; x == x; x <= x;",
+    :c,
+  ) == "a b c d e f g"
   expect named(:assigns, `scanf("%d", &a); cin >> b >> c; gets(d); f(x & x);`, :cpp) == "a b c d"
   expect named(:assigns, "a.push(x); x.slice(x); b.Add(x)", :javascript) == "a b"
 }

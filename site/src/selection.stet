@@ -1,4 +1,5 @@
 // The selections that a tap can widen through, such as from word to brackets to block.
+import ./keywords
 import ./outline { Outline }
 import ./tokens { Token }
 
@@ -96,7 +97,7 @@ fn between(code: [Token], first: Int, last: Int, level: Level) -> Rung {
 fn is_later_branch(token: Token) -> Bool { token.text is "else" | "elseif" | "catch" | "finally" }
 
 fn is_operand(token: Token) -> Bool {
-  token.is_name() or token.kind == :string or token.text is "this" | "$this" | "self" | "super"
+  token.is_name() or token.kind == :string or keywords.selves.has(token.text)
 }
 
 // The whole of a chain such as `class.students[i].name()`, from one of its words or openers.

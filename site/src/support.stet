@@ -65,7 +65,12 @@ fn Search.add_line(edit self, line: Int, reason: Reason) {
   @found[line] = reason
   on_line = @by_line.get(line) else return
   for mention in on_line {
-    if mention.use == :reads { @waiting.push_back(mention.variable) }
+    if mention.use == :declares { continue }
+
+    // A header such as `form.addEventListener(` doesn't depend on every field of the form.
+    var variable = mention.variable
+    if reason == :header and variable.fields == :all { variable.fields = :no_fields }
+    @waiting.push_back(variable)
   }
 }
 

@@ -157,3 +157,31 @@ test "a selection with no names uses those on its line" {
     print(a / «2»);
     """)
 }
+
+test "a write to another field, or to another object's, is left out" {
+  check("""
+    Form form = find();        // declares form
+    form.title = "a";
+    other.amount = 1;
+    form.amount = 2;           // sets form
+    form.onSubmit(() -> \{      // header
+      «send(form.amount);»
+    });
+    """)
+}
+
+test "a whole object depends on all of its fields" {
+  check("""
+    s.name = "Ada";            // sets s
+    s.marks.add(1);            // sets s
+    «s.print();»
+    """)
+}
+
+test "a name that a header assigns is followed too" {
+  check("""
+    int late = read();         // declares late
+    if (late = 1)              // header
+      «warn();»
+    """)
+}

@@ -86,6 +86,9 @@ fn ends_type_arguments(parsed: Outline, at: Int) -> Bool {
 
 // Whether the name, or a part of what it names, gets a new value here.
 pub fn assigns(parsed: Outline, at: Int) -> Bool {
+  // `a.value = 1` is a write to a, and says nothing about `b.value`.
+  if is_member(parsed, at) and not keywords.selves.has(parsed.text(at - 2)) { return false }
+
   var next = at + 1
   while parsed.text(next) == "[" or is_member(parsed, next + 1) {
     next = if parsed.text(next) == "[" { parsed.ends[next] + 1 } else { next + 2 }
