@@ -48,3 +48,8 @@ test "the names in a string's holes are read" {
   expect named(:reads, `"x $a, {$b}"`, :php) == "a b"
   expect named(:reads, `$"x {a}" + "{x}"`, :csharp) == "a"
 }
+
+test "a CSS variable is one name, with its hyphens" {
+  expect named(:declares, `:root { --main-color: red; color: var(--other) }`, :css)
+    == "--main-color"
+}

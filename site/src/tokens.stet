@@ -44,6 +44,7 @@ pub type Token {
 pub fn Token.is_name(self) -> Bool { @kind == :word and not keywords.has(@text) }
 
 const blanks = ascii_set(" \t")
+const css_letters = ascii_set_where(c => c is 'a'..='z' | 'A'..='Z' | '0'..='9' | '_' | '-')
 const no_break_space = "\u{a0}"
 const tab_width = 4
 
@@ -137,6 +138,10 @@ fn read_code(code: [u8], language: Language) -> (Kind, Extent) {
   }
 
   if code[0].is_digit() { return (:number, Extent { size: number_size(code) }) }
+  if language == :css and css_letters.has(code[0]) {
+    return (:word, Extent { size: code.skip(0, css_letters) })
+  }
+
   if word_size(code) > 0 { return (:word, Extent { size: word_size(code) }) }
   size = operators.first_where(operator => code.starts_with(operator))?.size else 1
   (operator_kind(code[..size].utf8_lossy(), language), Extent { size })

@@ -19,6 +19,7 @@ pub fn declares(parsed: Outline, at: Int) -> Bool {
   if lead == "import" { return after != "." }
   if is_member(parsed, at) { return false }
   if before is "let" | "var" | "val" | "define" | "for" { return true }
+  if parsed.text(at).starts_with("--") { return after == ":" }
   if lead == "foreach" and before == "=>" { return true }
   if after == ":=" or (after == "," and parsed.text(at + 3) == ":=") { return true }
   if begins_type(parsed, at) { return false }
