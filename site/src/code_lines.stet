@@ -1,12 +1,51 @@
 // The program, drawn so that any piece of it or any line number can be tapped.
+import widgets/shortcuts { Command }
+import ./draft { Direction }
 import ./listing { Line }
 import ./selection { Span }
 import ./state
 
+type Order = move(Direction) | widen | narrow | deselect
+
+const commands: List<Command<Order>> = [
+  Command { id: :move(:left), label: "Previous word", keys: "left" },
+  Command { id: :move(:right), label: "Next word", keys: "right" },
+  Command { id: :move(:up), label: "Previous line", keys: "up" },
+  Command { id: :move(:down), label: "Next line", keys: "down" },
+  Command { id: :widen, label: "Widen", keys: "enter" },
+  Command { id: :narrow, label: "Narrow", keys: "backspace" },
+  Command { id: :deselect, label: "Deselect", keys: "escape" },
+]
+
+fn obey(order: Order) {
+  match order {
+    :widen => state.go_to_rung(state.current.rung + 1)
+    :narrow => state.go_to_rung(state.current.rung - 1)
+    :deselect => state.deselect()
+    :move(direction) => {
+      state.move(direction)
+      if state.selected_lines is some(lines) { Window.scroll_into_view("line-{lines.first}") }
+    }
+  }
+}
+
 pub view CodeLines() {
+  var listener = shortcuts.Listener()
   live lines = listing.lay_out(state.parsed)
 
-  <div class="code" role="group" aria-label="Code to select from">
+  <div
+    class="code"
+    role="group"
+    aria-label="Code to select from"
+    aria-describedby="key-help"
+    tabindex="0"
+    on.keydown={
+      if @listener.press(event, commands) is some(order) {
+        event.prevent_default()
+        obey(order)
+      }
+    }
+  >
     for line in @lines {
       <CodeLine
         line={line}

@@ -80,6 +80,30 @@ pub fn Draft.tap_token(edit self, parsed: Program, start: Int) {
   if is_inside and @rung + 1 < rungs.size { @rung += 1 } else { @select(:token(start)) }
 }
 
+pub type Direction = left | right | up | down
+
+// Selects the next word in a direction, for the arrow keys.
+pub fn Draft.move(edit self, parsed: Program, direction: Direction) {
+  from = match @anchor {
+    some(:token(start)) => start
+    else => ladder(parsed, @anchor).first()?.span.start else -1
+  }
+
+  line = parsed.line_at(from)
+  stops = parsed.tokens.filter(token => token.kind is :word | :number or token.kind.is_prose())
+  next = match direction {
+    :left => stops.last_where(token => token.start < from)
+    :right => stops.first_where(token => token.start > from)
+    :down => stops.first_where(token => token.line > line)
+    :up => {
+      above = stops.last_where(token => token.line < line)?.line
+      stops.first_where(token => above == token.line)
+    }
+  }
+
+  if next is some(token) { @select(:token(token.start)) }
+}
+
 // The line whose number was tapped, if it's still waiting for the other end of its run.
 pub fn Draft.lone_line(self) -> Int? {
   :lines(lines) = try @anchor else return none

@@ -30,6 +30,9 @@ pub fn language_of(source: Str) -> Language {
   for language in Language.all {
     var score = clues(language).count(clue => text.contains(" {clue} "))
     if language == :php { score += min(dollar_count / 2, 3) }
+
+    // In a whole web page, it's the script that needs reading with care.
+    if language == :css and text.contains(" < script ") { continue }
     wins_tie = score == best_score and language == :javascript
     if score > best_score or wins_tie { (best, best_score) = (language, score) }
   }

@@ -17,3 +17,4 @@ test "strings and comments aren't clues" {
 }
 
 expect language_of("") == :javascript
+expect language_of(`<style>p { color: red; margin: 0 }</style><script>f()</script>`) == :javascript

@@ -1,5 +1,5 @@
-// The words that aren't names. One list serves every language, so it leaves out any word that's a
-// keyword in one of them and a likely name in another, such as "data" or "type".
+// The words that aren't names, grouped by what they do. The groups mix all the languages' words.
+import ./language { Language }
 
 pub fn set_of(words: Str) -> Set<Text> { Set.of(words.words().list().map(word => "{word}")) }
 
@@ -18,12 +18,21 @@ pub const leads = set_of(
 )
 
 const others = set_of(
-  "public private protected static abstract async import export using package break continue default true false null as"
+  "public private protected static abstract async import export using package break continue default true false null as define range defer match when"
 )
 
 const groups = [control, containers, functions, selves, binders, types, leads, others]
 
-pub fn has(word: Str) -> Bool { groups.any(group => group.has(word)) }
+// Some are everyday names in other languages, as in `int val` and `Scanner in`.
+pub table is_reserved(word: Str, language: Language) -> Bool {
+  "val" or "fun" or "when"           | _  => language == :kotlin
+  "fn" or "mut" or "impl" or "match" | _  => language == :rust
+  "func" or "range" or "defer"       | _  => language == :go
+  "final"                            | _  => language is :java | :dart | :php | :kotlin
+  "in"                               | _  => language is not :c | :cpp | :java
+  "new" or "delete" or "class"       | :c => false
+  _                                  | _  => groups.any(group => group.has(word))
+}
 
 pub fn introduces_name(word: Str) -> Bool {
   binders.has(word) or functions.has(word) or containers.has(word) or word == "as"

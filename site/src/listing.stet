@@ -1,5 +1,4 @@
 // Lays a program out as lines of pieces to tap.
-import ./keywords
 import ./program { Program }
 import ./tokens { Token }
 
@@ -33,7 +32,7 @@ pub fn lay_out(parsed: Program) -> List<Line> {
 
 fn ink_of(token: Token) -> Ink {
   match token.kind {
-    :word => if keywords.has(token.text) { :keyword } else { :name }
+    :word => if token.is_name { :name } else { :keyword }
     :number => :number
     :string => :string
     :comment | :markup => :comment

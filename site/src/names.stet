@@ -63,8 +63,8 @@ fn unresolved(parsed: Outline, source: Str) -> List<Mention> {
     }
 
     list = (parsed.owners[at], parsed.openers[at])
-    if keywords.binders.has(token.text) { lists.add(list) }
-    if not token.is_name() { continue }
+    if keywords.binders.has(parsed.keyword(at)) { lists.add(list) }
+    if not token.is_name { continue }
     is_listed = lists.has(list)
       and parsed.text(at - 1) == ","
       and parsed.text(at + 1) is "=" | "," | ";" | "["
@@ -109,7 +109,7 @@ fn declared_scope(parsed: Outline, at: Int) -> Scope {
   is_parameter = writes.is_before_arrow(parsed, at) or parsed.openers_around(at).any(open => {
     open > statement.first
       and parsed.text(open) == "("
-      and not keywords.binders.has(parsed.text(open - 1))
+      and not keywords.binders.has(parsed.keyword(open - 1))
   })
 
   if is_parameter or statement.role == :control { return :header(parsed.owners[at]) }

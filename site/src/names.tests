@@ -53,3 +53,10 @@ test "a CSS variable is one name, with its hyphens" {
   expect named(:declares, `:root { --main-color: red; color: var(--other) }`, :css)
     == "--main-color"
 }
+
+test "one language's keyword is another's name" {
+  expect named(:declares, "Scanner in = f(); int val = a[i]; g(val, b, val[c]);", :java) == "in val"
+  expect named(:declares, `void fun(int n) {}`, :c) == "fun n"
+  expect named(:declares, `fun f() { val a = b }`, :kotlin) == "f a"
+  expect named(:declares, `for i, n := range all {}`, :go) == "i n"
+}

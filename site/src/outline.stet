@@ -63,6 +63,11 @@ pub fn Outline.new(all: [Token]) -> Outline {
 
 pub fn Outline.text(self, at: Int) -> Str { clauses.text_at(@code, at) }
 
+// It's empty for a name, even one that's a keyword in some other language.
+pub fn Outline.keyword(self, at: Int) -> Str {
+  if @code.get(at)?.is_name == true { "" } else { @text(at) }
+}
+
 pub fn Outline.statement_at(self, at: Int) -> Statement { @statements[@owners[at]] }
 
 // The opener that this token closes, or else the token itself.

@@ -36,3 +36,9 @@ p { margin: 0 }
 .key.supporting::before { background: var(--primary-text) }
 
 .hint { margin-top: -0.4rem; color: var(--muted-foreground); font-size: 0.875rem }
+
+#key-help { color: var(--muted-foreground); font-size: 0.8rem }
+
+@media (hover: none), (max-width: 40rem) {
+  #key-help { display: none }
+}

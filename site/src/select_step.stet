@@ -8,6 +8,13 @@ pub view SelectStep(on.done) {
     <p class="alert warning">"{slip.message} That may be your bug."</p>
   }
 
+  <p id="key-help">
+    "With a keyboard: arrows move, "
+    <kbd>"Enter"</kbd>
+    " widens and "
+    <kbd>"Backspace"</kbd>
+    " narrows."
+  </p>
   <CodeLines/>
   <div class="dock">
     if state.selected_lines is some(lines) {

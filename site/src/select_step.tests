@@ -1,4 +1,4 @@
-import test_tabs { css }
+import test_tabs { css, open_blank_tab }
 import ./helpers { open_example, open_with, picked, tap }
 
 with test_tabs
@@ -70,4 +70,28 @@ test "on a small phone, a tap doesn't move the dock over what was tapped" {
   tap(tab, 4, "2")
   expect tab.bounding_box(css(".dock")) == before
   expect not tab.overflows_horizontally(css("html"))
+}
+
+test "the keyboard moves, widens and narrows the selection" {
+  tab = open_with("a = b;\n\nf(c, d);")
+  tab.focus(css(".code"))
+  for (key, expected) in [
+    ("down", "a"), ("up", "a"), ("down", "f"), ("right", "c"), ("enter", "( c , d )"),
+    ("backspace", "c"), ("backspace", "c"), ("left", "f"), ("up", "a"), ("escape", ""),
+  ] {
+    tab.press(key)
+    expect picked(tab) == expected
+  }
+}
+
+test "a finger's quick taps each widen the selection" {
+  tab = open_blank_tab()
+  tab.add_touch_screen()
+  tab.resize(360, 740)
+  tab.visit("/")
+  tab.tap("A GPA that's too low")
+  for expected in ["2", `{ 3 , 2 , 3 }`, `int [ ] units = { 3 , 2 , 3 } ;`] {
+    tab.tap(css("#line-4 .token", text: "2"))
+    expect picked(tab) == expected
+  }
 }

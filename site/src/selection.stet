@@ -97,7 +97,7 @@ fn between(code: [Token], first: Int, last: Int, level: Level) -> Rung {
 fn is_later_branch(token: Token) -> Bool { token.text is "else" | "elseif" | "catch" | "finally" }
 
 fn is_operand(token: Token) -> Bool {
-  token.is_name() or token.kind == :string or keywords.selves.has(token.text)
+  token.is_name or token.kind == :string or keywords.selves.has(token.text)
 }
 
 // The whole of a chain such as `class.students[i].name()`, from one of its words or openers.

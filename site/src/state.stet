@@ -1,7 +1,7 @@
 // The page's one draft, and everything that follows from it.
 import storage
 import widgets/toasts
-import ./draft { Draft }
+import ./draft { Direction, Draft }
 import ./examples { Example }
 import ./fitting
 import ./guess
@@ -65,6 +65,8 @@ pub fn load(example: Example) {
 pub fn tap_token(start: Int) { @current.tap_token(@parsed, start) }
 
 pub fn tap_line_number(line: Int) { @current.tap_line_number(line) }
+
+pub fn move(direction: Direction) { @current.move(@parsed, direction) }
 
 pub fn go_to_rung(index: Int) {
   if 0 <= index < @ladder.size { @current.rung = index }

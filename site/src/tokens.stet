@@ -38,10 +38,10 @@ pub type Token {
   // How far the token's line is indented.
   pub readonly indent: Int,
   pub readonly is_closed: Bool,
+  // A name is any word but a keyword.
+  pub readonly is_name: Bool,
 }
   claim if @kind.is_prose() { @text == "" }
-
-pub fn Token.is_name(self) -> Bool { @kind == :word and not keywords.has(@text) }
 
 const blanks = ascii_set(" \t")
 const css_letters = ascii_set_where(c => c is 'a'..='z' | 'A'..='Z' | '0'..='9' | '_' | '-')
@@ -80,6 +80,7 @@ pub fn scan(source: Str, language: Language) -> List<Token> {
       last_line,
       indent,
       is_closed: extent.is_closed,
+      is_name: kind == :word and not keywords.is_reserved(text, language),
     })
 
     (at, line) = (end, last_line)
@@ -112,7 +113,11 @@ fn read_prose(code: [u8], previous: read Token?, at: Int, language: Language) ->
   if prose.comment(code, language) is some(extent) { return (:comment, extent) }
   if language == :javascript and not expects_value(previous) {
     // This is an apostrophe in the text of some HTML or JSX, as in <p>Don't</p>.
-    if code[0] == '\'' and previous?.kind == :word and previous?.end == at { return none }
+    if code[0] == '\''
+        and previous?.end == at
+        and previous?.kind is some(:word | :number | :close(_)) {
+      return none
+    }
   } else if language == :javascript and code[0] == '/' {
     return (:string, try prose.pattern(code))
   }

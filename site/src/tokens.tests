@@ -34,6 +34,7 @@ test "a slash begins a pattern only where a value belongs" {
 
 test "an apostrophe that opens no string hides no brackets" {
   expect brackets(`<p>Don't {go}</p>`, :javascript) == `{}`
+  expect brackets(`<p>{name}'s {go}</p>`, :javascript) == `{}{}`
   expect brackets("fn f<'a>(x: &'a str)", :rust) == "()"
   expect brackets("<p>it's :(</p><?php f(); ?> it's [", :php) == "()"
 }

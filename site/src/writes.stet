@@ -13,7 +13,7 @@ const changing_methods = keywords.set_of(
 const filling_functions = keywords.set_of("array_push fgets gets memset sort sprintf strcat strcpy")
 
 pub fn declares(parsed: Outline, at: Int) -> Bool {
-  (before, after) = (parsed.text(at - 1), parsed.text(at + 1))
+  (before, after) = (parsed.keyword(at - 1), parsed.text(at + 1))
   statement = parsed.statement_at(at)
   lead = parsed.text(statement.first)
   if lead == "import" { return after != "." }
@@ -40,7 +40,7 @@ pub fn is_member(parsed: Outline, at: Int) -> Bool { parsed.code.get(at - 1)?.ki
 fn begins_type(parsed: Outline, at: Int) -> Bool {
   next = parsed.code[at + 1..].first_where(token => token.text is not "[" | "]" | "*" | "&")
     else return false
-  parsed.text(at)[0] is 'A'..='Z' and next.is_name() and next.line == parsed.code[at].line
+  parsed.text(at)[0] is 'A'..='Z' and next.is_name and next.line == parsed.code[at].line
 }
 
 // This includes the names in a pattern, as in `const [a, b] = pair`.
@@ -50,7 +50,7 @@ fn is_parameter(parsed: Outline, at: Int) -> Bool {
   if parsed.text(at + 1) is "<" | "." | "::" { return false }
   statement = parsed.statement_at(at)
   parsed.openers_around(at).first_items(2).any(open => {
-    before = parsed.text(open - 1)
+    before = parsed.keyword(open - 1)
     is_list = is_before_arrow(parsed, parsed.ends[open])
       or before is "function" | "catch"
       or keywords.binders.has(before)
@@ -68,7 +68,7 @@ fn ends_type(parsed: Outline, last: Int, is_in_header: Bool) -> Bool {
   token = parsed.code.get(at) else return false
   if token.text == "]" { return parsed.text(at - 1) == "[" }
   if token.text == ">" { return ends_type_arguments(parsed, at) }
-  if not token.is_name() { return keywords.types.has(token.text) }
+  if not token.is_name { return keywords.types.has(token.text) }
 
   // Anywhere else, `a * b` multiplies.
   at == last
