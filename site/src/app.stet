@@ -1,4 +1,5 @@
 import icons { Icon }
+import site
 import widgets/tabs
 import widgets/toasts
 import ./ask_step { AskStep }
@@ -8,6 +9,18 @@ import ./preview { Bubble, Chat }
 import ./select_step { SelectStep }
 import ./state
 import ./steps { Step }
+
+// Mobile data costs money, so after one visit the page opens without any.
+const config = site.Config {
+  base: "./",
+  offline: site.Offline { files: ["icon.png"] },
+  install: site.Install {
+    name: "Tap to Ask About Code",
+    short_name: "Tap to Ask",
+    icon: "icon.png",
+    theme_color: "#0b5c40",
+  },
+}
 
 view Page() {
   <div class="page">

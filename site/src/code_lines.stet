@@ -77,7 +77,10 @@ view CodeLine(line: Line, span: Span?, is_shown: Bool) {
     <code style.padding-left="min({line.indent}ch * 0.75 + 2ch, 40%)">
       for piece in line.pieces {
         is_picked = span is some(picked) and picked.start <= piece.start < picked.end
+
+        // A button can't wrap with the text. The keyboard reaches these through the whole listing.
         <span
+          role="presentation"
           class="piece ink-{piece.ink.name}"
           class.picked={is_picked}
           class.first={span?.start == piece.start}
