@@ -6,6 +6,7 @@
   --radius: 12px;
   --font-size: 16px;
   --mono: ui-monospace, "Roboto Mono", "Droid Sans Mono", Menlo, Consolas, "Liberation Mono", monospace;
+  --desk: light-dark(#f6f4ee, #11100e);
   --paper: light-dark(#fffefb, #1b1a17);
 
   /* Yellow always means selected, and green means that a line supports the selection. */
@@ -19,7 +20,7 @@
   scroll-padding-block: 5rem 11rem;
 }
 
-body { background: light-dark(#f6f4ee, #11100e) }
+body { background: var(--desk) }
 
 /* A step's main buttons stay under the thumb. */
 .dock {
@@ -40,7 +41,7 @@ body { background: light-dark(#f6f4ee, #11100e) }
 .dock-buttons > .primary { flex: 1 }
 
 @media (min-width: 60rem) {
-  .dock { margin: 0; border: 1px solid var(--border); border-radius: var(--radius); padding: 0.75rem }
+  .dock { margin: 0; padding: 0.75rem 0; background: var(--desk) }
 }
 
 .toasts { --toasts-inset: auto 1rem 5rem auto }

@@ -12,6 +12,7 @@ h2 { font-size: 1rem }
   display: grid;
   grid-template-columns: auto minmax(1.5rem, auto) minmax(0, 1fr);
   align-items: center;
+  align-content: center;
   gap: 0.5rem;
   width: 100%;
   min-height: 2.75rem;
@@ -19,6 +20,7 @@ h2 { font-size: 1rem }
   opacity: 1;
 }
 
+.choice > *, header > * { margin-block: 0; align-self: center }
 .fate-selected { background: var(--marker-wash) }
 .fate-supporting, .fate-added { background: var(--support-wash) }
 

@@ -8,7 +8,8 @@
 }
 
 header { display: flex; align-items: center; justify-content: space-between; min-height: 3.5rem }
-h1 { display: flex; align-items: center; gap: 0.5rem; font-size: 1.15rem }
+h1 { margin: 0; display: flex; align-items: center; gap: 0.5rem; font-size: 1.15rem }
+header button { margin: 0 -0.5rem 0 0; padding-inline: 0.5rem }
 
 .logo {
   padding: 0.45rem 0.3rem;
