@@ -3,6 +3,7 @@ import site
 import widgets/tabs
 import widgets/toasts
 import ./ask_step { AskStep }
+import ./copier { BrowserCopier, Copier }
 import ./examples
 import ./paste_step { PasteStep }
 import ./preview { Bubble, Chat }
@@ -21,6 +22,8 @@ const config = site.Config {
     theme_color: "#0b5c40",
   },
 }
+
+with Copier = BrowserCopier {}
 
 view Page() {
   <div class="page">

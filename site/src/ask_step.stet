@@ -2,6 +2,7 @@
 import icons { Icon }
 import widgets/toasts
 import ./adjust { LengthLimit, LineChooser }
+import ./copier { Copier }
 import ./message { Message, Wording }
 import ./preview { Bubble, Chat }
 import ./state
@@ -12,7 +13,7 @@ pub view AskStep(sent: Message) {
   action copy_message() {
     skip if running
 
-    @was_refused = not await Clipboard.write(sent.text())
+    @was_refused = await Copier.write(sent.text()) != :copied
     if not @was_refused {
       toasts.show("Copied. Paste it into your chat.", kind: :success)
     }

@@ -1,4 +1,5 @@
 import test_tabs { css }
+import ./copier { Copier }
 import ./helpers { open_example, open_with, tap }
 
 with test_tabs
@@ -63,4 +64,20 @@ test "a phone shows the message under the question" {
   tab.click("Line 1")
   tab.click("Ask about this")
   expect tab.is_visible(css("main .bubble")) and not tab.overflows_horizontally(css("html"))
+}
+
+type RefusingCopier {}
+
+RefusingCopier is Copier {
+  fn write(self, _text: Str) -> Copier.write { :refused }
+}
+
+test "if the browser won't copy, the message is offered to copy by hand"
+    with Copier = RefusingCopier {} {
+  tab = open_with("a;")
+  tab.click("Line 1")
+  tab.click("Ask about this")
+  tab.click("Copy message")
+  expect not tab.is_visible("Copied. Paste it into your chat.")
+  expect tab.value(css("textarea[readonly]")) == "See line 1 (JavaScript):\n```\n1> a;\n```"
 }
