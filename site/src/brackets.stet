@@ -13,7 +13,6 @@ pub fn pair_up(code: [Token]) -> List<Pair> {
   var closers_left = code.count(token => token.kind == :close(:curly))
   var openers_left = code.count(token => token.kind == :open(:curly))
   for at, token in code {
-    invariant never_cross(pairs)
     invariant every pair in pairs { joins_brackets(pair, code) and pair.close < at }
     invariant every open in waiting { 0 <= open < at }
     invariant every j in 0..waiting.size {

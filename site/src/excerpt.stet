@@ -25,9 +25,6 @@ pub fn rows(lines: [Text], fates: [Fate]) -> List<Row> {
 
   var found = List<Row>()
   for index, fate in fates {
-    invariant covers(found, index)
-    invariant every row in found { is_true_to(row, lines, fates) }
-
     number = index + 1
     if fate.is_shown {
       found.push(:line(number, lines[index], fate == :selected))

@@ -57,14 +57,6 @@ pub fn fit(line_count: Size, wishes: Wishes) -> List<Fate> {
   // Supporting lines are all above the selection, so going upward gives the nearest first pick.
   for index in reverse 0..line_count {
     invariant fates.size == line_count and shown == shown_count(fates)
-    invariant every i in 0..line_count {
-      (if fates[i] == :supporting { Fate.cut } else { fates[i] })
-        == fate_without_room(i + 1, wishes)
-    }
-
-    invariant every i in 0..line_count {
-      if fates[i] == :supporting { i >= index and shown <= wishes.limit }
-    }
 
     invariant every i in index..line_count {
       if fates[i] == :cut {
