@@ -81,3 +81,29 @@ test "if the browser won't copy, the message is offered to copy by hand"
   expect not tab.is_visible("Copied. Paste it into your chat.")
   expect tab.value(css("textarea[readonly]")) == "See line 1 (JavaScript):\n```\n1> a;\n```"
 }
+
+test "a question of one's own outlasts a change to the code" {
+  tab = open_with("a;")
+  tab.click("Line 1")
+  tab.click("Ask about this")
+  tab.type("Your question", "Why?")
+  tab.click(css("[role=tab]:first-child"))
+  tab.type("Your code", "b = 1;\nb;")
+  tab.click("Select a part")
+  tab.click("Line 2")
+  expect tab.texts(css("aside .bubble p")) == ["Why?", "See line 2 (JavaScript):"]
+  expect tab.texts(css("aside .selected .margin")) == ["2>"]
+}
+
+test "there's a warning only when the excerpt has a fence in it" {
+  warning = "These lines have ``` in them, so the chat won't show them as code."
+  tab = open_with("a;\n// ```")
+  tab.click("Line 1")
+  tab.click("Ask about this")
+  expect not tab.is_visible(warning)
+  tab.click("Show line 2")
+  tab.click(css("#keep-2"))
+  expect tab.is_visible(warning)
+  tab.click(css("#keep-2"))
+  expect not tab.is_visible(warning)
+}

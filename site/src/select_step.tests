@@ -95,3 +95,10 @@ test "a finger's quick taps each widen the selection" {
     expect picked(tab) == expected
   }
 }
+
+test "every line is drawn as it was pasted, even inside a long comment" {
+  tab = open_with("a = 1; /* (\n\n  b */ f(\"₦\", c);")
+  expect tab.texts(css(".line code")) == ["a = 1; /* (", "", "b */ f(\"₦\", c);"]
+  tap(tab, 3, "b */")
+  expect tab.is_visible("Selected lines 1-3")
+}
