@@ -11,6 +11,9 @@ pub table Fate | is_shown: Bool {
   unused       | false
 }
 
+// The claims here and in excerpt.stet all rest on this column.
+claim every fate: Fate { fate.is_shown == (fate is not :cut | :unused) }
+
 // What the writer has asked for. The lists hold line numbers.
 pub data Wishes { selected: Lines, added: List<Int>, supporting: List<Int>, limit: Int }
 
@@ -73,7 +76,11 @@ pub fn fit(line_count: Size, wishes: Wishes) -> List<Fate> {
   fates
 }
 
-pub fn shown_count(fates: [Fate]) -> Int { fates.count(fate => fate.is_shown) }
+pub fn shown_count(fates: [Fate]) -> Int {
+  claim result == fates.count(fate => fate is not :cut | :unused)
+
+  fates.count(fate => fate.is_shown)
+}
 
 spec fn distance(line: Int, selected: Lines) -> Int {
   max(0, max(selected.first - line, line - selected.last))
