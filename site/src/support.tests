@@ -185,3 +185,85 @@ test "a name that a header assigns is followed too" {
       «warn();»
     """)
 }
+
+// The lines of `body` that are gathered for a `show(name);` that follows it in a function. Names
+// are written with a $, which is dropped in every language but PHP.
+fn gathered_for(name: Str, body: [Text], language: Language) -> List<Text> {
+  lines: List<Text> = [`void run() {`] + body.list() + ["show({name});", "}"]
+  source = lines.join("\n")
+  parsed = Program(if language == :php { source } else { source.replace("$", "") }, language)
+  found = gather(parsed, parsed.span_of(Lines { first: lines.size - 1, last: lines.size - 1 }))
+  found.keys().sorted()[1..].map(line => lines[line - 1])
+}
+
+// The ways to assign several things, with a ~ for the targets, and what else each allows as a
+// target.
+table Several | language: Language | form: Str                | special: Str {
+  array       | :javascript        | "[~] = $source;"         | "[, $target = $key]"
+  object      | :javascript        | `({ ~ } = $source);`     | `[$key]: { $target }`
+  bare        | :go                | "~ = $source"            | "*$target"
+  php_list    | :php               | "list(~) = $source;"     | "list(, $target)"
+  php_array   | :php               | "[~] = $source;"         | "$key => $target"
+  tuple       | :csharp            | "(~) = $source;"         | "(_, $target)"
+  record      | :dart              | "(~) = $source;"         | "$key: $target"
+  rust_tuple  | :rust              | "(~) = $source;"         | "[$target, ..]"
+  tie         | :cpp               | "std::tie(~) = $source;" | "*$target"
+}
+
+type Target = whole | element | field | own_field | special
+type Targets = List<Target> where 1 <= it.size <= 4
+
+// What may come before and after a statement. A header is gathered, and the rest isn't.
+table Setting | header: Str                | before: Str  | after: Str {
+  alone       | ""                         | ""           | ""
+  after_block | ""                         | `if (z) { }` | ""
+  in_block    | `if ($flag) {`             | "other();"   | "}"
+  bare_header | `if $flag[0] > $flag[1] {` | ""           | "}"
+  no_braces   | "while ($flag)"            | ""           | ""
+}
+
+fn present(lines: [Text]) -> List<Text> { lines.filter(line => line != "") }
+
+test "every target of an assignment is changed there, and no other name is" (targets: Targets) {
+  for several in Several.all {
+    dot = if several.language == :php { "->" } else { "." }
+    written = List.filled_by(targets.size, place => {
+      template: Text = match targets[place] {
+        :whole => "$target"
+        :element => "$target[$key + 1]"
+        :field => "$target{dot}rows[$key]{dot}mark"
+        :own_field => "$this{dot}target"
+        :special => several.special
+      }
+
+      label = if several == :object and targets[place] is not :whole | :special {
+        "key: "
+      } else {
+        ""
+      }
+
+      "{label}{template}".replace("target", "target{place}").replace("key", "key{place}")
+    })
+
+    assignment = several.form.replace("~", written.join(", "))
+    for setting in Setting.all {
+      body = present([
+        "$flag = 1;",
+        "$source = 2;",
+        setting.header,
+        setting.before,
+        assignment,
+        setting.after,
+      ])
+      flag: Text = if setting.header == "" { "" } else { "$flag = 1;" }
+      for place, target in targets {
+        name = if target == :own_field { written[place] } else { "$target{place}" }
+        expect gathered_for(name, body, several.language)
+          == present([flag, "$source = 2;", setting.header, assignment])
+        expect gathered_for("$key{place}", body, several.language) == []
+      }
+
+      expect gathered_for("$source", body, several.language) == ["$source = 2;"]
+    }
+  }
+}
