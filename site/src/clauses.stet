@@ -48,8 +48,20 @@ pub fn opens_block(code: [Token], ends: [Int], at: Int) -> Bool {
   if code[at].kind != :open(:curly) { return false }
   if items(ends, at + 1, ends[at]).any(item => code[item].text == ";") { return true }
   before = text_at(code, at - 1)
-  before is not "=" | "(" | "[" | "]" | "," | ":" | "?" | "||" | "??" | `{` | "return" | "import"
+  if before == "]" { return ends_bare_header(code, at) }
+  before is not "=" | "(" | "[" | "," | ":" | "?" | "||" | "??" | `{` | "return" | "import"
     and not keywords.binders.has(before)
+}
+
+// As the brace does in `if marks[i] > marks[j] {`, but not in `new int[2] {`.
+fn ends_bare_header(code: [Token], brace: Int) -> Bool {
+  for at, token in reverse code[..brace] {
+    if token.last_line < code[at + 1].line and can_end(token) { break }
+    if token.text is `{` | "}" | "new" { break }
+    if token.text is "if" | "for" | "while" | "switch" | "match" { return code[at + 1].text != "(" }
+  }
+
+  false
 }
 
 fn reach_after(code: [Token], ends: [Int], first: Int, item: Int) -> Reach {
@@ -58,11 +70,12 @@ fn reach_after(code: [Token], ends: [Int], first: Int, item: Int) -> Reach {
 
   keyword = if code[first].text == "else" and item > first { first + 1 } else { first }
   is_condition = item == keyword + 1 and code[item].text == "("
+  is_before_pattern = next.kind is :open(_) and text_at(code, ends[ends[item] + 1] + 1) == "="
+  is_before_body = is_condition and (can_begin(next) or is_before_pattern)
   match code[keyword].text {
     "case" | "default" if code[item].text == ":" => :until_next_label
     "else" | "do" if item == first and next.text != "if" => :next_statement
-    "if" | "elseif" | "for" | "foreach" | "while" if is_condition and can_begin(next) =>
-      :next_statement
+    "if" | "elseif" | "for" | "foreach" | "while" if is_before_body => :next_statement
     else => :nothing
   }
 }

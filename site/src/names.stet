@@ -1,6 +1,8 @@
 // Finds each mention of a name, and which variable it means.
+import ./clauses
 import ./keywords
-import ./outline { Outline }
+import ./outline { Outline, Statement }
+import ./targets { LeftSide }
 import ./tokens
 import ./writes
 
@@ -24,13 +26,16 @@ pub data Variable {
 pub data Mention { at: Int, use: Use, variable: Variable }
 
 pub fn mentions(parsed: Outline, source: Str) -> List<Mention> {
-  var found = unresolved(parsed, source)
+  left_sides = targets.find(parsed)
+  var found = unresolved(parsed, source, left_sides)
   var declared = Set<(Text, Scope)>()
   for mention in found {
-    // PHP declares a variable by assigning to it.
-    is_php_local = mention.use == :assigns and parsed.text(mention.at).starts_with("$")
-    if mention.use == :declares or is_php_local {
-      declared.add((mention.variable.name, declared_scope(parsed, mention.at)))
+    if mention.use == :declares {
+      // A pattern's own brackets don't make parameters of its names.
+      at = left_sides.get(mention.at)?.first else mention.at
+      declared.add((mention.variable.name, declared_scope(parsed, at)))
+    } else if mention.use == :assigns and parsed.text(mention.at).starts_with("$") {
+      declared.add((mention.variable.name, php_scope(parsed, mention.at)))
     }
   }
 
@@ -50,7 +55,7 @@ pub fn Variable.may_be(self, other: Variable) -> Bool {
   @name == other.name and (@scope == other.scope or is_neighbor)
 }
 
-fn unresolved(parsed: Outline, source: Str) -> List<Mention> {
+fn unresolved(parsed: Outline, source: Str, left_sides: Map<Int, LeftSide>) -> List<Mention> {
   var found = List<Mention>()
 
   // The statements and brackets that have declared something, so that `int a, b;` declares b.
@@ -64,15 +69,17 @@ fn unresolved(parsed: Outline, source: Str) -> List<Mention> {
 
     list = (parsed.owners[at], parsed.openers[at])
     if keywords.binders.has(parsed.keyword(at)) { lists.add(list) }
+    if begins_values(parsed, at) { _ = lists.swap_remove(list) }
     if not token.is_name { continue }
-    is_listed = lists.has(list)
-      and parsed.text(at - 1) == ","
-      and parsed.text(at + 1) is "=" | "," | ";" | "["
-    var use: Use = if writes.assigns(parsed, at) { :assigns } else { :reads }
-    if is_listed or writes.declares(parsed, at) {
+    left = left_sides.get(at)
+    var use: Use = if left is not none or writes.assigns(parsed, at) { :assigns } else { :reads }
+    if (lists.has(list) and is_listed(parsed, at)) or writes.declares(parsed, at, left) {
       use = :declares
       lists.add(list)
     }
+
+    // A lone _ throws a value away, so it doesn't tie one line to another.
+    if token.text == "_" and use != :declares and parsed.text(at + 1) is not "." | "(" { continue }
 
     // PHP's field `$total` is read as `$this->total`.
     variable = Variable { name: token.text.trim_prefix("$"), fields: fields_at(parsed, at) }
@@ -80,6 +87,25 @@ fn unresolved(parsed: Outline, source: Str) -> List<Mention> {
   }
 
   found
+}
+
+// As b is in `int a, b;`, and in Go's `var a, b int`.
+fn is_listed(parsed: Outline, at: Int) -> Bool {
+  if parsed.text(at - 1) != "," { return false }
+  if parsed.text(at + 1) is "=" | "," | ";" | "[" { return true }
+  statement = parsed.statement_at(at)
+  is_before_type = at < statement.last and parsed.code[at + 1].kind == :word
+  is_before_type and parsed.text(statement.first) == "var" and not parsed.is_in_brackets(at)
+}
+
+// After Go's `a, b :=` or `var a, b =`, the commas part values and not more names.
+fn begins_values(parsed: Outline, at: Int) -> Bool {
+  if parsed.text(at) != "=" { return parsed.text(at) == ":=" }
+  statement = parsed.statement_at(at)
+  if parsed.text(statement.first) != "var" or parsed.text(statement.last) == ";" { return false }
+  sides = clauses.items(parsed.ends, statement.first, statement.last).map(item => parsed.text(item))
+  commas = sides.split_where(text => text == "=").map(side => side.count(text => text == ","))
+  commas is [left, right] and 0 < left == right
 }
 
 // A method may use any field.
@@ -113,6 +139,17 @@ fn declared_scope(parsed: Outline, at: Int) -> Scope {
   })
 
   if is_parameter or statement.role == :control { return :header(parsed.owners[at]) }
+  scope_around(parsed, statement)
+}
+
+// PHP declares a variable by assigning to it. One that a loop's header sets is kept to that loop.
+fn php_scope(parsed: Outline, at: Int) -> Scope {
+  statement = parsed.statement_at(at)
+  if parsed.text(statement.first) is "for" | "while" { return :header(parsed.owners[at]) }
+  scope_around(parsed, statement)
+}
+
+fn scope_around(parsed: Outline, statement: Statement) -> Scope {
   parent = statement.parent else return :everywhere
   if parsed.statements[parent].role == :container { :everywhere } else { :body(parent) }
 }

@@ -39,6 +39,35 @@ test "a name is assigned in many ways, but not by a comparison" {
   expect named(:assigns, "a.push(x); x.slice(x); b.Add(x)", :javascript) == "a b"
 }
 
+test "a pattern's keys and default values aren't assigned" {
+  expect named(:assigns, `({ a, x: b, c = x, ...d } = x); [e = x, ...f] = x`, :javascript)
+    == "a b c d e f"
+  expect named(:assigns, `Point { a, x: b } = x;`, :rust) == "a b"
+}
+
+test "a comma or a bracket before = doesn't always make a list of targets" {
+  expect named(:assigns, "a = x, b = x; f(x, c = x); for (d = x, e = x;;) g[x][x] = x;", :c)
+    == "a b c d e g"
+  expect named(:assigns, `a[x, x] = 1; f(x, x) = 1; b = { [x] = 1, [x] = 2 };`, :cpp) == "a b"
+  expect named(:assigns, `f(new Map<K, V>() { [x] = 1, [x] = 2 }, new { x, a = 1 });`, :csharp)
+    == "a"
+  expect named(:assigns, "list[x] = 1; tie[x] = 1;", :java) == "list tie"
+  expect named(:assigns, `enum E { X, A = 1 }`, :c) == "A"
+  expect named(:assigns, "let a: [T; N] = x; let b: &mut [T] = x;", :rust) == ""
+}
+
+test "a list of targets declares only if it says so" {
+  source = "a, b, c := x, x, x\nvar d, e int = x, x\nfor i, j = x, x; x; k, l = x, x \{}"
+  expect named(:declares, source, :go) == "a b c d e"
+  expect named(:assigns, source, :go) == "i j k l"
+  expect named(:declares, "var a, b, c = x, x, x", :go) == "a b c"
+  expect named(:declares, "var a, b = x, c = x\nvar d, e = x, f;", :javascript) == "a b c d e f"
+  expect named(:declares, "auto& [a, b] = x; tie(x, x) = x;", :cpp) == "a b"
+  expect named(:declares, "(int a, var b) = x;", :csharp) == "a b"
+  expect named(:declares, "val (a: Int, b: Int) = x", :kotlin) == "a b"
+  expect named(:assigns, `function f({ size: n } = {}) {}`, :javascript) == ""
+}
+
 test "nothing is assigned in a string or a comment" {
   expect named(:assigns, `f("a = 1"); // b = 2`, :c) == ""
 }

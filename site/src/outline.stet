@@ -68,7 +68,16 @@ pub fn Outline.keyword(self, at: Int) -> Str {
   if @code.get(at)?.is_name == true { "" } else { @text(at) }
 }
 
+pub fn Outline.begins_line(self, at: Int) -> Bool {
+  at == 0 or @code[at - 1].last_line < @code[at].line
+}
+
 pub fn Outline.statement_at(self, at: Int) -> Statement { @statements[@owners[at]] }
+
+// Whether a token is inside brackets that its own statement opened.
+pub fn Outline.is_in_brackets(self, at: Int) -> Bool {
+  @openers[at] != @openers[@statement_at(at).first]
+}
 
 // The opener that this token closes, or else the token itself.
 pub fn Outline.group_start(self, at: Int) -> Int {

@@ -21,7 +21,13 @@ test "braces around data hold no statements" {
   expect headers(`typedef struct { int a; } B; c;`) == [`typedef struct {`, ">int a;", "c;"]
 }
 
+test "a header that ends in an index still has a block" {
+  expect headers(`if a[i] > a[j] { b() }`, language: :go) == [`if a[i] > a[j] {`, ">b()"]
+  expect headers(`if (a) b = new int[1] {c};`) == ["if (a)", `>b = new int[1] {c};`]
+}
+
 test "a header without braces holds the next statement" {
+  expect headers("if (a) [b, c] = d;") == ["if (a)", ">[b, c] = d;"]
   expect headers("for (;;)\n if (a) b;\n else c;\nd;")
     == ["for (;;)", ">if (a)", ">>b;", ">>else", ">>>c;", "d;"]
   expect headers("if (a);\nb;") == ["if (a);", "b;"]

@@ -1,5 +1,4 @@
 // The selections that a tap can widen through, such as from word to brackets to block.
-import ./keywords
 import ./outline { Outline }
 import ./tokens { Token }
 
@@ -77,7 +76,7 @@ fn candidates(parsed: Outline, tapped: Span) -> List<Rung> {
     if pair.shape != :curly { found.push(expression_at(parsed, pair.open)) }
   }
 
-  if touched is some(at) and is_operand(code[at]) { found.push(expression_at(parsed, at)) }
+  if touched is some(at) and tokens.is_operand(code[at]) { found.push(expression_at(parsed, at)) }
   if not code.is_empty() { found.push(between(code, 0, code.size - 1, :everything)) }
   found
 }
@@ -96,26 +95,17 @@ fn between(code: [Token], first: Int, last: Int, level: Level) -> Rung {
 
 fn is_later_branch(token: Token) -> Bool { token.text is "else" | "elseif" | "catch" | "finally" }
 
-fn is_operand(token: Token) -> Bool {
-  token.is_name or token.kind == :string or keywords.selves.has(token.text)
-}
-
 // The whole of a chain such as `class.students[i].name()`, from one of its words or openers.
 fn expression_at(parsed: Outline, at: Int) -> Rung {
   code = parsed.code
   var first = at, last = parsed.ends[at]
-  while first > 0 and are_chained(code[first - 1], code[first]) {
+  while first > 0 and tokens.are_chained(code[first - 1], code[first]) {
     first = parsed.group_start(first - 1)
   }
 
-  while last + 1 < code.size and are_chained(code[last], code[last + 1]) {
+  while last + 1 < code.size and tokens.are_chained(code[last], code[last + 1]) {
     last = parsed.ends[last + 1]
   }
 
   between(code, first, last, :expression)
-}
-
-fn are_chained(left: Token, right: Token) -> Bool {
-  if left.kind == :dot { return right.kind == :word }
-  (is_operand(left) or left.text is ")" | "]") and (right.kind == :dot or right.text is "(" | "[")
 }

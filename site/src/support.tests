@@ -267,3 +267,20 @@ test "every target of an assignment is changed there, and no other name is" (tar
     }
   }
 }
+
+test "a name that's made in brackets on the left is known after its statement" {
+  (line, language) = each(
+    ("let (x, (y, a)) = f();", Language.rust),
+    (`let Point { x, y: a } = f();`, Language.rust),
+    (`const { x: { y: [a] } } = f();`, Language.javascript),
+    (`if (list($x, $a) = f()) { }`, Language.php),
+    (`if ($a = f()) { }`, Language.php),
+  )
+  expect gathered_for("$a", [line], language) == [line]
+}
+
+test "two lines aren't tied by throwing values away" {
+  expect gathered_for("b", ["a, _ = f()", "b, _ = g()"], :go) == ["b, _ = g()"]
+  lodash: List<Text> = [`const _ = require("lodash");`, "b = _.sum(a);"]
+  expect gathered_for("b", lodash, :javascript) == lodash
+}

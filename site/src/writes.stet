@@ -1,6 +1,7 @@
 // Tells, from the tokens around a name, whether it's being declared or given a value.
 import ./keywords
 import ./outline { Outline }
+import ./targets { LeftSide }
 
 const assigners = keywords.set_of("= += -= *= /= %= &= |= ^= .= <<= >>= ??= **= ++ --")
 const after_declared = keywords.set_of(`= ; , ) : [ ( { => in of extends implements struct`)
@@ -12,16 +13,18 @@ const changing_methods = keywords.set_of(
 // These write to their first argument.
 const filling_functions = keywords.set_of("array_push fgets gets memset sort sprintf strcat strcpy")
 
-pub fn declares(parsed: Outline, at: Int) -> Bool {
+// `left` is given if the name is one of several targets.
+pub fn declares(parsed: Outline, at: Int, left: LeftSide?) -> Bool {
   (before, after) = (parsed.keyword(at - 1), parsed.text(at + 1))
   statement = parsed.statement_at(at)
   lead = parsed.text(statement.first)
   if lead == "import" { return after != "." }
   if is_member(parsed, at) { return false }
-  if before is "let" | "var" | "val" | "define" | "for" { return true }
+  if before is "let" | "var" | "val" | "define" { return true }
+  if before == "for" { return parsed.text(left?.assigner else (at + 1)) != "=" }
   if parsed.text(at).starts_with("--") { return after == ":" }
   if lead == "foreach" and before == "=>" { return true }
-  if after == ":=" or (after == "," and parsed.text(at + 3) == ":=") { return true }
+  if after == ":=" or (left is some(side) and declares_all(parsed, side)) { return true }
   if begins_type(parsed, at) { return false }
   if is_parameter(parsed, at) { return true }
 
@@ -32,6 +35,11 @@ pub fn declares(parsed: Outline, at: Int) -> Bool {
   }
 
   keywords.introduces_name(before) or ends_type(parsed, at - 1, is_in_header)
+}
+
+// A pattern may be a parameter with a default, as in `function f({ size: n } = {})`.
+fn declares_all(parsed: Outline, left: LeftSide) -> Bool {
+  left.is_declaration or is_parameter(parsed, left.first)
 }
 
 pub fn is_member(parsed: Outline, at: Int) -> Bool { parsed.code.get(at - 1)?.kind == :dot }
