@@ -57,3 +57,13 @@ test "PHP's list gives its names their values" {
     """
   expect copied_lines(ask_about(4, code)) == [2, 3, 4]
 }
+
+test "a name that's passed with out is changed" {
+  code = """
+    int age;
+    string typed = Console.ReadLine();
+    int.TryParse(typed, out age);
+    Console.WriteLine(age);
+    """
+  expect copied_lines(ask_about(4, code)) == [1, 2, 3, 4]
+}
