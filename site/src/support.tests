@@ -284,3 +284,46 @@ test "two lines aren't tied by throwing values away" {
   lodash: List<Text> = [`const _ = require("lodash");`, "b = _.sum(a);"]
   expect gathered_for("b", lodash, :javascript) == lodash
 }
+
+table Argument   | form: Str                             | is_changed: Bool {
+  plain          | "name"                                | false
+  product        | "out * name"                          | false
+  after_out      | "out, name"                           | false
+  index_of_ref   | "ref[name]"                           | false
+  read_only      | "in name"                             | false
+  by_out         | "out name"                            | true
+  by_ref         | "ref name"                            | true
+  labeled        | "result: out name"                    | true
+  element        | "ref name[key]"                       | true
+  field          | "out name.Rows[key].Mark"             | true
+  with_var       | "out var name"                        | true
+  with_type      | "out int name"                        | true
+  with_long_type | "out System.Map<string, int?>[] name" | true
+}
+
+type Arguments = List<Argument> where 1 <= it.size <= 4
+
+const calls = [
+  "Fill(~);", "bool ok = Reader.Fill(~);", "Check(1, Fill(~));", "if (!Fill(~)) return;",
+  `while (!Fill(~)) { }`, `do { } while (!Fill(~));`,
+]
+
+test "an argument is changed if it's marked out or ref, and not otherwise" (arguments: Arguments) {
+  written =
+    List.filled_by(arguments.size, place => arguments[place].form.replace("name", "name{place}"))
+  for form in calls {
+    call = form.replace("~", "{written.join(", ")}, source, 0")
+    body: List<Text> = ["string source = Read();", call]
+
+    // A few lines of C# may have no clue to their language.
+    for language in [Language.csharp, :javascript] {
+      for place, argument in arguments {
+        expect gathered_for("name{place}", body, language)
+          == if argument.is_changed { body } else { [] }
+      }
+
+      expect gathered_for("source", body, language) == body[..1]
+      expect gathered_for("key, out, ref", body, language) == []
+    }
+  }
+}
