@@ -75,7 +75,11 @@ fn unresolved(parsed: Outline, source: Str, left_sides: Map<Int, LeftSide>) -> L
     var use: Use = if left is not none or writes.assigns(parsed, at) { :assigns } else { :reads }
     if (lists.has(list) and is_listed(parsed, at)) or writes.declares(parsed, at, left) {
       use = :declares
-      lists.add(list)
+      if writes.is_declared_by_out(parsed, at) {
+        _ = lists.swap_remove(list)
+      } else {
+        lists.add(list)
+      }
     }
 
     // A lone _ throws a value away, so it doesn't tie one line to another.
@@ -132,6 +136,7 @@ fn names_in_holes(string: Str) -> List<Text> {
 
 fn declared_scope(parsed: Outline, at: Int) -> Scope {
   statement = parsed.statement_at(at)
+  if writes.is_declared_by_out(parsed, at) { return scope_around(parsed, statement) }
   is_parameter = writes.is_before_arrow(parsed, at) or parsed.openers_around(at).any(open => {
     open > statement.first
       and parsed.text(open) == "("

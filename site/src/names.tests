@@ -68,6 +68,19 @@ test "a list of targets declares only if it says so" {
   expect named(:assigns, `function f({ size: n } = {}) {}`, :javascript) == ""
 }
 
+test "out and ref assign an argument, and declare it only with a type" {
+  source = "F(out a, ref this.b, out int c, x, out var d, x, out string[] e);"
+  expect named(:assigns, source, :csharp) == "a b"
+  expect named(:declares, source, :csharp) == "c d e"
+}
+
+test "a variable may be named out or ref" {
+  source = "Writer out = f(ref, x); ref = g(out); h(out - x, ref[x], out.x); out << x;"
+  expect named(:declares, source, each(Language.csharp, Language.cpp)) == "out"
+  expect named(:assigns, source, :csharp) == "ref"
+  expect named(:assigns, "f(out to x, ref until 5)", :kotlin) == ""
+}
+
 test "nothing is assigned in a string or a comment" {
   expect named(:assigns, `f("a = 1"); // b = 2`, :c) == ""
 }

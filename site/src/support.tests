@@ -327,3 +327,14 @@ test "an argument is changed if it's marked out or ref, and not otherwise" (argu
     }
   }
 }
+
+test "an out or a ref that isn't before an argument changes nothing outside its statement" {
+  (line, language) = each(
+    (`void F(out int a) { a = 1; }`, Language.csharp),
+    ("delegate void F(out int a);", Language.csharp),
+    ("Reader f = (out int a) => a = 1;", Language.csharp),
+    (`match x { Some((ref a, y)) => a }`, Language.rust),
+    ("f(out to a)", Language.kotlin),
+  )
+  expect gathered_for("a", [line], language) == []
+}

@@ -10,6 +10,9 @@ const changing_methods = keywords.set_of(
   "add addall append clear insert pop push push_back put remove reverse set shift sort splice unshift"
 )
 
+// Kotlin's `f(out to name)` looks like C#'s `f(out string name)`.
+const infix_words = keywords.set_of("to until downTo step and or xor as is in of")
+
 // These write to their first argument.
 const filling_functions = keywords.set_of("array_push fgets gets memset sort sprintf strcat strcpy")
 
@@ -19,7 +22,7 @@ pub fn declares(parsed: Outline, at: Int, left: LeftSide?) -> Bool {
   statement = parsed.statement_at(at)
   lead = parsed.text(statement.first)
   if lead == "import" { return after != "." }
-  if is_member(parsed, at) { return false }
+  if is_member(parsed, at) or marks_argument(parsed, at - 1) { return false }
   if before is "let" | "var" | "val" | "define" { return true }
   if before == "for" { return parsed.text(left?.assigner else (at + 1)) != "=" }
   if parsed.text(at).starts_with("--") { return after == ":" }
@@ -28,7 +31,7 @@ pub fn declares(parsed: Outline, at: Int, left: LeftSide?) -> Bool {
   if begins_type(parsed, at) { return false }
   if is_parameter(parsed, at) { return true }
 
-  is_in_header = statement.role == :function and at < statement.header_last
+  is_in_header = is_in_signature(parsed, at)
   if is_in_header and at == statement.first and after == "(" { return true }
   if at == statement.first or not (after_declared.has(after) or at == statement.last) {
     return false
@@ -40,6 +43,11 @@ pub fn declares(parsed: Outline, at: Int, left: LeftSide?) -> Bool {
 // A pattern may be a parameter with a default, as in `function f({ size: n } = {})`.
 fn declares_all(parsed: Outline, left: LeftSide) -> Bool {
   left.is_declaration or is_parameter(parsed, left.first)
+}
+
+fn is_in_signature(parsed: Outline, at: Int) -> Bool {
+  statement = parsed.statement_at(at)
+  statement.role == :function and at < statement.header_last
 }
 
 pub fn is_member(parsed: Outline, at: Int) -> Bool { parsed.code.get(at - 1)?.kind == :dot }
@@ -109,7 +117,39 @@ pub fn assigns(parsed: Outline, at: Int) -> Bool {
     return changing_methods.has(parsed.text(next - 1).lower_ascii())
   }
 
+  first = if is_member(parsed, at) { at - 2 } else { at }
+  if marks_argument(parsed, first - 1) { return parsed.text(next) is "," | ")" | ";" }
   at > parsed.statement_at(at).first and is_filled(parsed, at)
+}
+
+// Whether this is an `out` or a `ref` that begins an argument, and not a parameter or a pattern.
+fn marks_argument(parsed: Outline, at: Int) -> Bool {
+  if (parsed.text(at - 1), parsed.text(at)) is not ("(" | "," | ":", "out" | "ref") { return false }
+  first = parsed.statement_at(at).first
+  not is_in_signature(parsed, at) and not parsed.openers_around(at).any(open => {
+    is_prototype = open - 2 >= first
+      and parsed.code[open - 1].is_name
+      and ends_type(parsed, open - 2, false)
+    is_prototype or (open >= first and parsed.text(parsed.ends[open] + 1) is "=>" | "=")
+  })
+}
+
+// Whether a name that's declared here is an argument, as in `f(out int age)`.
+pub fn is_declared_by_out(parsed: Outline, at: Int) -> Bool {
+  var depth = 0
+  for before in reverse parsed.statement_at(at).first..at {
+    if parsed.code[before].kind is :word | :dot and parsed.text(before) != "out" { continue }
+    match parsed.text(before) {
+      "out" => return marks_argument(parsed, before) and not infix_words.has(parsed.text(before + 1))
+      ">" | "]" => depth += 1
+      "<" | "[" => depth -= 1
+      "?" => {}
+      "," if depth > 0 => {}
+      else => break
+    }
+  }
+
+  false
 }
 
 // As in `++n`, `scanf("%d", &n)`, `cin >> n`, `gets(name)` and `getline(cin, name)`.
