@@ -1,5 +1,5 @@
 // Programs that students asked about, from pasting them to copying the message.
-import test_tabs { BrowserTab }
+import test_tabs { BrowserTab, css }
 import ./helpers { copied_lines, open_with }
 
 with test_tabs
@@ -66,4 +66,60 @@ test "a name that's passed with out is changed" {
     Console.WriteLine(age);
     """
   expect copied_lines(ask_about(4, code)) == [1, 2, 3, 4]
+}
+
+const graded = """
+  fun main() \{
+    val score = readln().toInt()
+    val bonus = 5
+    val grade = when \{
+      score > 70 -> "A"
+      else -> "F"
+    }
+    println(grade)
+  }
+  """
+
+test "a short when comes whole, with what it tests" {
+  expect copied_lines(ask_about(8, graded)) == [1, 2, 4, 5, 6, 7, 8]
+}
+
+test "branches are marked, unticked and cut like any supporting line" {
+  tab = ask_about(8, graded)
+  expect tab.texts(css(".choice small")) == [
+    "header", "declares score", "declares grade", "declares grade", "declares grade",
+    "declares grade", "selected",
+  ]
+  tab.click(css("#keep-6"))
+  expect copied_lines(tab) == [1, 2, 4, 5, 7, 8]
+  tab.type(css("#limit"), "3")
+  expect copied_lines(tab) == [5, 7, 8]
+}
+
+test "a short switch comes whole, with its subject" {
+  code = """
+    int day = 2;
+    String name = switch (day) \{
+      case 1 -> "Mon";
+      default -> "?";
+    };
+    System.out.println(name);
+    """
+  expect copied_lines(ask_about(6, code)) == [1, 2, 3, 4, 5, 6]
+}
+
+test "a long when is shown by its first line, with its subject" {
+  code = """
+    fun main() \{
+      val day = 2
+      val name = when (day) \{
+        1 -> "Mon"
+        2 -> "Tue"
+        3 -> "Wed"
+        else -> "?"
+      }
+      println(name)
+    }
+    """
+  expect copied_lines(ask_about(9, code)) == [1, 2, 3, 9]
 }
