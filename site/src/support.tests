@@ -338,3 +338,55 @@ test "an out or a ref that isn't before an argument changes nothing outside its 
   )
   expect gathered_for("a", [line], language) == []
 }
+
+// Assignments whose values have braces or branches. A line may end at any ~.
+table assignments(language: Language) -> List<Text> {
+  :kotlin            => [
+    "val v = when \{~$one > $two -> 1\n ok($three) -> 2\n else -> $four~}",
+    "val v = when ($one) \{~$two -> 1\n in 1 until $three -> \{~2 + $four~}~}",
+    `v += if ($one) {~$two * $three~}~else if (ok($four)) { 1 }~else {~2~}`,
+    `val v = if ($one)~$two~else if ($three)~1~else~$four`,
+    `val v = try {~$one~}~catch (e: Exception) {~$two~}~finally { $three }`,
+    `val v = $one.filter {~it > $two~}~.map { it * $three }~.take($four)`,
+  ]
+  :java              => [
+    `String v = switch ($one) {~case $two -> "a";~case 2, $three -> "b";~default -> {~yield $four;~}~};`,
+    `v = switch (f($one, $two)) {~case 1:~yield $three;~default:~yield $four;~};`,
+  ]
+  :csharp            => [
+    `var v = ($one, $two) switch {~(1, 2) => 1,~_ when $three => 2,~_ =>~$four~};`,
+    `var v = $one switch {~< $two => 1,~> $three => 2,~0 or $four => 3,~_ => 4~};`,
+    `var v = new Pupil($one) {~Name = $two,~Age = $three,~Mark =~$four~};`,
+  ]
+  :dart              => [`final v = switch ($one) {~> $two => 1,~$three => 2,~_ =>~$four,~};`]
+  :rust              => [
+    `let v = match $one[0] {~n if n > $two => 1,~0 => $three,~_ =>~$four,~};`,
+    `let v = if 9 > $one * $two {~$three * $four~}~else {~0~};`,
+    `let v = {~let n = $one;~let m = $two;~n +~m~};`,
+  ]
+  :php               => [`$v = match ($one) {~$two => 1,~2, $three => 2,~default =>~$four,~};`]
+  :go                => [`v := []int{~$one,~$two,~$three,~$four,~}`]
+  // This is the guess for a few lines of Rust.
+  :javascript        => [`let v = match $one {~1 => $two,~2 => $three,~3 => 0,~_ => $four,~};`]
+  :c or :cpp or :css => []
+}
+
+test "an assignment of up to five lines comes whole, and each gathered line is followed" (
+  line_ends: u8,
+) {
+  inputs = ["$one", "$two", "$three", "$four"]
+  for language in Language.all {
+    for form in assignments(language) {
+      var text = ""
+      for index, piece in form.split('~') {
+        text += "{piece}{if (line_ends >> index) & 1 == 1 { "\n" } else { " " }}"
+      }
+
+      lines = text.trim().lines().map(line => copy line)
+      shown = if lines.size <= 5 { lines[..] } else { lines[..1] }
+      needed = inputs.filter(name => shown.any(line => line.contains(name)))
+      body = inputs.map(name => "{name} = 0;") + lines + ["other();"]
+      expect gathered_for("$v", body, language) == needed.map(name => "{name} = 0;") + shown.list()
+    }
+  }
+}
