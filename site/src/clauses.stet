@@ -47,6 +47,7 @@ pub fn text_at(code: [Token], at: Int) -> Str {
 pub fn opens_block(code: [Token], ends: [Int], at: Int) -> Bool {
   if code[at].kind != :open(:curly) { return false }
   if items(ends, at + 1, ends[at]).any(item => code[item].text == ";") { return true }
+  if text_at(code, ends[at] + 1) == "=" { return false }
   before = text_at(code, at - 1)
   if before == "]" { return ends_bare_header(code, at) }
   before is not "=" | "(" | "[" | "," | ":" | "?" | "||" | "??" | `{` | "return" | "import"
@@ -86,6 +87,7 @@ fn stops_after(code: [Token], ends: [Int], first: Int, item: Int) -> Bool {
   is_line_end = next.line > last.last_line
   is_control = keywords.control.has(code[first].text)
   if last.kind == :markup or next.kind == :markup { return true }
+  if value_goes_on(code, ends, first, item) { return false }
 
   if opens_block(code, ends, item) {
     if is_control or is_line_end { return true }
@@ -101,6 +103,41 @@ fn stops_after(code: [Token], ends: [Int], first: Int, item: Int) -> Bool {
 
   // Some languages need no semicolons, and in the others they get forgotten.
   is_line_end and (can_end(last) or code[first].text == "#") and can_begin(next)
+}
+
+// The items of the value that a clause assigns or returns, given the clause's own items.
+pub fn value_in(code: [Token], clause: [Int]) -> List<Int>? {
+  lead = code[clause[0]].text
+  if keywords.control.has(lead) or lead is "<" | "#" | "template" { return none }
+  for index, item in clause {
+    token = code[item]
+    if keywords.functions.has(token.text) and not token.is_name { break }
+    if keywords.assigners.has(token.text) or token.text is ":=" | "return" {
+      return clause[index + 1..].list()
+    }
+  }
+
+  none
+}
+
+// A value runs on through its branches, and through a chain of calls that take blocks.
+fn value_goes_on(code: [Token], ends: [Int], first: Int, item: Int) -> Bool {
+  last = code[ends[item]]
+  next = code[ends[item] + 1]
+  is_joint = (next.text is "else" | "catch" | "finally" and last.text != ";")
+    or last.text == "else"
+    or (last.text == ")" and text_at(code, item - 1) == "if")
+    or (last.text == "}" and next.kind == :dot)
+  if not is_joint { return false }
+
+  value = value_in(code, items(ends, first, item)) else return false
+  match next.text {
+    // Kotlin's `else ->` is the last branch of a `when`.
+    "else" => text_at(code, ends[item] + 2) != "->"
+      and value.count(at => code[at].text == "if") > value.count(at => code[at].text == "else")
+    "catch" | "finally" => value.any(at => code[at].text == "try")
+    else => true
+  }
 }
 
 fn can_end(token: Token) -> Bool {

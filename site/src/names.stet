@@ -175,5 +175,5 @@ fn look_up(parsed: Outline, declared: Set<(Text, Scope)>, name: Str, at: Int) ->
 
 // A simple statement that holds others has a callback in it, and so counts as a function.
 fn function_around(parsed: Outline, at: Int) -> Int? {
-  parsed.statements_around(at)[1..].first_where(statement => statement.role != :control)?.first
+  parsed.statements_around(at)[1..].first_where(it => it.role is not :control | :value)?.first
 }

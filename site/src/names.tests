@@ -102,3 +102,9 @@ test "one language's keyword is another's name" {
   expect named(:declares, `fun f() { val a = b }`, :kotlin) == "f a"
   expect named(:declares, `for i, n := range all {}`, :go) == "i n"
 }
+
+test "a branch's arrow has no parameters, but a lambda in a branch does" {
+  source = `switch (x) { case MAX -> f(a -> x); case Circle b -> x; default: x = c -> x; }`
+  expect named(:declares, source, :java) == "a b c"
+  expect named(:declares, `val a = when { x -> 1 }.let { b -> x }`, :kotlin) == "a b"
+}

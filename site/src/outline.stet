@@ -4,8 +4,9 @@ import ./clauses { Clause }
 import ./keywords
 import ./tokens { Token }
 
-// A container is a class or the like. Any other header that isn't control counts as a function's.
-pub type Role = simple | control | function | container
+// A container is a class or the like. A value's block is part of what's assigned or returned, as in
+// `val grade = when {`. Any other header that isn't control counts as a function's.
+pub type Role = simple | control | value | function | container
 
 // All but `parent` are positions in the outline's `code`.
 pub data Statement {
@@ -173,5 +174,23 @@ fn role_of(code: [Token], items: [Int], brace: Int?) -> Role {
     code[at].text == "class" or (keywords.containers.has(code[at].text) and not has_parameters)
   })
 
-  if is_container { :container } else { :function }
+  if is_container { return :container }
+  value = clauses.value_in(code, header) else return :function
+
+  // Braces alone are a block in Rust, where a semicolon follows, and a lambda in Kotlin.
+  is_lambda = value.is_empty() and code[items[items.size - 1]].text != ";"
+  if is_lambda or begins_function(value.map(at => code[at])) { :function } else { :value }
+}
+
+// Whether a value is a function, given its items before the brace.
+fn begins_function(value: [Token]) -> Bool {
+  match value.map(token => token.text) {
+    ["|" | "||", ..] | ["move", "|" | "||", ..] | ["delegate"] | ["delegate" | "[", "(", ..] => true
+    ["(" | "["] | ["(", "async" | "const" | "noexcept", ..] => true
+    else => value.any(token => {
+      token.kind == :arrow
+        or token.text == "=>"
+        or (keywords.functions.has(token.text) and not token.is_name)
+    })
+  }
 }

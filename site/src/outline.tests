@@ -52,6 +52,12 @@ test "a line ends a statement unless it plainly goes on" {
     == [`for i := 0; i < n; i++ {`, ">a()"]
 }
 
+test "a value keeps its own branches, and no others" {
+  expect headers("a = if (b) c\nelse d\ne", language: :kotlin) == ["a = if (b) c\nelse d", "e"]
+  expect headers("if (a) b = if (c) 1 else 2\nelse d", language: :kotlin)
+    == ["if (a)", ">b = if (c) 1 else 2", ">else", ">>d"]
+}
+
 test "a header says what its block is" {
   found = Outline(tokens.scan(`class A { struct B *f() { if (c) { d; } } }`, :cpp))
   expect found.statements.map(statement => statement.role)

@@ -79,7 +79,7 @@ fn Search.add_write(edit self, parsed: Program, write: Mention) {
   token = parsed.outline.code[write.at]
   reason: Reason = if write.use == :declares { :declares(token.text) } else { :sets(token.text) }
   @add_line(token.line, reason)
-  for line in header_lines(parsed, parsed.outline.statement_at(write.at)) {
+  for line in written_lines(parsed, parsed.outline.statement_at(write.at)) {
     @add_line(line, reason)
   }
 
@@ -94,8 +94,20 @@ fn Search.add_headers(edit self, parsed: Program, at: Int) {
   }
 }
 
+// A value's block is part of the write. Any other block, such as a function's, is left out.
+fn written_lines(parsed: Program, statement: Statement) -> List<Int> {
+  if statement.role != :value { return header_lines(parsed, statement) }
+  lines_if_few(parsed, statement.first, statement.last) else header_lines(parsed, statement)
+}
+
 fn header_lines(parsed: Program, statement: Statement) -> List<Int> {
-  first = parsed.outline.code[statement.first].line
-  count = parsed.outline.code[statement.header_last].last_line - first + 1
-  List.filled_by(if count > max_statement_lines { 1 } else { count }, offset => first + offset)
+  lines_if_few(parsed, statement.first, statement.header_last)
+    else [parsed.outline.code[statement.first].line]
+}
+
+// The lines from one token through another, unless they're too many to show.
+fn lines_if_few(parsed: Program, from: Int, to: Int) -> List<Int>? {
+  first = parsed.outline.code[from].line
+  count = parsed.outline.code[to].last_line - first + 1
+  if count > max_statement_lines { none } else { List.filled_by(count, offset => first + offset) }
 }

@@ -390,3 +390,34 @@ test "an assignment of up to five lines comes whole, and each gathered line is f
     }
   }
 }
+
+test "a function is shown by its header, even if it's assigned or its body is branches" {
+  (header, language) = each(
+    (`const f = (n) => {`, Language.javascript),
+    (`$f = function ($n) {`, Language.php),
+    (`f := func(n int) int {`, Language.go),
+    (`auto f = [&](int n) -> int {`, Language.cpp),
+    (`let f = move |n| {`, Language.rust),
+    (`var f = (n) async {`, Language.dart),
+    (`Rule f = delegate (int n) {`, Language.csharp),
+    (`int f(int n) => n switch {`, Language.csharp),
+    (`Rule f = n -> switch (n) {`, Language.java),
+    (`fun f(n: Int) = when (n) {`, Language.kotlin),
+  )
+  expect gathered_for("$f(1)", ["$a = 0;", header, "g($a);", "};"], language) == [header]
+}
+
+test "the subject of the branches around a selection is followed" {
+  header = each(`val name = when (day) {`, `return when (day) {`, `fun name() = when (f(day)) {`)
+  check(
+    """
+      val day = 2            // declares day
+      val other = 3
+      {header}               // header
+        1 -> other
+        «else -> "?"»
+      }
+      """,
+    language: :kotlin,
+  )
+}

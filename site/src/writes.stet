@@ -1,9 +1,8 @@
 // Tells, from the tokens around a name, whether it's being declared or given a value.
 import ./keywords
-import ./outline { Outline }
+import ./outline { Outline, Statement }
 import ./targets { LeftSide }
 
-const assigners = keywords.set_of("= += -= *= /= %= &= |= ^= .= <<= >>= ??= **= ++ --")
 const after_declared = keywords.set_of(`= ; , ) : [ ( { => in of extends implements struct`)
 
 const changing_methods = keywords.set_of(
@@ -29,13 +28,15 @@ pub fn declares(parsed: Outline, at: Int, left: LeftSide?) -> Bool {
   if lead == "foreach" and before == "=>" { return true }
   if after == ":=" or (left is some(side) and declares_all(parsed, side)) { return true }
   if begins_type(parsed, at) { return false }
+
+  // A branch tests a name, unless a type comes first, as in `case Circle c ->`.
+  if ends_test(parsed, at) { return parsed.code[at - 1].is_name and begins_type(parsed, at - 1) }
   if is_parameter(parsed, at) { return true }
 
   is_in_header = is_in_signature(parsed, at)
   if is_in_header and at == statement.first and after == "(" { return true }
-  if at == statement.first or not (after_declared.has(after) or at == statement.last) {
-    return false
-  }
+  is_last = at == statement.last and not is_result(parsed, statement)
+  if at == statement.first or not (after_declared.has(after) or is_last) { return false }
 
   keywords.introduces_name(before) or ends_type(parsed, at - 1, is_in_header)
 }
@@ -45,9 +46,20 @@ fn declares_all(parsed: Outline, left: LeftSide) -> Bool {
   left.is_declaration or is_parameter(parsed, left.first)
 }
 
+// This leaves out what a function's body tests before its brace, as in `fun f() = when (day) {`.
 fn is_in_signature(parsed: Outline, at: Int) -> Bool {
   statement = parsed.statement_at(at)
-  statement.role == :function and at < statement.header_last
+  if statement.role != :function or at >= statement.header_last { return false }
+  not parsed.openers_around(at).any(open => {
+    open > statement.first and parsed.keyword(open - 1) is "if" | "when" | "switch"
+  })
+}
+
+// A block's result ends it with no semicolon. So `{ price * count }` doesn't declare a pointer.
+fn is_result(parsed: Outline, statement: Statement) -> Bool {
+  parsed.text(statement.last) != ";"
+    and parsed.text(statement.last + 1) == "}"
+    and parsed.statements_around(statement.first).any(around => around.role == :value)
 }
 
 pub fn is_member(parsed: Outline, at: Int) -> Bool { parsed.code.get(at - 1)?.kind == :dot }
@@ -70,12 +82,32 @@ fn is_parameter(parsed: Outline, at: Int) -> Bool {
     is_list = is_before_arrow(parsed, parsed.ends[open])
       or before is "function" | "catch"
       or keywords.binders.has(before)
-      or (statement.role == :function and open < statement.header_last)
+      or is_in_signature(parsed, at)
     open > statement.first and is_list
   })
 }
 
-pub fn is_before_arrow(parsed: Outline, at: Int) -> Bool { parsed.code.get(at + 1)?.kind == :arrow }
+// Whether a lambda's arrow comes next.
+pub fn is_before_arrow(parsed: Outline, at: Int) -> Bool {
+  parsed.code.get(at + 1)?.kind == :arrow and not ends_test(parsed, at)
+}
+
+// Whether a branch's arrow comes next, as it does after `pass` in `when { score > pass -> … }`.
+fn ends_test(parsed: Outline, at: Int) -> Bool {
+  if parsed.code.get(at + 1)?.kind != :arrow and parsed.text(at + 1) != "=>" { return false }
+  before = parsed.text(parsed.group_start(at) - 1)
+  if keywords.assigners.has(before) or before is "return" | "async" | "->" | "=>" { return false }
+
+  var item = parsed.openers[at + 1] else return false
+  if parsed.text(item) != `{` { return false }
+  first = parsed.statement_at(item).first
+  while item > first and parsed.text(item - 1) is not "(" | "[" | `{` | "}" | "=" {
+    item = parsed.group_start(item - 1)
+    if parsed.text(item) is "when" | "switch" | "match" { return true }
+  }
+
+  false
+}
 
 // Whether this token ends a type, such as `Student`, `int[]`, `List<Student>` or `char *`.
 fn ends_type(parsed: Outline, last: Int, is_in_header: Bool) -> Bool {
@@ -84,12 +116,15 @@ fn ends_type(parsed: Outline, last: Int, is_in_header: Bool) -> Bool {
   token = parsed.code.get(at) else return false
   if token.text == "]" { return parsed.text(at - 1) == "[" }
   if token.text == ">" { return ends_type_arguments(parsed, at) }
-  if not token.is_name { return keywords.types.has(token.text) }
+
+  // `match` is a name in JavaScript, which a few lines of Rust may be taken for.
+  if not token.is_name or token.text == "match" { return keywords.types.has(token.text) }
 
   // Anywhere else, `a * b` multiplies.
+  statement = parsed.statement_at(at)
   at == last
     or is_in_header
-    or at == parsed.statement_at(at).first
+    or (at == statement.first and not is_result(parsed, statement))
     or parsed.text(at - 1) is "struct" | "const"
 }
 
@@ -111,7 +146,8 @@ pub fn assigns(parsed: Outline, at: Int) -> Bool {
     next = if parsed.text(next) == "[" { parsed.ends[next] + 1 } else { next + 2 }
   }
 
-  if assigners.has(parsed.text(next)) and parsed.owners[next] == parsed.owners[at] { return true }
+  is_assigner = keywords.assigners.has(parsed.text(next)) or parsed.text(next) is "++" | "--"
+  if is_assigner and parsed.owners[next] == parsed.owners[at] { return true }
   is_method_call = next > at + 1 and parsed.text(next) == "("
   if is_method_call {
     return changing_methods.has(parsed.text(next - 1).lower_ascii())
