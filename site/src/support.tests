@@ -421,3 +421,19 @@ test "the subject of the branches around a selection is followed" {
     language: :kotlin,
   )
 }
+
+test "what a PHP loop's header assigns is known after it, but not in another loop that does" {
+  line = each(`while ($a = f()) { }`, `while (list($x, $a) = f()) { }`, `for ($a = 0; f();) { }`)
+  expect gathered_for("$a", [line], :php) == [line]
+  expect gathered_for("$a", [line, "while ($a = g())"], :php) == ["while ($a = g())"]
+}
+
+test "a pointer in brackets is a target" {
+  (line, language) = each(
+    ("(*a)[i], x = 1, 2", Language.go),
+    ("(*a).mark[i] = 1;", Language.c),
+    ("(*a)++;", Language.c),
+  )
+  expect gathered_for("a", [line], language) == [line]
+  expect gathered_for("i", [line, "f(*i).mark = 1;"], language) == []
+}
