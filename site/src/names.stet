@@ -21,6 +21,8 @@ pub data Variable {
   scope: Scope = :everywhere,
   // The first token of the function in which it's mentioned.
   function: Int? = none,
+  // PHP declares a variable by assigning to it, and it then lasts until its function ends.
+  is_php_local: Bool = false,
 }
 
 pub data Mention { at: Int, use: Use, variable: Variable }
@@ -34,7 +36,7 @@ pub fn mentions(parsed: Outline, source: Str) -> List<Mention> {
       // A pattern's own brackets don't make parameters of its names.
       at = left_sides.get(mention.at)?.first else mention.at
       declared.add((mention.variable.name, declared_scope(parsed, at)))
-    } else if mention.use == :assigns and parsed.text(mention.at).starts_with("$") {
+    } else if mention.variable.is_php_local {
       declared.add((mention.variable.name, php_scope(parsed, mention.at)))
     }
   }
@@ -51,7 +53,8 @@ pub fn mentions(parsed: Outline, source: Str) -> List<Mention> {
 // have the same name count as one, since declaring it twice is often the very mistake.
 pub fn Variable.may_be(self, other: Variable) -> Bool {
   if other.fields is :one(_) and @fields != :all and @fields != other.fields { return false }
-  is_neighbor = @function == other.function and other.scope is not :header(_)
+  is_in_reach = other.scope is not :header(_) or (other.is_php_local and @scope is not :header(_))
+  is_neighbor = @function == other.function and is_in_reach
   @name == other.name and (@scope == other.scope or is_neighbor)
 }
 
@@ -86,7 +89,12 @@ fn unresolved(parsed: Outline, source: Str, left_sides: Map<Int, LeftSide>) -> L
     if token.text == "_" and use != :declares and parsed.text(at + 1) is not "." | "(" { continue }
 
     // PHP's field `$total` is read as `$this->total`.
-    variable = Variable { name: token.text.trim_prefix("$"), fields: fields_at(parsed, at) }
+    variable = Variable {
+      name: token.text.trim_prefix("$"),
+      fields: fields_at(parsed, at),
+      is_php_local: use == :assigns and token.text.starts_with("$"),
+    }
+
     found.push(Mention { at, use, variable })
   }
 
@@ -147,7 +155,7 @@ fn declared_scope(parsed: Outline, at: Int) -> Scope {
   scope_around(parsed, statement)
 }
 
-// PHP declares a variable by assigning to it. One that a loop's header sets is kept to that loop.
+// What a loop's header sets belongs to that loop, so that another loop's counter is left out.
 fn php_scope(parsed: Outline, at: Int) -> Scope {
   statement = parsed.statement_at(at)
   if parsed.text(statement.first) is "for" | "while" { return :header(parsed.owners[at]) }

@@ -78,12 +78,19 @@ fn names_in(parsed: Outline, first: Int, last: Int) -> List<Int> {
         continue
       }
 
-      name = if keywords.selves.has(parsed.text(start)) { start + 2 } else { start }
+      has_prefix = keywords.selves.has(parsed.text(start)) or is_pointer_in_brackets(parsed, start + 2)
+      name = if has_prefix { start + 2 } else { start }
       if name <= end and parsed.code[name].is_name and not is_type(parsed, name) { found.push(name) }
     }
   }
 
   found
+}
+
+// As `heap` is in `(*heap)[i]`, but not in `f(*heap)[i]`.
+pub fn is_pointer_in_brackets(parsed: Outline, name: Int) -> Bool {
+  (parsed.text(name - 2), parsed.text(name - 1), parsed.text(name + 1)) is ("(", "*", ")")
+    and operand_start(parsed, name + 1) == name - 2
 }
 
 // As `Int` is in Kotlin's `val (a: Int, b: Int) = pair`.

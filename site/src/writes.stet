@@ -141,7 +141,7 @@ pub fn assigns(parsed: Outline, at: Int) -> Bool {
   // `a.value = 1` is a write to a, and says nothing about `b.value`.
   if is_member(parsed, at) and not keywords.selves.has(parsed.text(at - 2)) { return false }
 
-  var next = at + 1
+  var next = if targets.is_pointer_in_brackets(parsed, at) { at + 2 } else { at + 1 }
   while parsed.text(next) == "[" or is_member(parsed, next + 1) {
     next = if parsed.text(next) == "[" { parsed.ends[next] + 1 } else { next + 2 }
   }
