@@ -437,3 +437,14 @@ test "a pointer in brackets is a target" {
   expect gathered_for("a", [line], language) == [line]
   expect gathered_for("i", [line, "f(*i).mark = 1;"], language) == []
 }
+
+const scraps = `( ) [ ] { } , , ; : . = = := => -> * & < > a A _ this "" if else for when switch try catch var new list out ref`
+
+test "lines can be gathered from any jumble of code" (picks: List<u8>, language: Language) {
+  words = scraps.words().list().map(word => "{word} ") + ["\n", "\n  "]
+  parsed = Program(picks.map(pick => words[pick % words.size]).join(""), language)
+  for line in 1..=parsed.lines.size {
+    found = gather(parsed, parsed.span_of(Lines { first: line, last: line }))
+    expect found.keys().all(earlier => 1 <= earlier < line)
+  }
+}
