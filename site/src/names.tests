@@ -60,6 +60,7 @@ test "a list of targets declares only if it says so" {
   source = "a, b, c := x, x, x\nvar d, e int = x, x\nfor i, j = x, x; x; k, l = x, x \{}"
   expect named(:declares, source, :go) == "a b c d e"
   expect named(:assigns, source, :go) == "i j k l"
+  expect named(:declares, `x[x] { a, b := x }; x: c, d := x`, :go) == "a b c d"
   expect named(:declares, "var a, b, c = x, x, x", :go) == "a b c"
   expect named(:declares, "var a, b = x, c = x\nvar d, e = x, f;", :javascript) == "a b c d e f"
   expect named(:declares, "auto& [a, b] = x; tie(x, x) = x;", :cpp) == "a b"

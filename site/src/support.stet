@@ -56,6 +56,8 @@ type Search {
   selected: Lines,
   by_line: Map<Int, List<Mention>>,
   found: Map<Int, Reason> = Map(),
+  // The positions of the writes that were added, since many variables may lead to the same one.
+  added_writes: Set<Int> = Set(),
   // The variables whose writes haven't been looked for yet.
   waiting: Deque<Variable> = Deque(),
 }
@@ -76,6 +78,8 @@ fn Search.add_line(edit self, line: Int, reason: Reason) {
 
 // A write comes with its own headers, or one that's in an `if` would seem to happen every time.
 fn Search.add_write(edit self, parsed: Program, write: Mention) {
+  if @added_writes.has(write.at) { return }
+  @added_writes.add(write.at)
   token = parsed.outline.code[write.at]
   reason: Reason = if write.use == :declares { :declares(token.text) } else { :sets(token.text) }
   @add_line(token.line, reason)

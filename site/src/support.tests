@@ -448,3 +448,8 @@ test "lines can be gathered from any jumble of code" (picks: List<u8>, language:
     expect found.keys().all(earlier => 1 <= earlier < line)
   }
 }
+
+test "a name that's declared at each of a thousand depths doesn't hang the page" {
+  parsed = Program(`{ a := f() `.repeat(1000) + "\n  g(a)", :go)
+  expect gather(parsed, parsed.span_of(Lines { first: 1, last: 2 })).is_empty()
+}

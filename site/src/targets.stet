@@ -14,7 +14,7 @@ pub fn find(parsed: Outline) -> Map<Int, LeftSide> {
   for assigner, token in parsed.code {
     if token.text is not "=" | ":=" or assigner == parsed.statement_at(assigner).first { continue }
     first = pattern_start(parsed, assigner) else list_start(parsed, assigner) else continue
-    if is_among_data(parsed, first) { continue }
+    if token.text == "=" and is_among_data(parsed, first) { continue }
     is_declaration = token.text == ":=" or follows_binder(parsed, first)
     for name in names_in(parsed, first, assigner - 1) {
       found[name] = LeftSide { first, assigner, is_declaration }
@@ -45,8 +45,9 @@ fn is_pattern(parsed: Outline, first: Int, last: Int) -> Bool {
 }
 
 fn list_start(parsed: Outline, assigner: Int) -> Int? {
-  // In brackets, commas part arguments, as in `f(a, size = 2)`.
-  if parsed.is_in_brackets(assigner) { return none }
+  // Only targets come before `:=`. But in `f(a, size = 2)` the comma parts arguments.
+  is_sure = parsed.text(assigner) == ":="
+  if parsed.is_in_brackets(assigner) and not is_sure { return none }
   statement = parsed.statement_at(assigner)
   var first = assigner + 1, count = 0
   while count == 0 or (first - 1 > statement.first and parsed.text(first - 1) == ",") {
@@ -56,7 +57,8 @@ fn list_start(parsed: Outline, assigner: Int) -> Int? {
   }
 
   // Anywhere else the first one ends a value, as in `x = a, b = 2`.
-  can_begin = first == statement.first
+  can_begin = is_sure
+    or first == statement.first
     or parsed.text(first - 1) is "if" | "for" | "switch" | "case" | ";"
     or (parsed.text(first) == "*" and parsed.begins_line(first))
   if count > 1 and can_begin { first } else { none }
@@ -78,9 +80,12 @@ fn names_in(parsed: Outline, first: Int, last: Int) -> List<Int> {
         continue
       }
 
-      has_prefix = keywords.selves.has(parsed.text(start)) or is_pointer_in_brackets(parsed, start + 2)
+      has_prefix =
+        keywords.selves.has(parsed.text(start)) or is_pointer_in_brackets(parsed, start + 2)
       name = if has_prefix { start + 2 } else { start }
-      if name <= end and parsed.code[name].is_name and not is_type(parsed, name) { found.push(name) }
+      if name <= end and parsed.code[name].is_name and not is_type(parsed, name) {
+        found.push(name)
+      }
     }
   }
 
@@ -130,7 +135,8 @@ fn is_among_data(parsed: Outline, at: Int) -> Bool {
 
   var first = open
   while first > holder.first
-      and (parsed.code[first - 1].is_name or parsed.text(first - 1) is ")" | "<" | ">" | "," | ".") {
+      and (parsed.code[first - 1].is_name
+        or parsed.text(first - 1) is ")" | "<" | ">" | "," | ".") {
     first = parsed.group_start(first - 1)
   }
 

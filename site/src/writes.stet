@@ -30,7 +30,10 @@ pub fn declares(parsed: Outline, at: Int, left: LeftSide?) -> Bool {
   if begins_type(parsed, at) { return false }
 
   // A branch tests a name, unless a type comes first, as in `case Circle c ->`.
-  if ends_test(parsed, at) { return parsed.code[at - 1].is_name and begins_type(parsed, at - 1) }
+  if ends_test(parsed, at) {
+    return parsed.code[at - 1].is_name and begins_type(parsed, at - 1)
+  }
+
   if is_parameter(parsed, at) { return true }
 
   is_in_header = is_in_signature(parsed, at)
@@ -163,9 +166,8 @@ fn marks_argument(parsed: Outline, at: Int) -> Bool {
   if (parsed.text(at - 1), parsed.text(at)) is not ("(" | "," | ":", "out" | "ref") { return false }
   first = parsed.statement_at(at).first
   not is_in_signature(parsed, at) and not parsed.openers_around(at).any(open => {
-    is_prototype = open - 2 >= first
-      and parsed.code[open - 1].is_name
-      and ends_type(parsed, open - 2, false)
+    is_prototype =
+      open - 2 >= first and parsed.code[open - 1].is_name and ends_type(parsed, open - 2, false)
     is_prototype or (open >= first and parsed.text(parsed.ends[open] + 1) is "=>" | "=")
   })
 }
@@ -176,7 +178,8 @@ pub fn is_declared_by_out(parsed: Outline, at: Int) -> Bool {
   for before in reverse parsed.statement_at(at).first..at {
     if parsed.code[before].kind is :word | :dot and parsed.text(before) != "out" { continue }
     match parsed.text(before) {
-      "out" => return marks_argument(parsed, before) and not infix_words.has(parsed.text(before + 1))
+      "out" =>
+        return marks_argument(parsed, before) and not infix_words.has(parsed.text(before + 1))
       ">" | "]" => depth += 1
       "<" | "[" => depth -= 1
       "?" => {}
