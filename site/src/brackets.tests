@@ -52,4 +52,7 @@ test "in balanced code, every bracket gets its own partner" (steps: List<Step>) 
   }
 
   expect groups(source) == expected
+
+  // The claims about balanced code would say nothing if this were false. It's slow on long code.
+  claim if steps.size <= 50 { is_balanced(tokens.scan(source, :c)) }
 }
