@@ -57,6 +57,21 @@ pub fn Draft.forget_adjustments(edit self) {
 
 // It's empty if nothing is selected.
 pub fn ladder(parsed: Program, anchor: Anchor?) -> List<Rung> {
+  // Whichever token is tapped, there's a selection, and every width of it holds that token.
+  claim every token in parsed.tokens {
+    if anchor == Anchor.token(token.start) {
+      not result.is_empty() and every rung in result { rung.span.holds(selection.span_of(token)) }
+    }
+  }
+
+  // Tapped lines are selected just as they are, and every wider selection holds them.
+  claim if anchor is some(:lines(lines)) and 1 <= lines.first and lines.last <= parsed.lines.size {
+    result.first()?.span == parsed.span_of(lines)
+      and every rung in result { rung.span.holds(result[0].span) }
+  }
+
+  claim selection.only_widens(result)
+
   match anchor {
     some(:token(start)) => {
       token = parsed.tokens.first_where(it => it.start == start) else return []
@@ -75,6 +90,13 @@ pub fn ladder(parsed: Program, anchor: Anchor?) -> List<Rung> {
 // A tap inside the selection widens it. Any other tap begins a new one, and so does a tap on a
 // selection that can't get any wider.
 pub fn Draft.tap_token(edit self, parsed: Program, start: Int) {
+  // After a tap on a token, the place that was tapped is selected.
+  claim if any token in parsed.tokens { token.start == start } {
+    if ladder(parsed, @anchor) returns widths {
+      widths.get(@rung) is some(rung) and rung.span.start <= start < rung.span.end
+    }
+  }
+
   rungs = ladder(parsed, @anchor)
   is_inside = rungs.get(@rung) is some(rung) and rung.span.start <= start < rung.span.end
   if is_inside and @rung + 1 < rungs.size { @rung += 1 } else { @select(:token(start)) }

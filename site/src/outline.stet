@@ -35,6 +35,9 @@ pub data Outline {
 }
 
 pub fn Outline.new(all: [Token]) -> Outline {
+  claim every token in all { result.code.has(token) or result.comments.has(token) }
+  claim if tokens.are_in_order(all) { tokens.are_in_order(result.code) }
+
   comments = all.filter(token => token.kind == :comment)
   code = all.filter(token => token.kind != :comment)
   pairs = brackets.pair_up(code)

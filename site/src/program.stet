@@ -16,15 +16,17 @@ pub fn Lines.label(self) -> Text {
   if @first == @last { "line {@first}" } else { "lines {@first}-{@last}" }
 }
 
-pub data Program {
-  source: Text,
-  language: Language,
-  lines: List<Text>,
-  line_starts: List<Int>,
-  tokens: List<Token>,
-  outline: Outline,
-  mentions: List<Mention>,
+pub type Program {
+  pub readonly source: Text,
+  pub readonly language: Language,
+  pub readonly lines: List<Text>,
+  pub readonly line_starts: List<Int>,
+  pub readonly tokens: List<Token>,
+  pub readonly outline: Outline,
+  pub readonly mentions: List<Mention>,
 }
+  claim tokens.are_in_order(@tokens) and tokens.are_in_order(@outline.code)
+  claim every token in @tokens { @outline.code.has(token) or @outline.comments.has(token) }
 
 pub fn Program.new(pasted: Str, language: Language) -> Program {
   // Blank lines at the top stay, since the line numbers have to match the writer's editor.

@@ -53,6 +53,8 @@ fn block_comment(code: [u8], can_nest: Bool) -> Extent {
 
 // A string takes in its holes, and any strings inside those.
 pub fn string(code: [u8], language: Language) -> Extent? {
+  claim if result is some(extent) { extent.size > 0 }
+
   if language == :php and code.starts_with("<<<") { return heredoc(code) }
   quote = try quotes.opening(code, language)
   whole = quoted(code, quote, language)
@@ -66,6 +68,8 @@ fn quoted(code: [u8], outer: Quote, language: Language) -> Extent {
   var nests: List<Nest> = [:text(outer)]
   var at: Int = outer.opener.size
   while at < code.size and nests.last() is some(nest) {
+    invariant at >= outer.opener.size
+
     spans_lines = if nest is :text(quote) { quote.spans_lines } else { outer.spans_lines }
     if code[at] == '\n' and not spans_lines { break }
     at += match copy nest {

@@ -21,6 +21,8 @@ const cpp_delimiter = ascii_set_where(c => c > ' ' and c is not '(' | ')' | '\\'
 
 // Returns the kind of string that `code` begins with, if it begins with one.
 pub fn opening(code: [u8], language: Language) -> Quote? {
+  claim if result is some(quote) { quote.opener.size > 0 and code.size > 0 }
+
   // Phone keyboards put in curly quotes, and the writer still means a string.
   if code.starts_with("“") { return Quote { opener: "“", closer: "”" } }
 

@@ -31,10 +31,27 @@ pub fn ladder(parsed: Outline, tapped: Span) -> List<Rung> {
     rung.span.start <= tapped.start and tapped.end <= rung.span.end
   }
 
-  claim every i in 1..result.size { is_wider(result[i].span, result[i - 1].span) }
+  claim only_widens(result)
+
+  // A tap on any token selects something.
+  claim if is_on_token(parsed, tapped) { not result.is_empty() }
+
+  // A tap on a word, a number, a string or a comment begins with just that.
+  claim if is_selectable(parsed, tapped) { result.first()?.span == tapped }
 
   var rungs = List<Rung>()
-  for rung in candidates(parsed, tapped).sorted_by(it => it.span.end - it.span.start) {
+  narrowest_first = candidates(parsed, tapped).sorted_by(it => it.span.end - it.span.start)
+  for at, rung in narrowest_first {
+    invariant every i in 0..at {
+      if narrowest_first[i].span.holds(tapped) { not rungs.is_empty() }
+    }
+
+    invariant if rungs.size > 0 {
+      every other in narrowest_first {
+        if other.span.holds(tapped) { size_of(rungs[0].span) <= size_of(other.span) }
+      }
+    }
+
     if not rung.span.holds(tapped) { continue }
     if rungs.last() is some(last) and (rung.span == last.span or not rung.span.holds(last.span)) {
       continue
@@ -46,12 +63,44 @@ pub fn ladder(parsed: Outline, tapped: Span) -> List<Rung> {
   rungs
 }
 
+pub spec fn only_widens(rungs: [Rung]) -> Bool {
+  every j in 0..rungs.size {
+    every i in 0..j { is_wider(rungs[j].span, rungs[i].span) }
+  }
+}
+
 spec fn is_wider(outer: Span, inner: Span) -> Bool {
   outer.start <= inner.start and inner.end <= outer.end and outer != inner
 }
 
+spec fn size_of(span: Span) -> Int { span.end - span.start }
+
+pub spec fn is_on_token(parsed: Outline, tapped: Span) -> Bool {
+  is_one_of(parsed.comments, tapped)
+    or (tokens.are_in_order(parsed.code) and is_one_of(parsed.code, tapped))
+}
+
+pub spec fn is_selectable(parsed: Outline, tapped: Span) -> Bool {
+  is_one_of(parsed.comments, tapped)
+    or (tokens.are_in_order(parsed.code) and any token in parsed.code {
+      span_of(token) == tapped and token.kind is :word | :number | :string | :markup
+    })
+}
+
+spec fn is_one_of(all: [Token], span: Span) -> Bool {
+  any token in all { span_of(token) == span }
+}
+
 // Where two have the same span, the earlier one names it.
 fn candidates(parsed: Outline, tapped: Span) -> List<Rung> {
+  claim if is_on_token(parsed, tapped) {
+    any rung in result { rung.span.holds(tapped) }
+  }
+
+  claim if is_selectable(parsed, tapped) {
+    any rung in result { rung.span == tapped }
+  }
+
   code = parsed.code
   var found = parsed.comments.map(comment => Rung { span: span_of(comment), level: :comment })
   touched = code.find_where(token => span_of(token).holds(tapped))

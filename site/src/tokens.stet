@@ -65,10 +65,21 @@ const operators = [
   "..",
 ]
 
+// Each token has some bytes, and comes after the ones before it.
+pub spec fn are_in_order(all: [Token]) -> Bool {
+  every j in 0..all.size {
+    0 <= all[j].start < all[j].end and every i in 0..j { all[i].end <= all[j].start }
+  }
+}
+
 pub fn scan(source: Str, language: Language) -> List<Token> {
+  claim are_in_order(result)
+
   code = source.bytes
   var tokens = List<Token>(), at = 0, line = 1, indent = indent_of(code)
   while at < code.size {
+    invariant 0 <= at and are_in_order(tokens) and every token in tokens { token.end <= at }
+
     rest = code[at..]
     if rest[0] == '\n' { (line, indent) = (line + 1, indent_of(rest[1..])) }
     if space_size(rest) > 0 {
@@ -115,6 +126,8 @@ fn space_size(code: [u8]) -> Int {
 }
 
 fn read_prose(code: [u8], previous: read Token?, at: Int, language: Language) -> (Kind, Extent)? {
+  claim if result is some((_, extent)) { extent.size > 0 }
+
   begins_with_tag = previous is none and code[0] == '<' and not code.starts_with("<<<")
   if language == :php and (code.starts_with("?>") or begins_with_tag) {
     return (:markup, prose.markup(code))
@@ -147,6 +160,8 @@ fn expects_value(previous: read Token?) -> Bool {
 }
 
 fn read_code(code: [u8], language: Language) -> (Kind, Extent) {
+  claim result.1.size > 0
+
   for shape in Shape.all {
     if code.starts_with(shape.opener) { return (:open(shape), Extent { size: 1 }) }
     if code.starts_with(shape.closer) { return (:close(shape), Extent { size: 1 }) }
