@@ -58,8 +58,32 @@ spec fn is_true_to(row: Row, lines: [Text], fates: [Fate]) -> Bool {
 // A row as it's written in the message, which is its margin and then its text.
 pub data Printed { row: Row, margin: Text, text: Text }
 
+// A line is written with its own number, a > if it's selected, and its text, of which only the
+// spaces at the ends may differ. A gap says how many lines it hides.
+pub spec fn Printed.spells_its_row(self) -> Bool {
+  match @row {
+    :line(number, text, is_selected) => is_padded(
+      @margin,
+      signed_decimal(number) + if is_selected { "> " } else { "| " },
+    ) and if text.is_blank() { @text == "" } else { is_padded(@text, text.trim()) }
+    :gap(first, last) => is_padded(@margin, ": ")
+      and @text
+        == "... "
+          + decimal_with_commas(last - first + 1)
+          + if first == last { " line" } else { " lines" }
+  }
+}
+
+// Whether `whole` is `content`, after any number of spaces.
+spec fn is_padded(whole: [u8], content: [u8]) -> Bool {
+  whole.ends_with(content) and every i in 0..whole.size - content.size { whole[i] == ' ' }
+}
+
 // A chat bubble is narrow, so each depth of indent that's in use becomes two spaces.
 pub fn print(all: [Row]) -> List<Printed> {
+  claim result.size == all.size and every i in 0..all.size { result[i].row == all[i] }
+  claim every printed in result { printed.spells_its_row() }
+
   var indents = List<Int>(), width = 1
   for row in all {
     :line(number, text, _) = row else continue

@@ -25,14 +25,25 @@ pub type Program {
   pub readonly outline: Outline,
   pub readonly mentions: List<Mention>,
 }
+  // The lines are the source, cut at each line end, and each begins where the one before it ended.
+  claim @lines == @source.parts('\n') and @line_starts.size == @lines.size
+  claim every i in 0..@lines.size { @line_starts[i] == size_with_line_ends(@lines[..i]) }
   claim tokens.are_in_order(@tokens) and tokens.are_in_order(@outline.code)
   claim every token in @tokens { @outline.code.has(token) or @outline.comments.has(token) }
 
+spec fn size_with_line_ends(lines: [Text]) -> Int { lines.sum(line => line.size + 1) }
+
 pub fn Program.new(pasted: Str, language: Language) -> Program {
+  // Apart from its kind of line end and the space after it, the code is what was pasted.
+  claim if not pasted.has('\r') { result.source == pasted.trim_end() }
+
   // Blank lines at the top stay, since the line numbers have to match the writer's editor.
   source: Text = pasted.replace("\r\n", "\n").replace("\r", "\n").trim_end()
   var lines = List<Text>(), line_starts = List<Int>(), start = 0
   for line in source.split('\n') {
+    invariant line_starts.size == lines.size and start == size_with_line_ends(lines)
+    invariant every i in 0..lines.size { line_starts[i] == size_with_line_ends(lines[..i]) }
+
     lines.push(line)
     line_starts.push(start)
     start += line.size + 1
@@ -45,15 +56,40 @@ pub fn Program.new(pasted: Str, language: Language) -> Program {
 }
 
 pub fn Program.line_at(self, offset: Int) -> Int {
+  claim 0 <= result <= @lines.size
+  claim every i in 0..@lines.size { (i < result) == (@line_starts[i] <= offset) }
+
+  prove every j in 0..@lines.size {
+    every i in 0..j { @line_starts[i] <= @line_starts[j] }
+  }
+
   @line_starts.partition_point(start => start <= offset)
 }
 
+// Whether a span begins on this line, ends on it or runs through it.
+pub spec fn Program.is_on_line(self, span: Span, line: Int) -> Bool {
+  1 <= line <= @lines.size
+    and size_with_line_ends(@lines[..line - 1]) <= span.end
+    and span.start < size_with_line_ends(@lines[..line])
+}
+
 pub fn Program.lines_of(self, span: Span) -> Lines {
+  claim if span.start <= @source.size {
+    every line in 1..=@lines.size {
+      (result.first <= line <= result.last) == @is_on_line(span, line)
+    }
+  }
+
+  prove size_with_line_ends(@lines) == @source.size + 1
   Lines { first: @line_at(span.start), last: @line_at(span.end) }
 }
 
 // From the first line's text through the last one's, without the spaces at either end.
 pub fn Program.span_of(self, range: Lines) -> Span {
+  claim every line in 1..=@lines.size {
+    @is_on_line(result, line) == (range.first <= line <= range.last)
+  }
+
   (first, last) = (@lines[range.first - 1], @lines[range.last - 1])
   end = @line_starts[range.last - 1] + last.trim_end().size
   Span {

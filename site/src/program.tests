@@ -2,6 +2,28 @@ test "lines are numbered as in an editor, whatever ends them" {
   expect Program("\n a;\r\nb;\rc;\n\n", :c).lines == ["", " a;", "b;", "c;"]
 }
 
+table LineEnd | text: Str {
+  unix        | "\n"
+  windows     | "\r\n"
+  old_mac     | "\r"
+}
+
+test "mixed line ends don't shift a line's number, or a token's" (ends: List<(LineEnd, Bool)>) {
+  var pasted = "", expected = List<Text>()
+  for (end, has_code) in ends {
+    line: Text = if has_code { "{expected.size + 1}" } else { " " }
+    pasted += line + end.text
+    expected.push(line)
+  }
+
+  last = "{expected.size + 1}"
+  parsed = Program(pasted + last, :c)
+  expect parsed.lines == expected + [last]
+  expect parsed.tokens.all(
+    token => token.text == "{token.line}" and parsed.line_at(token.start) == token.line
+  )
+}
+
 test "a run of lines and its span agree, even on blank lines" {
   parsed = Program("  a; \n\n  \nb;", :c)
   expect parsed.span_of(Lines { first: 1, last: 1 }) == Span { start: 2, end: 4 }
