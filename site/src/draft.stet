@@ -3,9 +3,9 @@
 import json { Json }
 import ./fitting { Fate, Wishes }
 import ./language { Language }
-import ./message { Wording }
+import ./message { Message, Wording }
 import ./program { Lines, Program }
-import ./selection { Rung }
+import ./selection { Rung, Span }
 import ./support
 
 pub const min_limit = 1
@@ -139,6 +139,28 @@ pub fn Draft.tap_line_number(edit self, line: Int) {
 }
 
 pub fn Draft.fates(self, parsed: Program, selected: Lines, supporting: [Int]) -> List<Fate> {
+  claim result.size == parsed.lines.size
+  claim every line in 1..=result.size {
+    if selected.first <= line <= selected.last {
+      result[line - 1] == :selected
+    } else if @added.has(line) {
+      result[line - 1] == :added
+    } else if line < selected.first and supporting.has(line) and not @removed.has(line) {
+      result[line - 1] is :supporting | :cut
+    } else {
+      result[line - 1] == :unused
+    }
+  }
+
+  claim every far in 1..=result.size {
+    every near in far..=result.size {
+      if result[far - 1] == :supporting { result[near - 1] != :cut }
+    }
+  }
+
+  claim if result.has(:supporting) { fitting.shown_count(result) <= @limit }
+  claim if result.has(:cut) { fitting.shown_count(result) >= @limit }
+
   wanted = supporting.filter(line => not @removed.has(line))
   fitting.fit(parsed.lines.size, Wishes {
     selected,
@@ -146,6 +168,50 @@ pub fn Draft.fates(self, parsed: Program, selected: Lines, supporting: [Int]) ->
     supporting: wanted,
     limit: @limit,
   })
+}
+
+// The message about a selection. Its claims are the excerpt's rules, from end to end.
+pub fn Draft.compose(self, parsed: Program, span: Span, supporting: [Int]) -> Message {
+  require span.start <= parsed.source.size
+
+  claim result.accounts_for(parsed.lines)
+
+  // The selected lines are all there at any limit, and no other line is marked as selected.
+  claim every line in 1..=parsed.lines.size { result.marks(line) == parsed.is_on_line(span, line) }
+
+  // So are the lines that were added by hand. Any other line that's there is an optional one.
+  claim every line in 1..=parsed.lines.size {
+    if not @is_optional(parsed, span, supporting, line) {
+      result.shows(line) == (parsed.is_on_line(span, line) or @added.has(line))
+    }
+  }
+
+  // An optional line is never kept while a nearer one is cut.
+  claim every far in 1..=parsed.lines.size {
+    every near in far..=parsed.lines.size {
+      if @is_optional(parsed, span, supporting, far)
+          and @is_optional(parsed, span, supporting, near) {
+        result.shows(near) or not result.shows(far)
+      }
+    }
+  }
+
+  // One is kept only within the limit, and cut only if there's no room.
+  claim every line in 1..=parsed.lines.size {
+    if @is_optional(parsed, span, supporting, line) {
+      if result.shows(line) { result.line_count() <= @limit } else { result.line_count() >= @limit }
+    }
+  }
+
+  message.compose(parsed, span, @fates(parsed, parsed.lines_of(span), supporting), @wording)
+}
+
+// A supporting line above the selection, which the writer has neither added nor removed.
+spec fn Draft.is_optional(self, parsed: Program, span: Span, supporting: [Int], line: Int) -> Bool {
+  supporting.has(line)
+    and parsed.is_below_line(span, line)
+    and not @added.has(line)
+    and not @removed.has(line)
 }
 
 pub fn Draft.remove_line(edit self, line: Int) {

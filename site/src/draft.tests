@@ -1,5 +1,3 @@
-import ./message
-
 const source = "int a = 1;\nint b = 2;\nif (c) \{\n  f(a);\n}"
 const read_of_a = 35
 
@@ -61,8 +59,7 @@ test "any jumble of code, tapped anywhere, gives a message with its selected lin
     draft = Draft { anchor: :token(token.start), limit: 2 }
     for rung in ladder(parsed, draft.anchor) {
       lines = parsed.lines_of(rung.span)
-      fates = draft.fates(parsed, lines, support.gather(parsed, rung.span).keys())
-      text = message.compose(parsed, rung.span, fates, draft.wording).text()
+      text = draft.compose(parsed, rung.span, support.gather(parsed, rung.span).keys()).text()
       expect lines.has(token.line) and text.contains("{token.line}>")
     }
   }

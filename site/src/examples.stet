@@ -46,8 +46,6 @@ pub const all: List<Example> = [
 // What the first example gives when the line with its mistake is selected.
 pub fn sample_message() -> Message {
   parsed = Program(results, :java)
-  lines = Lines { first: 18, last: 18 }
-  span = parsed.span_of(lines)
-  fates = Draft {}.fates(parsed, lines, support.gather(parsed, span).keys())
-  message.compose(parsed, span, fates, all[0].wording)
+  span = parsed.span_of(Lines { first: 18, last: 18 })
+  Draft { wording: all[0].wording }.compose(parsed, span, support.gather(parsed, span).keys())
 }

@@ -23,6 +23,16 @@ pub fn rows(lines: [Text], fates: [Fate]) -> List<Row> {
   claim covers(result, lines.size)
   claim every row in result { is_true_to(row, lines, fates) }
 
+  // Each line that's to be shown has a row, and there are no others.
+  claim every i in 0..fates.size {
+    if fates[i].is_shown {
+      any row in result { row is :line(number, _, _) and number == i + 1 }
+    }
+  }
+
+  claim result.count(row => row is :line(_, _, _))
+    == fates.count(fate => fate is not :cut | :unused)
+
   var found = List<Row>()
   for index, fate in fates {
     number = index + 1
@@ -38,7 +48,7 @@ pub fn rows(lines: [Text], fates: [Fate]) -> List<Row> {
   found
 }
 
-spec fn covers(all: [Row], line_count: Int) -> Bool {
+pub spec fn covers(all: [Row], line_count: Int) -> Bool {
   if all.is_empty() { return line_count == 0 }
   all[0].first() == 1
     and all[all.size - 1].last() == line_count
@@ -46,7 +56,7 @@ spec fn covers(all: [Row], line_count: Int) -> Bool {
 }
 
 // A line has the number and the text that it had in the program, and a gap hides no line to show.
-spec fn is_true_to(row: Row, lines: [Text], fates: [Fate]) -> Bool {
+pub spec fn is_true_to(row: Row, lines: [Text], fates: [Fate]) -> Bool {
   1 <= row.first() <= row.last() <= lines.size and match row {
     :line(number, text, is_selected) => text == lines[number - 1]
       and fates[number - 1].is_shown

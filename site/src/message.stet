@@ -10,11 +10,42 @@ Wording is Json
 
 pub data Message { heading: List<Text>, rows: List<Printed> }
 
+pub spec fn Message.shows(self, line: Int) -> Bool {
+  any printed in @rows { printed.row is :line(number, _, _) and number == line }
+}
+
+// Whether the line is shown with a >.
+pub spec fn Message.marks(self, line: Int) -> Bool {
+  any printed in @rows { printed.row is :line(number, _, true) and number == line }
+}
+
+pub spec fn Message.line_count(self) -> Int {
+  @rows.map(printed => printed.row).count(row => row is :line(_, _, _))
+}
+
+// Every line is there once and in order, either with its own number and text or counted in a gap.
+pub spec fn Message.accounts_for(self, lines: [Text]) -> Bool {
+  excerpt.covers(@rows.map(printed => printed.row), lines.size) and every printed in @rows {
+    printed.spells_its_row() and match printed.row {
+      :line(number, text, _) => lines.get(number - 1) == text
+      :gap(first, last) => first <= last
+    }
+  }
+}
+
 // WhatsApp, Telegram and Discord all show what's between two of these as code.
 const fence = "```"
 const max_quoted_chars = 48
 
 pub fn compose(parsed: Program, span: Span, fates: [Fate], wording: Wording) -> Message {
+  claim result.accounts_for(parsed.lines)
+  claim every line in 1..=fates.size {
+    result.shows(line) == fates[line - 1].is_shown
+      and result.marks(line) == (fates[line - 1] == :selected)
+  }
+
+  claim result.line_count() == fates.count(fate => fate is not :cut | :unused)
+
   labeled = [
     ("", wording.question),
     ("Expected: ", wording.expected),
@@ -41,6 +72,10 @@ fn place(parsed: Program, span: Span) -> Text {
 pub fn Message.is_fenced(self) -> Bool { not @rows.any(row => row.text.contains(fence)) }
 
 pub fn Message.text(self) -> Text {
+  // The text ends with all of the rows, one to a line, and then at most a fence.
+  spec written = "\n" + @rows.map(row => (row.margin + row.text).trim_end()).join("\n")
+  claim result.ends_with(written) or result.ends_with(written + "\n```")
+
   code = @rows.map(row => "{(row.margin + row.text).trim_end()}").join("\n")
   @heading.join("\n") + if @is_fenced() { "\n{fence}\n{code}\n{fence}" } else { "\n{code}" }
 }

@@ -73,10 +73,15 @@ pub spec fn Program.is_on_line(self, span: Span, line: Int) -> Bool {
     and span.start < size_with_line_ends(@lines[..line])
 }
 
+pub spec fn Program.is_below_line(self, span: Span, line: Int) -> Bool {
+  1 <= line <= @lines.size and size_with_line_ends(@lines[..line]) <= span.start
+}
+
 pub fn Program.lines_of(self, span: Span) -> Lines {
   claim if span.start <= @source.size {
     every line in 1..=@lines.size {
       (result.first <= line <= result.last) == @is_on_line(span, line)
+        and (line < result.first) == @is_below_line(span, line)
     }
   }
 

@@ -37,7 +37,7 @@ pub live span = @ladder.get(@current.rung)?.span
 pub live selected_lines = @span.map(it => @parsed.lines_of(it))
 pub live reasons = @span.map(it => support.gather(@parsed, it)) else Map()
 pub live fates = @selected_lines.map(it => @current.fates(@parsed, it, @reasons.keys())) else []
-pub live outgoing = @span.map(it => message.compose(@parsed, it, @fates, @current.wording))
+pub live outgoing = @span.map(it => @current.compose(@parsed, it, @reasons.keys()))
 
 pub live summary =
   "Your message shows {fitting.shown_count(@fates)} of {@fates.size.with_noun("line", "lines")}"
