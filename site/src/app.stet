@@ -23,6 +23,9 @@ const config = site.Config {
   },
 }
 
+// The code stays on the device, unless its writer follows the WhatsApp link.
+claim never uses network
+
 with Copier = BrowserCopier {}
 
 view Page() {

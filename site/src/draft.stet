@@ -34,6 +34,9 @@ Draft is Json
 
 // A selection is a place in the old code, so it goes when the code changes.
 pub fn Draft.set_code(edit self, code: Str) {
+  claim @code == code and @wording == old @wording
+  claim if code == old @code { identical(self, old self) } else { @has_no_selection() }
+
   if code == @code { return }
   @code = code
   if code.is_blank() { @language = none }
@@ -41,8 +44,15 @@ pub fn Draft.set_code(edit self, code: Str) {
 }
 
 pub fn Draft.set_language(edit self, language: Language) {
+  claim @language == language and @has_no_selection()
+  claim @code == old @code and @wording == old @wording
+
   @language = language
   @select(none)
+}
+
+spec fn Draft.has_no_selection(self) -> Bool {
+  @anchor is none and @rung == 0 and @added.is_empty() and @removed.is_empty()
 }
 
 pub fn Draft.select(edit self, anchor: Anchor?) {
