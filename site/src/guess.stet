@@ -1,6 +1,6 @@
 // Guesses a program's language, so that nobody has to say.
 import ./language { Language }
-import ./tokens
+import ./tokens { Token }
 
 // The start of a program says enough, and this runs at each key press.
 const sample_size = 8000
@@ -22,20 +22,44 @@ table clues(language: Language) -> List<Text> {
 
 pub fn language_of(source: Str) -> Language {
   // Words in strings and comments aren't clues, and JavaScript's rules find most of those.
-  words = tokens.scan(source.first_bytes(sample_size), :javascript).map(token => token.text)
+  rough = tokens.scan(source, :javascript, until: sample_size)
+  var candidates = candidates_in(rough)
+
+  // The rest are found by the rules of the languages that are in the running.
+  rivals = rivals_among(candidates)
+  if candidates.size > 1 and rough.any(token => tokens.is_disputed(token, source, rivals)) {
+    candidates = candidates_in(tokens.scan(source, :javascript, rivals: rivals, until: sample_size))
+  }
+
+  candidates.min_by(it => (-it.score, it.language != :javascript))?.language else :javascript
+}
+
+// A language that some clue points to. `first_clue` is lower for a clue that comes earlier.
+data Candidate { language: Language, score: Int, first_clue: Int }
+
+fn candidates_in(found: [Token]) -> List<Candidate> {
+  words = found.map(token => token.text)
   text = " {words.join(" ")} "
   dollar_count = words.count(word => word.size > 1 and word.starts_with("$"))
 
-  var best = Language.javascript, best_score = 0
+  var candidates = List<Candidate>()
   for language in Language.all {
-    var score = clues(language).count(clue => text.contains(" {clue} "))
-    if language == :php { score += min(dollar_count / 2, 3) }
+    places = clues(language).filter_map(clue => text.find_bytes(" {clue} "))
+    score = places.size + if language == :php { min(dollar_count / 2, 3) } else { 0 }
 
     // In a whole web page, it's the script that needs reading with care.
-    if language == :css and text.contains(" < script ") { continue }
-    wins_tie = score == best_score and language == :javascript
-    if score > best_score or wins_tie { (best, best_score) = (language, score) }
+    if score == 0 or (language == :css and text.contains(" < script ")) { continue }
+    candidates.push(Candidate { language, score, first_clue: places.min() else text.size })
   }
 
-  best
+  candidates
+}
+
+// Go and JavaScript disagree on whether \` ends a string, so only the one that shows first counts.
+fn rivals_among(candidates: [Candidate]) -> List<Language> {
+  later = candidates
+    .filter(it => it.language is :go | :javascript)
+    .sorted_by(it => it.first_clue)
+    .get(1)?.language
+  candidates.map(it => it.language).filter(language => later != language)
 }

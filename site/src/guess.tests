@@ -16,5 +16,24 @@ test "strings and comments aren't clues" {
   expect language_of("// fn main() \{ let mut\nprintf(\"func a := fmt.b\");") == :c
 }
 
+test "strings and comments that JavaScript doesn't have aren't clues either" {
+  expect language_of("# printf(\n$a = f($b);") == :php
+  expect language_of("val a = \"\"\"\nmalloc(\n\"\"\"") == :kotlin
+  expect language_of("echo '<style>\np \{ color: red; margin: 0 }\n</style>';") == :php
+  expect language_of("a := `C:\\`\nb := `let function`") == :go
+}
+
+test "a string that runs past the end of the sample is still one string" {
+  start = `Widget n; s = '${f('color: margin:`
+  expect language_of(start.pad_start(sample_size) + "')}';") == :dart
+}
+
+test "a stray clue doesn't let its language hide the others" {
+  expect language_of("#include <Servo.h>\nint echo = 7;") == :c
+  expect language_of("/* src/*.java */ int val; System.out.print(val);") == :java
+  expect language_of("<p>Don't echo</p>\n<script>f('a')</script>") == :javascript
+  expect language_of("let func = `\\` a := fmt.b \\``") == :javascript
+}
+
 expect language_of("") == :javascript
 expect language_of(`<style>p { color: red; margin: 0 }</style><script>f()</script>`) == :javascript

@@ -102,3 +102,10 @@ test "every line is drawn as it was pasted, even inside a long comment" {
   tap(tab, 3, "b */")
   expect tab.is_visible("Selected lines 1-3")
 }
+
+test "a bracket in a comment doesn't change the selection by way of the guessed language" {
+  tab = open_with("total($price, # like printf(\n  $count);")
+  tap(tab, 1, "$price")
+  tap(tab, 1, "$price")
+  expect picked(tab) == "( $price , # like printf( $count )"
+}

@@ -1,3 +1,4 @@
+import ./guess
 import ./language { Language }
 
 // What's selected at each tap on the first `target`.
@@ -69,19 +70,22 @@ table Bit      | text: Str {
 
 type Piece = code(Bit) | prose(wrapper: u8, bracket: u8)
 
+// The piece's text, and the bracket to put at each ~ in it.
+fn spell(piece: Piece, language: Language) -> (Text, Text) {
+  choices = wrappers(language) + ["/* ~\n~ */", `"~\"~"`]
+  match piece {
+    :code(bit) => ("{bit.text} ", "")
+    :prose(wrapper, number) => ("{choices[wrapper % choices.size]} ", "{Bit.all[number % 6].text}")
+  }
+}
+
 test "brackets in strings and comments never change a selection" (
   pieces: List<Piece>,
   language: Language,
 ) {
-  choices = wrappers(language) + ["/* ~\n~ */", `"~\"~"`]
   var with_brackets = "", without = ""
   for piece in pieces {
-    (template, bracket) = match piece {
-      :code(bit) => ("{bit.text} ", "")
-      :prose(wrapper, number) =>
-        ("{choices[wrapper % choices.size]} ", "{Bit.all[number % 6].text}")
-    }
-
+    (template, bracket) = spell(piece, language)
     with_brackets += template.replace("~", bracket)
     without += template.replace("~", "x")
   }
@@ -95,4 +99,49 @@ test "brackets in strings and comments never change a selection" (
     expect not rungs.is_empty()
     expect rungs == ladder(quiet_outline, span_of(token))
   }
+}
+
+// As little as tells each language, so that one stray clue could outweigh it.
+table opening_line(language: Language) -> Str {
+  :c          => "typedef int n;"
+  :cpp        => "cout << n;"
+  :csharp     => "Console.Write(n);"
+  :css        => `p { color: red }`
+  :dart       => "Widget n;"
+  :go         => "n := 1"
+  :java       => "System.out.print(n);"
+  :javascript => "let n;"
+  :kotlin     => "val n = 1"
+  :php        => "echo $n;"
+  :rust       => "println!();"
+}
+
+// With a bracket after them, or as they are, these would be clues to some language.
+const lures = [
+  "", "printf", "int main", "String", "string", "; print", "let function", "func fmt.", "fun val",
+  "echo $this", "color: margin:", "fn main",
+]
+
+test "brackets in strings and comments don't change the language that's guessed" (
+  pieces: List<(Piece, u8)>,
+  language: Language,
+) {
+  var with_brackets = "{opening_line(language)}\n"
+  var without = copy with_brackets
+  for (piece, pick) in pieces {
+    (template, bracket) = spell(piece, language)
+
+    // In Rust, apostrophes hold only one character.
+    lure = if language == :rust and template.starts_with("'") {
+      ""
+    } else {
+      lures[pick % lures.size]
+    }
+
+    with_brackets += template.replace("~", "{lure}{bracket}")
+    without += template.replace("~", "{lure}x")
+  }
+
+  expect (guess.language_of(with_brackets), guess.language_of(without)) == (language, language)
+  expect tokens.scan(with_brackets, language) == tokens.scan(without, language)
 }

@@ -72,12 +72,20 @@ pub spec fn are_in_order(all: [Token]) -> Bool {
   }
 }
 
-pub fn scan(source: Str, language: Language) -> List<Token> {
+// `rivals` are other languages that the source may be in, whose strings and comments count too.
+// With `until`, it gives only the tokens that begin before that byte.
+pub fn scan(
+  source: Str,
+  language: Language,
+  rivals: [Language] = [],
+  until: Int? = none,
+) -> List<Token> {
   claim are_in_order(result)
 
   code = source.bytes
   var tokens = List<Token>(), at = 0, line = 1, indent = indent_of(code)
-  while at < code.size {
+  stop = min(code.size, until else code.size)
+  while at < stop {
     invariant 0 <= at and are_in_order(tokens) and every token in tokens { token.end <= at }
 
     rest = code[at..]
@@ -88,7 +96,9 @@ pub fn scan(source: Str, language: Language) -> List<Token> {
     }
 
     previous = tokens.last_where(token => token.kind != :comment)
-    (kind, extent) = read_prose(rest, previous, at, language) else read_code(rest, language)
+    (kind, extent) = read_rival_prose(rest, previous, at, rivals)
+      else read_prose(rest, previous, at, language)
+      else read_code(rest, language)
     end = at + extent.size
     text = if kind.is_prose() { "" } else { code[at..end].utf8_lossy() }
     last_line = line + code[at..end].count(byte => byte == '\n')
@@ -135,17 +145,51 @@ fn read_prose(code: [u8], previous: read Token?, at: Int, language: Language) ->
 
   if prose.comment(code, language) is some(extent) { return (:comment, extent) }
   if language == :javascript and not expects_value(previous) {
-    // This is an apostrophe in the text of some HTML or JSX, as in <p>Don't</p>.
-    if code[0] == '\''
-        and previous?.end == at
-        and previous?.kind is some(:word | :number | :close(_)) {
-      return none
-    }
+    if is_apostrophe(code, previous, at) { return none }
   } else if language == :javascript and code[0] == '/' {
     return (:string, try prose.pattern(code))
   }
 
   (:string, try prose.string(code, language))
+}
+
+// The longest string or comment that any of these languages would read here.
+fn read_rival_prose(
+  code: [u8],
+  previous: read Token?,
+  at: Int,
+  rivals: [Language],
+) -> (Kind, Extent)? {
+  claim if result is some((_, extent)) { extent.size > 0 }
+
+  // #include is far likelier to be C than a comment in PHP.
+  if rivals.is_empty() or code.starts_with("#include") or is_apostrophe(code, previous, at) {
+    return none
+  }
+
+  var longest: (Kind, Extent)? = none
+  for rival in rivals {
+    found = prose.comment(code, rival).map(it => (Kind.comment, it))
+      else prose.string(code, rival).map(it => (Kind.string, it))
+    (kind, extent) = found else continue
+
+    // A comment that this language never closes, such as /* src/*.c */, isn't in this language.
+    if kind == :comment and not extent.is_closed { continue }
+    if extent.size > (longest?.1.size else 0) { longest = (kind, extent) }
+  }
+
+  longest
+}
+
+// Whether `scan` might cut this token differently if it were given these rivals.
+pub fn is_disputed(token: Token, source: Str, rivals: [Language]) -> Bool {
+  read_rival_prose(source.bytes[token.start..], none, token.start, rivals) is some((_, extent))
+    and token.start + extent.size != token.end
+}
+
+// As in the text of some HTML or JSX, such as <p>Don't</p>.
+fn is_apostrophe(code: [u8], previous: read Token?, at: Int) -> Bool {
+  code[0] == '\'' and previous?.end == at and previous?.kind is some(:word | :number | :close(_))
 }
 
 // Where a value has to come next, a slash begins a pattern. Elsewhere it divides, or is in a tag.
