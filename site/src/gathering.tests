@@ -123,3 +123,18 @@ test "a long when is shown by its first line, with its subject" {
     """
   expect copied_lines(ask_about(9, code)) == [1, 2, 3, 9]
 }
+
+test "a CSS variable comes from another rule" {
+  code = """
+    :root \{
+      --green: #0b5c40;
+      --gap: 1rem;
+      --link: var(--green);
+    }
+    a \{
+      margin: var(--gap);
+      color: var(--link);
+    }
+    """
+  expect copied_lines(ask_about(8, code)) == [1, 2, 4, 6, 8]
+}

@@ -143,6 +143,8 @@ fn names_in_holes(string: Str) -> List<Text> {
 }
 
 fn declared_scope(parsed: Outline, at: Int) -> Scope {
+  // A CSS variable is inherited, so any rule may use it.
+  if parsed.text(at).starts_with("--") { return :everywhere }
   statement = parsed.statement_at(at)
   if writes.is_declared_by_out(parsed, at) { return scope_around(parsed, statement) }
   is_parameter = writes.is_before_arrow(parsed, at) or parsed.openers_around(at).any(open => {

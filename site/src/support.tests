@@ -453,3 +453,43 @@ test "a name that's declared at each of a thousand depths doesn't hang the page"
   parsed = Program(`{ a := f() `.repeat(1000) + "\n  g(a)", :go)
   expect gather(parsed, parsed.span_of(Lines { first: 1, last: 2 })).is_empty()
 }
+
+// A rule that sets one of three CSS variables, perhaps from another. A line may end at any ~.
+table Rule     | form: Str {
+  root         | `:root {~SET;~}`
+  no_semicolon | `.dark {~SET~}`
+  among_others | `a:hover, input[type=text] { color: red; SET; margin: 0 auto; }`
+  nested       | `@media (min-width: 40em) {~#main {~SET;~}~}`
+}
+
+type Color = main | main_dark | ink
+data Setter { rule: Rule, target: Color, from: Color?, is_one_line: Bool }
+
+fn css_name(color: Color) -> Text { "--{color.name.replace("_", "-")}" }
+
+test "a CSS variable brings every earlier rule that sets it, or sets one that it's made from" (
+  setters: List<Setter>,
+  asked: Color,
+) {
+  var needed = Set.of([asked])
+  for _ in Color.all {
+    for setter in setters {
+      if needed.has(setter.target) and setter.from is some(from) { needed.add(from) }
+    }
+  }
+
+  var lines = List<Text>(), expected = List<Int>()
+  for setter in setters {
+    value = setter.from.map(from => "var({css_name(from)}, red)") else "#0b5c40"
+    rule = setter.rule.form.replace("SET", "{css_name(setter.target)}: {value}")
+    for line in rule.replace("~", if setter.is_one_line { " " } else { "\n" }).lines() {
+      lines.push(line)
+      if needed.has(setter.target) and line != "}" { expected.push(lines.size) }
+    }
+  }
+
+  lines.push("p \{ color: var({css_name(asked)}); }")
+  parsed = Program(lines.join("\n"), :css)
+  found = gather(parsed, parsed.span_of(Lines { first: lines.size, last: lines.size }))
+  expect found.keys().sorted() == expected
+}
