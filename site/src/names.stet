@@ -1,16 +1,14 @@
 // Finds each mention of a name, and which variable it means.
 import ./clauses
 import ./keywords
-import ./outline { Outline, Statement }
+import ./language { Language }
+import ./outline { Outline }
+import ./scopes { Declarations, Scope }
 import ./targets { LeftSide }
 import ./tokens
 import ./writes
 
 pub type Use = reads | declares | assigns
-
-// Where a variable was declared. The numbers are those of statements. Fields and globals are known
-// everywhere, since without types there's no telling whose field `x.total` is.
-pub type Scope = everywhere | header(Int) | body(Int)
 
 // Which of a variable's fields a mention is about.
 pub type Fields = all | one(Text) | no_fields
@@ -27,26 +25,30 @@ pub data Variable {
 
 pub data Mention { at: Int, use: Use, variable: Variable }
 
-pub fn mentions(parsed: Outline, source: Str) -> List<Mention> {
+// A name that may mean several variables has a mention for each.
+pub fn mentions(parsed: Outline, source: Str, language: Language) -> List<Mention> {
   left_sides = targets.find(parsed)
-  var found = unresolved(parsed, source, left_sides)
-  var declared = Set<(Text, Scope)>()
-  for mention in found {
+  var found = unresolved(parsed, source, language, left_sides)
+  var declared = Declarations()
+  for edit mention in found {
+    mention.variable.function = function_around(parsed, mention.at)
     if mention.use == :declares {
       // A pattern's own brackets don't make parameters of its names.
-      at = left_sides.get(mention.at)?.first else mention.at
-      declared.add((mention.variable.name, declared_scope(parsed, at)))
+      declaration = scopes.declaration_at(parsed, left_sides.get(mention.at)?.first else mention.at)
+      declared.add(mention.variable.name, declaration)
+      mention.variable.scope = declaration.scope
     } else if mention.variable.is_php_local {
-      declared.add((mention.variable.name, php_scope(parsed, mention.at)))
+      declared.add(mention.variable.name, scopes.php_declaration_at(parsed, mention.at))
     }
   }
 
-  for edit mention in found {
-    mention.variable.scope = look_up(parsed, declared, mention.variable.name, mention.at)
-    mention.variable.function = function_around(parsed, mention.at)
-  }
+  found.flat_map(mention => resolve(parsed, declared, mention))
+}
 
-  found
+fn resolve(parsed: Outline, declared: Declarations, mention: Mention) -> List<Mention> {
+  if mention.use == :declares { return [mention] }
+  declared.look_up(parsed, mention.variable.name, mention.at)
+    .map(scope => Mention { ..mention, variable: Variable { ..mention.variable, scope } })
 }
 
 // Whether a write to `other` could explain what's in this variable. Two locals of one function that
@@ -58,7 +60,12 @@ pub fn Variable.may_be(self, other: Variable) -> Bool {
   @name == other.name and (@scope == other.scope or is_neighbor)
 }
 
-fn unresolved(parsed: Outline, source: Str, left_sides: Map<Int, LeftSide>) -> List<Mention> {
+fn unresolved(
+  parsed: Outline,
+  source: Str,
+  language: Language,
+  left_sides: Map<Int, LeftSide>,
+) -> List<Mention> {
   var found = List<Mention>()
 
   // The statements and brackets that have declared something, so that `int a, b;` declares b.
@@ -76,7 +83,9 @@ fn unresolved(parsed: Outline, source: Str, left_sides: Map<Int, LeftSide>) -> L
     if not token.is_name { continue }
     left = left_sides.get(at)
     var use: Use = if left is not none or writes.assigns(parsed, at) { :assigns } else { :reads }
-    if (lists.has(list) and is_listed(parsed, at)) or writes.declares(parsed, at, left) {
+    if writes.is_bare_loop_variable(parsed, at) {
+      use = if language == :kotlin { :declares } else { :assigns }
+    } else if (lists.has(list) and is_listed(parsed, at)) or writes.declares(parsed, at, left) {
       use = :declares
       if writes.is_declared_by_out(parsed, at) {
         _ = lists.swap_remove(list)
@@ -140,47 +149,6 @@ fn names_in_holes(string: Str) -> List<Text> {
   }
 
   found
-}
-
-fn declared_scope(parsed: Outline, at: Int) -> Scope {
-  // A CSS variable is inherited, so any rule may use it.
-  if parsed.text(at).starts_with("--") { return :everywhere }
-  statement = parsed.statement_at(at)
-  if writes.is_declared_by_out(parsed, at) { return scope_around(parsed, statement) }
-  is_parameter = writes.is_before_arrow(parsed, at) or parsed.openers_around(at).any(open => {
-    open > statement.first
-      and parsed.text(open) == "("
-      and not keywords.binders.has(parsed.keyword(open - 1))
-  })
-
-  if is_parameter or statement.role == :control { return :header(parsed.owners[at]) }
-  scope_around(parsed, statement)
-}
-
-// What a loop's header sets belongs to that loop, so that another loop's counter is left out.
-fn php_scope(parsed: Outline, at: Int) -> Scope {
-  statement = parsed.statement_at(at)
-  if parsed.text(statement.first) is "for" | "while" { return :header(parsed.owners[at]) }
-  scope_around(parsed, statement)
-}
-
-fn scope_around(parsed: Outline, statement: Statement) -> Scope {
-  parent = statement.parent else return :everywhere
-  if parsed.statements[parent].role == :container { :everywhere } else { :body(parent) }
-}
-
-fn look_up(parsed: Outline, declared: Set<(Text, Scope)>, name: Str, at: Int) -> Scope {
-  if writes.is_member(parsed, at) { return :everywhere }
-  var next: Int? = parsed.owners[at]
-  while next is some(index) {
-    for scope in [Scope.body(index), :header(index)] {
-      if declared.has((name, scope)) { return scope }
-    }
-
-    next = parsed.statements[index].parent
-  }
-
-  :everywhere
 }
 
 // A simple statement that holds others has a callback in it, and so counts as a function.

@@ -1,7 +1,7 @@
 import ./language { Language }
 
 fn named(use: Use, source: Str, language: Language) -> Text {
-  found = mentions(Outline(tokens.scan(source, language)), source)
+  found = mentions(Outline(tokens.scan(source, language)), source, language)
   found.filter(mention => mention.use == use).map(mention => mention.variable.name).join(" ")
 }
 

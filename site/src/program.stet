@@ -51,7 +51,7 @@ pub fn Program.new(pasted: Str, language: Language) -> Program {
 
   found = tokens.scan(source, language)
   parsed = Outline(found)
-  mentions = names.mentions(parsed, source)
+  mentions = names.mentions(parsed, source, language)
   Program { source, language, lines, line_starts, tokens: found, outline: parsed, mentions }
 }
 

@@ -83,11 +83,24 @@ fn is_parameter(parsed: Outline, at: Int) -> Bool {
   parsed.openers_around(at).first_items(2).any(open => {
     before = parsed.keyword(open - 1)
     is_list = is_before_arrow(parsed, parsed.ends[open])
-      or before is "function" | "catch"
+      or keywords.functions.has(before)
+      or before == "catch"
+      // Dart's callbacks have no keyword or arrow, as in `onChanged: (value) {`.
+      or (before is "(" | "," | ":"
+        and parsed.text(open) == "("
+        and parsed.text(parsed.ends[open] + 1) == `{`)
       or keywords.binders.has(before)
       or is_in_signature(parsed, at)
     open > statement.first and is_list
   })
+}
+
+// As in `for (a in all)` and `for ([a, b] of all)`, with no word that declares them.
+pub fn is_bare_loop_variable(parsed: Outline, at: Int) -> Bool {
+  first = if parsed.text(at - 2) == "for" { at } else { parsed.openers[at] else return false }
+  parsed.text(first - 2) == "for"
+    and parsed.text(first - 1) == "("
+    and parsed.text(parsed.ends[first] + 1) is "in" | "of"
 }
 
 // Whether a lambda's arrow comes next.

@@ -1,0 +1,225 @@
+// Which variable a name means, as seen in the lines that are gathered for it.
+import ./language { Language }
+import ./program { Lines, Program }
+import ./support
+
+fn gathered(parsed: Program, line: Int) -> List<Int> {
+  support.gather(parsed, parsed.span_of(Lines { first: line, last: line })).keys().sorted()
+}
+
+// A ~ stands for the parameter, if there is one.
+table Dialect | language: Language | declaration: Str | parameter: Str | function: Str
+    | lambda: Str {
+  javascript     | :javascript | "let a = 0;"   | "a"      | `function f(~) {`          | `(~) => {`
+  old_javascript | :javascript | "const a = 0;" | "a"      | `const f = function (~) {` | `function (~) {`
+  java           | :java       | "int a = 0;"   | "int a"  | `void f(~) {`              | `(~) -> {`
+  csharp         | :csharp     | "var a = 0;"   | "int a"  | `void f(~) {`              | `(~) => {`
+  cpp            | :cpp        | "int a = 0;"   | "int a"  | `auto f = [&](~) {`        | `[&](~) {`
+  dart           | :dart       | "var a = 0;"   | "a"      | `void f(~) {`              | `(~) {`
+  go             | :go         | "a := 0"       | "a int"  | `func f(~) {`              | `func(~) {`
+  kotlin         | :kotlin     | "var a = 0"    | "a: Int" | `fun f(~) {`               | `fun(~) {`
+}
+
+type Heading = function | callback | assigned_callback | branch | attempt | repeat
+
+// Each Bool says whether the new block's header declares `a`, if it's of a kind that can.
+type Step = declare | assign | read | open(Heading, Bool) | open_sequel(Bool) | close
+type Steps = List<Step> where it.size <= 24
+
+// Blocks are known by their indexes, and block 0 is the whole file.
+data Block {
+  parent: Int,
+  function: Int,
+  heading: Heading,
+  header_lines: List<Int>,
+  declared_on: Int? = none,
+}
+
+data Occurrence { line: Int, block: Int, is_write: Bool, is_in_header: Bool }
+
+// A program about the name `a`, with a record of its structure that owes nothing to the reader.
+data Sketch {
+  dialect: Dialect,
+  lines: List<Text> = [],
+  blocks: List<Block> = [Block { parent: 0, function: 0, heading: :function, header_lines: [] }],
+  occurrences: List<Occurrence> = [],
+  current: Int = 0,
+}
+
+fn Sketch.apply(edit self, step: Step) {
+  block = copy @blocks[@current]
+  match step {
+    :declare if block.declared_on is none => {
+      @lines.push(@dialect.declaration)
+      @note_declaration()
+    }
+    :declare | :assign => {
+      @lines.push("a = 1;")
+      @note()
+    }
+    :read => {
+      @lines.push("show(a);")
+      @note(is_write: false)
+    }
+    :open(heading, declares) => @open(heading, declares, none)
+    :open_sequel(declares) => if block.heading is not :function | :repeat {
+      @current = block.parent
+      @open(block.heading, declares, block)
+    }
+    :close => if @current != 0 {
+      @lines.push(if block.heading is :callback | :assigned_callback { "});" } else { "}" })
+      @current = block.parent
+    }
+  }
+}
+
+// `earlier` is the block that this one follows in the same statement, as an else follows its if.
+fn Sketch.open(edit self, heading: Heading, declares: Bool, earlier: Block?) {
+  header: Text = match (heading, earlier is none) {
+    (:function, _) => @dialect.function
+    (:callback, true) => "run({@dialect.lambda}"
+    (:assigned_callback, true) => "a = run({@dialect.lambda}"
+    (:callback | :assigned_callback, false) => "}, {@dialect.lambda}"
+    (:branch, true) => `if (ready) {`
+    (:branch, false) => `} else if (late) {`
+    (:attempt, true) => `try {`
+    (:attempt, false) => `} catch (~) {`
+    (:repeat, _) => if declares { loop_header(@dialect) } else { `while (ready) {` }
+  }
+
+  @lines.push(header.replace("~", if declares { @dialect.parameter } else { "" }))
+  if header.starts_with("a =") { @note(is_in_header: true) }
+  around = copy (earlier else @blocks[@current])
+  is_function = heading is :function | :callback | :assigned_callback and earlier is none
+  @blocks.push(Block {
+    parent: @current,
+    function: if is_function { @blocks.size } else { around.function },
+    heading,
+    header_lines: around.header_lines + [Int(@lines.size)],
+  })
+
+  @current = @blocks.size - 1
+  if declares and (header.has('~') or heading == :repeat) { @note_declaration(is_in_header: true) }
+
+  // A statement of up to five lines would come whole.
+  @lines.grow_by(4, "")
+}
+
+table loop_header(dialect: Dialect) -> Str {
+  :javascript or :old_javascript => `for (const a of all) {`
+  :go                            => `for _, a := range all {`
+  :kotlin                        => `for (a in all) {`
+  else                           => `for (int a = 0; a < 3; a++) {`
+}
+
+fn Sketch.note(edit self, is_write: Bool = true, is_in_header: Bool = false) {
+  @occurrences.push(Occurrence { line: @lines.size, block: @current, is_write, is_in_header })
+}
+
+fn Sketch.note_declaration(edit self, is_in_header: Bool = false) {
+  @blocks[@current].declared_on = Int(@lines.size)
+  @note(is_in_header: is_in_header)
+}
+
+// The blocks whose `a` this could be, from the inside out. There are several if it comes above a
+// declaration. JavaScript then means the first, and the other languages mean the last.
+fn Sketch.meanings(self, occurrence: Occurrence) -> List<Int> {
+  var found = List<Int>(), block = occurrence.block
+  while block != 0 {
+    if @blocks[block].declared_on is some(line) {
+      found.push(block)
+      if line <= occurrence.line { return found }
+    }
+
+    block = @blocks[block].parent
+  }
+
+  found + [0]
+}
+
+fn Sketch.meaning(self, occurrence: Occurrence) -> Int? {
+  all = @meanings(occurrence)
+  if @dialect.language == :javascript { all.first() } else { all.last() }
+}
+
+// The writes that may be gathered: those of the same variable or the same function, those in the
+// headers around, and so on from each of these.
+fn Sketch.related_lines(self, asked: Occurrence) -> List<Int> {
+  var found: List<Occurrence> = [asked]
+  var done = 0
+  while done < found.size {
+    from = found[done]
+    done += 1
+    for other in @occurrences {
+      is_related = @meanings(from).any(block => @meanings(other).has(block))
+        or @blocks[from.block].function == @blocks[other.block].function
+        or @blocks[from.block].header_lines.has(other.line)
+      if is_related and other.is_write and other.line < asked.line and not found.has(other) {
+        found.push(other)
+      }
+    }
+  }
+
+  found.map(occurrence => occurrence.line)
+}
+
+test "every earlier write to a variable is gathered, and none to another function's namesake" (
+  steps: Steps,
+  dialect: Dialect,
+) {
+  var sketch = Sketch { dialect }
+  for step in steps {
+    sketch.apply(step)
+    sketch.apply(:read)
+  }
+
+  while sketch.current != 0 {
+    sketch.apply(:close)
+    sketch.apply(:read)
+  }
+
+  parsed = Program(sketch.lines.join("\n"), dialect.language)
+  for asked in sketch.occurrences.filter(it => not it.is_write) {
+    (found, related) = (gathered(parsed, asked.line), sketch.related_lines(asked))
+    earlier = sketch.occurrences.filter(it => it.line < asked.line)
+    missed = earlier.filter(
+      it => it.is_write and sketch.meaning(it) == sketch.meaning(asked) and not found.has(it.line)
+    )
+    unrelated =
+      earlier.filter(it => found.has(it.line) and not it.is_in_header and not related.has(it.line))
+    expect missed == []
+    expect unrelated == []
+  }
+}
+
+// The lines that are gathered for the one that calls `show`. A | stands for a line end.
+fn gathered_for_show(source: Str, language: Language) -> List<Int> {
+  parsed = Program(source.replace("|", "\n"), language)
+  index = parsed.lines.find_where(line => line.contains("show(")) else panic("nothing is shown")
+  gathered(parsed, index + 1)
+}
+
+test "a callback's parameter doesn't hide the variable that gets its result" {
+  expect gathered_for_show("const a = all.find(a => a.isReady);|show(a);", :javascript) == [1]
+  expect gathered_for_show(`let a;|if (all.some(a => a)) {|a = 1;|}|show(a);`, :javascript)
+    == [1, 2, 3]
+}
+
+test "a variable of an if isn't known in its else" {
+  source = `let a;|function f() {|if (c) {|let a;|} else {|a = 2;|}|}|show(a);`
+
+  // Line 4 comes along as line 6's namesake in the same function.
+  expect gathered_for_show(source, :javascript) == [1, 2, 3, 4, 5, 6]
+}
+
+test "a bare loop variable is a new one in Kotlin, and the outer one in JavaScript" {
+  target = each("a", "(a, b)")
+  expect gathered_for_show("var a = 0|for ({target} in all) f()|show(a)", :kotlin) == [1]
+  header = each("a in all", "a of all", "[b, a] of all")
+  expect gathered_for_show("let a;|for ({header}) f();|show(a);", :javascript) == [1, 2]
+}
+
+test "a new variable may be made from the one that it hides" {
+  expect gathered_for_show(`var a = 0|func f() {|a := a + 1|show(a)|}`, :go) == [1, 2, 3]
+  expect gathered_for_show(`var a = 0|func f() {|a := 1|show(a)|}`, :go) == [2, 3]
+}
