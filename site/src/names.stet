@@ -19,8 +19,9 @@ pub data Variable {
   scope: Scope = :everywhere,
   // The first token of the function in which it's mentioned.
   function: Int? = none,
-  // PHP declares a variable by assigning to it, and it then lasts until its function ends.
-  is_php_local: Bool = false,
+  // Whether this makes a variable that lasts until its function ends, as an assignment does in PHP
+  // and a `var` does in JavaScript.
+  outlives_block: Bool = false,
 }
 
 pub data Mention { at: Int, use: Use, variable: Variable }
@@ -30,23 +31,34 @@ pub fn mentions(parsed: Outline, source: Str, language: Language) -> List<Mentio
   left_sides = targets.find(parsed)
   var found = unresolved(parsed, source, language, left_sides)
   var declared = Declarations()
+
+  // The names that PHP functions share with the code around them, and those functions.
+  var shared = Set<(Text, Int?)>()
   for edit mention in found {
-    mention.variable.function = function_around(parsed, mention.at)
-    if mention.use == :declares {
-      // A pattern's own brackets don't make parameters of its names.
-      declaration = scopes.declaration_at(parsed, left_sides.get(mention.at)?.first else mention.at)
-      declared.add(mention.variable.name, declaration)
-      mention.variable.scope = declaration.scope
-    } else if mention.variable.is_php_local {
-      declared.add(mention.variable.name, scopes.php_declaration_at(parsed, mention.at))
+    edit variable = mention.variable
+    variable.function = function_around(parsed, mention.at)
+
+    // A pattern's own brackets don't make parameters of its names.
+    at = left_sides.get(mention.at)?.first else mention.at
+    if sharing_function(parsed, at) is some(function) { shared.add((variable.name, function)) }
+    declaration = if variable.outlives_block
+        and not shared.has((variable.name, variable.function)) {
+      scopes.lasting_declaration_at(parsed, at)
+    } else if mention.use == :declares {
+      scopes.declaration_at(parsed, at)
+    } else {
+      continue
     }
+
+    declared.add(variable.name, declaration)
+    variable.scope = declaration.scope
   }
 
   found.flat_map(mention => resolve(parsed, declared, mention))
 }
 
 fn resolve(parsed: Outline, declared: Declarations, mention: Mention) -> List<Mention> {
-  if mention.use == :declares { return [mention] }
+  if mention.use == :declares and not mention.variable.outlives_block { return [mention] }
   declared.look_up(parsed, mention.variable.name, mention.at)
     .map(scope => Mention { ..mention, variable: Variable { ..mention.variable, scope } })
 }
@@ -55,7 +67,7 @@ fn resolve(parsed: Outline, declared: Declarations, mention: Mention) -> List<Me
 // have the same name count as one, since declaring it twice is often the very mistake.
 pub fn Variable.may_be(self, other: Variable) -> Bool {
   if other.fields is :one(_) and @fields != :all and @fields != other.fields { return false }
-  is_in_reach = other.scope is not :header(_) or (other.is_php_local and @scope is not :header(_))
+  is_in_reach = other.scope is not :header(_) or (other.outlives_block and @scope is not :header(_))
   is_neighbor = @function == other.function and is_in_reach
   @name == other.name and (@scope == other.scope or is_neighbor)
 }
@@ -70,6 +82,9 @@ fn unresolved(
 
   // The statements and brackets that have declared something, so that `int a, b;` declares b.
   var lists = Set<(Int, Int?)>()
+
+  // A name that has had a `let` or the like isn't PHP's, even if it begins with a $.
+  var bound = Set<Text>()
   for at, token in parsed.code {
     if token.kind == :string {
       for name in names_in_holes(source[token.start..token.end]) {
@@ -97,17 +112,28 @@ fn unresolved(
     // A lone _ throws a value away, so it doesn't tie one line to another.
     if token.text == "_" and use != :declares and parsed.text(at + 1) is not "." | "(" { continue }
 
+    has_dollar = token.text.starts_with("$")
+    if has_dollar and keywords.binders.has(parsed.keyword(at - 1)) { bound.add(token.text) }
+    is_php_local = use == :assigns and has_dollar and not bound.has(token.text)
+    is_var = use == :declares and language == :javascript and is_in_var(parsed, left?.first else at)
+
     // PHP's field `$total` is read as `$this->total`.
     variable = Variable {
       name: token.text.trim_prefix("$"),
       fields: fields_at(parsed, at),
-      is_php_local: use == :assigns and token.text.starts_with("$"),
+      outlives_block: is_php_local or is_var,
     }
 
     found.push(Mention { at, use, variable })
   }
 
   found
+}
+
+// Whether a name or a pattern is in a list that begins with `var`.
+fn is_in_var(parsed: Outline, at: Int) -> Bool {
+  first = max(parsed.statement_at(at).first, parsed.openers[at].map(open => open + 1) else 0)
+  parsed.text(first) == "var" and not writes.is_before_arrow(parsed, at)
 }
 
 // As b is in `int a, b;`, and in Go's `var a, b int`.
@@ -154,4 +180,11 @@ fn names_in_holes(string: Str) -> List<Text> {
 // A simple statement that holds others has a callback in it, and so counts as a function.
 fn function_around(parsed: Outline, at: Int) -> Int? {
   parsed.statements_around(at)[1..].first_where(it => it.role is not :control | :value)?.first
+}
+
+// The function that `global $a;` or `use (&$a)` lets change an outer variable.
+fn sharing_function(parsed: Outline, at: Int) -> Int? {
+  if not writes.brings_in(parsed, at) { return none }
+  if not parsed.is_in_brackets(at) { return function_around(parsed, at) }
+  if parsed.text(at - 1) == "&" { parsed.statement_at(at).first } else { none }
 }

@@ -1,30 +1,30 @@
 // Where a declaration is known, and which declarations a name may mean.
-import ./clauses
 import ./keywords
 import ./outline { Outline, Statement }
 import ./writes
 
-// Where a variable was declared. The numbers are those of statements. Fields and globals are known
-// everywhere, since without types there's no telling whose field `x.total` is.
+// Where a variable was declared, by the position at which that header or body begins. Fields and
+// globals are known everywhere, since without types there's no telling whose field `x.total` is.
 pub type Scope = everywhere | header(Int) | body(Int)
 
-// The numbers are positions of tokens.
 pub data Declaration {
   scope: Scope,
-  // It's known from `first` through `last`. That may be only a part of its scope's statement, such
-  // as an `if` without its `else`, or one of two callbacks.
+  // The statement that the header or the body belongs to.
+  owner: Int? = none,
+  // It's known from the token `first` through `last`. That may be only a part of its owner, such as
+  // an `if` without its `else`, or one of two callbacks.
   first: Int = 0,
   last: Int = Int.max_value(),
   // From here on, it surely hides any outer variable of its name.
   hides_from: Int = 0,
 }
 
-pub type Declarations { by_scope: Map<(Text, Scope), List<Declaration>> = Map() }
+pub type Declarations { by_owner: Map<(Text, Int?), List<Declaration>> = Map() }
 
 pub fn Declarations.new() -> Declarations { Declarations {} }
 
 pub fn Declarations.add(edit self, name: Str, declaration: Declaration) {
-  @by_scope.get_or_insert((name, declaration.scope), []).push(declaration)
+  @by_owner.get_or_insert((name, declaration.owner), []).push(declaration)
 }
 
 // The scopes of the variables that a name may mean. Above a declaration, or in its value, there may
@@ -34,14 +34,14 @@ pub fn Declarations.look_up(self, parsed: Outline, name: Str, at: Int) -> List<S
   var found = List<Scope>()
   var next: Int? = parsed.owners[at]
   while next is some(index) {
-    for scope in [Scope.body(index), :header(index)] {
-      all = @by_scope.get((name, scope)) else continue
-      known = all.first_where(it => it.first <= at <= it.last) else continue
-      found.push(scope)
+    next = parsed.statements[index].parent
+    all = @by_owner.get((name, some(index))) else continue
+    for in_body in [true, false] {
+      known = all.first_where(it => (it.scope is :body(_)) == in_body and it.first <= at <= it.last)
+        else continue
+      found.push(known.scope)
       if at >= known.hides_from { return found }
     }
-
-    next = parsed.statements[index].parent
   }
 
   found.push(:everywhere)
@@ -51,7 +51,10 @@ pub fn Declarations.look_up(self, parsed: Outline, name: Str, at: Int) -> List<S
 // The declaration of the name or the pattern that's at this position.
 pub fn declaration_at(parsed: Outline, at: Int) -> Declaration {
   // A CSS variable is inherited, so any rule may use it.
-  if parsed.text(at).starts_with("--") { return Declaration { scope: :everywhere } }
+  if parsed.text(at).starts_with("--") or is_header_field(parsed, at) {
+    return Declaration { scope: :everywhere }
+  }
+
   statement = parsed.statement_at(at)
   if writes.is_declared_by_out(parsed, at) { return beside(parsed, statement, at) }
   is_parameter = writes.is_before_arrow(parsed, at) or parsed.openers_around(at).any(open => {
@@ -61,18 +64,34 @@ pub fn declaration_at(parsed: Outline, at: Int) -> Declaration {
   })
 
   if is_parameter or statement.role == :control { return in_header(parsed, at) }
-  beside(
-    parsed,
-    statement,
-    if statement.role is :simple | :value { statement.last + 1 } else { at },
-  )
+  if statement.role is not :simple | :value { return beside(parsed, statement, at) }
+  value_end = if parsed.text(at + 1) == "=" {
+    next_comma(parsed, at, statement.last)
+  } else {
+    statement.last
+  }
+
+  beside(parsed, statement, value_end + 1)
 }
 
-// What a loop's header sets belongs to that loop, so that another loop's counter is left out.
-pub fn php_declaration_at(parsed: Outline, at: Int) -> Declaration {
-  statement = parsed.statement_at(at)
+// The declaration of a variable that lasts until its function ends.
+pub fn lasting_declaration_at(parsed: Outline, at: Int) -> Declaration {
+  var statement = parsed.statement_at(at)
+
+  // What a loop's header sets belongs to that loop, so that another loop's counter is left out.
   if parsed.text(statement.first) is "for" | "while" { return in_header(parsed, at) }
+  while statement.parent is some(index) and parsed.statements[index].role is :control | :value {
+    statement = parsed.statements[index]
+  }
+
   beside(parsed, statement, 0)
+}
+
+// As `age` is in Kotlin's `class Pupil(val age: Int)`.
+fn is_header_field(parsed: Outline, at: Int) -> Bool {
+  parsed.text(at - 1) is "val" | "var"
+    and parsed.openers[at] is some(open)
+    and parsed.text(open - 2) == "class"
 }
 
 // A variable of the block that this statement is in.
@@ -85,17 +104,22 @@ fn beside(parsed: Outline, statement: Statement, hides_from: Int) -> Declaration
     else => (parent.first, parent.last)
   }
 
-  Declaration { scope: :body(index), first, last, hides_from }
+  Declaration { scope: :body(first), owner: index, first, last, hides_from }
 }
 
 // A parameter, or a variable that a header makes for its own block.
 fn in_header(parsed: Outline, at: Int) -> Declaration {
   statement = parsed.statement_at(at)
-  scope = Scope.header(parsed.owners[at])
-  if parsed.text(statement.first) == "catch" { return Declaration { scope, last: statement.last } }
-  first = parameters_start(parsed, at) else return Declaration { scope }
-  if not parsed.is_in_brackets(first) { return Declaration { scope, first } }
-  Declaration { scope, first, last: argument_end(parsed, first) }
+  first = parameters_start(parsed, at) else statement.first
+  last = if parsed.is_in_brackets(first) and parsed.openers[first] is some(call) {
+    next_comma(parsed, first, parsed.ends[call])
+  } else if parsed.text(statement.first) == "catch" {
+    statement.last
+  } else {
+    statement.chain_last
+  }
+
+  Declaration { scope: :header(first), owner: parsed.owners[at], first, last }
 }
 
 // Where the parameters begin that this name is one of.
@@ -109,8 +133,9 @@ fn parameters_start(parsed: Outline, at: Int) -> Int? {
   })
 }
 
-// The comma or the closer after the argument that begins here.
-fn argument_end(parsed: Outline, first: Int) -> Int {
-  close = parsed.ends[parsed.openers[first] else panic("an argument is in brackets")]
-  clauses.items(parsed.ends, first, close).first_where(item => parsed.text(item) == ",") else close
+// The next comma that isn't in further brackets, or else `last`.
+fn next_comma(parsed: Outline, first: Int, last: Int) -> Int {
+  var at = first
+  while at < last and parsed.text(at) != "," { at = parsed.ends[at] + 1 }
+  min(at, last)
 }

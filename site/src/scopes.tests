@@ -12,6 +12,7 @@ table Dialect | language: Language | declaration: Str | parameter: Str | functio
     | lambda: Str {
   javascript     | :javascript | "let a = 0;"   | "a"      | `function f(~) {`          | `(~) => {`
   old_javascript | :javascript | "const a = 0;" | "a"      | `const f = function (~) {` | `function (~) {`
+  hoisting       | :javascript | "var a = 0;"   | "a"      | `function f(~) {`          | `function (~) {`
   java           | :java       | "int a = 0;"   | "int a"  | `void f(~) {`              | `(~) -> {`
   csharp         | :csharp     | "var a = 0;"   | "int a"  | `void f(~) {`              | `(~) => {`
   cpp            | :cpp        | "int a = 0;"   | "int a"  | `auto f = [&](~) {`        | `[&](~) {`
@@ -49,6 +50,15 @@ data Sketch {
 fn Sketch.apply(edit self, step: Step) {
   block = copy @blocks[@current]
   match step {
+    :declare if @dialect == :hoisting => {
+      @lines.push(@dialect.declaration)
+      @note()
+
+      // A var belongs to the whole of its function.
+      var owner = @current
+      while @blocks[owner].heading is :branch | :attempt | :repeat { owner = @blocks[owner].parent }
+      @blocks[owner].declared_on = @blocks[owner].declared_on else Int(@lines.size)
+    }
     :declare if block.declared_on is none => {
       @lines.push(@dialect.declaration)
       @note_declaration()
@@ -205,6 +215,11 @@ test "a callback's parameter doesn't hide the variable that gets its result" {
     == [1, 2, 3]
 }
 
+test "two callbacks of one call each have their own variables" {
+  source = `run(() => {|let a;|}, () => {|let a;|function f() {|show(a);|}|});`
+  expect gathered_for_show(source, :javascript) == [1, 3, 4, 5]
+}
+
 test "a variable of an if isn't known in its else" {
   source = `let a;|function f() {|if (c) {|let a;|} else {|a = 2;|}|}|show(a);`
 
@@ -222,4 +237,49 @@ test "a bare loop variable is a new one in Kotlin, and the outer one in JavaScri
 test "a new variable may be made from the one that it hides" {
   expect gathered_for_show(`var a = 0|func f() {|a := a + 1|show(a)|}`, :go) == [1, 2, 3]
   expect gathered_for_show(`var a = 0|func f() {|a := 1|show(a)|}`, :go) == [2, 3]
+  expect gathered_for_show(`int a;|void f() {|int a = 1, b = a;|show(b);|}`, :c) == [2, 3]
+}
+
+test "a var in a catch sets the catch's own variable of that name" {
+  source = `try {} catch (a) {|var a = 0;|function f() {|show(a);|}|}`
+  expect gathered_for_show(source, :javascript) == [1, 2, 3]
+}
+
+test "a var that counts a loop is known after it, but not in another loop that it counts" {
+  counting = "for (var i = 0; i < 3; i++)"
+  expect gathered_for_show("{counting} f();|show(i);", :javascript) == [1]
+  expect gathered_for_show("{counting} f();|{counting}|show(i);", :javascript) == [2]
+  expect gathered_for_show("{counting} f();|show(i);", :csharp) == []
+}
+
+table PhpFunction | header: Str                        | first_line: Str  | is_shared: Bool {
+  plain           | `function f() {`                   | "g();"           | false
+  with_parameter  | `function f($a) {`                 | "g();"           | false
+  other_global    | `function f() {`                   | "global $b;"     | false
+  by_value        | `$f = function () use ($a, &$b) {` | "g();"           | false
+  global          | `function f() {`                   | "global $a;"     | true
+  second_global   | `function f() {`                   | "global $b, $a;" | true
+  by_reference    | `$f = function () use ($b, &$a) {` | "g();"           | true
+}
+
+test "a PHP function changes an outer variable only by global or use (&)" {
+  function = each(PhpFunction.all)
+  (outer, inner) =
+    (each("$a = 0;", `if (c()) { $a = 0; }`), each("$a = 1;", `if (c()) { $a = 1; }`))
+  start = "{outer}|{function.header}|{function.first_line}|{inner}"
+  expect gathered_for_show("{start}|};|show($a);", :php)
+    == if function.is_shared { [1, 2, 4] } else { [1] }
+  sees_outer = function.is_shared or function == :by_value
+  expect gathered_for_show("{start}|show($a);|};", :php)
+    == if sees_outer { [1, 2, 4] } else { [2, 4] }
+}
+
+test "a val in a Kotlin class's header is a field, and a plain parameter isn't" {
+  expect gathered_for_show(`class Pupil(val age: Int)|fun f() {|show(ada.age)|}`, :kotlin) == [1, 2]
+  expect gathered_for_show(`class Pupil(age: Int)|fun f() {|show(ada.age)|}`, :kotlin) == [2]
+}
+
+test "a JavaScript name that begins with $ isn't made anew by assigning to it" {
+  source = `let $list;|function f() {|$list = g();|}|show($list);`
+  expect gathered_for_show(source, :javascript) == [1, 2, 3]
 }

@@ -21,7 +21,10 @@ pub fn declares(parsed: Outline, at: Int, left: LeftSide?) -> Bool {
   statement = parsed.statement_at(at)
   lead = parsed.text(statement.first)
   if lead == "import" { return after != "." }
-  if is_member(parsed, at) or marks_argument(parsed, at - 1) { return false }
+  if is_member(parsed, at) or marks_argument(parsed, at - 1) or brings_in(parsed, at) {
+    return false
+  }
+
   if before is "let" | "var" | "val" | "define" { return true }
   if before == "for" { return parsed.text(left?.assigner else (at + 1)) != "=" }
   if parsed.text(at).starts_with("--") { return after == ":" }
@@ -93,6 +96,15 @@ fn is_parameter(parsed: Outline, at: Int) -> Bool {
       or is_in_signature(parsed, at)
     open > statement.first and is_list
   })
+}
+
+// Whether this brings an outer variable into a PHP function, as `global $a;` and `use ($a)` do.
+pub fn brings_in(parsed: Outline, at: Int) -> Bool {
+  if not parsed.text(at).starts_with("$") { return false }
+  parsed.text(parsed.statement_at(at).first) == "global"
+    or (parsed.openers[at] is some(open)
+      and parsed.text(open - 1) == "use"
+      and parsed.text(open - 2) == ")")
 }
 
 // As in `for (a in all)` and `for ([a, b] of all)`, with no word that declares them.
