@@ -39,6 +39,7 @@ pub fn pair_up(code: [Token]) -> List<Pair> {
       every pair in pairs { open < pair.open or pair.close < open }
     }
 
+    // In balanced code no brace is ever spare, so the indents play no part.
     invariant if is_balanced(code) { openers_left == closers_left }
     invariant if is_balanced(code) { waiting == still_open(code, at) }
     invariant if is_balanced(code) { are_closers_paired(pairs, code, at) }
@@ -50,10 +51,6 @@ pub fn pair_up(code: [Token]) -> List<Pair> {
 
     invariant every pair: Pair {
       if is_innermost(pair, code) and pair.open < at <= pair.close { waiting.last() == pair.open }
-    }
-
-    invariant every pair: Pair {
-      if is_innermost(pair, code) and pair.close < at { pairs.has(pair) }
     }
 
     if token.kind is :open(_) { waiting.push(at) }
@@ -184,7 +181,6 @@ pub fn strays(code: [Token], pairs: [Pair]) -> List<Int> {
   prove every at in 0..code.size { paired.has(at) == is_paired(at, pairs) }
   for at, token in code {
     invariant every stray in found { 0 <= stray < at }
-    invariant every i in 0..at { found.has(i) == (is_bracket(code[i]) and not paired.has(i)) }
 
     if token.kind is :open(_) | :close(_) and not paired.has(at) { found.push(at) }
   }

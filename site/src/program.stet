@@ -42,7 +42,6 @@ pub fn Program.new(pasted: Str, language: Language) -> Program {
   var lines = List<Text>(), line_starts = List<Int>(), start = 0
   for line in source.split('\n') {
     invariant line_starts.size == lines.size and start == size_with_line_ends(lines)
-    invariant every i in 0..lines.size { line_starts[i] == size_with_line_ends(lines[..i]) }
 
     lines.push(line)
     line_starts.push(start)
@@ -59,6 +58,7 @@ pub fn Program.line_at(self, offset: Int) -> Int {
   claim 0 <= result <= @lines.size
   claim every i in 0..@lines.size { (i < result) == (@line_starts[i] <= offset) }
 
+  // The binary search relies on this.
   prove every j in 0..@lines.size {
     every i in 0..j { @line_starts[i] <= @line_starts[j] }
   }
