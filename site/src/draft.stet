@@ -74,6 +74,13 @@ pub fn ladder(parsed: Program, anchor: Anchor?) -> List<Rung> {
     }
   }
 
+  // A word, a number, a string or a comment is first selected by itself.
+  claim every token in parsed.tokens {
+    if anchor == Anchor.token(token.start) and token.kind is :word | :number | :string | :comment {
+      result.first()?.span == Span { start: token.start, end: token.end }
+    }
+  }
+
   // Tapped lines are selected just as they are, and every wider selection holds them.
   claim if anchor is some(:lines(lines)) and 1 <= lines.first and lines.last <= parsed.lines.size {
     result.first()?.span == parsed.span_of(lines)

@@ -145,3 +145,39 @@ test "brackets in strings and comments don't change the language that's guessed"
   expect (guess.language_of(with_brackets), guess.language_of(without)) == (language, language)
   expect tokens.scan(with_brackets, language) == tokens.scan(without, language)
 }
+
+// What can go around a value or a statement, and the widths that it adds. The last is all of it.
+type Bracketing = call | index | group | list
+type Block = branch | branches | repeat | function
+
+table bracket_widths(bracketing: Bracketing) -> List<Text> {
+  :call  => ["(1, ~)", "a.f(1, ~)"]
+  :index => ["[~]", "rows[~].mark"]
+  :group => [`(")" + ~)`]
+  :list  => ["[~, 2 /* ] */]"]
+}
+
+table block_widths(block: Block) -> List<Text> {
+  :branch   => [`if (b) { g(); ~ }`]
+  :branches => [`else { ~ }`, `if (b) { g(); } else { ~ }`]
+  :repeat   => ["while (b)\n\{\n  ~ // }\n}"]
+  :function => ["void h(int n) \{\n~\ng();\n}"]
+}
+
+type Bracketings = List<Bracketing> where it.size <= 6
+type Blocks = List<Block> where it.size <= 6
+
+test "taps widen through every bracket and block around a word, and nothing else" (
+  bracketings: Bracketings,
+  blocks: Blocks,
+) {
+  statement: List<Text> = ["total = ~;"]
+  var expected: List<Text> = ["tapped"]
+  for widths in bracketings.map(bracket_widths) + [statement] + blocks.map(block_widths) {
+    inner = copy expected[expected.size - 1]
+    expected += widths.map(width => width.replace("~", inner))
+  }
+
+  source = "before(); {expected[expected.size - 1]} after();"
+  expect taps(source, "tapped").map(tap => "{tap.cut_text(": ").1 else ""}") == expected + [source]
+}
