@@ -35,7 +35,10 @@ pub data Outline {
 }
 
 pub fn Outline.new(all: [Token]) -> Outline {
-  claim every token in all { if token.kind == :comment { result.comments.has(token) } else { result.code.has(token) } }
+  claim every token in all {
+    if token.kind == :comment { result.comments.has(token) } else { result.code.has(token) }
+  }
+
   claim if tokens.are_in_order(all) { tokens.are_in_order(result.code) }
 
   comments = all.filter(token => token.kind == :comment)

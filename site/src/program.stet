@@ -29,7 +29,9 @@ pub type Program {
   claim @lines == @source.parts('\n') and @line_starts.size == @lines.size
   claim every i in 0..@lines.size { @line_starts[i] == size_with_line_ends(@lines[..i]) }
   claim tokens.are_in_order(@tokens) and tokens.are_in_order(@outline.code)
-  claim every token in @tokens { if token.kind == :comment { @outline.comments.has(token) } else { @outline.code.has(token) } }
+  claim every token in @tokens {
+    if token.kind == :comment { @outline.comments.has(token) } else { @outline.code.has(token) }
+  }
 
 spec fn size_with_line_ends(lines: [Text]) -> Int { lines.sum(line => line.size + 1) }
 
