@@ -37,3 +37,27 @@ test "a stray clue doesn't let its language hide the others" {
 
 expect language_of("") == :javascript
 expect language_of(`<style>p { color: red; margin: 0 }</style><script>f()</script>`) == :javascript
+
+test "Flutter's arguments and React's styles aren't CSS" {
+  flutter = """
+    class Card extends StatelessWidget \{
+      @override
+      Widget build(BuildContext context) \{
+        // 1) the box
+        return Container(color: Colors.red, padding: pad, margin: gap);
+      }
+    }
+    """
+  expect language_of(flutter) == :dart
+  expect language_of(`const styles = { box: { padding: 4, margin: 2 } }; // :(`) == :javascript
+}
+
+test "a variable's name isn't a clue" {
+  expect language_of(`var $out = $("#out"); $out.text(1); $out.show();`) == :javascript
+  expect language_of("int val = 5;\n/* src/*.c ( */\ntwice(val);") != :kotlin
+}
+
+test "a word that two languages share doesn't decide between them" {
+  expect language_of(`let total = 5; println!("{total}");`) == :rust
+  expect language_of("using UnityEngine;\npublic class Ball \{}") == :csharp
+}
