@@ -61,3 +61,55 @@ test "a word that two languages share doesn't decide between them" {
   expect language_of(`let total = 5; println!("{total}");`) == :rust
   expect language_of("using UnityEngine;\npublic class Ball \{}") == :csharp
 }
+
+// One line that tells each language, and how it gives a value to a variable named ~.
+table Sample | language: Language | opening: Str           | variable: Str {
+  c          | :c                 | "typedef int n;"       | "int ~ = f(~);"
+  cpp        | :cpp               | "cout << n;"           | "auto ~ = ~ + 1;"
+  csharp     | :csharp            | "Console.Write(n);"    | "foreach (var ~ in all) ~.Go();"
+  dart       | :dart              | "Widget n;"            | "final ~ = ~[0];"
+  go         | :go                | "n := 1"               | "var ~ = f(~)"
+  java       | :java              | "System.out.print(n);" | "for (int ~ : all) f(~);"
+  javascript | :javascript        | "let n;"               | "for (const ~ of all) ~(1);"
+  kotlin     | :kotlin            | "val n = 1"            | "var ~ = f(~)"
+  rust       | :rust              | "println!();"          | "let ~ = f(~);"
+}
+
+// The ways in which each language names an argument, a key or a field ~.
+table labels(language: Language) -> List<Text> {
+  :csharp     => ["Box(~: 1);", "Box(1, ~: 1);"]
+  :dart       => ["Box(~: 1);", "Box(\n  child: n,\n  ~: 1,\n);", `Box({~: 1});`]
+  :go         => [`n = Box{size: 1, ~: 1}`]
+  :javascript => [`n = { ~: 1 };`, `f({ a: { ~: 1 }, ~: 2 });`, `<p style={{ ~: 1 }}/>;`, `return { ~: 1 };`]
+  :kotlin     => ["class Box(~: Int)", "var ~: Int = 1"]
+  :rust       => [`struct Box { size: u8, ~: u8 }`, "let ~: u8 = 1;"]
+  else        => []
+}
+
+type Label = color | margin | padding | display
+type Name = val | fun | func | echo
+type Addition = label(Label, form: u8) | variable(Name) | dollar_name
+
+test "what a program names its variables, keys and arguments doesn't change its language" (
+  sample: Sample,
+  additions: List<Addition>,
+) {
+  forms = labels(sample.language)
+  var source: Text = sample.opening
+  for addition in additions {
+    source += "\n" + match addition {
+      :label(label, form) if forms.size > 0 => forms[form % forms.size].replace("~", label.name)
+      :variable(name) if (name, sample) is not (:val | :fun, :kotlin) | (:func, :go) =>
+        sample.variable.replace("~", name.name)
+      :dollar_name if sample == :javascript => sample.variable.replace("~", "$row")
+      else => ""
+    }
+  }
+
+  expect language_of(source) == sample.language
+}
+
+test "a style sheet is known by any one of its properties" (label: Label) {
+  form = each(`p { ~: 0 }`, `a:not(.b), * { top: 0; ~: 0; }`, `[id] { border-~: 0 }`, "~: 0;")
+  expect language_of(form.replace("~", label.name)) == :css
+}
