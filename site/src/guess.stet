@@ -1,4 +1,5 @@
 // Guesses a program's language, so that nobody has to say.
+import ./clauses { text_at }
 import ./language { Language }
 import ./tokens { Token }
 
@@ -9,7 +10,7 @@ const sample_size = 8000
 table clues(language: Language) -> List<Text> {
   :c          => ["# include", ". h >", "printf (", "scanf (", "malloc (", "int main (", "typedef"]
   :cpp        => ["# include", "iostream", "cout <<", "cin >", "namespace std", "int main (", "vector <"]
-  :csharp     => ["using System", "Console .", "void Main", `{ get ;`, "string ["]
+  :csharp     => ["using System", "using UnityEngine", "Console .", "void Main", `{ get ;`, "string ["]
   :css        => ["color :", "margin :", "padding :", "display :", "@ media"]
   :dart       => ["Widget", "@ override", "BuildContext", "void main ( )", "; print (", "setState ( ( ) \{"]
   :go         => ["package main", "func", ":=", "fmt ."]
@@ -17,7 +18,7 @@ table clues(language: Language) -> List<Text> {
   :javascript => ["console .", "document .", "function", "let", ") =>", "===", "< script", "export"]
   :kotlin     => ["fun", "val", "listOf", "override fun"]
   :php        => ["< ? php", "? php", "echo", "$this", "$_POST", "$_GET"]
-  :rust       => ["fn", "let mut", "println !", "impl", "i32", "fn main"]
+  :rust       => ["fn", "let", "let mut", "println !", "impl", "i32", "fn main"]
 }
 
 pub fn language_of(source: Str) -> Language {
@@ -38,9 +39,14 @@ pub fn language_of(source: Str) -> Language {
 data Candidate { language: Language, score: Int, first_clue: Int }
 
 fn candidates_in(found: [Token]) -> List<Candidate> {
-  words = found.map(token => token.text)
+  code = found.filter(token => token.kind != :comment)
+  words = List.filled_by(code.size, at => if is_lookalike(code, at) { "" } else { code[at].text })
   text = " {words.join(" ")} "
-  dollar_count = words.count(word => word.size > 1 and word.starts_with("$"))
+
+  // JavaScript's names may begin with a $ too, but PHP's are never declared like this.
+  is_script = [" $ ( ", " let $", " var $", " const $"].any(sign => text.contains(sign))
+    and not text.contains(" ? php ")
+  dollar_count = words.count(word => word.size > 1 and word.starts_with("$") and not is_script)
 
   var candidates = List<Candidate>()
   for language in Language.all {
@@ -53,6 +59,24 @@ fn candidates_in(found: [Token]) -> List<Candidate> {
   }
 
   candidates
+}
+
+// Whether this word looks like a clue, but is only what the program has named something.
+fn is_lookalike(code: [Token], at: Int) -> Bool {
+  match code[at].text {
+    "val" | "fun" | "func" | "fn" | "echo" => {
+      next = code.get(at + 1) else return true
+      next.line > code[at].line or not (next.is_name or next.kind is :string | :number)
+    }
+    "color" | "margin" | "padding" | "display" => not can_be_property(code, at)
+    else => false
+  }
+}
+
+// A CSS property begins a statement or follows a hyphen. An argument or an object's key doesn't.
+fn can_be_property(code: [Token], at: Int) -> Bool {
+  if text_at(code, at - 1) != `{` { return at == 0 or text_at(code, at - 1) is ";" | "}" | "-" }
+  text_at(code, at - 2) is not "=" | "(" | "[" | "," | ":" | "?" | `{` | "return" | "default"
 }
 
 // Go and JavaScript disagree on whether \` ends a string, so only the one that shows first counts.

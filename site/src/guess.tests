@@ -57,6 +57,11 @@ test "a variable's name isn't a clue" {
   expect language_of("int val = 5;\n/* src/*.c ( */\ntwice(val);") != :kotlin
 }
 
+test "a PHP page with some jQuery in it is still PHP" {
+  script = `<script>$(function () { let a = document.body; console.log(a); });</script>`
+  expect language_of("<?php $a = $b + $c; echo $a, $b, $c; ?>\n{script}") == :php
+}
+
 test "a word that two languages share doesn't decide between them" {
   expect language_of(`let total = 5; println!("{total}");`) == :rust
   expect language_of("using UnityEngine;\npublic class Ball \{}") == :csharp
