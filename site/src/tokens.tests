@@ -51,3 +51,26 @@ test "any text is cut up in order, between its characters" (source: Text, langua
 test "a heredoc at the very start isn't taken for HTML" {
   expect brackets("<<<A\n(\nA; f[0]", :php) == "[]"
 }
+
+test "a pattern in a template's hole doesn't end the template, or keep it open" {
+  expect brackets("g(`$\{u.replace(/\\//g, 1)}`)\n}\nh[`:(`]", :javascript) == "()}[]"
+  expect brackets("f[`$\{xs.map(x => `1) $\{x.replace(/\"/g, 1)}`)}`]", :javascript) == "[]"
+}
+
+test "a pattern may begin a statement" {
+  expect brackets("if (ok) /[(]/.test(s)", :javascript) == "()()"
+  expect brackets("\{}\n/[(]/.test(s)", :javascript) == `{}()`
+}
+
+test "a phone's curly quotes make a string, whichever way they face" {
+  expect brackets("f[c == ‘(’]", :c) == "[]"
+  expect brackets("f[“Name (“ + a]", :java) == "[]"
+}
+
+test "a quote that's part of a string, a name or a number opens nothing" {
+  expect brackets(`f["""say "hi"""", "("]`, :kotlin) == "[]"
+  expect brackets("fun `isn't (empty`() \{}", :kotlin) == `(){}`
+  expect brackets("f[0xFF'FF, '(']", :cpp) == "[]"
+}
+
+expect brackets("f[`ls (`]", :php) == "[]"
