@@ -1,0 +1,74 @@
+// Whatever a string or a pattern holds, and wherever it stands, it's read as one piece.
+import ./language { Language }
+import ./tokens
+
+// Inside each form, the `escaped` marks need a backslash, and the `banned` ones can't be written.
+table Form      | language: Language | opener: Str | closer: Str | escaped: Str | banned: Str {
+  double        | :javascript        | `"`         | `"`         | `"\`         | ""
+  single        | :javascript        | "'"         | "'"         | `'\`         | ""
+  template      | :javascript        | "`"         | "`"         | "`\\"        | ""
+  pattern       | :javascript        | "/a"        | "/g"        | `/[\`        | ""
+  class         | :javascript        | "/[a"       | "]/"        | `]\`         | ""
+  cpp_double    | :cpp               | `L"`        | `"`         | `"\`         | ""
+  cpp_raw       | :cpp               | `R"x(`      | `)x"`       | ""           | ""
+  verbatim      | :csharp            | `@"`        | `"`         | ""           | `"`
+  dart_long     | :dart              | "'''"       | "'''"       | `'\`         | ""
+  dart_raw      | :dart              | `r"`        | `"`         | ""           | `"`
+  go_raw        | :go                | "`"         | "`"         | ""           | "`"
+  text_block    | :java              | `"""`       | `"""`       | `"\`         | ""
+  kotlin_raw    | :kotlin            | `"""`       | `"""`       | ""           | ""
+  kotlin_name   | :kotlin            | "`a"        | "`"         | ""           | "`"
+  php_single    | :php               | "'"         | "'"         | `'\`         | ""
+  php_command   | :php               | "`"         | "`"         | ""           | "`\\"
+  rust_raw      | :rust              | `r##"`      | `"##`       | ""           | ""
+  curly_double  | :java              | "“"         | "”"         | `\`          | ""
+  both_opening  | :java              | "“"         | "“"         | `\`          | ""
+  both_closing  | :java              | "”"         | "”"         | `\`          | ""
+  curly_single  | :c                 | "‘"         | "’"         | `\`          | ""
+  single_mirror | :c                 | "’"         | "‘"         | `\`          | ""
+}
+
+const marks = "()[]\{}\"'`/*\\#"
+
+fn spell(form: Form, picks: [u8]) -> Text {
+  var content = ""
+  for pick in picks {
+    mark = "{Char(marks[pick % marks.size])}"
+    if form.escaped.contains(mark) {
+      content += "\\{mark}"
+    } else if not form.banned.contains(mark) and not (content + mark).contains(form.closer) {
+      content += mark
+    }
+  }
+
+  "{form.opener}{content}{form.closer}"
+}
+
+// Where a value may stand, at the ~. The last two are JavaScript's alone.
+const places = ["f[0xFF'FF, ~]", "f[a / 2, ~]", "a = ~", "if (f(a)) ~", "\{}\n~"]
+
+// How a JavaScript value may be put in a template.
+const holes = ["`$\{~}`", "`($\{f(~)}]`", "`$\{a / 2 ? ~ : 1}'`", "`$\{\{ a: ~ }}`", "`$\{x => ~}`"]
+
+type Holes = List<u8> where it.size <= 3
+
+fn brackets(source: Str, language: Language) -> List<Text> {
+  tokens.scan(source, language).filter(it => it.kind is :open(_) | :close(_)).map(it => it.text)
+}
+
+test "the brackets that are read are just those outside a string" (picks: List<u8>, nest: Holes) {
+  for form in Form.all {
+    is_script = form.language == :javascript
+    var value = spell(form, picks)
+    if is_script {
+      for hole in nest { value = holes[hole % holes.size].replace("~", value) }
+    }
+
+    for place in if is_script { places[..] } else { places[..3] } {
+      line = "{place}; g(a);\n"
+      source = line.replace("~", value).repeat(2)
+      expected = line.repeat(2).bytes.filter(byte => "()[]\{}".has(byte)).map(it => "{Char(it)}")
+      expect (source, brackets(source, form.language)) == (source, expected)
+    }
+  }
+}
