@@ -58,6 +58,9 @@ pub fn string(code: [u8], language: Language) -> Extent? {
   if language == :php and code.starts_with("<<<") { return heredoc(code) }
   quote = try quotes.opening(code, language)
   whole = quoted(code, quote, language)
+
+  // Alone, one of these is an apostrophe or a mark for inches.
+  if not whole.is_closed and quote.opener is "’" | "”" { return none }
   if whole.is_closed or quote.hole is none { return whole }
 
   // A hole that was left open shouldn't swallow the code after its string.
@@ -74,7 +77,7 @@ fn quoted(code: [u8], outer: Quote, language: Language) -> Extent {
     if code[at] == '\n' and not spans_lines { break }
     at += match copy nest {
       :text(quote) => step_in_text(code[at..], quote, edit nests)
-      :hole => step_in_hole(code[at..], language, edit nests)
+      :hole => step_in_hole(code[..at], code[at..], language, edit nests)
     }
   }
 
@@ -85,9 +88,18 @@ fn quoted(code: [u8], outer: Quote, language: Language) -> Extent {
 fn step_in_text(code: [u8], quote: Quote, edit nests: List<Nest>) -> Int {
   if quote.escape == :backslash and code[0] == '\\' { return 2 }
   if quote.escape == :doubling and code.starts_with(`""`) { return 2 }
-  if code.starts_with(quote.closer) {
+
+  // In Kotlin's """say "hi"""", it's the last three quotes that close the string.
+  if quote.escape == :raw and quote.closer == `"""` and code.starts_with(`""""`) { return 1 }
+  closer = if quote.other_closer is some(other) and code.starts_with(other) {
+    other
+  } else {
+    quote.closer
+  }
+
+  if code.starts_with(closer) {
     _ = nests.pop()
-    return quote.closer.size
+    return closer.size
   }
 
   hole = quote.hole else return 1
@@ -97,8 +109,10 @@ fn step_in_text(code: [u8], quote: Quote, edit nests: List<Nest>) -> Int {
   hole.size
 }
 
-fn step_in_hole(code: [u8], language: Language, edit nests: List<Nest>) -> Int {
+fn step_in_hole(before: [u8], code: [u8], language: Language, edit nests: List<Nest>) -> Int {
   if comment(code, language) is some(found) { return found.size }
+  may_be_pattern = language == :javascript and code[0] == '/' and ends_in_operator(before)
+  if may_be_pattern and pattern(code) is some(found) { return found.size }
   if quotes.opening(code, language) is some(quote) {
     nests.push(:text(quote))
     return quote.opener.size
@@ -107,6 +121,12 @@ fn step_in_hole(code: [u8], language: Language, edit nests: List<Nest>) -> Int {
   if code[0] == '{' { nests.push(:hole) }
   if code[0] == '}' { _ = nests.pop() }
   1
+}
+
+// A hole isn't cut into tokens, so this goes by its last characters. `</` and `/>` are in tags.
+fn ends_in_operator(code: [u8]) -> Bool {
+  written = code.trim_end()
+  written.ends_with("=>") or (written.last() is some(last) and "([\{,=:?!&|;".has(last))
 }
 
 // PHP's <<<END runs to the next line that begins with the word END.

@@ -7,6 +7,7 @@ pub type Escape = backslash | doubling | raw
 pub data Quote {
   opener: Text,
   closer: Text,
+  other_closer: Text? = none,
   escape: Escape = :backslash,
   spans_lines: Bool = false,
   // What begins a piece of code inside the string, such as "${".
@@ -19,12 +20,14 @@ const hashes = ascii_set("#")
 const double_quotes = ascii_set(`"`)
 const cpp_delimiter = ascii_set_where(c => c > ' ' and c is not '(' | ')' | '\\')
 
+// Phone keyboards put in curly quotes, facing whichever way suits the character before.
+const curly_pairs = [("“", "”"), ("‘", "’")]
+
 // Returns the kind of string that `code` begins with, if it begins with one.
 pub fn opening(code: [u8], language: Language) -> Quote? {
   claim if result is some(quote) { quote.opener.size > 0 and code.size > 0 }
 
-  // Phone keyboards put in curly quotes, and the writer still means a string.
-  if code.starts_with("“") { return Quote { opener: "“", closer: "”" } }
+  if curly(code) is some(quote) { return quote }
 
   match language {
     :c | :css => plain(code)
@@ -34,8 +37,8 @@ pub fn opening(code: [u8], language: Language) -> Quote? {
     :go => long(code, "`", :raw) else plain(code)
     :java => long(code, triple, :backslash) else plain(code)
     :javascript => with_holes(long(code, "`", :backslash)) else plain(code)
-    :kotlin => with_holes(long(code, triple, :raw) else plain(code))
-    :php => php(code)
+    :kotlin => backticks(code) else with_holes(long(code, triple, :raw) else plain(code))
+    :php => backticks(code) else php(code)
     :rust => rust_raw(code) else rust(code)
   }
 }
@@ -46,6 +49,20 @@ fn plain(code: [u8]) -> Quote? {
     ['\'', ..] => Quote { opener: "'", closer: "'" }
     else => none
   }
+}
+
+fn curly(code: [u8]) -> Quote? {
+  for (left, right) in curly_pairs {
+    if code.starts_with(left) { return Quote { opener: left, closer: right, other_closer: left } }
+    if code.starts_with(right) { return Quote { opener: right, closer: left, other_closer: right } }
+  }
+
+  none
+}
+
+// These hold a shell command in PHP, and a name of any characters in Kotlin.
+fn backticks(code: [u8]) -> Quote? {
+  if code.starts_with("`") { Quote { opener: "`", closer: "`", escape: :raw } } else { none }
 }
 
 fn long(code: [u8], mark: Str, escape: Escape) -> Quote? {

@@ -97,7 +97,7 @@ pub fn scan(
 
     previous = tokens.last_where(token => token.kind != :comment)
     (kind, extent) = read_rival_prose(rest, previous, at, rivals)
-      else read_prose(rest, previous, at, language)
+      else read_prose(rest, tokens, at, line, language)
       else read_code(rest, language)
     end = at + extent.size
     text = if kind.is_prose() { "" } else { code[at..end].utf8_lossy() }
@@ -135,19 +135,27 @@ fn space_size(code: [u8]) -> Int {
   }
 }
 
-fn read_prose(code: [u8], previous: read Token?, at: Int, language: Language) -> (Kind, Extent)? {
+fn read_prose(
+  code: [u8],
+  before: [Token],
+  at: Int,
+  line: Int,
+  language: Language,
+) -> (Kind, Extent)? {
   claim if result is some((_, extent)) { extent.size > 0 }
 
+  previous = before.last_where(token => token.kind != :comment)
   begins_with_tag = previous is none and code[0] == '<' and not code.starts_with("<<<")
   if language == :php and (code.starts_with("?>") or begins_with_tag) {
     return (:markup, prose.markup(code))
   }
 
   if prose.comment(code, language) is some(extent) { return (:comment, extent) }
-  if language == :javascript and not expects_value(previous) {
-    if is_apostrophe(code, previous, at) { return none }
-  } else if language == :javascript and code[0] == '/' {
-    return (:string, try prose.pattern(code))
+  if language == :javascript {
+    if is_apostrophe(code, previous, at) and not expects_value(previous) { return none }
+    if code[0] == '/' and (expects_value(previous) or begins_statement(code, before, line)) {
+      return (:string, try prose.pattern(code))
+    }
   }
 
   (:string, try prose.string(code, language))
@@ -189,7 +197,9 @@ pub fn is_disputed(token: Token, source: Str, rivals: [Language]) -> Bool {
 
 // As in the text of some HTML or JSX, such as <p>Don't</p>.
 fn is_apostrophe(code: [u8], previous: read Token?, at: Int) -> Bool {
-  code[0] == '\'' and previous?.end == at and previous?.kind is some(:word | :number | :close(_))
+  (code[0] == '\'' or code.starts_with("’"))
+    and previous?.end == at
+    and previous?.kind is some(:word | :number | :close(_))
 }
 
 // Where a value has to come next, a slash begins a pattern. Elsewhere it divides, or is in a tag.
@@ -201,6 +211,27 @@ fn expects_value(previous: read Token?) -> Bool {
     :word => keywords.leads.has(token.text) or token.text is "from" | "import"
     else => false
   }
+}
+
+// Whether this slash follows a header such as `if (a)`, or begins the line after a block.
+fn begins_statement(code: [u8], before: [Token], line: Int) -> Bool {
+  last = before.find_last_where(token => token.kind != :comment) else return false
+
+  // In JSX, a line may begin with the end of a tag, or with a slash between two values.
+  if before[last].text == "}" {
+    return before[last].line < line and code is not [_, '>' | ' ', ..]
+  }
+
+  var depth = 0
+  for at, token in reverse before[..last + 1] {
+    if token.text == ")" { depth += 1 }
+    if token.text == "(" { depth -= 1 }
+    if depth <= 0 {
+      return token.text == "(" and before.get(at - 1)?.text is some("if" | "for" | "while")
+    }
+  }
+
+  false
 }
 
 fn read_code(code: [u8], language: Language) -> (Kind, Extent) {
@@ -234,7 +265,8 @@ pub fn word_size(code: [u8]) -> Int {
   for at, byte in code {
     is_letter = match byte {
       'a'..='z' | 'A'..='Z' | '0'..='9' | '_' | '$' => true
-      128..=255 => not code[at..].starts_with(no_break_space) and not code[at..].starts_with("“")
+      128..=255 => not code[at..].starts_with(no_break_space)
+        and not ["“", "‘"].any(quote => code[at..].starts_with(quote))
       else => false
     }
 
@@ -244,9 +276,13 @@ pub fn word_size(code: [u8]) -> Int {
   code.size
 }
 
-// A number may have a point in it, or C++'s separators, as in 1'000.5.
+// A number may have a point in it, or C++'s separators, as in 1'000.5 and 0xFF'FF.
 fn number_size(code: [u8]) -> Int {
   var size = word_size(code)
-  while code[size..] is ['.' | '\'', '0'..='9', ..] { size += 1 + word_size(code[size + 1..]) }
+  while code[size..] is ['.' | '\'', '0'..='9', ..]
+      or (code is ['0', 'x' | 'X', ..] and code[size..] is ['\'', 'a'..='f' | 'A'..='F', ..]) {
+    size += 1 + word_size(code[size + 1..])
+  }
+
   size
 }

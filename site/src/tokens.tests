@@ -30,11 +30,15 @@ test "a slash begins a pattern only where a value belongs" {
   expect brackets("a = // why\n /[(]/", :javascript) == ""
   expect brackets("i++ / (b / 2)", :javascript) == "()"
   expect brackets(`<b>a</b>{c}<i>d</i>`, :javascript) == `{}`
+  expect brackets("if (a) f(b) /(c)/ 2", :javascript) == "()()()"
+  expect brackets("<a b=\{c}\n/>\{d}\n/ \{e}</a>", :javascript) == `{}{}{}`
 }
 
 test "an apostrophe that opens no string hides no brackets" {
   expect brackets(`<p>Don't {go}</p>`, :javascript) == `{}`
   expect brackets(`<p>{name}'s {go}</p>`, :javascript) == `{}{}`
+  expect brackets(`<p>Don’t {name}’s {go}</p>`, :javascript) == `{}{}`
+  expect brackets(`<b>Ada</b>’s {go}`, :javascript) == `{}`
   expect brackets("fn f<'a>(x: &'a str)", :rust) == "()"
   expect brackets("<p>it's :(</p><?php f(); ?> it's [", :php) == "()"
 }
