@@ -109,3 +109,12 @@ test "a branch's arrow has no parameters, but a lambda in a branch does" {
   expect named(:declares, source, :java) == "a b c"
   expect named(:declares, `val a = when { x -> 1 }.let { b -> x }`, :kotlin) == "a b"
 }
+
+test "a name in a hole is read whatever is next to it" {
+  expect named(:reads, `"₦$total $a$b $name’s"`, :kotlin) == "total a b name"
+  expect named(:reads, "`$\{f(\{ x: a }, b)} $\{ok ? `$\{c}` : d}`", :javascript)
+    == "f x a b ok c d"
+}
+
+expect named(:reads, `"{$this->total} $this->count"`, :php) == "this total this count"
+expect named(:reads, `"{total:.2} {{x}}"`, :rust) == "total"
