@@ -493,3 +493,42 @@ test "a CSS variable brings every earlier rule that sets it, or sets one that it
   found = gather(parsed, parsed.span_of(Lines { first: lines.size, last: lines.size }))
   expect found.keys().sorted() == expected
 }
+
+// The ways to show a variable ~ inside a string.
+table Hole      | language: Language | quote: Str | closer: Str | form: Str {
+  kotlin        | :kotlin            | `"`        | `"`         | "$~"
+  kotlin_braces | :kotlin            | `"`        | `"`         | `${all.map { "}" } + ~}`
+  dart          | :dart              | "'"        | "'"         | "$~"
+  dart_braces   | :dart              | "'"        | "'"         | `${f('text', ~)}`
+  php           | :php               | `"`        | `"`         | "$~"
+  php_braces    | :php               | `"`        | `"`         | `{$all["text"][$~]}`
+  php_heredoc   | :php               | "<<<A\n"   | "\nA"       | "$~"
+  script        | :javascript        | "`"        | "`"         | `${~}`
+  script_object | :javascript        | "`"        | "`"         | `${f({ size: 1 }, ~)}`
+  script_nested | :javascript        | "`"        | "`"         | "$\{ok ? `text $\{1}` : ~}"
+  script_inner  | :javascript        | "`"        | "`"         | "$\{f(`text $\{~}`)}"
+  csharp        | :csharp            | `$"`       | `"`         | `{f("text", ~):N2}`
+  csharp_raw    | :csharp            | `$"""`     | `"""`       | `{~}`
+  rust          | :rust              | `"`        | `"`         | `{~:>8}`
+}
+
+const fillers = ["", " ", " text ", "₦", "’s ", "°", "🎉", ": ", "\\n"]
+
+type Fillings = List<u8> where 1 <= it.size <= 4
+
+test "every name that a string shows is followed, and none of its words" (fillings: Fillings) {
+  for hole in Hole.all {
+    var string = "{hole.quote}text ", assignments = List<Text>()
+    for index, filling in fillings {
+      string += fillers[filling % fillers.size] + hole.form.replace("~", "name{index}")
+      assignments.push("name{index} = 1;")
+    }
+
+    sigil = if hole.language == :php { "$" } else { "" }
+    lines = (assignments + ["text = 1;"]).map(line => sigil + line)
+    parsed = Program(lines.join("\n") + "\nshow({string}{hole.closer});", hole.language)
+    found = gather(parsed, parsed.span_of(Lines { first: lines.size + 1, last: parsed.lines.size }))
+    expect (string, found.keys().sorted().map(line => lines[line - 1]))
+      == (string, lines[..fillings.size].list())
+  }
+}
