@@ -3,9 +3,9 @@ import ./clauses
 import ./keywords
 import ./language { Language }
 import ./outline { Outline }
+import ./prose
 import ./scopes { Declarations, Scope }
 import ./targets { LeftSide }
-import ./tokens
 import ./writes
 
 pub type Use = reads | declares | assigns
@@ -87,7 +87,7 @@ fn unresolved(
   var bound = Set<Text>()
   for at, token in parsed.code {
     if token.kind == :string {
-      for name in names_in_holes(source[token.start..token.end]) {
+      for name in names_in_holes(source.bytes[token.start..token.end], language) {
         found.push(Mention { at, use: :reads, variable: Variable { name } })
       }
     }
@@ -161,20 +161,39 @@ fn fields_at(parsed: Outline, at: Int) -> Fields {
   if is_field { :one(parsed.text(at + 2)) } else { :all }
 }
 
-// The names in "$a", "${b + c}" and C#'s $"{d}".
-fn names_in_holes(string: Str) -> List<Text> {
-  has_bare_holes = string.starts_with("$") or string.starts_with("@$")
-  var found = List<Text>(), at = 1, is_in_hole = false
+// The names in "$a", "${b + c}", C#'s $"{d}" and Rust's "{e}".
+fn names_in_holes(string: [u8], language: Language) -> List<Text> {
+  is_code = prose.hole_mask(string, language)
+  var found = List<Text>(), at = 0
   while at < string.size {
-    size = tokens.word_size(string.bytes[at..])
-    if string[at] == '{' { is_in_hole = has_bare_holes or string[at - 1] == '$' }
-    if string[at] == '}' { is_in_hole = false }
-    name = string.bytes[at..at + size].utf8_lossy().replace("$", "")
-    if (is_in_hole or string[at] == '$') and name != "" { found.push(name) }
+    size = name_size(string[at..])
+    is_shown = is_code[at] or ["$", `${`, "$this->"].any(lead => string[..at].ends_with(lead))
+    if size > 0 and is_shown and not string[at].is_digit() {
+      found.push(string[at..at + size].utf8_lossy())
+    }
+
     at += max(size, 1)
   }
 
   found
+}
+
+// Among prose, a name stops at the next $, and at a sign such as ₦, ’ or an emoji.
+fn name_size(text: [u8]) -> Int {
+  for at, byte in text {
+    is_letter = match byte {
+      'a'..='z' | 'A'..='Z' | '0'..='9' | '_' => true
+      // These go on with the character before them.
+      0x80..=0xBF => at > 0
+      // The signs begin with the bytes that are left out here.
+      0xC3..=0xE1 | 0xE3..=0xEE => true
+      else => false
+    }
+
+    if not is_letter { return at }
+  }
+
+  text.size
 }
 
 // A simple statement that holds others has a callback in it, and so counts as a function.

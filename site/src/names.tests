@@ -1,4 +1,4 @@
-import ./language { Language }
+import ./tokens
 
 fn named(use: Use, source: Str, language: Language) -> Text {
   found = mentions(Outline(tokens.scan(source, language)), source, language)

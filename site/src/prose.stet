@@ -57,17 +57,29 @@ pub fn string(code: [u8], language: Language) -> Extent? {
 
   if language == :php and code.starts_with("<<<") { return heredoc(code) }
   quote = try quotes.opening(code, language)
-  whole = quoted(code, quote, language)
+  whole = quoted(code, quote, language, _ => {})
 
   // Alone, one of these is an apostrophe or a mark for inches.
   if not whole.is_closed and quote.opener is "’" | "”" { return none }
   if whole.is_closed or quote.hole is none { return whole }
 
   // A hole that was left open shouldn't swallow the code after its string.
-  quoted(code, Quote { ..quote, hole: none }, language)
+  quoted(code, Quote { ..quote, hole: none }, language, _ => {})
 }
 
-fn quoted(code: [u8], outer: Quote, language: Language) -> Extent {
+// For each byte of a string, whether it's code in one of its holes.
+pub fn hole_mask(code: [u8], language: Language) -> List<Bool> {
+  var is_code = List.filled(code.size, false)
+  quote = quotes.opening(code, language) else return is_code
+
+  // Any Rust string may be a format. Elsewhere a hole may have been meant, in the wrong quotes.
+  hole: Text = copy quote.hole else if language == :rust { `{` } else { `${` }
+  _ = quoted(code, Quote { ..quote, hole }, language, at => { is_code[at] = true })
+  is_code
+}
+
+// `on_code` is given each position in a hole that isn't inside a further string or a comment.
+fn quoted(code: [u8], outer: Quote, language: Language, on_code: fn(Int)) -> Extent {
   var nests: List<Nest> = [:text(outer)]
   var at: Int = outer.opener.size
   while at < code.size and nests.last() is some(nest) {
@@ -75,6 +87,7 @@ fn quoted(code: [u8], outer: Quote, language: Language) -> Extent {
 
     spans_lines = if nest is :text(quote) { quote.spans_lines } else { outer.spans_lines }
     if code[at] == '\n' and not spans_lines { break }
+    if nest == :hole { on_code(at) }
     at += match copy nest {
       :text(quote) => step_in_text(code[at..], quote, edit nests)
       :hole => step_in_hole(code[..at], code[at..], language, edit nests)

@@ -89,7 +89,10 @@ fn cpp_raw(code: [u8]) -> Quote? {
 fn csharp(code: [u8]) -> Quote? {
   quote_count = code.skip(0, double_quotes)
   if quote_count >= 3 { return long(code, `"`.repeat(quote_count), :raw) }
-  if code.starts_with("${triple}") { return none }
+  if code.starts_with("${triple}") {
+    fence = `"`.repeat(code.skip(1, double_quotes) - 1)
+    return Quote { opener: "${fence}", closer: fence, escape: :raw, spans_lines: true, hole: `{` }
+  }
 
   prefix =
     [`$@"`, `@$"`, `@"`, `$"`].first_where(start => code.starts_with(start)) else return plain(code)

@@ -261,7 +261,7 @@ table operator_kind(text: Str, language: Language) -> Kind {
 }
 
 // A word may have any letters, such as those of Yoruba or Igbo.
-pub fn word_size(code: [u8]) -> Int {
+fn word_size(code: [u8]) -> Int {
   for at, byte in code {
     is_letter = match byte {
       'a'..='z' | 'A'..='Z' | '0'..='9' | '_' | '$' => true
