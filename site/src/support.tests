@@ -532,3 +532,21 @@ test "every name that a string shows is followed, and none of its words" (fillin
       == (string, lines[..fillings.size].list())
   }
 }
+
+test "a variable may be named as another language's keyword" {
+  check(
+    """
+      const char = word[0];  // declares char
+      const long = at.lng;   // declares long
+      «show(char, long);»
+      """,
+    language: :javascript,
+  )
+  check(
+    """
+      int echo = 7;          // declares echo
+      «pinMode(echo, INPUT);»
+      """,
+    language: :cpp,
+  )
+}
