@@ -67,7 +67,7 @@ fn ends_bare_header(code: [Token], brace: Int) -> Bool {
 
 fn reach_after(code: [Token], ends: [Int], first: Int, item: Int) -> Reach {
   next = code[ends[item] + 1]
-  if next.text is `{` | ";" { return :nothing }
+  if next.text is `{` | ";" or keywords.assigners.has(next.text) { return :nothing }
 
   keyword = if code[first].text == "else" and item > first { first + 1 } else { first }
   is_condition = item == keyword + 1 and code[item].text == "("

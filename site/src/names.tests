@@ -33,7 +33,7 @@ test "a name is assigned in many ways, but not by a comparison" {
   expect named(
     :assigns,
     "a = x; b += x; c++; --d; e[x] = x; f.x = x; this.g = x; x == x; x <= x;",
-    :c,
+    :cpp,
   ) == "a b c d e f g"
   expect named(:assigns, `scanf("%d", &a); cin >> b >> c; gets(d); f(x & x);`, :cpp) == "a b c d"
   expect named(:assigns, "a.push(x); x.slice(x); b.Add(x)", :javascript) == "a b"

@@ -208,7 +208,8 @@ fn expects_value(previous: read Token?) -> Bool {
   match token.kind {
     :open(_) | :arrow => true
     :symbol => token.text is not "<" | ">" | "++" | "--"
-    :word => keywords.leads.has(token.text) or token.text is "from" | "import"
+    :word =>
+      (keywords.leads.has(token.text) and not token.is_name) or token.text is "from" | "import"
     else => false
   }
 }

@@ -25,7 +25,8 @@ pub fn declares(parsed: Outline, at: Int, left: LeftSide?) -> Bool {
     return false
   }
 
-  if before is "let" | "var" | "val" | "define" { return true }
+  if before is "let" | "var" | "val" { return true }
+  if (parsed.text(at - 2), parsed.text(at - 1)) is ("#", "define") { return true }
   if before == "for" { return parsed.text(left?.assigner else (at + 1)) != "=" }
   if parsed.text(at).starts_with("--") { return after == ":" }
   if lead == "foreach" and before == "=>" { return true }
@@ -87,7 +88,7 @@ fn is_parameter(parsed: Outline, at: Int) -> Bool {
     before = parsed.keyword(open - 1)
     is_list = is_before_arrow(parsed, parsed.ends[open])
       or keywords.functions.has(before)
-      or before == "catch"
+      or parsed.text(open - 1) == "catch"
       // Dart's callbacks have no keyword or arrow, as in `onChanged: (value) {`.
       or (before is "(" | "," | ":"
         and parsed.text(open) == "("
