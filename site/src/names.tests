@@ -118,3 +118,15 @@ test "a name in a hole is read whatever is next to it" {
 
 expect named(:reads, `"{$this->total} $this->count"`, :php) == "this total this count"
 expect named(:reads, `"{total:.2} {{x}}"`, :rust) == "total"
+
+test "reading input into a name assigns it" {
+  expect named(:assigns, `scanf("%s %s", a, b); fscanf(x, "%s", c);`, :c) == "a b c"
+  expect named(:assigns, "getline(x, a); x.getline(b, 20);", :cpp) == "a b"
+  expect named(:assigns, "x().read_line(&mut a); f(&mut b, x, x);", :rust) == "a b"
+}
+
+test "less common assignments count too" {
+  expect named(:assigns, "a ||= 1; b &&= 1; c >>>= 1; ++this.d;", :javascript) == "a b c d"
+  expect named(:assigns, "a!!.x = 1", :kotlin) == "a"
+  expect named(:assigns, "a.at(0) = 1;", :cpp) == "a"
+}
