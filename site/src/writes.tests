@@ -1,0 +1,76 @@
+import ./language { Language }
+import ./program { Lines, Program }
+import ./support
+
+// Each assignment operator that a language's manual has.
+table operators(language: Language) -> Str {
+  :c or :cpp or :rust => "= += -= *= /= %= &= |= ^= <<= >>="
+  :csharp             => "= += -= *= /= %= &= |= ^= <<= >>= >>>= ??="
+  :dart               => "= += -= *= /= %= &= |= ^= <<= >>= >>>= ??= ~/="
+  :go                 => "= += -= *= /= %= &= |= ^= <<= >>= &^="
+  :java               => "= += -= *= /= %= &= |= ^= <<= >>= >>>="
+  :javascript         => "= += -= *= /= %= &= |= ^= <<= >>= >>>= ??= **= &&= ||="
+  :kotlin             => "= += -= *= /= %="
+  :php                => "= += -= *= /= %= &= |= ^= <<= >>= ??= **= .="
+  :css                => ""
+}
+
+// The other ways to change the target at the ~, which may read `input`.
+table changes(language: Language) -> List<Text> {
+  :c          => [
+    "++~", "~--", `scanf("%d", &~)`, `scanf("%s%s", spare, ~)`, `sscanf(input, "%s", ~)`,
+    "strncpy(~, input, 9)", "memcpy(~, input, 9)", `snprintf(~, 9, "%s", input)`,
+  ]
+  :cpp        => [
+    "++~", "cin >> ~", "getline(input, ~)", "cin.getline(~, 9)", "swap(~, spare)", "swap(spare, ~)",
+    "~.erase(input)", "~.pop_back()",
+  ]
+  :csharp     => ["--~", "f(out ~)", "~.RemoveAt(input)", "~.Enqueue(input)"]
+  :dart       => ["++~", "~..add(input)", "~..mark = input", "~.removeWhere(input)"]
+  :go         => ["~++", "fmt.Scan(&~)"]
+  :java       => ["++~", "~.putAll(input)", "Arrays.fill(~, input)", "~.poll()"]
+  :javascript => ["++~", "delete ~.mark", "~.delete(input)", "~.fill(input)"]
+  :kotlin     => ["++~", "~.removeAt(input)"]
+  :php        => ["++~", "array_push(~, $input)", "unset(~)", "array_pop(~)"]
+  :rust       => ["f(&mut ~, input, input)", "~.push_str(input)", "for it in &mut ~ \{}"]
+  :css        => []
+}
+
+// How a target goes on from a variable to one of its parts, and how a field of `this` begins.
+table Paths  | language: Language | own: Str  | parts: Str {
+  c          | :c                 | ""        | "[key] .mark ->mark"
+  cpp        | :cpp               | "this->"  | "[key] .mark ->mark .at(key)"
+  csharp     | :csharp            | "this."   | "[key] .mark !.mark"
+  dart       | :dart              | "this."   | "[key] .mark !.mark ?.mark ![key]"
+  go         | :go                | ""        | "[key] .mark"
+  java       | :java              | "this."   | "[key] .mark .get(key).mark"
+  javascript | :javascript        | "this."   | "[key] .mark .get(key).mark"
+  kotlin     | :kotlin            | "this."   | "[key] .mark !!.mark ?.mark"
+  php        | :php               | "$this->" | "[$key] ->mark"
+  rust       | :rust              | "self."   | "[key] .mark .0"
+}
+
+type Picks = List<u8> where it.size <= 3
+
+fn is_gathered(statement: Str, name: Str, language: Language) -> Bool {
+  parsed = Program("{statement};\nshow({name});", language)
+  support.gather(parsed, parsed.span_of(Lines { first: 2, last: 2 })).has(1)
+}
+
+test "every way to change a part of a variable is gathered for it, and for nothing that it reads" (
+  paths: Paths,
+  picks: Picks,
+  is_own: Bool,
+) {
+  language = paths.language
+  sigil = if language == :php { "$" } else { "" }
+  name = if is_own and paths.own != "" { "{paths.own}row" } else { "{sigil}row" }
+  parts = paths.parts.words().list()
+  target = name + picks.map(pick => "{parts[pick % parts.size]}").join("")
+  assignments = operators(language).words().list().map(it => "{target} {it} {sigil}input")
+  for statement in assignments + changes(language).map(form => form.replace("~", target)) {
+    changed =
+      [name, "{sigil}key", "{sigil}input"].filter(it => is_gathered(statement, it, language))
+    expect (statement, changed) == (statement, [name])
+  }
+}
