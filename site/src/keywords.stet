@@ -12,7 +12,7 @@ pub const selves = set_of("this $this self super")
 pub const binders = set_of("let var const val final mut")
 pub const types = set_of("int long short char float double bool boolean byte void unsigned auto")
 
-pub const assigners = set_of("= += -= *= /= %= &= |= ^= .= <<= >>= ??= **=")
+pub const assigners = set_of("= += -= *= /= %= &= |= ^= .= <<= >>= ??= **= &&= ||= >>>= ~/= &^=")
 
 // A value comes next, so a name after one of these is being read.
 pub const leads = set_of(

@@ -93,7 +93,7 @@ fn unresolved(
     }
 
     list = (parsed.owners[at], parsed.openers[at])
-    if keywords.binders.has(parsed.keyword(at)) { lists.add(list) }
+    if keywords.binders.has(parsed.keyword(at)) and parsed.text(at - 1) != "&" { lists.add(list) }
     if begins_values(parsed, at) { _ = lists.swap_remove(list) }
     if not token.is_name { continue }
     left = left_sides.get(at)

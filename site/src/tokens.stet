@@ -60,6 +60,7 @@ const tab_width = 4
 
 // Longer ones come first. ">>" is left out, since it also ends types such as List<List<Int>>.
 const operators = [
+  ">>>=", "&&=", "||=", "~/=", "&^=",
   "===", "!==", "<<=", ">>=", "??=", "**=", "...", "==", "!=", "<=", ">=", "+=", "-=", "*=", "/=",
   "%=", "&=", "|=", "^=", ".=", ":=", "++", "--", "&&", "||", "<<", "->", "=>", "::", "?.", "??",
   "..",
@@ -256,6 +257,7 @@ fn read_code(code: [u8], language: Language) -> (Kind, Extent) {
 table operator_kind(text: Str, language: Language) -> Kind {
   "->"                        | :java or :kotlin or :rust       => :arrow
   "=>"                        | :csharp or :dart or :javascript => :arrow
+  ".."                        | :dart                           => :dot
   "."                         | :php or :css                    => :symbol
   "." or "?." or "->" or "::" | _                               => :dot
   _                           | _                               => :symbol

@@ -1,19 +1,25 @@
 // Tells, from the tokens around a name, whether it's being declared or given a value.
+import ./clauses
 import ./keywords
 import ./outline { Outline, Statement }
 import ./targets { LeftSide }
 
 const after_declared = keywords.set_of(`= ; , ) : [ ( { => in of extends implements struct`)
 
-const changing_methods = keywords.set_of(
-  "add addall append clear insert pop push push_back put remove reverse set shift sort splice unshift"
-)
+const changing_methods = keywords.set_of("""
+  add addall addrange append clear delete dequeue emplace_back enqueue erase extend fill insert offer
+  poll pop pop_back pop_front push push_back push_front push_str put putall remove removeall removeat
+  removewhere resize reverse set shift sort splice unshift
+  """)
 
 // Kotlin's `f(out to name)` looks like C#'s `f(out string name)`.
 const infix_words = keywords.set_of("to until downTo step and or xor as is in of")
 
 // These write to their first argument.
-const filling_functions = keywords.set_of("array_push fgets gets memset sort sprintf strcat strcpy")
+const filling_functions = keywords.set_of("""
+  array_pop array_push array_shift fgets fill gets memcpy memset reverse snprintf sort sprintf strcat
+  strcpy strncat strncpy swap unset
+  """)
 
 // `left` is given if the name is one of several targets.
 pub fn declares(parsed: Outline, at: Int, left: LeftSide?) -> Bool {
@@ -25,6 +31,7 @@ pub fn declares(parsed: Outline, at: Int, left: LeftSide?) -> Bool {
     return false
   }
 
+  if (parsed.text(at - 2), parsed.text(at - 1)) is ("&", "mut") { return false }
   if before is "let" | "var" | "val" { return true }
   if (parsed.text(at - 2), parsed.text(at - 1)) is ("#", "define") { return true }
   if before == "for" { return parsed.text(left?.assigner else (at + 1)) != "=" }
@@ -171,20 +178,27 @@ pub fn assigns(parsed: Outline, at: Int) -> Bool {
   if is_member(parsed, at) and not keywords.selves.has(parsed.text(at - 2)) { return false }
 
   var next = if targets.is_pointer_in_brackets(parsed, at) { at + 2 } else { at + 1 }
-  while parsed.text(next) == "[" or is_member(parsed, next + 1) {
-    next = if parsed.text(next) == "[" { parsed.ends[next] + 1 } else { next + 2 }
-  }
+  while after_part(parsed, next) is some(further) { next = further }
 
   is_assigner = keywords.assigners.has(parsed.text(next)) or parsed.text(next) is "++" | "--"
   if is_assigner and parsed.owners[next] == parsed.owners[at] { return true }
   is_method_call = next > at + 1 and parsed.text(next) == "("
-  if is_method_call {
+  if is_method_call and parsed.text(next - 1) != "begin" {
     return changing_methods.has(parsed.text(next - 1).lower_ascii())
   }
 
   first = if is_member(parsed, at) { at - 2 } else { at }
   if marks_argument(parsed, first - 1) { return parsed.text(next) is "," | ")" | ";" }
-  at > parsed.statement_at(at).first and is_filled(parsed, at)
+  first > parsed.statement_at(at).first and is_filled(parsed, first)
+}
+
+// Passes a step to a part of a value, such as `[i]`, `.mark`, `.at(i)` or the `!` of `row!.mark`.
+fn after_part(parsed: Outline, at: Int) -> Int? {
+  if parsed.text(at) == "[" { return parsed.ends[at] + 1 }
+  if parsed.text(at) == "!" and (parsed.text(at + 1) is "!" | "." | "[") { return at + 1 }
+  if not is_member(parsed, at + 1) { return none }
+  is_index = (parsed.text(at + 1), parsed.text(at + 2)) is ("at" | "get", "(")
+  if is_index { parsed.ends[at + 2] + 1 } else { at + 2 }
 }
 
 // Whether this is an `out` or a `ref` that begins an argument, and not a parameter or a pattern.
@@ -217,11 +231,35 @@ pub fn is_declared_by_out(parsed: Outline, at: Int) -> Bool {
   false
 }
 
-// As in `++n`, `scanf("%d", &n)`, `cin >> n`, `gets(name)` and `getline(cin, name)`.
-fn is_filled(parsed: Outline, at: Int) -> Bool {
-  match (parsed.text(at - 2), parsed.text(at - 1)) {
-    (_, "++" | "--") | ("(" | ",", "&") | (">", ">") | ("cin", ",") => true
-    (function, "(") => filling_functions.has(function)
-    else => false
+// As in `++n`, `f(&n)`, `f(&mut n)`, `cin >> n` and `gets(name)`, given the target's first token.
+fn is_filled(parsed: Outline, first: Int) -> Bool {
+  match (parsed.text(first - 2), parsed.text(first - 1)) {
+    (_, "++" | "--") | ("(" | ",", "&") | (">", ">") => true
+    ("&", "mut") => parsed.text(first - 3) is "(" | "," | "=" | "in"
+    (_, "(" | ",") => is_filled_argument(parsed, first)
+    else => parsed.keyword(first - 1) == "delete"
+  }
+}
+
+fn is_filled_argument(parsed: Outline, first: Int) -> Bool {
+  open = parsed.openers[first] else return false
+  function = parsed.text(open - 1)
+  if not filling_functions.has(function)
+      and function is not "scanf" | "fscanf" | "sscanf" | "getline" {
+    return false
+  }
+
+  commas =
+    clauses.items(parsed.ends, open + 1, parsed.ends[open]).filter(at => parsed.text(at) == ",")
+  place = commas.count(comma => comma < first)
+
+  // `cin.getline(line, 20)` and `marks.fill(mark)` aren't like `std::fill` and `Arrays.fill`.
+  is_method = parsed.text(open - 2) == "." and parsed.text(open - 3).bytes is not ['A'..='Z', ..]
+  match function {
+    "scanf" => place >= 1
+    "fscanf" | "sscanf" => place >= 2
+    "getline" => place == if is_method { 0 } else { 1 }
+    "swap" if commas.size == 1 => true
+    else => place == 0 and not is_method
   }
 }

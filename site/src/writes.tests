@@ -23,7 +23,7 @@ table changes(language: Language) -> List<Text> {
   ]
   :cpp        => [
     "++~", "cin >> ~", "getline(input, ~)", "cin.getline(~, 9)", "swap(~, spare)", "swap(spare, ~)",
-    "~.erase(input)", "~.pop_back()",
+    "sort(~.begin(), spare)", "~.erase(input)", "~.pop_back()",
   ]
   :csharp     => ["--~", "f(out ~)", "~.RemoveAt(input)", "~.Enqueue(input)"]
   :dart       => ["++~", "~..add(input)", "~..mark = input", "~.removeWhere(input)"]
