@@ -1,6 +1,6 @@
 import test_tabs { css }
 import ./copier { Copier }
-import ./helpers { open_example, open_with, tap }
+import ./helpers { open_example, open_question, open_with, tap }
 
 with test_tabs
 
@@ -106,4 +106,26 @@ test "there's a warning only when the excerpt has a fence in it" {
   expect tab.is_visible(warning)
   tab.click(css("#keep-2"))
   expect not tab.is_visible(warning)
+}
+
+test "rewording an example's question doesn't send its other words with someone's own code" {
+  tab = open_question()
+  tab.type("Your question", "Mine")
+  tab.click(css("[role=tab]:first-child"))
+  tab.type("Your code", "a;")
+  tab.click("Select a part")
+  tab.click("Line 1")
+  expect tab.texts(css("aside .bubble p")) == ["Mine", "See line 1 (JavaScript):"]
+}
+
+test "trying an example doesn't lose one's own question" {
+  tab = open_with("a;")
+  tab.click("Line 1")
+  tab.click("Ask about this")
+  tab.type("Your question", "Mine")
+  tab.click(css("[role=tab]:first-child"))
+  tab.type("Your code", "")
+  tab.click("A GPA that's too low")
+  tab.click("Line 1")
+  expect tab.texts(css("aside .bubble p")) == ["Mine", "See line 1 (Java):"]
 }
