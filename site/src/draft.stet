@@ -43,6 +43,35 @@ pub fn Draft.set_code(edit self, code: Str) {
   @select(none)
 }
 
+// `lent` has the words that came with the old code, if that was an example.
+pub fn Draft.replace_code(edit self, code: Str, lent: Wording) {
+  require code != @code
+
+  claim @code == code and @has_no_selection()
+
+  // None of an example's words go out with other code, and none of the writer's own are lost.
+  claim keeps_only_own(old @wording.question, lent.question, @wording.question)
+    and keeps_only_own(old @wording.expected, lent.expected, @wording.expected)
+    and keeps_only_own(old @wording.happened, lent.happened, @wording.happened)
+
+  if @wording == lent { @wording = Wording {} }
+  @set_code(code)
+}
+
+spec fn keeps_only_own(before: Str, lent: Str, after: Str) -> Bool {
+  if before == lent { after == "" } else { after == before }
+}
+
+// Puts in an example's code and words.
+pub fn Draft.load(edit self, code: Str, wording: Wording) {
+  claim @code == code and @language is none and @has_no_selection()
+
+  // Its words never replace the writer's own, or mix with them.
+  claim @wording == if old @wording == Wording {} { wording } else { old @wording }
+
+  self = Draft { code, wording }
+}
+
 pub fn Draft.set_language(edit self, language: Language) {
   claim @language == language and @has_no_selection()
   claim @code == old @code and @wording == old @wording

@@ -43,6 +43,11 @@ pub const all: List<Example> = [
   },
 ]
 
+// The words that come with this code, which are blank unless it's an example's.
+pub fn wording_for(code: Str) -> Wording {
+  all.first_where(example => example.code == code)?.wording else Wording {}
+}
+
 // What the first example gives when the line with its mistake is selected.
 pub fn sample_message() -> Message {
   parsed = Program(results, :java)

@@ -53,8 +53,13 @@ fn plain(code: [u8]) -> Quote? {
 
 fn curly(code: [u8]) -> Quote? {
   for (left, right) in curly_pairs {
-    if code.starts_with(left) { return Quote { opener: left, closer: right, other_closer: left } }
-    if code.starts_with(right) { return Quote { opener: right, closer: left, other_closer: right } }
+    if code.starts_with(left) {
+      return Quote { opener: left, closer: right, other_closer: left }
+    }
+
+    if code.starts_with(right) {
+      return Quote { opener: right, closer: left, other_closer: right }
+    }
   }
 
   none

@@ -45,12 +45,7 @@ pub live summary =
 pub fn set_code(text: Str) {
   if text == @current.code { return }
 
-  // An example's question shouldn't be sent with someone's own code.
-  if examples.all.any(example => example.wording == @current.wording) {
-    @current.wording = Wording {}
-  }
-
-  @current.set_code(text)
+  @current.replace_code(text, examples.wording_for(@current.code))
 
   // An Undo that came now would lose the new code.
   start_over.stop()
@@ -58,9 +53,7 @@ pub fn set_code(text: Str) {
 
 pub fn set_language(choice: Language) { @current.set_language(choice) }
 
-pub fn load(example: Example) {
-  @current = Draft { code: example.code, wording: example.wording }
-}
+pub fn load(example: Example) { @current.load(example.code, example.wording) }
 
 pub fn tap_token(start: Int) { @current.tap_token(@parsed, start) }
 
