@@ -54,7 +54,9 @@ pub fn Draft.replace_code(edit self, code: Str, lent: Wording) {
     and keeps_only_own(old @wording.expected, lent.expected, @wording.expected)
     and keeps_only_own(old @wording.happened, lent.happened, @wording.happened)
 
-  if @wording == lent { @wording = Wording {} }
+  if @wording.question == lent.question { @wording.question = "" }
+  if @wording.expected == lent.expected { @wording.expected = "" }
+  if @wording.happened == lent.happened { @wording.happened = "" }
   @set_code(code)
 }
 
@@ -69,7 +71,7 @@ pub fn Draft.load(edit self, code: Str, wording: Wording) {
   // Its words never replace the writer's own, or mix with them.
   claim @wording == if old @wording == Wording {} { wording } else { old @wording }
 
-  self = Draft { code, wording }
+  self = Draft { code, wording: if @wording == Wording {} { wording } else { @wording } }
 }
 
 pub fn Draft.set_language(edit self, language: Language) {
