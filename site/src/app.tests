@@ -64,6 +64,14 @@ test "two tabs can each work on a question" {
   expect copied_lines(second) == [1]
 }
 
+test "a tab that's reloaded keeps its question, though another tab has begun a new one" {
+  first = open_question()
+  first.type("Your question", "Mine")
+  open_tab("/").click("New question")
+  first.reload()
+  expect first.is_visible("Your question") and first.value("Your question") == "Mine"
+}
+
 test "a saved selection that doesn't fit its code is ignored" {
   tab = open_tab("/?step=ask")
   tab.store(:local, "draft", `{"code":"a;","anchor":{"lines":{"first":5,"last":9}},"rung":3}`)
