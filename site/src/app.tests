@@ -1,5 +1,6 @@
+import random
 import test_tabs { css, open_tab }
-import ./helpers { copied_lines, open_question, tap }
+import ./helpers { copied_lines, open_question, open_with, tap }
 
 with test_tabs
 
@@ -70,6 +71,36 @@ test "a tab that's reloaded keeps its question, though another tab has begun a n
   open_tab("/").click("New question")
   first.reload()
   expect first.is_visible("Your question") and first.value("Your question") == "Mine"
+}
+
+test "however tabs take turns, each keeps its own code, and a new one gets the latest" {
+  set_time_limit(120s)
+  var dice = random.new(1), latest = "first;"
+  tabs = [open_with(latest), open_tab("/"), open_tab("/")]
+  tabs[0].back()
+  var codes = List.filled(tabs.size, copy latest)
+  for turn in 0..30 {
+    at = dice.below(tabs.size)
+    match dice.below(4) {
+      0 => {
+        latest = "code{turn};"
+        tabs[at].type("Your code", latest)
+        codes[at] = latest
+      }
+      1 if codes[at] != "" => {
+        tabs[at].click("New question")
+        (latest, codes[at]) = ("", "")
+      }
+      else => tabs[at].reload()
+    }
+
+    expect tabs.map(tab => tab.value("Your code")) == codes
+    if turn % 5 == 4 {
+      visitor = open_tab("/")
+      expect visitor.value("Your code") == latest
+      visitor.close()
+    }
+  }
 }
 
 test "a saved selection that doesn't fit its code is ignored" {
