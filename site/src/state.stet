@@ -10,16 +10,21 @@ import ./message { Wording }
 import ./program { Program }
 import ./support
 
-live saved = storage.slot("draft", Draft {})
+// Each tab keeps its own draft, so that opening a second question doesn't change the first. A new
+// tab begins with the one that changed last.
+live own = storage.slot("tab-draft", Draft {}, area: :session)
+live latest = storage.slot("draft", Draft {})
 
-// Each tab keeps its own draft, so that opening a second question doesn't change the first.
-pub var current = @saved.value
+pub var current = @own.found else @latest.value
 
 // A phone often closes the page while its owner is in the chat app.
 task save {
   restart on @current
 
-  if @current != @saved.value { @saved.set(@current) }
+  // A reload is no change, so it mustn't replace another tab's newer work.
+  if @current == @own.value { return }
+  @own.set(@current)
+  if @current != @latest.value { @latest.set(@current) }
 }
 
 pub live has_code = not @current.code.is_blank()
