@@ -84,6 +84,13 @@ test "the keyboard moves, widens and narrows the selection" {
   }
 }
 
+test "the keyboard selects a run of lines" {
+  tab = open_with("a;\nb;\nc;")
+  tab.focus(css(".code"))
+  for key in ["down", "shift+down", "shift+down"] { tab.press(key) }
+  expect picked(tab) == "a ; b ;"
+}
+
 test "a finger's quick taps each widen the selection" {
   tab = open_blank_tab()
   tab.add_touch_screen()
