@@ -91,6 +91,29 @@ test "the keyboard selects a run of lines" {
   expect picked(tab) == "a ; b ;"
 }
 
+test "any run that two line numbers select can be selected by keys, from either end" {
+  set_time_limit(120s)
+  tab = open_with("f() \{\n\n  a; b;\n  c;\n}")
+  (numbers, worded) = ([1, 3, 4, 5], [1, 3, 4])
+  for steps, from in worded {
+    for place, to in numbers {
+      tab.click("Line {from}")
+      if to != from { tab.click("Line {to}") }
+      tapped = (picked(tab), tab.texts(css(".key")))
+
+      tab.focus(css(".code"))
+      tab.press("escape")
+      for _ in 0..=steps { tab.press("down") }
+      for _ in 0..=(place - steps).abs() {
+        tab.press(if to < from { "shift+up" } else { "shift+down" })
+      }
+
+      expect (picked(tab), tab.texts(css(".key"))) == tapped
+      tab.press("escape")
+    }
+  }
+}
+
 test "a finger's quick taps each widen the selection" {
   tab = open_blank_tab()
   tab.add_touch_screen()
