@@ -5,13 +5,15 @@ import ./listing { Line }
 import ./selection { Span }
 import ./state
 
-type Order = move(Direction) | widen | narrow | deselect
+type Order = move(Direction) | extend(is_upward: Bool) | widen | narrow | deselect
 
 const commands: List<Command<Order>> = [
   Command { id: :move(:left), label: "Previous word", keys: "left" },
   Command { id: :move(:right), label: "Next word", keys: "right" },
   Command { id: :move(:up), label: "Previous line", keys: "up" },
   Command { id: :move(:down), label: "Next line", keys: "down" },
+  Command { id: :extend(true), label: "Select lines upward", keys: "shift+up" },
+  Command { id: :extend(false), label: "Select lines downward", keys: "shift+down" },
   Command { id: :widen, label: "Widen", keys: "enter" },
   Command { id: :narrow, label: "Narrow", keys: "backspace" },
   Command { id: :deselect, label: "Deselect", keys: "escape" },
@@ -25,6 +27,11 @@ fn obey(order: Order) {
     :move(direction) => {
       state.move(direction)
       if state.selected_lines is some(lines) { Window.scroll_into_view("line-{lines.first}") }
+    }
+    :extend(is_upward) => {
+      state.extend(is_upward)
+      lines = state.selected_lines else return
+      Window.scroll_into_view("line-{if is_upward { lines.first } else { lines.last }}")
     }
   }
 }

@@ -174,6 +174,20 @@ pub fn Draft.move(edit self, parsed: Program, direction: Direction) {
   if next is some(token) { @select(:token(token.start)) }
 }
 
+// Selects the whole of the selection's lines, or if that's been done, one more above or below.
+pub fn Draft.extend(edit self, parsed: Program, is_upward: Bool) {
+  rung = ladder(parsed, @anchor).get(@rung) else return
+  Lines { first, last } = parsed.lines_of(rung.span)
+  if rung.level != :lines { return @select(:lines(Lines { first, last })) }
+  if is_upward {
+    above = parsed.lines[..first - 1].find_last_where(line => not line.is_blank()) else return
+    @select(:lines(Lines { first: above + 1, last }))
+  } else {
+    below = parsed.lines[last..].find_where(line => not line.is_blank()) else return
+    @select(:lines(Lines { first, last: last + below + 1 }))
+  }
+}
+
 // The line whose number was tapped, if it's still waiting for the other end of its run.
 pub fn Draft.lone_line(self) -> Int? {
   :lines(lines) = try @anchor else return none

@@ -11,9 +11,11 @@ pub view SelectStep(on.done) {
   <p id="key-help">
     "With a keyboard: arrows move, "
     <kbd>"Enter"</kbd>
-    " widens and "
+    " widens, "
     <kbd>"Backspace"</kbd>
-    " narrows."
+    " narrows, and "
+    <kbd>"Shift"</kbd>
+    " with ↑ or ↓ selects lines."
   </p>
   <CodeLines/>
   <div class="dock">

@@ -66,6 +66,8 @@ pub fn tap_line_number(line: Int) { @current.tap_line_number(line) }
 
 pub fn move(direction: Direction) { @current.move(@parsed, direction) }
 
+pub fn extend(is_upward: Bool) { @current.extend(@parsed, is_upward) }
+
 pub fn go_to_rung(index: Int) {
   if 0 <= index < @ladder.size { @current.rung = index }
 }
