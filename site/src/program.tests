@@ -47,3 +47,8 @@ test "any text can be read" (source: Text, language: Language) {
   parsed = Program(source, language)
   expect parsed.lines.join("\n") == parsed.source
 }
+
+test "code from a web page, indented by no-break spaces, has its slip found too" {
+  source = "if (a) \{\n  if (b) \{\n    c;\n  d;\n}".replace("  ", "\u{a0}\u{a0}")
+  expect slip_in(source) == `The { on line 2 seems to have no partner.`
+}
