@@ -78,3 +78,17 @@ test "a quote that's part of a string, a name or a number opens nothing" {
 }
 
 expect brackets("f[`ls (`]", :php) == "[]"
+
+table Space | text: Str | width: Int {
+  plain     | " "       | 1
+  tab       | "\t"      | 4
+  no_break  | "\u{a0}"  | 1
+}
+
+test "every space that's skipped before a line's first token is part of its indent" (
+  lines: List<List<Space>>,
+) {
+  source = lines.map(spaces => spaces.map(space => "{space.text}").join("") + "a").join("\n")
+  expect scan(source, :c).map(token => token.indent)
+    == lines.map(spaces => spaces.sum(space => space.width))
+}
