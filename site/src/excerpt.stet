@@ -98,13 +98,13 @@ pub fn print(all: [Row]) -> List<Printed> {
   for row in all {
     :line(number, text, _) = row else continue
     width = "{number}".size
-    indent = tokens.indent_of(text)
+    indent = plain_indent(text)
     if not text.is_blank() and not indents.has(indent) { indents.push(indent) }
   }
 
   all.map(row => match row {
     :line(number, text, is_selected) => {
-      depth = indents.count(indent => indent < tokens.indent_of(text))
+      depth = indents.count(indent => indent < plain_indent(text))
       margin = "{number}".pad_start(width) + if is_selected { "> " } else { "| " }
       Printed {
         row,
@@ -117,4 +117,9 @@ pub fn print(all: [Row]) -> List<Printed> {
       Printed { row, margin: ": ".pad_start(width + 2), text: "... {count}" }
     }
   })
+}
+
+// No-break spaces stay as they are, since they may be why the code won't compile.
+fn plain_indent(line: Str) -> Int {
+  tokens.indent_of(line.bytes[..line.size - line.trim_start().size])
 }

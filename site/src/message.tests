@@ -35,6 +35,11 @@ test "blank labels are left out, and a part of a line is quoted" {
   expect text == "See `x` on line 1 (C):\n```\n1> f(x);\n```"
 }
 
+test "an indent of no-break spaces is sent as it is" {
+  parsed = Program("a\n\u{a0}b", :c)
+  expect written(parsed, Span { start: 0, end: 5 }).contains("1> a\n2> \u{a0}b\n")
+}
+
 test "code that has a fence of its own goes without ours" {
   expect written(Program("// ```", :c), Span { start: 0, end: 6 }) == "See line 1 (C):\n1> // ```"
 }

@@ -123,7 +123,13 @@ pub fn scan(
 
 // The width of the space at the start of a line.
 pub fn indent_of(line: [u8]) -> Int {
-  line[..line.skip(0, blanks)].sum(byte => if byte == '\t' { tab_width } else { 1 })
+  var at = 0, width = 0
+  while at < line.size and (blanks.has(line[at]) or line[at..].starts_with(no_break_space)) {
+    width += if line[at] == '\t' { tab_width } else { 1 }
+    at += space_size(line[at..])
+  }
+
+  width
 }
 
 fn space_size(code: [u8]) -> Int {
