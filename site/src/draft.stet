@@ -145,6 +145,14 @@ pub fn Draft.tap_token(edit self, parsed: Program, start: Int) {
     }
   }
 
+  // Each tap on the selection takes it to its next width, for as long as it has one.
+  claim if ladder(parsed, old @anchor) returns widths {
+    if 0 <= old @rung < widths.size - 1
+        and widths[old @rung].span.start <= start < widths[old @rung].span.end {
+      @anchor == old @anchor and @rung == old @rung + 1
+    }
+  }
+
   rungs = ladder(parsed, @anchor)
   is_inside = rungs.get(@rung) is some(rung) and rung.span.start <= start < rung.span.end
   if is_inside and @rung + 1 < rungs.size { @rung += 1 } else { @select(:token(start)) }
@@ -237,6 +245,9 @@ pub fn Draft.compose(self, parsed: Program, span: Span, supporting: [Int]) -> Me
   require span.start <= parsed.source.size
 
   claim result.accounts_for(parsed.lines)
+  claim result.says("", @wording.question)
+    and result.says("Expected: ", @wording.expected)
+    and result.says("Happened: ", @wording.happened)
 
   // The selected lines are all there at any limit, and no other line is marked as selected.
   claim every line in 1..=parsed.lines.size { result.marks(line) == parsed.is_on_line(span, line) }
@@ -277,12 +288,22 @@ spec fn Draft.is_optional(self, parsed: Program, span: Span, supporting: [Int], 
 }
 
 pub fn Draft.remove_line(edit self, line: Int) {
+  // By the claims of `compose`, this keeps it out of the message unless it's selected.
+  claim @removed.has(line) and not @added.has(line)
+
   @added.retain(other => other != line)
   if not @removed.has(line) { @removed.push(line) }
 }
 
 // A supporting line that's only being put back isn't pinned, so it can still be cut later.
 pub fn Draft.add_line(edit self, parsed: Program, line: Int) {
+  // A line that's ticked is shown.
+  claim if ladder(parsed, @anchor) returns widths and widths.get(@rung) is some(rung) {
+    if support.gather(parsed, rung.span) returns found {
+      @fates(parsed, parsed.lines_of(rung.span), found.keys()).get(line - 1)?.is_shown == true
+    }
+  }
+
   span = ladder(parsed, @anchor).get(@rung)?.span else return
   @removed.retain(other => other != line)
   fates = @fates(parsed, parsed.lines_of(span), support.gather(parsed, span).keys())

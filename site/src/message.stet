@@ -23,6 +23,10 @@ pub spec fn Message.line_count(self) -> Int {
   @rows.map(printed => printed.row).count(row => row is :line(_, _, _))
 }
 
+pub spec fn Message.says(self, label: Str, words: Str) -> Bool {
+  words.is_blank() or @heading.has(label + words.trim())
+}
+
 // Every line is there once and in order, either with its own number and text or counted in a gap.
 pub spec fn Message.accounts_for(self, lines: [Text]) -> Bool {
   excerpt.covers(@rows.map(printed => printed.row), lines.size) and every printed in @rows {
@@ -45,6 +49,11 @@ pub fn compose(parsed: Program, span: Span, fates: [Fate], wording: Wording) -> 
   }
 
   claim result.line_count() == fates.count(fate => fate is not :cut | :unused)
+
+  // Whatever the writer has said is there, under its own label.
+  claim result.says("", wording.question)
+    and result.says("Expected: ", wording.expected)
+    and result.says("Happened: ", wording.happened)
 
   labeled = [
     ("", wording.question),
@@ -72,6 +81,8 @@ fn place(parsed: Program, span: Span) -> Text {
 pub fn Message.is_fenced(self) -> Bool { not @rows.any(row => row.text.contains(fence)) }
 
 pub fn Message.text(self) -> Text {
+  claim result.starts_with(@heading.join("\n") + "\n")
+
   // The text ends with all of the rows, one to a line, and then at most a fence.
   spec written = "\n" + @rows.map(row => (row.margin + row.text).trim_end()).join("\n")
   claim result.ends_with(written) or result.ends_with(written + "\n```")

@@ -41,7 +41,7 @@ pub type Token {
   // A name is any word but a keyword.
   pub readonly is_name: Bool,
 }
-  claim if @kind.is_prose() { @text == "" }
+  claim if @kind is :string | :comment | :markup { @text == "" }
 
 pub fn is_operand(token: Token) -> Bool {
   token.is_name or token.kind == :string or keywords.selves.has(token.text)
