@@ -85,6 +85,7 @@ pub fn scan(
 
   code = source.bytes
   var tokens = List<Token>(), at = 0, line = 1, indent = indent_of(code)
+  var code_end = 0
   stop = min(code.size, until else code.size)
   while at < stop {
     invariant 0 <= at and are_in_order(tokens) and every token in tokens { token.end <= at }
@@ -96,9 +97,10 @@ pub fn scan(
       continue
     }
 
-    previous = tokens.last_where(token => token.kind != :comment)
-    (kind, extent) = read_rival_prose(rest, previous, at, rivals)
-      else read_prose(rest, tokens, at, line, language)
+    // These are the tokens so far, without any comments at their end.
+    before = tokens[..code_end]
+    (kind, extent) = read_rival_prose(rest, before.last(), at, rivals)
+      else read_prose(rest, before, at, line, language)
       else read_code(rest, language)
     end = at + extent.size
     text = if kind.is_prose() { "" } else { code[at..end].utf8_lossy() }
@@ -116,6 +118,7 @@ pub fn scan(
     })
 
     (at, line) = (end, last_line)
+    if kind != :comment { code_end = tokens.size }
   }
 
   tokens
@@ -151,7 +154,7 @@ fn read_prose(
 ) -> (Kind, Extent)? {
   claim if result is some((_, extent)) { extent.size > 0 }
 
-  previous = before.last_where(token => token.kind != :comment)
+  previous = before.last()
   begins_with_tag = previous is none and code[0] == '<' and not code.starts_with("<<<")
   if language == :php and (code.starts_with("?>") or begins_with_tag) {
     return (:markup, prose.markup(code))
@@ -223,15 +226,13 @@ fn expects_value(previous: read Token?) -> Bool {
 
 // Whether this slash follows a header such as `if (a)`, or begins the line after a block.
 fn begins_statement(code: [u8], before: [Token], line: Int) -> Bool {
-  last = before.find_last_where(token => token.kind != :comment) else return false
+  last = before.last() else return false
 
   // In JSX, a line may begin with the end of a tag, or with a slash between two values.
-  if before[last].text == "}" {
-    return before[last].line < line and code is not [_, '>' | ' ', ..]
-  }
+  if last.text == "}" { return last.line < line and code is not [_, '>' | ' ', ..] }
 
   var depth = 0
-  for at, token in reverse before[..last + 1] {
+  for at, token in reverse before {
     if token.text == ")" { depth += 1 }
     if token.text == "(" { depth -= 1 }
     if depth <= 0 {
