@@ -80,6 +80,8 @@ pub fn hole_mask(code: [u8], language: Language) -> List<Bool> {
 
 // `on_code` is given each position in a hole that isn't inside a further string or a comment.
 fn quoted(code: [u8], outer: Quote, language: Language, on_code: fn(Int)) -> Extent {
+  claim if outer.opener.size > 0 and code.size > 0 { result.size > 0 }
+
   var nests: List<Nest> = [:text(outer)]
   var at: Int = outer.opener.size
   while at < code.size and nests.last() is some(nest) {
