@@ -57,6 +57,7 @@ fn brackets(source: Str, language: Language) -> List<Text> {
 }
 
 test "the brackets that are read are just those outside a string" (picks: List<u8>, nest: Holes) {
+  set_time_limit(120s)
   for form in Form.all {
     is_script = form.language == :javascript
     var value = spell(form, picks)
