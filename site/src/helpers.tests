@@ -1,6 +1,14 @@
 // Steps that several files' page tests take.
 import test_tabs { BrowserTab, css, open_tab }
 
+// It has so few clues that it's taken for JavaScript.
+pub const short_php = """
+  function fee($age) \{
+    # 1) adults pay more
+    return $age * 2;
+  }
+  """
+
 pub fn open_example() -> BrowserTab {
   tab = open_tab("/")
   tab.click("A GPA that's too low")

@@ -1,5 +1,5 @@
 import test_tabs { css, open_blank_tab }
-import ./helpers { open_example, open_with, picked, tap }
+import ./helpers { open_example, open_with, picked, short_php, tap }
 
 with test_tabs
 
@@ -138,4 +138,25 @@ test "a bracket in a comment doesn't change the selection by way of the guessed 
   tap(tab, 1, "$price")
   tap(tab, 1, "$price")
   expect picked(tab) == "( $price , # like printf( $count )"
+}
+
+test "a bracket in a comment isn't called a bug because of a wrong guess" {
+  tab = open_with(short_php)
+  expect tab.texts(css(".alert")) == [
+    "The ) on line 2 seems to have no partner. JavaScript is only a guess, so check the language above.",
+  ]
+  expect tab.value(css("select")) == "javascript"
+  tab.type(css("select"), "PHP")
+  expect tab.count(css(".alert")) == 0
+  tab.click("Line 3")
+  expect tab.texts(css("aside .bubble p")) == ["See line 3 (PHP):"]
+}
+
+test "once the guess is confirmed, a slip may be the bug, and the selection stays" {
+  tab = open_with(short_php)
+  tap(tab, 3, "$age")
+  tab.click("Confirm JavaScript")
+  expect tab.is_visible("The ) on line 2 seems to have no partner. That may be your bug.")
+  expect picked(tab) == "$age" and tab.value(css("select")) == "javascript"
+  expect not tab.is_visible("Confirm JavaScript")
 }
