@@ -82,6 +82,17 @@ pub fn Draft.set_language(edit self, language: Language) {
   @select(none)
 }
 
+// What a warning about a bracket, a string or a comment ends with.
+pub fn Draft.advice(self, parsed: Program) -> Text {
+  // Code is blamed only in a language that its writer has chosen or confirmed.
+  claim (result == "That may be your bug.") == (@language is not none)
+  claim if @language is none {
+    result.starts_with(parsed.language.label) and not result.contains("bug")
+  }
+
+  "That may be your bug."
+}
+
 spec fn Draft.has_no_selection(self) -> Bool {
   @anchor is none and @rung == 0 and @added.is_empty() and @removed.is_empty()
 }

@@ -5,7 +5,7 @@ import ./state
 
 pub view SelectStep(on.done) {
   if state.slip is some(slip) {
-    <p class="alert warning">"{slip.message} That may be your bug."</p>
+    <p class="alert warning">"{slip.message} {state.current.advice(state.parsed)}"</p>
   }
 
   <p id="key-help">
