@@ -82,6 +82,13 @@ pub fn Draft.set_language(edit self, language: Language) {
   @select(none)
 }
 
+// The code is read as it was before, so the selection can stay.
+pub fn Draft.confirm_language(edit self, parsed: Program) {
+  claim identical(self, Draft { ..old self, language: parsed.language })
+
+  @language = parsed.language
+}
+
 // What a warning about a bracket, a string or a comment ends with.
 pub fn Draft.advice(self, parsed: Program) -> Text {
   // Code is blamed only in a language that its writer has chosen or confirmed.
@@ -90,7 +97,8 @@ pub fn Draft.advice(self, parsed: Program) -> Text {
     result.starts_with(parsed.language.label) and not result.contains("bug")
   }
 
-  "That may be your bug."
+  if @language is not none { return "That may be your bug." }
+  "{parsed.language.label} is only a guess, so check the language above."
 }
 
 spec fn Draft.has_no_selection(self) -> Bool {

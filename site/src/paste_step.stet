@@ -2,7 +2,7 @@
 import icons { Icon }
 import extra/code_view
 import ./examples
-import ./language { Language }
+import ./language_menu { LanguageMenu }
 import ./state
 
 pub view PasteStep(on.done) {
@@ -47,9 +47,7 @@ pub view PasteStep(on.done) {
 view LanguageChoice() {
   <label>
     "Language"
-    <select value={state.code_language} on.change={state.set_language(value)}>
-      for choice in Language.all { <option value={choice.name}>{choice.label}</option> }
-    </select>
+    <LanguageMenu/>
     <small>"This decides what counts as a string or a comment, so correct it if it's wrong."</small>
   </label>
 }

@@ -1,5 +1,10 @@
 p { margin: 0 }
 
+.language { display: flex; align-items: center; gap: 0.4rem }
+.language label, .language button { flex: none; font-size: 0.875rem }
+.language button { padding-inline: 0.6rem }
+.language :global(select) { min-width: 0; max-width: 11rem }
+
 .ladder { display: flex; gap: 0.3rem; margin: -2px; padding: 2px; overflow-x: auto; scrollbar-width: none }
 
 .ladder button {

@@ -1,9 +1,11 @@
 // The second step, where taps choose the part to ask about.
 import icons { Icon }
 import ./code_lines { CodeLines }
+import ./language_menu { LanguageMenu }
 import ./state
 
 pub view SelectStep(on.done) {
+  <LanguageCheck/>
   if state.slip is some(slip) {
     <p class="alert warning">"{slip.message} {state.current.advice(state.parsed)}"</p>
   }
@@ -44,6 +46,24 @@ pub view SelectStep(on.done) {
         "Ask about this"<Icon name={icons.arrow_right}/>
       </button>
     </div>
+  </div>
+}
+
+view LanguageCheck() {
+  <div class="language">
+    <label for="language">"Language"</label>
+    <LanguageMenu/>
+    if state.current.language is none {
+      <button
+        aria-label="Confirm {state.code_language.label}"
+        on.click={
+          state.confirm_language()
+          Window.focus("language")
+        }
+      >
+        "Confirm"
+      </button>
+    }
   </div>
 }
 

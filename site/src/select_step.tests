@@ -47,6 +47,7 @@ test "two line numbers select a run, and the hints say what a tap will do" {
 
 test "a brace with no partner is pointed out" {
   tab = open_with("f() \{\n  if (a) \{\n    b;\n}")
+  tab.click("Confirm JavaScript")
   expect tab.is_visible(`The { on line 2 seems to have no partner. That may be your bug.`)
   expect tab.texts(css("#line-2 .slip")) == [`{`]
 }
@@ -159,4 +160,21 @@ test "once the guess is confirmed, a slip may be the bug, and the selection stay
   expect tab.is_visible("The ) on line 2 seems to have no partner. That may be your bug.")
   expect picked(tab) == "$age" and tab.value(css("select")) == "javascript"
   expect not tab.is_visible("Confirm JavaScript")
+}
+
+test "the language is shown with no warning too, and needs no confirming once it's chosen" {
+  tab = open_example()
+  expect tab.value("Language") == "java" and tab.is_visible("Confirm Java")
+  tab.type("Language", "Kotlin")
+  tab.reload()
+  expect tab.value("Language") == "kotlin" and not tab.is_visible("Confirm Kotlin")
+}
+
+test "a string or a comment that's left open is blamed only once the language is confirmed" {
+  (code, what) = each(("f('a);", "string"), ("f(); /* a", "comment"))
+  tab = open_with(code)
+  slip = "The {what} on line 1 is never closed."
+  expect tab.is_visible("{slip} JavaScript is only a guess, so check the language above.")
+  tab.click("Confirm JavaScript")
+  expect tab.is_visible("{slip} That may be your bug.")
 }

@@ -58,6 +58,8 @@ pub fn set_code(text: Str) {
 
 pub fn set_language(choice: Language) { @current.set_language(choice) }
 
+pub fn confirm_language() { @current.confirm_language(@parsed) }
+
 pub fn load(example: Example) { @current.load(example.code, example.wording) }
 
 pub fn tap_token(start: Int) { @current.tap_token(@parsed, start) }
