@@ -1,6 +1,6 @@
 import random
-import test_tabs { css, open_tab }
-import ./helpers { copied_lines, open_question, open_with, tap }
+import test_tabs { BrowserTab, css, open_tab }
+import ./helpers { copied_lines, labeled_loop, open_question, open_with, short_php, tap }
 
 with test_tabs
 
@@ -15,6 +15,24 @@ test "pasted code has its language guessed, which can be corrected" {
   tab.type("Your code", "")
   tab.type("Your code", "echo $a;")
   expect tab.value(css("select")) == "php"
+}
+
+fn paste_over(tab: BrowserTab, code: Str) {
+  tab.press_in("Your code", "ctrl+a")
+  tab.paste("Your code", code)
+  expect tab.value("Your code") == code
+}
+
+test "a chosen language outlasts a small change, but not another program" {
+  tab = open_tab("/")
+  paste_over(tab, short_php)
+  tab.type(css("select"), "PHP")
+  paste_over(tab, short_php.replace("* 2", "* 3"))
+  expect tab.value(css("select")) == "php"
+  paste_over(tab, labeled_loop)
+  expect tab.value(css("select")) == "java"
+  tab.click("Select a part")
+  expect tab.is_visible("Confirm Java")
 }
 
 test "the examples are offered only while there's no code to lose" {

@@ -9,6 +9,14 @@ pub const short_php = """
   }
   """
 
+pub const labeled_loop = """
+  int total = 0;
+  outer:
+  for (int i = 0; i < 3; i++)
+    total += i;
+  System.out.println(total);
+  """
+
 pub fn open_example() -> BrowserTab {
   tab = open_tab("/")
   tab.click("A GPA that's too low")
