@@ -60,6 +60,23 @@ pub fn Draft.replace_code(edit self, code: Str, lent: Wording) {
   @set_code(code)
 }
 
+// Like `replace_code`, for a change that was pasted and not typed.
+pub fn Draft.paste_code(edit self, code: Str, lent: Wording) {
+  require code != @code
+
+  // A language is chosen for one program, so it goes when none of that program's lines is left.
+  claim if is_all_replaced(old @code, code) { @language is none }
+  claim @language is none or @language == old @language
+
+  @replace_code(code, lent)
+}
+
+spec fn is_all_replaced(before: Str, after: Str) -> Bool {
+  before.lines().any(line => not line.is_blank()) and every a in before.lines() {
+    every b in after.lines() { a.is_blank() or a.trim() != b.trim() }
+  }
+}
+
 spec fn keeps_only_own(before: Str, lent: Str, after: Str) -> Bool {
   if before == lent { after == "" } else { after == before }
 }

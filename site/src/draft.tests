@@ -45,6 +45,39 @@ test "new code drops the selection and the adjustments, but not the words" {
   expect draft == Draft { code: "x", wording }
 }
 
+// What a paste does to one place in the code. A ~ makes a line unlike any other.
+table Change | before: Str | after: Str {
+  keep       | "a~;\n"     | "a~;\n"
+  indent     | "a~;\n"     | "\ta~;\n"
+  repeat     | "a~;\n"     | "a~;\na~;\n"
+  rewrite    | "a~;\n"     | "b~;\n"
+  delete     | "a~;\n"     | ""
+  insert     | ""          | "b~;\n"
+  keep_brace | "}\n"       | "}\n"
+  drop_brace | "}\n"       | ""
+  keep_blank | "\n"        | "\n"
+  drop_blank | " \n"       | ""
+}
+
+test "a paste drops the chosen language just when it replaces over half of the nonblank lines" (
+  changes: List<Change>,
+) {
+  var before = "", after = "first;\n"
+  for index, change in changes {
+    before += change.before.replace("~", "{index}")
+    after += change.after.replace("~", "{index}")
+  }
+
+  kept = changes.count(change => change is :keep | :indent | :repeat | :keep_brace)
+  replaced = changes.count(change => change is :rewrite | :delete | :drop_brace)
+  var pasted = Draft { code: before, language: :php }
+  var typed = copy pasted
+  pasted.paste_code(after, Wording {})
+  typed.replace_code(after, Wording {})
+  expect pasted.language == if replaced > kept { none } else { Language.php }
+  expect typed.language == Language.php
+}
+
 const scraps = `a b $c Ab 1 "$a" /**/ ( ) [ ] { } { } ; ; , . : = => -> < > * & ++ # ?> <?php if else for do while case default try catch class const int import`.words()
     .list()
     .map(word => "{word} ")
