@@ -35,6 +35,20 @@ test "a chosen language outlasts a small change, but not another program" {
   expect tab.is_visible("Confirm Java")
 }
 
+test "typing keeps a chosen language, even over every line and after a paste" {
+  tab = open_tab("/")
+  paste_over(tab, "a;")
+  tab.type(css("select"), "Go")
+  paste_over(tab, "a;")
+  tab.press_in("Your code", "left")
+  tab.press("enter")
+  expect tab.value("Your code") == "a\n;" and tab.value(css("select")) == "go"
+  tab.type("Your code", "b;\nc;")
+  expect tab.value(css("select")) == "go"
+  paste_over(tab, "d;")
+  expect tab.value(css("select")) == "javascript"
+}
+
 test "the examples are offered only while there's no code to lose" {
   tab = open_tab("/")
   expect tab.is_visible("A GPA that's too low")

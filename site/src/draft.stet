@@ -4,6 +4,7 @@ import json { Json }
 import ./fitting { Fate, Wishes }
 import ./language { Language }
 import ./message { Message, Wording }
+import ./pasting
 import ./program { Lines, Program }
 import ./selection { Rung, Span }
 import ./support
@@ -48,6 +49,7 @@ pub fn Draft.replace_code(edit self, code: Str, lent: Wording) {
   require code != @code
 
   claim @code == code and @has_no_selection()
+  claim if not code.is_blank() { @language == old @language }
 
   // None of an example's words go out with other code, and none of the writer's own are lost.
   claim keeps_only_own(old @wording.question, lent.question, @wording.question)
@@ -65,16 +67,11 @@ pub fn Draft.paste_code(edit self, code: Str, lent: Wording) {
   require code != @code
 
   // A language is chosen for one program, so it goes when none of that program's lines is left.
-  claim if is_all_replaced(old @code, code) { @language is none }
+  claim if pasting.is_all_replaced(old @code, code) { @language is none }
   claim @language is none or @language == old @language
 
+  if pasting.replaces_most(@code, code) { @language = none }
   @replace_code(code, lent)
-}
-
-spec fn is_all_replaced(before: Str, after: Str) -> Bool {
-  before.lines().any(line => not line.is_blank()) and every a in before.lines() {
-    every b in after.lines() { a.is_blank() or a.trim() != b.trim() }
-  }
 }
 
 spec fn keeps_only_own(before: Str, lent: Str, after: Str) -> Bool {

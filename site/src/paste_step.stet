@@ -3,10 +3,14 @@ import icons { Icon }
 import extra/code_view
 import ./examples
 import ./language_menu { LanguageMenu }
+import ./pasting
 import ./state
 
 pub view PasteStep(on.done) {
   var text = state.current.code
+
+  // Only the event before an edit has all that a phone's keyboard is putting in.
+  var inserted = ""
 
   task pass_on_typing {
     restart on @text
@@ -32,6 +36,11 @@ pub view PasteStep(on.done) {
       placeholder="Paste the whole file here"
       language={state.code_language.name}
       value={edit @text}
+      on.beforeinput={@inserted = event.text}
+      on.input={
+        is_pasted = pasting.is_paste(event.input_type, replace(edit @inserted, ""))
+        if is_pasted { state.set_code(value, is_pasted: true) }
+      }
     />
   </div>
   if state.has_code { <LanguageChoice/> } else { <Examples on.done={on.done()}/> }

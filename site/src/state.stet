@@ -47,10 +47,11 @@ pub live outgoing = @span.map(it => @current.compose(@parsed, it, @reasons.keys(
 pub live summary =
   "Your message shows {fitting.shown_count(@fates)} of {@fates.size.with_noun("line", "lines")}"
 
-pub fn set_code(text: Str) {
+pub fn set_code(text: Str, is_pasted: Bool = false) {
   if text == @current.code { return }
 
-  @current.replace_code(text, examples.wording_for(@current.code))
+  lent = examples.wording_for(@current.code)
+  if is_pasted { @current.paste_code(text, lent) } else { @current.replace_code(text, lent) }
 
   // An Undo that came now would lose the new code.
   start_over.stop()

@@ -2,35 +2,12 @@
 // After one visit, the built page opens and works with its server gone and the browser restarted.
 // A page test can't show that, since it has no service worker.
 import assert from "node:assert/strict";
-import { once } from "node:events";
-import { mkdtemp, readFile, rm } from "node:fs/promises";
-import { createServer } from "node:http";
+import { mkdtemp, rm } from "node:fs/promises";
 import { tmpdir } from "node:os";
-import { extname, join } from "node:path";
+import { join } from "node:path";
 import { withPage } from "./support/chromium.mjs";
+import { address, cutNetwork } from "./support/server.mjs";
 
-// The page is meant to work from any folder of a site.
-const folder = "/some/folder/";
-const types = { ".html": "text/html", ".js": "text/javascript", ".png": "image/png" };
-
-const server = createServer(async (request, response) => {
-  const path = request.url.split("?")[0];
-  const file = join(process.env.SITE, path.slice(folder.length) || "index.html");
-  const body = path.startsWith(folder) && (await readFile(file).catch(() => null));
-  if (!body) return response.writeHead(404).end();
-
-  // With no-cache, the browser's ordinary cache can't stand in for the page's own copy.
-  const type = types[extname(file)] ?? "text/plain";
-  response.writeHead(200, { "content-type": type, "cache-control": "no-cache" }).end(body);
-});
-
-function cutNetwork() {
-  server.close();
-  server.closeAllConnections();
-}
-
-await once(server.listen(0, "127.0.0.1"), "listening");
-const address = `http://127.0.0.1:${server.address().port}${folder}`;
 const profile = await mkdtemp(join(tmpdir(), "tap-to-ask-"));
 
 function margins(page) {

@@ -93,5 +93,5 @@ function pageOf(send) {
     }, label);
   }
 
-  return { run, until, click };
+  return { send, run, until, click };
 }
