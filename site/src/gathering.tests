@@ -138,3 +138,48 @@ test "a CSS variable comes from another rule" {
     """
   expect copied_lines(ask_about(8, code)) == [1, 2, 4, 6, 8]
 }
+
+test "a missing break isn't hidden in a gap" {
+  code = """
+    #include <stdio.h>
+    int main() \{
+      int day = 2;
+      switch (day) \{
+        case 1:
+          printf("Mon");
+          break;
+        case 2:
+        case 3:
+          printf("Mid");
+          printf("week");
+        case 4:
+          printf("Thu");
+      }
+    }
+    """
+  tab = ask_about(13, code)
+  expect copied_lines(tab) == [2, 3, 4, 8, 9, 11, 12, 13]
+  expect tab.texts(css(".choice small"))[3..]
+    == ["header", "header", "falls through", "header", "selected"]
+  tab.type(css("#limit"), "4")
+  expect copied_lines(tab) == [9, 11, 12, 13]
+}
+
+test "in Go, a case falls through only if it says so" {
+  code = """
+    package main
+    func main() \{
+      day := 2
+      switch day \{
+      case 1:
+        fmt.Println("Mon")
+      case 2:
+        fmt.Println("Tue")
+        fallthrough
+      case 3:
+        fmt.Println("Wed")
+      }
+    }
+    """
+  expect copied_lines(ask_about(11, code)) == [2, 3, 4, 7, 9, 10, 11]
+}
