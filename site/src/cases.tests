@@ -1,0 +1,113 @@
+// Which cases of a switch are gathered, against a record of how the switch was written.
+import ./language { Language }
+import ./program { Lines, Program }
+import ./support
+
+table Dialect | language: Language | semicolon: Str {
+  c           | :c                 | ";"
+  cpp         | :cpp               | ";"
+  csharp      | :csharp            | ";"
+  dart        | :dart              | ";"
+  go          | :go                | ""
+  java        | :java              | ";"
+  javascript  | :javascript        | ";"
+  bare_script | :javascript        | ""
+  php         | :php               | ";"
+}
+
+// A statement in a case, of which `shown` lines come if it's the last of one that falls through.
+table Deed    | text: Str                             | leaves: Bool | shown: Int {
+  call        | "work();"                             | false        | 1
+  break_out   | "break;"                              | true         | 1
+  go_on       | "continue;"                           | true         | 1
+  give        | "return f(\n1);"                      | true         | 2
+  raise       | "throw trouble;"                      | true         | 1
+  jump        | "goto end;"                           | true         | 1
+  fallthrough | "fallthrough;"                        | false        | 1
+  may_break   | "if (late)\nbreak;"                   | false        | 2
+  branches    | "if (a) \{\nbreak;\n} else \{ f(); }" | false        | 3
+  repeat      | "do \{\nbreak;\n} while (a);"         | false        | 3
+  long        | "f(\n1,\n2,\n3,\n4,\n5);"             | false        | 1
+  inner       | "switch (b) \{\ncase 0: break;\n}"    | false        | 3
+}
+
+// What follows a case's colon, and what comes after its statements.
+table Braces | opener: Str | closer: Str {
+  bare       | ""          | "// break;"
+  beside     | ` {`        | "}"
+  below      | "\n\{"      | "};"
+}
+
+type Deeds = List<Deed> where it.size <= 2
+type Label = number | letter | default
+
+// `after` comes after the closing brace, if there is one.
+data Case { label: Label, braces: Braces, deeds: Deeds, after: Deed? }
+type Cases = List<Case> where it.size <= 5
+
+fn falls_through(last: Deed?, language: Language) -> Bool {
+  if language == :go { return last == Deed.fallthrough }
+  deed = last else return true
+  language != :dart and not deed.leaves
+}
+
+// Adds the text's lines, and returns their numbers.
+fn write(edit lines: List<Text>, text: Str) -> List<Int> {
+  var numbers = List<Int>()
+  for line in text.lines() {
+    lines.push(line)
+    numbers.push(lines.size)
+  }
+
+  numbers
+}
+
+fn gathered(parsed: Program, line: Int) -> List<Int> {
+  support.gather(parsed, parsed.span_of(Lines { first: line, last: line })).keys().sorted()
+}
+
+test "a case comes with just the run of cases that fall through to it" (
+  cases: Cases,
+  dialect: Dialect,
+) {
+  var lines: List<Text> = [`switch (day) {`]
+  var falling = List<Int>(), expected = List<(Int, List<Int>)>()
+  for case in cases {
+    label = match case.label {
+      :number => "case 1:"
+      :letter => "case ':':"
+      :default => "default:"
+    }
+
+    header = write(edit lines, label + case.braces.opener)
+    expected.push((header[0], falling))
+    falling += header
+
+    var last: Deed? = none, ending = List<Int>()
+    for place, next in case.deeds.map(it => some(it)) + [case.after] {
+      if place == case.deeds.size { lines.push(case.braces.closer) }
+      deed = next else continue
+      ending = write(edit lines, deed.text.replace(";", dialect.semicolon))[..deed.shown].list()
+      expected.push((ending[0], falling))
+      last = deed
+    }
+
+    falling = if falls_through(last, dialect.language) { falling + ending } else { [] }
+  }
+
+  source = lines.join("\n") + "\n}"
+  parsed = Program(source, dialect.language)
+  for (line, above) in expected {
+    expect (source, line, gathered(parsed, line).filter(it => it > 1)) == (source, line, above)
+  }
+}
+
+test "a case with an arrow never falls through" {
+  body = each("f();", `{ f(); }`, `{ }`, "n = a ? 1 : 2;")
+
+  // A few lines of Java may be taken for JavaScript.
+  language = each(Language.java, :javascript)
+  source = "switch (day) \{\ncase 1 -> {body}\ncase 2 -> {body}\ndefault ->\nshow();\n}"
+  parsed = Program(source, language)
+  expect gathered(parsed, 3) == [1] and gathered(parsed, 5) == [1, 4]
+}
