@@ -99,6 +99,7 @@ view Choice(number: Int, text: Str) {
 fn explain(fate: Fate, reason: read Reason?) -> Text {
   why: Text = match reason {
     some(:header) => "header"
+    some(:falls_through) => "falls through"
     some(:declares(name)) => "declares {name}"
     some(:sets(name)) => "sets {name}"
     none => ""

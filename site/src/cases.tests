@@ -21,7 +21,7 @@ table Deed    | text: Str                             | leaves: Bool | shown: In
   break_out   | "break;"                              | true         | 1
   go_on       | "continue;"                           | true         | 1
   give        | "return f(\n1);"                      | true         | 2
-  raise       | "throw trouble;"                      | true         | 1
+  raise       | "throw 404;"                          | true         | 1
   jump        | "goto end;"                           | true         | 1
   fallthrough | "fallthrough;"                        | false        | 1
   may_break   | "if (late)\nbreak;"                   | false        | 2
@@ -45,7 +45,7 @@ type Label = number | letter | default
 data Case { label: Label, braces: Braces, deeds: Deeds, after: Deed? }
 type Cases = List<Case> where it.size <= 5
 
-fn falls_through(last: Deed?, language: Language) -> Bool {
+fn runs_on(last: Deed?, language: Language) -> Bool {
   if language == :go { return last == Deed.fallthrough }
   deed = last else return true
   language != :dart and not deed.leaves
@@ -92,7 +92,7 @@ test "a case comes with just the run of cases that fall through to it" (
       last = deed
     }
 
-    falling = if falls_through(last, dialect.language) { falling + ending } else { [] }
+    falling = if runs_on(last, dialect.language) { falling + ending } else { [] }
   }
 
   source = lines.join("\n") + "\n}"
@@ -103,11 +103,40 @@ test "a case comes with just the run of cases that fall through to it" (
 }
 
 test "a case with an arrow never falls through" {
-  body = each("f();", `{ f(); }`, `{ }`, "n = a ? 1 : 2;")
+  body = each("f();", `{ f(); }`, `{ }`, "a ? f() : g();")
 
   // A few lines of Java may be taken for JavaScript.
   language = each(Language.java, :javascript)
   source = "switch (day) \{\ncase 1 -> {body}\ncase 2 -> {body}\ndefault ->\nshow();\n}"
   parsed = Program(source, language)
   expect gathered(parsed, 3) == [1] and gathered(parsed, 5) == [1, 4]
+}
+
+test "a case is found whatever its label and its switch look like" {
+  (source, language) = each(
+    ("switch (p) \{\ncase Point \{ X: 0 }:\ncase Point \{ Y: 0 } q:\nshow();\n}", Language.csharp),
+    ("switch ($a) \{\ncase $this->b:\ncase Day::MON:\nshow();\n}", Language.php),
+  )
+  expect gathered(Program(source, language), 4) == [1, 2, 3]
+}
+
+test "the first case of a PHP switch with no braces falls through too" {
+  source = "switch ($a):\ncase 1:\ncase 2:\nshow();\nendswitch;"
+  expect gathered(Program(source, :php), 4) == [2, 3]
+}
+
+test "a function that's named goto doesn't leave its case" {
+  source = "switch (a) \{\ncase 1:\ngoto('/home');\ncase 2:\nshow();\n}"
+  expect gathered(Program(source, :javascript), 5) == [1, 2, 3, 4]
+}
+
+test "a break still ends its case in further braces, or before a line for the compiler" {
+  body = each("f(); \{\nbreak; }", "break;\n#endif")
+  expect gathered(Program("switch (a) \{\ncase 1: {body}\ncase 2:\nshow();\n}", :c), 5) == [1, 4]
+}
+
+test "an object's key isn't a case" {
+  object = each(`{ default: { a: 1,`, `{ b: 1, default: { a: 1,`, `{ case: { a: 1,`)
+  parsed = Program("x = {object}\nc: 2,\nd: 3 } };", :javascript)
+  expect parsed.outline.statements.size == 1
 }

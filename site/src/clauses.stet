@@ -16,7 +16,14 @@ pub fn cut(code: [Token], ends: [Int], from: Int, to: Int) -> List<Clause> {
   var found = List<Clause>(), first = from
   for item in items(ends, from, to) {
     is_final = ends[item] >= to
-    reach = if is_final { Reach.nothing } else { reach_after(code, ends, first, item) }
+    reach: Reach = if ends_case(code, ends, first, item) {
+      :until_next_label
+    } else if is_final or is_tail_of_do(code, found, first) {
+      :nothing
+    } else {
+      reach_after(code, ends, first, item)
+    }
+
     if is_final or reach != :nothing or stops_after(code, ends, first, item) {
       found.push(Clause { first, last: ends[item], reach })
       first = ends[item] + 1
@@ -50,7 +57,8 @@ pub fn opens_block(code: [Token], ends: [Int], at: Int) -> Bool {
   if text_at(code, ends[at] + 1) == "=" { return false }
   before = text_at(code, at - 1)
   if before == "]" { return ends_bare_header(code, at) }
-  before is not "=" | "(" | "[" | "," | ":" | "?" | "||" | "??" | `{` | "return" | "import"
+  if before == ":" { return follows_case(code, at - 1) }
+  before is not "=" | "(" | "[" | "," | "?" | "||" | "??" | `{` | "return" | "import"
     and not keywords.binders.has(before)
 }
 
@@ -65,6 +73,34 @@ fn ends_bare_header(code: [Token], brace: Int) -> Bool {
   false
 }
 
+// As the colon does in `case 1: {`, but not in `{ size: 1, default: {`.
+fn follows_case(code: [Token], colon: Int) -> Bool {
+  if text_at(code, colon - 1) == "default" {
+    before = text_at(code, colon - 2)
+    return before is not "," | "." and (before != `{` or text_at(code, colon - 3) == ")")
+  }
+
+  start = code[..colon].find_last_where(token => token.text is "case" | ";" | ":" | `{` | "}")
+  start is some(at) and code[at].text == "case" and at < colon - 1
+}
+
+// A case's clause ends with its colon, or with the braces that follow that.
+fn ends_case(code: [Token], ends: [Int], first: Int, item: Int) -> Bool {
+  if code[first].text is not "case" | "default" { return false }
+  colon = if code[item].text == `{` { item - 1 } else { item }
+  if code[colon].text != ":" or text_at(code, ends[item] + 1) == `{` and colon == item { return false }
+
+  // The colon of `case 1 -> a ? b : c` is its value's.
+  before = items(ends, first, colon - 1).map(at => code[at].text)
+  not (before.any(text => text is "->" | "=>") and before.has("?"))
+}
+
+// With no semicolon, the `while (a)` after `do { … }` looks like the header of what follows it.
+fn is_tail_of_do(code: [Token], earlier: [Clause], first: Int) -> Bool {
+  previous = earlier.last() else return false
+  code[first].text == "while" and code[previous.first].text == "do" and previous.reach == :nothing
+}
+
 fn reach_after(code: [Token], ends: [Int], first: Int, item: Int) -> Reach {
   next = code[ends[item] + 1]
   if next.text is `{` | ";" or keywords.assigners.has(next.text) { return :nothing }
@@ -74,7 +110,8 @@ fn reach_after(code: [Token], ends: [Int], first: Int, item: Int) -> Reach {
   is_before_pattern = next.kind is :open(_) and text_at(code, ends[ends[item] + 1] + 1) == "="
   is_before_body = is_condition and (can_begin(next) or is_before_pattern)
   match code[keyword].text {
-    "case" | "default" if code[item].text == ":" => :until_next_label
+    // PHP has a `switch (a):` with no braces.
+    "switch" if code[item].text == ":" => :next_statement
     "else" | "do" if item == first and next.text != "if" => :next_statement
     "if" | "elseif" | "for" | "foreach" | "while" if is_before_body => :next_statement
     else => :nothing
@@ -90,6 +127,8 @@ fn stops_after(code: [Token], ends: [Int], first: Int, item: Int) -> Bool {
   if value_goes_on(code, ends, first, item) { return false }
 
   if opens_block(code, ends, item) {
+    // The braces of `case Point { X: 0 }:` are a pattern.
+    if code[first].text == "case" and not is_line_end { return next.text is "case" | "default" }
     if is_control or is_line_end { return true }
 
     // One word may follow the braces, as in `typedef struct { … } Student;`.

@@ -17,6 +17,8 @@ pub data Statement {
   last: Int,
   // This takes in any `else`, `catch` or `finally` that follows.
   chain_last: Int,
+  // Whether it's a `case` or a `default` with a colon, which holds all that's before the next one.
+  is_case: Bool,
   // The statement that it's in. An `else` counts as being in its `if`.
   parent: Int? = none,
 }
@@ -153,6 +155,7 @@ fn join(code: [Token], ends: [Int], parts: [Clause]) -> List<Statement> {
       header_last: brace.map(index => header[index]) else part.last,
       last: parts[lasts[at]].last,
       chain_last: parts[chain_lasts[at]].last,
+      is_case: part.reach == :until_next_label,
     }
   })
 }

@@ -1,11 +1,12 @@
-// Gathers the earlier lines that a selection depends on: the headers around it, the lines that set
-// its names, and in turn whatever those depend on.
+// Gathers the earlier lines that a selection depends on: the headers around it, the cases that fall
+// through to it, the lines that set its names, and in turn whatever those depend on.
+import ./cases
 import ./names { Mention, Variable }
 import ./outline { Statement }
 import ./program { Lines, Program }
 import ./selection { Span }
 
-pub type Reason = header | declares(Text) | sets(Text)
+pub type Reason = header | falls_through | declares(Text) | sets(Text)
 
 // A statement that's longer than this, such as a table of data, is shown by its first line.
 const max_statement_lines = 5
@@ -58,6 +59,8 @@ type Search {
   found: Map<Int, Reason> = Map(),
   // The positions of the writes that were added, since many variables may lead to the same one.
   added_writes: Set<Int> = Set(),
+  // The first tokens of the cases that were followed upward, since many may lead to the same one.
+  followed_cases: Set<Int> = Set(),
   // The variables whose writes haven't been looked for yet.
   waiting: Deque<Variable> = Deque(),
 }
@@ -92,9 +95,29 @@ fn Search.add_write(edit self, parsed: Program, write: Mention) {
 
 fn Search.add_headers(edit self, parsed: Program, at: Int) {
   around = parsed.outline
-  headers = around.statements_around(at).flat_map(statement => header_lines(parsed, statement))
-  for line in headers + around.openers_around(at).map(open => around.code[open].line) {
-    if line < @selected.first { @add_line(line, :header) }
+  statements = around.statements_around(at)
+  @add_earlier(statements.flat_map(statement => header_lines(parsed, statement)), :header)
+  @add_earlier(around.openers_around(at).map(open => around.code[open].line), :header)
+  for statement in statements { @add_cases_above(parsed, statement) }
+}
+
+fn Search.add_cases_above(edit self, parsed: Program, statement: Statement) {
+  var below = statement
+  while below.is_case and not @followed_cases.has(below.first) {
+    @followed_cases.add(below.first)
+    fall = cases.falling_into(parsed.outline, below, parsed.language) else return
+    if fall.ending is some(ending) {
+      @add_earlier(shown_lines(parsed, ending.first, ending.chain_last), :falls_through)
+    }
+
+    @add_earlier(header_lines(parsed, fall.case), :header)
+    below = fall.case
+  }
+}
+
+fn Search.add_earlier(edit self, lines: [Int], reason: Reason) {
+  for line in lines {
+    if line < @selected.first { @add_line(line, reason) }
   }
 }
 
@@ -105,8 +128,11 @@ fn written_lines(parsed: Program, statement: Statement) -> List<Int> {
 }
 
 fn header_lines(parsed: Program, statement: Statement) -> List<Int> {
-  lines_if_few(parsed, statement.first, statement.header_last)
-    else [parsed.outline.code[statement.first].line]
+  shown_lines(parsed, statement.first, statement.header_last)
+}
+
+fn shown_lines(parsed: Program, from: Int, to: Int) -> List<Int> {
+  lines_if_few(parsed, from, to) else [parsed.outline.code[from].line]
 }
 
 // The lines from one token through another, unless they're too many to show.

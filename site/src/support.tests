@@ -10,6 +10,7 @@ fn check(marked: Str, language: Language = :java) {
   for index, line in parsed.lines {
     reason: Text? = found.get(index + 1).map(it => match it {
       :header => "header"
+      :falls_through => "falls through"
       :declares(name) => "declares {name}"
       :sets(name) => "sets {name}"
     })
@@ -97,6 +98,19 @@ test "an else brings the conditions that failed, and a case its switch" {
           «/* here */»
         }
     }
+    """)
+}
+
+test "a write brings the cases that fall through to it, and their lines are followed" {
+  check("""
+    int rate = 2;          // declares rate
+    int fee;               // declares fee
+    switch (age) \{         // header
+      case 1: f(); break;
+      case 2: g(rate);     // falls through
+      default: fee = 5;    // sets fee
+    }
+    «print(fee);»
     """)
 }
 

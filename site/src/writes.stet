@@ -32,6 +32,7 @@ pub fn declares(parsed: Outline, at: Int, left: LeftSide?) -> Bool {
   }
 
   if (parsed.text(at - 2), parsed.text(at - 1)) is ("&", "mut") { return false }
+  if parsed.text(at - 1) == "goto" { return false }
   if before is "let" | "var" | "val" { return true }
   if (parsed.text(at - 2), parsed.text(at - 1)) is ("#", "define") { return true }
   if before == "for" { return parsed.text(left?.assigner else (at + 1)) != "=" }
