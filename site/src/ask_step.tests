@@ -40,6 +40,33 @@ test "what's copied is the labeled excerpt that the preview shows" {
   expect previewed == expected.lines().filter(row => row != "```").map(row => row.replace(" ", ""))
 }
 
+test "the spacing inside a string is sent as it is" {
+  tab = open_with("""
+    function draw() \{
+        const art = `
+         *
+        ***
+       *****`;
+        console.log(art);
+    }
+    """)
+  tab.click("Line 6")
+  tab.click("Ask about this")
+  tab.click("Copy message")
+  expect tab.copied() == """
+    See line 6 (JavaScript):
+    ```
+    1| function draw() \{
+    2|   const art = `
+    3|      *
+    4|     ***
+    5|    *****`;
+    6>   console.log(art);
+     : ... 1 line
+    ```
+    """
+}
+
 test "the WhatsApp link carries the whole message" {
   tab = open_with("a = b & c + d % 2; // #1?")
   tab.click("Line 1")
