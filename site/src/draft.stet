@@ -278,6 +278,7 @@ pub fn Draft.compose(self, parsed: Program, span: Span, supporting: [Int]) -> Me
   require span.start <= parsed.source.size
 
   claim result.accounts_for(parsed.lines)
+  claim result.keeps_strings_of(parsed)
   claim result.says("", @wording.question)
     and result.says("Expected: ", @wording.expected)
     and result.says("Happened: ", @wording.happened)

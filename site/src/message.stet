@@ -37,12 +37,22 @@ pub spec fn Message.accounts_for(self, lines: [Text]) -> Bool {
   }
 }
 
+// Each line that begins inside a string has its own leading space, even if that's all that it has.
+pub spec fn Message.keeps_strings_of(self, parsed: Program) -> Bool {
+  every printed in @rows {
+    if printed.row is :line(number, text, _) and parsed.begins_in_string(number) {
+      printed.text == if text.is_blank() { text[..] } else { text.trim_end() }
+    }
+  }
+}
+
 // WhatsApp, Telegram and Discord all show what's between two of these as code.
 const fence = "```"
 const max_quoted_chars = 48
 
 pub fn compose(parsed: Program, span: Span, fates: [Fate], wording: Wording) -> Message {
   claim result.accounts_for(parsed.lines)
+  claim result.keeps_strings_of(parsed)
   claim every line in 1..=fates.size {
     result.shows(line) == fates[line - 1].is_shown
       and result.marks(line) == (fates[line - 1] == :selected)

@@ -1,4 +1,5 @@
 import ./fitting { Wishes }
+import ./language { Language }
 import ./program { Lines }
 
 const source = "a;\nb \{\n\n\n        c;\n        d;\ne;\nf;\ng;\n\t\t\th(x);  \ni;"
@@ -68,4 +69,45 @@ test "a reader can count through the sent text to every line of the program" (fa
   }
 
   expect next == fates.size + 1
+}
+
+// The strings that can run over lines.
+table Long    | language: Language | opener: Str | closer: Str {
+  template    | :javascript        | "`"         | "`"
+  hole        | :javascript        | "`$\{"      | "}`"
+  continued   | :c                 | "\"\\"      | `"`
+  cpp_raw     | :cpp               | `R"(`       | `)"`
+  verbatim    | :csharp            | `@"`        | `"`
+  dart_long   | :dart              | "'''"       | "'''"
+  go_raw      | :go                | "`"         | "`"
+  text_block  | :java              | `"""`       | `"""`
+  kotlin_raw  | :kotlin            | `"""`       | `"""`
+  php_double  | :php               | `"`         | `"`
+  php_heredoc | :php               | "<<<END"    | "END"
+  rust_plain  | :rust              | `"`         | `"`
+}
+
+type Space = plain | tab
+type Spaces = List<Space> where it.size <= 9
+
+fn spell(spaces: [Space]) -> Text {
+  spaces.map(it => if it == :tab { "\t" } else { " " }).join("")
+}
+
+test "a string's lines keep their leading space, and the code is narrowed as if they weren't there" (
+  long: Long,
+  middle: List<(Spaces, u8)>,
+  last: Spaces,
+) {
+  line_end = if long == :continued { "\\" } else { "" }
+  inside = middle.map(((spaces, stars)) => spell(spaces) + "*".repeat(stars % 2) + line_end)
+    + [spell(last) + long.closer + ";"]
+  code = ["f \{", "      a = {long.opener}"] + inside + ["      /* b", "         c */", "}"]
+  narrowed = ["f \{", "  a = {long.opener}"] + inside + ["  /* b", "    c */", "}"]
+
+  parsed = Program(code.join("\n"), long.language)
+  sent = compose(parsed, Span { start: 0, end: 1 }, List.filled(code.size, Fate.added), Wording {})
+  rows =
+    sent.text().lines().filter_map(row => row.cut('|').1.map(text => "{text.trim_prefix(" ")}"))
+  expect rows == narrowed
 }

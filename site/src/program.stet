@@ -79,6 +79,10 @@ pub spec fn Program.is_below_line(self, span: Span, line: Int) -> Bool {
   1 <= line <= @lines.size and size_with_line_ends(@lines[..line]) <= span.start
 }
 
+pub spec fn Program.begins_in_string(self, line: Int) -> Bool {
+  any token in @tokens { token.kind == :string and token.line < line <= token.last_line }
+}
+
 pub fn Program.lines_of(self, span: Span) -> Lines {
   claim if span.start <= @source.size {
     every line in 1..=@lines.size {
