@@ -66,7 +66,7 @@ pub spec fn is_true_to(row: Row, lines: [Text], fates: [Fate]) -> Bool {
 }
 
 // A row as it's written in the message, which is its margin and then its text.
-pub data Printed { row: Row, margin: Text, text: Text }
+pub data Printed { row: Row, margin: Text, text: Text, is_in_string: Bool = false }
 
 // A line is written with its own number, a > if it's selected, and its text, of which only the
 // spaces at the ends may differ. A gap says how many lines it hides.
@@ -75,7 +75,7 @@ pub spec fn Printed.spells_its_row(self) -> Bool {
     :line(number, text, is_selected) => is_padded(
       @margin,
       signed_decimal(number) + if is_selected { "> " } else { "| " },
-    ) and if text.is_blank() { @text == "" } else { is_padded(@text, text.trim()) }
+    ) and @spells(text)
     :gap(first, last) => is_padded(@margin, ": ")
       and @text
         == "... "
@@ -84,33 +84,48 @@ pub spec fn Printed.spells_its_row(self) -> Bool {
   }
 }
 
+// A line that begins inside a string has its own leading space, even if that's all that it has.
+spec fn Printed.spells(self, line: Str) -> Bool {
+  if @is_in_string { return @text == if line.is_blank() { line } else { line.trim_end() } }
+  if line.is_blank() { @text == "" } else { is_padded(@text, line.trim()) }
+}
+
 // Whether `whole` is `content`, after any number of spaces.
 spec fn is_padded(whole: [u8], content: [u8]) -> Bool {
   whole.ends_with(content) and every i in 0..whole.size - content.size { whole[i] == ' ' }
 }
 
-// A chat bubble is narrow, so each depth of indent that's in use becomes two spaces.
-pub fn print(all: [Row]) -> List<Printed> {
+// A chat bubble is narrow, so each depth of indent that's in use becomes two spaces. The space
+// before one of the `string_lines` is a part of its string, and no indent.
+pub fn print(all: [Row], string_lines: Set<Int>) -> List<Printed> {
   claim result.size == all.size and every i in 0..all.size { result[i].row == all[i] }
   claim every printed in result { printed.spells_its_row() }
+  claim every printed in result {
+    if printed.row is :line(number, _, _) { printed.is_in_string == string_lines.has(number) }
+  }
 
   var indents = List<Int>(), width = 1
   for row in all {
     :line(number, text, _) = row else continue
     width = "{number}".size
+    if text.is_blank() or string_lines.has(number) { continue }
     indent = plain_indent(text)
-    if not text.is_blank() and not indents.has(indent) { indents.push(indent) }
+    if not indents.has(indent) { indents.push(indent) }
   }
 
   all.map(row => match row {
     :line(number, text, is_selected) => {
       depth = indents.count(indent => indent < plain_indent(text))
       margin = "{number}".pad_start(width) + if is_selected { "> " } else { "| " }
-      Printed {
-        row,
-        margin,
-        text: if text.is_blank() { "" } else { "  ".repeat(depth) + text.trim() },
+      is_in_string = string_lines.has(number)
+      shown: Text = match (is_in_string, text.is_blank()) {
+        (true, true) => text
+        (true, false) => text.trim_end()
+        (false, true) => ""
+        (false, false) => "  ".repeat(depth) + text.trim()
       }
+
+      Printed { row, margin, text: shown, is_in_string }
     }
     :gap(first, last) => {
       count = (last - first + 1).with_noun("line", "lines")

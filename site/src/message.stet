@@ -37,11 +37,15 @@ pub spec fn Message.accounts_for(self, lines: [Text]) -> Bool {
   }
 }
 
-// Each line that begins inside a string has its own leading space, even if that's all that it has.
+// Each line that begins inside a string has its own leading space, and no other is taken for one.
 pub spec fn Message.keeps_strings_of(self, parsed: Program) -> Bool {
   every printed in @rows {
-    if printed.row is :line(number, text, _) and parsed.begins_in_string(number) {
-      printed.text == if text.is_blank() { text[..] } else { text.trim_end() }
+    if printed.row is :line(number, text, _) {
+      if parsed.begins_in_string(number) {
+        printed.text == if text.is_blank() { text[..] } else { text.trim_end() }
+      } else {
+        not printed.is_in_string
+      }
     }
   }
 }
@@ -74,7 +78,7 @@ pub fn compose(parsed: Program, span: Span, fates: [Fate], wording: Wording) -> 
     .filter(((_, words)) => not words.is_blank())
     .map(((label, words)) => "{label}{words.trim()}")
   heading.push(place(parsed, span))
-  Message { heading, rows: excerpt.print(excerpt.rows(parsed.lines, fates)) }
+  Message { heading, rows: excerpt.print(excerpt.rows(parsed.lines, fates), parsed.string_lines()) }
 }
 
 // The excerpt marks whole lines, so this quotes a selection that's only a part of one.
@@ -94,9 +98,14 @@ pub fn Message.text(self) -> Text {
   claim result.starts_with(@heading.join("\n") + "\n")
 
   // The text ends with all of the rows, one to a line, and then at most a fence.
-  spec written = "\n" + @rows.map(row => (row.margin + row.text).trim_end()).join("\n")
+  spec written = "\n"
+    + @rows
+      .map(row => if row.text == "" { row.margin.trim_end() } else { row.margin + row.text })
+      .join("\n")
   claim result.ends_with(written) or result.ends_with(written + "\n```")
 
-  code = @rows.map(row => "{(row.margin + row.text).trim_end()}").join("\n")
+  code = @rows
+    .map(row => if row.text == "" { "{row.margin.trim_end()}" } else { row.margin + row.text })
+    .join("\n")
   @heading.join("\n") + if @is_fenced() { "\n{fence}\n{code}\n{fence}" } else { "\n{code}" }
 }

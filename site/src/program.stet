@@ -83,6 +83,18 @@ pub spec fn Program.begins_in_string(self, line: Int) -> Bool {
   any token in @tokens { token.kind == :string and token.line < line <= token.last_line }
 }
 
+pub fn Program.string_lines(self) -> Set<Int> {
+  claim every line: Int { result.has(line) == @begins_in_string(line) }
+
+  var found = Set<Int>()
+  for token in @tokens {
+    if token.kind != :string { continue }
+    for above in token.line..token.last_line { found.add(above + 1) }
+  }
+
+  found
+}
+
 pub fn Program.lines_of(self, span: Span) -> Lines {
   claim if span.start <= @source.size {
     every line in 1..=@lines.size {
