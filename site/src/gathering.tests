@@ -1,6 +1,6 @@
 // Programs that students asked about, from pasting them to copying the message.
 import test_tabs { BrowserTab, css }
-import ./helpers { copied_lines, open_with }
+import ./helpers { copied_lines, open_with, picked, tap }
 
 with test_tabs
 
@@ -182,4 +182,41 @@ test "in Go, a case falls through only if it says so" {
     }
     """
   expect copied_lines(ask_about(11, code)) == [2, 3, 4, 7, 9, 10, 11]
+}
+
+const quiz = """
+  <!DOCTYPE html>
+  <p>a) Lagos</p>
+  <p>b) Abuja</p>
+  <script>
+  let score = 0;
+  function pick(answer) \{
+    alert(score + answer);
+  }
+  </script>
+  """
+
+test "a bracket in a web page's text is no slip" {
+  tab = open_with(quiz)
+  expect tab.count(css(".alert")) == 0 and tab.value("Language") == "javascript"
+  tab.click("Line 7")
+  tab.click("Ask about this")
+  expect copied_lines(tab) == [5, 6, 7]
+}
+
+test "a slip in a web page's script is still found" {
+  tab = open_with(quiz.replace("}\n", ""))
+  expect tab.has_text(css(".alert"), `The { on line 6 seems to have no partner.`)
+}
+
+test "a web page's text can be selected, by its words and its lines" {
+  tab = open_with(quiz)
+  for expected in ["Lagos", "< p > a ) Lagos < / p >"] {
+    tap(tab, 2, "Lagos")
+    expect picked(tab) == expected
+  }
+
+  tab.click("Line 3")
+  tab.click("Ask about this")
+  expect copied_lines(tab) == [3]
 }
