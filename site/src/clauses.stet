@@ -124,6 +124,7 @@ fn stops_after(code: [Token], ends: [Int], first: Int, item: Int) -> Bool {
   is_line_end = next.line > last.last_line
   is_control = keywords.control.has(code[first].text)
   if last.kind == :markup or next.kind == :markup { return true }
+  if last.kind == :html or next.kind == :html { return is_line_end or last.kind != next.kind }
   if value_goes_on(code, ends, first, item) { return false }
 
   if opens_block(code, ends, item) {

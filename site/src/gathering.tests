@@ -211,7 +211,7 @@ test "a slip in a web page's script is still found" {
 
 test "a web page's text can be selected, by its words and its lines" {
   tab = open_with(quiz)
-  for expected in ["Lagos", "< p > a ) Lagos < / p >"] {
+  for expected in ["Lagos", "<p> a) Lagos </p>"] {
     tap(tab, 2, "Lagos")
     expect picked(tab) == expected
   }

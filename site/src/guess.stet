@@ -2,6 +2,7 @@
 import ./clauses { text_at }
 import ./language { Language }
 import ./tokens { Token }
+import ./web_page
 
 // The start of a program says enough, and this runs at each key press.
 const sample_size = 8000
@@ -24,12 +25,13 @@ table clues(language: Language) -> List<Text> {
 pub fn language_of(source: Str) -> Language {
   // Words in strings and comments aren't clues, and JavaScript's rules find most of those.
   rough = tokens.scan(source, :javascript, until: sample_size)
-  var candidates = candidates_in(rough)
+  var candidates = candidates_in(rough, source)
 
   // The rest are found by the rules of the languages that are in the running.
   rivals = rivals_among(candidates)
   if candidates.size > 1 and rough.any(token => tokens.is_disputed(token, source, rivals)) {
-    candidates = candidates_in(tokens.scan(source, :javascript, rivals: rivals, until: sample_size))
+    candidates =
+      candidates_in(tokens.scan(source, :javascript, rivals: rivals, until: sample_size), source)
   }
 
   candidates.min_by(it => (-it.score, it.language != :javascript))?.language else :javascript
@@ -38,9 +40,9 @@ pub fn language_of(source: Str) -> Language {
 // A language that some clue points to. `first_clue` is lower for a clue that comes earlier.
 data Candidate { language: Language, score: Int, first_clue: Int }
 
-fn candidates_in(found: [Token]) -> List<Candidate> {
+fn candidates_in(found: [Token], source: Str) -> List<Candidate> {
   code = found.filter(token => token.kind != :comment)
-  words = List.filled_by(code.size, at => if is_lookalike(code, at) { "" } else { code[at].text })
+  words = List.filled_by(code.size, at => word_at(code, at, source))
   text = " {words.join(" ")} "
 
   // JavaScript's names may begin with a $ too, but PHP's are never declared like this.
@@ -59,6 +61,16 @@ fn candidates_in(found: [Token]) -> List<Candidate> {
   }
 
   candidates
+}
+
+// The only clue in a web page's HTML is the tag of a script.
+fn word_at(code: [Token], at: Int, source: Str) -> Text {
+  token = code[at]
+  if token.kind == :html and web_page.opens(source.bytes[token.start..], "script") {
+    return "< script"
+  }
+
+  if is_lookalike(code, at) { "" } else { token.text }
 }
 
 // Whether this word looks like a clue, but is only what the program has named something.

@@ -35,7 +35,7 @@ fn ink_of(token: Token) -> Ink {
     :word => if token.is_name { :name } else { :keyword }
     :number => :number
     :string => :string
-    :comment | :markup => :comment
+    :comment | :markup | :html => :comment
     else => :punctuation
   }
 }

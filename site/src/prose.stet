@@ -23,7 +23,7 @@ pub fn comment(code: [u8], language: Language) -> Extent? {
   }
 }
 
-fn through(code: [u8], closer: Str) -> Extent {
+pub fn through(code: [u8], closer: Str) -> Extent {
   at = code.find_bytes(closer) else return Extent { size: code.size, is_closed: false }
   Extent { size: at + closer.size }
 }

@@ -83,7 +83,7 @@ pub spec fn is_on_token(parsed: Outline, tapped: Span) -> Bool {
 pub spec fn is_selectable(parsed: Outline, tapped: Span) -> Bool {
   is_one_of(parsed.comments, tapped)
     or (tokens.are_in_order(parsed.code) and any token in parsed.code {
-      span_of(token) == tapped and token.kind is :word | :number | :string | :markup
+      span_of(token) == tapped and token.kind is :word | :number | :string | :markup | :html
     })
 }
 
@@ -134,7 +134,7 @@ fn candidates(parsed: Outline, tapped: Span) -> List<Rung> {
 table level_of(kind: tokens.Kind) -> Level? {
   :word or :number => :word
   :string          => :string
-  :markup          => :markup
+  :markup or :html => :markup
   else             => none
 }
 

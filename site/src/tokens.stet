@@ -3,6 +3,7 @@
 import ./keywords
 import ./language { Language }
 import ./prose { Extent }
+import ./web_page
 
 pub table Shape | opener: Str | closer: Str {
   round         | "("         | ")"
@@ -11,7 +12,7 @@ pub table Shape | opener: Str | closer: Str {
 }
 
 // A dot reaches for a member, and an arrow leads to a lambda's body. "->" may be either.
-// Markup is the HTML between pieces of PHP.
+// Markup is all the HTML between two pieces of PHP, and html is one word or tag of a web page.
 pub type Kind =
   | word
   | number
@@ -23,8 +24,9 @@ pub type Kind =
   | string
   | comment
   | markup
+  | html
 
-pub fn Kind.is_prose(self) -> Bool { self is :string | :comment | :markup }
+pub fn Kind.is_prose(self) -> Bool { self is :string | :comment | :markup | :html }
 
 pub type Token {
   pub readonly kind: Kind,
@@ -41,7 +43,7 @@ pub type Token {
   // A name is any word but a keyword.
   pub readonly is_name: Bool,
 }
-  claim if @kind is :string | :comment | :markup { @text == "" }
+  claim if @kind is :string | :comment | :markup | :html { @text == "" }
 
 pub fn is_operand(token: Token) -> Bool {
   token.is_name or token.kind == :string or keywords.selves.has(token.text)
@@ -85,12 +87,14 @@ pub fn scan(
 
   code = source.bytes
   var tokens = List<Token>(), at = 0, line = 1, indent = indent_of(code)
-  var code_end = 0
+  var code_end = 0, section = 0
+  sections = web_page.sections(code, language)
   stop = min(code.size, until else code.size)
   while at < stop {
     invariant 0 <= at and are_in_order(tokens) and every token in tokens { token.end <= at }
 
-    rest = code[at..]
+    while sections[section].end <= at { section += 1 }
+    rest = code[at..sections[section].end]
     if rest[0] == '\n' { (line, indent) = (line + 1, indent_of(rest[1..])) }
     if space_size(rest) > 0 {
       at += space_size(rest)
@@ -99,9 +103,14 @@ pub fn scan(
 
     // These are the tokens so far, without any comments at their end.
     before = tokens[..code_end]
-    (kind, extent) = read_rival_prose(rest, before.last(), at, rivals)
-      else read_prose(rest, before, at, line, language)
-      else read_code(rest, language)
+    (kind, extent) = match sections[section].content {
+      :html => (Kind.html, Extent { size: web_page.piece_size(rest) })
+      :comment => (Kind.comment, prose.through(rest, "-->"))
+      :code => read_rival_prose(rest, before.last(), at, rivals)
+        else read_prose(rest, before, at, line, language)
+        else read_code(rest, language)
+    }
+
     end = at + extent.size
     text = if kind.is_prose() { "" } else { code[at..end].utf8_lossy() }
     last_line = line + code[at..end].count(byte => byte == '\n')

@@ -60,3 +60,43 @@ test "only the brackets and quotes in a page's scripts and styles count" (
   // Selections are worked out from the outline alone.
   expect parsed.outline == plain.outline
 }
+
+test "code that isn't a page with a script or a style is read as code all through" {
+  source = each(`<p>a) {b}</p>`, `f(<style>{a}</style>, "<script>")`, `<p style="top: 0">a)</p>`)
+  expect tokens.scan(source, :javascript).all(token => token.kind != :html)
+}
+
+test "a page with PHP in it is still guessed and read as PHP" {
+  source = "<p>a) it's</p>\n<?php echo f($a, $b); ?>\n<script>g[0]</script>"
+  expect guess.language_of(source) == :php and brackets(source, :php) == ["(", ")"]
+  expect brackets(source, :javascript) == ["(", ")", "[", "]"]
+}
+
+test "a broken tag doesn't hide the script after it" {
+  tag = each(`<a href="b>c</a>`, `<a href="b"`, "a <b")
+  expect brackets(`<p>~<script>f("d")</script>`.replace("~", tag), :javascript) == ["(", ")"]
+}
+
+test "a script's string that's left open doesn't run into the HTML" {
+  parsed = Program("<p>\n<script>a = `b</script>\n<p>`</p>", :javascript)
+  expect parsed.slip()?.message == "The string on line 2 is never closed."
+}
+
+const scraps = [
+  "<", ">", "<p", "<script", "</script", "<style>", "</style>", "<!--", "-->", "<?", "?>", "=", `"`,
+  "'", "(", `{`, "}", "if (a)", "case 1:", " ", "\n", "\u{a0}", "“", "/",
+]
+
+test "any jumble of HTML is cut between its characters, and loses none" (
+  picks: List<u8>,
+  language: Language,
+) {
+  parsed = Program("<p>" + picks.map(pick => "{scraps[pick % scraps.size]}").join(""), language)
+  var at = 0
+  for token in parsed.tokens {
+    expect parsed.source[at..token.start].is_blank() and parsed.source.is_boundary(token.end)
+    at = token.end
+  }
+
+  expect parsed.source[at..].is_blank()
+}
