@@ -1,4 +1,5 @@
 // Whatever a string or a pattern holds, and wherever it stands, it's read as one piece.
+import ./guess
 import ./language { Language }
 import ./tokens
 
@@ -72,4 +73,25 @@ test "the brackets that are read are just those outside a string" (picks: List<u
       expect (source, brackets(source, form.language)) == (source, expected)
     }
   }
+}
+
+// Sound C# may have so few clues that it's guessed to be another language.
+const class_headers = [`using System; class A {`, `public class A {`, `class A {`]
+
+test "whatever a region's title holds, it counts for nothing" (picks: List<u8>) {
+  title = "printf" + picks.map(pick => "{Char(marks[pick % marks.size])}").join("")
+  for header in class_headers {
+    form = "{header}\n  #region ~\n  int[] a;\n\t#endregion ~\n}"
+    (source, untitled) = (form.replace("~", title), form.replace("~", ""))
+    language = guess.language_of(source)
+    expect language == guess.language_of(untitled)
+    expect (source, brackets(source, language)) == (source, [`{`, "[", "]", "}"])
+    expect tokens.scan(source, language).all(token => token.is_closed)
+  }
+}
+
+test "outside C#, a region may be a field or an id" {
+  expect brackets("class A \{\n#region = f();\n}\n// #endregion", :javascript)
+    == [`{`, "(", ")", "}"]
+  expect brackets("#region \{}\n#endregion \{}", :css) == [`{`, "}", `{`, "}"]
 }
