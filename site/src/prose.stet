@@ -23,6 +23,28 @@ pub fn comment(code: [u8], language: Language) -> Extent? {
   }
 }
 
+// C#'s #region or #endregion, with the title after it.
+pub fn region(code: [u8]) -> Extent? {
+  if directive(code) is not "region" | "endregion" { return none }
+  Extent { size: code.find('\n') else code.size }
+}
+
+// C# may be taken for another language, where a line that begins with #endregion gives it away.
+pub fn has_regions(source: [u8], language: Language) -> Bool {
+  match language {
+    :csharp => true
+    :css | :php => false
+    else => source.split('\n').list().any(line => directive(line.trim_start()) == "endregion")
+  }
+}
+
+// The word after a #, or else nothing.
+fn directive(code: [u8]) -> [u8] {
+  if code is not ['#', ..] { return [] }
+  start = code.skip(1, blanks)
+  code[start..code.skip(start, letters)]
+}
+
 pub fn through(code: [u8], closer: Str) -> Extent {
   at = code.find_bytes(closer) else return Extent { size: code.size, is_closed: false }
   Extent { size: at + closer.size }

@@ -89,6 +89,7 @@ pub fn scan(
   var tokens = List<Token>(), at = 0, line = 1, indent = indent_of(code)
   var code_end = 0, section = 0
   sections = web_page.sections(code, language)
+  has_regions = prose.has_regions(code, language)
   stop = min(code.size, until else code.size)
   while at < stop {
     invariant 0 <= at and are_in_order(tokens) and every token in tokens { token.end <= at }
@@ -106,6 +107,7 @@ pub fn scan(
     (kind, extent) = match sections[section].content {
       :html => (Kind.html, Extent { size: web_page.piece_size(rest) })
       :comment => (Kind.comment, prose.through(rest, "-->"))
+      :code if has_regions and prose.region(rest) is some(title) => (Kind.comment, title)
       :code => read_rival_prose(rest, before.last(), at, rivals)
         else read_prose(rest, before, at, line, language)
         else read_code(rest, language)
