@@ -220,3 +220,21 @@ test "a web page's text can be selected, by its words and its lines" {
   tab.click("Ask about this")
   expect copied_lines(tab) == [3]
 }
+
+const pointers = """
+  #include <stdio.h>
+  int main() \{
+    struct node *head, *temp;
+    int bits = 2;
+    int n = 64;
+    int half = n >> bits;
+    printf("%d %d", temp->data, bits);
+  }
+  """
+
+test "the second of two pointers is declared too" {
+  tab = open_with(pointers)
+  tap(tab, 7, "temp")
+  tab.click("Ask about this")
+  expect copied_lines(tab) == [2, 3, 7]
+}
