@@ -74,3 +74,29 @@ test "every way to change a part of a variable is gathered for it, and for nothi
     expect (statement, changed) == (statement, [name])
   }
 }
+
+// The ways to declare the name ~ in C or C++, after a type or a comma.
+const declarators = [
+  "~", "*~", "**~", "* const ~", "&~ = input", "~[size]", "*~[2]", "~ = f(input, *input, 1)",
+  "*~ = &input", `~[] = { input, *input, 1 }`,
+]
+
+const type_names = [
+  "int", "unsigned long", "const char", "Node", "struct node", "union cell", "static Node",
+  "std::string", "vector<vector<int>>",
+]
+
+type Declarators = List<u8> where 1 <= it.size <= 4
+
+test "a declaration declares each of its names, and no other" (picks: Declarators) {
+  names = List.filled_by(picks.size, place => "name{place}")
+  list = List.filled_by(picks.size, place => {
+    declarators[picks[place] % declarators.size].replace("~", names[place])
+  })
+
+  for type_name in type_names {
+    source = "{type_name} {list.join(", ")};"
+    declared = Program(source, :cpp).mentions.filter(mention => mention.use == :declares)
+    expect (source, declared.map(mention => mention.variable.name)) == (source, names)
+  }
+}
