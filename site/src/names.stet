@@ -94,7 +94,7 @@ fn unresolved(
 
     list = (parsed.owners[at], parsed.openers[at])
     if keywords.binders.has(parsed.keyword(at)) and parsed.text(at - 1) != "&" { lists.add(list) }
-    if begins_values(parsed, at) { _ = lists.swap_remove(list) }
+    if token.text == ";" or begins_values(parsed, at) { _ = lists.swap_remove(list) }
     if not token.is_name { continue }
     left = left_sides.get(at)
     var use: Use = if left is not none or writes.assigns(parsed, at) { :assigns } else { :reads }
@@ -136,9 +136,17 @@ fn is_in_var(parsed: Outline, at: Int) -> Bool {
   parsed.text(first) == "var" and not writes.is_before_arrow(parsed, at)
 }
 
-// As b is in `int a, b;`, and in Go's `var a, b int`.
+// As b is in `int a, b;` and `int *a, *b;`, and in Go's `var a, b int`.
 fn is_listed(parsed: Outline, at: Int) -> Bool {
-  if parsed.text(at - 1) != "," { return false }
+  var first = at
+
+  // Among a call's arguments, these signs are operators.
+  if not parsed.is_in_brackets(at)
+      or parsed.openers[at].map(open => parsed.text(open - 1)) == "for" {
+    while parsed.text(first - 1) is "*" | "&" { first -= 1 }
+  }
+
+  if parsed.text(first - 1) != "," { return false }
   if parsed.text(at + 1) is "=" | "," | ";" | "[" { return true }
   statement = parsed.statement_at(at)
   is_before_type = at < statement.last and parsed.code[at + 1].kind == :word

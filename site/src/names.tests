@@ -130,3 +130,9 @@ test "less common assignments count too" {
   expect named(:assigns, "a!!.x = 1", :kotlin) == "a"
   expect named(:assigns, "a.at(0) = 1;", :cpp) == "a"
 }
+
+test "a star after a comma declares a pointer only in a declaration" {
+  expect named(:declares, "for (int *a = x, *b = x; x; x++, *x = 0) f(x, *x, x);", :c) == "a b"
+  expect named(:declares, `struct a { int b; } *c, *d;`, :c) == "a b c d"
+  expect named(:declares, "f(x as a, &x, *x, 1); x = Math::PI * x;", :rust) == "a"
+}

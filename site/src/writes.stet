@@ -154,15 +154,20 @@ fn ends_type(parsed: Outline, last: Int, is_in_header: Bool) -> Bool {
   if token.text == "]" { return parsed.text(at - 1) == "[" }
   if token.text == ">" { return ends_type_arguments(parsed, at) }
 
+  // As in `struct node { … } *head;`.
+  statement = parsed.statement_at(at)
+  if token.text == "}" { return at < last and statement.role == :container }
+
   // `match` is a name in JavaScript, which a few lines of Rust may be taken for.
   if not token.is_name or token.text == "match" { return keywords.types.has(token.text) }
 
   // Anywhere else, `a * b` multiplies.
-  statement = parsed.statement_at(at)
+  var first = at
+  while parsed.text(first - 1) == "::" { first -= 2 }
   at == last
     or is_in_header
-    or (at == statement.first and not is_result(parsed, statement))
-    or parsed.text(at - 1) is "struct" | "const"
+    or (first == statement.first and not is_result(parsed, statement))
+    or parsed.text(first - 1) is "struct" | "union" | "enum" | "const" | "static" | "extern"
 }
 
 fn ends_type_arguments(parsed: Outline, at: Int) -> Bool {
