@@ -238,3 +238,5 @@ test "the second of two pointers is declared too" {
   tab.click("Ask about this")
   expect copied_lines(tab) == [2, 3, 7]
 }
+
+test "a shift changes nothing" { expect copied_lines(ask_about(7, pointers)) == [2, 3, 4, 7] }
