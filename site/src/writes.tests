@@ -100,3 +100,20 @@ test "a declaration declares each of its names, and no other" (picks: Declarator
     expect (source, declared.map(mention => mention.variable.name)) == (source, names)
   }
 }
+
+const reading_operators = "+ - * / % & | ^ << >> >>> < > <= >= == != && ||"
+
+const expressions = ["x = ~", "return ~", "f(~, 1)", "if (i < ~) f()", "for (; i < ~; i++) f()"]
+
+test "no operator changes what it reads, apart from C++'s >>" {
+  language = each(Language.all)
+  for operator in reading_operators.words() {
+    // There `i < n > input` could be a type and a name.
+    places = if operator == ">" { expressions[..3] } else { expressions[..] }
+    for place in places {
+      statement = place.replace("~", "n {operator} input")
+      is_stream = language == :cpp and operator is ">>" | ">>>"
+      expect (statement, is_gathered(statement, "input", language)) == (statement, is_stream)
+    }
+  }
+}
