@@ -97,7 +97,12 @@ fn unresolved(
     if token.text == ";" or begins_values(parsed, at) { _ = lists.swap_remove(list) }
     if not token.is_name { continue }
     left = left_sides.get(at)
-    var use: Use = if left is not none or writes.assigns(parsed, at) { :assigns } else { :reads }
+    var use: Use = if left is not none or writes.assigns(parsed, at, language) {
+      :assigns
+    } else {
+      :reads
+    }
+
     if writes.is_bare_loop_variable(parsed, at) {
       use = if language == :kotlin { :declares } else { :assigns }
     } else if (lists.has(list) and is_listed(parsed, at)) or writes.declares(parsed, at, left) {

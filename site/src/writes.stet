@@ -1,6 +1,7 @@
 // Tells, from the tokens around a name, whether it's being declared or given a value.
 import ./clauses
 import ./keywords
+import ./language { Language }
 import ./outline { Outline, Statement }
 import ./targets { LeftSide }
 
@@ -171,15 +172,21 @@ fn ends_type(parsed: Outline, last: Int, is_in_header: Bool) -> Bool {
 }
 
 fn ends_type_arguments(parsed: Outline, at: Int) -> Bool {
-  stop = parsed.code[..at].last_where(token => {
+  stop = parsed.code[..at].find_last_where(token => {
     token.kind is not :word | :dot and token.text is not "," | ">" | "[" | "]" | "?"
-  })
+  }) else return false
 
-  stop?.text == "<"
+  if parsed.text(stop) != "<" { return false }
+
+  // A >> closes two lists, and `i < n >> bits` has opened only one.
+  parsed.text(at - 1) != ">"
+    or parsed.code[..stop].last_where(
+      token => token.text is "<" | ";" | "=" | "&&" | "||" | `{`
+    )?.text == "<"
 }
 
 // Whether the name, or a part of what it names, gets a new value here.
-pub fn assigns(parsed: Outline, at: Int) -> Bool {
+pub fn assigns(parsed: Outline, at: Int, language: Language) -> Bool {
   // `a.value = 1` is a write to a, and says nothing about `b.value`.
   if is_member(parsed, at) and not keywords.selves.has(parsed.text(at - 2)) { return false }
 
@@ -195,7 +202,7 @@ pub fn assigns(parsed: Outline, at: Int) -> Bool {
 
   first = if is_member(parsed, at) { at - 2 } else { at }
   if marks_argument(parsed, first - 1) { return parsed.text(next) is "," | ")" | ";" }
-  first > parsed.statement_at(at).first and is_filled(parsed, first)
+  first > parsed.statement_at(at).first and is_filled(parsed, first, language)
 }
 
 // Passes a step to a part of a value, such as `[i]`, `.mark`, `.at(i)` or the `!` of `row!.mark`.
@@ -238,9 +245,10 @@ pub fn is_declared_by_out(parsed: Outline, at: Int) -> Bool {
 }
 
 // As in `++n`, `f(&n)`, `f(&mut n)`, `cin >> n` and `gets(name)`, given the target's first token.
-fn is_filled(parsed: Outline, first: Int) -> Bool {
+fn is_filled(parsed: Outline, first: Int, language: Language) -> Bool {
   match (parsed.text(first - 2), parsed.text(first - 1)) {
-    (_, "++" | "--") | ("(" | ",", "&") | (">", ">") => true
+    (_, "++" | "--") | ("(" | ",", "&") => true
+    (">", ">") => language == :cpp
     ("&", "mut") => parsed.text(first - 3) is "(" | "," | "=" | "in"
     (_, "(" | ",") => is_filled_argument(parsed, first)
     else => parsed.keyword(first - 1) == "delete"

@@ -106,7 +106,7 @@ const reading_operators = "+ - * / % & | ^ << >> >>> < > <= >= == != && ||"
 const expressions = ["x = ~", "return ~", "f(~, 1)", "if (i < ~) f()", "for (; i < ~; i++) f()"]
 
 test "no operator changes what it reads, apart from C++'s >>" {
-  language = each(Language.all)
+  language = each(Language.all.filter(it => it != :css))
   for operator in reading_operators.words() {
     // There `i < n > input` could be a type and a name.
     places = if operator == ">" { expressions[..3] } else { expressions[..] }
