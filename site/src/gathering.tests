@@ -1,6 +1,6 @@
 // Programs that students asked about, from pasting them to copying the message.
 import test_tabs { BrowserTab, css }
-import ./helpers { copied_lines, open_with, picked, tap }
+import ./helpers { copied_lines, labeled_loop, open_with, picked, tap }
 
 with test_tabs
 
@@ -240,3 +240,7 @@ test "the second of two pointers is declared too" {
 }
 
 test "a shift changes nothing" { expect copied_lines(ask_about(7, pointers)) == [2, 3, 4, 7] }
+
+test "a labeled loop with no braces keeps its header" {
+  expect copied_lines(ask_about(5, labeled_loop)) == [1, 2, 3, 4, 5]
+}
