@@ -283,3 +283,30 @@ test "a JavaScript name that begins with $ isn't made anew by assigning to it" {
   source = `let $list;|function f() {|$list = g();|}|show($list);`
   expect gathered_for_show(source, :javascript) == [1, 2, 3]
 }
+
+// A loop or a branch, with a ~ for its body, and how its language writes a label.
+table Labeled | language: Language | label: Str | form: Str {
+  java_for    | :java              | "outer:"   | "for (int i = 0; i < n; i++)|~"
+  java_while  | :java              | "a: b:"    | "while (n > 0)|~"
+  java_do     | :java              | "outer:"   | "do|~|while (n > 0);"
+  c_if        | :c                 | "retry:"   | "if (n)|~"
+  c_else      | :c                 | "retry:"   | "if (n) f();|else|~"
+  script_var  | :javascript        | "outer:"   | "for (var i = 0; i < n; i++)|~"
+  script_of   | :javascript        | "outer:"   | "for (const i of n)|~"
+  kotlin_for  | :kotlin            | "outer@"   | "for (i in 0..n)|~"
+  dart_for    | :dart              | "outer:"   | "for (var i in n)|~"
+  php_each    | :php               | "again:"   | "foreach (n as k => i)|~"
+}
+
+test "a label comes with its statement, and changes nothing else that's gathered" {
+  labeled = each(Labeled.all)
+  body = each("total += i;", `{|total += i;|}`)
+  (before, after) = each(("", ""), (`void g() {`, "}"), (`switch (c) { case 1:`, "}"))
+  source = "n = 1;|i = 2;|total = 0;|{before}|LABEL|{labeled.form.replace("~", body)}|SHOW|{after}"
+  for shown in ["show(total);", "show(i);"] {
+    code = source.replace("SHOW", shown)
+    plain = gathered_for_show(code.replace("LABEL", ""), labeled.language)
+    expected = if plain.has(6) { (plain + [5]).sorted() } else { plain }
+    expect gathered_for_show(code.replace("LABEL", labeled.label), labeled.language) == expected
+  }
+}
