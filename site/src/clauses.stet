@@ -9,28 +9,37 @@ import ./tokens { Token }
 // What a clause is the header of, besides any braces of its own.
 pub type Reach = nothing | next_statement | until_next_label
 
-// `first` and `last` are the positions of tokens.
-pub data Clause { first: Int, last: Int, reach: Reach }
+// The numbers are the positions of tokens. `lead` is the first that isn't in a label.
+pub data Clause { first: Int, lead: Int, last: Int, reach: Reach }
 
 pub fn cut(code: [Token], ends: [Int], from: Int, to: Int) -> List<Clause> {
-  var found = List<Clause>(), first = from
+  var found = List<Clause>(), first = from, lead = after_labels(code, from, to)
   for item in items(ends, from, to) {
+    if item < lead { continue }
     is_final = ends[item] >= to
-    reach: Reach = if ends_case(code, ends, first, item) {
+    reach: Reach = if ends_case(code, ends, lead, item) {
       :until_next_label
-    } else if is_final or is_tail_of_do(code, found, first) {
+    } else if is_final or is_tail_of_do(code, found, lead) {
       :nothing
     } else {
-      reach_after(code, ends, first, item)
+      reach_after(code, ends, lead, item)
     }
 
-    if is_final or reach != :nothing or stops_after(code, ends, first, item) {
-      found.push(Clause { first, last: ends[item], reach })
+    if is_final or reach != :nothing or stops_after(code, ends, lead, item) {
+      found.push(Clause { first, lead, last: ends[item], reach })
       first = ends[item] + 1
+      lead = after_labels(code, first, to)
     }
   }
 
   found
+}
+
+// Passes the label of `outer: for`, or of Kotlin's `outer@ for`.
+fn after_labels(code: [Token], first: Int, to: Int) -> Int {
+  var at = first
+  while at + 2 <= to and code[at].is_name and code[at + 1].text is ":" | "@" { at += 2 }
+  if keywords.control.has(text_at(code, at)) { at } else { first }
 }
 
 // The positions from `from` through `to`, where a group in brackets counts as just its opener.
@@ -98,7 +107,7 @@ fn ends_case(code: [Token], ends: [Int], first: Int, item: Int) -> Bool {
 // With no semicolon, the `while (a)` after `do { … }` looks like the header of what follows it.
 fn is_tail_of_do(code: [Token], earlier: [Clause], first: Int) -> Bool {
   previous = earlier.last() else return false
-  code[first].text == "while" and code[previous.first].text == "do" and previous.reach == :nothing
+  code[first].text == "while" and code[previous.lead].text == "do" and previous.reach == :nothing
 }
 
 fn reach_after(code: [Token], ends: [Int], first: Int, item: Int) -> Reach {

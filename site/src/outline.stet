@@ -12,6 +12,8 @@ pub type Role = simple | control | value | function | container
 pub data Statement {
   role: Role,
   first: Int,
+  // The first token after any label.
+  lead: Int,
   // The header ends here. A simple statement is all header.
   header_last: Int,
   last: Int,
@@ -147,11 +149,12 @@ fn join(code: [Token], ends: [Int], parts: [Clause]) -> List<Statement> {
 
   List.filled_by(parts.size, at => {
     part = parts[at]
-    header = clauses.items(ends, part.first, part.last)
+    header = clauses.items(ends, part.lead, part.last)
     brace = header.find_where(item => clauses.opens_block(code, ends, item))
     Statement {
       role: role_of(code, header, brace),
       first: part.first,
+      lead: part.lead,
       header_last: brace.map(index => header[index]) else part.last,
       last: parts[lasts[at]].last,
       chain_last: parts[chain_lasts[at]].last,
@@ -162,9 +165,9 @@ fn join(code: [Token], ends: [Int], parts: [Clause]) -> List<Statement> {
 
 fn is_sequel(code: [Token], before: Clause, after: Clause) -> Bool {
   next = code[after.first].text
-  match code[before.first].text {
+  match code[before.lead].text {
     "if" | "elseif" => next is "else" | "elseif"
-    "else" => code[before.first + 1].text == "if" and next is "else" | "elseif"
+    "else" => code[before.lead + 1].text == "if" and next is "else" | "elseif"
     "try" | "catch" => next is "catch" | "finally"
     "do" => next == "while"
     else => false

@@ -79,7 +79,7 @@ pub fn lasting_declaration_at(parsed: Outline, at: Int) -> Declaration {
   var statement = parsed.statement_at(at)
 
   // What a loop's header sets belongs to that loop, so that another loop's counter is left out.
-  if parsed.text(statement.first) is "for" | "while" { return in_header(parsed, at) }
+  if parsed.text(statement.lead) is "for" | "while" { return in_header(parsed, at) }
   while statement.parent is some(index) and parsed.statements[index].role is :control | :value {
     statement = parsed.statements[index]
   }

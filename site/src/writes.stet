@@ -26,7 +26,7 @@ const filling_functions = keywords.set_of("""
 pub fn declares(parsed: Outline, at: Int, left: LeftSide?) -> Bool {
   (before, after) = (parsed.keyword(at - 1), parsed.text(at + 1))
   statement = parsed.statement_at(at)
-  lead = parsed.text(statement.first)
+  lead = parsed.text(statement.lead)
   if lead == "import" { return after != "." }
   if is_member(parsed, at) or marks_argument(parsed, at - 1) or brings_in(parsed, at) {
     return false
