@@ -94,51 +94,51 @@ fn follows_case(code: [Token], colon: Int) -> Bool {
 }
 
 // A case's clause ends with its colon, or with the braces that follow that.
-fn ends_case(code: [Token], ends: [Int], first: Int, item: Int) -> Bool {
-  if code[first].text is not "case" | "default" { return false }
+fn ends_case(code: [Token], ends: [Int], lead: Int, item: Int) -> Bool {
+  if code[lead].text is not "case" | "default" { return false }
   colon = if code[item].text == `{` { item - 1 } else { item }
-  if code[colon].text != ":" or text_at(code, ends[item] + 1) == `{` and colon == item { return false }
+  if code[colon].text != ":" or (colon == item and text_at(code, item + 1) == `{`) { return false }
 
   // The colon of `case 1 -> a ? b : c` is its value's.
-  before = items(ends, first, colon - 1).map(at => code[at].text)
+  before = items(ends, lead, colon - 1).map(at => code[at].text)
   not (before.any(text => text is "->" | "=>") and before.has("?"))
 }
 
 // With no semicolon, the `while (a)` after `do { … }` looks like the header of what follows it.
-fn is_tail_of_do(code: [Token], earlier: [Clause], first: Int) -> Bool {
+fn is_tail_of_do(code: [Token], earlier: [Clause], lead: Int) -> Bool {
   previous = earlier.last() else return false
-  code[first].text == "while" and code[previous.lead].text == "do" and previous.reach == :nothing
+  code[lead].text == "while" and code[previous.lead].text == "do" and previous.reach == :nothing
 }
 
-fn reach_after(code: [Token], ends: [Int], first: Int, item: Int) -> Reach {
+fn reach_after(code: [Token], ends: [Int], lead: Int, item: Int) -> Reach {
   next = code[ends[item] + 1]
   if next.text is `{` | ";" or keywords.assigners.has(next.text) { return :nothing }
 
-  keyword = if code[first].text == "else" and item > first { first + 1 } else { first }
+  keyword = if code[lead].text == "else" and item > lead { lead + 1 } else { lead }
   is_condition = item == keyword + 1 and code[item].text == "("
   is_before_pattern = next.kind is :open(_) and text_at(code, ends[ends[item] + 1] + 1) == "="
   is_before_body = is_condition and (can_begin(next) or is_before_pattern)
   match code[keyword].text {
     // PHP has a `switch (a):` with no braces.
     "switch" if code[item].text == ":" => :next_statement
-    "else" | "do" if item == first and next.text != "if" => :next_statement
+    "else" | "do" if item == lead and next.text != "if" => :next_statement
     "if" | "elseif" | "for" | "foreach" | "while" if is_before_body => :next_statement
     else => :nothing
   }
 }
 
-fn stops_after(code: [Token], ends: [Int], first: Int, item: Int) -> Bool {
+fn stops_after(code: [Token], ends: [Int], lead: Int, item: Int) -> Bool {
   last = code[ends[item]]
   next = code[ends[item] + 1]
   is_line_end = next.line > last.last_line
-  is_control = keywords.control.has(code[first].text)
+  is_control = keywords.control.has(code[lead].text)
   if last.kind == :markup or next.kind == :markup { return true }
   if last.kind == :html or next.kind == :html { return is_line_end or last.kind != next.kind }
-  if value_goes_on(code, ends, first, item) { return false }
+  if value_goes_on(code, ends, lead, item) { return false }
 
   if opens_block(code, ends, item) {
     // The braces of `case Point { X: 0 }:` are a pattern.
-    if code[first].text == "case" and not is_line_end { return next.text is "case" | "default" }
+    if code[lead].text == "case" and not is_line_end { return next.text is "case" | "default" }
     if is_control or is_line_end { return true }
 
     // One word may follow the braces, as in `typedef struct { … } Student;`.
@@ -147,11 +147,11 @@ fn stops_after(code: [Token], ends: [Int], first: Int, item: Int) -> Bool {
 
   // Go's headers have bare semicolons, as in `for i := 0; i < n; i++ {`.
   if last.text == ";" {
-    return is_line_end or not is_control or code[first + 1].text == "("
+    return is_line_end or not is_control or code[lead + 1].text == "("
   }
 
   // Some languages need no semicolons, and in the others they get forgotten.
-  is_line_end and (can_end(last) or code[first].text == "#") and can_begin(next)
+  is_line_end and (can_end(last) or code[lead].text == "#") and can_begin(next)
 }
 
 // The items of the value that a clause assigns or returns, given the clause's own items.
@@ -170,7 +170,7 @@ pub fn value_in(code: [Token], clause: [Int]) -> List<Int>? {
 }
 
 // A value runs on through its branches, and through a chain of calls that take blocks.
-fn value_goes_on(code: [Token], ends: [Int], first: Int, item: Int) -> Bool {
+fn value_goes_on(code: [Token], ends: [Int], lead: Int, item: Int) -> Bool {
   last = code[ends[item]]
   next = code[ends[item] + 1]
   is_joint = (next.text is "else" | "catch" | "finally" and last.text != ";")
@@ -179,7 +179,7 @@ fn value_goes_on(code: [Token], ends: [Int], first: Int, item: Int) -> Bool {
     or (last.text == "}" and next.kind == :dot)
   if not is_joint { return false }
 
-  value = value_in(code, items(ends, first, item)) else return false
+  value = value_in(code, items(ends, lead, item)) else return false
   match next.text {
     // Kotlin's `else ->` is the last branch of a `when`.
     "else" => text_at(code, ends[item] + 2) != "->"
