@@ -86,7 +86,10 @@ pub spec fn Printed.spells_its_row(self) -> Bool {
 
 // A line that begins inside a string has its own leading space, even if that's all that it has.
 spec fn Printed.spells(self, line: Str) -> Bool {
-  if @is_in_string { return @text == if line.is_blank() { line } else { line.trim_end() } }
+  if @is_in_string {
+    return @text == if line.is_blank() { line } else { line.trim_end() }
+  }
+
   if line.is_blank() { @text == "" } else { is_padded(@text, line.trim()) }
 }
 

@@ -21,7 +21,9 @@ pub fn replaces_most(before: Str, after: Str) -> Bool {
 
   var unmatched = Map<Text, Int>()
   for line in after.lines() {
-    invariant every text, _ in unmatched { any it in after.lines() { it.trim() == text } }
+    invariant every text, _ in unmatched {
+      any it in after.lines() { it.trim() == text }
+    }
 
     unmatched.get_or_insert(line.trim(), 0) += 1
   }
@@ -29,7 +31,10 @@ pub fn replaces_most(before: Str, after: Str) -> Bool {
   written = before.lines().filter(line => not line.is_blank())
   var kept = 0
   for line in written {
-    invariant every text, _ in unmatched { any it in after.lines() { it.trim() == text } }
+    invariant every text, _ in unmatched {
+      any it in after.lines() { it.trim() == text }
+    }
+
     invariant if is_all_replaced(before, after) { kept == 0 }
 
     if edit unmatched.get(line.trim()) is some(count) and count > 0 {

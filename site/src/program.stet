@@ -80,7 +80,9 @@ pub spec fn Program.is_below_line(self, span: Span, line: Int) -> Bool {
 }
 
 pub spec fn Program.begins_in_string(self, line: Int) -> Bool {
-  any token in @tokens { token.kind == :string and token.line < line <= token.last_line }
+  any token in @tokens {
+    token.kind == :string and token.line < line <= token.last_line
+  }
 }
 
 pub fn Program.string_lines(self) -> Set<Int> {
