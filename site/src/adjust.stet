@@ -3,8 +3,8 @@ import ./draft
 import ./excerpt
 import ./fitting { Fate }
 import ./program { Lines }
+import ./shown { Reason }
 import ./state
-import ./support { Reason }
 
 pub view LengthLimit() {
   live limit = state.current.limit

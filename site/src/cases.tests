@@ -88,7 +88,8 @@ test "a case comes with just the run of cases that fall through to it" (
       if place == case.deeds.size { lines.push(case.braces.closer) }
       deed = next else continue
       ending = write(edit lines, deed.text.replace(";", dialect.semicolon))[..deed.shown].list()
-      expected.push((ending[0], falling))
+      closing_while: List<Int> = if deed == :repeat { [ending[2]] } else { [] }
+      expected.push((ending[0], falling + closing_while))
       last = deed
     }
 

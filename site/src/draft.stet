@@ -248,7 +248,7 @@ pub fn Draft.fates(self, parsed: Program, selected: Lines, supporting: [Int]) ->
       result[line - 1] == :selected
     } else if @added.has(line) {
       result[line - 1] == :added
-    } else if line < selected.first and supporting.has(line) and not @removed.has(line) {
+    } else if supporting.has(line) and not @removed.has(line) {
       result[line - 1] is :supporting | :cut
     } else {
       result[line - 1] == :unused
@@ -256,8 +256,10 @@ pub fn Draft.fates(self, parsed: Program, selected: Lines, supporting: [Int]) ->
   }
 
   claim every far in 1..=result.size {
-    every near in far..=result.size {
-      if result[far - 1] == :supporting { result[near - 1] != :cut }
+    every near in 1..=result.size {
+      if result[far - 1] == :supporting and fitting.is_nearer(near, far, selected) {
+        result[near - 1] != :cut
+      }
     }
   }
 
@@ -295,9 +297,10 @@ pub fn Draft.compose(self, parsed: Program, span: Span, supporting: [Int]) -> Me
 
   // An optional line is never kept while a nearer one is cut.
   claim every far in 1..=parsed.lines.size {
-    every near in far..=parsed.lines.size {
+    every near in 1..=parsed.lines.size {
       if @is_optional(parsed, span, supporting, far)
-          and @is_optional(parsed, span, supporting, near) {
+          and @is_optional(parsed, span, supporting, near)
+          and fitting.is_nearer(near, far, parsed.lines_of(span)) {
         result.shows(near) or not result.shows(far)
       }
     }
@@ -313,10 +316,10 @@ pub fn Draft.compose(self, parsed: Program, span: Span, supporting: [Int]) -> Me
   message.compose(parsed, span, @fates(parsed, parsed.lines_of(span), supporting), @wording)
 }
 
-// A supporting line above the selection, which the writer has neither added nor removed.
+// A supporting line outside the selection, which the writer has neither added nor removed.
 spec fn Draft.is_optional(self, parsed: Program, span: Span, supporting: [Int], line: Int) -> Bool {
   supporting.has(line)
-    and parsed.is_below_line(span, line)
+    and not parsed.is_on_line(span, line)
     and not @added.has(line)
     and not @removed.has(line)
 }

@@ -29,11 +29,11 @@ pub fn fit(line_count: Size, wishes: Wishes) -> List<Fate> {
     if wishes.added.has(i + 1) { result[i].is_shown }
   }
 
-  // An earlier supporting line is left out only by being cut, and no other line gets in.
+  // A supporting line is left out only by being cut, and no other line gets in.
   claim every i in 0..line_count {
     (result[i] is :supporting | :cut)
       == (wishes.supporting.has(i + 1)
-        and i + 1 < wishes.selected.first
+        and not wishes.selected.has(i + 1)
         and not wishes.added.has(i + 1))
   }
 
@@ -45,7 +45,7 @@ pub fn fit(line_count: Size, wishes: Wishes) -> List<Fate> {
   claim every gone in 0..line_count {
     every kept in 0..line_count {
       if result[gone] == :cut and result[kept] == :supporting {
-        distance(gone + 1, wishes.selected) > distance(kept + 1, wishes.selected)
+        is_nearer(kept + 1, gone + 1, wishes.selected)
       }
     }
   }
@@ -56,21 +56,11 @@ pub fn fit(line_count: Size, wishes: Wishes) -> List<Fate> {
 
   var fates = List.filled_by(line_count, index => fate_without_room(index + 1, wishes))
   var shown = shown_count(fates)
-
-  // Supporting lines are all above the selection, so going upward gives the nearest first pick.
-  for index in reverse 0..line_count {
+  while shown < wishes.limit and nearest_cut(fates, wishes.selected) is some(index) {
     invariant fates.size == line_count and shown == shown_count(fates)
 
-    invariant every i in index..line_count {
-      if fates[i] == :cut {
-        shown >= wishes.limit and every j in 0..i { fates[j] != :supporting }
-      }
-    }
-
-    if fates[index] == :cut and shown < wishes.limit {
-      fates[index] = :supporting
-      shown += 1
-    }
+    fates[index] = :supporting
+    shown += 1
   }
 
   fates
@@ -82,12 +72,33 @@ pub fn shown_count(fates: [Fate]) -> Int {
   fates.count(fate => fate.is_shown)
 }
 
+// Of two lines that are as far from the selection, the earlier one counts as nearer.
+pub spec fn is_nearer(line: Int, other: Int, selected: Lines) -> Bool {
+  distance(line, selected) < distance(other, selected)
+    or (distance(line, selected) == distance(other, selected) and line < other)
+}
+
 spec fn distance(line: Int, selected: Lines) -> Int {
   max(0, max(selected.first - line, line - selected.last))
+}
+
+// The index of the line that has the first pick of any room.
+fn nearest_cut(fates: [Fate], selected: Lines) -> Int? {
+  var nearest: Int? = none
+  for index, fate in fates {
+    if fate != :cut { continue }
+    if nearest is some(best) and selected.distance_to(best + 1) <= selected.distance_to(index + 1) {
+      continue
+    }
+
+    nearest = index
+  }
+
+  nearest
 }
 
 fn fate_without_room(line: Int, wishes: Wishes) -> Fate {
   if wishes.selected.has(line) { return :selected }
   if wishes.added.has(line) { return :added }
-  if line < wishes.selected.first and wishes.supporting.has(line) { :cut } else { :unused }
+  if wishes.supporting.has(line) { :cut } else { :unused }
 }

@@ -1,5 +1,5 @@
-fn shown(limit: Int, added: List<Int> = []) -> List<Int> {
-  wishes = Wishes { selected: Lines { first: 7, last: 8 }, added, supporting: [5, 1, 3], limit }
+fn shown(limit: Int, added: List<Int> = [], supporting: List<Int> = [5, 1, 3]) -> List<Int> {
+  wishes = Wishes { selected: Lines { first: 7, last: 8 }, added, supporting, limit }
   fates = fit(10, wishes)
   List.filled_by(10, index => Int(index) + 1).filter(line => fates[line - 1].is_shown)
 }
@@ -14,4 +14,11 @@ test "the farthest supporting line goes first, and the selected lines never go" 
 test "a line that's added by hand stays, and takes a supporting line's room" {
   expect shown(4, added: [1]) == [1, 5, 7, 8]
   expect shown(1, added: [2, 10]) == [2, 7, 8, 10]
+}
+
+test "distance is counted from the nearest selected line, and at a tie the earlier line stays" {
+  supporting: List<Int> = [10, 9, 5, 4]
+  expect shown(3, supporting: supporting) == [7, 8, 9]
+  expect shown(4, supporting: supporting) == [5, 7, 8, 9]
+  expect shown(5, supporting: supporting) == [5, 7, 8, 9, 10]
 }

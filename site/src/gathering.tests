@@ -244,3 +244,48 @@ test "a shift changes nothing" { expect copied_lines(ask_about(7, pointers)) == 
 test "a labeled loop with no braces keeps its header" {
   expect copied_lines(ask_about(5, labeled_loop)) == [1, 2, 3, 4, 5]
 }
+
+fn copied_at(tab: BrowserTab, limit: Int) -> List<Int> {
+  tab.type(css("#limit"), "{limit}")
+  copied_lines(tab)
+}
+
+const reversing = """
+  #include <stdio.h>
+  int main() \{
+    int n = 123;
+    int rev = 0;
+    while (n > 0) \{
+      rev = rev * 10 + n % 10;
+      n = n % 10;
+    }
+    n = 0;
+  }
+  """
+
+test "a change further down the loop is shown, and is cut by its distance" {
+  tab = ask_about(6, reversing)
+  expect copied_lines(tab) == [2, 3, 4, 5, 6, 7]
+  expect copied_at(tab, 3) == [5, 6, 7]
+  expect copied_at(tab, 2) == [5, 6]
+}
+
+test "a loop's header depends on the changes in its body" {
+  expect copied_lines(ask_about(5, reversing)) == [2, 3, 5, 7]
+}
+
+test "a do comes with its while" {
+  code = """
+    #include <stdio.h>
+    int main() \{
+      int tries = 0;
+      int pin;
+      do \{
+        scanf("%d", &pin);
+        printf("Wrong");
+        tries++;
+      } while (tries > 3);
+    }
+    """
+  expect copied_lines(ask_about(7, code)) == [2, 3, 5, 7, 8, 9]
+}

@@ -85,6 +85,13 @@ pub fn Outline.begins_line(self, at: Int) -> Bool {
 
 pub fn Outline.statement_at(self, at: Int) -> Statement { @statements[@owners[at]] }
 
+pub fn Outline.is_loop(self, statement: Statement) -> Bool {
+  // Rust's label has an apostrophe, and its `loop` may be a value.
+  lead = statement.lead + if @text(statement.lead) == "'" { 3 } else { 0 }
+  @text(lead) is "for" | "foreach" | "while" | "do"
+    or (@text(statement.header_last - 1), @text(statement.header_last)) is ("loop", `{`)
+}
+
 // Whether a token is inside brackets that its own statement opened.
 pub fn Outline.is_in_brackets(self, at: Int) -> Bool {
   @openers[at] != @openers[@statement_at(at).first]

@@ -12,6 +12,11 @@ Lines is Json
 
 pub fn Lines.has(self, line: Int) -> Bool { @first <= line <= @last }
 
+// It's 0 for one of these lines, and 1 for a line next to them.
+pub fn Lines.distance_to(self, line: Int) -> Int {
+  if line < @first { @first - line } else { max(line - @last, 0) }
+}
+
 pub fn Lines.label(self) -> Text {
   if @first == @last { "line {@first}" } else { "lines {@first}-{@last}" }
 }

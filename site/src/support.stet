@@ -1,15 +1,9 @@
-// Gathers the earlier lines that a selection depends on: the headers around it, the cases that fall
-// through to it, the lines that set its names, and in turn whatever those depend on.
-import ./cases
+// Gathers the lines that a selection depends on: the headers around it, the cases that fall through
+// to it, the lines that set its names, and in turn whatever those depend on.
 import ./names { Mention, Variable }
-import ./outline { Statement }
 import ./program { Lines, Program }
 import ./selection { Span }
-
-pub type Reason = header | falls_through | declares(Text) | sets(Text)
-
-// A statement that's longer than this, such as a table of data, is shown by its first line.
-const max_statement_lines = 5
+import ./shown { Reason }
 
 // The supporting lines, by their numbers.
 pub fn gather(parsed: Program, span: Span) -> Map<Int, Reason> {
@@ -20,6 +14,7 @@ pub fn gather(parsed: Program, span: Span) -> Map<Int, Reason> {
 
   var search = Search {
     selected,
+    end,
     by_line: parsed.mentions.group_by(mention => code[mention.at].line),
   }
 
@@ -28,8 +23,9 @@ pub fn gather(parsed: Program, span: Span) -> Map<Int, Reason> {
     search.waiting.push_back(mention.variable)
   }
 
+  loop_end = end_of_loops(parsed, selected, end)
   writes = parsed.mentions
-    .filter(mention => mention.use != :reads and mention.at < end)
+    .filter(mention => mention.use != :reads and mention.at < loop_end)
     .group_by(mention => mention.variable.name)
   var seen = Set<Variable>()
   while search.waiting.pop_front() is some(variable) {
@@ -42,8 +38,19 @@ pub fn gather(parsed: Program, span: Span) -> Map<Int, Reason> {
   }
 
   var found = take search.found
-  found.retain((line, _) => line < selected.first)
+  found.retain((line, _) => not selected.has(line))
   found
+}
+
+// Just past the outermost loop that holds the selection, or else just past the selection.
+fn end_of_loops(parsed: Program, selected: Lines, end: Int) -> Int {
+  if end == 0 { return end }
+  around = parsed.outline
+  outermost = around.statements_around(end - 1).last_where(statement => {
+    around.is_loop(statement) and around.code[statement.first].line <= selected.first
+  })
+
+  outermost.map(statement => statement.chain_last + 1) else end
 }
 
 // The names among the selected tokens. If there are none, the names on their lines stand in.
@@ -55,11 +62,13 @@ fn involved(parsed: Program, selected: Lines, first: Int, end: Int) -> List<Ment
 
 type Search {
   selected: Lines,
+  // The position just past the selection's tokens.
+  end: Int,
   by_line: Map<Int, List<Mention>>,
   found: Map<Int, Reason> = Map(),
+  followed_lines: Set<Int> = Set(),
   // The positions of the writes that were added, since many variables may lead to the same one.
   added_writes: Set<Int> = Set(),
-  // The first tokens of the cases that were followed upward, since many may lead to the same one.
   followed_cases: Set<Int> = Set(),
   // The variables whose writes haven't been looked for yet.
   waiting: Deque<Variable> = Deque(),
@@ -68,6 +77,12 @@ type Search {
 fn Search.add_line(edit self, line: Int, reason: Reason) {
   if @found.has(line) { return }
   @found[line] = reason
+  @follow_names(line, reason)
+}
+
+fn Search.follow_names(edit self, line: Int, reason: Reason) {
+  if @followed_lines.has(line) { return }
+  @followed_lines.add(line)
   on_line = @by_line.get(line) else return
   for mention in on_line {
     if mention.use == :declares { continue }
@@ -85,59 +100,28 @@ fn Search.add_write(edit self, parsed: Program, write: Mention) {
   @added_writes.add(write.at)
   token = parsed.outline.code[write.at]
   reason: Reason = if write.use == :declares { :declares(token.text) } else { :sets(token.text) }
+  is_later = write.at >= @end
   @add_line(token.line, reason)
-  for line in written_lines(parsed, parsed.outline.statement_at(write.at)) {
-    @add_line(line, reason)
-  }
-
-  @add_headers(parsed, write.at)
-}
-
-fn Search.add_headers(edit self, parsed: Program, at: Int) {
-  around = parsed.outline
-  statements = around.statements_around(at)
-  @add_earlier(statements.flat_map(statement => header_lines(parsed, statement)), :header)
-  @add_earlier(around.openers_around(at).map(open => around.code[open].line), :header)
-  for statement in statements { @add_cases_above(parsed, statement) }
-}
-
-fn Search.add_cases_above(edit self, parsed: Program, statement: Statement) {
-  var below = statement
-  while below.is_case and not @followed_cases.has(below.first) {
-    @followed_cases.add(below.first)
-    fall = cases.falling_into(parsed.outline, below, parsed.language) else return
-    if fall.ending is some(ending) {
-      @add_earlier(shown_lines(parsed, ending.first, ending.chain_last), :falls_through)
+  for line in shown.written_lines(parsed, parsed.outline.statement_at(write.at)) {
+    // A statement that the selection is in isn't shown beyond it.
+    if is_later or line <= @selected.last {
+      @add_line(line, reason)
+    } else {
+      @follow_names(line, reason)
     }
-
-    @add_earlier(header_lines(parsed, fall.case), :header)
-    below = fall.case
   }
+
+  @add_headers(parsed, write.at, is_later: is_later)
 }
 
-fn Search.add_earlier(edit self, lines: [Int], reason: Reason) {
-  for line in lines {
-    if line < @selected.first { @add_line(line, reason) }
+fn Search.add_headers(edit self, parsed: Program, at: Int, is_later: Bool = false) {
+  for (line, reason) in shown.headers_around(parsed, at, edit @followed_cases) {
+    if line < @selected.first or (is_later and line > @selected.last) { @add_line(line, reason) }
   }
-}
 
-// A value's block is part of the write. Any other block, such as a function's, is left out.
-fn written_lines(parsed: Program, statement: Statement) -> List<Int> {
-  if statement.role != :value { return header_lines(parsed, statement) }
-  lines_if_few(parsed, statement.first, statement.last) else header_lines(parsed, statement)
-}
-
-fn header_lines(parsed: Program, statement: Statement) -> List<Int> {
-  shown_lines(parsed, statement.first, statement.header_last)
-}
-
-fn shown_lines(parsed: Program, from: Int, to: Int) -> List<Int> {
-  lines_if_few(parsed, from, to) else [parsed.outline.code[from].line]
-}
-
-// The lines from one token through another, unless they're too many to show.
-fn lines_if_few(parsed: Program, from: Int, to: Int) -> List<Int>? {
-  first = parsed.outline.code[from].line
-  count = parsed.outline.code[to].last_line - first + 1
-  if count > max_statement_lines { none } else { List.filled_by(count, offset => first + offset) }
+  for (do_line, line) in shown.closing_whiles(parsed, at) {
+    if (is_later or do_line <= @selected.last) and not @selected.has(line) {
+      @add_line(line, :header)
+    }
+  }
 }

@@ -459,7 +459,7 @@ test "lines can be gathered from any jumble of code" (picks: List<u8>, language:
   parsed = Program(picks.map(pick => words[pick % words.size]).join(""), language)
   for line in 1..=parsed.lines.size {
     found = gather(parsed, parsed.span_of(Lines { first: line, last: line }))
-    expect found.keys().all(earlier => 1 <= earlier < line)
+    expect found.keys().all(other => 1 <= other <= parsed.lines.size and other != line)
   }
 }
 
@@ -563,4 +563,70 @@ test "a variable may be named as another language's keyword" {
       """,
     language: :cpp,
   )
+}
+
+test "a later change is gathered from every loop that holds the selection, and from no other" {
+  check("""
+    int n = 1;                   // declares n
+    int step = 2;                // declares step
+    while (ready()) \{            // header
+      for (int i : all) \{        // header
+        «print(n);»
+        if (late)                // header
+          n +=                   // sets n
+            step;                // sets n
+      }
+      step++;                    // sets step
+      other++;
+    }
+    while (n > 0) n--;
+    """)
+}
+
+test "each kind of loop holds its own header" {
+  (opener, closer, language) = each(
+    (`for (; n < 9;) {`, "}", Language.c),
+    (`outer: while (n) {`, "}", Language.java),
+    (`foreach (var a in n) {`, "}", Language.csharp),
+    (`for await (const a of n) {`, "}", Language.javascript),
+    (`for n < 9 {`, "}", Language.go),
+    (`loop { f(n);`, "}", Language.rust),
+    (`let a = loop { f(n);`, "};", Language.rust),
+    (`'outer: while n < 9 {`, "}", Language.rust),
+    ("while (n < 9)", "", Language.c),
+  )
+  check("«{opener}»\nn += 1; // sets n\n{closer}\nn = 0;", language: language)
+}
+
+test "a loop that only a part of the selection is in doesn't hold it" {
+  check("""
+    «int n = 1;
+    while (n < 9) \{»
+      n++;
+    }
+    """)
+}
+
+test "the do around a write brings its while, and what that tests" {
+  check("""
+    int tries = 3;         // declares tries
+    do                     // header
+      pin = read();        // sets pin
+    while (tries > 0);     // header
+    «print(pin);»
+    do \{ pin++; }
+    while (pin < 9);
+    """)
+}
+
+test "a comment brings the while of a do that it's in, and not of one that follows it" {
+  check("do \{ // header\n«/* here */»\ndo \{\n} while (a);\n} while (b); // header")
+}
+
+test "the rest of the selection's own statement is followed, but isn't shown" {
+  check("""
+    int b = 1;             // declares b
+    «int a = 2 +»
+      b;
+    """)
 }
