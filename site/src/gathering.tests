@@ -289,3 +289,21 @@ test "a do comes with its while" {
     """
   expect copied_lines(ask_about(7, code)) == [2, 3, 5, 7, 8, 9]
 }
+
+test "a later function's change is shown, and a later one in the same function isn't" {
+  code = """
+    public class Bank \{
+      static double balance = 5000;
+      public static void main(String[] args) \{
+        deposit();
+        System.out.println(balance);
+        balance = 0;
+      }
+      static void deposit() \{
+        System.out.println("Thanks");
+        balance =+ 200;
+      }
+    }
+    """
+  expect copied_lines(ask_about(5, code)) == [1, 2, 3, 5, 8, 10]
+}

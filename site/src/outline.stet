@@ -97,6 +97,12 @@ pub fn Outline.is_in_brackets(self, at: Int) -> Bool {
   @openers[at] != @openers[@statement_at(at).first]
 }
 
+// Whether a token comes after its statement's `=` or `return`.
+pub fn Outline.is_in_value(self, at: Int) -> Bool {
+  lead = @statement_at(at).lead
+  lead < at and clauses.value_in(@code, clauses.items(@ends, lead, at)) is not none
+}
+
 // The opener that this token closes, or else the token itself.
 pub fn Outline.group_start(self, at: Int) -> Int {
   if @openers[at] is some(open) and @ends[open] == at { open } else { at }

@@ -1,6 +1,7 @@
 // A pasted program, and all that's worked out from it before anything is selected.
 import json { Json }
 import ./brackets
+import ./functions { Function }
 import ./language { Language }
 import ./names { Mention }
 import ./outline { Outline }
@@ -28,6 +29,7 @@ pub type Program {
   pub readonly line_starts: List<Int>,
   pub readonly tokens: List<Token>,
   pub readonly outline: Outline,
+  pub readonly functions: List<Function>,
   pub readonly mentions: List<Mention>,
 }
   // The lines are the source, cut at each line end, and each begins where the one before it ended.
@@ -57,8 +59,9 @@ pub fn Program.new(pasted: Str, language: Language) -> Program {
 
   found = tokens.scan(source, language)
   parsed = Outline(found)
+  defined = functions.find(parsed, language)
   mentions = names.mentions(parsed, source, language)
-  Program { source, language, lines, line_starts, tokens: found, outline: parsed, mentions }
+  Program { source, language, lines, line_starts, tokens: found, outline: parsed, functions: defined, mentions }
 }
 
 pub fn Program.line_at(self, offset: Int) -> Int {

@@ -152,6 +152,25 @@ fn Sketch.meaning(self, occurrence: Occurrence) -> Int? {
   if @dialect.language == :javascript { all.first() } else { all.last() }
 }
 
+// A block and those around it, from the inside out.
+fn Sketch.blocks_around(self, block: Int) -> List<Int> {
+  if block == 0 { [0] } else { [block] + @blocks_around(@blocks[block].parent) }
+}
+
+// Here each callback is a function of its own.
+fn Sketch.home(self, occurrence: Occurrence) -> Int? {
+  @blocks_around(occurrence.block)
+    .first_where(block => @blocks[block].heading is :function | :callback | :assigned_callback)
+}
+
+// Whether it's earlier, or in a loop that holds the line that's asked about, or in another
+// function.
+fn Sketch.can_support(self, other: Occurrence, asked: Occurrence) -> Bool {
+  shares_loop = @blocks_around(asked.block)
+    .any(block => @blocks[block].heading == :repeat and @blocks_around(other.block).has(block))
+  other.line < asked.line or shares_loop or @home(other) != @home(asked)
+}
+
 // The writes that may be gathered: those of the same variable or the same function, those in the
 // headers around, and so on from each of these.
 fn Sketch.related_lines(self, asked: Occurrence) -> List<Int> {
@@ -164,7 +183,7 @@ fn Sketch.related_lines(self, asked: Occurrence) -> List<Int> {
       is_related = @meanings(from).any(block => @meanings(other).has(block))
         or @blocks[from.block].function == @blocks[other.block].function
         or @blocks[from.block].header_lines.has(other.line)
-      if is_related and other.is_write and other.line < asked.line and not found.has(other) {
+      if is_related and other.is_write and @can_support(other, asked) and not found.has(other) {
         found.push(other)
       }
     }
@@ -173,7 +192,7 @@ fn Sketch.related_lines(self, asked: Occurrence) -> List<Int> {
   found.map(occurrence => occurrence.line)
 }
 
-test "every earlier write to a variable is gathered, and none to another function's namesake" (
+test "every write that can support a line is gathered, and none to another function's namesake" (
   steps: Steps,
   dialect: Dialect,
 ) {
@@ -191,12 +210,14 @@ test "every earlier write to a variable is gathered, and none to another functio
   parsed = Program(sketch.lines.join("\n"), dialect.language)
   for asked in sketch.occurrences.filter(it => not it.is_write) {
     (found, related) = (gathered(parsed, asked.line), sketch.related_lines(asked))
-    earlier = sketch.occurrences.filter(it => it.line < asked.line)
-    missed = earlier.filter(
-      it => it.is_write and sketch.meaning(it) == sketch.meaning(asked) and not found.has(it.line)
+    missed = sketch.occurrences
+      .filter(it => sketch.can_support(it, asked))
+      .filter(
+        it => it.is_write and sketch.meaning(it) == sketch.meaning(asked) and not found.has(it.line)
+      )
+    unrelated = sketch.occurrences.filter(
+      it => found.has(it.line) and not it.is_in_header and not related.has(it.line)
     )
-    unrelated =
-      earlier.filter(it => found.has(it.line) and not it.is_in_header and not related.has(it.line))
     expect missed == []
     expect unrelated == []
   }

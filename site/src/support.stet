@@ -2,6 +2,7 @@
 // to it, the lines that set its names, and in turn whatever those depend on.
 import ./names { Mention, Variable }
 import ./program { Lines, Program }
+import ./reach { Reach }
 import ./selection { Span }
 import ./shown { Reason }
 
@@ -15,6 +16,7 @@ pub fn gather(parsed: Program, span: Span) -> Map<Int, Reason> {
   var search = Search {
     selected,
     end,
+    reach: reach.of(parsed, selected, first, end),
     by_line: parsed.mentions.group_by(mention => code[mention.at].line),
   }
 
@@ -23,9 +25,8 @@ pub fn gather(parsed: Program, span: Span) -> Map<Int, Reason> {
     search.waiting.push_back(mention.variable)
   }
 
-  loop_end = end_of_loops(parsed, selected, end)
   writes = parsed.mentions
-    .filter(mention => mention.use != :reads and mention.at < loop_end)
+    .filter(mention => mention.use != :reads)
     .group_by(mention => mention.variable.name)
   var seen = Set<Variable>()
   while search.waiting.pop_front() is some(variable) {
@@ -42,17 +43,6 @@ pub fn gather(parsed: Program, span: Span) -> Map<Int, Reason> {
   found
 }
 
-// Just past the outermost loop that holds the selection, or else just past the selection.
-fn end_of_loops(parsed: Program, selected: Lines, end: Int) -> Int {
-  if end == 0 { return end }
-  around = parsed.outline
-  outermost = around.statements_around(end - 1).last_where(statement => {
-    around.is_loop(statement) and around.code[statement.first].line <= selected.first
-  })
-
-  outermost.map(statement => statement.chain_last + 1) else end
-}
-
 // The names among the selected tokens. If there are none, the names on their lines stand in.
 fn involved(parsed: Program, selected: Lines, first: Int, end: Int) -> List<Mention> {
   inside = parsed.mentions.filter(mention => first <= mention.at < end)
@@ -64,11 +54,12 @@ type Search {
   selected: Lines,
   // The position just past the selection's tokens.
   end: Int,
+  reach: Reach,
   by_line: Map<Int, List<Mention>>,
   found: Map<Int, Reason> = Map(),
   followed_lines: Set<Int> = Set(),
-  // The positions of the writes that were added, since many variables may lead to the same one.
-  added_writes: Set<Int> = Set(),
+  // The positions of the writes that were looked at, since many variables may lead to the same one.
+  seen_writes: Set<Int> = Set(),
   followed_cases: Set<Int> = Set(),
   // The variables whose writes haven't been looked for yet.
   waiting: Deque<Variable> = Deque(),
@@ -96,8 +87,9 @@ fn Search.follow_names(edit self, line: Int, reason: Reason) {
 
 // A write comes with its own headers, or one that's in an `if` would seem to happen every time.
 fn Search.add_write(edit self, parsed: Program, write: Mention) {
-  if @added_writes.has(write.at) { return }
-  @added_writes.add(write.at)
+  if @seen_writes.has(write.at) { return }
+  @seen_writes.add(write.at)
+  if not @reach.takes_in(parsed, write.at) { return }
   token = parsed.outline.code[write.at]
   reason: Reason = if write.use == :declares { :declares(token.text) } else { :sets(token.text) }
   is_later = write.at >= @end

@@ -630,3 +630,46 @@ test "the rest of the selection's own statement is followed, but isn't shown" {
       b;
     """)
 }
+
+test "a later line comes if it's outside the selection's function, with what it depends on" {
+  check("""
+    class Shop \{                 // header
+      void run() \{               // header
+        «print(total);»
+        total = 0;
+        onClick(() -> \{          // header
+          total++;               // sets total
+        });                      // header
+      }
+      int total() \{
+        int total = 1;
+      }
+      void add(int n) \{          // header
+        int fee = n;             // declares fee
+        if (late)                // header
+          total += fee;          // sets total
+      }
+      int total;                 // declares total
+    }
+    """)
+}
+
+test "all code outside functions counts as one function" {
+  check(
+    """
+      let count = 0;               // declares count
+      «show(count, button);»
+      if (late) \{ count = 1; }
+      class A \{ static b = count++; }
+      button.onclick = () => \{ };
+      all.forEach(n => count++);   // sets count
+      """,
+    language: :javascript,
+  )
+  check(`«a { color: var(--ink) }»` + "\n" + `:root { --ink: red }`, language: :css)
+}
+
+test "a function holds its own header" {
+  header = each(`function f(a = size) {`, `const f = (a = size) => {`)
+  check("«{header}»\nsize = 1;\n}\nlet size = 2; // declares size", language: :javascript)
+}
