@@ -1,10 +1,12 @@
 // A pasted program, and all that's worked out from it before anything is selected.
 import json { Json }
 import ./brackets
+import ./calls { Call, Glossary }
 import ./functions { Function }
 import ./language { Language }
 import ./names { Mention }
 import ./outline { Outline }
+import ./passing
 import ./selection { Span }
 import ./tokens { Token }
 
@@ -30,6 +32,8 @@ pub type Program {
   pub readonly tokens: List<Token>,
   pub readonly outline: Outline,
   pub readonly functions: List<Function>,
+  pub readonly glossary: Glossary,
+  pub readonly calls: List<Call>,
   pub readonly mentions: List<Mention>,
 }
   // The lines are the source, cut at each line end, and each begins where the one before it ended.
@@ -60,8 +64,11 @@ pub fn Program.new(pasted: Str, language: Language) -> Program {
   found = tokens.scan(source, language)
   parsed = Outline(found)
   defined = functions.find(parsed, language)
-  mentions = names.mentions(parsed, source, language)
-  Program { source, language, lines, line_starts, tokens: found, outline: parsed, functions: defined, mentions }
+  var mentions = names.mentions(parsed, source, language)
+  glossary = Glossary(parsed, defined, mentions, language)
+  used = calls.find(parsed, source, mentions, glossary)
+  passing.mark_changes(parsed, edit mentions, used, glossary)
+  Program { source, language, lines, line_starts, tokens: found, outline: parsed, functions: defined, glossary, calls: used, mentions }
 }
 
 pub fn Program.line_at(self, offset: Int) -> Int {

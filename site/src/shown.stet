@@ -1,5 +1,6 @@
 // Which lines a statement is shown by, and which headers come with it.
 import ./cases
+import ./functions { Function }
 import ./outline { Statement }
 import ./program { Program }
 
@@ -57,6 +58,10 @@ pub fn closing_whiles(parsed: Program, at: Int) -> List<(Int, Int)> {
 pub fn written_lines(parsed: Program, statement: Statement) -> List<Int> {
   if statement.role != :value { return header_lines(parsed, statement) }
   lines_if_few(parsed, statement.first, statement.last) else header_lines(parsed, statement)
+}
+
+pub fn function_header(parsed: Program, function: Function) -> List<Int> {
+  run_lines(parsed, function.first, function.header_last)
 }
 
 fn header_lines(parsed: Program, statement: Statement) -> List<Int> {

@@ -1,5 +1,8 @@
 // Gathers the lines that a selection depends on: the headers around it, the cases that fall through
-// to it, the lines that set its names, and in turn whatever those depend on.
+// to it, the lines that set its names, the functions that it calls, and in turn whatever those
+// depend on.
+import ./calls { Call }
+import ./functions { Function }
 import ./names { Mention, Variable }
 import ./program { Lines, Program }
 import ./reach { Reach }
@@ -18,36 +21,34 @@ pub fn gather(parsed: Program, span: Span) -> Map<Int, Reason> {
     end,
     reach: reach.of(parsed, selected, first, end),
     by_line: parsed.mentions.group_by(mention => code[mention.at].line),
+    calls_by_line: parsed.calls.group_by(call => code[call.at].line),
   }
 
   if first < code.size { search.add_headers(parsed, first) }
-  for mention in involved(parsed, selected, first, end) {
-    search.waiting.push_back(mention.variable)
+
+  (from, to) = involved(parsed, selected, first, end)
+  for mention in parsed.mentions {
+    if from <= mention.at < to { search.waiting.push_back(mention.variable) }
   }
 
-  writes = parsed.mentions
-    .filter(mention => mention.use != :reads)
-    .group_by(mention => mention.variable.name)
-  var seen = Set<Variable>()
-  while search.waiting.pop_front() is some(variable) {
-    if seen.has(variable) { continue }
-    seen.add(variable)
-    namesakes = writes.get(variable.name) else continue
-    for write in namesakes {
-      if variable.may_be(write.variable) { search.add_write(parsed, write) }
-    }
+  for call in parsed.calls {
+    if from <= call.at < to { search.waiting_calls.push_back(call) }
   }
 
+  search.finish(parsed)
   var found = take search.found
   found.retain((line, _) => not selected.has(line))
   found
 }
 
-// The names among the selected tokens. If there are none, the names on their lines stand in.
-fn involved(parsed: Program, selected: Lines, first: Int, end: Int) -> List<Mention> {
-  inside = parsed.mentions.filter(mention => first <= mention.at < end)
-  if not inside.is_empty() { return inside }
-  parsed.mentions.filter(mention => selected.has(parsed.outline.code[mention.at].line))
+// The selected tokens, from one up to another. If none is a name, those on their lines stand in.
+fn involved(parsed: Program, selected: Lines, first: Int, end: Int) -> (Int, Int) {
+  if parsed.mentions.any(mention => first <= mention.at < end) { return (first, end) }
+  code = parsed.outline.code
+  (
+    code.partition_point(token => token.line < selected.first),
+    code.partition_point(token => token.line <= selected.last),
+  )
 }
 
 type Search {
@@ -56,6 +57,7 @@ type Search {
   end: Int,
   reach: Reach,
   by_line: Map<Int, List<Mention>>,
+  calls_by_line: Map<Int, List<Call>>,
   found: Map<Int, Reason> = Map(),
   followed_lines: Set<Int> = Set(),
   // The positions of the writes that were looked at, since many variables may lead to the same one.
@@ -63,12 +65,38 @@ type Search {
   followed_cases: Set<Int> = Set(),
   // The variables whose writes haven't been looked for yet.
   waiting: Deque<Variable> = Deque(),
+  // The calls whose functions haven't been looked for yet.
+  waiting_calls: Deque<Call> = Deque(),
+}
+
+fn Search.finish(edit self, parsed: Program) {
+  writes = parsed.mentions
+    .filter(mention => mention.use != :reads)
+    .group_by(mention => mention.variable.name)
+  var seen = Set<Variable>(), called = Set<Text>()
+  loop {
+    if @waiting.pop_front() is some(variable) {
+      if seen.has(variable) { continue }
+      seen.add(variable)
+      namesakes = writes.get(variable.name) else continue
+      for write in namesakes {
+        if variable.may_be(write.variable) { @add_write(parsed, write) }
+      }
+    } else {
+      call = @waiting_calls.pop_front() else return
+      if called.has(call.name) { continue }
+      called.add(call.name)
+      for function in parsed.glossary.functions_named(call.name) { @add_function(parsed, function) }
+    }
+  }
 }
 
 fn Search.add_line(edit self, line: Int, reason: Reason) {
   if @found.has(line) { return }
   @found[line] = reason
   @follow_names(line, reason)
+  on_line = @calls_by_line.get(line) else return
+  for call in on_line { @waiting_calls.push_back(call) }
 }
 
 fn Search.follow_names(edit self, line: Int, reason: Reason) {
@@ -104,6 +132,14 @@ fn Search.add_write(edit self, parsed: Program, write: Mention) {
   }
 
   @add_headers(parsed, write.at, is_later: is_later)
+}
+
+fn Search.add_function(edit self, parsed: Program, function: Function) {
+  for line in shown.function_header(parsed, function) {
+    if not @selected.has(line) { @add_line(line, :declares(function.name)) }
+  }
+
+  @add_headers(parsed, function.first, is_later: function.first >= @end)
 }
 
 fn Search.add_headers(edit self, parsed: Program, at: Int, is_later: Bool = false) {

@@ -317,7 +317,7 @@ table Argument   | form: Str                             | is_changed: Bool {
 
 type Arguments = List<Argument> where 1 <= it.size <= 4
 
-const calls = [
+const call_forms = [
   "Fill(~);", "bool ok = Reader.Fill(~);", "Check(1, Fill(~));", "if (!Fill(~)) return;",
   `while (!Fill(~)) { }`, `do { } while (!Fill(~));`,
 ]
@@ -325,7 +325,7 @@ const calls = [
 test "an argument is changed if it's marked out or ref, and not otherwise" (arguments: Arguments) {
   written =
     List.filled_by(arguments.size, place => arguments[place].form.replace("name", "name{place}"))
-  for form in calls {
+  for form in call_forms {
     call = form.replace("~", "{written.join(", ")}, source, 0")
     body: List<Text> = ["string source = Read();", call]
 
@@ -672,4 +672,25 @@ test "all code outside functions counts as one function" {
 test "a function holds its own header" {
   header = each(`function f(a = size) {`, `const f = (a = size) => {`)
   check("«{header}»\nsize = 1;\n}\nlet size = 2; // declares size", language: :javascript)
+}
+
+test "a later function that a supporting line calls is shown with the headers around it" {
+  check("""
+    class Main \{                   // header
+      void run() \{                 // header
+        unused();
+        if (rules.isLate())        // header
+          «print(1);»
+      }
+    }
+    class Rules \{                  // header
+      void unused() \{ }
+      boolean isLate() \{ }         // declares isLate
+      boolean isLate(int day) \{ }  // declares isLate
+    }
+    """)
+}
+
+test "a call beside a selected name isn't followed" {
+  check("print(«a», f(1));\nint f(int n) \{ }")
 }
