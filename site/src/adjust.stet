@@ -91,7 +91,7 @@ view Choice(number: Int, text: Str) {
     <span class="choice-number">"{number}"</span>
     <span class="choice-text">
       <code>{text.trim()}</code>
-      <small>{explain(fate, state.reasons.get(number))}</small>
+      <small>{explain(fate, state.gathered.reasons.get(number))}</small>
     </span>
   </label>
 }
@@ -102,6 +102,7 @@ fn explain(fate: Fate, reason: read Reason?) -> Text {
     some(:falls_through) => "falls through"
     some(:declares(name)) => "declares {name}"
     some(:sets(name)) => "sets {name}"
+    some(:in_body(name)) => "in {name}"
     none => ""
   }
 

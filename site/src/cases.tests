@@ -63,7 +63,7 @@ fn write(edit lines: List<Text>, text: Str) -> List<Int> {
 }
 
 fn gathered(parsed: Program, line: Int) -> List<Int> {
-  support.gather(parsed, parsed.span_of(Lines { first: line, last: line })).keys().sorted()
+  support.gather(parsed, parsed.span_of(Lines { first: line, last: line })).reasons.keys().sorted()
 }
 
 test "a case comes with just the run of cases that fall through to it" (

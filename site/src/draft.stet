@@ -337,12 +337,12 @@ pub fn Draft.add_line(edit self, parsed: Program, line: Int) {
   // A line that's ticked is shown.
   claim if ladder(parsed, @anchor) returns widths and widths.get(@rung) is some(rung) {
     if support.gather(parsed, rung.span) returns found {
-      @fates(parsed, parsed.lines_of(rung.span), found.keys()).get(line - 1)?.is_shown == true
+      @fates(parsed, parsed.lines_of(rung.span), found.ordinary).get(line - 1)?.is_shown == true
     }
   }
 
   span = ladder(parsed, @anchor).get(@rung)?.span else return
   @removed.retain(other => other != line)
-  fates = @fates(parsed, parsed.lines_of(span), support.gather(parsed, span).keys())
+  fates = @fates(parsed, parsed.lines_of(span), support.gather(parsed, span).ordinary)
   if not fates[line - 1].is_shown { @added.push(line) }
 }

@@ -95,7 +95,7 @@ fn without_keyword(parsed: Outline, at: Int, language: Language) -> Function? {
   } else if language == :dart
       and class_around(parsed, at) is some(class)
       and parsed.text(class) == parsed.text(if writes.is_member(parsed, at) { at - 2 } else { at })
-      and is_in_class(parsed, statement) {
+      and parsed.is_in_class(statement) {
     // Dart's constructors often have no body.
     statement.last
   } else {
@@ -108,7 +108,7 @@ fn without_keyword(parsed: Outline, at: Int, language: Language) -> Function? {
 fn kotlin_constructor(parsed: Outline, at: Int) -> Function? {
   if parsed.text(at) is not "constructor" | "init" or parsed.text(at - 1) == "fun" { return none }
   statement = parsed.statement_at(at)
-  if not is_in_class(parsed, statement) or parsed.is_in_value(at) { return none }
+  if not parsed.is_in_class(statement) or parsed.is_in_value(at) { return none }
   if parsed.is_in_brackets(at) or parsed.text(at + 1) is not "(" | `{` { return none }
   Function {
     ..named(parsed, at, statement.header_last),
@@ -280,10 +280,6 @@ pub fn after_type_arguments(parsed: Outline, first: Int) -> Int {
   }
 
   first
-}
-
-fn is_in_class(parsed: Outline, statement: Statement) -> Bool {
-  statement.parent is some(index) and parsed.statements[index].role == :container
 }
 
 // The position of the name of the class that a token is in.

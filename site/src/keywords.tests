@@ -31,7 +31,7 @@ test "any word that a language leaves free can name a variable, whose lines are 
       if reserved.has(word) { continue }
       lines = ["source = 1;", declaration(language), "other = 2;", "~ += 3;", "show(~);"]
       parsed = Program(lines.join("\n").replace("~", word), language)
-      found = support.gather(parsed, parsed.span_of(Lines { first: 5, last: 5 }))
+      found = support.gather(parsed, parsed.span_of(Lines { first: 5, last: 5 })).reasons
       if found.keys().sorted() != [1, 2, 4] { missed.push(word) }
     }
 

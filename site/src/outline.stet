@@ -85,6 +85,10 @@ pub fn Outline.begins_line(self, at: Int) -> Bool {
 
 pub fn Outline.statement_at(self, at: Int) -> Statement { @statements[@owners[at]] }
 
+pub fn Outline.is_in_class(self, statement: Statement) -> Bool {
+  statement.parent is some(index) and @statements[index].role == :container
+}
+
 pub fn Outline.is_loop(self, statement: Statement) -> Bool {
   // Rust's label has an apostrophe, and its `loop` may be a value.
   lead = statement.lead + if @text(statement.lead) == "'" { 3 } else { 0 }

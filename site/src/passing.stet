@@ -1,7 +1,8 @@
 // A statement that's only a call of one of the program's functions may change what it's given.
-import ./calls { Call, Glossary }
+import ./calls { Call }
 import ./clauses
 import ./functions
+import ./glossary { Glossary }
 import ./keywords
 import ./names { Mention }
 import ./outline { Outline }
@@ -9,14 +10,14 @@ import ./tokens
 import ./writes
 
 // Turns those mentions from reads into assignments.
-pub fn mark_changes(parsed: Outline, edit mentions: [Mention], used: [Call], glossary: Glossary) {
+pub fn mark_changes(parsed: Outline, edit mentions: [Mention], used: [Call], known: Glossary) {
   changed = Set.of(used.flat_map(call => changed_by(parsed, call.at)))
   passed_functions = Set.of(used.map(call => call.at))
   for edit mention in mentions {
     if mention.use != :reads or not changed.has(mention.at) { continue }
 
     // An undeclared name with a capital is a class, as in `Fees.show(total)`.
-    is_class = parsed.text(mention.at)[0] is 'A'..='Z' and not glossary.is_variable(mention)
+    is_class = parsed.text(mention.at)[0] is 'A'..='Z' and not known.is_variable(mention)
     if not passed_functions.has(mention.at)
         and not (is_class and is_before_dot(parsed, mention.at)) {
       mention.use = :assigns

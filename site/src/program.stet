@@ -1,8 +1,9 @@
 // A pasted program, and all that's worked out from it before anything is selected.
 import json { Json }
 import ./brackets
-import ./calls { Call, Glossary }
+import ./calls { Call }
 import ./functions { Function }
+import ./glossary { Glossary }
 import ./language { Language }
 import ./names { Mention }
 import ./outline { Outline }
@@ -65,10 +66,10 @@ pub fn Program.new(pasted: Str, language: Language) -> Program {
   parsed = Outline(found)
   defined = functions.find(parsed, language)
   var mentions = names.mentions(parsed, source, language)
-  glossary = Glossary(parsed, defined, mentions, language)
-  used = calls.find(parsed, source, mentions, glossary)
-  passing.mark_changes(parsed, edit mentions, used, glossary)
-  Program { source, language, lines, line_starts, tokens: found, outline: parsed, functions: defined, glossary, calls: used, mentions }
+  known = Glossary(parsed, defined, mentions, language)
+  used = calls.find(parsed, source, mentions, known)
+  passing.mark_changes(parsed, edit mentions, used, known)
+  Program { source, language, lines, line_starts, tokens: found, outline: parsed, functions: defined, glossary: known, calls: used, mentions }
 }
 
 pub fn Program.line_at(self, offset: Int) -> Int {

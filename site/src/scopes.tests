@@ -4,7 +4,7 @@ import ./program { Lines, Program }
 import ./support
 
 fn gathered(parsed: Program, line: Int) -> List<Int> {
-  support.gather(parsed, parsed.span_of(Lines { first: line, last: line })).keys().sorted()
+  support.gather(parsed, parsed.span_of(Lines { first: line, last: line })).reasons.keys().sorted()
 }
 
 // A ~ stands for the parameter, if there is one.

@@ -5,7 +5,7 @@ import ./outline { Statement }
 import ./program { Program }
 
 // Why a line is gathered.
-pub type Reason = header | falls_through | declares(Text) | sets(Text)
+pub type Reason = header | falls_through | declares(Text) | sets(Text) | in_body(Text)
 
 // A statement that's longer than this, such as a table of data, is shown by its first line.
 const max_statement_lines = 5
@@ -38,7 +38,7 @@ pub fn headers_around(
   found
 }
 
-fn because(reason: Reason, lines: [Int]) -> List<(Int, Reason)> { lines.map(line => (line, reason)) }
+pub fn because(reason: Reason, lines: [Int]) -> List<(Int, Reason)> { lines.map(line => (line, reason)) }
 
 // For each `do` that a token is in, its own line beside each line of its closing `while`.
 pub fn closing_whiles(parsed: Program, at: Int) -> List<(Int, Int)> {

@@ -8,7 +8,7 @@ import ./guess
 import ./language { Language }
 import ./message { Wording }
 import ./program { Program }
-import ./support
+import ./support { Support }
 
 // Each tab keeps its own draft, so that opening a second question doesn't change the first. A new
 // tab begins with the one that changed last.
@@ -40,9 +40,9 @@ live anchor = @current.anchor
 pub live ladder = draft.ladder(@parsed, @anchor)
 pub live span = @ladder.get(@current.rung)?.span
 pub live selected_lines = @span.map(it => @parsed.lines_of(it))
-pub live reasons = @span.map(it => support.gather(@parsed, it)) else Map()
-pub live fates = @selected_lines.map(it => @current.fates(@parsed, it, @reasons.keys())) else []
-pub live outgoing = @span.map(it => @current.compose(@parsed, it, @reasons.keys()))
+pub live gathered = @span.map(it => support.gather(@parsed, it)) else Support {}
+pub live fates = @selected_lines.map(it => @current.fates(@parsed, it, @gathered.ordinary)) else []
+pub live outgoing = @span.map(it => @current.compose(@parsed, it, @gathered.ordinary))
 
 pub live summary =
   "Your message shows {fitting.shown_count(@fates)} of {@fates.size.with_noun("line", "lines")}"

@@ -1,6 +1,7 @@
 // Gathers the lines that a selection depends on: the headers around it, the cases that fall through
 // to it, the lines that set its names, the functions that it calls, and in turn whatever those
 // depend on.
+import ./bodies { Body }
 import ./calls { Call }
 import ./functions { Function }
 import ./names { Mention, Variable }
@@ -9,8 +10,16 @@ import ./reach { Reach }
 import ./selection { Span }
 import ./shown { Reason }
 
-// The supporting lines, by their numbers.
-pub fn gather(parsed: Program, span: Span) -> Map<Int, Reason> {
+pub data Support {
+  // The lines that aren't there only for a function's body.
+  ordinary: List<Int> = [],
+  // The nearest comes first.
+  bodies: List<Body> = [],
+  // Why each of those lines is there, by its number.
+  reasons: Map<Int, Reason> = Map(),
+}
+
+pub fn gather(parsed: Program, span: Span) -> Support {
   code = parsed.outline.code
   selected = parsed.lines_of(span)
   first = code.partition_point(token => token.end <= span.start)
@@ -32,13 +41,15 @@ pub fn gather(parsed: Program, span: Span) -> Map<Int, Reason> {
   }
 
   for call in parsed.calls {
-    if from <= call.at < to { search.waiting_calls.push_back(call) }
+    if from <= call.at < to { search.calls.push(call) }
   }
 
   search.finish(parsed)
-  var found = take search.found
-  found.retain((line, _) => not selected.has(line))
-  found
+  var reasons = copy search.found
+  reasons.retain((line, _) => not selected.has(line))
+  ordinary = reasons.keys()
+  called = bodies.gather(parsed, selected, search.calls, edit reasons)
+  Support { ordinary, bodies: called, reasons }
 }
 
 // The selected tokens, from one up to another. If none is a name, those on their lines stand in.
@@ -65,15 +76,15 @@ type Search {
   followed_cases: Set<Int> = Set(),
   // The variables whose writes haven't been looked for yet.
   waiting: Deque<Variable> = Deque(),
-  // The calls whose functions haven't been looked for yet.
-  waiting_calls: Deque<Call> = Deque(),
+  // The calls of the selection and of the lines that were found.
+  calls: List<Call> = [],
 }
 
 fn Search.finish(edit self, parsed: Program) {
   writes = parsed.mentions
     .filter(mention => mention.use != :reads)
     .group_by(mention => mention.variable.name)
-  var seen = Set<Variable>(), called = Set<Text>()
+  var seen = Set<Variable>(), called = Set<Text>(), calls_done = 0
   loop {
     if @waiting.pop_front() is some(variable) {
       if seen.has(variable) { continue }
@@ -83,7 +94,8 @@ fn Search.finish(edit self, parsed: Program) {
         if variable.may_be(write.variable) { @add_write(parsed, write) }
       }
     } else {
-      call = @waiting_calls.pop_front() else return
+      call = copy (@calls.get(calls_done) else return)
+      calls_done += 1
       if called.has(call.name) { continue }
       called.add(call.name)
       for function in parsed.glossary.functions_named(call.name) { @add_function(parsed, function) }
@@ -96,7 +108,7 @@ fn Search.add_line(edit self, line: Int, reason: Reason) {
   @found[line] = reason
   @follow_names(line, reason)
   on_line = @calls_by_line.get(line) else return
-  for call in on_line { @waiting_calls.push_back(call) }
+  @calls.extend(on_line)
 }
 
 fn Search.follow_names(edit self, line: Int, reason: Reason) {

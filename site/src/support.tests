@@ -6,13 +6,14 @@ fn check(marked: Str, language: Language = :java) {
   start = marked.find_bytes("«") else panic("nothing is selected")
   end = marked.replace("«", "").find_bytes("»") else panic("the selection has no end")
   parsed = Program(marked.replace("«", "").replace("»", ""), language)
-  found = gather(parsed, Span { start, end })
+  found = gather(parsed, Span { start, end }).reasons
   for index, line in parsed.lines {
     reason: Text? = found.get(index + 1).map(it => match it {
       :header => "header"
       :falls_through => "falls through"
       :declares(name) => "declares {name}"
       :sets(name) => "sets {name}"
+      :in_body(name) => "in {name}"
     })
 
     expect "{line}: {reason else ""}" == "{line}: {line.cut_text("// ").1 else ""}"
@@ -114,13 +115,13 @@ test "a write brings the cases that fall through to it, and their lines are foll
     """)
 }
 
-test "a function that's called is shown by its header" {
+test "a function that's called comes with its body" {
   check(
     """
       int twice(int n)       // declares twice
       \{                      // declares twice
-        return n * 2;
-      }
+        return n * 2;        // in twice
+      }                      // in twice
       int n = «twice(4)»;
       """,
     language: :c,
@@ -206,7 +207,8 @@ fn gathered_for(name: Str, body: [Text], language: Language) -> List<Text> {
   lines: List<Text> = [`void run() {`] + body.list() + ["show({name});", "}"]
   source = lines.join("\n")
   parsed = Program(if language == :php { source } else { source.replace("$", "") }, language)
-  found = gather(parsed, parsed.span_of(Lines { first: lines.size - 1, last: lines.size - 1 }))
+  found =
+    gather(parsed, parsed.span_of(Lines { first: lines.size - 1, last: lines.size - 1 })).reasons
   found.keys().sorted()[1..].map(line => lines[line - 1])
 }
 
@@ -405,7 +407,7 @@ test "an assignment of up to five lines comes whole, and each gathered line is f
   }
 }
 
-test "a function is shown by its header, even if it's assigned or its body is branches" {
+test "a function comes with its body, even if it's assigned or its body is branches" {
   (header, language) = each(
     (`const f = (n) => {`, Language.javascript),
     (`$f = function ($n) {`, Language.php),
@@ -418,7 +420,11 @@ test "a function is shown by its header, even if it's assigned or its body is br
     (`Rule f = n -> switch (n) {`, Language.java),
     (`fun f(n: Int) = when (n) {`, Language.kotlin),
   )
-  expect gathered_for("$f(1)", ["$a = 0;", header, "g($a);", "};"], language) == [header]
+  function: List<Text> = [header, "g($a);", "};"]
+  expect gathered_for("$f(1)", function, language) == function
+
+  // What its body reads is no part of its value.
+  expect not gathered_for("$f(1)", ["$a = 0;", "$a = 1;"] + function, language).has("$a = 1;")
 }
 
 test "the subject of the branches around a selection is followed" {
@@ -458,14 +464,14 @@ test "lines can be gathered from any jumble of code" (picks: List<u8>, language:
   words = scraps.words().list().map(word => "{word} ") + ["\n", "\n  "]
   parsed = Program(picks.map(pick => words[pick % words.size]).join(""), language)
   for line in 1..=parsed.lines.size {
-    found = gather(parsed, parsed.span_of(Lines { first: line, last: line }))
+    found = gather(parsed, parsed.span_of(Lines { first: line, last: line })).reasons
     expect found.keys().all(other => 1 <= other <= parsed.lines.size and other != line)
   }
 }
 
 test "a name that's declared at each of a thousand depths doesn't hang the page" {
   parsed = Program(`{ a := f() `.repeat(1000) + "\n  g(a)", :go)
-  expect gather(parsed, parsed.span_of(Lines { first: 1, last: 2 })).is_empty()
+  expect gather(parsed, parsed.span_of(Lines { first: 1, last: 2 })).reasons.is_empty()
 }
 
 // A rule that sets one of three CSS variables, perhaps from another. A line may end at any ~.
@@ -504,7 +510,7 @@ test "a CSS variable brings every earlier rule that sets it, or sets one that it
 
   lines.push("p \{ color: var({css_name(asked)}); }")
   parsed = Program(lines.join("\n"), :css)
-  found = gather(parsed, parsed.span_of(Lines { first: lines.size, last: lines.size }))
+  found = gather(parsed, parsed.span_of(Lines { first: lines.size, last: lines.size })).reasons
   expect found.keys().sorted() == expected
 }
 
@@ -541,7 +547,11 @@ test "every name that a string shows is followed, and none of its words" (fillin
     sigil = if hole.language == :php { "$" } else { "" }
     lines = (assignments + ["text = 1;"]).map(line => sigil + line)
     parsed = Program(lines.join("\n") + "\nshow({string}{hole.closer});", hole.language)
-    found = gather(parsed, parsed.span_of(Lines { first: lines.size + 1, last: parsed.lines.size }))
+    found = gather(parsed, parsed.span_of(Lines {
+      first: lines.size + 1,
+      last: parsed.lines.size,
+    })).reasons
+
     expect (string, found.keys().sorted().map(line => lines[line - 1]))
       == (string, lines[..fillings.size].list())
   }
@@ -693,4 +703,99 @@ test "a later function that a supporting line calls is shown with the headers ar
 
 test "a call beside a selected name isn't followed" {
   check("print(«a», f(1));\nint f(int n) \{ }")
+}
+
+test "a body brings its outer variables' declarations, but not their changes or sources" {
+  check("""
+    import java.util.Scanner;
+    class Main \{                   // header
+      static int base = 1;
+      static int rate = base;      // declares rate
+      static int n = 0;
+      void run() \{                 // header
+        rate = 2;
+        «print(fee(1));»
+      }
+      int fee(int n) \{             // declares fee
+        Scanner in = open();       // in fee
+
+        /* Adults
+           pay more. */
+        return n * rate + cap();   // in fee
+      }                            // in fee
+    }
+    class Rules \{                  // header
+      int rate;
+      int most;                    // declares most
+      int cap() \{                  // declares cap
+        return most + fee(0);      // in cap
+      }                            // in cap
+    }
+    """)
+}
+
+test "a body's key or field isn't an outer variable of that name" {
+  check(
+    """
+      const price = 1, a = 2;
+      const total = 3;
+      class Cart \{                           // header
+        count = 0;                           // declares count
+        sum(item) \{                          // declares sum
+          return \{ total: item.price * this.count }; // in sum
+        }                                    // in sum
+      }
+      «show(cart.sum(1));»
+      """,
+    language: :javascript,
+  )
+}
+
+test "a PHP body brings the line that makes a global, and a field's" {
+  check(
+    """
+      class Shop \{                 // header
+        private $rate;             // declares $rate
+        function fee() \{           // declares fee
+          global $count;           // in fee
+          $count += $this->rate;   // in fee
+          return $other;           // in fee
+        }                          // in fee
+      }
+      $count = 0;                  // declares $count
+      $count = 1;
+      «echo $shop->fee();»
+      """,
+    language: :php,
+  )
+}
+
+test "functions are ranked by calls away, then by their nearest call, then by their place" {
+  source = """
+    function deepest() \{ }
+    function below() \{
+    }
+    function deep() \{
+      deepest(); far();
+    }
+    function far() \{
+    }
+    function above() \{
+      deep();
+    }
+    let a = far() + above();
+    for (;;) \{
+      a += above();
+      show(a, near());
+      a += below();
+    }
+    function near() \{
+      shallow();
+    }
+    function shallow() \{ }
+    """
+  parsed = Program(source, :javascript)
+  found = gather(parsed, parsed.span_of(Lines { first: 15, last: 15 }))
+  expect found.bodies.map(body => body.name)
+    == ["near", "below", "above", "far", "shallow", "deep", "deepest"]
 }

@@ -80,6 +80,11 @@ fn is_result(parsed: Outline, statement: Statement) -> Bool {
 
 pub fn is_member(parsed: Outline, at: Int) -> Bool { parsed.code.get(at - 1)?.kind == :dot }
 
+// As `size` is in `{ size: 1 }` and `f(size: 1)`.
+pub fn is_label(parsed: Outline, at: Int) -> Bool {
+  parsed.text(at + 1) == ":" and parsed.text(at - 1) is "(" | `{` | ","
+}
+
 // As `Student` does in `Student s`, `Student[] all` and `Student *next`.
 fn begins_type(parsed: Outline, at: Int) -> Bool {
   next = parsed.code[at + 1..].first_where(token => token.text is not "[" | "]" | "*" | "&")

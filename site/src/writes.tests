@@ -54,7 +54,7 @@ type Picks = List<u8> where it.size <= 3
 
 fn is_gathered(statement: Str, name: Str, language: Language) -> Bool {
   parsed = Program("{statement};\nshow({name});", language)
-  support.gather(parsed, parsed.span_of(Lines { first: 2, last: 2 })).has(1)
+  support.gather(parsed, parsed.span_of(Lines { first: 2, last: 2 })).reasons.has(1)
 }
 
 test "every way to change a part of a variable is gathered for it, and for nothing that it reads" (

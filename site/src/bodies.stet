@@ -1,0 +1,121 @@
+// Gathers the bodies of the functions that are called, and of those that they call in turn.
+import ./calls { Call }
+import ./functions { Function }
+import ./program { Lines, Program }
+import ./shown { Reason }
+
+pub data Body {
+  // The position of the function's first token.
+  key first: Int,
+  name: Text,
+  // From its header through its closing brace.
+  extent: Lines,
+  // Those of its own lines that have code and aren't selected. Then the headers and declarations
+  // outside it that it needs, unless they're ordinary supporting lines.
+  lines: List<Int>,
+}
+
+// The nearest function comes first. `direct` has the calls of the selection and its ordinary
+// supporting lines. `reasons` has those lines, and gets the rest.
+pub fn gather(
+  parsed: Program,
+  selected: Lines,
+  direct: [Call],
+  edit reasons: Map<Int, Reason>,
+) -> List<Body> {
+  code = parsed.outline.code
+  ordinary = Set.of(reasons.keys())
+  has_code = lines_with_code(parsed)
+  var found = List<Body>()
+  for function in reached(parsed, selected, direct) {
+    extent = Lines { first: code[function.first].line, last: code[function.last].last_line }
+    var lines = List<Int>(), seen = Set<Int>()
+    for (line, reason) in own_lines(parsed, function, extent) + outer_lines(parsed, function) {
+      is_wanted = if extent.has(line) { has_code[line - 1] } else { not ordinary.has(line) }
+      if not is_wanted or selected.has(line) or seen.has(line) { continue }
+      seen.add(line)
+      lines.push(line)
+      if not reasons.has(line) { reasons[line] = reason }
+    }
+
+    found.push(Body { first: function.first, name: function.name, extent, lines })
+  }
+
+  found
+}
+
+// The functions by how many calls away they are, then by how near the selection their nearest such
+// call is, and then in the order of the code.
+fn reached(parsed: Program, selected: Lines, direct: [Call]) -> List<Function> {
+  var found = List<Function>(), known = Set<Text>(), level = direct.list()
+  while not level.is_empty() {
+    var ranked = List<(Int, Function)>()
+    for call in level.sorted_by(call => distance(parsed, selected, call)) {
+      if known.has(call.name) { continue }
+      known.add(call.name)
+      for function in parsed.glossary.functions_named(call.name) {
+        ranked.push((distance(parsed, selected, call), function))
+      }
+    }
+
+    level.clear()
+    for (_, function) in ranked.sorted_by(((away, function)) => (away, function.start)) {
+      found.push(function)
+      from = parsed.calls.partition_point(call => call.at < function.start)
+      level.extend(parsed.calls[from..parsed.calls.partition_point(call => call.at <= function.last)])
+    }
+  }
+
+  found
+}
+
+fn distance(parsed: Program, selected: Lines, call: Call) -> Int {
+  selected.distance_to(parsed.outline.code[call.at].line)
+}
+
+fn own_lines(parsed: Program, function: Function, extent: Lines) -> List<(Int, Reason)> {
+  header_end = parsed.outline.code[function.header_last].line
+  List.filled_by(extent.last - extent.first + 1, offset => {
+    line = extent.first + offset
+    reason: Reason = if line <= header_end { :declares(function.name) } else { :in_body(function.name) }
+    (line, reason)
+  })
+}
+
+// The headers around a function, and the declarations of the outer variables that it uses, which
+// come with their own headers.
+fn outer_lines(parsed: Program, function: Function) -> List<(Int, Reason)> {
+  around = parsed.outline
+  from = parsed.mentions.partition_point(mention => mention.at < function.start)
+  to = parsed.mentions.partition_point(mention => mention.at <= function.last)
+  declarations = Set.of(parsed.mentions[from..to]
+    .flat_map(mention => parsed.glossary.declarations_of(around, mention))
+    .filter(at => not function.first <= at <= function.last))
+
+  var found = List<(Int, Reason)>(), places: List<Int> = [function.first]
+  for at in declarations {
+    lines = shown.written_lines(parsed, around.statement_at(at)) + [around.code[at].line]
+    found.append(shown.because(:declares(around.text(at)), lines))
+    places.push(at)
+  }
+
+  var followed_cases = Set<Int>()
+  for at in places {
+    found.append(shown.headers_around(parsed, at, edit followed_cases))
+    found.append(shown.because(:header, shown.closing_whiles(parsed, at).map(pair => pair.1)))
+  }
+
+  found
+}
+
+// Whether each line has anything but space and comments. Line 1 is at index 0.
+fn lines_with_code(parsed: Program) -> List<Bool> {
+  var found = List.filled(parsed.lines.size, false)
+  for token in parsed.outline.code {
+    for index in token.line - 1..token.last_line {
+      found[index] = found[index] or not parsed.lines[index].is_blank()
+    }
+  }
+
+  found
+}
