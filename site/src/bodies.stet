@@ -62,7 +62,9 @@ fn reached(parsed: Program, selected: Lines, direct: [Call]) -> List<Function> {
     for (_, function) in ranked.sorted_by(((away, function)) => (away, function.start)) {
       found.push(function)
       from = parsed.calls.partition_point(call => call.at < function.start)
-      level.extend(parsed.calls[from..parsed.calls.partition_point(call => call.at <= function.last)])
+      level.extend(
+        parsed.calls[from..parsed.calls.partition_point(call => call.at <= function.last)]
+      )
     }
   }
 
@@ -77,7 +79,12 @@ fn own_lines(parsed: Program, function: Function, extent: Lines) -> List<(Int, R
   header_end = parsed.outline.code[function.header_last].line
   List.filled_by(extent.last - extent.first + 1, offset => {
     line = extent.first + offset
-    reason: Reason = if line <= header_end { :declares(function.name) } else { :in_body(function.name) }
+    reason: Reason = if line <= header_end {
+      :declares(function.name)
+    } else {
+      :in_body(function.name)
+    }
+
     (line, reason)
   })
 }
@@ -88,9 +95,11 @@ fn outer_lines(parsed: Program, function: Function) -> List<(Int, Reason)> {
   around = parsed.outline
   from = parsed.mentions.partition_point(mention => mention.at < function.start)
   to = parsed.mentions.partition_point(mention => mention.at <= function.last)
-  declarations = Set.of(parsed.mentions[from..to]
-    .flat_map(mention => parsed.glossary.declarations_of(around, mention))
-    .filter(at => not function.first <= at <= function.last))
+  declarations = Set.of(
+    parsed.mentions[from..to]
+      .flat_map(mention => parsed.glossary.declarations_of(around, mention))
+      .filter(at => not function.first <= at <= function.last)
+  )
 
   var found = List<(Int, Reason)>(), places: List<Int> = [function.first]
   for at in declarations {

@@ -7,7 +7,7 @@ import ./message { Message, Wording }
 import ./pasting
 import ./program { Lines, Program }
 import ./selection { Rung, Span }
-import ./support
+import ./support { Support }
 
 pub const min_limit = 1
 pub const max_limit = 40
@@ -241,7 +241,13 @@ pub fn Draft.tap_line_number(edit self, line: Int) {
   @select(:lines(Lines { first: min(line, other), last: max(line, other) }))
 }
 
-pub fn Draft.fates(self, parsed: Program, selected: Lines, supporting: [Int]) -> List<Fate> {
+pub fn Draft.fates(self, parsed: Program, selected: Lines, found: Support) -> List<Fate> {
+  shares = found.bodies.map(body => body.lines.filter(line => not @removed.has(line)))
+  fitting.add_bodies(@ordinary_fates(parsed, selected, found.ordinary), shares, @limit)
+}
+
+// What the excerpt would be if no function had a body.
+fn Draft.ordinary_fates(self, parsed: Program, selected: Lines, supporting: [Int]) -> List<Fate> {
   claim result.size == parsed.lines.size
   claim every line in 1..=result.size {
     if selected.first <= line <= selected.last {
@@ -276,7 +282,7 @@ pub fn Draft.fates(self, parsed: Program, selected: Lines, supporting: [Int]) ->
 }
 
 // The message about a selection. Its claims are the excerpt's rules, from end to end.
-pub fn Draft.compose(self, parsed: Program, span: Span, supporting: [Int]) -> Message {
+pub fn Draft.compose(self, parsed: Program, span: Span, found: Support) -> Message {
   require span.start <= parsed.source.size
 
   claim result.accounts_for(parsed.lines)
@@ -288,9 +294,11 @@ pub fn Draft.compose(self, parsed: Program, span: Span, supporting: [Int]) -> Me
   // The selected lines are all there at any limit, and no other line is marked as selected.
   claim every line in 1..=parsed.lines.size { result.marks(line) == parsed.is_on_line(span, line) }
 
-  // So are the lines that were added by hand. Any other line that's there is an optional one.
+  // So are the lines that were added by hand. Any other line that's there is an optional one, or
+  // is needed by a function.
   claim every line in 1..=parsed.lines.size {
-    if not @is_optional(parsed, span, supporting, line) {
+    if not @is_optional(parsed, span, found.ordinary, line)
+        and not @is_for_body(parsed, span, found, line) {
       result.shows(line) == (parsed.is_on_line(span, line) or @added.has(line))
     }
   }
@@ -298,8 +306,8 @@ pub fn Draft.compose(self, parsed: Program, span: Span, supporting: [Int]) -> Me
   // An optional line is never kept while a nearer one is cut.
   claim every far in 1..=parsed.lines.size {
     every near in 1..=parsed.lines.size {
-      if @is_optional(parsed, span, supporting, far)
-          and @is_optional(parsed, span, supporting, near)
+      if @is_optional(parsed, span, found.ordinary, far)
+          and @is_optional(parsed, span, found.ordinary, near)
           and fitting.is_nearer(near, far, parsed.lines_of(span)) {
         result.shows(near) or not result.shows(far)
       }
@@ -308,17 +316,26 @@ pub fn Draft.compose(self, parsed: Program, span: Span, supporting: [Int]) -> Me
 
   // One is kept only within the limit, and cut only if there's no room.
   claim every line in 1..=parsed.lines.size {
-    if @is_optional(parsed, span, supporting, line) {
+    if @is_optional(parsed, span, found.ordinary, line) {
       if result.shows(line) { result.line_count() <= @limit } else { result.line_count() >= @limit }
     }
   }
 
-  message.compose(parsed, span, @fates(parsed, parsed.lines_of(span), supporting), @wording)
+  message.compose(parsed, span, @fates(parsed, parsed.lines_of(span), found), @wording)
 }
 
 // A supporting line outside the selection, which the writer has neither added nor removed.
 spec fn Draft.is_optional(self, parsed: Program, span: Span, supporting: [Int], line: Int) -> Bool {
   supporting.has(line)
+    and not parsed.is_on_line(span, line)
+    and not @added.has(line)
+    and not @removed.has(line)
+}
+
+// A line that only a function's body needs, which the writer has neither added nor removed.
+spec fn Draft.is_for_body(self, parsed: Program, span: Span, found: Support, line: Int) -> Bool {
+  (any body in found.bodies { body.lines.has(line) })
+    and not found.ordinary.has(line)
     and not parsed.is_on_line(span, line)
     and not @added.has(line)
     and not @removed.has(line)
@@ -337,12 +354,12 @@ pub fn Draft.add_line(edit self, parsed: Program, line: Int) {
   // A line that's ticked is shown.
   claim if ladder(parsed, @anchor) returns widths and widths.get(@rung) is some(rung) {
     if support.gather(parsed, rung.span) returns found {
-      @fates(parsed, parsed.lines_of(rung.span), found.ordinary).get(line - 1)?.is_shown == true
+      @fates(parsed, parsed.lines_of(rung.span), found).get(line - 1)?.is_shown == true
     }
   }
 
   span = ladder(parsed, @anchor).get(@rung)?.span else return
   @removed.retain(other => other != line)
-  fates = @fates(parsed, parsed.lines_of(span), support.gather(parsed, span).ordinary)
+  fates = @fates(parsed, parsed.lines_of(span), support.gather(parsed, span))
   if not fates[line - 1].is_shown { @added.push(line) }
 }

@@ -92,7 +92,7 @@ test "any jumble of code, tapped anywhere, gives a message with its selected lin
     draft = Draft { anchor: :token(token.start), limit: 2 }
     for rung in ladder(parsed, draft.anchor) {
       lines = parsed.lines_of(rung.span)
-      text = draft.compose(parsed, rung.span, support.gather(parsed, rung.span).ordinary).text()
+      text = draft.compose(parsed, rung.span, support.gather(parsed, rung.span)).text()
       expect lines.has(token.line) and text.contains("{token.line}>")
     }
   }

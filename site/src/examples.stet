@@ -52,5 +52,5 @@ pub fn wording_for(code: Str) -> Wording {
 pub fn sample_message() -> Message {
   parsed = Program(results, :java)
   span = parsed.span_of(Lines { first: 18, last: 18 })
-  Draft { wording: all[0].wording }.compose(parsed, span, support.gather(parsed, span).ordinary)
+  Draft { wording: all[0].wording }.compose(parsed, span, support.gather(parsed, span))
 }

@@ -66,6 +66,57 @@ pub fn fit(line_count: Size, wishes: Wishes) -> List<Fate> {
   fates
 }
 
+// Gives the room that `fates` leave to the functions' bodies. Each share has the numbers of one
+// function's lines, and the nearest function comes first.
+pub fn add_bodies(fates: [Fate], shares: [List<Int>], limit: Int) -> List<Fate> {
+  claim result.size == fates.size
+
+  // A body takes nothing from any other line, and a line of one is left out only by being cut.
+  claim every i in 0..fates.size {
+    if fates[i] == :unused and any share in shares { share.has(i + 1) } {
+      result[i] is :supporting | :cut
+    } else {
+      result[i] == fates[i]
+    }
+  }
+
+  // A line gets in only with the whole of a share, and of every nearer one.
+  claim if not fates.has(:cut) or shown_count(fates) >= limit {
+    every i in 0..fates.size {
+      if result[i].is_shown and not fates[i].is_shown {
+        any k in 0..shares.size {
+          shares[k].has(i + 1) and every j in 0..=k { is_whole(shares[j], result) }
+        }
+      }
+    }
+  }
+
+  var fitted = fates.list()
+  for share in shares {
+    wider = showing(fitted, share, :supporting)
+    if shown_count(wider) > limit { break }
+    fitted = wider
+  }
+
+  wanted = Set.of(shares.flat_map(share => copy share))
+  List.filled_by(fates.size, index => {
+    if fitted[index] == :unused and wanted.has(index + 1) { Fate.cut } else { fitted[index] }
+  })
+}
+
+pub spec fn is_whole(share: [Int], fates: [Fate]) -> Bool {
+  every i in 0..fates.size {
+    if share.has(i + 1) { fates[i].is_shown }
+  }
+}
+
+// Gives a fate to those of these lines that aren't shown yet.
+fn showing(fates: [Fate], lines: [Int], fate: Fate) -> List<Fate> {
+  List.filled_by(fates.size, index => {
+    if not fates[index].is_shown and lines.has(index + 1) { fate } else { fates[index] }
+  })
+}
+
 pub fn shown_count(fates: [Fate]) -> Int {
   claim result == fates.count(fate => fate is not :cut | :unused)
 

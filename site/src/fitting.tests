@@ -22,3 +22,22 @@ test "distance is counted from the nearest selected line, and at a tie the earli
   expect shown(4, supporting: supporting) == [5, 7, 8, 9]
   expect shown(5, supporting: supporting) == [5, 7, 8, 9, 10]
 }
+
+// Line 7 is selected, and lines 6 and 1 support it.
+fn shown_with(shares: [List<Int>], limit: Int) -> List<Int> {
+  wishes = Wishes { selected: Lines { first: 7, last: 7 }, added: [], supporting: [6, 1], limit }
+  fates = add_bodies(fit(10, wishes), shares, limit)
+  List.filled_by(10, index => Int(index) + 1).filter(line => fates[line - 1].is_shown)
+}
+
+test "a share is cut whole, with every more distant one, before any ordinary line is" {
+  shares: List<List<Int>> = [[8, 9], [2]]
+  expect shown_with(shares, 6) == [1, 2, 6, 7, 8, 9]
+  expect shown_with(shares, 5) == [1, 6, 7, 8, 9]
+  expect shown_with(shares, each(4, 3)) == [1, 6, 7]
+  expect shown_with(shares, 2) == [6, 7]
+}
+
+test "a line that two functions need is counted once" {
+  expect shown_with([[1, 2, 3], [2, 4]], 6) == [1, 2, 3, 4, 6, 7]
+}

@@ -1,15 +1,8 @@
 // Programs that students asked about, from pasting them to copying the message.
-import test_tabs { BrowserTab, css }
-import ./helpers { copied_lines, labeled_loop, open_with, picked, tap }
+import test_tabs { css }
+import ./helpers { ask_about, copied_at, copied_lines, labeled_loop, open_with, picked, tap }
 
 with test_tabs
-
-fn ask_about(line: Int, code: Str) -> BrowserTab {
-  tab = open_with(code)
-  tab.click("Line {line}")
-  tab.click("Ask about this")
-  tab
-}
 
 test "a swap of two elements changes their list" {
   code = """
@@ -243,11 +236,6 @@ test "a shift changes nothing" { expect copied_lines(ask_about(7, pointers)) == 
 
 test "a labeled loop with no braces keeps its header" {
   expect copied_lines(ask_about(5, labeled_loop)) == [1, 2, 3, 4, 5]
-}
-
-fn copied_at(tab: BrowserTab, limit: Int) -> List<Int> {
-  tab.type(css("#limit"), "{limit}")
-  copied_lines(tab)
 }
 
 const reversing = """

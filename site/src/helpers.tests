@@ -51,3 +51,15 @@ pub fn copied_lines(tab: BrowserTab) -> List<Int> {
   text = tab.copied() else panic("nothing was copied")
   text.lines().filter_map(row => row.cut_in(ascii_set("|>")).0.trim().to_int())
 }
+
+pub fn ask_about(line: Int, code: Str) -> BrowserTab {
+  tab = open_with(code)
+  tab.click("Line {line}")
+  tab.click("Ask about this")
+  tab
+}
+
+pub fn copied_at(tab: BrowserTab, limit: Int) -> List<Int> {
+  tab.type(css("#limit"), "{limit}")
+  copied_lines(tab)
+}

@@ -41,8 +41,8 @@ pub live ladder = draft.ladder(@parsed, @anchor)
 pub live span = @ladder.get(@current.rung)?.span
 pub live selected_lines = @span.map(it => @parsed.lines_of(it))
 pub live gathered = @span.map(it => support.gather(@parsed, it)) else Support {}
-pub live fates = @selected_lines.map(it => @current.fates(@parsed, it, @gathered.ordinary)) else []
-pub live outgoing = @span.map(it => @current.compose(@parsed, it, @gathered.ordinary))
+pub live fates = @selected_lines.map(it => @current.fates(@parsed, it, @gathered)) else []
+pub live outgoing = @span.map(it => @current.compose(@parsed, it, @gathered))
 
 pub live summary =
   "Your message shows {fitting.shown_count(@fates)} of {@fates.size.with_noun("line", "lines")}"
