@@ -1,6 +1,9 @@
 .limit { display: grid; grid-template-columns: 8rem minmax(0, 1fr); align-items: center }
 .limit input { width: 100%; min-height: 2rem }
-.limit small { grid-column: 1 / -1; color: var(--muted-foreground) }
+.limit small { display: block; color: var(--muted-foreground); overflow-wrap: anywhere }
+.limit .cut-functions { color: var(--foreground); font-weight: 600 }
+.limit-note { grid-column: 1 / -1; display: flex; align-items: center; justify-content: space-between; gap: 0.75rem }
+.limit-note button { flex: none; min-height: 2.75rem }
 
 header { display: flex; align-items: center; justify-content: space-between; margin-bottom: 0.4rem }
 h2 { font-size: 1rem }

@@ -8,7 +8,6 @@ import ./state
 
 pub view LengthLimit() {
   live limit = state.current.limit
-  live cut_count = state.fates.count(fate => fate == :cut)
 
   <div class="limit">
     <label for="limit">"At most {@limit.with_noun("line", "lines")}"</label>
@@ -20,15 +19,43 @@ pub view LengthLimit() {
       value={@limit}
       on.input={state.set_limit(value)}
     />
-    <small role="status">
-      if fitting.shown_count(state.fates) > @limit {
+    <div class="limit-note">
+      <WhatWasCut/>
+      if state.fates.has(:cut) and @limit < draft.max_limit {
+        <button
+          on.click={
+            state.make_room()
+            Window.focus("limit")
+          }
+        >
+          "Make room"
+        </button>
+      }
+    </div>
+  </div>
+}
+
+view WhatWasCut() {
+  live count = state.fates.count(fate => fate == :cut)
+  live names = Set.of(
+    state.gathered.bodies.filter(body => body.is_cut(state.fates)).map(body => body.name)
+  ).keys()
+
+  <div role="status">
+    <small>
+      if fitting.shown_count(state.fates) > state.current.limit {
         "It's longer, since lines you chose always stay."
-      } else if @cut_count > 0 {
-        "{@cut_count.with_noun("distant line was", "distant lines were")} cut to fit."
+      } else if @count > 0 {
+        "{@count.with_noun("distant line was", "distant lines were")} cut to fit."
       } else {
         "Nothing had to be cut."
       }
     </small>
+    if not @names.is_empty() {
+      <small class="cut-functions">
+        "{if @names.size == 1 { "Function" } else { "Functions" }} cut: {@names.join(", ")}"
+      </small>
+    }
   </div>
 }
 

@@ -58,3 +58,11 @@ test "a line that was taken out comes back once it's selected" {
   tab.click("Ask about this")
   expect copied_lines(tab).has(13)
 }
+
+test "Make room finds the least limit for ordinary lines too, and leaves out those that are unticked" {
+  tab = open_question()
+  tab.click(css("#keep-1"))
+  tab.type(css("#limit"), "2")
+  tab.click("Make room")
+  expect tab.is_visible("At most 6 lines") and copied_lines(tab) == [2, 4, 7, 13, 15, 18]
+}

@@ -1,5 +1,6 @@
 // Gathers the bodies of the functions that are called, and of those that they call in turn.
 import ./calls { Call }
+import ./fitting { Fate }
 import ./functions { Function }
 import ./program { Lines, Program }
 import ./shown { Reason }
@@ -14,6 +15,8 @@ pub data Body {
   // outside it that it needs, unless they're ordinary supporting lines.
   lines: List<Int>,
 }
+
+pub fn Body.is_cut(self, fates: [Fate]) -> Bool { @lines.any(line => fates[line - 1] == :cut) }
 
 // The nearest function comes first. `direct` has the calls of the selection and its ordinary
 // supporting lines. `reasons` has those lines, and gets the rest.

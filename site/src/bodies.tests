@@ -29,6 +29,25 @@ test "a called function comes with its body, which is cut whole" {
   expect copied_at(tab, 9) == [1, 2, 3, 4, 5, 7]
 }
 
+test "a function that's cut is named, and Make room brings it back" {
+  tab = ask_about(5, averaging)
+  expect not tab.is_visible("Make room") and tab.count(css(".cut-functions")) == 0
+  tab.type(css("#limit"), "9")
+  expect tab.texts(css(".limit small"))
+    == ["4 distant lines were cut to fit.", "Function cut: average"]
+  tab.click("Make room")
+  expect tab.is_visible("At most 10 lines") and tab.is_visible("Nothing had to be cut.")
+  expect not tab.is_visible("Make room")
+  expect copied_lines(tab) == [1, 2, 3, 4, 5, 7, 8, 11, 12, 13]
+}
+
+test "Make room stops at 40, though a longer function is still cut" {
+  tab = ask_about(1, "f();\nfunction f() \{\n{"g();\n".repeat(38)}}")
+  tab.click("Make room")
+  expect tab.is_visible("At most 40 lines") and tab.is_visible("Function cut: f")
+  expect not tab.is_visible("Make room") and copied_lines(tab) == [1, 2]
+}
+
 test "a body's lines turn green" {
   tab = open_with(averaging)
   tab.click("Line 5")
@@ -119,7 +138,9 @@ test "once a function is cut, so is a more distant one that would fit" {
   tab = ask_about(11, big_and_small)
   expect copied_lines(tab) == [1, 2, 3, 4, 5, 6, 7, 8, 9, 10, 11]
   expect copied_at(tab, 8) == [1, 6, 9, 10, 11]
+  expect tab.is_visible("Functions cut: big, small")
   expect copied_at(tab, 10) == [1, 2, 3, 4, 5, 6, 9, 10, 11]
+  expect tab.is_visible("Function cut: small")
 }
 
 test "a body's line is ticked and unticked like any other" {

@@ -281,6 +281,18 @@ fn Draft.ordinary_fates(self, parsed: Program, selected: Lines, supporting: [Int
   })
 }
 
+// Sets the limit to the least at which nothing is cut, or else to the most that it can be.
+pub fn Draft.make_room(edit self, parsed: Program, selected: Lines, found: Support) {
+  claim identical(self, Draft { ..old self, limit: @limit }) and min_limit <= @limit <= max_limit
+  claim @limit == max_limit or not @fates(parsed, selected, found).has(:cut)
+  claim every lower in min_limit..@limit {
+    Draft { ..old self, limit: lower }.fates(parsed, selected, found).has(:cut)
+  }
+
+  @limit = min_limit
+  while @limit < max_limit and @fates(parsed, selected, found).has(:cut) { @limit += 1 }
+}
+
 // The message about a selection. Its claims are the excerpt's rules, from end to end.
 pub fn Draft.compose(self, parsed: Program, span: Span, found: Support) -> Message {
   require span.start <= parsed.source.size

@@ -81,6 +81,10 @@ pub fn reword(wording: Wording) { @current.wording = wording }
 
 pub fn set_limit(limit: Int) { @current.limit = limit }
 
+pub fn make_room() {
+  if @selected_lines is some(lines) { @current.make_room(@parsed, lines, @gathered) }
+}
+
 pub fn set_line_shown(line: Int, is_shown: Bool) {
   if is_shown { @current.add_line(@parsed, line) } else { @current.remove_line(line) }
 }
