@@ -11,7 +11,9 @@ h2 { font-size: 1rem }
 .choices { overflow: hidden; border: 1px solid var(--border); border-radius: var(--radius); background: var(--paper) }
 .choices > * + * { border-top: 1px solid var(--border) }
 
-.choice {
+.functions { margin-bottom: 0.75rem }
+
+.choice, .function-choice {
   display: grid;
   grid-template-columns: auto minmax(1.5rem, auto) minmax(0, 1fr);
   align-items: center;
@@ -23,7 +25,10 @@ h2 { font-size: 1rem }
   opacity: 1;
 }
 
-.choice > *, header > * { margin-block: 0; align-self: center }
+.function-choice { grid-template-columns: auto minmax(0, 1fr) }
+.function-choice code { font-weight: 600 }
+
+.choice > *, .function-choice > *, header > * { margin-block: 0; align-self: center }
 .fate-selected { background: var(--marker-wash) }
 .fate-supporting, .fate-added { background: var(--support-wash) }
 

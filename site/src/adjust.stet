@@ -1,4 +1,5 @@
 // The controls that change which lines are in the excerpt.
+import ./bodies { Body }
 import ./draft
 import ./excerpt
 import ./fitting { Fate }
@@ -38,7 +39,9 @@ pub view LengthLimit() {
 view WhatWasCut() {
   live count = state.fates.count(fate => fate == :cut)
   live names = Set.of(
-    state.gathered.bodies.filter(body => body.is_cut(state.fates)).map(body => body.name)
+    state.gathered.bodies
+      .filter(body => state.current.has_cut(body, state.fates))
+      .map(body => body.name)
   ).keys()
 
   <div role="status">
@@ -77,7 +80,7 @@ pub view LineChooser() {
       <h2>"Choose the lines yourself"</h2>
       <button
         class="ghost small"
-        disabled={state.current.added.is_empty() and state.current.removed.is_empty()}
+        disabled={not state.current.is_adjusted()}
         on.click={
           state.forget_adjustments()
           @opened.clear()
@@ -86,6 +89,12 @@ pub view LineChooser() {
         "Reset"
       </button>
     </header>
+    if not state.gathered.bodies.is_empty() {
+      <div class="choices functions" role="group" aria-label="Your functions">
+        for body in state.gathered.bodies { <FunctionChoice body={body}/> }
+      </div>
+    }
+
     <div class="choices" tabindex="-1">
       for row in excerpt.rows(state.parsed.lines, @listed) key row.first() {
         match row {
@@ -102,6 +111,26 @@ pub view LineChooser() {
       }
     </div>
   </section>
+}
+
+view FunctionChoice(body: Body) {
+  is_shown = body.is_shown(state.fates)
+
+  <label class="function-choice" class.fate-supporting={is_shown}>
+    <input
+      type="checkbox"
+      checked={is_shown}
+      disabled={not body.lines.any(line => body.extent.has(line))}
+      on.change={state.set_function_shown(body, checked)}
+    />
+    <span class="choice-text">
+      <code>{body.name}</code>
+      <small>
+        " {body.extent.label()}"
+        if state.current.has_cut(body, state.fates) { ", cut to fit" }
+      </small>
+    </span>
+  </label>
 }
 
 view Choice(number: Int, text: Str) {

@@ -16,7 +16,7 @@ pub data Body {
   lines: List<Int>,
 }
 
-pub fn Body.is_cut(self, fates: [Fate]) -> Bool { @lines.any(line => fates[line - 1] == :cut) }
+pub fn Body.is_shown(self, fates: [Fate]) -> Bool { @lines.all(line => fates[line - 1].is_shown) }
 
 // The nearest function comes first. `direct` has the calls of the selection and its ordinary
 // supporting lines. `reasons` has those lines, and gets the rest.

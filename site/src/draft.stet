@@ -1,6 +1,7 @@
 // A question as it's being written, and what each tap does to it. Each method that takes a Program
 // expects the one that was read from the draft's own code.
 import json { Json }
+import ./bodies { Body }
 import ./fitting { Fate, Wishes }
 import ./language { Language }
 import ./message { Message, Wording }
@@ -29,6 +30,9 @@ pub data Draft {
   // The numbers of the lines that were put in or taken out by hand.
   added: List<Int> = [],
   removed: List<Int> = [],
+  // The same for whole functions, by the positions of their first tokens.
+  added_functions: List<Int> = [],
+  removed_functions: List<Int> = [],
 }
 
 Draft is Json
@@ -85,7 +89,12 @@ pub fn Draft.load(edit self, code: Str, wording: Wording) {
   // Its words never replace the writer's own, or mix with them.
   claim @wording == if old @wording == Wording {} { wording } else { old @wording }
 
-  self = Draft { code, wording: if @wording == Wording {} { wording } else { @wording } }
+  self = Draft {
+    code,
+    wording: if @wording == Wording {} { wording } else { @wording },
+    added_functions: [],
+    removed_functions: [],
+  }
 }
 
 pub fn Draft.set_language(edit self, language: Language) {
@@ -116,7 +125,14 @@ pub fn Draft.advice(self, parsed: Program) -> Text {
 }
 
 spec fn Draft.has_no_selection(self) -> Bool {
-  @anchor is none and @rung == 0 and @added.is_empty() and @removed.is_empty()
+  @anchor is none and @rung == 0 and not @is_adjusted()
+}
+
+pub fn Draft.is_adjusted(self) -> Bool {
+  not (@added.is_empty()
+    and @removed.is_empty()
+    and @added_functions.is_empty()
+    and @removed_functions.is_empty())
 }
 
 pub fn Draft.select(edit self, anchor: Anchor?) {
@@ -127,6 +143,8 @@ pub fn Draft.select(edit self, anchor: Anchor?) {
 pub fn Draft.forget_adjustments(edit self) {
   @added.clear()
   @removed.clear()
+  @added_functions.clear()
+  @removed_functions.clear()
 }
 
 // It's empty if nothing is selected.
@@ -242,8 +260,21 @@ pub fn Draft.tap_line_number(edit self, line: Int) {
 }
 
 pub fn Draft.fates(self, parsed: Program, selected: Lines, found: Support) -> List<Fate> {
-  shares = found.bodies.map(body => body.lines.filter(line => not @removed.has(line)))
-  fitting.add_bodies(@ordinary_fates(parsed, selected, found.ordinary), shares, @limit)
+  // A function that was ticked comes on top of the ordinary lines, so that it can't push one out.
+  ticked =
+    found.bodies.filter(body => @added_functions.has(body.first)).flat_map(body => @share(body))
+  base = fitting.showing(@ordinary_fates(parsed, selected, found.ordinary), ticked, :added)
+  fitting.add_bodies(base, found.bodies.map(body => @share(body)), @limit)
+}
+
+// The lines of a function that haven't been unticked.
+fn Draft.share(self, body: Body) -> List<Int> {
+  if @removed_functions.has(body.first) { return [] }
+  body.lines.filter(line => not @removed.has(line))
+}
+
+pub fn Draft.has_cut(self, body: Body, fates: [Fate]) -> Bool {
+  not @removed_functions.has(body.first) and body.lines.any(line => fates[line - 1] == :cut)
 }
 
 // What the excerpt would be if no function had a body.
@@ -374,4 +405,32 @@ pub fn Draft.add_line(edit self, parsed: Program, line: Int) {
   @removed.retain(other => other != line)
   fates = @fates(parsed, parsed.lines_of(span), support.gather(parsed, span))
   if not fates[line - 1].is_shown { @added.push(line) }
+}
+
+// The lines outside the function go too, unless something else needs them.
+pub fn Draft.remove_function(edit self, body: Body) {
+  // By the claims of `compose`, this keeps its lines out of the message.
+  claim @removed_functions.has(body.first)
+  claim every line in body.lines {
+    if body.extent.has(line) { @removed.has(line) and not @added.has(line) }
+  }
+
+  for line in body.lines {
+    if body.extent.has(line) { @remove_line(line) }
+  }
+
+  @added_functions.retain(other => other != body.first)
+  if not @removed_functions.has(body.first) { @removed_functions.push(body.first) }
+}
+
+// Like a line, a function that's only being put back isn't pinned.
+pub fn Draft.add_function(edit self, parsed: Program, selected: Lines, found: Support, body: Body) {
+  // A function that's ticked is shown whole.
+  claim if found.bodies.has(body) {
+    fitting.is_whole(body.lines, @fates(parsed, selected, found))
+  }
+
+  @removed.retain(line => not body.lines.has(line))
+  @removed_functions.retain(other => other != body.first)
+  if not body.is_shown(@fates(parsed, selected, found)) { @added_functions.push(body.first) }
 }

@@ -39,6 +39,7 @@ test "only a line that wouldn't otherwise be shown is pinned" {
 test "new code drops the selection and the adjustments, but not the words" {
   wording = Wording { question: "Why?" }
   var draft = Draft { code: source, anchor: :token(0), rung: 1, added: [2], removed: [1], wording }
+  (draft.added_functions, draft.removed_functions) = ([3], [4])
   draft.set_code(source)
   expect draft.anchor is not none
   draft.set_code("x")

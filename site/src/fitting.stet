@@ -111,7 +111,7 @@ pub spec fn is_whole(share: [Int], fates: [Fate]) -> Bool {
 }
 
 // Gives a fate to those of these lines that aren't shown yet.
-fn showing(fates: [Fate], lines: [Int], fate: Fate) -> List<Fate> {
+pub fn showing(fates: [Fate], lines: [Int], fate: Fate) -> List<Fate> {
   List.filled_by(fates.size, index => {
     if not fates[index].is_shown and lines.has(index + 1) { fate } else { fates[index] }
   })

@@ -69,7 +69,18 @@ pub fn Program.new(pasted: Str, language: Language) -> Program {
   known = Glossary(parsed, defined, mentions, language)
   used = calls.find(parsed, source, mentions, known)
   passing.mark_changes(parsed, edit mentions, used, known)
-  Program { source, language, lines, line_starts, tokens: found, outline: parsed, functions: defined, glossary: known, calls: used, mentions }
+  Program {
+    source,
+    language,
+    lines,
+    line_starts,
+    tokens: found,
+    outline: parsed,
+    functions: defined,
+    glossary: known,
+    calls: used,
+    mentions,
+  }
 }
 
 pub fn Program.line_at(self, offset: Int) -> Int {

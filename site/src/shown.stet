@@ -38,7 +38,9 @@ pub fn headers_around(
   found
 }
 
-pub fn because(reason: Reason, lines: [Int]) -> List<(Int, Reason)> { lines.map(line => (line, reason)) }
+pub fn because(reason: Reason, lines: [Int]) -> List<(Int, Reason)> {
+  lines.map(line => (line, reason))
+}
 
 // For each `do` that a token is in, its own line beside each line of its closing `while`.
 pub fn closing_whiles(parsed: Program, at: Int) -> List<(Int, Int)> {

@@ -1,6 +1,7 @@
 // The page's one draft, and everything that follows from it.
 import storage
 import widgets/toasts
+import ./bodies { Body }
 import ./draft { Direction, Draft }
 import ./examples { Example }
 import ./fitting
@@ -87,6 +88,15 @@ pub fn make_room() {
 
 pub fn set_line_shown(line: Int, is_shown: Bool) {
   if is_shown { @current.add_line(@parsed, line) } else { @current.remove_line(line) }
+}
+
+pub fn set_function_shown(body: Body, is_shown: Bool) {
+  lines = @selected_lines else return
+  if is_shown {
+    @current.add_function(@parsed, lines, @gathered, body)
+  } else {
+    @current.remove_function(body)
+  }
 }
 
 pub fn forget_adjustments() { @current.forget_adjustments() }
