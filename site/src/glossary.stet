@@ -10,8 +10,8 @@ import ./writes
 pub type Glossary {
   pub readonly language: Language,
   pub readonly functions: Map<Text, List<Function>>,
-  // Where those functions are given their names.
-  pub readonly definitions: Set<Int>,
+  // The same functions, by the positions of their names.
+  pub readonly definitions: Map<Int, Function>,
   pub readonly types: Set<Text>,
   // Where each variable is declared.
   variables: Map<(Text, Scope), List<Int>> = Map(),
@@ -28,7 +28,7 @@ pub fn Glossary.new(
   var glossary = Glossary {
     language,
     functions: defined.filter(function => function.name != "").group_by(function => function.name),
-    definitions: Set.of(defined.filter_map(function => function.named_at)),
+    definitions: Map.of(defined.filter_map(it => it.named_at.map(at => (at, it))), pair => pair),
     types: Set.of(
       parsed.statements
         .filter(statement => statement.role == :container)
@@ -37,11 +37,10 @@ pub fn Glossary.new(
     ),
   }
 
-  assigned = Set.of(defined.filter(it => it.is_assigned).filter_map(it => it.named_at))
   for mention in mentions {
     at = mention.at
     key = (mention.variable.name, mention.variable.scope)
-    if assigned.has(at) { glossary.holders.add(key) }
+    if glossary.definitions.get(at)?.is_assigned == true { glossary.holders.add(key) }
     if glossary.definitions.has(at) { continue }
 
     // PHP makes a variable by first assigning it, unless `global` has brought it in.

@@ -27,7 +27,7 @@ pub view PasteStep(on.done) {
   <hgroup>
     <h2>"Ask about " <mark>"the part"</mark> ", not the whole file."</h2>
     <p>
-      "Paste your code and tap what puzzles you. You get a short message for your group chat, with the earlier lines that it depends on."
+      "Paste your code and tap what puzzles you. You get a short message for your group chat, with the lines that it depends on."
     </p>
   </hgroup>
   <div class="code-field">

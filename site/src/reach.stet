@@ -29,9 +29,6 @@ pub fn Reach.takes_in(self, parsed: Program, write: Int) -> Bool {
   if write < @end { return true }
 
   // A function's name is no variable, and only a call brings a later one.
-  if parsed.functions.any(function => function.named_at == write and not function.is_assigned) {
-    return false
-  }
-
+  if parsed.glossary.definitions.get(write)?.is_assigned == false { return false }
   not @homes.has(parsed.functions.find_last_where(it => it.start <= write <= it.last))
 }

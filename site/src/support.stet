@@ -130,6 +130,10 @@ fn Search.add_write(edit self, parsed: Program, write: Mention) {
   if @seen_writes.has(write.at) { return }
   @seen_writes.add(write.at)
   if not @reach.takes_in(parsed, write.at) { return }
+  if parsed.glossary.definitions.get(write.at) is some(function) {
+    return @add_function(parsed, function)
+  }
+
   token = parsed.outline.code[write.at]
   reason: Reason = if write.use == :declares { :declares(token.text) } else { :sets(token.text) }
   is_later = write.at >= @end
@@ -151,11 +155,22 @@ fn Search.add_function(edit self, parsed: Program, function: Function) {
     if not @selected.has(line) { @add_line(line, :declares(function.name)) }
   }
 
-  @add_headers(parsed, function.first, is_later: function.first >= @end)
+  // A short statement comes whole as a header, but a body with no braces mustn't come that way.
+  code = parsed.outline.code
+  body = (code[function.header_last].line + 1, code[function.last].last_line)
+  @add_headers(parsed, function.first, is_later: function.first >= @end, skipped: body)
 }
 
-fn Search.add_headers(edit self, parsed: Program, at: Int, is_later: Bool = false) {
+// The lines from `skipped.0` through `skipped.1` are left out.
+fn Search.add_headers(
+  edit self,
+  parsed: Program,
+  at: Int,
+  is_later: Bool = false,
+  skipped: (Int, Int)? = none,
+) {
   for (line, reason) in shown.headers_around(parsed, at, edit @followed_cases) {
+    if skipped is some((first, last)) and first <= line <= last { continue }
     if line < @selected.first or (is_later and line > @selected.last) { @add_line(line, reason) }
   }
 

@@ -799,3 +799,18 @@ test "functions are ranked by calls away, then by their nearest call, then by th
   expect found.bodies.map(body => body.name)
     == ["near", "below", "above", "far", "shallow", "deep", "deepest"]
 }
+
+test "a body with no braces is a body too, above or below" {
+  (function, language) = each(
+    ("const f = (n) =>\nn +\n1;", Language.javascript),
+    ("int f(int n) =>\nn +\n1;", Language.csharp),
+    ("fun f(n: Int) =\nn +\n1", Language.kotlin),
+    ("val f = \{ n: Int ->\nn + 1\n}", Language.kotlin),
+  )
+  (source, line, header) =
+    each(("{function}\nshow(f(1));", 4, 1), ("show(f(1));\n{function}", 1, 2))
+  parsed = Program(source, language)
+  found = gather(parsed, parsed.span_of(Lines { first: line, last: line }))
+  expect found.ordinary == [header]
+  expect found.bodies.map(body => body.lines) == [[header, header + 1, header + 2]]
+}
