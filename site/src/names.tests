@@ -136,3 +136,9 @@ test "a star after a comma declares a pointer only in a declaration" {
   expect named(:declares, `struct a { int b; } *c, *d;`, :c) == "a b c d"
   expect named(:declares, "f(x as a, &x, *x, 1); x = Math::PI * x;", :rust) == "a"
 }
+
+test "a variable's type isn't assigned" {
+  expect named(:assigns, "const A: i32 = 1; let mut b: f64 = 2.0;", :rust) == ""
+  expect named(:assigns, `val a: Int = 1; fun f(b: Int = 2) {}`, :kotlin) == ""
+  expect named(:assigns, "let a: number = 1; switch (x) \{ case 1: b = 2; }", :javascript) == "b"
+}

@@ -195,6 +195,11 @@ pub fn assigns(parsed: Outline, at: Int, language: Language) -> Bool {
   // `a.value = 1` is a write to a, and says nothing about `b.value`.
   if is_member(parsed, at) and not keywords.selves.has(parsed.text(at - 2)) { return false }
 
+  // In `let n: i32 = 1` it's a type, which would tie together all the variables that have it.
+  if parsed.text(at - 1) == ":" and parsed.text(at + 1) == "=" {
+    if language is :kotlin | :rust or keywords.binders.has(parsed.keyword(at - 3)) { return false }
+  }
+
   var next = if targets.is_pointer_in_brackets(parsed, at) { at + 2 } else { at + 1 }
   while after_part(parsed, next) is some(further) { next = further }
 

@@ -1,0 +1,132 @@
+// Which lines a message has, against a plain model of generated programs that call their functions.
+import ./draft { Draft }
+import ./language { Language }
+import ./program { Lines, Program }
+import ./support
+
+// A ~ stands for the name.
+table Dialect | language: Language | header: Str               | closer: Str | variable: Str {
+  c           | :c                 | `int ~(int n) {`          | "}"         | "int ~ = 1;"
+  csharp      | :csharp            | `static int ~(int n) {`   | "}"         | "int ~ = 1;"
+  dart        | :dart              | `int ~(int n) async {`    | "}"         | "var ~ = 1;"
+  go          | :go                | `func ~(n int) int {`     | "}"         | "var ~ = 1"
+  java        | :java              | `int ~(int n) throws A {` | "}"         | "int ~ = 1;"
+  script      | :javascript        | `function ~(n) {`         | "}"         | "let ~ = 1;"
+  arrow       | :javascript        | `const ~ = (n) => {`      | "};"        | "let ~ = 1;"
+  kotlin      | :kotlin            | `fun ~(n: Int): Int {`    | "}"         | "val ~ = 1"
+  rust        | :rust              | `fn ~(n: i32) -> i32 {`   | "}"         | "const ~: i32 = 1;"
+}
+
+type Name = fee | tax | fare | total
+type Global = rate | cap
+type Deed = call(Name) | read(Global) | plain | blank | comment
+type Deeds = List<Deed> where it.size <= 4
+data Definition { name: Name, deeds: Deeds }
+type Definitions = List<Definition> where it.size <= 3
+
+// Each of these calls is on a line that changes the selected variable.
+type Calls = List<Name> where it.size <= 2
+
+// A function as it was written. `lines` has its header first, and ends with the globals that it
+// reads.
+data Written { name: Name, lines: List<Int> = [], calls: List<(Name, Int)> = [] }
+
+data Sketch { dialect: Dialect, lines: List<Text> = [], functions: List<Written> = [] }
+
+fn Sketch.write(edit self, text: Str) -> Int {
+  @lines.push(text)
+  @lines.size
+}
+
+// The globals are declared on the first lines.
+fn Sketch.define(edit self, definition: Definition) {
+  var function = Written { name: definition.name }, globals = List<Int>()
+  function.lines.push(@write(@dialect.header.replace("~", definition.name.name)))
+  for deed in definition.deeds {
+    line = @write(match deed {
+      :call(name) => "show({name.name}(1));"
+      :read(global) => "show({global.name});"
+      :plain => `show("fee()");`
+      :blank => ""
+      :comment => "// tax(rate)"
+    })
+
+    if deed is not :blank | :comment { function.lines.push(line) }
+    if deed is :call(name) { function.calls.push((name, line)) }
+    if deed is :read(global) { globals.push(Int(global) + 1) }
+  }
+
+  function.lines.push(@write(@dialect.closer))
+  function.lines.append(globals)
+  @functions.push(function)
+}
+
+// The functions that are reached from these calls, with the nearest first.
+fn Sketch.ranked(self, direct: [(Name, Int)], selected: Int) -> List<Written> {
+  var found = List<Written>(), calls = direct.list()
+  for _ in @functions {
+    level = @functions
+      .filter(it => not found.has(it) and calls.any(call => call.0 == it.name))
+      .sorted_by(
+        it => calls.filter(call => call.0 == it.name).map(call => (call.1 - selected).abs()).min()
+          else 0
+      )
+    calls = level.flat_map(it => it.calls)
+    found.extend(level)
+  }
+
+  found
+}
+
+fn fitted(selected: Int, ordinary: [Int], ranked: [Written], limit: Int) -> List<Int> {
+  nearest = ordinary.sorted_by(line => ((line - selected).abs(), line))
+  var kept = Set.of(nearest.first_items(limit - 1) + [selected])
+  for function in ranked {
+    wider = Set.of(kept.keys() + function.lines)
+    if wider.size > limit { break }
+    kept = wider
+  }
+
+  kept.keys().sorted()
+}
+
+test "a message has the lines that the rules give it, at every limit" (
+  dialect: Dialect,
+  above: Definitions,
+  below: Definitions,
+  before: Calls,
+  after: Calls,
+) {
+  set_time_limit(120s)
+  var sketch = Sketch { dialect }
+  for global in Global.all { _ = sketch.write(dialect.variable.replace("~", global.name)) }
+  for definition in above { sketch.define(definition) }
+  var ordinary: List<Int> = [sketch.write(dialect.header.replace("~", "main"))]
+  ordinary.push(sketch.write(`while (ready) {`))
+  var direct = before.map(name => (name, sketch.write("answer += {name.name}(1);")))
+  selected = sketch.write("show(answer);")
+  direct.append(after.map(name => (name, sketch.write("answer += {name.name}(1);"))))
+  sketch.lines += ["}", "answer = fee(1);", dialect.closer]
+  for definition in below { sketch.define(definition) }
+
+  ordinary += direct.map(call => call.1)
+  ordinary += sketch.functions
+    .filter(it => direct.any(call => call.0 == it.name))
+    .map(it => it.lines[0])
+  ranked = sketch.ranked(direct, selected)
+  all = fitted(selected, ordinary, ranked, 99)
+
+  parsed = Program(sketch.lines.join("\n"), dialect.language)
+  lines = Lines { first: selected, last: selected }
+  found = support.gather(parsed, parsed.span_of(lines))
+  for limit in 1..=all.size + 1 {
+    sent = Draft { limit }.compose(parsed, parsed.span_of(lines), found)
+    numbers = sent.rows.filter(it => it.row is :line(_, _, _)).map(it => it.row.first())
+    expect (parsed.source, limit, numbers)
+      == (parsed.source, limit, fitted(selected, ordinary, ranked, limit))
+  }
+
+  var roomy = Draft { limit: 1 }
+  roomy.make_room(parsed, lines, found)
+  expect roomy.limit == min(all.size, 40)
+}
