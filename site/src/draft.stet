@@ -260,15 +260,100 @@ pub fn Draft.tap_line_number(edit self, line: Int) {
 }
 
 pub fn Draft.fates(self, parsed: Program, selected: Lines, found: Support) -> List<Fate> {
+  claim result.size == parsed.lines.size
+
+  // An ordinary line that has room without the bodies has it with them.
+  claim if @ordinary_fates(parsed, selected, found.ordinary) returns plain {
+    every line in 1..=result.size {
+      if plain[line - 1].is_shown {
+        result[line - 1] == plain[line - 1]
+      } else if @is_added(found, line) {
+        result[line - 1] == :added
+      } else if plain[line - 1] == :unused and any body in found.bodies { @wants(body, line) } {
+        result[line - 1] is :supporting | :cut
+      } else {
+        result[line - 1] == plain[line - 1]
+      }
+    }
+  }
+
+  claim if result.has(:cut) and @ordinary_fates(parsed, selected, found.ordinary) returns plain {
+    if plain.has(:cut) { fitting.shown_count(result) >= @limit }
+  }
+
+  claim if @added_functions.is_empty() and result.has(:supporting) {
+    fitting.shown_count(result) <= @limit
+  }
+
+  claim every line in 1..=result.size {
+    if result[line - 1] == :supporting and not found.ordinary.has(line) {
+      fitting.shown_count(result) <= @limit and @is_in_whole_body(found.bodies, line, result)
+    }
+  }
+
   // A function that was ticked comes on top of the ordinary lines, so that it can't push one out.
-  ticked =
-    found.bodies.filter(body => @added_functions.has(body.first)).flat_map(body => @share(body))
-  base = fitting.showing(@ordinary_fates(parsed, selected, found.ordinary), ticked, :added)
-  fitting.add_bodies(base, found.bodies.map(body => @share(body)), @limit)
+  ordinary = @ordinary_fates(parsed, selected, found.ordinary)
+  @with_bodies(fitting.showing(ordinary, @ticked_lines(found.bodies), :added), found.bodies)
+}
+
+// This is `fitting.add_bodies`, for the lines that haven't been unticked.
+fn Draft.with_bodies(self, fates: [Fate], all: [Body]) -> List<Fate> {
+  proved require not fates.has(:cut) or fitting.shown_count(fates) >= @limit
+
+  claim result.size == fates.size
+  claim fitting.shown_count(fates)
+    <= fitting.shown_count(result)
+    <= max(@limit, fitting.shown_count(fates))
+  claim every line in 1..=fates.size {
+    if fates[line - 1] == :unused and any body in all { @wants(body, line) } {
+      result[line - 1] is :supporting | :cut
+    } else {
+      result[line - 1] == fates[line - 1]
+    }
+  }
+
+  claim every line in 1..=fates.size {
+    if result[line - 1].is_shown and not fates[line - 1].is_shown {
+      fitting.shown_count(result) <= @limit and @is_in_whole_body(all, line, result)
+    }
+  }
+
+  shares = all.map(body => @share(body))
+  prove every k in 0..all.size {
+    every line: Int { shares[k].has(line) == @wants(all[k], line) }
+  }
+
+  prove every line: Int {
+    (any share in shares { share.has(line) }) == any body in all { @wants(body, line) }
+  }
+
+  fitting.add_bodies(fates, shares, @limit)
+}
+
+// Whether a function wants this line, and it and every nearer one have all the lines that they
+// want.
+spec fn Draft.is_in_whole_body(self, all: [Body], line: Int, fates: [Fate]) -> Bool {
+  any k in 0..all.size {
+    @wants(all[k], line) and every j in 0..=k {
+      every i in 0..fates.size {
+        if @wants(all[j], i + 1) { fates[i].is_shown }
+      }
+    }
+  }
+}
+
+fn Draft.ticked_lines(self, all: [Body]) -> List<Int> {
+  claim every line: Int {
+    result.has(line) == any body in all { @added_functions.has(body.first) and @wants(body, line) }
+  }
+
+  all.filter(body => @added_functions.has(body.first)).flat_map(body => @share(body))
 }
 
 // The lines of a function that haven't been unticked.
 fn Draft.share(self, body: Body) -> List<Int> {
+  claim every line: Int { result.has(line) == @wants(body, line) }
+
   if @removed_functions.has(body.first) { return [] }
   body.lines.filter(line => not @removed.has(line))
 }
@@ -340,48 +425,88 @@ pub fn Draft.compose(self, parsed: Program, span: Span, found: Support) -> Messa
   // So are the lines that were added by hand. Any other line that's there is an optional one, or
   // is needed by a function.
   claim every line in 1..=parsed.lines.size {
-    if not @is_optional(parsed, span, found.ordinary, line)
-        and not @is_for_body(parsed, span, found, line) {
-      result.shows(line) == (parsed.is_on_line(span, line) or @added.has(line))
+    if not @is_optional(parsed, span, found, line) and not @is_for_body(parsed, span, found, line) {
+      result.shows(line) == (parsed.is_on_line(span, line) or @is_added(found, line))
     }
   }
 
   // An optional line is never kept while a nearer one is cut.
   claim every far in 1..=parsed.lines.size {
     every near in 1..=parsed.lines.size {
-      if @is_optional(parsed, span, found.ordinary, far)
-          and @is_optional(parsed, span, found.ordinary, near)
+      if @is_optional(parsed, span, found, far)
+          and @is_optional(parsed, span, found, near)
           and fitting.is_nearer(near, far, parsed.lines_of(span)) {
         result.shows(near) or not result.shows(far)
       }
     }
   }
 
-  // One is kept only within the limit, and cut only if there's no room.
+  // One is cut only if there's no room, and kept only within the limit, unless a function was
+  // ticked.
   claim every line in 1..=parsed.lines.size {
-    if @is_optional(parsed, span, found.ordinary, line) {
-      if result.shows(line) { result.line_count() <= @limit } else { result.line_count() >= @limit }
+    if @is_optional(parsed, span, found, line) {
+      if result.shows(line) {
+        result.line_count() <= @limit or not @added_functions.is_empty()
+      } else {
+        result.line_count() >= @limit
+      }
+    }
+  }
+
+  // A line is there for a body only within the limit, and only with the whole of that function and
+  // of every nearer one, apart from what was unticked.
+  claim every line in 1..=parsed.lines.size {
+    if @is_for_body(parsed, span, found, line) and result.shows(line) {
+      result.line_count() <= @limit and any k in 0..found.bodies.size {
+        @wants(found.bodies[k], line) and every j in 0..=k {
+          every other in 1..=parsed.lines.size {
+            if @wants(found.bodies[j], other) { result.shows(other) }
+          }
+        }
+      }
     }
   }
 
   message.compose(parsed, span, @fates(parsed, parsed.lines_of(span), found), @wording)
 }
 
-// A supporting line outside the selection, which the writer has neither added nor removed.
-spec fn Draft.is_optional(self, parsed: Program, span: Span, supporting: [Int], line: Int) -> Bool {
-  supporting.has(line)
+// Whatever line a message would have if no function came with its body, it still has when they do.
+pub proof fn bodies_push_nothing_out(draft: Draft, parsed: Program, span: Span, found: Support) {
+  require span.start <= parsed.source.size
+
+  claim if draft.compose(parsed, span, Support { ordinary: found.ordinary }) returns without {
+    if draft.compose(parsed, span, found) returns sent {
+      every line in 1..=parsed.lines.size { sent.shows(line) or not without.shows(line) }
+    }
+  }
+}
+
+// Whether a function needs this line, and neither has been unticked.
+spec fn Draft.wants(self, body: Body, line: Int) -> Bool {
+  body.lines.has(line) and not @removed.has(line) and not @removed_functions.has(body.first)
+}
+
+// By its own tick, or by its function's.
+spec fn Draft.is_added(self, found: Support, line: Int) -> Bool {
+  @added.has(line)
+    or any body in found.bodies { @added_functions.has(body.first) and @wants(body, line) }
+}
+
+// An ordinary supporting line outside the selection, which the writer has neither added nor
+// removed.
+spec fn Draft.is_optional(self, parsed: Program, span: Span, found: Support, line: Int) -> Bool {
+  found.ordinary.has(line)
     and not parsed.is_on_line(span, line)
-    and not @added.has(line)
+    and not @is_added(found, line)
     and not @removed.has(line)
 }
 
-// A line that only a function's body needs, which the writer has neither added nor removed.
+// The same, for a line that only a function's body needs.
 spec fn Draft.is_for_body(self, parsed: Program, span: Span, found: Support, line: Int) -> Bool {
-  (any body in found.bodies { body.lines.has(line) })
+  (any body in found.bodies { @wants(body, line) })
     and not found.ordinary.has(line)
     and not parsed.is_on_line(span, line)
-    and not @added.has(line)
-    and not @removed.has(line)
+    and not @is_added(found, line)
 }
 
 pub fn Draft.remove_line(edit self, line: Int) {
@@ -397,7 +522,9 @@ pub fn Draft.add_line(edit self, parsed: Program, line: Int) {
   // A line that's ticked is shown.
   claim if ladder(parsed, @anchor) returns widths and widths.get(@rung) is some(rung) {
     if support.gather(parsed, rung.span) returns found {
-      @fates(parsed, parsed.lines_of(rung.span), found).get(line - 1)?.is_shown == true
+      if @fates(parsed, parsed.lines_of(rung.span), found) returns after {
+        after.get(line - 1)?.is_shown == true
+      }
     }
   }
 
@@ -432,5 +559,9 @@ pub fn Draft.add_function(edit self, parsed: Program, selected: Lines, found: Su
 
   @removed.retain(line => not body.lines.has(line))
   @removed_functions.retain(other => other != body.first)
-  if not body.is_shown(@fates(parsed, selected, found)) { @added_functions.push(body.first) }
+  if body.is_shown(@fates(parsed, selected, found)) { return }
+  @added_functions.push(body.first)
+  prove if found.bodies.has(body) {
+    every line in body.lines { @is_added(found, line) }
+  }
 }

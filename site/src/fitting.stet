@@ -69,6 +69,8 @@ pub fn fit(line_count: Size, wishes: Wishes) -> List<Fate> {
 // Gives the room that `fates` leave to the functions' bodies. Each share has the numbers of one
 // function's lines, and the nearest function comes first.
 pub fn add_bodies(fates: [Fate], shares: [List<Int>], limit: Int) -> List<Fate> {
+  proved require not fates.has(:cut) or shown_count(fates) >= limit
+
   claim result.size == fates.size
 
   // A body takes nothing from any other line, and a line of one is left out only by being cut.
@@ -81,26 +83,61 @@ pub fn add_bodies(fates: [Fate], shares: [List<Int>], limit: Int) -> List<Fate> 
   }
 
   // A line gets in only with the whole of a share, and of every nearer one.
-  claim if not fates.has(:cut) or shown_count(fates) >= limit {
-    every i in 0..fates.size {
-      if result[i].is_shown and not fates[i].is_shown {
-        any k in 0..shares.size {
-          shares[k].has(i + 1) and every j in 0..=k { is_whole(shares[j], result) }
-        }
+  claim every i in 0..fates.size {
+    if result[i].is_shown and not fates[i].is_shown {
+      any k in 0..shares.size {
+        shares[k].has(i + 1) and every j in 0..=k { is_whole(shares[j], result) }
       }
     }
   }
 
-  var fitted = fates.list()
-  for share in shares {
-    wider = showing(fitted, share, :supporting)
+  // It adds a share only within the limit, and stops only at one that would go over it.
+  claim shown_count(fates) <= shown_count(result) <= max(limit, shown_count(fates))
+  claim every i in 0..fates.size {
+    if result[i].is_shown and not fates[i].is_shown { shown_count(result) <= limit }
+  }
+
+  claim every k in 0..shares.size {
+    if not is_whole(shares[k], result) and every j in 0..k { is_whole(shares[j], result) } {
+      shown_count(result) + missing_count(shares[k], result) > limit
+    }
+  }
+
+  var fitted = fates.list(), kept = 0
+  while kept < shares.size {
+    invariant 0 <= kept <= shares.size and fitted.size == fates.size
+    invariant shown_count(fates) <= shown_count(fitted) <= max(limit, shown_count(fates))
+    invariant identical(fitted, fates.list()) or shown_count(fitted) <= limit
+    invariant every j in 0..kept { is_whole(shares[j], fitted) }
+    invariant every i in 0..fates.size {
+      fitted[i] == fates[i]
+        or (fates[i] == :unused
+          and fitted[i] == :supporting
+          and any k in 0..kept { shares[k].has(i + 1) })
+    }
+
+    wider = showing(fitted, shares[kept], :supporting)
     if shown_count(wider) > limit { break }
     fitted = wider
+    kept += 1
+  }
+
+  marking_cut(fitted, shares)
+}
+
+fn marking_cut(fates: [Fate], shares: [List<Int>]) -> List<Fate> {
+  claim result.size == fates.size and shown_count(result) == shown_count(fates)
+  claim every i in 0..fates.size {
+    if fates[i] == :unused and any share in shares { share.has(i + 1) } {
+      result[i] == :cut
+    } else {
+      result[i] == fates[i]
+    }
   }
 
   wanted = Set.of(shares.flat_map(share => copy share))
   List.filled_by(fates.size, index => {
-    if fitted[index] == :unused and wanted.has(index + 1) { Fate.cut } else { fitted[index] }
+    if fates[index] == :unused and wanted.has(index + 1) { Fate.cut } else { fates[index] }
   })
 }
 
@@ -110,11 +147,38 @@ pub spec fn is_whole(share: [Int], fates: [Fate]) -> Bool {
   }
 }
 
+spec fn missing_count(share: [Int], fates: [Fate]) -> Int {
+  range_list(0, fates.size).count(i => share.has(i + 1) and not fates[i].is_shown)
+}
+
 // Gives a fate to those of these lines that aren't shown yet.
 pub fn showing(fates: [Fate], lines: [Int], fate: Fate) -> List<Fate> {
-  List.filled_by(fates.size, index => {
-    if not fates[index].is_shown and lines.has(index + 1) { fate } else { fates[index] }
-  })
+  proved require fate.is_shown
+
+  claim result.size == fates.size
+  claim every i in 0..fates.size {
+    result[i] == if not fates[i].is_shown and lines.has(i + 1) { fate } else { fates[i] }
+  }
+
+  claim shown_count(result) == shown_count(fates) + missing_count(lines, fates)
+  claim (shown_count(result) == shown_count(fates)) == is_whole(lines, fates)
+
+  var wider = fates.list()
+  for index, old_fate in fates {
+    invariant wider.size == fates.size
+    invariant every i in 0..fates.size {
+      wider[i]
+        == if i < index and not fates[i].is_shown and lines.has(i + 1) { fate } else { fates[i] }
+    }
+
+    invariant shown_count(wider)
+      == shown_count(fates)
+        + range_list(0, index).count(i => lines.has(i + 1) and not fates[i].is_shown)
+
+    if not old_fate.is_shown and lines.has(index + 1) { wider[index] = fate }
+  }
+
+  wider
 }
 
 pub fn shown_count(fates: [Fate]) -> Int {
