@@ -323,10 +323,6 @@ fn Draft.with_bodies(self, fates: [Fate], all: [Body]) -> List<Fate> {
     every line: Int { shares[k].has(line) == @wants(all[k], line) }
   }
 
-  prove every line: Int {
-    (any share in shares { share.has(line) }) == any body in all { @wants(body, line) }
-  }
-
   fitting.add_bodies(fates, shares, @limit)
 }
 

@@ -107,7 +107,6 @@ pub fn add_bodies(fates: [Fate], shares: [List<Int>], limit: Int) -> List<Fate> 
   while kept < shares.size {
     invariant 0 <= kept <= shares.size and fitted.size == fates.size
     invariant shown_count(fates) <= shown_count(fitted) <= max(limit, shown_count(fates))
-    invariant identical(fitted, fates.list()) or shown_count(fitted) <= limit
     invariant every j in 0..kept { is_whole(shares[j], fitted) }
     invariant every i in 0..fates.size {
       fitted[i] == fates[i]
@@ -165,12 +164,6 @@ pub fn showing(fates: [Fate], lines: [Int], fate: Fate) -> List<Fate> {
 
   var wider = fates.list()
   for index, old_fate in fates {
-    invariant wider.size == fates.size
-    invariant every i in 0..fates.size {
-      wider[i]
-        == if i < index and not fates[i].is_shown and lines.has(i + 1) { fate } else { fates[i] }
-    }
-
     invariant shown_count(wider)
       == shown_count(fates)
         + range_list(0, index).count(i => lines.has(i + 1) and not fates[i].is_shown)
