@@ -814,3 +814,18 @@ test "a body with no braces is a body too, above or below" {
   expect found.ordinary == [header]
   expect found.bodies.map(body => body.lines) == [[header, header + 1, header + 2]]
 }
+
+const function_scraps = `( ) ( ) { } { } f f f( f(a) a a, ; . : :: = => -> | || < > [ ] & * "f" function func fun fn class new this super do while else constructor init extends async val`
+
+test "functions can be gathered from any jumble of them" (picks: List<u8>, language: Language) {
+  words = function_scraps.words().list().map(word => "{word} ") + ["\n", "\n  "]
+  jumble = picks.map(pick => words[pick % words.size]).join("")
+  for source in [jumble, "function f() \{}\nclass A \{ void f() \{}\n{jumble}"] {
+    parsed = Program(source, language)
+    for line in 1..=parsed.lines.size {
+      found = gather(parsed, parsed.span_of(Lines { first: line, last: line }))
+      expect found.bodies.all(body => body.lines.all(other => found.reasons.has(other)))
+      expect found.reasons.keys().all(other => 1 <= other <= parsed.lines.size and other != line)
+    }
+  }
+}
