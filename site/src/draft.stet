@@ -532,7 +532,7 @@ pub fn Draft.add_line(edit self, parsed: Program, line: Int) {
 
 // The lines outside the function go too, unless something else needs them.
 pub fn Draft.remove_function(edit self, body: Body) {
-  // By the claims of `compose`, this keeps its lines out of the message.
+  // By the claims of `compose`, this keeps its own lines out of the message.
   claim @removed_functions.has(body.first)
   claim every line in body.lines {
     if body.extent.has(line) { @removed.has(line) and not @added.has(line) }

@@ -45,7 +45,7 @@ pub fn gather(parsed: Program, span: Span) -> Support {
   }
 
   search.finish(parsed)
-  var reasons = copy search.found
+  var reasons = replace(edit search.found, Map())
   reasons.retain((line, _) => not selected.has(line))
   ordinary = reasons.keys()
   called = bodies.gather(parsed, selected, search.calls, edit reasons)
