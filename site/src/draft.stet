@@ -125,7 +125,12 @@ pub fn Draft.advice(self, parsed: Program) -> Text {
 }
 
 spec fn Draft.has_no_selection(self) -> Bool {
-  @anchor is none and @rung == 0 and not @is_adjusted()
+  @anchor is none
+    and @rung == 0
+    and @added.is_empty()
+    and @removed.is_empty()
+    and @added_functions.is_empty()
+    and @removed_functions.is_empty()
 }
 
 pub fn Draft.is_adjusted(self) -> Bool {
