@@ -1,5 +1,6 @@
 // A pasted program, and all that's worked out from it before anything is selected.
 import json { Json }
+import ./bracket_lines
 import ./brackets
 import ./calls { Call }
 import ./functions { Function }
@@ -30,6 +31,7 @@ pub type Program {
   pub readonly language: Language,
   pub readonly lines: List<Text>,
   pub readonly line_starts: List<Int>,
+  pub readonly bracket_lines: Set<Int>,
   pub readonly tokens: List<Token>,
   pub readonly outline: Outline,
   pub readonly functions: List<Function>,
@@ -40,6 +42,9 @@ pub type Program {
   // The lines are the source, cut at each line end, and each begins where the one before it ended.
   claim @lines == @source.parts('\n') and @line_starts.size == @lines.size
   claim every i in 0..@lines.size { @line_starts[i] == size_with_line_ends(@lines[..i]) }
+  claim every line in 1..=@lines.size {
+    @bracket_lines.has(line) == bracket_lines.is_bracket_line(@lines[line - 1])
+  }
   claim tokens.are_in_order(@tokens) and tokens.are_in_order(@outline.code)
   claim every token in @tokens {
     if token.kind == :comment { @outline.comments.has(token) } else { @outline.code.has(token) }
@@ -74,6 +79,7 @@ pub fn Program.new(pasted: Str, language: Language) -> Program {
     language,
     lines,
     line_starts,
+    bracket_lines: bracket_lines.find(lines),
     tokens: found,
     outline: parsed,
     functions: defined,
