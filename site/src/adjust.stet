@@ -46,7 +46,7 @@ view WhatWasCut() {
 
   <div role="status">
     <small>
-      if fitting.shown_count(state.fates) > state.current.limit {
+      if fitting.room_taken(state.fates, state.parsed.bracket_lines) > state.current.limit {
         "It's longer, since lines you chose always stay."
       } else if @count > 0 {
         "{@count.with_noun("distant line was", "distant lines were")} cut to fit."

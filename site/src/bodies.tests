@@ -26,23 +26,23 @@ test "a called function comes with its body, which is cut whole" {
   expect copied_lines(tab) == [1, 2, 3, 4, 5, 7, 8, 11, 12, 13]
   expect tab.texts(css(".choice small"))[4..]
     == ["selected", "declares average", "in average", "in average", "in average", "in average"]
-  expect copied_at(tab, 9) == [1, 2, 3, 4, 5, 7]
+  expect copied_at(tab, 8) == [1, 2, 3, 4, 5, 7]
 }
 
 test "a function that's cut is named, and Make room brings it back" {
   tab = ask_about(5, averaging)
   expect not tab.is_visible("Make room") and tab.count(css(".cut-functions")) == 0
-  tab.type(css("#limit"), "9")
+  tab.type(css("#limit"), "8")
   expect tab.texts(css(".limit small"))
     == ["4 distant lines were cut to fit.", "Function cut: average"]
   tab.click("Make room")
-  expect tab.is_visible("At most 10 lines") and tab.is_visible("Nothing had to be cut.")
+  expect tab.is_visible("At most 9 lines") and tab.is_visible("Nothing had to be cut.")
   expect not tab.is_visible("Make room")
   expect copied_lines(tab) == [1, 2, 3, 4, 5, 7, 8, 11, 12, 13]
 }
 
 test "Make room stops at 40, though a longer function is still cut" {
-  tab = ask_about(1, "f();\nfunction f() \{\n{"g();\n".repeat(38)}}")
+  tab = ask_about(1, "f();\nfunction f() \{\n{"g();\n".repeat(39)}}")
   tab.click("Make room")
   expect tab.is_visible("At most 40 lines") and tab.is_visible("Function cut: f")
   expect not tab.is_visible("Make room") and copied_lines(tab) == [1, 2]
@@ -76,8 +76,8 @@ const arranging = """
 test "a call may change what it's passed, and the functions that it calls come in turn" {
   tab = ask_about(13, arranging)
   expect copied_lines(tab) == [2, 3, 4, 5, 6, 7, 8, 9, 10, 11, 12, 13]
-  expect copied_at(tab, 11) == [7, 8, 9, 10, 11, 12, 13]
-  expect copied_at(tab, 6) == [7, 10, 11, 12, 13]
+  expect copied_at(tab, 9) == [7, 8, 9, 10, 11, 12, 13]
+  expect copied_at(tab, 5) == [7, 10, 11, 12, 13]
 }
 
 const scoring = """
@@ -137,16 +137,16 @@ const big_and_small = """
 test "once a function is cut, so is a more distant one that would fit" {
   tab = ask_about(11, big_and_small)
   expect copied_lines(tab) == [1, 2, 3, 4, 5, 6, 7, 8, 9, 10, 11]
-  expect copied_at(tab, 8) == [1, 6, 9, 10, 11]
+  expect copied_at(tab, 7) == [1, 6, 9, 10, 11]
   expect tab.is_visible("Functions cut: big, small")
-  expect copied_at(tab, 10) == [1, 2, 3, 4, 5, 6, 9, 10, 11]
+  expect copied_at(tab, 8) == [1, 2, 3, 4, 5, 6, 9, 10, 11]
   expect tab.is_visible("Function cut: small")
 }
 
 test "a body's line is ticked and unticked like any other" {
   tab = ask_about(5, averaging)
   tab.click(css("#keep-8"))
-  expect copied_at(tab, 9) == [1, 2, 3, 4, 5, 7, 11, 12, 13]
+  expect copied_at(tab, 8) == [1, 2, 3, 4, 5, 7, 11, 12, 13]
   expect copied_at(tab, 6) == [1, 2, 3, 4, 5, 7]
   tab.click(css("#keep-12"))
   expect copied_lines(tab) == [2, 3, 4, 5, 7, 12]
@@ -156,7 +156,7 @@ fn tick(tab: BrowserTab, name: Str) { tab.click(css(".function-choice code", tex
 
 test "a function's tick takes out all of its lines, and puts them back" {
   tab = ask_about(11, big_and_small)
-  tab.type(css("#limit"), "10")
+  tab.type(css("#limit"), "8")
   expect tab.texts(css(".function-choice")) == ["big lines 1-5", "small lines 6-8, cut to fit"]
   tick(tab, "big")
   expect copied_lines(tab) == [6, 7, 8, 9, 10, 11]
@@ -202,7 +202,7 @@ test "the functions and Make room fit a phone, however long their names are" {
   name = "calculate{"AverageScore".repeat(5)}"
   tab = ask_about(5, averaging.replace("average", name))
   tab.resize(360, 740)
-  tab.type(css("#limit"), "9")
+  tab.type(css("#limit"), "8")
   expect tab.is_visible("Make room") and tab.is_visible("Function cut: {name}")
   for part in ["html", ".limit", ".functions"] { expect not tab.overflows_horizontally(css(part)) }
 }

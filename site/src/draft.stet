@@ -25,7 +25,7 @@ pub data Draft {
   // How many times the selection has been widened.
   rung: Int = 0,
   wording: Wording = Wording {},
-  // The most lines of code that the excerpt should have.
+  // The most lines of code that the excerpt should have, not counting bracket lines.
   limit: Int = 12,
   // The numbers of the lines that were put in or taken out by hand.
   added: List<Int> = [],
@@ -283,32 +283,34 @@ pub fn Draft.fates(self, parsed: Program, selected: Lines, found: Support) -> Li
   }
 
   claim if result.has(:cut) and @ordinary_fates(parsed, selected, found.ordinary) returns plain {
-    if plain.has(:cut) { fitting.shown_count(result) >= @limit }
+    if plain.has(:cut) { fitting.room_taken(result, parsed.bracket_lines) >= @limit }
   }
 
   claim if @added_functions.is_empty() and result.has(:supporting) {
-    fitting.shown_count(result) <= @limit
+    fitting.room_taken(result, parsed.bracket_lines) <= @limit
   }
 
   claim every line in 1..=result.size {
     if result[line - 1] == :supporting and not found.ordinary.has(line) {
-      fitting.shown_count(result) <= @limit and @is_in_whole_body(found.bodies, line, result)
+      fitting.room_taken(result, parsed.bracket_lines) <= @limit
+        and @is_in_whole_body(found.bodies, line, result)
     }
   }
 
   // A function that was ticked comes on top of the ordinary lines, so that it can't push one out.
   ordinary = @ordinary_fates(parsed, selected, found.ordinary)
-  @with_bodies(fitting.showing(ordinary, @ticked_lines(found.bodies), :added), found.bodies)
+  ticked = fitting.showing(ordinary, @ticked_lines(found.bodies), :added)
+  @with_bodies(ticked, found.bodies, parsed.bracket_lines)
 }
 
 // This is `fitting.add_bodies`, for the lines that haven't been unticked.
-fn Draft.with_bodies(self, fates: [Fate], all: [Body]) -> List<Fate> {
-  proved require not fates.has(:cut) or fitting.shown_count(fates) >= @limit
+fn Draft.with_bodies(self, fates: [Fate], all: [Body], free: Set<Int>) -> List<Fate> {
+  proved require not fates.has(:cut) or fitting.room_taken(fates, free) >= @limit
 
   claim result.size == fates.size
-  claim fitting.shown_count(fates)
-    <= fitting.shown_count(result)
-    <= max(@limit, fitting.shown_count(fates))
+  claim fitting.room_taken(fates, free)
+    <= fitting.room_taken(result, free)
+    <= max(@limit, fitting.room_taken(fates, free))
   claim every line in 1..=fates.size {
     if fates[line - 1] == :unused and any body in all { @wants(body, line) } {
       result[line - 1] is :supporting | :cut
@@ -319,7 +321,7 @@ fn Draft.with_bodies(self, fates: [Fate], all: [Body]) -> List<Fate> {
 
   claim every line in 1..=fates.size {
     if result[line - 1].is_shown and not fates[line - 1].is_shown {
-      fitting.shown_count(result) <= @limit and @is_in_whole_body(all, line, result)
+      fitting.room_taken(result, free) <= @limit and @is_in_whole_body(all, line, result)
     }
   }
 
@@ -328,7 +330,7 @@ fn Draft.with_bodies(self, fates: [Fate], all: [Body]) -> List<Fate> {
     every line: Int { shares[k].has(line) == @wants(all[k], line) }
   }
 
-  fitting.add_bodies(fates, shares, @limit)
+  fitting.add_bodies(fates, shares, @limit, free)
 }
 
 // Whether a function wants this line, and it and every nearer one have all the lines that they
@@ -386,16 +388,12 @@ fn Draft.ordinary_fates(self, parsed: Program, selected: Lines, supporting: [Int
     }
   }
 
-  claim if result.has(:supporting) { fitting.shown_count(result) <= @limit }
-  claim if result.has(:cut) { fitting.shown_count(result) >= @limit }
+  claim if result.has(:supporting) { fitting.room_taken(result, parsed.bracket_lines) <= @limit }
+  claim if result.has(:cut) { fitting.room_taken(result, parsed.bracket_lines) >= @limit }
 
   wanted = supporting.filter(line => not @removed.has(line))
-  fitting.fit(parsed.lines.size, Wishes {
-    selected,
-    added: @added,
-    supporting: wanted,
-    limit: @limit,
-  })
+  wishes = Wishes { selected, added: @added, supporting: wanted, limit: @limit }
+  fitting.fit(parsed.lines.size, wishes, parsed.bracket_lines)
 }
 
 // Sets the limit to the least at which nothing is cut, or else to the most that it can be.
@@ -447,9 +445,9 @@ pub fn Draft.compose(self, parsed: Program, span: Span, found: Support) -> Messa
   claim every line in 1..=parsed.lines.size {
     if @is_optional(parsed, span, found, line) {
       if result.shows(line) {
-        result.line_count() <= @limit or not @added_functions.is_empty()
+        result.room_taken() <= @limit or not @added_functions.is_empty()
       } else {
-        result.line_count() >= @limit
+        result.room_taken() >= @limit
       }
     }
   }
@@ -458,7 +456,7 @@ pub fn Draft.compose(self, parsed: Program, span: Span, found: Support) -> Messa
   // of every nearer one, apart from what was unticked.
   claim every line in 1..=parsed.lines.size {
     if @is_for_body(parsed, span, found, line) and result.shows(line) {
-      result.line_count() <= @limit and any k in 0..found.bodies.size {
+      result.room_taken() <= @limit and any k in 0..found.bodies.size {
         @wants(found.bodies[k], line) and every j in 0..=k {
           every other in 1..=parsed.lines.size {
             if @wants(found.bodies[j], other) { result.shows(other) }

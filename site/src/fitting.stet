@@ -1,4 +1,5 @@
-// Decides which lines go in the excerpt. In these lists, line 1 is at index 0.
+// Decides which lines go in the excerpt. In these lists, line 1 is at index 0. `free` has the
+// numbers of the lines that don't count toward the limit, which are the bracket lines.
 import ./program { Lines }
 
 pub table Fate | is_shown: Bool {
@@ -17,7 +18,7 @@ claim every fate: Fate { fate.is_shown == (fate is not :cut | :unused) }
 // What the writer has asked for. The lists hold line numbers.
 pub data Wishes { selected: Lines, added: List<Int>, supporting: List<Int>, limit: Int }
 
-pub fn fit(line_count: Size, wishes: Wishes) -> List<Fate> {
+pub fn fit(line_count: Size, wishes: Wishes, free: Set<Int>) -> List<Fate> {
   claim result.size == line_count
 
   // The selected lines always stay, whatever the limit, and so do those that were added by hand.
@@ -51,25 +52,48 @@ pub fn fit(line_count: Size, wishes: Wishes) -> List<Fate> {
   }
 
   // It cuts as many as it must, and no more.
-  claim if result.has(:supporting) { shown_count(result) <= wishes.limit }
-  claim if result.has(:cut) { shown_count(result) >= wishes.limit }
+  claim if result.has(:supporting) { room_taken(result, free) <= wishes.limit }
+  claim if result.has(:cut) { room_taken(result, free) >= wishes.limit }
 
-  var fates = List.filled_by(line_count, index => fate_without_room(index + 1, wishes))
-  var shown = shown_count(fates)
-  while shown < wishes.limit and nearest_cut(fates, wishes.selected) is some(index) {
-    invariant fates.size == line_count and shown == shown_count(fates)
-
-    fates[index] = :supporting
-    shown += 1
+  // Within the limit, a free line is cut only behind a nearer line that counts.
+  claim every i in 0..line_count {
+    if result[i] == :cut and free.has(i + 1) and room_taken(result, free) <= wishes.limit {
+      any j in 0..line_count {
+        result[j] == :cut and not free.has(j + 1) and is_nearer(j + 1, i + 1, wishes.selected)
+      }
+    }
   }
 
-  fates
+  var fates = List.filled_by(line_count, index => fate_without_room(index + 1, wishes))
+  var taken = room_taken(fates, free)
+  if taken > wishes.limit { return fates }
+  while taken < wishes.limit and nearest_cut(fates, wishes.selected, free) is some(index) {
+    invariant fates.size == line_count and taken == room_taken(fates, free)
+
+    fates[index] = :supporting
+    taken += 1
+  }
+
+  with_free_lines(fates, wishes.selected, free)
+}
+
+// Brings in the free lines, as far out as the nearest line that there's no room for.
+fn with_free_lines(fates: [Fate], selected: Lines, free: Set<Int>) -> List<Fate> {
+  edge = nearest_cut(fates, selected, free)
+  List.filled_by(fates.size, index => {
+    is_past_edge = edge is some(at) and comes_before(at + 1, index + 1, selected)
+    if fates[index] == :cut and not is_past_edge and free.has(index + 1) {
+      Fate.supporting
+    } else {
+      fates[index]
+    }
+  })
 }
 
 // Gives the room that `fates` leave to the functions' bodies. Each share has the numbers of one
 // function's lines, and the nearest function comes first.
-pub fn add_bodies(fates: [Fate], shares: [List<Int>], limit: Int) -> List<Fate> {
-  proved require not fates.has(:cut) or shown_count(fates) >= limit
+pub fn add_bodies(fates: [Fate], shares: [List<Int>], limit: Int, free: Set<Int>) -> List<Fate> {
+  proved require not fates.has(:cut) or room_taken(fates, free) >= limit
 
   claim result.size == fates.size
 
@@ -91,22 +115,28 @@ pub fn add_bodies(fates: [Fate], shares: [List<Int>], limit: Int) -> List<Fate> 
     }
   }
 
-  // It adds a share only within the limit, and stops only at one that would go over it.
-  claim shown_count(fates) <= shown_count(result) <= max(limit, shown_count(fates))
+  // It adds a share only within the limit, and stops only at one that would go over it, or that
+  // needs a free line that's already been cut.
+  claim room_taken(fates, free) <= room_taken(result, free) <= max(limit, room_taken(fates, free))
   claim every i in 0..fates.size {
-    if result[i].is_shown and not fates[i].is_shown { shown_count(result) <= limit }
+    if result[i].is_shown and not fates[i].is_shown { room_taken(result, free) <= limit }
   }
 
   claim every k in 0..shares.size {
     if not is_whole(shares[k], result) and every j in 0..k { is_whole(shares[j], result) } {
-      shown_count(result) + missing_count(shares[k], result) > limit
+      room_taken(result, free) + room_needed(shares[k], result, free) > limit
+        or any i in 0..fates.size {
+          shares[k].has(i + 1) and free.has(i + 1) and fates[i] == :cut
+        }
     }
   }
 
   var fitted = fates.list(), kept = 0
   while kept < shares.size {
     invariant 0 <= kept <= shares.size and fitted.size == fates.size
-    invariant shown_count(fates) <= shown_count(fitted) <= max(limit, shown_count(fates))
+    invariant room_taken(fates, free)
+      <= room_taken(fitted, free)
+      <= max(limit, room_taken(fates, free))
     invariant every j in 0..kept { is_whole(shares[j], fitted) }
     invariant every i in 0..fates.size {
       fitted[i] == fates[i]
@@ -115,8 +145,10 @@ pub fn add_bodies(fates: [Fate], shares: [List<Int>], limit: Int) -> List<Fate> 
           and any k in 0..kept { shares[k].has(i + 1) })
     }
 
+    // A share may need no room, and it still mustn't bring back a line that was too distant.
+    if shares[kept].any(line => fates.get(line - 1) == Fate.cut) { break }
     wider = showing(fitted, shares[kept], :supporting)
-    if shown_count(wider) > limit { break }
+    if room_taken(wider, free) > limit { break }
     fitted = wider
     kept += 1
   }
@@ -125,7 +157,7 @@ pub fn add_bodies(fates: [Fate], shares: [List<Int>], limit: Int) -> List<Fate> 
 }
 
 fn marking_cut(fates: [Fate], shares: [List<Int>]) -> List<Fate> {
-  claim result.size == fates.size and shown_count(result) == shown_count(fates)
+  claim result.size == fates.size
   claim every i in 0..fates.size {
     if fates[i] == :unused and any share in shares { share.has(i + 1) } {
       result[i] == :cut
@@ -146,8 +178,9 @@ pub spec fn is_whole(share: [Int], fates: [Fate]) -> Bool {
   }
 }
 
-spec fn missing_count(share: [Int], fates: [Fate]) -> Int {
-  range_list(0, fates.size).count(i => share.has(i + 1) and not fates[i].is_shown)
+spec fn room_needed(share: [Int], fates: [Fate], free: Set<Int>) -> Int {
+  range_list(0, fates.size)
+    .count(i => share.has(i + 1) and not fates[i].is_shown and not free.has(i + 1))
 }
 
 // Gives a fate to those of these lines that aren't shown yet.
@@ -159,15 +192,8 @@ pub fn showing(fates: [Fate], lines: [Int], fate: Fate) -> List<Fate> {
     result[i] == if not fates[i].is_shown and lines.has(i + 1) { fate } else { fates[i] }
   }
 
-  claim shown_count(result) == shown_count(fates) + missing_count(lines, fates)
-  claim (shown_count(result) == shown_count(fates)) == is_whole(lines, fates)
-
   var wider = fates.list()
   for index, old_fate in fates {
-    invariant shown_count(wider)
-      == shown_count(fates)
-        + range_list(0, index).count(i => lines.has(i + 1) and not fates[i].is_shown)
-
     if not old_fate.is_shown and lines.has(index + 1) { wider[index] = fate }
   }
 
@@ -178,6 +204,18 @@ pub fn shown_count(fates: [Fate]) -> Int {
   claim result == fates.count(fate => fate is not :cut | :unused)
 
   fates.count(fate => fate.is_shown)
+}
+
+// How much of the limit the lines that are shown use up.
+pub fn room_taken(fates: [Fate], free: Set<Int>) -> Int {
+  claim result == range_list(0, fates.size).count(i => fates[i].is_shown and not free.has(i + 1))
+
+  var taken = 0
+  for index, fate in fates {
+    if fate.is_shown and not free.has(index + 1) { taken += 1 }
+  }
+
+  taken
 }
 
 // Of two lines that are as far from the selection, the earlier one counts as nearer.
@@ -191,18 +229,19 @@ spec fn distance(line: Int, selected: Lines) -> Int {
 }
 
 // The index of the line that has the first pick of any room.
-fn nearest_cut(fates: [Fate], selected: Lines) -> Int? {
+fn nearest_cut(fates: [Fate], selected: Lines, free: Set<Int>) -> Int? {
   var nearest: Int? = none
   for index, fate in fates {
-    if fate != :cut { continue }
-    if nearest is some(best) and selected.distance_to(best + 1) <= selected.distance_to(index + 1) {
-      continue
-    }
-
+    if fate != :cut or free.has(index + 1) { continue }
+    if nearest is some(best) and comes_before(best + 1, index + 1, selected) { continue }
     nearest = index
   }
 
   nearest
+}
+
+fn comes_before(line: Int, other: Int, selected: Lines) -> Bool {
+  (selected.distance_to(line), line) < (selected.distance_to(other), other)
 }
 
 fn fate_without_room(line: Int, wishes: Wishes) -> Fate {

@@ -1,6 +1,6 @@
 fn shown(limit: Int, added: List<Int> = [], supporting: List<Int> = [5, 1, 3]) -> List<Int> {
   wishes = Wishes { selected: Lines { first: 7, last: 8 }, added, supporting, limit }
-  fates = fit(10, wishes)
+  fates = fit(10, wishes, Set())
   List.filled_by(10, index => Int(index) + 1).filter(line => fates[line - 1].is_shown)
 }
 
@@ -26,7 +26,7 @@ test "distance is counted from the nearest selected line, and at a tie the earli
 // Line 7 is selected, and lines 6 and 1 support it.
 fn shown_with(shares: [List<Int>], limit: Int) -> List<Int> {
   wishes = Wishes { selected: Lines { first: 7, last: 7 }, added: [], supporting: [6, 1], limit }
-  fates = add_bodies(fit(10, wishes), shares, limit)
+  fates = add_bodies(fit(10, wishes, Set()), shares, limit, Set())
   List.filled_by(10, index => Int(index) + 1).filter(line => fates[line - 1].is_shown)
 }
 
@@ -36,6 +36,26 @@ test "a share is cut whole, with every more distant one, before any ordinary lin
   expect shown_with(shares, 5) == [1, 6, 7, 8, 9]
   expect shown_with(shares, each(4, 3)) == [1, 6, 7]
   expect shown_with(shares, 2) == [6, 7]
+}
+
+// As above, but lines 5, 3 and 2 support it, and lines 5, 2 and 9 are free.
+fn shown_with_free(limit: Int, shares: [List<Int>] = [], added: List<Int> = []) -> List<Int> {
+  wishes = Wishes { selected: Lines { first: 7, last: 7 }, added, supporting: [5, 3, 2], limit }
+  free = Set.of([5, 2, 9])
+  fates = add_bodies(fit(10, wishes, free), shares, limit, free)
+  List.filled_by(10, index => Int(index) + 1).filter(line => fates[line - 1].is_shown)
+}
+
+test "a free line stays in a full message, but not past a line that's cut, or over the limit" {
+  expect shown_with_free(2) == [2, 3, 5, 7]
+  expect shown_with_free(1) == [5, 7]
+  expect shown_with_free(1, added: [10]) == [7, 10]
+}
+
+test "a share of free lines needs no room, but doesn't bring back a line that was too distant" {
+  expect shown_with_free(1, shares: [[9]]) == [5, 7, 9]
+  expect shown_with_free(1, shares: [[2, 9]]) == [5, 7]
+  expect shown_with_free(1, shares: [[8], [9]]) == [5, 7]
 }
 
 test "a line that two functions need is counted once" {

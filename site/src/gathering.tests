@@ -85,7 +85,7 @@ test "branches are marked, unticked and cut like any supporting line" {
   ]
   tab.click(css("#keep-6"))
   expect copied_lines(tab) == [1, 2, 4, 5, 7, 8]
-  tab.type(css("#limit"), "3")
+  tab.type(css("#limit"), "2")
   expect copied_lines(tab) == [5, 7, 8]
 }
 

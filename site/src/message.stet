@@ -1,5 +1,6 @@
 // The message that goes to the group chat.
 import json { Json }
+import ./bracket_lines
 import ./excerpt { Printed }
 import ./fitting { Fate }
 import ./program { Program }
@@ -21,6 +22,13 @@ pub spec fn Message.marks(self, line: Int) -> Bool {
 
 pub spec fn Message.line_count(self) -> Int {
   @rows.map(printed => printed.row).count(row => row is :line(_, _, _))
+}
+
+// How many of its lines count toward the limit.
+pub spec fn Message.room_taken(self) -> Int {
+  @rows
+    .map(printed => printed.row)
+    .count(row => row is :line(_, text, _) and not bracket_lines.is_bracket_line(text))
 }
 
 pub spec fn Message.says(self, label: Str, words: Str) -> Bool {
@@ -63,6 +71,7 @@ pub fn compose(parsed: Program, span: Span, fates: [Fate], wording: Wording) -> 
   }
 
   claim result.line_count() == fates.count(fate => fate is not :cut | :unused)
+  claim result.room_taken() == fitting.room_taken(fates, parsed.bracket_lines)
 
   // Whatever the writer has said is there, under its own label.
   claim result.says("", wording.question)

@@ -6,7 +6,8 @@ const source = "a;\nb \{\n\n\n        c;\n        d;\ne;\nf;\ng;\n\t\t\th(x);  \
 
 fn written(parsed: Program, span: Span, wording: Wording = Wording {}) -> Text {
   wishes = Wishes { selected: parsed.lines_of(span), added: [], supporting: [2, 5, 6], limit: 9 }
-  compose(parsed, span, fitting.fit(parsed.lines.size, wishes), wording).text()
+  compose(parsed, span, fitting.fit(parsed.lines.size, wishes, parsed.bracket_lines), wording)
+    .text()
 }
 
 test "a message has its labels, the original numbers, and a marker for every gap" {

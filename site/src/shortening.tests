@@ -4,10 +4,12 @@ import ./language { Language }
 import ./program { Lines, Program }
 import ./support
 
-// A ~ stands for the name.
+// A ~ stands for the name. A header that doesn't end with a brace has one on the next line.
 table Dialect | language: Language | header: Str               | closer: Str | variable: Str {
   c           | :c                 | `int ~(int n) {`          | "}"         | "int ~ = 1;"
   csharp      | :csharp            | `static int ~(int n) {`   | "}"         | "int ~ = 1;"
+  allman_c    | :c                 | `int ~(int n)`            | "}"         | "int ~ = 1;"
+  allman_cs   | :csharp            | `static int ~(int n)`     | "}"         | "int ~ = 1;"
   dart        | :dart              | `int ~(int n) async {`    | "}"         | "var ~ = 1;"
   go          | :go                | `func ~(n int) int {`     | "}"         | "var ~ = 1"
   java        | :java              | `int ~(int n) throws A {` | "}"         | "int ~ = 1;"
@@ -27,9 +29,9 @@ type Definitions = List<Definition> where it.size <= 3
 // Each of these calls is on a line that changes the selected variable.
 type Calls = List<Name> where it.size <= 2
 
-// A function as it was written. `lines` has its header first, and ends with the globals that it
+// A function as it was written. `lines` has the lines after its header, and the globals that it
 // reads.
-data Written { name: Name, lines: List<Int> = [], calls: List<(Name, Int)> = [] }
+data Written { name: Name, header: List<Int>, lines: List<Int> = [], calls: List<(Name, Int)> = [] }
 
 data Sketch { dialect: Dialect, lines: List<Text> = [], functions: List<Written> = [] }
 
@@ -38,10 +40,20 @@ fn Sketch.write(edit self, text: Str) -> Int {
   @lines.size
 }
 
+fn Sketch.write_header(edit self, name: Str) -> List<Int> {
+  header = @dialect.header.replace("~", name)
+  if header.ends_with(`{`) { [@write(header)] } else { [@write(header), @write(`{`)] }
+}
+
+// How many of these lines count toward the limit.
+fn Sketch.cost(self, lines: [Int]) -> Int {
+  lines.count(line => @lines[line - 1] is not `{` | "}" | "};")
+}
+
 // The globals are declared on the first lines.
 fn Sketch.define(edit self, definition: Definition) {
-  var function = Written { name: definition.name }, globals = List<Int>()
-  function.lines.push(@write(@dialect.header.replace("~", definition.name.name)))
+  header = @write_header(definition.name.name)
+  var function = Written { name: definition.name, header }, globals = List<Int>()
   for deed in definition.deeds {
     line = @write(match deed {
       :call(name) => "show({name.name}(1));"
@@ -78,12 +90,17 @@ fn Sketch.ranked(self, direct: [(Name, Int)], selected: Int) -> List<Written> {
   found
 }
 
-fn fitted(selected: Int, ordinary: [Int], ranked: [Written], limit: Int) -> List<Int> {
-  nearest = ordinary.sorted_by(line => ((line - selected).abs(), line))
-  var kept = Set.of(nearest.first_items(limit - 1) + [selected])
+fn Sketch.fitted(self, selected: Int, ordinary: [Int], ranked: [Written], limit: Int) -> List<Int> {
+  var kept = Set.of([selected])
+  for line in ordinary.sorted_by(line => ((line - selected).abs(), line)) {
+    if @cost(kept.keys() + [line]) > limit { break }
+    kept.add(line)
+  }
+
   for function in ranked {
-    wider = Set.of(kept.keys() + function.lines)
-    if wider.size > limit { break }
+    if function.header.any(line => ordinary.has(line) and not kept.has(line)) { break }
+    wider = Set.of(kept.keys() + function.header + function.lines)
+    if @cost(wider.keys()) > limit { break }
     kept = wider
   }
 
@@ -101,7 +118,7 @@ test "a message has the lines that the rules give it, at every limit" (
   var sketch = Sketch { dialect }
   for global in Global.all { _ = sketch.write(dialect.variable.replace("~", global.name)) }
   for definition in above { sketch.define(definition) }
-  var ordinary: List<Int> = [sketch.write(dialect.header.replace("~", "main"))]
+  var ordinary = sketch.write_header("main")
   ordinary.push(sketch.write(`while (ready) {`))
   var direct = before.map(name => (name, sketch.write("answer += {name.name}(1);")))
   selected = sketch.write("show(answer);")
@@ -112,9 +129,9 @@ test "a message has the lines that the rules give it, at every limit" (
   ordinary += direct.map(call => call.1)
   ordinary += sketch.functions
     .filter(it => direct.any(call => call.0 == it.name))
-    .map(it => it.lines[0])
+    .flat_map(it => it.header)
   ranked = sketch.ranked(direct, selected)
-  all = fitted(selected, ordinary, ranked, 99)
+  all = sketch.fitted(selected, ordinary, ranked, 99)
 
   parsed = Program(sketch.lines.join("\n"), dialect.language)
   lines = Lines { first: selected, last: selected }
@@ -123,10 +140,10 @@ test "a message has the lines that the rules give it, at every limit" (
     sent = Draft { limit }.compose(parsed, parsed.span_of(lines), found)
     numbers = sent.rows.filter(it => it.row is :line(_, _, _)).map(it => it.row.first())
     expect (parsed.source, limit, numbers)
-      == (parsed.source, limit, fitted(selected, ordinary, ranked, limit))
+      == (parsed.source, limit, sketch.fitted(selected, ordinary, ranked, limit))
   }
 
   var roomy = Draft { limit: 1 }
   roomy.make_room(parsed, lines, found)
-  expect roomy.limit == min(all.size, 40)
+  expect roomy.limit == min(sketch.cost(all), 40)
 }
