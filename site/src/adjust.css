@@ -1,5 +1,6 @@
 .limit { display: grid; grid-template-columns: 8rem minmax(0, 1fr); align-items: center }
 .limit input { width: 100%; min-height: 2rem }
+#limit-hint { grid-column: 1 / -1; margin: 0; color: var(--muted-foreground); font-size: 0.8rem }
 .limit small { display: block; color: var(--muted-foreground); overflow-wrap: anywhere }
 .limit .cut-functions { color: var(--foreground); font-weight: 600 }
 .limit-note { grid-column: 1 / -1; display: flex; align-items: center; justify-content: space-between; gap: 0.75rem }

@@ -18,8 +18,10 @@ pub view LengthLimit() {
       min={draft.min_limit}
       max={draft.max_limit}
       value={@limit}
+      aria-describedby="limit-hint"
       on.input={state.set_limit(value)}
     />
+    <p id="limit-hint">"Lines of only brackets aren't counted."</p>
     <div class="limit-note">
       <WhatWasCut/>
       if state.fates.has(:cut) and @limit < draft.max_limit {

@@ -124,3 +124,13 @@ test "bracket lines don't make a message longer than the limit" with test_tabs {
   expect copied_at(tab, 1) == [1, 2, 3, 4]
   expect tab.is_visible("It's longer, since lines you chose always stay.")
 }
+
+test "the limit says what it doesn't count, and that fits a phone" with test_tabs {
+  tab = ask_about(19, primes)
+  tab.resize(360, 740)
+  for limit in ["40", "8"] {
+    tab.type(css("#limit"), limit)
+    expect tab.is_visible(css(".limit p", text: "Lines of only brackets aren't counted."))
+    for part in ["html", ".limit"] { expect not tab.overflows_horizontally(css(part)) }
+  }
+}
