@@ -283,16 +283,16 @@ pub fn Draft.fates(self, parsed: Program, selected: Lines, found: Support) -> Li
   }
 
   claim if result.has(:cut) and @ordinary_fates(parsed, selected, found.ordinary) returns plain {
-    if plain.has(:cut) { fitting.room_taken(result, parsed.bracket_lines) >= @limit }
+    if plain.has(:cut) { fitting.room(result, parsed.bracket_lines) >= @limit }
   }
 
   claim if @added_functions.is_empty() and result.has(:supporting) {
-    fitting.room_taken(result, parsed.bracket_lines) <= @limit
+    fitting.room(result, parsed.bracket_lines) <= @limit
   }
 
   claim every line in 1..=result.size {
     if result[line - 1] == :supporting and not found.ordinary.has(line) {
-      fitting.room_taken(result, parsed.bracket_lines) <= @limit
+      fitting.room(result, parsed.bracket_lines) <= @limit
         and @is_in_whole_body(found.bodies, line, result)
     }
   }
@@ -305,12 +305,12 @@ pub fn Draft.fates(self, parsed: Program, selected: Lines, found: Support) -> Li
 
 // This is `fitting.add_bodies`, for the lines that haven't been unticked.
 fn Draft.with_bodies(self, fates: [Fate], all: [Body], free: Set<Int>) -> List<Fate> {
-  proved require not fates.has(:cut) or fitting.room_taken(fates, free) >= @limit
+  proved require not fates.has(:cut) or fitting.room(fates, free) >= @limit
 
   claim result.size == fates.size
-  claim fitting.room_taken(fates, free)
-    <= fitting.room_taken(result, free)
-    <= max(@limit, fitting.room_taken(fates, free))
+  claim fitting.room(fates, free)
+    <= fitting.room(result, free)
+    <= max(@limit, fitting.room(fates, free))
   claim every line in 1..=fates.size {
     if fates[line - 1] == :unused and any body in all { @wants(body, line) } {
       result[line - 1] is :supporting | :cut
@@ -321,7 +321,7 @@ fn Draft.with_bodies(self, fates: [Fate], all: [Body], free: Set<Int>) -> List<F
 
   claim every line in 1..=fates.size {
     if result[line - 1].is_shown and not fates[line - 1].is_shown {
-      fitting.room_taken(result, free) <= @limit and @is_in_whole_body(all, line, result)
+      fitting.room(result, free) <= @limit and @is_in_whole_body(all, line, result)
     }
   }
 
@@ -388,8 +388,8 @@ fn Draft.ordinary_fates(self, parsed: Program, selected: Lines, supporting: [Int
     }
   }
 
-  claim if result.has(:supporting) { fitting.room_taken(result, parsed.bracket_lines) <= @limit }
-  claim if result.has(:cut) { fitting.room_taken(result, parsed.bracket_lines) >= @limit }
+  claim if result.has(:supporting) { fitting.room(result, parsed.bracket_lines) <= @limit }
+  claim if result.has(:cut) { fitting.room(result, parsed.bracket_lines) >= @limit }
 
   wanted = supporting.filter(line => not @removed.has(line))
   wishes = Wishes { selected, added: @added, supporting: wanted, limit: @limit }
@@ -445,9 +445,9 @@ pub fn Draft.compose(self, parsed: Program, span: Span, found: Support) -> Messa
   claim every line in 1..=parsed.lines.size {
     if @is_optional(parsed, span, found, line) {
       if result.shows(line) {
-        result.room_taken() <= @limit or not @added_functions.is_empty()
+        result.room(parsed.lines) <= @limit or not @added_functions.is_empty()
       } else {
-        result.room_taken() >= @limit
+        result.room(parsed.lines) >= @limit
       }
     }
   }
@@ -456,7 +456,7 @@ pub fn Draft.compose(self, parsed: Program, span: Span, found: Support) -> Messa
   // of every nearer one, apart from what was unticked.
   claim every line in 1..=parsed.lines.size {
     if @is_for_body(parsed, span, found, line) and result.shows(line) {
-      result.room_taken() <= @limit and any k in 0..found.bodies.size {
+      result.room(parsed.lines) <= @limit and any k in 0..found.bodies.size {
         @wants(found.bodies[k], line) and every j in 0..=k {
           every other in 1..=parsed.lines.size {
             if @wants(found.bodies[j], other) { result.shows(other) }

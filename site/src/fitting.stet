@@ -52,12 +52,12 @@ pub fn fit(line_count: Size, wishes: Wishes, free: Set<Int>) -> List<Fate> {
   }
 
   // It cuts as many as it must, and no more.
-  claim if result.has(:supporting) { room_taken(result, free) <= wishes.limit }
-  claim if result.has(:cut) { room_taken(result, free) >= wishes.limit }
+  claim if result.has(:supporting) { room(result, free) <= wishes.limit }
+  claim if result.has(:cut) { room(result, free) >= wishes.limit }
 
   // Within the limit, a free line is cut only behind a nearer line that counts.
   claim every i in 0..line_count {
-    if result[i] == :cut and free.has(i + 1) and room_taken(result, free) <= wishes.limit {
+    if result[i] == :cut and free.has(i + 1) and room(result, free) <= wishes.limit {
       any j in 0..line_count {
         result[j] == :cut and not free.has(j + 1) and is_nearer(j + 1, i + 1, wishes.selected)
       }
@@ -68,9 +68,31 @@ pub fn fit(line_count: Size, wishes: Wishes, free: Set<Int>) -> List<Fate> {
   var taken = room_taken(fates, free)
   if taken > wishes.limit { return fates }
   while taken < wishes.limit and nearest_cut(fates, wishes.selected, free) is some(index) {
-    invariant fates.size == line_count and taken == room_taken(fates, free)
+    invariant fates.size == line_count and taken == room(fates, free)
+    invariant taken <= wishes.limit
+    invariant every i in 0..line_count {
+      fates[i] == fate_without_room(i + 1, wishes)
+        or (fates[i] == :supporting
+          and fate_without_room(i + 1, wishes) == :cut
+          and not free.has(i + 1))
+    }
 
+    invariant every gone in 0..line_count {
+      every kept in 0..line_count {
+        if fates[gone] == :cut and not free.has(gone + 1) and fates[kept] == :supporting {
+          is_nearer(kept + 1, gone + 1, wishes.selected)
+        }
+      }
+    }
+
+    spec before = fates
     fates[index] = :supporting
+    proof count_differs_at(
+      range_list(0, line_count),
+      index,
+      i => takes_room(before, free, i),
+      i => takes_room(fates, free, i),
+    )
     taken += 1
   }
 
@@ -79,8 +101,19 @@ pub fn fit(line_count: Size, wishes: Wishes, free: Set<Int>) -> List<Fate> {
 
 // Brings in the free lines, as far out as the nearest line that there's no room for.
 fn with_free_lines(fates: [Fate], selected: Lines, free: Set<Int>) -> List<Fate> {
+  claim result.size == fates.size and room(result, free) == room(fates, free)
+  claim every i in 0..fates.size {
+    if fates[i] == :cut and free.has(i + 1) and not any j in 0..fates.size {
+      fates[j] == :cut and not free.has(j + 1) and is_nearer(j + 1, i + 1, selected)
+    } {
+      result[i] == :supporting
+    } else {
+      result[i] == fates[i]
+    }
+  }
+
   edge = nearest_cut(fates, selected, free)
-  List.filled_by(fates.size, index => {
+  wider = List.filled_by(fates.size, index => {
     is_past_edge = edge is some(at) and comes_before(at + 1, index + 1, selected)
     if fates[index] == :cut and not is_past_edge and free.has(index + 1) {
       Fate.supporting
@@ -88,12 +121,15 @@ fn with_free_lines(fates: [Fate], selected: Lines, free: Set<Int>) -> List<Fate>
       fates[index]
     }
   })
+
+  proof compare_room(fates, free, wider, free)
+  wider
 }
 
 // Gives the room that `fates` leave to the functions' bodies. Each share has the numbers of one
 // function's lines, and the nearest function comes first.
 pub fn add_bodies(fates: [Fate], shares: [List<Int>], limit: Int, free: Set<Int>) -> List<Fate> {
-  proved require not fates.has(:cut) or room_taken(fates, free) >= limit
+  proved require not fates.has(:cut) or room(fates, free) >= limit
 
   claim result.size == fates.size
 
@@ -117,26 +153,23 @@ pub fn add_bodies(fates: [Fate], shares: [List<Int>], limit: Int, free: Set<Int>
 
   // It adds a share only within the limit, and stops only at one that would go over it, or that
   // needs a free line that's already been cut.
-  claim room_taken(fates, free) <= room_taken(result, free) <= max(limit, room_taken(fates, free))
+  claim room(fates, free) <= room(result, free) <= max(limit, room(fates, free))
   claim every i in 0..fates.size {
-    if result[i].is_shown and not fates[i].is_shown { room_taken(result, free) <= limit }
+    if result[i].is_shown and not fates[i].is_shown { room(result, free) <= limit }
   }
 
   claim every k in 0..shares.size {
     if not is_whole(shares[k], result) and every j in 0..k { is_whole(shares[j], result) } {
-      room_taken(result, free) + room_needed(shares[k], result, free) > limit
-        or any i in 0..fates.size {
-          shares[k].has(i + 1) and free.has(i + 1) and fates[i] == :cut
-        }
+      room(result, free) + room_needed(shares[k], result, free) > limit or any i in 0..fates.size {
+        shares[k].has(i + 1) and free.has(i + 1) and fates[i] == :cut
+      }
     }
   }
 
   var fitted = fates.list(), kept = 0
   while kept < shares.size {
     invariant 0 <= kept <= shares.size and fitted.size == fates.size
-    invariant room_taken(fates, free)
-      <= room_taken(fitted, free)
-      <= max(limit, room_taken(fates, free))
+    invariant room(fates, free) <= room(fitted, free) <= max(limit, room(fates, free))
     invariant every j in 0..kept { is_whole(shares[j], fitted) }
     invariant every i in 0..fates.size {
       fitted[i] == fates[i]
@@ -145,15 +178,24 @@ pub fn add_bodies(fates: [Fate], shares: [List<Int>], limit: Int, free: Set<Int>
           and any k in 0..kept { shares[k].has(i + 1) })
     }
 
+    wider = showing(fitted, shares[kept], :supporting)
+    proof compare_room(fitted, free, wider, free)
+    prove room(wider, free) == room(fitted, free) + room_needed(shares[kept], fitted, free)
+    if room_taken(wider, free) > limit { break }
+
     // A share may need no room, and it still mustn't bring back a line that was too distant.
     if shares[kept].any(line => fates.get(line - 1) == Fate.cut) { break }
-    wider = showing(fitted, shares[kept], :supporting)
-    if room_taken(wider, free) > limit { break }
     fitted = wider
     kept += 1
   }
 
-  marking_cut(fitted, shares)
+  marked = marking_cut(fitted, shares)
+  proof compare_room(fitted, free, marked, free)
+  prove every k in 0..shares.size {
+    room_needed(shares[k], marked, free) == room_needed(shares[k], fitted, free)
+  }
+
+  marked
 }
 
 fn marking_cut(fates: [Fate], shares: [List<Int>]) -> List<Fate> {
@@ -207,8 +249,31 @@ pub fn shown_count(fates: [Fate]) -> Int {
 }
 
 // How much of the limit the lines that are shown use up.
+pub spec fn room(fates: [Fate], free: Set<Int>) -> Int {
+  range_list(0, fates.size).count(i => takes_room(fates, free, i))
+}
+
+pub spec fn takes_room(fates: [Fate], free: Set<Int>, index: Int) -> Bool {
+  fates.get(index)?.is_shown == true and not free.has(index + 1)
+}
+
+// If each line that takes room in `few` does in `more`, they differ by just the other lines.
+pub proof fn compare_room(few: [Fate], few_free: Set<Int>, more: [Fate], more_free: Set<Int>) {
+  require few.size == more.size
+  require every i in 0..few.size {
+    if takes_room(few, few_free, i) { takes_room(more, more_free, i) }
+  }
+
+  claim room(more, more_free)
+    == room(few, few_free) + range_list(0, few.size)
+      .count(i => takes_room(more, more_free, i) and not takes_room(few, few_free, i))
+  claim (room(more, more_free) == room(few, few_free)) == every i in 0..few.size {
+    takes_room(more, more_free, i) == takes_room(few, few_free, i)
+  }
+}
+
 pub fn room_taken(fates: [Fate], free: Set<Int>) -> Int {
-  claim result == range_list(0, fates.size).count(i => fates[i].is_shown and not free.has(i + 1))
+  claim result == room(fates, free)
 
   var taken = 0
   for index, fate in fates {
@@ -230,6 +295,16 @@ spec fn distance(line: Int, selected: Lines) -> Int {
 
 // The index of the line that has the first pick of any room.
 fn nearest_cut(fates: [Fate], selected: Lines, free: Set<Int>) -> Int? {
+  claim if result is some(at) {
+    0 <= at < fates.size and fates[at] == :cut and not free.has(at + 1)
+  }
+
+  claim every i in 0..fates.size {
+    if fates[i] == :cut and not free.has(i + 1) {
+      result is some(at) and (at == i or is_nearer(at + 1, i + 1, selected))
+    }
+  }
+
   var nearest: Int? = none
   for index, fate in fates {
     if fate != :cut or free.has(index + 1) { continue }
@@ -241,6 +316,8 @@ fn nearest_cut(fates: [Fate], selected: Lines, free: Set<Int>) -> Int? {
 }
 
 fn comes_before(line: Int, other: Int, selected: Lines) -> Bool {
+  claim result == is_nearer(line, other, selected)
+
   (selected.distance_to(line), line) < (selected.distance_to(other), other)
 }
 

@@ -25,10 +25,9 @@ pub spec fn Message.line_count(self) -> Int {
 }
 
 // How many of its lines count toward the limit.
-pub spec fn Message.room_taken(self) -> Int {
-  @rows
-    .map(printed => printed.row)
-    .count(row => row is :line(_, text, _) and not bracket_lines.is_bracket_line(text))
+pub spec fn Message.room(self, lines: [Text]) -> Int {
+  range_list(0, lines.size)
+    .count(i => @shows(i + 1) and not bracket_lines.is_bracket_line(lines[i]))
 }
 
 pub spec fn Message.says(self, label: Str, words: Str) -> Bool {
@@ -71,7 +70,7 @@ pub fn compose(parsed: Program, span: Span, fates: [Fate], wording: Wording) -> 
   }
 
   claim result.line_count() == fates.count(fate => fate is not :cut | :unused)
-  claim result.room_taken() == fitting.room_taken(fates, parsed.bracket_lines)
+  claim result.room(parsed.lines) == fitting.room(fates, parsed.bracket_lines)
 
   // Whatever the writer has said is there, under its own label.
   claim result.says("", wording.question)
