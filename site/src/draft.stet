@@ -2,6 +2,7 @@
 // expects the one that was read from the draft's own code.
 import json { Json }
 import ./bodies { Body }
+import ./bracket_lines
 import ./fitting { Fate, Wishes }
 import ./language { Language }
 import ./message { Message, Wording }
@@ -9,6 +10,8 @@ import ./pasting
 import ./program { Lines, Program }
 import ./selection { Rung, Span }
 import ./support { Support }
+
+part draft_lemmas
 
 pub const min_limit = 1
 pub const max_limit = 40
@@ -265,10 +268,21 @@ pub fn Draft.tap_line_number(edit self, line: Int) {
 }
 
 pub fn Draft.fates(self, parsed: Program, selected: Lines, found: Support) -> List<Fate> {
-  claim result.size == parsed.lines.size
+  @fit(parsed.lines.size, parsed.bracket_lines, selected, found)
+}
+
+// The lines in `free` don't count toward the limit.
+fn Draft.fit(
+  self,
+  line_count: Size,
+  free: Set<Int>,
+  selected: Lines,
+  found: Support,
+) -> List<Fate> {
+  claim result.size == line_count
 
   // An ordinary line that has room without the bodies has it with them.
-  claim if @ordinary_fates(parsed, selected, found.ordinary) returns plain {
+  claim if @ordinary_fates(line_count, free, selected, found.ordinary) returns plain {
     every line in 1..=result.size {
       if plain[line - 1].is_shown {
         result[line - 1] == plain[line - 1]
@@ -282,25 +296,42 @@ pub fn Draft.fates(self, parsed: Program, selected: Lines, found: Support) -> Li
     }
   }
 
-  claim if result.has(:cut) and @ordinary_fates(parsed, selected, found.ordinary) returns plain {
-    if plain.has(:cut) { fitting.room(result, parsed.bracket_lines) >= @limit }
+  claim if result.has(:cut)
+      and @ordinary_fates(line_count, free, selected, found.ordinary) returns plain {
+    if plain.has(:cut) { fitting.room(result, free) >= @limit }
   }
 
   claim if @added_functions.is_empty() and result.has(:supporting) {
-    fitting.room(result, parsed.bracket_lines) <= @limit
+    fitting.room(result, free) <= @limit
   }
 
   claim every line in 1..=result.size {
     if result[line - 1] == :supporting and not found.ordinary.has(line) {
-      fitting.room(result, parsed.bracket_lines) <= @limit
-        and @is_in_whole_body(found.bodies, line, result)
+      fitting.room(result, free) <= @limit and @is_in_whole_body(found.bodies, line, result)
+    }
+  }
+
+  // A body is shown if any excerpt within the limit has it, the nearer ones, and all the lines that
+  // come before bodies.
+  claim if @ordinary_fates(line_count, free, selected, found.ordinary) returns plain {
+    every other: List<Fate> {
+      every line in 1..=line_count {
+        if not plain.has(:cut)
+            and fitting.has_room_for(other, plain, @limit, free)
+            and (every i in 0..line_count {
+              if @is_added(found, i + 1) and not free.has(i + 1) { other[i].is_shown }
+            })
+            and @is_in_fitting_body(found.bodies, line, other, free) {
+          result[line - 1].is_shown
+        }
+      }
     }
   }
 
   // A function that was ticked comes on top of the ordinary lines, so that it can't push one out.
-  ordinary = @ordinary_fates(parsed, selected, found.ordinary)
+  ordinary = @ordinary_fates(line_count, free, selected, found.ordinary)
   ticked = fitting.showing(ordinary, @ticked_lines(found.bodies), :added)
-  @with_bodies(ticked, found.bodies, parsed.bracket_lines)
+  @with_bodies(ticked, found.bodies, free)
 }
 
 // This is `fitting.add_bodies`, for the lines that haven't been unticked.
@@ -325,6 +356,16 @@ fn Draft.with_bodies(self, fates: [Fate], all: [Body], free: Set<Int>) -> List<F
     }
   }
 
+  claim every other: List<Fate> {
+    every line in 1..=fates.size {
+      if not fates.has(:cut)
+          and fitting.has_room_for(other, fates, @limit, free)
+          and @is_in_fitting_body(all, line, other, free) {
+        result[line - 1].is_shown
+      }
+    }
+  }
+
   shares = all.map(body => @share(body))
   prove every k in 0..all.size {
     every line: Int { shares[k].has(line) == @wants(all[k], line) }
@@ -340,6 +381,23 @@ spec fn Draft.is_in_whole_body(self, all: [Body], line: Int, fates: [Fate]) -> B
     @wants(all[k], line) and every j in 0..=k {
       every i in 0..fates.size {
         if @wants(all[j], i + 1) { fates[i].is_shown }
+      }
+    }
+  }
+}
+
+// The same, apart from the free lines.
+spec fn Draft.is_in_fitting_body(
+  self,
+  all: [Body],
+  line: Int,
+  fates: [Fate],
+  free: Set<Int>,
+) -> Bool {
+  any k in 0..all.size {
+    @wants(all[k], line) and every j in 0..=k {
+      every i in 0..fates.size {
+        if @wants(all[j], i + 1) and not free.has(i + 1) { fates[i].is_shown }
       }
     }
   }
@@ -366,8 +424,14 @@ pub fn Draft.has_cut(self, body: Body, fates: [Fate]) -> Bool {
 }
 
 // What the excerpt would be if no function had a body.
-fn Draft.ordinary_fates(self, parsed: Program, selected: Lines, supporting: [Int]) -> List<Fate> {
-  claim result.size == parsed.lines.size
+fn Draft.ordinary_fates(
+  self,
+  line_count: Size,
+  free: Set<Int>,
+  selected: Lines,
+  supporting: [Int],
+) -> List<Fate> {
+  claim result.size == line_count
   claim every line in 1..=result.size {
     if selected.first <= line <= selected.last {
       result[line - 1] == :selected
@@ -388,12 +452,12 @@ fn Draft.ordinary_fates(self, parsed: Program, selected: Lines, supporting: [Int
     }
   }
 
-  claim if result.has(:supporting) { fitting.room(result, parsed.bracket_lines) <= @limit }
-  claim if result.has(:cut) { fitting.room(result, parsed.bracket_lines) >= @limit }
+  claim if result.has(:supporting) { fitting.room(result, free) <= @limit }
+  claim if result.has(:cut) { fitting.room(result, free) >= @limit }
 
   wanted = supporting.filter(line => not @removed.has(line))
   wishes = Wishes { selected, added: @added, supporting: wanted, limit: @limit }
-  fitting.fit(parsed.lines.size, wishes, parsed.bracket_lines)
+  fitting.fit(line_count, wishes, free)
 }
 
 // Sets the limit to the least at which nothing is cut, or else to the most that it can be.
@@ -478,6 +542,87 @@ pub proof fn bodies_push_nothing_out(draft: Draft, parsed: Program, span: Span, 
       every line in 1..=parsed.lines.size { sent.shows(line) or not without.shows(line) }
     }
   }
+}
+
+// Whatever line a message would have if bracket lines counted toward the limit, it still has.
+pub proof fn not_counting_loses_nothing(draft: Draft, parsed: Program, span: Span, found: Support) {
+  require span.start <= parsed.source.size
+
+  claim if parsed.lines_of(span) returns selected {
+    if draft.fit(parsed.lines.size, Set(), selected, found) returns counted {
+      if draft.compose(parsed, span, found) returns sent {
+        every line in 1..=parsed.lines.size { sent.shows(line) or not counted[line - 1].is_shown }
+      }
+    }
+  }
+
+  if parsed.lines_of(span) returns selected {
+    keeps_lines(
+      draft,
+      draft,
+      parsed.lines.size,
+      Set(),
+      parsed.bracket_lines,
+      selected,
+      found,
+      found,
+    )
+  }
+}
+
+// Whichever bracket lines are gathered, ticked or unticked, a message has the same other lines.
+pub proof fn bracket_lines_push_nothing_out(
+  draft: Draft,
+  other: Draft,
+  parsed: Program,
+  span: Span,
+  found: Support,
+  other_found: Support,
+) {
+  require span.start <= parsed.source.size
+  require asks_for_same(draft, found, other, other_found, parsed.bracket_lines)
+
+  claim if draft.compose(parsed, span, found) returns sent {
+    if other.compose(parsed, span, other_found) returns other_sent {
+      every line in 1..=parsed.lines.size {
+        if sent.shows(line) and not bracket_lines.is_bracket_line(parsed.lines[line - 1]) {
+          other_sent.shows(line)
+        }
+      }
+    }
+  }
+
+  if parsed.lines_of(span) returns selected {
+    keeps_lines(
+      draft, other, parsed.lines.size, parsed.bracket_lines, parsed.bracket_lines, selected, found,
+      other_found,
+    )
+  }
+}
+
+// Whether the limits, the ticks and the gathered lines are the same, apart from the free lines.
+spec fn asks_for_same(
+  draft: Draft,
+  found: Support,
+  other: Draft,
+  other_found: Support,
+  free: Set<Int>,
+) -> Bool {
+  draft.limit == other.limit
+    and draft.added_functions == other.added_functions
+    and draft.removed_functions == other.removed_functions
+    and found.bodies.size == other_found.bodies.size
+    and (every k in 0..found.bodies.size { found.bodies[k].first == other_found.bodies[k].first })
+    and every line: Int {
+      if not free.has(line) {
+        draft.added.has(line) == other.added.has(line)
+          and draft.removed.has(line) == other.removed.has(line)
+          and found.ordinary.has(line) == other_found.ordinary.has(line)
+          and every k in 0..found.bodies.size {
+            found.bodies[k].lines.has(line) == other_found.bodies[k].lines.has(line)
+          }
+      }
+    }
 }
 
 // Whether a function needs this line, and neither has been unticked.

@@ -166,6 +166,18 @@ pub fn add_bodies(fates: [Fate], shares: [List<Int>], limit: Int, free: Set<Int>
     }
   }
 
+  // So if any excerpt within the limit has these lines, and some of the nearest shares, this has
+  // those shares too.
+  claim every other: List<Fate> {
+    every k in 0..shares.size {
+      if not fates.has(:cut)
+          and has_room_for(other, fates, limit, free)
+          and every j in 0..=k { has_share(other, shares[j], free) } {
+        is_whole(shares[k], result)
+      }
+    }
+  }
+
   var fitted = fates.list(), kept = 0
   while kept < shares.size {
     invariant 0 <= kept <= shares.size and fitted.size == fates.size
@@ -181,6 +193,18 @@ pub fn add_bodies(fates: [Fate], shares: [List<Int>], limit: Int, free: Set<Int>
     wider = showing(fitted, shares[kept], :supporting)
     proof compare_room(fitted, free, wider, free)
     prove room(wider, free) == room(fitted, free) + room_needed(shares[kept], fitted, free)
+    prove every other: List<Fate> {
+      if has_room_for(other, fates, limit, free)
+          and every j in 0..=kept { has_share(other, shares[j], free) } {
+        room(wider, free) <= limit
+      }
+    } by {
+      if has_room_for(other, fates, limit, free)
+          and every j in 0..=kept { has_share(other, shares[j], free) } {
+        compare_room(wider, free, other, free)
+      }
+    }
+
     if room_taken(wider, free) > limit { break }
 
     // A share may need no room, and it still mustn't bring back a line that was too distant.
@@ -217,6 +241,20 @@ fn marking_cut(fates: [Fate], shares: [List<Int>]) -> List<Fate> {
 pub spec fn is_whole(share: [Int], fates: [Fate]) -> Bool {
   every i in 0..fates.size {
     if share.has(i + 1) { fates[i].is_shown }
+  }
+}
+
+// Whether `other` is within the limit, and shows each line that takes room in `fates`.
+pub spec fn has_room_for(other: [Fate], fates: [Fate], limit: Int, free: Set<Int>) -> Bool {
+  other.size == fates.size and room(other, free) <= limit and every i in 0..fates.size {
+    if takes_room(fates, free, i) { other[i].is_shown }
+  }
+}
+
+// Like `is_whole`, apart from the free lines.
+pub spec fn has_share(fates: [Fate], share: [Int], free: Set<Int>) -> Bool {
+  every i in 0..fates.size {
+    if share.has(i + 1) and not free.has(i + 1) { fates[i].is_shown }
   }
 }
 
