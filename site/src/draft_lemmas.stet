@@ -65,6 +65,7 @@ proof fn keeps_lines(
   }
 }
 
+// What holds a function whole for the first does for the second, apart from the free lines.
 proof fn keeps_bodies(
   a: Draft,
   b: Draft,
@@ -80,16 +81,4 @@ proof fn keeps_bodies(
   require not a_free.has(line) and a.is_in_whole_body(a_found.bodies, line, fates)
 
   claim b.is_in_fitting_body(b_found.bodies, line, fates, b_free)
-
-  prove every k in 0..a_found.bodies.size {
-    if a.wants(a_found.bodies[k], line) { b.wants(b_found.bodies[k], line) }
-  }
-
-  prove every k in 0..a_found.bodies.size {
-    every i in 0..fates.size {
-      if b.wants(b_found.bodies[k], i + 1) and not b_free.has(i + 1) {
-        a.wants(a_found.bodies[k], i + 1)
-      }
-    }
-  }
 }

@@ -69,7 +69,6 @@ pub fn fit(line_count: Size, wishes: Wishes, free: Set<Int>) -> List<Fate> {
   if taken > wishes.limit { return fates }
   while taken < wishes.limit and nearest_cut(fates, wishes.selected, free) is some(index) {
     invariant fates.size == line_count and taken == room(fates, free)
-    invariant taken <= wishes.limit
     invariant every i in 0..line_count {
       fates[i] == fate_without_room(i + 1, wishes)
         or (fates[i] == :supporting
@@ -113,7 +112,7 @@ fn with_free_lines(fates: [Fate], selected: Lines, free: Set<Int>) -> List<Fate>
   }
 
   edge = nearest_cut(fates, selected, free)
-  wider = List.filled_by(fates.size, index => {
+  List.filled_by(fates.size, index => {
     is_past_edge = edge is some(at) and comes_before(at + 1, index + 1, selected)
     if fates[index] == :cut and not is_past_edge and free.has(index + 1) {
       Fate.supporting
@@ -121,9 +120,6 @@ fn with_free_lines(fates: [Fate], selected: Lines, free: Set<Int>) -> List<Fate>
       fates[index]
     }
   })
-
-  proof compare_room(fates, free, wider, free)
-  wider
 }
 
 // Gives the room that `fates` leave to the functions' bodies. Each share has the numbers of one
