@@ -157,3 +157,162 @@ I saw each of these. They're gaps that README.md or a claim allows, or that the 
 ### A gap in the checks
 
 Nothing checks that a paste drops the selection and keeps your words, though the page does both. In a scratch copy I made `Draft.paste_code` keep the selection and wipe the words. `stet prove` and `stet test` both passed.
+
+## 2027-01-08, a second look, of 11fc657
+
+The code is the same as above, so bugs 1 to 8 are still open, and the numbers here go on from those. I drove the built page in Chromium, 360 pixels wide, and changed no code.
+
+- **Other ways to declare and assign:** about 200 small programs, with initializer lists, pointers, fields, superglobals and wrapped headers. All the bugs below came from these.
+- **Real code:** 595 files and samples from Go's, Java's and C++'s libraries, C headers and Rust by Example, with a few scripts and style sheets. None panicked. One got a warning, for a `)` that's in both branches of an `#if`.
+- **Broken code:** 2,900 programs with pieces cut out or put in at random, which gave 11,600 messages. None panicked, and each message had the right numbers, text and gaps.
+- **Ticks:** 1,750 random ticks, unticks, limits and taps of "Make room", on 70 selections. Each tick took effect, the boxes always matched the message, and the selected lines stayed.
+- **The rest of the page:** the copied text against the WhatsApp link, Back and Forward, undoing in the code field, dark mode, and storage that's blocked or full. All were right.
+- **Not tried:** a real phone, another browser, WhatsApp, and a draft that an older version saved.
+
+### Bugs, worst first
+
+In each, the right language was chosen, the limit was 12, and the page said "Nothing had to be cut."
+
+**9. A C++ constructor's initializer list isn't gathered for the field that it sets.**
+```cpp
+#include <iostream>
+class Account {
+  int balance;
+public:
+  Account(int start) : balance(0) {}
+  void show() {
+    std::cout << balance;
+  }
+};
+```
+- Do: select line 7.
+- Right: line 5 comes, as it does when it's written `{ balance = 0; }`. It's the only line that gives `balance` a value, and it has the student's mistake.
+- Got: lines 2, 3, 6 and 7, so classmates will say that `balance` is never set.
+
+**10. PHP's `$_SESSION` is taken for a local of any function that writes to it.**
+```php
+<?php
+$_SESSION['user'] = "Ada";
+function greet() {
+  $_SESSION['seen'] = true;
+  echo $_SESSION['user'];
+}
+```
+- Do: select line 5.
+- Right: lines 2 to 5, since line 2 plainly assigns what's printed. Without line 4, it does come.
+- Got: lines 3 to 5.
+- It fails the other way too. If `function add($id)` has `$_SESSION['cart'][] = $id;`, and `add(7);` follows, then a `print_r($_SESSION['cart']);` below is sent alone. README.md says that a function changes an outer variable only through `global` or `use`, but PHP needs neither for this one.
+
+**11. In a PHP file that begins with text, a string's bracket gets into the selection.**
+```php
+Hello (it's due):
+<?php
+echo 'Step 1) pay';
+```
+- Do: tap `Step`.
+- Right: the whole string, and no warning, as when line 1 is in `<p>…</p>`. README.md says that all outside `<?php … ?>` is one piece, and SPEC.md that a bracket in a string never affects a selection.
+- Got: the word alone. The next tap selects from the `(` on line 1 to the `1)` in the string. The page says "The string on line 3 is never closed. That may be your bug."
+- The false warning also comes with the `<p>`, if a byte order mark is before it.
+
+**12. A C++ constructor loses its body if its initializer has braces.**
+```cpp
+#include <iostream>
+class Pupil {
+public:
+  Pupil(int a) : age{a}
+  {
+    std::cout << "Welcome";
+  }
+  int age;
+};
+int main() {
+  Pupil ada(5);
+}
+```
+- Do: select line 11.
+- Right: lines 2 to 8, 10 and 11, as with `age(a)`.
+- Got: lines 2, 3, 4, 8, 10 and 11. The constructor is ticked as whole, and listed as "Pupil lines 3-4".
+
+**13. Some everyday C++ declarations aren't gathered.**
+```cpp
+#include <iostream>
+int main() {
+  int n = 3;
+  std::vector<Student*> all(n);
+  std::cout << all.size();
+}
+```
+- Do: select line 5.
+- Right: lines 2 to 5, as with `std::vector<Student>`.
+- Got: lines 2 and 5.
+- The same happens to `queue<Node*> q;`, `array<int, 3> marks{40, 55, 70};` and `bitset<8> bits(n);`.
+- It also happens to a linked list's `Node* head;`, if that's the first field after `private:`. As the second field, it's gathered.
+
+**14. An assignment to an element is missed if it's reached through brackets or a call.**
+```c
+#include <stdio.h>
+int main() {
+  int marks[3];
+  for (int i = 0; i < 3; i++) {
+    *(marks + i) = i * 10;
+  }
+  printf("%d", marks[1]);
+}
+```
+- Do: select line 7.
+- Right: lines 2 to 5, and 7, as with `marks[i] = …`. The line has the name and an `=`, so it's neither an alias nor a call with nothing to say that it writes.
+- Got: lines 2, 3 and 7, as if the array were never filled.
+- These are missed too: C's `(p + 1)->age = 3;`, C++'s `v.back() = 5;`, Java's `((Dog) o).age = 3;`, JavaScript's `pupils.find((p) => p.id === 1).score = 90;`, and Rust's usual word count, `*counts.entry(w).or_insert(0) += 1;`.
+
+**15. A function isn't known if its `where` begins a line,** which is how rustfmt lays it out.
+```rust
+fn show<T>(n: T)
+where
+    T: std::fmt::Debug,
+{
+    println!("{:?}", n);
+}
+fn main() {
+    show(1);
+}
+```
+- Do: select line 8.
+- Right: lines 1 to 8. With its header on one line, the function comes whole.
+- Got: lines 7 and 8. Selecting line 5 gives 3 to 5, without the `fn` that it's in.
+- In C#, a method with `where T : IComparable` on its own line is missed too, though on the header's line that works (bug 8).
+- Nor are these known as functions: a Java interface's `default int fee(int n) {`, and C's `struct record make(int n) {`. With `static`, and with `struct pupil`, they are.
+
+**16. A TypeScript field that has a type isn't gathered.**
+```ts
+class Cart {
+  total: number = 0;
+  show() {
+    console.log(this.total);
+  }
+}
+```
+- Do: select line 4, as JavaScript.
+- Right: lines 1 to 4, as with `total = 0;`. README.md's limits name only TypeScript's arrows with a return type.
+- Got: lines 1, 3 and 4. The same goes for `private items: string[] = [];`.
+
+**17. Four smaller misses.**
+- In Go, with `rate = 5` and then `total int` on their own lines in a `var ( … )`, a question about `total` lacks its declaration. `var total int` is gathered.
+- In a Flutter `children: [ … ]`, select a `Text('Well done'),` that's on the line under `if (passed)`. The `if` is its header, but is hidden in a gap, so the text seems always to be shown.
+- After `var $a = $("#a"), $b = null;` in JavaScript, a function's `$b = $("#b");` isn't gathered for a `console.log($b);` below it, though it assigns that variable.
+- A `total += 5;` that's indented with an em space (U+2003), which JavaScript allows, isn't gathered for `total`. With a no-break space it is.
+
+Bug 3 also happens in C#, when the hole of a `$"…"` runs over a line end.
+
+### For the owner to decide
+
+9. **Tapping a field's name gathers none of its assignments.** With the code below, tap `score` on line 4, and that line is sent alone. A second tap selects `student.score`. README.md accepts this gap "when you ask about the bare `count`", but here the code isn't bare, and it's the word that a student would tap. Should `score` bring lines 1 to 3?
+   ```js
+   const student = {};
+   student.score = "50";
+   student.score += 5;
+   console.log(student.score);
+   ```
+10. **A Go method never sees another method's change to a field.** Select `fmt.Println(a.balance)` in `func (a *Account) Show()`. The `a.balance = n` of `func (a *Account) Deposit(n int)` is left out, and so is the field's declaration. With Java's `this` or Rust's `self`, the change comes. Is a receiver an alias, which README.md accepts missing?
+11. **A stray semicolon hides its own line.** Put `if (age >= 18);` on one line, `{` on the next, and select the `System.out.println("Adult");` inside. The `if` and `age` are left out, so the message hides the mistake. So is a `for (…);`. Strictly neither is a header, but it's a beginner's usual slip, and the `if` does come when the `{` is on its line. Should it come here too?
+12. **A `break` that decides a value isn't gathered.** In a loop with `if (n < 0) break;` and then `sum += n;`, a question about `sum` hides the `break` in a gap, so every number seems to be added. Should it come?
+13. **Undo can wipe a newer question.** Tap "New question", open an example, and type a question while "Cleared." still shows. Undo then brings back the old draft, and the new words are gone. Pasting new code takes the Undo away, but opening an example doesn't.
