@@ -30,6 +30,12 @@ pub fn open_with(code: Str) -> BrowserTab {
   tab
 }
 
+pub fn open_as(language: Str, code: Str) -> BrowserTab {
+  tab = open_with(code)
+  tab.type("Language", language)
+  tab
+}
+
 pub fn tap(tab: BrowserTab, line: Int, text: Str) {
   tab.click(css("#line-{line} .token", text: text))
 }
