@@ -1,6 +1,10 @@
 // What's gathered for a tap on a field's name.
 import test_tabs { css }
 import ./helpers { copied_lines, open_as, picked, tap }
+import ./draft { Draft }
+import ./language { Language }
+import ./program { Program }
+import ./support
 
 test "a tap on a field's name gathers its assignments, and selects just that word" with test_tabs {
   tab = open_as(
@@ -34,4 +38,96 @@ test "so does a tap on a name after an arrow" with test_tabs {
   tap(tab, 5, "age")
   tab.click("Ask about this")
   expect copied_lines(tab) == [1, 2, 4, 5]
+}
+
+// The lines of the message, with nothing cut, after a tap on the first `word` from a line on.
+fn sent_for(word: Str, line: Int, parsed: Program) -> List<Int> {
+  token = parsed.tokens.first_where(it => it.line >= line and it.text == word)
+    else panic("there's no {word}")
+  span = draft.ladder(parsed, :token(token.start))[0].span
+  sent = Draft { limit: 99 }.compose(parsed, span, support.gather(parsed, span))
+  sent.rows.filter(it => it.row is :line(_, _, _)).map(it => it.row.first())
+}
+
+// How a chain may begin and go on, with spaces between the ways. A line may end at any ~. The $ of
+// a name is dropped in every language but PHP.
+table Chain | language: Language | dot: Str | starts: Str                          | steps: Str {
+  c         | :c                 | "->"     | "$pupil (*$pupil) (*($pupil+1))"     | "~.a ~->a [0] ~.f(1,~2)"
+  cpp       | :cpp               | "."      | "$pupil this->$pupil"                | "~->a ~.get<int>() [$key]"
+  csharp    | :csharp            | "?."     | "$pupil ((Pupil)$pupil)"             | "!~.a ?[0] ~.Get<List<int>>()"
+  dart      | :dart              | ".."     | "$pupil $pupil!"                     | "~..a=$key ~..f() ~..a.b"
+  go        | :go                | "."      | "$pupil (&$pupil)"                   | ".~a .(Pupil) [1:] .~f($key)"
+  java      | :java              | "."      | "$pupil this.$pupil"                 | "~.a [$key] ~.f(x->x.a)"
+  script    | :javascript        | "."      | "$pupil this.$pupil (await($pupil))" | "~?.a ?.[0] ~.f?.($key) ! ~.new ~.#a"
+  private   | :javascript        | ".#"     | "$pupil this.#$pupil"                | "~.a [0] ~.map(x=>\{~f(x);~})"
+  kotlin    | :kotlin            | "."      | "$pupil $pupil!!"                    | "~?.a ~.map\{~it~} ~.fold(0)\{it}"
+  php       | :php               | "->"     | "$pupil $this->$pupil"               | "~->a ?->a ['a'] ~->f($key)"
+  rust      | :rust              | "."      | "$pupil self.$pupil"                 | "~.0 ~.f()? ~.await ~.f::<Vec<_>>()"
+}
+
+type Steps = List<u8> where it.size <= 6
+
+fn pick(ways: Str, number: Int) -> Text {
+  all = ways.words().list()
+  all[number % all.size]
+}
+
+test "a tap on a field gathers all that a tap on its variable does, whatever is between them" (
+  start: u8,
+  steps: Steps,
+  is_wrapped: Bool,
+) {
+  set_time_limit(120s)
+  for chain in Chain.all {
+    path = pick(chain.starts, start) + steps.map(step => pick(chain.steps, step)).join("")
+    source = """
+      $other = 1;
+      $base = 2;
+      $pupil = make($base);
+      while (ready()) \{
+        show($other,
+          $other + {path}{chain.dot}score);
+        $pupil = next();
+      }
+      $pupil = 0;
+      """.replace("~", if is_wrapped { "\n" } else { "" })
+    code = if chain == :php { source.replace("->$", "->") } else { source.replace("$", "") }
+    parsed = Program(code, chain.language)
+    name = if chain == :php and not path.starts_with("$this") { "$pupil" } else { "pupil" }
+    (for_field, for_variable) = (sent_for("score", 6, parsed), sent_for(name, 6, parsed))
+    expect for_variable.has(2) and for_variable.has(parsed.lines.size - 2)
+    expect (code, for_variable.filter(line => not for_field.has(line))) == (code, [])
+  }
+}
+
+test "a field still brings its own lines, and none for its variable's other fields or neighbors" {
+  parsed = Program(
+    """
+      class Pupil \{
+        int score;
+      }
+      int other = 1, key = 0;
+      Pupil ada = make();
+      ada.age = 9;
+      ada.score = 5;
+      show(other, ada.score, this.score);
+      """,
+    :java,
+  )
+  expect sent_for("score", 8, parsed) == [1, 2, 5, 7, 8]
+}
+
+test "a name brings nothing more if no variable begins its chain" {
+  (line, language) = each(
+    ("show(other, this.score);", Language.java),
+    (`show(other, "a".score);`, Language.java),
+    ("show(other, (1).score);", Language.java),
+    ("show(other -> score);", Language.java),
+    ("show(other ? [1].score : 0);", Language.javascript),
+    ("show(other, ...score);", Language.javascript),
+    ("show(other > (1).score);", Language.javascript),
+    ("show(other . score);", Language.php),
+    ("show(other..score);", Language.rust),
+  )
+  expect sent_for("score", 2, Program("other = 1;\n{line}", language)) == [2]
 }
