@@ -3,6 +3,7 @@
 // depend on.
 import ./bodies { Body }
 import ./calls { Call }
+import ./chains
 import ./functions { Function }
 import ./names { Mention, Variable }
 import ./program { Lines, Program }
@@ -20,10 +21,46 @@ pub data Support {
 }
 
 pub fn gather(parsed: Program, span: Span) -> Support {
+  selected = parsed.lines_of(span)
+  var search = search_from(parsed, span)
+  var reasons = replace(edit search.found, Map())
+
+  // A field's variable has a search of its own, so that it finds just what a tap on it would.
+  if variable_span(parsed, span) is some(variable) {
+    further = search_from(parsed, variable)
+    for line, reason in further.found { _ = reasons.get_or_insert(line, reason) }
+    _ = reasons.get_or_insert(further.selected.first, :header)
+    search.calls.extend(further.calls)
+  }
+
+  reasons.retain((line, _) => not selected.has(line))
+  ordinary = reasons.keys()
+  called = bodies.gather(parsed, selected, search.calls, edit reasons)
+  Support { ordinary, bodies: called, reasons }
+}
+
+// If the selection begins with a field, this is the variable that its chain begins with.
+fn variable_span(parsed: Program, span: Span) -> Span? {
+  (field, end) = tokens_in(parsed, span)
+  if field >= end { return none }
+  (first, last) = try chains.variable_before(parsed.outline, field)
+  if not parsed.mentions.any(mention => first <= mention.at <= last) { return none }
+  Span { start: parsed.outline.code[first].start, end: parsed.outline.code[last].end }
+}
+
+// The position of a span's first token, and the one just past its last.
+fn tokens_in(parsed: Program, span: Span) -> (Int, Int) {
+  code = parsed.outline.code
+  (
+    code.partition_point(token => token.end <= span.start),
+    code.partition_point(token => token.start < span.end),
+  )
+}
+
+fn search_from(parsed: Program, span: Span) -> Search {
   code = parsed.outline.code
   selected = parsed.lines_of(span)
-  first = code.partition_point(token => token.end <= span.start)
-  end = code.partition_point(token => token.start < span.end)
+  (first, end) = tokens_in(parsed, span)
 
   var search = Search {
     selected,
@@ -45,11 +82,7 @@ pub fn gather(parsed: Program, span: Span) -> Support {
   }
 
   search.finish(parsed)
-  var reasons = replace(edit search.found, Map())
-  reasons.retain((line, _) => not selected.has(line))
-  ordinary = reasons.keys()
-  called = bodies.gather(parsed, selected, search.calls, edit reasons)
-  Support { ordinary, bodies: called, reasons }
+  search
 }
 
 // The selected tokens, from one up to another. If none is a name, those on their lines stand in.
