@@ -1,0 +1,45 @@
+// Correct code that looks like something else, from pasting it to selecting in it.
+import test_tabs { BrowserTab, css }
+import ./helpers { copied_lines, open_as, picked, tap }
+
+with test_tabs
+
+fn picked_after(taps: Int, tab: BrowserTab, line: Int, word: Str) -> Text {
+  for _ in 0..taps { tap(tab, line, word) }
+  picked(tab)
+}
+
+fn warnings(tab: BrowserTab) -> List<Text> { tab.texts(css(".alert")) }
+
+fn sent_for(line: Int, tab: BrowserTab) -> List<Int> {
+  tab.click("Line {line}")
+  tab.click("Ask about this")
+  copied_lines(tab)
+}
+
+const dividing = """
+  const from = 200;
+  const to = 800;
+  const rate = (from / to) * 100; // step 1) share
+  console.log(rate);
+  """
+
+test "a variable named from is divided like any other" {
+  expect picked_after(2, open_as("JavaScript", dividing), 3, "from") == "( from / to )"
+  tab = open_as("JavaScript", dividing.replace("step 1) share", "percent"))
+  expect warnings(tab) == [] and sent_for(4, tab) == [1, 2, 3, 4]
+}
+
+test "so is a field that's named as a keyword" {
+  tab = open_as("JavaScript", "const share = (stats.new / stats.all) * 100; // 1) percent")
+  expect picked_after(3, tab, 1, "all") == "( stats . new / stats . all )"
+}
+
+test "so is a value with TypeScript's ! after it" {
+  tab = open_as("JavaScript", "const share = (score! / n) * 100; // 1) percent")
+  expect picked_after(2, tab, 1, "n") == "( score ! / n )"
+}
+
+test "a pattern after return is still a pattern" {
+  expect warnings(open_as("JavaScript", "function f(s) \{\n  return /[(]/.test(s);\n}")) == []
+}
