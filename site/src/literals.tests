@@ -45,11 +45,32 @@ fn spell(form: Form, picks: [u8]) -> Text {
   "{form.opener}{content}{form.closer}"
 }
 
-// Where a value may stand, at the ~. The last two are JavaScript's alone.
-const places = ["f[0xFF'FF, ~]", "f[a / 2, ~]", "a = ~", "if (f(a)) ~", "\{}\n~"]
+// Where a value may stand, at the ~. All but the first three are JavaScript's alone.
+const places = [
+  "f[0xFF'FF, ~]",
+  "f[a / 2, ~]",
+  "a = ~",
+  "if (f(a)) ~",
+  "\{}\n~",
+  "a && !!~",
+  "if (f(a))!~",
+  "a\n!~",
+  "a > !~",
+  "return!~",
+  "for (a of ~)",
+  "yield ~",
+  "await ~",
+]
 
 // How a JavaScript value may be put in a template.
-const holes = ["`$\{~}`", "`($\{f(~)}]`", "`$\{a / 2 ? ~ : 1}'`", "`$\{\{ a: ~ }}`", "`$\{x => ~}`"]
+const holes = [
+  "`$\{~}`",
+  "`($\{f(~)}]`",
+  "`$\{a / 2 ? ~ : 1}'`",
+  "`$\{\{ a: ~ }}`",
+  "`$\{x => ~}`",
+  "`$\{a && !~}`",
+]
 
 type Holes = List<u8> where it.size <= 3
 
@@ -73,6 +94,50 @@ test "the brackets that are read are just those outside a string" (picks: List<u
       expect (source, brackets(source, form.language)) == (source, expected)
     }
   }
+}
+
+// JavaScript lets a variable have any of the first names, and a field or a method have any at all.
+const variable_names =
+  "a from of as async await yield let static get type".words().list().map(it => "{it}")
+
+const field_names = variable_names
+  + "new in case do else return throw typeof delete import extends if for while".words()
+    .list()
+    .map(it => "{it}")
+
+// What may follow a value and leave a value, with a ~ for a name.
+const suffixes = [".~", "?.~", ".#~", ".~(b)", "!", "[0]", "(b)", " /* c */"]
+
+// Where a division may stand, at the ~. Each has a later slash, which could end a pattern.
+const sums = ["c = (~) * 100; // 1) d", "f[~, b / 2]", "g(`$\{(~)}/$\{`)`}`)"]
+
+type Suffixes = List<(u8, u8)> where it.size <= 3
+
+test "whatever is divided, the code is cut just as if it were multiplied" (steps: Suffixes) {
+  set_time_limit(120s)
+  tail = steps
+    .map(
+      ((suffix, name)) => suffixes[suffix % suffixes.size].replace(
+        "~",
+        field_names[name % field_names.size],
+      )
+    )
+    .join("")
+  for name in variable_names {
+    for sign in [" / ", "/", " /= "] {
+      for sum in sums {
+        (source, product) = (
+          sum.replace("~", "{name}{tail}{sign}n"),
+          sum.replace("~", "{name}{tail}{sign.replace("/", "*")}n"),
+        )
+        expect (source, cuts(source)) == (source, cuts(product))
+      }
+    }
+  }
+}
+
+fn cuts(source: Str) -> List<(tokens.Kind, Int, Int)> {
+  tokens.scan(source, :javascript).map(token => (token.kind, token.start, token.end))
 }
 
 // Sound C# may have so few clues that it's guessed to be another language.
