@@ -163,7 +163,10 @@ fn step_in_hole(before: [u8], code: [u8], language: Language, edit nests: List<N
 // A hole isn't cut into tokens, so this goes by its last characters. `</` and `/>` are in tags.
 fn ends_in_operator(code: [u8]) -> Bool {
   written = code.trim_end()
-  written.ends_with("=>") or (written.last() is some(last) and "([\{,=:?!&|;".has(last))
+
+  // TypeScript's ! touches a value, and leaves it one.
+  last = written.find_last_where(byte => byte != '!') else return false
+  written[..last + 1].ends_with("=>") or written[last] <= ' ' or "([\{,=:?&|;".has(written[last])
 }
 
 // PHP's <<<END runs to the next line that begins with the word END.

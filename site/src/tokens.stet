@@ -173,8 +173,8 @@ fn read_prose(
 
   if prose.comment(code, language) is some(extent) { return (:comment, extent) }
   if language == :javascript {
-    if is_apostrophe(code, previous, at) and not expects_value(previous) { return none }
-    if code[0] == '/' and (expects_value(previous) or begins_statement(code, before, line)) {
+    if is_apostrophe(code, previous, at) and not leads_string(previous) { return none }
+    if code[0] == '/' and begins_pattern(code, before, at, line) {
       return (:string, try prose.pattern(code))
     }
   }
@@ -223,16 +223,41 @@ fn is_apostrophe(code: [u8], previous: read Token?, at: Int) -> Bool {
     and previous?.kind is some(:word | :number | :close(_))
 }
 
+// As in `return'a'` and `from'./a'`.
+fn leads_string(previous: read Token?) -> Bool {
+  token = previous else return false
+  leads_value(token) or token.text is "from" | "import"
+}
+
+fn leads_value(token: Token) -> Bool { keywords.leads.has(token.text) and not token.is_name }
+
 // Where a value has to come next, a slash begins a pattern. Elsewhere it divides, or is in a tag.
-fn expects_value(previous: read Token?) -> Bool {
-  token = previous else return true
-  match token.kind {
+fn begins_pattern(code: [u8], before: [Token], at: Int, line: Int) -> Bool {
+  // TypeScript's ! follows a value on its line, and leaves it one. Any other ! comes before a
+  // value.
+  place =
+    before.find_last_where(token => token.text != "!" and token.kind != :comment) else return true
+  last = before[place]
+  mark = before[place + 1..].first_where(token => token.text == "!")
+  may_be_value = last.kind is :word | :number | :string or last.text is ")" | "]"
+  if mark is some(first) and (first.line > last.last_line or not may_be_value) { return true }
+
+  match last.kind {
     :open(_) | :arrow => true
-    :symbol => token.text is not "<" | ">" | "++" | "--"
-    :word =>
-      (keywords.leads.has(token.text) and not token.is_name) or token.text is "from" | "import"
-    else => false
+    :symbol => last.text is not "<" | ">" | "++" | "--"
+    :word if is_field(before, place) => false
+    // These may be variables too, so only the spacing tells.
+    :word if last.text is "of" | "await" | "yield" =>
+      last.end + 1 == (mark?.start else at) and code is not [_, ' ' | '=', ..]
+    :word => leads_value(last)
+    else => begins_statement(code, before[..place + 1], line)
   }
+}
+
+// A field may have the name of any keyword.
+fn is_field(code: [Token], at: Int) -> Bool {
+  token = code[..at].last_where(it => it.kind != :comment) else return false
+  token.kind == :dot or token.text == "#"
 }
 
 // Whether this slash follows a header such as `if (a)`, or begins the line after a block.
@@ -247,7 +272,9 @@ fn begins_statement(code: [u8], before: [Token], line: Int) -> Bool {
     if token.text == ")" { depth += 1 }
     if token.text == "(" { depth -= 1 }
     if depth <= 0 {
-      return token.text == "(" and before.get(at - 1)?.text is some("if" | "for" | "while")
+      return token.text == "("
+        and before.get(at - 1)?.text is some("if" | "for" | "while")
+        and not is_field(before, at - 1)
     }
   }
 

@@ -28,6 +28,7 @@ test "a slash begins a pattern only where a value belongs" {
   expect brackets("a / (b) / [c]", :javascript) == "()[]"
   expect brackets("a /* half */ / (b) / [c]", :javascript) == "()[]"
   expect brackets("a = // why\n /[(]/", :javascript) == ""
+  expect brackets("a /* c */! / (b) / [c]", :javascript) == "()[]"
   expect brackets("i++ / (b / 2)", :javascript) == "()"
   expect brackets(`<b>a</b>{c}<i>d</i>`, :javascript) == `{}`
   expect brackets("if (a) f(b) /(c)/ 2", :javascript) == "()()()"
