@@ -43,3 +43,19 @@ test "so is a value with TypeScript's ! after it" {
 test "a pattern after return is still a pattern" {
   expect warnings(open_as("JavaScript", "function f(s) \{\n  return /[(]/.test(s);\n}")) == []
 }
+
+const styled = """
+  <style>
+  .col \{ width: calc(100% / 3); /* 1) three columns */ }
+  .top \{ background: url(https://example.com/a.png); }
+  </style>
+  <script>let a = 1; // 2) one
+  </script>
+  """
+
+test "a page's style is read as CSS, though it has a script" {
+  tab = open_as("JavaScript", styled)
+  expect warnings(tab) == []
+  expect picked_after(2, tab, 2, "calc") == "calc ( 100 % / 3 )"
+  expect picked_after(2, tab, 3, "url") == "url ( https : / / example . com / a . png )"
+}
