@@ -32,7 +32,8 @@ pub fn open_with(code: Str) -> BrowserTab {
 
 pub fn open_as(language: Str, code: Str) -> BrowserTab {
   tab = open_with(code)
-  tab.type("Language", language)
+  confirm = "Confirm {language}"
+  if tab.is_visible(confirm) { tab.click(confirm) } else { tab.type("Language", language) }
   tab
 }
 

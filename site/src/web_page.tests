@@ -2,6 +2,7 @@
 import ./guess
 import ./language { Language }
 import ./program { Program }
+import ./selection
 import ./tokens
 
 // The places for a ~ in HTML.
@@ -59,6 +60,78 @@ test "only the brackets and quotes in a page's scripts and styles count" (
 
   // Selections are worked out from the outline alone.
   expect parsed.outline == plain.outline
+}
+
+// Pieces of CSS, sound or broken, that other languages would read in their own way.
+const style_scraps = [
+  `.a-b {`,
+  `a:not(.b) {`,
+  "}",
+  "}",
+  "\n",
+  "\n  ",
+  "color: #0b5c40;",
+  "top: calc(100% / 3);",
+  "/* 1) a */",
+  "src: url(https://a.ng/b.png);",
+  "grid-area: 1 / 2 / 3;",
+  "--gap: 1rem;",
+  "margin: var(--gap);",
+  `content: "(";`,
+  `content: "$\{";`,
+  "@media (min-width: 40em)",
+  "(",
+  ")",
+  "[",
+  "'",
+  "`",
+  "/*",
+  "//",
+  "#region",
+  "if",
+  "else",
+  "class",
+]
+
+// Sound scripts, whose indents would mislead if their braces were counted with a style's.
+const scripts = ["let a = /[(]/; // 2) b", "  if (a) \{\n  f();\n}", "if (a) \{\n  f(); }"]
+
+type Scraps = List<u8> where it.size <= 16
+
+// The widths of each token from `start` up to `end`, apart from the whole of the code.
+fn widths(parsed: Program, start: Int, end: Int) -> List<List<Text>> {
+  parsed.tokens.filter(token => start <= token.start < end).map(token => {
+    selection.ladder(parsed.outline, selection.span_of(token))
+      .filter(rung => rung.level != :everything)
+      .map(rung => "{parsed.source[rung.span.start..rung.span.end]}")
+  })
+}
+
+test "a style selects and warns just as it does alone, whatever the page's language" (
+  picks: Scraps,
+  script: u8,
+  language: Language,
+) {
+  set_time_limit(120s)
+  style = "p " + picks.map(pick => "{style_scraps[pick % style_scraps.size]} ").join("") + "p"
+  alone = Program(style, :css)
+
+  // PHP has its own rule, and only JavaScript has patterns.
+  for reading in [Language.javascript, if language == :php { :css } else { language }] {
+    code = scripts[max(Int(script) % scripts.size, if reading == :javascript { 0 } else { 1 })]
+    (before, after) =
+      ("<script>\n{code}\n</script>\n<style>\n", "</style>\n<script>\n{code}\n</script>")
+    page = Program(before + style + after, reading)
+    expect (style, widths(page, before.size, before.size + style.size))
+      == (style, widths(alone, 0, style.size))
+    expect (style, page.slip()?.start)
+      == (style, alone.slip().map(slip => before.size + slip.start))
+  }
+}
+
+test "a page with only a style is guessed by its properties, whatever their names begin with" {
+  property = each("color", "background-color", "-webkit-margin")
+  expect guess.language_of("<style>.val-a \{ {property}: 0 }</style>") == :css
 }
 
 test "code that isn't a page with a script or a style is read as code all through" {
