@@ -28,7 +28,8 @@ const block_words = keywords.set_of("synchronized lock fixed using with when mat
 pub fn find(parsed: Outline, language: Language) -> List<Function> {
   if language == :css { return [] }
   var found = List<Function>(), bodies = Set<Int>()
-  for at in 0..parsed.code.size {
+  for at, token in parsed.code {
+    if token.is_in_style { continue }
     function = with_keyword(parsed, at, language)
       else without_keyword(parsed, at, language)
       else lambda(parsed, at, language)

@@ -70,6 +70,11 @@ fn word_at(code: [Token], at: Int, source: Str) -> Text {
     return "< script"
   }
 
+  // CSS takes `background-color` for one word.
+  if token.is_in_style and token.text.cut_last('-').1 is some(last) and is_property(last) {
+    return last
+  }
+
   if is_lookalike(code, at) { "" } else { token.text }
 }
 
@@ -80,10 +85,11 @@ fn is_lookalike(code: [Token], at: Int) -> Bool {
       next = code.get(at + 1) else return true
       next.line > code[at].line or not (next.is_name or next.kind is :string | :number)
     }
-    "color" | "margin" | "padding" | "display" => not can_be_property(code, at)
-    else => false
+    else => is_property(code[at].text) and not can_be_property(code, at)
   }
 }
+
+fn is_property(word: Str) -> Bool { word is "color" | "margin" | "padding" | "display" }
 
 // A CSS property begins a statement or follows a hyphen. An argument or an object's key doesn't.
 fn can_be_property(code: [Token], at: Int) -> Bool {

@@ -47,8 +47,7 @@ pub fn Outline.new(all: [Token]) -> Outline {
 
   comments = all.filter(token => token.kind == :comment)
   code = all.filter(token => token.kind != :comment)
-  pairs = brackets.pair_up(code)
-  ends = brackets.group_ends(code, pairs)
+  (pairs, ends) = find_groups(code)
 
   // What's inside comes later, and so writes over what's around it.
   var openers: List<Int?> = List.filled(code.size, none)
@@ -70,6 +69,21 @@ pub fn Outline.new(all: [Token]) -> Outline {
     openers,
     owners: owners.map(owner => owner else panic("every token is in a statement")),
   }
+}
+
+// A web page's style is a run by itself, so that no pair or statement runs into it or out of it.
+fn runs_of(code: [Token]) -> List<[Token]> { code.chunks_by(token => token.is_in_style) }
+
+// The pairs of brackets, and where each token's group ends.
+fn find_groups(code: [Token]) -> (List<Pair>, List<Int>) {
+  var pairs = List<Pair>(), ends = List<Int>()
+  for run in runs_of(code) {
+    (start, found) = (ends.size, brackets.pair_up(run))
+    pairs.append(found.map(it => Pair { ..it, open: start + it.open, close: start + it.close }))
+    ends.append(brackets.group_ends(run, found).map(end => start + end))
+  }
+
+  (pairs, ends)
 }
 
 pub fn Outline.text(self, at: Int) -> Str { clauses.text_at(@code, at) }
@@ -137,7 +151,12 @@ pub fn Outline.openers_around(self, at: Int) -> List<Int> {
 
 fn find_statements(code: [Token], pairs: [Pair], ends: [Int]) -> List<Statement> {
   closed = Set.of(pairs.map(pair => pair.open))
-  var found = join(code, ends, clauses.cut(code, ends, 0, code.size - 1))
+  var found = List<Statement>(), start = 0
+  for run in runs_of(code) {
+    found.append(join(code, ends, clauses.cut(code, ends, start, start + run.size - 1)))
+    start += run.size
+  }
+
   for open, end in ends {
     if not clauses.opens_block(code, ends, open) { continue }
     last_inside = if closed.has(open) { end - 1 } else { end }

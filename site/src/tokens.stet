@@ -42,6 +42,8 @@ pub type Token {
   pub readonly is_closed: Bool,
   // A name is any word but a keyword.
   pub readonly is_name: Bool,
+  // Whether it's in a web page's style, and so was read as CSS.
+  pub readonly is_in_style: Bool,
 }
   claim if @kind is :string | :comment | :markup | :html { @text == "" }
 
@@ -104,9 +106,12 @@ pub fn scan(
 
     // These are the tokens so far, without any comments at their end.
     before = tokens[..code_end]
-    (kind, extent) = match sections[section].content {
+    content = sections[section].content
+    reading: Language = if content == :style { :css } else { language }
+    (kind, extent) = match content {
       :html => (Kind.html, Extent { size: web_page.piece_size(rest) })
       :comment => (Kind.comment, prose.through(rest, "-->"))
+      :style => read_prose(rest, before, at, line, :css) else read_code(rest, :css)
       :code if has_regions and prose.region(rest) is some(title) => (Kind.comment, title)
       :code => read_rival_prose(rest, before.last(), at, rivals)
         else read_prose(rest, before, at, line, language)
@@ -125,7 +130,8 @@ pub fn scan(
       last_line,
       indent,
       is_closed: extent.is_closed,
-      is_name: kind == :word and not keywords.is_reserved(text, language),
+      is_name: kind == :word and not keywords.is_reserved(text, reading),
+      is_in_style: content == :style,
     })
 
     (at, line) = (end, last_line)

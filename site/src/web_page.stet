@@ -2,7 +2,8 @@
 import ./language { Language }
 import ./prose
 
-pub type Content = code | html | comment
+// A style is CSS, whichever language the code is in.
+pub type Content = code | style | html | comment
 
 // Each section begins where the one before it ends.
 pub data Section { end: Int, content: Content }
@@ -31,6 +32,7 @@ pub fn sections(source: [u8], language: Language) -> List<Section> {
 
       // As in a browser, the closing tag counts even in a string or a comment.
       size = page[at..].find_bytes("</{name}") else page.size - at
+      if name == "style" { content = :style }
       has_element = true
     }
 

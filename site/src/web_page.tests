@@ -129,6 +129,11 @@ test "a style selects and warns just as it does alone, whatever the page's langu
   }
 }
 
+test "a style's last statement doesn't run on into the HTML" {
+  page = Program("<style>a; else</style>", :javascript)
+  expect widths(page, 10, 14) == [["else"]]
+}
+
 test "a page with only a style is guessed by its properties, whatever their names begin with" {
   property = each("color", "background-color", "-webkit-margin")
   expect guess.language_of("<style>.val-a \{ {property}: 0 }</style>") == :css
