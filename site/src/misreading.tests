@@ -59,3 +59,54 @@ test "a page's style is read as CSS, though it has a script" {
   expect picked_after(2, tab, 2, "calc") == "calc ( 100 % / 3 )"
   expect picked_after(2, tab, 3, "url") == "url ( https : / / example . com / a . png )"
 }
+
+test "a JSX attribute's string may run over a line end" {
+  tab = open_as(
+    "JavaScript",
+    """
+      const box = (
+        <input value=\{name} placeholder="Type:
+          1) your name" />
+      );
+      """,
+  )
+  expect warnings(tab) == []
+  expect picked_after(3, tab, 2, "name")
+    == `( < input value = { name } placeholder = "Type: 1) your name" / > )`
+}
+
+test "a string whose quote was forgotten is pointed out, and the lines below it are code" {
+  tab = open_as("JavaScript", "let a=\"Ada;\nlet b=\"Obi\";\nconsole.log(b);")
+  expect warnings(tab) == ["The string on line 1 is never closed. That may be your bug."]
+  expect sent_for(3, tab) == [2, 3]
+}
+
+test "a Kotlin string's hole may have several lines" {
+  tab = open_as(
+    "Kotlin",
+    """
+      fun main() \{
+        println("Total $\{marks.sumOf \{
+          it * 2
+        }} done :)")
+      }
+      """,
+  )
+  expect warnings(tab) == []
+  expect picked_after(2, tab, 2, "println")
+    == `println ( "Total ${marks.sumOf { it * 2 }} done :)" )`
+}
+
+test "so may a hole in Dart or C#" {
+  (language, code) = each(
+    (
+      "Dart",
+      "void main() \{\n  print(\"Total $\{marks.fold(0,\n    (a, b) => a + b)} done :)\");\n}",
+    ),
+    (
+      "C#",
+      "class A \{ void F() \{\n  Console.WriteLine($\"Total \{marks\n    .Sum()} done :)\");\n} }",
+    ),
+  )
+  expect warnings(open_as(language, code)) == []
+}
