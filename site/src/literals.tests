@@ -1,6 +1,7 @@
 // Whatever a string or a pattern holds, and wherever it stands, it's read as one piece.
 import ./guess
 import ./language { Language }
+import ./program { Program }
 import ./tokens
 
 // Inside each form, the `escaped` marks need a backslash, and the `banned` ones can't be written.
@@ -93,6 +94,85 @@ test "the brackets that are read are just those outside a string" (picks: List<u
       expected = line.repeat(2).bytes.filter(byte => "()[]\{}".has(byte)).map(it => "{Char(it)}")
       expect (source, brackets(source, form.language)) == (source, expected)
     }
+  }
+}
+
+// Strings that may run over a line end, with a ~ for their text, and the statement that each is in.
+table Wrapped | language: Language | before: Str                   | string: Str                                       | after: Str {
+  attribute   | :javascript        | "f(<input title="             | "\"~\n~\""                                        | " />);"
+  among_more  | :javascript        | `f(<Ui.Box on={() => { g("a"); }} {...all} wide data-a="b" title = ` | "'~\n\n~'" | "\n  hidden a-b=\{1}>Hi</Ui.Box>);"
+  before_more | :javascript        | "f(<p>Name <b // a\n  title=" | "\"\n~\n\""                                       | " class=\"a\nb\">c</b></p>);"
+  spread      | :javascript        | "f(<a title="                 | "\"~\n~\\\""                                      | ` {...all}/>);`
+  kotlin      | :kotlin            | "f("                          | "\"~ $\{all.sumOf \{\n  g(\"~\") // ~\n}} ~\""    | `, "a") // it's "b`
+  nested      | :kotlin            | "f("                          | "\"$\{g(\"~ $\{\na\n}\")} ~ $\{b\n}\""            | " + \"$\{c\n}\")"
+  dart        | :dart              | "f("                          | "'~ $\{all.fold(0,\n  (a, b) => '~')} ~'"         | ` 'a'); // it's`
+  csharp      | :csharp            | "f("                          | "$\"~ \{all\n  .Sum():N2} ~\""                    | `, '"');`
+}
+
+// Sound lines, with quotes and braces that could seem to close a string or a hole above them.
+const later_lines = [
+  "g(a);",
+  `b = "c";`,
+  `b = " c";`,
+  `g("");`,
+  `g(", ", 'c');`,
+  `if (a) { b = "c"; } else { g(" "); }`,
+  `b = "/";`,
+  "// a",
+]
+
+type LaterLines = List<u8> where it.size <= 4
+
+fn spell_later(picks: [u8]) -> Text {
+  picks.map(pick => "\n{later_lines[pick % later_lines.size]}").join("")
+}
+
+test "a string that runs over line ends is one piece, whatever it holds" (
+  picks: List<u8>,
+  later: LaterLines,
+) {
+  set_time_limit(120s)
+  for form in Wrapped.all {
+    // A brace would open a hole in C#.
+    choices = ["(", ")", "[", "]", "a", " ", "//", "/*", ">", "=", "let function fun val"]
+      + if form == :csharp { [] } else { [`{`, "}"] }
+    string = form.string.replace("~", picks.map(pick => "{choices[pick % choices.size]}").join(""))
+    rest = form.after + spell_later(later)
+    (source, plain) = (form.before + string + rest, "{form.before}\"\"{rest}")
+    expect (source, Program(source, form.language).slip()) == (source, none)
+    expect (source, kinds(source, form.language)) == (source, kinds(plain, form.language))
+    if form.language == :javascript { expect guess.language_of(source) == guess.language_of(plain) }
+  }
+}
+
+fn kinds(source: Str, language: Language) -> List<tokens.Kind> {
+  tokens.scan(source, language).map(token => token.kind)
+}
+
+// Lines that lack a closing quote, and what's left of their statements or blocks.
+table Forgotten | language: Language | line: Str               | rest: Str {
+  plain         | :javascript        | `let a="Ada;`           | ""
+  after_less    | :javascript        | `if (a<b) c="Ada`       | "\nd=\" e=\"; f=\">\";"
+  two_lines     | :javascript        | `let a="Ada`            | "\nObi\" // \"\nlet b=\"c\""
+  last          | :javascript        | `f(<a title="Ada />);`  | ""
+  before_more   | :javascript        | `f(<a title="Ada`       | "\n  alt=\"Obi and Eze\" />);"
+  before_child  | :javascript        | `f(<a title="Ada>`      | "\n  \{\" \"}<b id=\"\">Obi</b></a>);"
+  after_hole    | :kotlin            | `if (a) { f("${a} Ada)` | "\n}"
+  in_hole       | :kotlin            | `if (a) { f("Ada ${a)`  | "\n} else \{ g(\"Obi\") }"
+  dart          | :dart              | `if (a) { f('Ada ${a);` | "\n} else if (b == ' ') \{}"
+  csharp        | :csharp            | `if (a) { f($"Ada {a);` | "\n}"
+}
+
+test "a forgotten quote is pointed out, and the lines below are read as if it weren't there" (
+  later: LaterLines,
+) {
+  for form in Forgotten.all {
+    below = form.rest + spell_later(later)
+    parsed = Program(form.line + below, form.language)
+    expect (parsed.source, parsed.slip()?.message)
+      == (parsed.source, some("The string on line 1 is never closed."))
+    expect parsed.tokens.filter(token => token.line > 1).map(token => token.kind)
+      == kinds(below, form.language)
   }
 }
 
