@@ -10,6 +10,11 @@ type Nest = text(Quote) | hole
 
 const letters = ascii_set_where(c => c is 'a'..='z' | 'A'..='Z' | '0'..='9' | '_')
 const blanks = ascii_set(" \t")
+const spaces = ascii_set(" \t\n")
+
+const attribute_letters =
+  ascii_set_where(c => c is 'a'..='z' | 'A'..='Z' | '0'..='9' | '_' | '-' | ':')
+
 const heredoc_padding = ascii_set(" '\"")
 
 pub fn comment(code: [u8], language: Language) -> Extent? {
@@ -83,10 +88,61 @@ pub fn string(code: [u8], language: Language) -> Extent? {
 
   // Alone, one of these is an apostrophe or a mark for inches.
   if not whole.is_closed and quote.opener is "’" | "”" { return none }
-  if whole.is_closed or quote.hole is none { return whole }
+  if quote.hole is none { return whole }
 
-  // A hole that was left open shouldn't swallow the code after its string.
+  // A hole that was left open shouldn't swallow the code after its string. It may seem to be closed
+  // by a later brace, and its string by the quote that opens another.
+  is_wrapped = not quote.spans_lines and code[..whole.size].has('\n')
+  if whole.is_closed and not (is_wrapped and leaves_open(code[whole.size..], language)) {
+    return whole
+  }
+
   quoted(code, Quote { ..quote, hole: none }, language, _ => {})
+}
+
+// Whether the rest of a line has a string that's never closed.
+fn leaves_open(code: [u8], language: Language) -> Bool {
+  line_end = code.find('\n') else code.size
+  var at = 0
+  while at < line_end {
+    if quotes.opening(code[at..], language) is some(quote) {
+      found = quoted(code[at..], quote, language, _ => {})
+      if not found.is_closed { return true }
+      at += found.size
+    } else {
+      at += comment(code[at..], language)?.size else 1
+    }
+  }
+
+  false
+}
+
+// The value of a JSX attribute, if it runs over a line end. It has no escapes.
+pub fn wrapped_attribute(code: [u8]) -> Extent? {
+  claim if result is some(extent) { extent.size > 0 }
+
+  if code is not ['"' | '\'', ..] { return none }
+  size = 2 + try code[1..].find(code[0])
+
+  // If its own quote was forgotten, this one opens another string, and that string's text follows.
+  if code[..size].has('\n') and continues_tag(code[size..]) { Extent { size } } else { none }
+}
+
+// Whether a tag's end comes next, or an attribute's value does, after any that have none.
+fn continues_tag(code: [u8]) -> Bool {
+  var at = 0
+  loop {
+    start = code.skip(at, spaces)
+    match code[start..] {
+      ['>', ..] | ['/', '>', ..] | ['{', '.', '.', '.', ..] => return true
+      ['=', ..] => return at > 0 and code[code.skip(start + 1, spaces)..] is ['"' | '\'' | '{', ..]
+      else => if start == at { return false }
+    }
+
+    at = comment(code[start..], :javascript).map(it => start + it.size)
+      else code.skip(start, attribute_letters)
+    if at == start { return false }
+  }
 }
 
 // For each byte of a string, whether it's code in one of its holes.
@@ -109,8 +165,7 @@ fn quoted(code: [u8], outer: Quote, language: Language, on_code: fn(Int)) -> Ext
   while at < code.size and nests.last() is some(nest) {
     invariant at >= outer.opener.size
 
-    spans_lines = if nest is :text(quote) { quote.spans_lines } else { outer.spans_lines }
-    if code[at] == '\n' and not spans_lines { break }
+    if code[at] == '\n' and nest is :text(quote) and not quote.spans_lines { break }
     if nest == :hole { on_code(at) }
     at += match copy nest {
       :text(quote) => step_in_text(code[at..], quote, edit nests)

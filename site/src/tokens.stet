@@ -113,6 +113,8 @@ pub fn scan(
       :comment => (Kind.comment, prose.through(rest, "-->"))
       :style => read_prose(rest, before, at, line, :css) else read_code(rest, :css)
       :code if has_regions and prose.region(rest) is some(title) => (Kind.comment, title)
+      :code if language == :javascript and read_attribute(rest, before) is some(value) =>
+        (Kind.string, value)
       :code => read_rival_prose(rest, before.last(), at, rivals)
         else read_prose(rest, before, at, line, language)
         else read_code(rest, language)
@@ -186,6 +188,33 @@ fn read_prose(
   }
 
   (:string, try prose.string(code, language))
+}
+
+// In JavaScript, only a JSX attribute's string may run over a line end.
+fn read_attribute(code: [u8], before: [Token]) -> Extent? {
+  claim if result is some(extent) { extent.size > 0 }
+
+  if before.last()?.text != "=" { return none }
+  extent = try prose.wrapped_attribute(code)
+  if is_in_tag(before) { extent } else { none }
+}
+
+// Whether these tokens end with the start of a tag, and then nothing but attributes.
+fn is_in_tag(before: [Token]) -> Bool {
+  var depth = 0
+  for at, token in reverse before {
+    if token.text == "}" { depth += 1 }
+    if depth > 0 {
+      if token.text == `{` { depth -= 1 }
+    } else if token.text == "<" {
+      return before[at + 1].kind == :word and before[at + 1].start == token.end
+    } else if token.kind is not :word | :number | :string | :comment | :dot
+        and token.text is not "=" | "-" | ":" {
+      return false
+    }
+  }
+
+  false
 }
 
 // The longest string or comment that any of these languages would read here.
