@@ -110,3 +110,14 @@ test "so may a hole in Dart or C#" {
   )
   expect warnings(open_as(language, code)) == []
 }
+
+test "the text that a PHP file begins with is one piece" {
+  text = each("Hello (it's due):", "\u{feff}<p>Hello (it's due):</p>")
+  tab = open_as("PHP", "{text}\n<?php\necho 'Step 1) pay';")
+  expect warnings(tab) == []
+  expect picked_after(1, tab, 3, "'Step 1) pay'") == "'Step 1) pay'"
+}
+
+test "PHP with no opening tag is still code" {
+  expect sent_for(2, open_as("PHP", "$fee = 5;\necho $fee;")) == [1, 2]
+}
