@@ -15,6 +15,7 @@ const spaces = ascii_set(" \t\n")
 const attribute_letters =
   ascii_set_where(c => c is 'a'..='z' | 'A'..='Z' | '0'..='9' | '_' | '-' | ':')
 
+const byte_order_mark = "\u{feff}"
 const heredoc_padding = ascii_set(" '\"")
 
 pub fn comment(code: [u8], language: Language) -> Extent? {
@@ -262,4 +263,33 @@ pub fn markup(code: [u8]) -> Extent {
   at = code.find_bytes("<?") else return Extent { size: code.size }
   tag = ["<?php", "<?="].first_where(start => code[at..].starts_with(start)) else "<?"
   Extent { size: at + tag.size }
+}
+
+// Whether a PHP file begins with HTML, or has a `<?` before any `?>`.
+pub fn begins_with_text(file: [u8]) -> Bool {
+  source = file.strip_prefix(byte_order_mark) else file
+  if source.trim_start() is ['<', 'a'..='z' | 'A'..='Z' | '!', ..] { return true }
+  if not source.contains("<?") { return false }
+  var at = 0
+  while at < source.size and not source[at..].starts_with("?>") {
+    if source[at..].starts_with("<?") { return true }
+    found = comment(source[at..], :php) else string(source[at..], :php) else Extent { size: 1 }
+
+    // A tag counts even in what looks like a string, such as all that follows the it of "it's".
+    has_tag = source[at..at + found.size].contains("<?")
+    if has_tag and not fits_in_code(source, at, found) { return true }
+    at += found.size
+  }
+
+  false
+}
+
+// Whether a string or a comment stands where PHP could have one.
+fn fits_in_code(source: [u8], at: Int, found: Extent) -> Bool {
+  start = source[..at].find_last_where(byte => not blanks.has(byte)).map(last => last + 1) else 0
+  (before, after) = (source[..start], source[source.skip(at + found.size, blanks)..])
+  has_lead = "\n=([,.;\{}?>".has(before.last() else '\n')
+    or [" :", "echo", "print", "return", "case"].any(lead => before.ends_with(lead))
+  has_sequel = source[at] is '/' | '#' or "\n;,.)]:?=".has(after.first() else '\n')
+  found.is_closed and has_lead and has_sequel
 }

@@ -112,6 +112,8 @@ pub fn scan(
       :html => (Kind.html, Extent { size: web_page.piece_size(rest) })
       :comment => (Kind.comment, prose.through(rest, "-->"))
       :style => read_prose(rest, before, at, line, :css) else read_code(rest, :css)
+      :code if language == :php and tokens.is_empty() and prose.begins_with_text(rest) =>
+        (Kind.markup, prose.markup(rest))
       :code if has_regions and prose.region(rest) is some(title) => (Kind.comment, title)
       :code if language == :javascript and read_attribute(rest, before) is some(value) =>
         (Kind.string, value)
