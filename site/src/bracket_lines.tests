@@ -134,3 +134,20 @@ test "the limit says what it doesn't count, and that fits a phone" with test_tab
     for part in ["html", ".limit"] { expect not tab.overflows_horizontally(css(part)) }
   }
 }
+
+test "a function's closing brace is cut when a nearer line is" with test_tabs {
+  tab = ask_about(4, """
+    let rate = 5;
+    let a = rate;
+    let b = a;
+    console.log(b, fee());
+    function fee() \{
+      b = 0;
+      // to do
+      // later
+    }
+    """)
+  expect copied_at(tab, 5) == [2, 3, 4, 5, 6]
+  expect tab.texts(css(".limit small")) == ["2 distant lines were cut to fit.", "Function cut: fee"]
+  expect copied_at(tab, 6) == [1, 2, 3, 4, 5, 6, 9]
+}
