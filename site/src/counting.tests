@@ -38,12 +38,17 @@ fn sent_lines(plans: [Plan], selected: Lines, pinned: Owner?, limit: Int) -> Lis
   sent.rows.filter(it => it.row is :line(_, _, _)).map(it => it.row.first())
 }
 
+// It's lower for a nearer line.
+fn rank(line: Int, selected: Lines) -> (Int, Int) {
+  (max(selected.first - line, line - selected.last), line)
+}
+
 fn modeled_lines(plans: [Plan], selected: Lines, pinned: Owner?, limit: Int) -> List<Int> {
   counted = numbers(plans, it => not it.is_bracket)
   ordinary = numbers(plans, it => it.is_ordinary and it.tick != :unticked)
   var kept = numbers(plans, it => it.tick == :ticked)
   for line in selected.first..=selected.last { kept.push(line) }
-  for line in ordinary.sorted_by(line => (max(selected.first - line, line - selected.last), line)) {
+  for line in ordinary.sorted_by(line => rank(line, selected)) {
     if counted.count(it => it == line or kept.has(it)) > limit { break }
     kept.push(line)
   }
@@ -51,7 +56,13 @@ fn modeled_lines(plans: [Plan], selected: Lines, pinned: Owner?, limit: Int) -> 
   kept += numbers(plans, it => pinned is not none and it.owner == pinned and it.tick != :unticked)
   for owner in Owner.all {
     share = numbers(plans, it => it.owner == owner and it.tick != :unticked)
-    if share.any(line => ordinary.has(line) and not kept.has(line)) { break }
+    cut = ordinary.filter(line => not kept.has(line))
+    if share.any(
+      line => not kept.has(line) and cut.any(other => rank(other, selected) <= rank(line, selected))
+    ) {
+      break
+    }
+
     if counted.count(it => share.has(it) or kept.has(it)) > limit { break }
     kept += share
   }

@@ -493,10 +493,10 @@ pub fn Draft.compose(self, parsed: Program, span: Span, found: Support) -> Messa
     }
   }
 
-  // An optional line is never kept while a nearer one is cut.
+  // No line is kept while a nearer optional one is cut, unless the writer chose it.
   claim every far in 1..=parsed.lines.size {
     every near in 1..=parsed.lines.size {
-      if @is_optional(parsed, span, found, far)
+      if (@is_optional(parsed, span, found, far) or @is_for_body(parsed, span, found, far))
           and @is_optional(parsed, span, found, near)
           and fitting.is_nearer(near, far, parsed.lines_of(span)) {
         result.shows(near) or not result.shows(far)

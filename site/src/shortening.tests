@@ -90,15 +90,20 @@ fn Sketch.ranked(self, direct: [(Name, Int)], selected: Int) -> List<Written> {
   found
 }
 
+// It's lower for a nearer line.
+fn rank(line: Int, selected: Int) -> (Int, Int) { ((line - selected).abs(), line) }
+
 fn Sketch.fitted(self, selected: Int, ordinary: [Int], ranked: [Written], limit: Int) -> List<Int> {
   var kept = Set.of([selected])
-  for line in ordinary.sorted_by(line => ((line - selected).abs(), line)) {
+  for line in ordinary.sorted_by(line => rank(line, selected)) {
     if @cost(kept.keys() + [line]) > limit { break }
     kept.add(line)
   }
 
   for function in ranked {
-    if function.header.any(line => ordinary.has(line) and not kept.has(line)) { break }
+    cut = ordinary.filter(line => not kept.has(line))
+    wanted = (function.header + function.lines).filter(line => not kept.has(line))
+    if wanted.any(line => cut.any(other => rank(other, selected) <= rank(line, selected))) { break }
     wider = Set.of(kept.keys() + function.header + function.lines)
     if @cost(wider.keys()) > limit { break }
     kept = wider
