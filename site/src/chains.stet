@@ -29,7 +29,10 @@ fn dot_before(parsed: Outline, at: Int) -> Int? {
 // A step is a word, a literal, or a group in brackets. This goes from one's first token to that of
 // the one before it.
 fn step_before(parsed: Outline, step: Int) -> Int? {
-  if dot_before(parsed, step) is some(dot) { return step_ending_at(parsed, cascade_start(parsed, dot) - 1) }
+  if dot_before(parsed, step) is some(dot) {
+    return step_ending_at(parsed, cascade_start(parsed, dot) - 1)
+  }
+
   is_group = parsed.code[step].kind is :open(_) or parsed.text(step) == "<"
   if not is_group or parsed.begins_line(step) { return none }
 
@@ -46,7 +49,9 @@ fn step_ending_at(parsed: Outline, end: Int) -> Int? {
   var last = end
 
   // A check for null touches its value, as in `pupil!.score`.
-  while last > 0 and code[last].text is "!" | "?" | "?." and code[last - 1].end == code[last].start {
+  while last > 0
+      and code[last].text is "!" | "?" | "?."
+      and code[last - 1].end == code[last].start {
     last -= 1
   }
 

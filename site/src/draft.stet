@@ -311,6 +311,8 @@ fn Draft.fit(
     }
   }
 
+  claim @keeps_nearer_lines(found.ordinary, selected, result)
+
   // A body is shown if any excerpt within the limit has it, the nearer ones, and all the lines that
   // come before bodies.
   claim if @ordinary_fates(line_count, free, selected, found.ordinary) returns plain {
@@ -331,11 +333,17 @@ fn Draft.fit(
   // A function that was ticked comes on top of the ordinary lines, so that it can't push one out.
   ordinary = @ordinary_fates(line_count, free, selected, found.ordinary)
   ticked = fitting.showing(ordinary, @ticked_lines(found.bodies), :added)
-  @with_bodies(ticked, found.bodies, free)
+  @with_bodies(ticked, found.bodies, selected, free)
 }
 
 // This is `fitting.add_bodies`, for the lines that haven't been unticked.
-fn Draft.with_bodies(self, fates: [Fate], all: [Body], free: Set<Int>) -> List<Fate> {
+fn Draft.with_bodies(
+  self,
+  fates: [Fate],
+  all: [Body],
+  selected: Lines,
+  free: Set<Int>,
+) -> List<Fate> {
   proved require not fates.has(:cut) or fitting.room(fates, free) >= @limit
 
   claim result.size == fates.size
@@ -356,6 +364,12 @@ fn Draft.with_bodies(self, fates: [Fate], all: [Body], free: Set<Int>) -> List<F
     }
   }
 
+  claim every line in 1..=fates.size {
+    if result[line - 1].is_shown and not fates[line - 1].is_shown {
+      not fitting.is_too_distant(line, fates, selected)
+    }
+  }
+
   claim every other: List<Fate> {
     every line in 1..=fates.size {
       if not fates.has(:cut)
@@ -371,7 +385,23 @@ fn Draft.with_bodies(self, fates: [Fate], all: [Body], free: Set<Int>) -> List<F
     every line: Int { shares[k].has(line) == @wants(all[k], line) }
   }
 
-  fitting.add_bodies(fates, shares, @limit, free)
+  fitting.add_bodies(fates, shares, selected, @limit, free)
+}
+
+// Whether each ordinary line is shown if a more distant supporting line is, unless it was unticked.
+spec fn Draft.keeps_nearer_lines(self, ordinary: [Int], selected: Lines, fates: [Fate]) -> Bool {
+  opaque
+
+  every far in 1..=fates.size {
+    every near in 1..=fates.size {
+      if fates[far - 1] == :supporting
+          and ordinary.has(near)
+          and not @removed.has(near)
+          and fitting.is_nearer(near, far, selected) {
+        fates[near - 1].is_shown
+      }
+    }
+  }
 }
 
 // Whether a function wants this line, and it and every nearer one have all the lines that they

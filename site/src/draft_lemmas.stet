@@ -57,6 +57,19 @@ proof fn keeps_lines(
               fitting.compare_room(first, b_free, first, a_free)
               prove fitting.has_room_for(first, b_plain, b.limit, b_free)
               keeps_bodies(a, b, a_free, b_free, a_found, b_found, i + 1, first)
+              prove every j in 0..line_count {
+                if b.is_added(b_found, j + 1) and not b_free.has(j + 1) { first[j].is_shown }
+              }
+
+              prove second[i].is_shown
+            }
+
+            prove if fitting.takes_room(first, a_free, i) and a_plain[i].is_shown {
+              second[i].is_shown
+            }
+
+            prove if fitting.takes_room(first, a_free, i) and a.is_added(a_found, i + 1) {
+              second[i].is_shown
             }
           }
         }

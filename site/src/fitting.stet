@@ -124,7 +124,13 @@ fn with_free_lines(fates: [Fate], selected: Lines, free: Set<Int>) -> List<Fate>
 
 // Gives the room that `fates` leave to the functions' bodies. Each share has the numbers of one
 // function's lines, and the nearest function comes first.
-pub fn add_bodies(fates: [Fate], shares: [List<Int>], limit: Int, free: Set<Int>) -> List<Fate> {
+pub fn add_bodies(
+  fates: [Fate],
+  shares: [List<Int>],
+  selected: Lines,
+  limit: Int,
+  free: Set<Int>,
+) -> List<Fate> {
   proved require not fates.has(:cut) or room(fates, free) >= limit
 
   claim result.size == fates.size
@@ -147,8 +153,13 @@ pub fn add_bodies(fates: [Fate], shares: [List<Int>], limit: Int, free: Set<Int>
     }
   }
 
+  // A line gets in only if it's nearer than every line that's already been cut.
+  claim every i in 0..fates.size {
+    if result[i].is_shown and not fates[i].is_shown { not is_too_distant(i + 1, fates, selected) }
+  }
+
   // It adds a share only within the limit, and stops only at one that would go over it, or that
-  // needs a free line that's already been cut.
+  // needs a free line that's too distant.
   claim room(fates, free) <= room(result, free) <= max(limit, room(fates, free))
   claim every i in 0..fates.size {
     if result[i].is_shown and not fates[i].is_shown { room(result, free) <= limit }
@@ -157,7 +168,10 @@ pub fn add_bodies(fates: [Fate], shares: [List<Int>], limit: Int, free: Set<Int>
   claim every k in 0..shares.size {
     if not is_whole(shares[k], result) and every j in 0..k { is_whole(shares[j], result) } {
       room(result, free) + room_needed(shares[k], result, free) > limit or any i in 0..fates.size {
-        shares[k].has(i + 1) and free.has(i + 1) and fates[i] == :cut
+        shares[k].has(i + 1)
+          and free.has(i + 1)
+          and not fates[i].is_shown
+          and is_too_distant(i + 1, fates, selected)
       }
     }
   }
@@ -174,6 +188,7 @@ pub fn add_bodies(fates: [Fate], shares: [List<Int>], limit: Int, free: Set<Int>
     }
   }
 
+  edge = nearest_cut(fates, selected, Set())
   var fitted = fates.list(), kept = 0
   while kept < shares.size {
     invariant 0 <= kept <= shares.size and fitted.size == fates.size
@@ -183,6 +198,7 @@ pub fn add_bodies(fates: [Fate], shares: [List<Int>], limit: Int, free: Set<Int>
       fitted[i] == fates[i]
         or (fates[i] == :unused
           and fitted[i] == :supporting
+          and not is_too_distant(i + 1, fates, selected)
           and any k in 0..kept { shares[k].has(i + 1) })
     }
 
@@ -203,8 +219,15 @@ pub fn add_bodies(fates: [Fate], shares: [List<Int>], limit: Int, free: Set<Int>
 
     if room_taken(wider, free) > limit { break }
 
-    // A share may need no room, and it still mustn't bring back a line that was too distant.
-    if shares[kept].any(line => fates.get(line - 1) == Fate.cut) { break }
+    // A share may need no room, and it still mustn't reach as far as a line that was cut.
+    if edge is some(at)
+        and shares[kept].any(
+          line => fates.get(line - 1)?.is_shown == false
+            and not comes_before(line, at + 1, selected)
+        ) {
+      break
+    }
+
     fitted = wider
     kept += 1
   }
@@ -232,6 +255,11 @@ fn marking_cut(fates: [Fate], shares: [List<Int>]) -> List<Fate> {
   List.filled_by(fates.size, index => {
     if fates[index] == :unused and wanted.has(index + 1) { Fate.cut } else { fates[index] }
   })
+}
+
+// Whether this line or a nearer one is cut.
+pub spec fn is_too_distant(line: Int, fates: [Fate], selected: Lines) -> Bool {
+  any i in 0..fates.size { fates[i] == :cut and not is_nearer(line, i + 1, selected) }
 }
 
 pub spec fn is_whole(share: [Int], fates: [Fate]) -> Bool {

@@ -26,7 +26,7 @@ test "distance is counted from the nearest selected line, and at a tie the earli
 // Line 7 is selected, and lines 6 and 1 support it.
 fn shown_with(shares: [List<Int>], limit: Int) -> List<Int> {
   wishes = Wishes { selected: Lines { first: 7, last: 7 }, added: [], supporting: [6, 1], limit }
-  fates = add_bodies(fit(10, wishes, Set()), shares, limit, Set())
+  fates = add_bodies(fit(10, wishes, Set()), shares, wishes.selected, limit, Set())
   List.filled_by(10, index => Int(index) + 1).filter(line => fates[line - 1].is_shown)
 }
 
@@ -42,7 +42,7 @@ test "a share is cut whole, with every more distant one, before any ordinary lin
 fn shown_with_free(limit: Int, shares: [List<Int>] = [], added: List<Int> = []) -> List<Int> {
   wishes = Wishes { selected: Lines { first: 7, last: 7 }, added, supporting: [5, 3, 2], limit }
   free = Set.of([5, 2, 9])
-  fates = add_bodies(fit(10, wishes, free), shares, limit, free)
+  fates = add_bodies(fit(10, wishes, free), shares, wishes.selected, limit, free)
   List.filled_by(10, index => Int(index) + 1).filter(line => fates[line - 1].is_shown)
 }
 
