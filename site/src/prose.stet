@@ -18,6 +18,10 @@ const attribute_letters =
 const byte_order_mark = "\u{feff}"
 const heredoc_padding = ascii_set(" '\"")
 
+// How many one-line strings may be inside each other at a line end. With no such bound, each hole
+// that was left open would be read to the end of the code, with all the later ones inside it.
+const max_wrapped_strings = 4
+
 pub fn comment(code: [u8], language: Language) -> Extent? {
   match code {
     ['/', '*', ..] => block_comment(code, language.nests_comments)
@@ -166,7 +170,7 @@ fn quoted(code: [u8], outer: Quote, language: Language, on_code: fn(Int)) -> Ext
   while at < code.size and nests.last() is some(nest) {
     invariant at >= outer.opener.size
 
-    if code[at] == '\n' and nest is :text(quote) and not quote.spans_lines { break }
+    if code[at] == '\n' and not passes_line_end(nests) { break }
     if nest == :hole { on_code(at) }
     at += match copy nest {
       :text(quote) => step_in_text(code[at..], quote, edit nests)
@@ -175,6 +179,11 @@ fn quoted(code: [u8], outer: Quote, language: Language, on_code: fn(Int)) -> Ext
   }
 
   Extent { size: min(at, code.size), is_closed: nests.is_empty() }
+}
+
+fn passes_line_end(nests: [Nest]) -> Bool {
+  if nests.last() is some(:text(quote)) { return quote.spans_lines }
+  nests.count(nest => nest is :text(quote) and not quote.spans_lines) <= max_wrapped_strings
 }
 
 // Each step returns the number of bytes that it read.

@@ -55,6 +55,13 @@ test "a string that's left open takes as little as it can" {
   expect first("`$\{a`);\nb", :javascript) == "`$\{a`"
 }
 
+test "holes that run over a line end nest four deep, and more are taken to be left open" {
+  for (depth, is_closed) in [(4, true), (5, false)] {
+    nest = `"${`.repeat(depth) + "\na" + `}"`.repeat(depth)
+    expect (first(nest, :kotlin) == nest) == is_closed
+  }
+}
+
 expect first("'a>(x: &'a str)", :rust) is none
 expect first("'(')", :rust) == "'('"
 expect first("“a :)”);", :java) == "“a :)”"
