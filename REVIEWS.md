@@ -1,5 +1,7 @@
 # Reviews
 
+Bugs 1, 2, 3 and 11 have since been fixed, and question 9 is answered: a field's name now brings its variable's lines. The other bugs are still open. For the other questions, the owner accepts what the page does. README.md's limits have them all.
+
 ## 2027-01-08, of d882cc2
 
 I drove the built page in Chromium, 360 pixels wide, and changed no code.
