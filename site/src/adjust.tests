@@ -1,5 +1,5 @@
 import test_tabs { css }
-import ./helpers { copied_lines, open_example, open_question, tap }
+import ./helpers { ask_about, copied_at, copied_lines, open_example, open_question, tap }
 
 with test_tabs
 
@@ -46,6 +46,17 @@ test "ticking a line that was cut keeps it, in place of the farthest one left" {
   tab.type(css("#limit"), "4")
   tab.click(css("#keep-2"))
   expect copied_lines(tab) == [2, 13, 15, 18]
+}
+
+test "a line that was added stays over the limit, and each line says why it's in or out" {
+  tab = ask_about(4, "let a = 1;\nlet b = 2;\na += 3;\nconsole.log(a);")
+  tab.click("Show line 2")
+  tab.click(css("#keep-2"))
+  expect copied_at(tab, 1) == [2, 4]
+  expect tab.is_visible("At most 1 line")
+  expect tab.is_visible("It's longer, since lines you chose always stay.")
+  expect tab.texts(css(".choice small"))
+    == ["declares a, cut to fit", "added by you", "sets a, cut to fit", "selected"]
 }
 
 test "a line that was taken out comes back once it's selected" {

@@ -1,6 +1,9 @@
 import random
 import test_tabs { BrowserTab, css, open_tab }
-import ./helpers { copied_lines, labeled_loop, open_question, open_with, short_php, tap }
+import ./helpers {
+  ask_about, copied_lines, copied_text, labeled_loop, open_example, open_question, open_with,
+  picked, short_php, tap,
+}
 
 with test_tabs
 
@@ -47,6 +50,54 @@ test "typing keeps a chosen language, even over every line and after a paste" {
   expect tab.value(css("select")) == "go"
   paste_over(tab, "d;")
   expect tab.value(css("select")) == "javascript"
+}
+
+const copying = "let a = 1;\nlet b = a;\nconsole.log(b);"
+
+test "a paste drops the selection and the ticks, and keeps one's own words and the limit" {
+  tab = ask_about(3, copying)
+  tab.type("Your question", "Why?")
+  tab.type("What you expected", "2")
+  tab.type("What happened", "1")
+  tab.type(css("#limit"), "5")
+  tab.click(css("#keep-1"))
+  expect copied_lines(tab) == [2, 3]
+  tab.click(css("[role=tab]:first-child"))
+  paste_over(tab, copying.replace("1", "2"))
+  tab.click("Select a part")
+  expect picked(tab) == "" and tab.is_disabled("Ask about this")
+  tab.click("Line 3")
+  tab.click("Ask about this")
+  expect tab.is_visible("At most 5 lines") and copied_lines(tab) == [1, 2, 3]
+  expect copied_text(tab).starts_with("Why?\nExpected: 2\nHappened: 1\nSee line 3 (JavaScript):\n")
+}
+
+test "a paste over an example drops its words, apart from those that were rewritten" {
+  tab = open_example()
+  tab.click("Line 18")
+  tab.click("Ask about this")
+  tab.type("What happened", "It crashes")
+  tab.click(css("[role=tab]:first-child"))
+  paste_over(tab, copying)
+  tab.click("Select a part")
+  tab.click("Line 3")
+  tab.click("Ask about this")
+  expect copied_text(tab).starts_with("Happened: It crashes\nSee line 3 (JavaScript):\n")
+}
+
+test "a wide screen shows a sample message until there's code, and then waits for a selection" {
+  tab = open_tab("/")
+  tab.resize(1280, 800)
+  expect tab.is_visible(css("aside h2", text: "A message looks like this"))
+  expect tab.texts(css("aside .bubble p")) == [
+    "Why does my GPA lose its decimals?",
+    "Expected: 4.125",
+    "Happened: 4.0",
+    "See line 18 (Java):",
+  ]
+  paste_over(tab, copying)
+  expect tab.texts(css("aside h2, aside p"))
+    == ["Your message", "It will appear here once you select a part."]
 }
 
 test "the examples are offered only while there's no code to lose" {

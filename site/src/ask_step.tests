@@ -1,6 +1,6 @@
 import test_tabs { css }
 import ./copier { Copier }
-import ./helpers { open_example, open_question, open_with, tap }
+import ./helpers { ask_about, copied_text, open_example, open_question, open_with, tap }
 
 with test_tabs
 
@@ -63,6 +63,32 @@ test "the spacing inside a string is sent as it is" {
     5|    *****`;
     6>   console.log(art);
      : ... 1 line
+    ```
+    """
+}
+
+test "the heading quotes a selection of up to 48 characters, unless it has a backtick" {
+  longest = "\"{"a".repeat(46)}\""
+  (string, heading) = each(
+    (longest, "See `{longest}` on line 1 (JavaScript):"),
+    ("\"{"a".repeat(47)}\"", "See line 1 (JavaScript):"),
+    ("`a`", "See line 1 (JavaScript):"),
+  )
+  tab = open_with("show({string});")
+  tap(tab, 1, string)
+  tab.click("Ask about this")
+  expect copied_text(tab) == "{heading}\n```\n1> show({string});\n```"
+}
+
+test "a gap of over a thousand lines is counted with a comma, and the margins still line up" {
+  set_time_limit(120s)
+  tab = ask_about(1202, "let a = 1;\n{"\n".repeat(1200)}console.log(a);")
+  expect copied_text(tab) == """
+    See line 1202 (JavaScript):
+    ```
+       1| let a = 1;
+        : ... 1,200 lines
+    1202> console.log(a);
     ```
     """
 }

@@ -59,9 +59,7 @@ pub fn Draft.replace_code(edit self, code: Str, lent: Wording) {
   claim if not code.is_blank() { @language == old @language }
 
   // None of an example's words go out with other code, and none of the writer's own are lost.
-  claim keeps_only_own(old @wording.question, lent.question, @wording.question)
-    and keeps_only_own(old @wording.expected, lent.expected, @wording.expected)
-    and keeps_only_own(old @wording.happened, lent.happened, @wording.happened)
+  claim keeps_only_own(old @wording, lent, @wording)
 
   if @wording.question == lent.question { @wording.question = "" }
   if @wording.expected == lent.expected { @wording.expected = "" }
@@ -73,6 +71,9 @@ pub fn Draft.replace_code(edit self, code: Str, lent: Wording) {
 pub fn Draft.paste_code(edit self, code: Str, lent: Wording) {
   require code != @code
 
+  claim @code == code and @has_no_selection()
+  claim keeps_only_own(old @wording, lent, @wording)
+
   // A language is chosen for one program, so it goes when none of that program's lines is left.
   claim if pasting.is_all_replaced(old @code, code) { @language is none }
   claim @language is none or @language == old @language
@@ -81,7 +82,13 @@ pub fn Draft.paste_code(edit self, code: Str, lent: Wording) {
   @replace_code(code, lent)
 }
 
-spec fn keeps_only_own(before: Str, lent: Str, after: Str) -> Bool {
+spec fn keeps_only_own(before: Wording, lent: Wording, after: Wording) -> Bool {
+  keeps_if_own(before.question, lent.question, after.question)
+    and keeps_if_own(before.expected, lent.expected, after.expected)
+    and keeps_if_own(before.happened, lent.happened, after.happened)
+}
+
+spec fn keeps_if_own(before: Str, lent: Str, after: Str) -> Bool {
   if before == lent { after == "" } else { after == before }
 }
 

@@ -52,11 +52,15 @@ pub fn open_question() -> BrowserTab {
   tab
 }
 
+// Copies the message, and returns it.
+pub fn copied_text(tab: BrowserTab) -> Text {
+  tab.click("Copy message")
+  tab.copied() else panic("nothing was copied")
+}
+
 // Copies the message, and returns the numbers of its lines.
 pub fn copied_lines(tab: BrowserTab) -> List<Int> {
-  tab.click("Copy message")
-  text = tab.copied() else panic("nothing was copied")
-  text.lines().filter_map(row => row.cut_in(ascii_set("|>")).0.trim().to_int())
+  copied_text(tab).lines().filter_map(row => row.cut_in(ascii_set("|>")).0.trim().to_int())
 }
 
 pub fn ask_about(line: Int, code: Str) -> BrowserTab {
