@@ -48,7 +48,7 @@ view WhatWasCut() {
 
   <div role="status">
     <small>
-      if fitting.room_taken(state.fates, state.parsed.bracket_lines) > state.current.limit {
+      if fitting.room_taken(state.fates, state.program.bracket_lines) > state.current.limit {
         "It's longer, since lines you chose always stay."
       } else if @count > 0 {
         "{@count.with_noun("distant line was", "distant lines were")} cut to fit."
@@ -98,12 +98,12 @@ pub view LineChooser() {
     }
 
     <div class="choices" tabindex="-1">
-      for row in excerpt.rows(state.parsed.lines, @listed) key row.first() {
+      for row in excerpt.rows(state.program.lines, @listed) key row.first() {
         match row {
           :line(number, text, _) => <Choice number={number} text={text}/>
           :gap(first, last) => {
             run = Lines { first, last }
-            if not state.parsed.lines[first - 1..last].all(line => line.is_blank()) {
+            if not state.program.lines[first - 1..last].all(line => line.is_blank()) {
               <button class="plain unfold" on.click={@opened.push(run)}>
                 "Show {run.label()}"
               </button>

@@ -21,19 +21,19 @@ pub fn Body.is_shown(self, fates: [Fate]) -> Bool { @lines.all(line => fates[lin
 // The nearest function comes first. `direct` has the calls of the selection and its ordinary
 // supporting lines. `reasons` has those lines, and gets the rest.
 pub fn gather(
-  parsed: Program,
+  program: Program,
   selected: Lines,
   direct: [Call],
   edit reasons: Map<Int, Reason>,
 ) -> List<Body> {
-  code = parsed.outline.code
+  code = program.outline.code
   ordinary = Set.of(reasons.keys())
-  has_code = lines_with_code(parsed)
+  has_code = lines_with_code(program)
   var found = List<Body>()
-  for function in reached(parsed, selected, direct) {
+  for function in reached(program, selected, direct) {
     extent = Lines { first: code[function.first].line, last: code[function.last].last_line }
     var lines = List<Int>(), seen = Set<Int>()
-    for (line, reason) in own_lines(parsed, function, extent) + outer_lines(parsed, function) {
+    for (line, reason) in own_lines(program, function, extent) + outer_lines(program, function) {
       is_wanted = if extent.has(line) { has_code[line - 1] } else { not ordinary.has(line) }
       if not is_wanted or selected.has(line) or seen.has(line) { continue }
       seen.add(line)
@@ -49,24 +49,24 @@ pub fn gather(
 
 // The functions by how many calls away they are, then by how near the selection their nearest such
 // call is, and then in the order of the code.
-fn reached(parsed: Program, selected: Lines, direct: [Call]) -> List<Function> {
+fn reached(program: Program, selected: Lines, direct: [Call]) -> List<Function> {
   var found = List<Function>(), known = Set<Text>(), level = direct.list()
   while not level.is_empty() {
     var ranked = List<(Int, Function)>()
-    for call in level.sorted_by(call => distance(parsed, selected, call)) {
+    for call in level.sorted_by(call => distance(program, selected, call)) {
       if known.has(call.name) { continue }
       known.add(call.name)
-      for function in parsed.glossary.functions_named(call.name) {
-        ranked.push((distance(parsed, selected, call), function))
+      for function in program.glossary.functions_named(call.name) {
+        ranked.push((distance(program, selected, call), function))
       }
     }
 
     level.clear()
     for (_, function) in ranked.sorted_by(((away, function)) => (away, function.start)) {
       found.push(function)
-      from = parsed.calls.partition_point(call => call.at < function.start)
+      from = program.calls.partition_point(call => call.at < function.start)
       level.extend(
-        parsed.calls[from..parsed.calls.partition_point(call => call.at <= function.last)]
+        program.calls[from..program.calls.partition_point(call => call.at <= function.last)]
       )
     }
   }
@@ -74,12 +74,12 @@ fn reached(parsed: Program, selected: Lines, direct: [Call]) -> List<Function> {
   found
 }
 
-fn distance(parsed: Program, selected: Lines, call: Call) -> Int {
-  selected.distance_to(parsed.outline.code[call.at].line)
+fn distance(program: Program, selected: Lines, call: Call) -> Int {
+  selected.distance_to(program.outline.code[call.at].line)
 }
 
-fn own_lines(parsed: Program, function: Function, extent: Lines) -> List<(Int, Reason)> {
-  header_end = parsed.outline.code[function.header_last].line
+fn own_lines(program: Program, function: Function, extent: Lines) -> List<(Int, Reason)> {
+  header_end = program.outline.code[function.header_last].line
   List.filled_by(extent.last - extent.first + 1, offset => {
     line = extent.first + offset
     reason: Reason = if line <= header_end {
@@ -94,38 +94,38 @@ fn own_lines(parsed: Program, function: Function, extent: Lines) -> List<(Int, R
 
 // The headers around a function, and the declarations of the outer variables that it uses, which
 // come with their own headers.
-fn outer_lines(parsed: Program, function: Function) -> List<(Int, Reason)> {
-  around = parsed.outline
-  from = parsed.mentions.partition_point(mention => mention.at < function.start)
-  to = parsed.mentions.partition_point(mention => mention.at <= function.last)
+fn outer_lines(program: Program, function: Function) -> List<(Int, Reason)> {
+  outline = program.outline
+  from = program.mentions.partition_point(mention => mention.at < function.start)
+  to = program.mentions.partition_point(mention => mention.at <= function.last)
   declarations = Set.of(
-    parsed.mentions[from..to]
-      .flat_map(mention => parsed.glossary.declarations_of(around, mention))
+    program.mentions[from..to]
+      .flat_map(mention => program.glossary.declarations_of(outline, mention))
       .filter(at => not function.first <= at <= function.last)
   )
 
   var found = List<(Int, Reason)>(), places: List<Int> = [function.first]
   for at in declarations {
-    lines = shown.written_lines(parsed, around.statement_at(at)) + [around.code[at].line]
-    found.append(shown.because(:declares(around.text(at)), lines))
+    lines = shown.written_lines(program, outline.statement_at(at)) + [outline.code[at].line]
+    found.append(shown.because(:declares(outline.text(at)), lines))
     places.push(at)
   }
 
   var followed_cases = Set<Int>()
   for at in places {
-    found.append(shown.headers_around(parsed, at, edit followed_cases))
-    found.append(shown.because(:header, shown.closing_whiles(parsed, at).map(pair => pair.1)))
+    found.append(shown.headers_around(program, at, edit followed_cases))
+    found.append(shown.because(:header, shown.closing_whiles(program, at).map(pair => pair.1)))
   }
 
   found
 }
 
 // Whether each line has anything but space and comments. Line 1 is at index 0.
-fn lines_with_code(parsed: Program) -> List<Bool> {
-  var found = List.filled(parsed.lines.size, false)
-  for token in parsed.outline.code {
+fn lines_with_code(program: Program) -> List<Bool> {
+  var found = List.filled(program.lines.size, false)
+  for token in program.outline.code {
     for index in token.line - 1..token.last_line {
-      found[index] = found[index] or not parsed.lines[index].is_blank()
+      found[index] = found[index] or not program.lines[index].is_blank()
     }
   }
 

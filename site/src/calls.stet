@@ -12,18 +12,18 @@ import ./writes
 pub data Call { at: Int, name: Text }
 
 // They come in the order of the code.
-pub fn find(parsed: Outline, source: Str, mentions: [Mention], known: Glossary) -> List<Call> {
+pub fn find(outline: Outline, source: Str, mentions: [Mention], known: Glossary) -> List<Call> {
   var found = List<Call>()
   if known.functions.is_empty() { return found }
-  for at, token in parsed.code {
+  for at, token in outline.code {
     if known.definitions.has(at) { continue }
     from = mentions.partition_point(mention => mention.at < at)
     here = mentions[from..mentions.partition_point(mention => mention.at <= at)]
     used: List<Text> = if token.kind == :string {
-      named_in_string(parsed, at, source[token.start..token.end], here, known.language)
-    } else if other_constructor(parsed, at) is some(class) {
-      [parsed.text(class)]
-    } else if known.functions.has(token.text) and is_use(parsed, at, here, known) {
+      named_in_string(outline, at, source[token.start..token.end], here, known.language)
+    } else if other_constructor(outline, at) is some(class) {
+      [outline.text(class)]
+    } else if known.functions.has(token.text) and is_use(outline, at, here, known) {
       [token.text]
     } else {
       continue
@@ -38,20 +38,20 @@ pub fn find(parsed: Outline, source: Str, mentions: [Mention], known: Glossary) 
 }
 
 // Whether a function's name stands here for the function. `here` has the mentions of this token.
-fn is_use(parsed: Outline, at: Int, here: [Mention], known: Glossary) -> Bool {
-  (before, name) = (parsed.text(at - 1), parsed.text(at))
-  after = functions.after_type_arguments(parsed, at + 1)
-  if before == "new" { return parsed.text(after) != "[" }
-  if parsed.text(after) == "(" {
-    return not here.any(mention => is_prototype(parsed, mention))
+fn is_use(outline: Outline, at: Int, here: [Mention], known: Glossary) -> Bool {
+  (before, name) = (outline.text(at - 1), outline.text(at))
+  after = functions.after_type_arguments(outline, at + 1)
+  if before == "new" { return outline.text(after) != "[" }
+  if outline.text(after) == "(" {
+    return not here.any(mention => is_prototype(outline, mention))
   }
 
   // C++ needs no `new`, as in `Student ada("Ada");`.
   if known.types.has(name) {
     return known.language == :cpp
-      and parsed.code.get(after)?.is_name == true
-      and not parsed.is_in_brackets(at)
-      and parsed.statement_at(at).role != :function
+      and outline.code.get(after)?.is_name == true
+      and not outline.is_in_brackets(at)
+      and outline.statement_at(at).role != :function
   }
 
   // An `&` makes it look like a write.
@@ -60,27 +60,31 @@ fn is_use(parsed: Outline, at: Int, here: [Mention], known: Glossary) -> Bool {
   }
 
   if before == "::" { return true }
-  if writes.is_label(parsed, at) or here.any(mention => known.is_variable(mention)) { return false }
-  if not writes.is_member(parsed, at) { return true }
-  if known.language == :kotlin and parsed.text(after) == `{` { return true }
+  if writes.is_label(outline, at) or here.any(mention => known.is_variable(mention)) {
+    return false
+  }
+
+  if not writes.is_member(outline, at) { return true }
+  if known.language == :kotlin and outline.text(after) == `{` { return true }
 
   // Only some languages let a method be passed as `shop.total`. In the rest that's a field.
   known.functions_named(name).any(function => {
-    is_method = parsed.openers[function.first] is not none or parsed.text(function.first + 1) == "("
+    is_method =
+      outline.openers[function.first] is not none or outline.text(function.first + 1) == "("
     function.is_assigned or (is_method and known.language is :csharp | :dart | :go | :javascript)
   })
 }
 
 // The names that a string's holes call or pass, or the one that PHP passes as `usort($a, 'order')`.
 fn named_in_string(
-  parsed: Outline,
+  outline: Outline,
   at: Int,
   string: Str,
   here: [Mention],
   language: Language,
 ) -> List<Text> {
   if language == :php {
-    is_argument = parsed.text(at - 1) is "(" | "," and parsed.text(at + 1) is ")" | ","
+    is_argument = outline.text(at - 1) is "(" | "," and outline.text(at + 1) is ")" | ","
     if is_argument and here.is_empty() { return [string.replace("'", "").replace(`"`, "")] }
   }
 
@@ -91,16 +95,16 @@ fn named_in_string(
 
 // The name of the class whose constructor is called by `this(…)`, `super(…)`, C#'s `: base(…)` or
 // PHP's `parent::__construct(…)`.
-fn other_constructor(parsed: Outline, at: Int) -> Int? {
-  if parsed.text(at + 1) != "(" { return none }
-  if parsed.keyword(at) == "this" { return functions.class_around(parsed, at) }
-  if (parsed.text(at - 1), parsed.text(at)) is not (_, "super")
+fn other_constructor(outline: Outline, at: Int) -> Int? {
+  if outline.text(at + 1) != "(" { return none }
+  if outline.keyword(at) == "this" { return functions.class_around(outline, at) }
+  if (outline.text(at - 1), outline.text(at)) is not (_, "super")
       | (":", "base")
       | ("::", "__construct") {
     return none
   }
 
-  class = try functions.class_around(parsed, at)
-  header = clauses.items(parsed.ends, class, parsed.statement_at(class).header_last)
-  1 + try header.first_where(item => parsed.text(item) is "extends" | ":")
+  class = try functions.class_around(outline, at)
+  header = clauses.items(outline.ends, class, outline.statement_at(class).header_last)
+  1 + try header.first_where(item => outline.text(item) is "extends" | ":")
 }

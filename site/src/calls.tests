@@ -2,9 +2,9 @@ import ./program { Program }
 
 // The functions that are used on the last line. A ~ stands for a line end.
 fn used(source: Str, language: Language) -> Text {
-  parsed = Program(source.replace("~", "\n"), language)
-  parsed.calls
-    .filter(call => parsed.outline.code[call.at].line == parsed.lines.size)
+  program = Program(source.replace("~", "\n"), language)
+  program.calls
+    .filter(call => program.outline.code[call.at].line == program.lines.size)
     .map(call => call.name)
     .join(" ")
 }

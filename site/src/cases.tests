@@ -62,8 +62,10 @@ fn write(edit lines: List<Text>, text: Str) -> List<Int> {
   numbers
 }
 
-fn gathered(parsed: Program, line: Int) -> List<Int> {
-  support.gather(parsed, parsed.span_of(Lines { first: line, last: line })).reasons.keys().sorted()
+fn gathered(program: Program, line: Int) -> List<Int> {
+  support.gather(program, program.span_of(Lines { first: line, last: line })).reasons
+    .keys()
+    .sorted()
 }
 
 test "a case comes with just the run of cases that fall through to it" (
@@ -97,9 +99,9 @@ test "a case comes with just the run of cases that fall through to it" (
   }
 
   source = lines.join("\n") + "\n}"
-  parsed = Program(source, dialect.language)
+  program = Program(source, dialect.language)
   for (line, above) in expected {
-    expect (source, line, gathered(parsed, line).filter(it => it > 1)) == (source, line, above)
+    expect (source, line, gathered(program, line).filter(it => it > 1)) == (source, line, above)
   }
 }
 
@@ -109,8 +111,8 @@ test "a case with an arrow never falls through" {
   // A few lines of Java may be taken for JavaScript.
   language = each(Language.java, :javascript)
   source = "switch (day) \{\ncase 1 -> {body}\ncase 2 -> {body}\ndefault ->\nshow();\n}"
-  parsed = Program(source, language)
-  expect gathered(parsed, 3) == [1] and gathered(parsed, 5) == [1, 4]
+  program = Program(source, language)
+  expect gathered(program, 3) == [1] and gathered(program, 5) == [1, 4]
 }
 
 test "a case is found whatever its label and its switch look like" {
@@ -138,6 +140,6 @@ test "a break still ends its case in further braces, or before a line for the co
 
 test "an object's key isn't a case" {
   object = each(`{ default: { a: 1,`, `{ b: 1, default: { a: 1,`, `{ case: { a: 1,`)
-  parsed = Program("x = {object}\nc: 2,\nd: 3 } };", :javascript)
-  expect parsed.outline.statements.size == 1
+  program = Program("x = {object}\nc: 2,\nd: 3 } };", :javascript)
+  expect program.outline.statements.size == 1
 }

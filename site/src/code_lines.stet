@@ -38,7 +38,7 @@ fn obey(order: Order) {
 
 pub view CodeLines() {
   var listener = shortcuts.Listener()
-  live lines = listing.lay_out(state.parsed)
+  live lines = listing.lay_out(state.program)
 
   <div
     class="code"

@@ -16,7 +16,7 @@ fn numbers(plans: [Plan], passes: fn(Plan) -> Bool) -> List<Int> {
 }
 
 fn sent_lines(plans: [Plan], selected: Lines, pinned: Owner?, limit: Int) -> List<Int> {
-  parsed = Program(plans.map(it => if it.is_bracket { "});" } else { "a();" }).join("\n"), :c)
+  program = Program(plans.map(it => if it.is_bracket { "});" } else { "a();" }).join("\n"), :c)
   found = Support {
     ordinary: numbers(plans, it => it.is_ordinary),
     bodies: Owner.all.map(owner => Body {
@@ -34,7 +34,7 @@ fn sent_lines(plans: [Plan], selected: Lines, pinned: Owner?, limit: Int) -> Lis
     added_functions: Owner.all.filter(owner => pinned == owner).map(owner => Int(owner)),
   }
 
-  sent = asked.compose(parsed, parsed.span_of(selected), found)
+  sent = asked.compose(program, program.span_of(selected), found)
   sent.rows.filter(it => it.row is :line(_, _, _)).map(it => it.row.first())
 }
 

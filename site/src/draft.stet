@@ -116,22 +116,22 @@ pub fn Draft.set_language(edit self, language: Language) {
 }
 
 // The code is read as it was before, so the selection can stay.
-pub fn Draft.confirm_language(edit self, parsed: Program) {
-  claim identical(self, Draft { ..old self, language: parsed.language })
+pub fn Draft.confirm_language(edit self, program: Program) {
+  claim identical(self, Draft { ..old self, language: program.language })
 
-  @language = parsed.language
+  @language = program.language
 }
 
 // What a warning about a bracket, a string or a comment ends with.
-pub fn Draft.advice(self, parsed: Program) -> Text {
+pub fn Draft.advice(self, program: Program) -> Text {
   // Code is blamed only in a language that its writer has chosen or confirmed.
   claim (result == "That may be your bug.") == (@language is not none)
   claim if @language is none {
-    result.starts_with(parsed.language.label) and not result.contains("bug")
+    result.starts_with(program.language.label) and not result.contains("bug")
   }
 
   if @language is not none { return "That may be your bug." }
-  "{parsed.language.label} is only a guess, so check the language above."
+  "{program.language.label} is only a guess, so check the language above."
 }
 
 spec fn Draft.has_no_selection(self) -> Bool {
@@ -163,24 +163,24 @@ pub fn Draft.forget_adjustments(edit self) {
 }
 
 // It's empty if nothing is selected.
-pub fn ladder(parsed: Program, anchor: Anchor?) -> List<Rung> {
+pub fn ladder(program: Program, anchor: Anchor?) -> List<Rung> {
   // Whichever token is tapped, there's a selection, and every width of it holds that token.
-  claim every token in parsed.tokens {
+  claim every token in program.tokens {
     if anchor == Anchor.token(token.start) {
       not result.is_empty() and every rung in result { rung.span.holds(selection.span_of(token)) }
     }
   }
 
   // A word, a number, a string or a comment is first selected by itself.
-  claim every token in parsed.tokens {
+  claim every token in program.tokens {
     if anchor == Anchor.token(token.start) and token.kind is :word | :number | :string | :comment {
       result.first()?.span == Span { start: token.start, end: token.end }
     }
   }
 
   // Tapped lines are selected just as they are, and every wider selection holds them.
-  claim if anchor is some(:lines(lines)) and 1 <= lines.first and lines.last <= parsed.lines.size {
-    result.first()?.span == parsed.span_of(lines)
+  claim if anchor is some(:lines(lines)) and 1 <= lines.first and lines.last <= program.lines.size {
+    result.first()?.span == program.span_of(lines)
       and every rung in result { rung.span.holds(result[0].span) }
   }
 
@@ -188,12 +188,12 @@ pub fn ladder(parsed: Program, anchor: Anchor?) -> List<Rung> {
 
   match anchor {
     some(:token(start)) => {
-      token = parsed.tokens.first_where(it => it.start == start) else return []
-      selection.ladder(parsed.outline, selection.span_of(token))
+      token = program.tokens.first_where(it => it.start == start) else return []
+      selection.ladder(program.outline, selection.span_of(token))
     }
-    some(:lines(lines)) if 1 <= lines.first and lines.last <= parsed.lines.size => {
-      span = parsed.span_of(lines)
-      var rungs = selection.ladder(parsed.outline, span).filter(rung => rung.span != span)
+    some(:lines(lines)) if 1 <= lines.first and lines.last <= program.lines.size => {
+      span = program.span_of(lines)
+      var rungs = selection.ladder(program.outline, span).filter(rung => rung.span != span)
       rungs.insert(0, Rung { span, level: :lines })
       rungs
     }
@@ -203,23 +203,23 @@ pub fn ladder(parsed: Program, anchor: Anchor?) -> List<Rung> {
 
 // A tap inside the selection widens it. Any other tap begins a new one, and so does a tap on a
 // selection that can't get any wider.
-pub fn Draft.tap_token(edit self, parsed: Program, start: Int) {
+pub fn Draft.tap_token(edit self, program: Program, start: Int) {
   // After a tap on a token, the place that was tapped is selected.
-  claim if any token in parsed.tokens { token.start == start } {
-    if ladder(parsed, @anchor) returns widths {
+  claim if any token in program.tokens { token.start == start } {
+    if ladder(program, @anchor) returns widths {
       widths.get(@rung) is some(rung) and rung.span.start <= start < rung.span.end
     }
   }
 
   // Each tap on the selection takes it to its next width, for as long as it has one.
-  claim if ladder(parsed, old @anchor) returns widths {
+  claim if ladder(program, old @anchor) returns widths {
     if 0 <= old @rung < widths.size - 1
         and widths[old @rung].span.start <= start < widths[old @rung].span.end {
       @anchor == old @anchor and @rung == old @rung + 1
     }
   }
 
-  rungs = ladder(parsed, @anchor)
+  rungs = ladder(program, @anchor)
   is_inside = rungs.get(@rung) is some(rung) and rung.span.start <= start < rung.span.end
   if is_inside and @rung + 1 < rungs.size { @rung += 1 } else { @select(:token(start)) }
 }
@@ -227,14 +227,14 @@ pub fn Draft.tap_token(edit self, parsed: Program, start: Int) {
 pub type Direction = left | right | up | down
 
 // Selects the next word in a direction, for the arrow keys.
-pub fn Draft.move(edit self, parsed: Program, direction: Direction) {
+pub fn Draft.move(edit self, program: Program, direction: Direction) {
   from = match @anchor {
     some(:token(start)) => start
-    else => ladder(parsed, @anchor).first()?.span.start else -1
+    else => ladder(program, @anchor).first()?.span.start else -1
   }
 
-  line = parsed.line_at(from)
-  stops = parsed.tokens.filter(token => token.kind is :word | :number or token.kind.is_prose())
+  line = program.line_at(from)
+  stops = program.tokens.filter(token => token.kind is :word | :number or token.kind.is_prose())
   next = match direction {
     :left => stops.last_where(token => token.start < from)
     :right => stops.first_where(token => token.start > from)
@@ -249,15 +249,15 @@ pub fn Draft.move(edit self, parsed: Program, direction: Direction) {
 }
 
 // Selects the whole of the selection's lines, or if that's been done, one more above or below.
-pub fn Draft.extend(edit self, parsed: Program, is_upward: Bool) {
-  rung = ladder(parsed, @anchor).get(@rung) else return
-  Lines { first, last } = parsed.lines_of(rung.span)
+pub fn Draft.extend(edit self, program: Program, is_upward: Bool) {
+  rung = ladder(program, @anchor).get(@rung) else return
+  Lines { first, last } = program.lines_of(rung.span)
   if rung.level != :lines { return @select(:lines(Lines { first, last })) }
   if is_upward {
-    above = parsed.lines[..first - 1].find_last_where(line => not line.is_blank()) else return
+    above = program.lines[..first - 1].find_last_where(line => not line.is_blank()) else return
     @select(:lines(Lines { first: above + 1, last }))
   } else {
-    below = parsed.lines[last..].find_where(line => not line.is_blank()) else return
+    below = program.lines[last..].find_where(line => not line.is_blank()) else return
     @select(:lines(Lines { first, last: last + below + 1 }))
   }
 }
@@ -274,8 +274,8 @@ pub fn Draft.tap_line_number(edit self, line: Int) {
   @select(:lines(Lines { first: min(line, other), last: max(line, other) }))
 }
 
-pub fn Draft.fates(self, parsed: Program, selected: Lines, found: Support) -> List<Fate> {
-  @fit(parsed.lines.size, parsed.bracket_lines, selected, found)
+pub fn Draft.fates(self, program: Program, selected: Lines, found: Support) -> List<Fate> {
+  @fit(program.lines.size, program.bracket_lines, selected, found)
 }
 
 // The lines in `free` don't count toward the limit.
@@ -498,44 +498,47 @@ fn Draft.ordinary_fates(
 }
 
 // Sets the limit to the least at which nothing is cut, or else to the most that it can be.
-pub fn Draft.make_room(edit self, parsed: Program, selected: Lines, found: Support) {
+pub fn Draft.make_room(edit self, program: Program, selected: Lines, found: Support) {
   claim identical(self, Draft { ..old self, limit: @limit }) and min_limit <= @limit <= max_limit
-  claim @limit == max_limit or not @fates(parsed, selected, found).has(:cut)
+  claim @limit == max_limit or not @fates(program, selected, found).has(:cut)
   claim every lower in min_limit..@limit {
-    Draft { ..old self, limit: lower }.fates(parsed, selected, found).has(:cut)
+    Draft { ..old self, limit: lower }.fates(program, selected, found).has(:cut)
   }
 
   @limit = min_limit
-  while @limit < max_limit and @fates(parsed, selected, found).has(:cut) { @limit += 1 }
+  while @limit < max_limit and @fates(program, selected, found).has(:cut) { @limit += 1 }
 }
 
 // The message about a selection. Its claims are the excerpt's rules, from end to end.
-pub fn Draft.compose(self, parsed: Program, span: Span, found: Support) -> Message {
-  require span.start <= parsed.source.size
+pub fn Draft.compose(self, program: Program, span: Span, found: Support) -> Message {
+  require span.start <= program.source.size
 
-  claim result.accounts_for(parsed.lines)
-  claim result.keeps_strings_of(parsed)
+  claim result.accounts_for(program.lines)
+  claim result.keeps_strings_of(program)
   claim result.says("", @wording.question)
     and result.says("Expected: ", @wording.expected)
     and result.says("Happened: ", @wording.happened)
 
   // The selected lines are all there at any limit, and no other line is marked as selected.
-  claim every line in 1..=parsed.lines.size { result.marks(line) == parsed.is_on_line(span, line) }
+  claim every line in 1..=program.lines.size {
+    result.marks(line) == program.is_on_line(span, line)
+  }
 
   // So are the lines that were added by hand. Any other line that's there is an optional one, or
   // is needed by a function.
-  claim every line in 1..=parsed.lines.size {
-    if not @is_optional(parsed, span, found, line) and not @is_for_body(parsed, span, found, line) {
-      result.shows(line) == (parsed.is_on_line(span, line) or @is_added(found, line))
+  claim every line in 1..=program.lines.size {
+    if not @is_optional(program, span, found, line)
+        and not @is_for_body(program, span, found, line) {
+      result.shows(line) == (program.is_on_line(span, line) or @is_added(found, line))
     }
   }
 
   // No line is kept while a nearer optional one is cut, unless the writer chose it.
-  claim every far in 1..=parsed.lines.size {
-    every near in 1..=parsed.lines.size {
-      if (@is_optional(parsed, span, found, far) or @is_for_body(parsed, span, found, far))
-          and @is_optional(parsed, span, found, near)
-          and fitting.is_nearer(near, far, parsed.lines_of(span)) {
+  claim every far in 1..=program.lines.size {
+    every near in 1..=program.lines.size {
+      if (@is_optional(program, span, found, far) or @is_for_body(program, span, found, far))
+          and @is_optional(program, span, found, near)
+          and fitting.is_nearer(near, far, program.lines_of(span)) {
         result.shows(near) or not result.shows(far)
       }
     }
@@ -543,23 +546,23 @@ pub fn Draft.compose(self, parsed: Program, span: Span, found: Support) -> Messa
 
   // One is cut only if there's no room, and kept only within the limit, unless a function was
   // ticked.
-  claim every line in 1..=parsed.lines.size {
-    if @is_optional(parsed, span, found, line) {
+  claim every line in 1..=program.lines.size {
+    if @is_optional(program, span, found, line) {
       if result.shows(line) {
-        result.room(parsed.lines) <= @limit or not @added_functions.is_empty()
+        result.room(program.lines) <= @limit or not @added_functions.is_empty()
       } else {
-        result.room(parsed.lines) >= @limit
+        result.room(program.lines) >= @limit
       }
     }
   }
 
   // A line is there for a body only within the limit, and only with the whole of that function and
   // of every nearer one, apart from what was unticked.
-  claim every line in 1..=parsed.lines.size {
-    if @is_for_body(parsed, span, found, line) and result.shows(line) {
-      result.room(parsed.lines) <= @limit and any k in 0..found.bodies.size {
+  claim every line in 1..=program.lines.size {
+    if @is_for_body(program, span, found, line) and result.shows(line) {
+      result.room(program.lines) <= @limit and any k in 0..found.bodies.size {
         @wants(found.bodies[k], line) and every j in 0..=k {
-          every other in 1..=parsed.lines.size {
+          every other in 1..=program.lines.size {
             if @wants(found.bodies[j], other) { result.shows(other) }
           }
         }
@@ -567,39 +570,44 @@ pub fn Draft.compose(self, parsed: Program, span: Span, found: Support) -> Messa
     }
   }
 
-  message.compose(parsed, span, @fates(parsed, parsed.lines_of(span), found), @wording)
+  message.compose(program, span, @fates(program, program.lines_of(span), found), @wording)
 }
 
 // Whatever line a message would have if no function came with its body, it still has when they do.
-pub proof fn bodies_push_nothing_out(draft: Draft, parsed: Program, span: Span, found: Support) {
-  require span.start <= parsed.source.size
+pub proof fn bodies_push_nothing_out(draft: Draft, program: Program, span: Span, found: Support) {
+  require span.start <= program.source.size
 
-  claim if draft.compose(parsed, span, Support { ordinary: found.ordinary }) returns without {
-    if draft.compose(parsed, span, found) returns sent {
-      every line in 1..=parsed.lines.size { sent.shows(line) or not without.shows(line) }
+  claim if draft.compose(program, span, Support { ordinary: found.ordinary }) returns without {
+    if draft.compose(program, span, found) returns sent {
+      every line in 1..=program.lines.size { sent.shows(line) or not without.shows(line) }
     }
   }
 }
 
 // Whatever line a message would have if bracket lines counted toward the limit, it still has.
-pub proof fn not_counting_loses_nothing(draft: Draft, parsed: Program, span: Span, found: Support) {
-  require span.start <= parsed.source.size
+pub proof fn not_counting_loses_nothing(
+  draft: Draft,
+  program: Program,
+  span: Span,
+  found: Support,
+) {
+  require span.start <= program.source.size
 
-  claim if parsed.lines_of(span) returns selected {
-    if draft.fit(parsed.lines.size, Set(), selected, found) returns counted {
-      if draft.compose(parsed, span, found) returns sent {
-        every line in 1..=parsed.lines.size { sent.shows(line) or not counted[line - 1].is_shown }
+  claim if program.lines_of(span) returns selected {
+    if draft.fit(program.lines.size, Set(), selected, found) returns counted {
+      if draft.compose(program, span, found) returns sent {
+        every line in 1..=program.lines.size { sent.shows(line) or not counted[line - 1].is_shown }
       }
     }
   }
 
-  if parsed.lines_of(span) returns selected {
+  if program.lines_of(span) returns selected {
     keeps_lines(
       draft,
       draft,
-      parsed.lines.size,
+      program.lines.size,
       Set(),
-      parsed.bracket_lines,
+      program.bracket_lines,
       selected,
       found,
       found,
@@ -611,28 +619,28 @@ pub proof fn not_counting_loses_nothing(draft: Draft, parsed: Program, span: Spa
 pub proof fn bracket_lines_push_nothing_out(
   draft: Draft,
   other: Draft,
-  parsed: Program,
+  program: Program,
   span: Span,
   found: Support,
   other_found: Support,
 ) {
-  require span.start <= parsed.source.size
-  require asks_for_same(draft, found, other, other_found, parsed.bracket_lines)
+  require span.start <= program.source.size
+  require asks_for_same(draft, found, other, other_found, program.bracket_lines)
 
-  claim if draft.compose(parsed, span, found) returns sent {
-    if other.compose(parsed, span, other_found) returns other_sent {
-      every line in 1..=parsed.lines.size {
-        if sent.shows(line) and not bracket_lines.is_bracket_line(parsed.lines[line - 1]) {
+  claim if draft.compose(program, span, found) returns sent {
+    if other.compose(program, span, other_found) returns other_sent {
+      every line in 1..=program.lines.size {
+        if sent.shows(line) and not bracket_lines.is_bracket_line(program.lines[line - 1]) {
           other_sent.shows(line)
         }
       }
     }
   }
 
-  if parsed.lines_of(span) returns selected {
+  if program.lines_of(span) returns selected {
     keeps_lines(
-      draft, other, parsed.lines.size, parsed.bracket_lines, parsed.bracket_lines, selected, found,
-      other_found,
+      draft, other, program.lines.size, program.bracket_lines, program.bracket_lines, selected,
+      found, other_found,
     )
   }
 }
@@ -675,18 +683,18 @@ spec fn Draft.is_added(self, found: Support, line: Int) -> Bool {
 
 // An ordinary supporting line outside the selection, which the writer has neither added nor
 // removed.
-spec fn Draft.is_optional(self, parsed: Program, span: Span, found: Support, line: Int) -> Bool {
+spec fn Draft.is_optional(self, program: Program, span: Span, found: Support, line: Int) -> Bool {
   found.ordinary.has(line)
-    and not parsed.is_on_line(span, line)
+    and not program.is_on_line(span, line)
     and not @is_added(found, line)
     and not @removed.has(line)
 }
 
 // The same, for a line that only a function's body needs.
-spec fn Draft.is_for_body(self, parsed: Program, span: Span, found: Support, line: Int) -> Bool {
+spec fn Draft.is_for_body(self, program: Program, span: Span, found: Support, line: Int) -> Bool {
   (any body in found.bodies { @wants(body, line) })
     and not found.ordinary.has(line)
-    and not parsed.is_on_line(span, line)
+    and not program.is_on_line(span, line)
     and not @is_added(found, line)
 }
 
@@ -699,19 +707,19 @@ pub fn Draft.remove_line(edit self, line: Int) {
 }
 
 // A supporting line that's only being put back isn't pinned, so it can still be cut later.
-pub fn Draft.add_line(edit self, parsed: Program, line: Int) {
+pub fn Draft.add_line(edit self, program: Program, line: Int) {
   // A line that's ticked is shown.
-  claim if ladder(parsed, @anchor) returns widths and widths.get(@rung) is some(rung) {
-    if support.gather(parsed, rung.span) returns found {
-      if @fates(parsed, parsed.lines_of(rung.span), found) returns after {
+  claim if ladder(program, @anchor) returns widths and widths.get(@rung) is some(rung) {
+    if support.gather(program, rung.span) returns found {
+      if @fates(program, program.lines_of(rung.span), found) returns after {
         after.get(line - 1)?.is_shown == true
       }
     }
   }
 
-  span = ladder(parsed, @anchor).get(@rung)?.span else return
+  span = ladder(program, @anchor).get(@rung)?.span else return
   @removed.retain(other => other != line)
-  fates = @fates(parsed, parsed.lines_of(span), support.gather(parsed, span))
+  fates = @fates(program, program.lines_of(span), support.gather(program, span))
   if not fates[line - 1].is_shown { @added.push(line) }
 }
 
@@ -732,15 +740,21 @@ pub fn Draft.remove_function(edit self, body: Body) {
 }
 
 // Like a line, a function that's only being put back isn't pinned.
-pub fn Draft.add_function(edit self, parsed: Program, selected: Lines, found: Support, body: Body) {
+pub fn Draft.add_function(
+  edit self,
+  program: Program,
+  selected: Lines,
+  found: Support,
+  body: Body,
+) {
   // A function that's ticked is shown whole.
   claim if found.bodies.has(body) {
-    fitting.is_whole(body.lines, @fates(parsed, selected, found))
+    fitting.is_whole(body.lines, @fates(program, selected, found))
   }
 
   @removed.retain(line => not body.lines.has(line))
   @removed_functions.retain(other => other != body.first)
-  if body.is_shown(@fates(parsed, selected, found)) { return }
+  if body.is_shown(@fates(program, selected, found)) { return }
   @added_functions.push(body.first)
   prove if found.bodies.has(body) {
     every line in body.lines { @is_added(found, line) }

@@ -88,12 +88,12 @@ test "any jumble of code, tapped anywhere, gives a message with its selected lin
   picks: List<u32>,
   language: Language,
 ) {
-  parsed = Program(picks.map(pick => scraps[pick % scraps.size]).join(""), language)
-  for token in parsed.tokens {
+  program = Program(picks.map(pick => scraps[pick % scraps.size]).join(""), language)
+  for token in program.tokens {
     draft = Draft { anchor: :token(token.start), limit: 2 }
-    for rung in ladder(parsed, draft.anchor) {
-      lines = parsed.lines_of(rung.span)
-      text = draft.compose(parsed, rung.span, support.gather(parsed, rung.span)).text()
+    for rung in ladder(program, draft.anchor) {
+      lines = program.lines_of(rung.span)
+      text = draft.compose(program, rung.span, support.gather(program, rung.span)).text()
       expect lines.has(token.line) and text.contains("{token.line}>")
     }
   }

@@ -50,7 +50,7 @@ pub fn wording_for(code: Str) -> Wording {
 
 // What the first example gives when the line with its mistake is selected.
 pub fn sample_message() -> Message {
-  parsed = Program(results, :java)
-  span = parsed.span_of(Lines { first: 18, last: 18 })
-  Draft { wording: all[0].wording }.compose(parsed, span, support.gather(parsed, span))
+  program = Program(results, :java)
+  span = program.span_of(Lines { first: 18, last: 18 })
+  Draft { wording: all[0].wording }.compose(program, span, support.gather(program, span))
 }

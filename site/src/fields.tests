@@ -41,11 +41,11 @@ test "so does a tap on a name after an arrow" with test_tabs {
 }
 
 // The lines of the message, with nothing cut, after a tap on the first `word` from a line on.
-fn sent_for(word: Str, line: Int, parsed: Program) -> List<Int> {
-  token = parsed.tokens.first_where(it => it.line >= line and it.text == word)
+fn sent_for(word: Str, line: Int, program: Program) -> List<Int> {
+  token = program.tokens.first_where(it => it.line >= line and it.text == word)
     else panic("there's no {word}")
-  span = draft.ladder(parsed, :token(token.start))[0].span
-  sent = Draft { limit: 99 }.compose(parsed, span, support.gather(parsed, span))
+  span = draft.ladder(program, :token(token.start))[0].span
+  sent = Draft { limit: 99 }.compose(program, span, support.gather(program, span))
   sent.rows.filter(it => it.row is :line(_, _, _)).map(it => it.row.first())
 }
 
@@ -92,16 +92,16 @@ test "a tap on a field gathers all that a tap on its variable does, whatever is 
       $pupil = 0;
       """.replace("~", if is_wrapped { "\n" } else { "" })
     code = if chain == :php { source.replace("->$", "->") } else { source.replace("$", "") }
-    parsed = Program(code, chain.language)
+    program = Program(code, chain.language)
     name = if chain == :php and not path.starts_with("$this") { "$pupil" } else { "pupil" }
-    (for_field, for_variable) = (sent_for("score", 6, parsed), sent_for(name, 6, parsed))
-    expect for_variable.has(2) and for_variable.has(parsed.lines.size - 2)
+    (for_field, for_variable) = (sent_for("score", 6, program), sent_for(name, 6, program))
+    expect for_variable.has(2) and for_variable.has(program.lines.size - 2)
     expect (code, for_variable.filter(line => not for_field.has(line))) == (code, [])
   }
 }
 
 test "a field still brings its own lines, and none for its variable's other fields or neighbors" {
-  parsed = Program(
+  program = Program(
     """
       class Pupil \{
         int score;
@@ -114,7 +114,7 @@ test "a field still brings its own lines, and none for its variable's other fiel
       """,
     :java,
   )
-  expect sent_for("score", 8, parsed) == [1, 2, 5, 7, 8]
+  expect sent_for("score", 8, program) == [1, 2, 5, 7, 8]
 }
 
 test "a name brings nothing more if no variable begins its chain" {

@@ -2,11 +2,11 @@ import ./tokens
 
 // Each function's name, or else a _, and its lines. A ~ stands for a line end.
 fn listed(source: Str, language: Language) -> Text {
-  parsed = Outline(tokens.scan(source.replace("~", "\n"), language))
-  find(parsed, language)
+  outline = Outline(tokens.scan(source.replace("~", "\n"), language))
+  find(outline, language)
     .map(function => {
       name = if function.name == "" { "_" } else { function.name[..] }
-      "{name} {parsed.code[function.first].line}-{parsed.code[function.last].last_line}"
+      "{name} {outline.code[function.first].line}-{outline.code[function.last].last_line}"
     })
     .join(", ")
 }

@@ -20,7 +20,7 @@ pub type Glossary {
 }
 
 pub fn Glossary.new(
-  parsed: Outline,
+  outline: Outline,
   defined: [Function],
   mentions: [Mention],
   language: Language,
@@ -30,10 +30,10 @@ pub fn Glossary.new(
     functions: defined.filter(function => function.name != "").group_by(function => function.name),
     definitions: Map.of(defined.filter_map(it => it.named_at.map(at => (at, it))), pair => pair),
     types: Set.of(
-      parsed.statements
+      outline.statements
         .filter(statement => statement.role == :container)
-        .filter_map(statement => functions.class_around(parsed, statement.first))
-        .map(at => "{parsed.text(at)}")
+        .filter_map(statement => functions.class_around(outline, statement.first))
+        .map(at => "{outline.text(at)}")
     ),
   }
 
@@ -47,9 +47,9 @@ pub fn Glossary.new(
     is_made = mention.variable.outlives_block
       and not glossary.variables.has(key)
       and (key.1 != :everywhere or mention.variable.function is none)
-    if mention.use != :declares and not is_made and not is_bare_field(parsed, mention) { continue }
-    is_type = keywords.containers.has(parsed.keyword(at - 1)) or parsed.text(at + 1) == "struct"
-    is_function = glossary.functions.has(parsed.text(at)) and is_prototype(parsed, mention)
+    if mention.use != :declares and not is_made and not is_bare_field(outline, mention) { continue }
+    is_type = keywords.containers.has(outline.keyword(at - 1)) or outline.text(at + 1) == "struct"
+    is_function = glossary.functions.has(outline.text(at)) and is_prototype(outline, mention)
     if not is_type and not is_function { glossary.variables.get_or_insert(key, []).push(at) }
   }
 
@@ -66,47 +66,47 @@ pub fn Glossary.is_variable(self, mention: Mention) -> Bool {
 }
 
 // Where the variable that a mention uses may have been declared.
-pub fn Glossary.declarations_of(self, parsed: Outline, mention: Mention) -> List<Int> {
+pub fn Glossary.declarations_of(self, outline: Outline, mention: Mention) -> List<Int> {
   at = mention.at
-  if mention.use == :declares or writes.is_label(parsed, at) { return [] }
+  if mention.use == :declares or writes.is_label(outline, at) { return [] }
   places = @variables.get((mention.variable.name, mention.variable.scope)) else return []
 
   // Only JavaScript imports variables.
   all = places.filter(place => {
-    @language == :javascript or parsed.text(parsed.statement_at(place).lead) != "import"
+    @language == :javascript or outline.text(outline.statement_at(place).lead) != "import"
   })
 
-  is_member = writes.is_member(parsed, at)
-  if not is_member or keywords.selves.has(parsed.text(at - 2)) {
-    class = class_of(parsed, at)
-    own = all.filter(place => class_of(parsed, place) == class)
+  is_member = writes.is_member(outline, at)
+  if not is_member or keywords.selves.has(outline.text(at - 2)) {
+    class = class_of(outline, at)
+    own = all.filter(place => class_of(outline, place) == class)
     if class is not none and not own.is_empty() { return own }
   }
 
-  all.filter(place => not is_member or class_of(parsed, place) is not none)
+  all.filter(place => not is_member or class_of(outline, place) is not none)
 }
 
 // The first token of the class or the like that a token is in.
-fn class_of(parsed: Outline, at: Int) -> Int? {
-  parsed.statements_around(at).first_where(statement => statement.role == :container)?.first
+fn class_of(outline: Outline, at: Int) -> Int? {
+  outline.statements_around(at).first_where(statement => statement.role == :container)?.first
 }
 
 // A field with no type, as in JavaScript's `count = 0;` and PHP's `private $count;`.
-fn is_bare_field(parsed: Outline, mention: Mention) -> Bool {
+fn is_bare_field(outline: Outline, mention: Mention) -> Bool {
   at = mention.at
-  (mention.use == :assigns or parsed.text(at).starts_with("$"))
-    and parsed.is_in_class(parsed.statement_at(at))
-    and not parsed.is_in_brackets(at)
-    and not parsed.is_in_value(at)
+  (mention.use == :assigns or outline.text(at).starts_with("$"))
+    and outline.is_in_class(outline.statement_at(at))
+    and not outline.is_in_brackets(at)
+    and not outline.is_in_value(at)
 }
 
 // As `int twice(int n);` is. Go's `go work(n)` only looks like one.
-pub fn is_prototype(parsed: Outline, mention: Mention) -> Bool {
+pub fn is_prototype(outline: Outline, mention: Mention) -> Bool {
   at = mention.at
   mention.use == :declares
-    and parsed.text(at + 1) == "("
-    and parsed.text(at - 1) != "go"
-    and parsed.statement_at(at).role != :control
-    and not parsed.is_in_brackets(at)
-    and not parsed.is_in_value(at)
+    and outline.text(at + 1) == "("
+    and outline.text(at - 1) != "go"
+    and outline.statement_at(at).role != :control
+    and not outline.is_in_brackets(at)
+    and not outline.is_in_value(at)
 }

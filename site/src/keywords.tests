@@ -30,8 +30,8 @@ test "any word that a language leaves free can name a variable, whose lines are 
     for word in words {
       if reserved.has(word) { continue }
       lines = ["source = 1;", declaration(language), "other = 2;", "~ += 3;", "show(~);"]
-      parsed = Program(lines.join("\n").replace("~", word), language)
-      found = support.gather(parsed, parsed.span_of(Lines { first: 5, last: 5 })).reasons
+      program = Program(lines.join("\n").replace("~", word), language)
+      found = support.gather(program, program.span_of(Lines { first: 5, last: 5 })).reasons
       if found.keys().sorted() != [1, 2, 4] { missed.push(word) }
     }
 

@@ -9,18 +9,18 @@ pub data Piece { key start: Int, space: Text, text: Text, ink: Ink }
 
 pub data Line { key number: Int, indent: Int, pieces: List<Piece> = [] }
 
-pub fn lay_out(parsed: Program) -> List<Line> {
-  var lines = List.filled_by(parsed.lines.size, index => Line {
+pub fn lay_out(program: Program) -> List<Line> {
+  var lines = List.filled_by(program.lines.size, index => Line {
     number: index + 1,
-    indent: tokens.indent_of(parsed.lines[index]),
+    indent: tokens.indent_of(program.lines[index]),
   })
 
   var done = 0
-  for token in parsed.tokens {
-    for offset, text in parsed.source[token.start..token.end].split_text("\n") {
+  for token in program.tokens {
+    for offset, text in program.source[token.start..token.end].split_text("\n") {
       if text.is_blank() { continue }
       edit pieces = lines[token.line - 1 + offset].pieces
-      space = if pieces.is_empty() { "" } else { parsed.source[done..token.start] }
+      space = if pieces.is_empty() { "" } else { program.source[done..token.start] }
       pieces.push(Piece { start: token.start, space, text: text.trim_start(), ink: ink_of(token) })
     }
 

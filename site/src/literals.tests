@@ -168,10 +168,10 @@ test "a forgotten quote is pointed out, and the lines below are read as if it we
 ) {
   for form in Forgotten.all {
     below = form.rest + spell_later(later)
-    parsed = Program(form.line + below, form.language)
-    expect (parsed.source, parsed.slip()?.message)
-      == (parsed.source, some("The string on line 1 is never closed."))
-    expect parsed.tokens.filter(token => token.line > 1).map(token => token.kind)
+    program = Program(form.line + below, form.language)
+    expect (program.source, program.slip()?.message)
+      == (program.source, some("The string on line 1 is never closed."))
+    expect program.tokens.filter(token => token.line > 1).map(token => token.kind)
       == kinds(below, form.language)
   }
 }

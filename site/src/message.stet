@@ -45,10 +45,10 @@ pub spec fn Message.accounts_for(self, lines: [Text]) -> Bool {
 }
 
 // Each line that begins inside a string has its own leading space, and no other is taken for one.
-pub spec fn Message.keeps_strings_of(self, parsed: Program) -> Bool {
+pub spec fn Message.keeps_strings_of(self, program: Program) -> Bool {
   every printed in @rows {
     if printed.row is :line(number, text, _) {
-      if parsed.begins_in_string(number) {
+      if program.begins_in_string(number) {
         printed.text == if text.is_blank() { text[..] } else { text.trim_end() }
       } else {
         not printed.is_in_string
@@ -61,16 +61,16 @@ pub spec fn Message.keeps_strings_of(self, parsed: Program) -> Bool {
 const fence = "```"
 const max_quoted_chars = 48
 
-pub fn compose(parsed: Program, span: Span, fates: [Fate], wording: Wording) -> Message {
-  claim result.accounts_for(parsed.lines)
-  claim result.keeps_strings_of(parsed)
+pub fn compose(program: Program, span: Span, fates: [Fate], wording: Wording) -> Message {
+  claim result.accounts_for(program.lines)
+  claim result.keeps_strings_of(program)
   claim every line in 1..=fates.size {
     result.shows(line) == fates[line - 1].is_shown
       and result.marks(line) == (fates[line - 1] == :selected)
   }
 
   claim result.line_count() == fates.count(fate => fate is not :cut | :unused)
-  claim result.room(parsed.lines) == fitting.room(fates, parsed.bracket_lines)
+  claim result.room(program.lines) == fitting.room(fates, program.bracket_lines)
 
   // Whatever the writer has said is there, under its own label.
   claim result.says("", wording.question)
@@ -85,18 +85,21 @@ pub fn compose(parsed: Program, span: Span, fates: [Fate], wording: Wording) -> 
   var heading = labeled
     .filter(((_, words)) => not words.is_blank())
     .map(((label, words)) => "{label}{words.trim()}")
-  heading.push(place(parsed, span))
-  Message { heading, rows: excerpt.print(excerpt.rows(parsed.lines, fates), parsed.string_lines()) }
+  heading.push(place(program, span))
+  Message {
+    heading,
+    rows: excerpt.print(excerpt.rows(program.lines, fates), program.string_lines()),
+  }
 }
 
 // The excerpt marks whole lines, so this quotes a selection that's only a part of one.
-fn place(parsed: Program, span: Span) -> Text {
-  lines = parsed.lines_of(span)
-  part = parsed.source[span.start..span.end]
-  is_part = lines.first == lines.last and span != parsed.span_of(lines)
+fn place(program: Program, span: Span) -> Text {
+  lines = program.lines_of(span)
+  part = program.source[span.start..span.end]
+  is_part = lines.first == lines.last and span != program.span_of(lines)
   is_quoted = is_part and part.char_count() <= max_quoted_chars and not part.has('`')
   quote = if is_quoted { "`{part}` on " } else { "" }
-  "See {quote}{lines.label()} ({parsed.language.label}):"
+  "See {quote}{lines.label()} ({program.language.label}):"
 }
 
 // Code that has a fence of its own would end ours early.

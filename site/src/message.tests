@@ -4,16 +4,16 @@ import ./program { Lines }
 
 const source = "a;\nb \{\n\n\n        c;\n        d;\ne;\nf;\ng;\n\t\t\th(x);  \ni;"
 
-fn written(parsed: Program, span: Span, wording: Wording = Wording {}) -> Text {
-  wishes = Wishes { selected: parsed.lines_of(span), added: [], supporting: [2, 5, 6], limit: 9 }
-  compose(parsed, span, fitting.fit(parsed.lines.size, wishes, parsed.bracket_lines), wording)
+fn written(program: Program, span: Span, wording: Wording = Wording {}) -> Text {
+  wishes = Wishes { selected: program.lines_of(span), added: [], supporting: [2, 5, 6], limit: 9 }
+  compose(program, span, fitting.fit(program.lines.size, wishes, program.bracket_lines), wording)
     .text()
 }
 
 test "a message has its labels, the original numbers, and a marker for every gap" {
-  parsed = Program(source, :c)
+  program = Program(source, :c)
   wording = Wording { question: " Why? ", expected: "1", happened: "2" }
-  expect written(parsed, parsed.span_of(Lines { first: 10, last: 10 }), wording: wording) == """
+  expect written(program, program.span_of(Lines { first: 10, last: 10 }), wording: wording) == """
     Why?
     Expected: 1
     Happened: 2
@@ -38,8 +38,8 @@ test "blank labels are left out, and a part of a line is quoted" {
 }
 
 test "an indent of no-break spaces is sent as it is" {
-  parsed = Program("a\n\u{a0}b", :c)
-  expect written(parsed, Span { start: 0, end: 5 }).contains("1> a\n2> \u{a0}b\n")
+  program = Program("a\n\u{a0}b", :c)
+  expect written(program, Span { start: 0, end: 5 }).contains("1> a\n2> \u{a0}b\n")
 }
 
 test "code that has a fence of its own goes without ours" {
@@ -48,11 +48,11 @@ test "code that has a fence of its own goes without ours" {
 
 test "a reader can count through the sent text to every line of the program" (fates: List<Fate>) {
   if fates.is_empty() { return }
-  parsed = Program(
+  program = Program(
     List.filled_by(fates.size, index => "{" ".repeat(index % 3)}v{index + 1};").join("\n"),
     :c,
   )
-  sent = compose(parsed, Span { start: 0, end: 1 }, fates, Wording {}).text()
+  sent = compose(program, Span { start: 0, end: 1 }, fates, Wording {}).text()
   rows = sent.lines()
   var next = 1
   for row in rows[2..rows.size - 1] {
@@ -106,8 +106,8 @@ test "a string's lines keep their leading space, and the code is narrowed as if 
   code = ["f \{", "      a = {long.opener}"] + inside + ["      /* b", "         c */", "}"]
   narrowed = ["f \{", "  a = {long.opener}"] + inside + ["  /* b", "    c */", "}"]
 
-  parsed = Program(code.join("\n"), long.language)
-  sent = compose(parsed, Span { start: 0, end: 1 }, List.filled(code.size, Fate.added), Wording {})
+  program = Program(code.join("\n"), long.language)
+  sent = compose(program, Span { start: 0, end: 1 }, List.filled(code.size, Fate.added), Wording {})
   rows =
     sent.text().lines().filter_map(row => row.cut('|').1.map(text => "{text.trim_prefix(" ")}"))
   expect rows == narrowed

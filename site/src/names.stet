@@ -27,25 +27,25 @@ pub data Variable {
 pub data Mention { at: Int, use: Use, variable: Variable }
 
 // A name that may mean several variables has a mention for each.
-pub fn mentions(parsed: Outline, source: Str, language: Language) -> List<Mention> {
-  left_sides = targets.find(parsed)
-  var found = unresolved(parsed, source, language, left_sides)
+pub fn mentions(outline: Outline, source: Str, language: Language) -> List<Mention> {
+  left_sides = targets.find(outline)
+  var found = unresolved(outline, source, language, left_sides)
   var declared = Declarations()
 
   // The names that PHP functions share with the code around them, and those functions.
   var shared = Set<(Text, Int?)>()
   for edit mention in found {
     edit variable = mention.variable
-    variable.function = function_around(parsed, mention.at)
+    variable.function = function_around(outline, mention.at)
 
     // A pattern's own brackets don't make parameters of its names.
     at = left_sides.get(mention.at)?.first else mention.at
-    if sharing_function(parsed, at) is some(function) { shared.add((variable.name, function)) }
+    if sharing_function(outline, at) is some(function) { shared.add((variable.name, function)) }
     declaration = if variable.outlives_block
         and not shared.has((variable.name, variable.function)) {
-      scopes.lasting_declaration_at(parsed, at)
+      scopes.lasting_declaration_at(outline, at)
     } else if mention.use == :declares {
-      scopes.declaration_at(parsed, at)
+      scopes.declaration_at(outline, at)
     } else {
       continue
     }
@@ -54,12 +54,12 @@ pub fn mentions(parsed: Outline, source: Str, language: Language) -> List<Mentio
     variable.scope = declaration.scope
   }
 
-  found.flat_map(mention => resolve(parsed, declared, mention))
+  found.flat_map(mention => resolve(outline, declared, mention))
 }
 
-fn resolve(parsed: Outline, declared: Declarations, mention: Mention) -> List<Mention> {
+fn resolve(outline: Outline, declared: Declarations, mention: Mention) -> List<Mention> {
   if mention.use == :declares and not mention.variable.outlives_block { return [mention] }
-  declared.look_up(parsed, mention.variable.name, mention.at)
+  declared.look_up(outline, mention.variable.name, mention.at)
     .map(scope => Mention { ..mention, variable: Variable { ..mention.variable, scope } })
 }
 
@@ -73,7 +73,7 @@ pub fn Variable.may_be(self, other: Variable) -> Bool {
 }
 
 fn unresolved(
-  parsed: Outline,
+  outline: Outline,
   source: Str,
   language: Language,
   left_sides: Map<Int, LeftSide>,
@@ -85,29 +85,29 @@ fn unresolved(
 
   // A name that has had a `let` or the like isn't PHP's, even if it begins with a $.
   var bound = Set<Text>()
-  for at, token in parsed.code {
+  for at, token in outline.code {
     if token.kind == :string {
       for name in names_in_holes(source.bytes[token.start..token.end], language) {
         found.push(Mention { at, use: :reads, variable: Variable { name } })
       }
     }
 
-    list = (parsed.owners[at], parsed.openers[at])
-    if keywords.binders.has(parsed.keyword(at)) and parsed.text(at - 1) != "&" { lists.add(list) }
-    if token.text == ";" or begins_values(parsed, at) { _ = lists.swap_remove(list) }
+    list = (outline.owners[at], outline.openers[at])
+    if keywords.binders.has(outline.keyword(at)) and outline.text(at - 1) != "&" { lists.add(list) }
+    if token.text == ";" or begins_values(outline, at) { _ = lists.swap_remove(list) }
     if not token.is_name { continue }
     left = left_sides.get(at)
-    var use: Use = if left is not none or writes.assigns(parsed, at, language) {
+    var use: Use = if left is not none or writes.assigns(outline, at, language) {
       :assigns
     } else {
       :reads
     }
 
-    if writes.is_bare_loop_variable(parsed, at) {
+    if writes.is_bare_loop_variable(outline, at) {
       use = if language == :kotlin { :declares } else { :assigns }
-    } else if (lists.has(list) and is_listed(parsed, at)) or writes.declares(parsed, at, left) {
+    } else if (lists.has(list) and is_listed(outline, at)) or writes.declares(outline, at, left) {
       use = :declares
-      if writes.is_declared_by_out(parsed, at) {
+      if writes.is_declared_by_out(outline, at) {
         _ = lists.swap_remove(list)
       } else {
         lists.add(list)
@@ -115,17 +115,18 @@ fn unresolved(
     }
 
     // A lone _ throws a value away, so it doesn't tie one line to another.
-    if token.text == "_" and use != :declares and parsed.text(at + 1) is not "." | "(" { continue }
+    if token.text == "_" and use != :declares and outline.text(at + 1) is not "." | "(" { continue }
 
     has_dollar = token.text.starts_with("$")
-    if has_dollar and keywords.binders.has(parsed.keyword(at - 1)) { bound.add(token.text) }
+    if has_dollar and keywords.binders.has(outline.keyword(at - 1)) { bound.add(token.text) }
     is_php_local = use == :assigns and has_dollar and not bound.has(token.text)
-    is_var = use == :declares and language == :javascript and is_in_var(parsed, left?.first else at)
+    is_var =
+      use == :declares and language == :javascript and is_in_var(outline, left?.first else at)
 
     // PHP's field `$total` is read as `$this->total`.
     variable = Variable {
       name: token.text.trim_prefix("$"),
-      fields: fields_at(parsed, at),
+      fields: fields_at(outline, at),
       outlives_block: is_php_local or is_var,
     }
 
@@ -136,42 +137,43 @@ fn unresolved(
 }
 
 // Whether a name or a pattern is in a list that begins with `var`.
-fn is_in_var(parsed: Outline, at: Int) -> Bool {
-  first = max(parsed.statement_at(at).first, parsed.openers[at].map(open => open + 1) else 0)
-  parsed.text(first) == "var" and not writes.is_before_arrow(parsed, at)
+fn is_in_var(outline: Outline, at: Int) -> Bool {
+  first = max(outline.statement_at(at).first, outline.openers[at].map(open => open + 1) else 0)
+  outline.text(first) == "var" and not writes.is_before_arrow(outline, at)
 }
 
 // As b is in `int a, b;` and `int *a, *b;`, and in Go's `var a, b int`.
-fn is_listed(parsed: Outline, at: Int) -> Bool {
+fn is_listed(outline: Outline, at: Int) -> Bool {
   var first = at
 
   // Among a call's arguments, these signs are operators.
-  if not parsed.is_in_brackets(at)
-      or parsed.openers[at].map(open => parsed.text(open - 1)) == "for" {
-    while parsed.text(first - 1) is "*" | "&" { first -= 1 }
+  if not outline.is_in_brackets(at)
+      or outline.openers[at].map(open => outline.text(open - 1)) == "for" {
+    while outline.text(first - 1) is "*" | "&" { first -= 1 }
   }
 
-  if parsed.text(first - 1) != "," { return false }
-  if parsed.text(at + 1) is "=" | "," | ";" | "[" { return true }
-  statement = parsed.statement_at(at)
-  is_before_type = at < statement.last and parsed.code[at + 1].kind == :word
-  is_before_type and parsed.text(statement.first) == "var" and not parsed.is_in_brackets(at)
+  if outline.text(first - 1) != "," { return false }
+  if outline.text(at + 1) is "=" | "," | ";" | "[" { return true }
+  statement = outline.statement_at(at)
+  is_before_type = at < statement.last and outline.code[at + 1].kind == :word
+  is_before_type and outline.text(statement.first) == "var" and not outline.is_in_brackets(at)
 }
 
 // After Go's `a, b :=` or `var a, b =`, the commas part values and not more names.
-fn begins_values(parsed: Outline, at: Int) -> Bool {
-  if parsed.text(at) != "=" { return parsed.text(at) == ":=" }
-  statement = parsed.statement_at(at)
-  if parsed.text(statement.first) != "var" or parsed.text(statement.last) == ";" { return false }
-  sides = clauses.items(parsed.ends, statement.first, statement.last).map(item => parsed.text(item))
+fn begins_values(outline: Outline, at: Int) -> Bool {
+  if outline.text(at) != "=" { return outline.text(at) == ":=" }
+  statement = outline.statement_at(at)
+  if outline.text(statement.first) != "var" or outline.text(statement.last) == ";" { return false }
+  sides =
+    clauses.items(outline.ends, statement.first, statement.last).map(item => outline.text(item))
   commas = sides.split_where(text => text == "=").map(side => side.count(text => text == ","))
   commas is [left, right] and 0 < left == right
 }
 
 // A method may use any field.
-fn fields_at(parsed: Outline, at: Int) -> Fields {
-  is_field = writes.is_member(parsed, at + 2) and parsed.text(at + 3) != "("
-  if is_field { :one(parsed.text(at + 2)) } else { :all }
+fn fields_at(outline: Outline, at: Int) -> Fields {
+  is_field = writes.is_member(outline, at + 2) and outline.text(at + 3) != "("
+  if is_field { :one(outline.text(at + 2)) } else { :all }
 }
 
 // The names in "$a", "${b + c}", C#'s $"{d}" and Rust's "{e}".
@@ -210,13 +212,13 @@ fn name_size(text: [u8]) -> Int {
 }
 
 // A simple statement that holds others has a callback in it, and so counts as a function.
-fn function_around(parsed: Outline, at: Int) -> Int? {
-  parsed.statements_around(at)[1..].first_where(it => it.role is not :control | :value)?.first
+fn function_around(outline: Outline, at: Int) -> Int? {
+  outline.statements_around(at)[1..].first_where(it => it.role is not :control | :value)?.first
 }
 
 // The function that `global $a;` or `use (&$a)` lets change an outer variable.
-fn sharing_function(parsed: Outline, at: Int) -> Int? {
-  if not writes.brings_in(parsed, at) { return none }
-  if not parsed.is_in_brackets(at) { return function_around(parsed, at) }
-  if parsed.text(at - 1) == "&" { parsed.statement_at(at).first } else { none }
+fn sharing_function(outline: Outline, at: Int) -> Int? {
+  if not writes.brings_in(outline, at) { return none }
+  if not outline.is_in_brackets(at) { return function_around(outline, at) }
+  if outline.text(at - 1) == "&" { outline.statement_at(at).first } else { none }
 }

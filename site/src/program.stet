@@ -68,12 +68,12 @@ pub fn Program.new(pasted: Str, language: Language) -> Program {
   }
 
   found = tokens.scan(source, language)
-  parsed = Outline(found)
-  defined = functions.find(parsed, language)
-  var mentions = names.mentions(parsed, source, language)
-  known = Glossary(parsed, defined, mentions, language)
-  used = calls.find(parsed, source, mentions, known)
-  passing.mark_changes(parsed, edit mentions, used, known)
+  outline = Outline(found)
+  defined = functions.find(outline, language)
+  var mentions = names.mentions(outline, source, language)
+  known = Glossary(outline, defined, mentions, language)
+  used = calls.find(outline, source, mentions, known)
+  passing.mark_changes(outline, edit mentions, used, known)
   Program {
     source,
     language,
@@ -81,7 +81,7 @@ pub fn Program.new(pasted: Str, language: Language) -> Program {
     line_starts,
     bracket_lines: bracket_lines.find(lines),
     tokens: found,
-    outline: parsed,
+    outline,
     functions: defined,
     glossary: known,
     calls: used,

@@ -17,19 +17,19 @@ test "mixed line ends don't shift a line's number, or a token's" (ends: List<(Li
   }
 
   last = "{expected.size + 1}"
-  parsed = Program(pasted + last, :c)
-  expect parsed.lines == expected + [last]
-  expect parsed.tokens.all(
-    token => token.text == "{token.line}" and parsed.line_at(token.start) == token.line
+  program = Program(pasted + last, :c)
+  expect program.lines == expected + [last]
+  expect program.tokens.all(
+    token => token.text == "{token.line}" and program.line_at(token.start) == token.line
   )
 }
 
 test "a run of lines and its span agree, even on blank lines" {
-  parsed = Program("  a; \n\n  \nb;", :c)
-  expect parsed.span_of(Lines { first: 1, last: 1 }) == Span { start: 2, end: 4 }
+  program = Program("  a; \n\n  \nb;", :c)
+  expect program.span_of(Lines { first: 1, last: 1 }) == Span { start: 2, end: 4 }
   for first in 1..=4 {
     for last in first..=4 {
-      expect parsed.lines_of(parsed.span_of(Lines { first, last })) == Lines { first, last }
+      expect program.lines_of(program.span_of(Lines { first, last })) == Lines { first, last }
     }
   }
 }
@@ -44,8 +44,8 @@ test "the slip that's reported is the cause, and not what follows from it" {
 }
 
 test "any text can be read" (source: Text, language: Language) {
-  parsed = Program(source, language)
-  expect parsed.lines.join("\n") == parsed.source
+  program = Program(source, language)
+  expect program.lines.join("\n") == program.source
 }
 
 test "code from a web page, indented by no-break spaces, has its slip found too" {

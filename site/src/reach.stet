@@ -10,25 +10,25 @@ pub type Reach {
 }
 
 // The selection has the tokens from `first` up to `end`, and is on the `selected` lines.
-pub fn of(parsed: Program, selected: Lines, first: Int, end: Int) -> Reach {
+pub fn of(program: Program, selected: Lines, first: Int, end: Int) -> Reach {
   if end == 0 { return Reach { end, homes: [none] } }
-  around = parsed.outline
-  outermost_loop = around.statements_around(end - 1).last_where(statement => {
-    around.is_loop(statement) and around.code[statement.first].line <= selected.first
+  outline = program.outline
+  outermost_loop = outline.statements_around(end - 1).last_where(statement => {
+    outline.is_loop(statement) and outline.code[statement.first].line <= selected.first
   })
 
   Reach {
     end: outermost_loop.map(statement => statement.chain_last + 1) else end,
     homes: [min(first, end - 1), end - 1].map(at => {
-      parsed.functions.find_last_where(function => function.first <= at <= function.last)
+      program.functions.find_last_where(function => function.first <= at <= function.last)
     }),
   }
 }
 
-pub fn Reach.takes_in(self, parsed: Program, write: Int) -> Bool {
+pub fn Reach.takes_in(self, program: Program, write: Int) -> Bool {
   if write < @end { return true }
 
   // A function's name is no variable, and only a call brings a later one.
-  if parsed.glossary.definitions.get(write)?.is_assigned == false { return false }
-  not @homes.has(parsed.functions.find_last_where(it => it.start <= write <= it.last))
+  if program.glossary.definitions.get(write)?.is_assigned == false { return false }
+  not @homes.has(program.functions.find_last_where(it => it.start <= write <= it.last))
 }

@@ -29,12 +29,12 @@ pub fn Declarations.add(edit self, name: Str, declaration: Declaration) {
 
 // The scopes of the variables that a name may mean. Above a declaration, or in its value, there may
 // be several, since JavaScript means the new variable there and most languages mean the outer one.
-pub fn Declarations.look_up(self, parsed: Outline, name: Str, at: Int) -> List<Scope> {
-  if writes.is_member(parsed, at) { return [:everywhere] }
+pub fn Declarations.look_up(self, outline: Outline, name: Str, at: Int) -> List<Scope> {
+  if writes.is_member(outline, at) { return [:everywhere] }
   var found = List<Scope>()
-  var next: Int? = parsed.owners[at]
+  var next: Int? = outline.owners[at]
   while next is some(index) {
-    next = parsed.statements[index].parent
+    next = outline.statements[index].parent
     all = @by_owner.get((name, some(index))) else continue
     for in_body in [true, false] {
       known = all.first_where(it => (it.scope is :body(_)) == in_body and it.first <= at <= it.last)
@@ -49,58 +49,58 @@ pub fn Declarations.look_up(self, parsed: Outline, name: Str, at: Int) -> List<S
 }
 
 // The declaration of the name or the pattern that's at this position.
-pub fn declaration_at(parsed: Outline, at: Int) -> Declaration {
+pub fn declaration_at(outline: Outline, at: Int) -> Declaration {
   // A CSS variable is inherited, so any rule may use it.
-  if parsed.text(at).starts_with("--") or is_header_field(parsed, at) {
+  if outline.text(at).starts_with("--") or is_header_field(outline, at) {
     return Declaration { scope: :everywhere }
   }
 
-  statement = parsed.statement_at(at)
-  if writes.is_declared_by_out(parsed, at) { return beside(parsed, statement, at) }
-  is_parameter = writes.is_before_arrow(parsed, at) or parsed.openers_around(at).any(open => {
+  statement = outline.statement_at(at)
+  if writes.is_declared_by_out(outline, at) { return beside(outline, statement, at) }
+  is_parameter = writes.is_before_arrow(outline, at) or outline.openers_around(at).any(open => {
     open > statement.first
-      and parsed.text(open) == "("
-      and not keywords.binders.has(parsed.keyword(open - 1))
+      and outline.text(open) == "("
+      and not keywords.binders.has(outline.keyword(open - 1))
   })
 
-  if is_parameter or statement.role == :control { return in_header(parsed, at) }
-  if statement.role is not :simple | :value { return beside(parsed, statement, at) }
-  value_end = if parsed.text(at + 1) == "=" {
-    next_comma(parsed, at, statement.last)
+  if is_parameter or statement.role == :control { return in_header(outline, at) }
+  if statement.role is not :simple | :value { return beside(outline, statement, at) }
+  value_end = if outline.text(at + 1) == "=" {
+    next_comma(outline, at, statement.last)
   } else {
     statement.last
   }
 
-  beside(parsed, statement, value_end + 1)
+  beside(outline, statement, value_end + 1)
 }
 
 // The declaration of a variable that lasts until its function ends.
-pub fn lasting_declaration_at(parsed: Outline, at: Int) -> Declaration {
-  var statement = parsed.statement_at(at)
+pub fn lasting_declaration_at(outline: Outline, at: Int) -> Declaration {
+  var statement = outline.statement_at(at)
 
   // What a loop's header sets belongs to that loop, so that another loop's counter is left out.
-  if parsed.text(statement.lead) is "for" | "while" { return in_header(parsed, at) }
-  while statement.parent is some(index) and parsed.statements[index].role is :control | :value {
-    statement = parsed.statements[index]
+  if outline.text(statement.lead) is "for" | "while" { return in_header(outline, at) }
+  while statement.parent is some(index) and outline.statements[index].role is :control | :value {
+    statement = outline.statements[index]
   }
 
-  beside(parsed, statement, 0)
+  beside(outline, statement, 0)
 }
 
 // As `age` is in Kotlin's `class Pupil(val age: Int)`.
-fn is_header_field(parsed: Outline, at: Int) -> Bool {
-  parsed.text(at - 1) is "val" | "var"
-    and parsed.openers[at] is some(open)
-    and parsed.text(open - 2) == "class"
+fn is_header_field(outline: Outline, at: Int) -> Bool {
+  outline.text(at - 1) is "val" | "var"
+    and outline.openers[at] is some(open)
+    and outline.text(open - 2) == "class"
 }
 
 // A variable of the block that this statement is in.
-fn beside(parsed: Outline, statement: Statement, hides_from: Int) -> Declaration {
+fn beside(outline: Outline, statement: Statement, hides_from: Int) -> Declaration {
   index = statement.parent else return Declaration { scope: :everywhere }
-  parent = parsed.statements[index]
+  parent = outline.statements[index]
   if parent.role == :container { return Declaration { scope: :everywhere } }
-  (first, last) = match parsed.openers[statement.first] {
-    some(brace) if brace >= parent.first => (brace, parsed.ends[brace])
+  (first, last) = match outline.openers[statement.first] {
+    some(brace) if brace >= parent.first => (brace, outline.ends[brace])
     else => (parent.first, parent.last)
   }
 
@@ -108,34 +108,34 @@ fn beside(parsed: Outline, statement: Statement, hides_from: Int) -> Declaration
 }
 
 // A parameter, or a variable that a header makes for its own block.
-fn in_header(parsed: Outline, at: Int) -> Declaration {
-  statement = parsed.statement_at(at)
-  first = parameters_start(parsed, at) else statement.first
-  last = if parsed.is_in_brackets(first) and parsed.openers[first] is some(call) {
-    next_comma(parsed, first, parsed.ends[call])
-  } else if parsed.text(statement.first) == "catch" {
+fn in_header(outline: Outline, at: Int) -> Declaration {
+  statement = outline.statement_at(at)
+  first = parameters_start(outline, at) else statement.first
+  last = if outline.is_in_brackets(first) and outline.openers[first] is some(call) {
+    next_comma(outline, first, outline.ends[call])
+  } else if outline.text(statement.first) == "catch" {
     statement.last
   } else {
     statement.chain_last
   }
 
-  Declaration { scope: :header(first), owner: parsed.owners[at], first, last }
+  Declaration { scope: :header(first), owner: outline.owners[at], first, last }
 }
 
 // Where the parameters begin that this name is one of.
-fn parameters_start(parsed: Outline, at: Int) -> Int? {
-  if writes.is_before_arrow(parsed, at) { return at }
-  parsed.openers_around(at).first_where(open => {
-    is_before_body = writes.is_before_arrow(parsed, parsed.ends[open])
-      or parsed.text(parsed.ends[open] + 1) == `{`
-      or keywords.functions.has(parsed.keyword(open - 1))
-    open > parsed.statement_at(at).first and parsed.text(open) == "(" and is_before_body
+fn parameters_start(outline: Outline, at: Int) -> Int? {
+  if writes.is_before_arrow(outline, at) { return at }
+  outline.openers_around(at).first_where(open => {
+    is_before_body = writes.is_before_arrow(outline, outline.ends[open])
+      or outline.text(outline.ends[open] + 1) == `{`
+      or keywords.functions.has(outline.keyword(open - 1))
+    open > outline.statement_at(at).first and outline.text(open) == "(" and is_before_body
   })
 }
 
 // The next comma that isn't in further brackets, or else `last`.
-fn next_comma(parsed: Outline, first: Int, last: Int) -> Int {
+fn next_comma(outline: Outline, first: Int, last: Int) -> Int {
   var at = first
-  while at < last and parsed.text(at) != "," { at = parsed.ends[at] + 1 }
+  while at < last and outline.text(at) != "," { at = outline.ends[at] + 1 }
   min(at, last)
 }

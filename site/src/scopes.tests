@@ -3,8 +3,10 @@ import ./language { Language }
 import ./program { Lines, Program }
 import ./support
 
-fn gathered(parsed: Program, line: Int) -> List<Int> {
-  support.gather(parsed, parsed.span_of(Lines { first: line, last: line })).reasons.keys().sorted()
+fn gathered(program: Program, line: Int) -> List<Int> {
+  support.gather(program, program.span_of(Lines { first: line, last: line })).reasons
+    .keys()
+    .sorted()
 }
 
 // A ~ stands for the parameter, if there is one.
@@ -207,9 +209,9 @@ test "every write that can support a line is gathered, and none to another funct
     sketch.apply(:read)
   }
 
-  parsed = Program(sketch.lines.join("\n"), dialect.language)
+  program = Program(sketch.lines.join("\n"), dialect.language)
   for asked in sketch.occurrences.filter(it => not it.is_write) {
-    (found, related) = (gathered(parsed, asked.line), sketch.related_lines(asked))
+    (found, related) = (gathered(program, asked.line), sketch.related_lines(asked))
     missed = sketch.occurrences
       .filter(it => sketch.can_support(it, asked))
       .filter(
@@ -225,9 +227,9 @@ test "every write that can support a line is gathered, and none to another funct
 
 // The lines that are gathered for the one that calls `show`. A | stands for a line end.
 fn gathered_for_show(source: Str, language: Language) -> List<Int> {
-  parsed = Program(source.replace("|", "\n"), language)
-  index = parsed.lines.find_where(line => line.contains("show(")) else panic("nothing is shown")
-  gathered(parsed, index + 1)
+  program = Program(source.replace("|", "\n"), language)
+  index = program.lines.find_where(line => line.contains("show(")) else panic("nothing is shown")
+  gathered(program, index + 1)
 }
 
 test "a callback's parameter doesn't hide the variable that gets its result" {

@@ -7,7 +7,7 @@ import ./state
 pub view SelectStep(on.done) {
   <LanguageCheck/>
   if state.slip is some(slip) {
-    <p class="alert warning">"{slip.message} {state.current.advice(state.parsed)}"</p>
+    <p class="alert warning">"{slip.message} {state.current.advice(state.program)}"</p>
   }
 
   <p id="key-help">
@@ -92,7 +92,7 @@ view Ladder() {
         on.click={state.go_to_rung(index)}
       >
         {rung.level.name}
-        lines = state.parsed.lines_of(rung.span)
+        lines = state.program.lines_of(rung.span)
         if lines.first < lines.last { <small>" {lines.first}–{lines.last}"</small> }
       </button>
     }

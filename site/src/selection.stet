@@ -25,7 +25,7 @@ pub type Level =
 pub data Rung { span: Span, level: Level }
 
 // The selections that hold `tapped`, from the narrowest to the widest.
-pub fn ladder(parsed: Outline, tapped: Span) -> List<Rung> {
+pub fn ladder(outline: Outline, tapped: Span) -> List<Rung> {
   // Widening never lets go of anything, and always takes in something more.
   claim every rung in result {
     rung.span.start <= tapped.start and tapped.end <= rung.span.end
@@ -34,13 +34,13 @@ pub fn ladder(parsed: Outline, tapped: Span) -> List<Rung> {
   claim only_widens(result)
 
   // A tap on any token selects something.
-  claim if is_on_token(parsed, tapped) { not result.is_empty() }
+  claim if is_on_token(outline, tapped) { not result.is_empty() }
 
   // A tap on a word, a number, a string or a comment begins with just that.
-  claim if is_selectable(parsed, tapped) { result.first()?.span == tapped }
+  claim if is_selectable(outline, tapped) { result.first()?.span == tapped }
 
   var rungs = List<Rung>()
-  narrowest_first = candidates(parsed, tapped).sorted_by(it => it.span.end - it.span.start)
+  narrowest_first = candidates(outline, tapped).sorted_by(it => it.span.end - it.span.start)
   for at, rung in narrowest_first {
     invariant every i in 0..at {
       if narrowest_first[i].span.holds(tapped) { not rungs.is_empty() }
@@ -75,14 +75,14 @@ spec fn is_wider(outer: Span, inner: Span) -> Bool {
 
 spec fn size_of(span: Span) -> Int { span.end - span.start }
 
-pub spec fn is_on_token(parsed: Outline, tapped: Span) -> Bool {
-  is_one_of(parsed.comments, tapped)
-    or (tokens.are_in_order(parsed.code) and is_one_of(parsed.code, tapped))
+pub spec fn is_on_token(outline: Outline, tapped: Span) -> Bool {
+  is_one_of(outline.comments, tapped)
+    or (tokens.are_in_order(outline.code) and is_one_of(outline.code, tapped))
 }
 
-pub spec fn is_selectable(parsed: Outline, tapped: Span) -> Bool {
-  is_one_of(parsed.comments, tapped)
-    or (tokens.are_in_order(parsed.code) and any token in parsed.code {
+pub spec fn is_selectable(outline: Outline, tapped: Span) -> Bool {
+  is_one_of(outline.comments, tapped)
+    or (tokens.are_in_order(outline.code) and any token in outline.code {
       span_of(token) == tapped and token.kind is :word | :number | :string | :markup | :html
     })
 }
@@ -92,23 +92,23 @@ spec fn is_one_of(all: [Token], span: Span) -> Bool {
 }
 
 // Where two have the same span, the earlier one names it.
-fn candidates(parsed: Outline, tapped: Span) -> List<Rung> {
-  claim if is_on_token(parsed, tapped) {
+fn candidates(outline: Outline, tapped: Span) -> List<Rung> {
+  claim if is_on_token(outline, tapped) {
     any rung in result { rung.span.holds(tapped) }
   }
 
-  claim if is_selectable(parsed, tapped) {
+  claim if is_selectable(outline, tapped) {
     any rung in result { rung.span == tapped }
   }
 
-  code = parsed.code
-  var found = parsed.comments.map(comment => Rung { span: span_of(comment), level: :comment })
+  code = outline.code
+  var found = outline.comments.map(comment => Rung { span: span_of(comment), level: :comment })
   touched = code.find_where(token => span_of(token).holds(tapped))
   if touched is some(at) and level_of(code[at].kind) is some(level) {
     found.push(between(code, at, at, level))
   }
 
-  for statement in parsed.statements {
+  for statement in outline.statements {
     level: Level = if statement.role == :simple { :statement } else { :block }
     found.push(between(code, statement.first, statement.last, level))
     if not is_later_branch(code[statement.first]) {
@@ -116,16 +116,16 @@ fn candidates(parsed: Outline, tapped: Span) -> List<Rung> {
     }
   }
 
-  for pair in parsed.pairs {
+  for pair in outline.pairs {
     // A block's braces are selected along with its header.
-    owner = parsed.statement_at(pair.open)
+    owner = outline.statement_at(pair.open)
     rung = between(code, pair.open, pair.close, :brackets)
     if owner.header_last == pair.open or not rung.span.holds(tapped) { continue }
     found.push(rung)
-    if pair.shape != :curly { found.push(expression_at(parsed, pair.open)) }
+    if pair.shape != :curly { found.push(expression_at(outline, pair.open)) }
   }
 
-  if touched is some(at) and tokens.is_operand(code[at]) { found.push(expression_at(parsed, at)) }
+  if touched is some(at) and tokens.is_operand(code[at]) { found.push(expression_at(outline, at)) }
   if not code.is_empty() { found.push(between(code, 0, code.size - 1, :everything)) }
   found
 }
@@ -145,15 +145,15 @@ fn between(code: [Token], first: Int, last: Int, level: Level) -> Rung {
 fn is_later_branch(token: Token) -> Bool { token.text is "else" | "elseif" | "catch" | "finally" }
 
 // The whole of a chain such as `class.students[i].name()`, from one of its words or openers.
-fn expression_at(parsed: Outline, at: Int) -> Rung {
-  code = parsed.code
-  var first = at, last = parsed.ends[at]
+fn expression_at(outline: Outline, at: Int) -> Rung {
+  code = outline.code
+  var first = at, last = outline.ends[at]
   while first > 0 and tokens.are_chained(code[first - 1], code[first]) {
-    first = parsed.group_start(first - 1)
+    first = outline.group_start(first - 1)
   }
 
   while last + 1 < code.size and tokens.are_chained(code[last], code[last + 1]) {
-    last = parsed.ends[last + 1]
+    last = outline.ends[last + 1]
   }
 
   between(code, first, last, :expression)

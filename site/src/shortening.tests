@@ -138,17 +138,17 @@ test "a message has the lines that the rules give it, at every limit" (
   ranked = sketch.ranked(direct, selected)
   all = sketch.fitted(selected, ordinary, ranked, 99)
 
-  parsed = Program(sketch.lines.join("\n"), dialect.language)
+  program = Program(sketch.lines.join("\n"), dialect.language)
   lines = Lines { first: selected, last: selected }
-  found = support.gather(parsed, parsed.span_of(lines))
+  found = support.gather(program, program.span_of(lines))
   for limit in 1..=all.size + 1 {
-    sent = Draft { limit }.compose(parsed, parsed.span_of(lines), found)
+    sent = Draft { limit }.compose(program, program.span_of(lines), found)
     numbers = sent.rows.filter(it => it.row is :line(_, _, _)).map(it => it.row.first())
-    expect (parsed.source, limit, numbers)
-      == (parsed.source, limit, sketch.fitted(selected, ordinary, ranked, limit))
+    expect (program.source, limit, numbers)
+      == (program.source, limit, sketch.fitted(selected, ordinary, ranked, limit))
   }
 
   var roomy = Draft { limit: 1 }
-  roomy.make_room(parsed, lines, found)
+  roomy.make_room(program, lines, found)
   expect roomy.limit == min(sketch.cost(all), 40)
 }

@@ -13,24 +13,24 @@ const max_statement_lines = 5
 // The headers around a token, and the cases that fall through to it. `followed_cases` has the first
 // tokens of the cases that were followed upward before, since many tokens may lead to the same one.
 pub fn headers_around(
-  parsed: Program,
+  program: Program,
   at: Int,
   edit followed_cases: Set<Int>,
 ) -> List<(Int, Reason)> {
-  around = parsed.outline
-  statements = around.statements_around(at)
-  var found = because(:header, statements.flat_map(statement => header_lines(parsed, statement)))
-  found.append(because(:header, around.openers_around(at).map(open => around.code[open].line)))
+  outline = program.outline
+  statements = outline.statements_around(at)
+  var found = because(:header, statements.flat_map(statement => header_lines(program, statement)))
+  found.append(because(:header, outline.openers_around(at).map(open => outline.code[open].line)))
   for statement in statements {
     var below = statement
     while below.is_case and not followed_cases.has(below.first) {
       followed_cases.add(below.first)
-      fall = cases.falling_into(around, below, parsed.language) else break
+      fall = cases.falling_into(outline, below, program.language) else break
       if fall.ending is some(ending) {
-        found.append(because(:falls_through, run_lines(parsed, ending.first, ending.chain_last)))
+        found.append(because(:falls_through, run_lines(program, ending.first, ending.chain_last)))
       }
 
-      found.append(because(:header, header_lines(parsed, fall.case)))
+      found.append(because(:header, header_lines(program, fall.case)))
       below = fall.case
     }
   }
@@ -43,13 +43,13 @@ pub fn because(reason: Reason, lines: [Int]) -> List<(Int, Reason)> {
 }
 
 // For each `do` that a token is in, its own line beside each line of its closing `while`.
-pub fn closing_whiles(parsed: Program, at: Int) -> List<(Int, Int)> {
-  around = parsed.outline
+pub fn closing_whiles(program: Program, at: Int) -> List<(Int, Int)> {
+  outline = program.outline
   var found = List<(Int, Int)>()
-  for statement in around.statements_around(at) {
-    if around.text(statement.lead) != "do" or statement.last == statement.chain_last { continue }
-    for line in header_lines(parsed, around.statement_at(statement.last + 1)) {
-      found.push((around.code[statement.lead].line, line))
+  for statement in outline.statements_around(at) {
+    if outline.text(statement.lead) != "do" or statement.last == statement.chain_last { continue }
+    for line in header_lines(program, outline.statement_at(statement.last + 1)) {
+      found.push((outline.code[statement.lead].line, line))
     }
   }
 
@@ -57,26 +57,26 @@ pub fn closing_whiles(parsed: Program, at: Int) -> List<(Int, Int)> {
 }
 
 // A value's block is part of the write. Any other block, such as a function's, is left out.
-pub fn written_lines(parsed: Program, statement: Statement) -> List<Int> {
-  if statement.role != :value { return header_lines(parsed, statement) }
-  lines_if_few(parsed, statement.first, statement.last) else header_lines(parsed, statement)
+pub fn written_lines(program: Program, statement: Statement) -> List<Int> {
+  if statement.role != :value { return header_lines(program, statement) }
+  lines_if_few(program, statement.first, statement.last) else header_lines(program, statement)
 }
 
-pub fn function_header(parsed: Program, function: Function) -> List<Int> {
-  run_lines(parsed, function.first, function.header_last)
+pub fn function_header(program: Program, function: Function) -> List<Int> {
+  run_lines(program, function.first, function.header_last)
 }
 
-fn header_lines(parsed: Program, statement: Statement) -> List<Int> {
-  run_lines(parsed, statement.first, statement.header_last)
+fn header_lines(program: Program, statement: Statement) -> List<Int> {
+  run_lines(program, statement.first, statement.header_last)
 }
 
-fn run_lines(parsed: Program, from: Int, to: Int) -> List<Int> {
-  lines_if_few(parsed, from, to) else [parsed.outline.code[from].line]
+fn run_lines(program: Program, from: Int, to: Int) -> List<Int> {
+  lines_if_few(program, from, to) else [program.outline.code[from].line]
 }
 
 // The lines from one token through another, unless they're too many to show.
-fn lines_if_few(parsed: Program, from: Int, to: Int) -> List<Int>? {
-  first = parsed.outline.code[from].line
-  count = parsed.outline.code[to].last_line - first + 1
+fn lines_if_few(program: Program, from: Int, to: Int) -> List<Int>? {
+  first = program.outline.code[from].line
+  count = program.outline.code[to].last_line - first + 1
   if count > max_statement_lines { none } else { List.filled_by(count, offset => first + offset) }
 }

@@ -34,16 +34,16 @@ pub live has_code = not @current.code.is_blank()
 live code = @current.code
 live guessed_language = guess.language_of(@code)
 pub live code_language = @current.language else @guessed_language
-pub live parsed = Program(@code, @code_language)
-pub live slip = @parsed.slip()
+pub live program = Program(@code, @code_language)
+pub live slip = @program.slip()
 
 live anchor = @current.anchor
-pub live ladder = draft.ladder(@parsed, @anchor)
+pub live ladder = draft.ladder(@program, @anchor)
 pub live span = @ladder.get(@current.rung)?.span
-pub live selected_lines = @span.map(it => @parsed.lines_of(it))
-pub live gathered = @span.map(it => support.gather(@parsed, it)) else Support {}
-pub live fates = @selected_lines.map(it => @current.fates(@parsed, it, @gathered)) else []
-pub live outgoing = @span.map(it => @current.compose(@parsed, it, @gathered))
+pub live selected_lines = @span.map(it => @program.lines_of(it))
+pub live gathered = @span.map(it => support.gather(@program, it)) else Support {}
+pub live fates = @selected_lines.map(it => @current.fates(@program, it, @gathered)) else []
+pub live outgoing = @span.map(it => @current.compose(@program, it, @gathered))
 
 pub live summary =
   "Your message shows {fitting.shown_count(@fates)} of {@fates.size.with_noun("line", "lines")}"
@@ -60,17 +60,17 @@ pub fn set_code(text: Str, is_pasted: Bool = false) {
 
 pub fn set_language(choice: Language) { @current.set_language(choice) }
 
-pub fn confirm_language() { @current.confirm_language(@parsed) }
+pub fn confirm_language() { @current.confirm_language(@program) }
 
 pub fn load(example: Example) { @current.load(example.code, example.wording) }
 
-pub fn tap_token(start: Int) { @current.tap_token(@parsed, start) }
+pub fn tap_token(start: Int) { @current.tap_token(@program, start) }
 
 pub fn tap_line_number(line: Int) { @current.tap_line_number(line) }
 
-pub fn move(direction: Direction) { @current.move(@parsed, direction) }
+pub fn move(direction: Direction) { @current.move(@program, direction) }
 
-pub fn extend(is_upward: Bool) { @current.extend(@parsed, is_upward) }
+pub fn extend(is_upward: Bool) { @current.extend(@program, is_upward) }
 
 pub fn go_to_rung(index: Int) {
   if 0 <= index < @ladder.size { @current.rung = index }
@@ -83,17 +83,17 @@ pub fn reword(wording: Wording) { @current.wording = wording }
 pub fn set_limit(limit: Int) { @current.limit = limit }
 
 pub fn make_room() {
-  if @selected_lines is some(lines) { @current.make_room(@parsed, lines, @gathered) }
+  if @selected_lines is some(lines) { @current.make_room(@program, lines, @gathered) }
 }
 
 pub fn set_line_shown(line: Int, is_shown: Bool) {
-  if is_shown { @current.add_line(@parsed, line) } else { @current.remove_line(line) }
+  if is_shown { @current.add_line(@program, line) } else { @current.remove_line(line) }
 }
 
 pub fn set_function_shown(body: Body, is_shown: Bool) {
   lines = @selected_lines else return
   if is_shown {
-    @current.add_function(@parsed, lines, @gathered, body)
+    @current.add_function(@program, lines, @gathered, body)
   } else {
     @current.remove_function(body)
   }

@@ -5,9 +5,9 @@ import ./language { Language }
 fn check(marked: Str, language: Language = :java) {
   start = marked.find_bytes("«") else panic("nothing is selected")
   end = marked.replace("«", "").find_bytes("»") else panic("the selection has no end")
-  parsed = Program(marked.replace("«", "").replace("»", ""), language)
-  found = gather(parsed, Span { start, end }).reasons
-  for index, line in parsed.lines {
+  program = Program(marked.replace("«", "").replace("»", ""), language)
+  found = gather(program, Span { start, end }).reasons
+  for index, line in program.lines {
     reason: Text? = found.get(index + 1).map(it => match it {
       :header => "header"
       :falls_through => "falls through"
@@ -206,9 +206,9 @@ test "a name that a header assigns is followed too" {
 fn gathered_for(name: Str, body: [Text], language: Language) -> List<Text> {
   lines: List<Text> = [`void run() {`] + body.list() + ["show({name});", "}"]
   source = lines.join("\n")
-  parsed = Program(if language == :php { source } else { source.replace("$", "") }, language)
+  program = Program(if language == :php { source } else { source.replace("$", "") }, language)
   found =
-    gather(parsed, parsed.span_of(Lines { first: lines.size - 1, last: lines.size - 1 })).reasons
+    gather(program, program.span_of(Lines { first: lines.size - 1, last: lines.size - 1 })).reasons
   found.keys().sorted()[1..].map(line => lines[line - 1])
 }
 
@@ -462,16 +462,16 @@ const scraps = `( ) [ ] { } , , ; : . = = := => -> * & < > a A _ this "" if else
 
 test "lines can be gathered from any jumble of code" (picks: List<u8>, language: Language) {
   words = scraps.words().list().map(word => "{word} ") + ["\n", "\n  "]
-  parsed = Program(picks.map(pick => words[pick % words.size]).join(""), language)
-  for line in 1..=parsed.lines.size {
-    found = gather(parsed, parsed.span_of(Lines { first: line, last: line })).reasons
-    expect found.keys().all(other => 1 <= other <= parsed.lines.size and other != line)
+  program = Program(picks.map(pick => words[pick % words.size]).join(""), language)
+  for line in 1..=program.lines.size {
+    found = gather(program, program.span_of(Lines { first: line, last: line })).reasons
+    expect found.keys().all(other => 1 <= other <= program.lines.size and other != line)
   }
 }
 
 test "a name that's declared at each of a thousand depths doesn't hang the page" {
-  parsed = Program(`{ a := f() `.repeat(1000) + "\n  g(a)", :go)
-  expect gather(parsed, parsed.span_of(Lines { first: 1, last: 2 })).reasons.is_empty()
+  program = Program(`{ a := f() `.repeat(1000) + "\n  g(a)", :go)
+  expect gather(program, program.span_of(Lines { first: 1, last: 2 })).reasons.is_empty()
 }
 
 // A rule that sets one of three CSS variables, perhaps from another. A line may end at any ~.
@@ -509,8 +509,8 @@ test "a CSS variable brings every earlier rule that sets it, or sets one that it
   }
 
   lines.push("p \{ color: var({css_name(asked)}); }")
-  parsed = Program(lines.join("\n"), :css)
-  found = gather(parsed, parsed.span_of(Lines { first: lines.size, last: lines.size })).reasons
+  program = Program(lines.join("\n"), :css)
+  found = gather(program, program.span_of(Lines { first: lines.size, last: lines.size })).reasons
   expect found.keys().sorted() == expected
 }
 
@@ -546,10 +546,10 @@ test "every name that a string shows is followed, and none of its words" (fillin
 
     sigil = if hole.language == :php { "$" } else { "" }
     lines = (assignments + ["text = 1;"]).map(line => sigil + line)
-    parsed = Program(lines.join("\n") + "\nshow({string}{hole.closer});", hole.language)
-    found = gather(parsed, parsed.span_of(Lines {
+    program = Program(lines.join("\n") + "\nshow({string}{hole.closer});", hole.language)
+    found = gather(program, program.span_of(Lines {
       first: lines.size + 1,
-      last: parsed.lines.size,
+      last: program.lines.size,
     })).reasons
 
     expect (string, found.keys().sorted().map(line => lines[line - 1]))
@@ -794,8 +794,8 @@ test "functions are ranked by calls away, then by their nearest call, then by th
     }
     function shallow() \{ }
     """
-  parsed = Program(source, :javascript)
-  found = gather(parsed, parsed.span_of(Lines { first: 15, last: 15 }))
+  program = Program(source, :javascript)
+  found = gather(program, program.span_of(Lines { first: 15, last: 15 }))
   expect found.bodies.map(body => body.name)
     == ["near", "below", "above", "far", "shallow", "deep", "deepest"]
 }
@@ -809,8 +809,8 @@ test "a body with no braces is a body too, above or below" {
   )
   (source, line, header) =
     each(("{function}\nshow(f(1));", 4, 1), ("show(f(1));\n{function}", 1, 2))
-  parsed = Program(source, language)
-  found = gather(parsed, parsed.span_of(Lines { first: line, last: line }))
+  program = Program(source, language)
+  found = gather(program, program.span_of(Lines { first: line, last: line }))
   expect found.ordinary == [header]
   expect found.bodies.map(body => body.lines) == [[header, header + 1, header + 2]]
 }
@@ -821,11 +821,11 @@ test "functions can be gathered from any jumble of them" (picks: List<u8>, langu
   words = function_scraps.words().list().map(word => "{word} ") + ["\n", "\n  "]
   jumble = picks.map(pick => words[pick % words.size]).join("")
   for source in [jumble, "function f() \{}\nclass A \{ void f() \{}\n{jumble}"] {
-    parsed = Program(source, language)
-    for line in 1..=parsed.lines.size {
-      found = gather(parsed, parsed.span_of(Lines { first: line, last: line }))
+    program = Program(source, language)
+    for line in 1..=program.lines.size {
+      found = gather(program, program.span_of(Lines { first: line, last: line }))
       expect found.bodies.all(body => body.lines.all(other => found.reasons.has(other)))
-      expect found.reasons.keys().all(other => 1 <= other <= parsed.lines.size and other != line)
+      expect found.reasons.keys().all(other => 1 <= other <= program.lines.size and other != line)
     }
   }
 }

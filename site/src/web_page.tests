@@ -54,12 +54,12 @@ test "only the brackets and quotes in a page's scripts and styles count" (
 
   language = guess.language_of(noisy)
   expect language == guess.language_of(quiet)
-  (parsed, plain) = (Program(noisy, language), Program(quiet, language))
-  expect (noisy, parsed.slip()) == (noisy, none)
+  (program, plain) = (Program(noisy, language), Program(quiet, language))
+  expect (noisy, program.slip()) == (noisy, none)
   expect brackets(noisy, language) == brackets(code, language)
 
   // Selections are worked out from the outline alone.
-  expect parsed.outline == plain.outline
+  expect program.outline == plain.outline
 }
 
 // Pieces of CSS, sound or broken, that other languages would read in their own way.
@@ -99,11 +99,11 @@ const scripts = ["let a = /[(]/; // 2) b", "  if (a) \{\n  f();\n}", "if (a) \{\
 type Scraps = List<u8> where it.size <= 16
 
 // The widths of each token from `start` up to `end`, apart from the whole of the code.
-fn widths(parsed: Program, start: Int, end: Int) -> List<List<Text>> {
-  parsed.tokens.filter(token => start <= token.start < end).map(token => {
-    selection.ladder(parsed.outline, selection.span_of(token))
+fn widths(program: Program, start: Int, end: Int) -> List<List<Text>> {
+  program.tokens.filter(token => start <= token.start < end).map(token => {
+    selection.ladder(program.outline, selection.span_of(token))
       .filter(rung => rung.level != :everything)
-      .map(rung => "{parsed.source[rung.span.start..rung.span.end]}")
+      .map(rung => "{program.source[rung.span.start..rung.span.end]}")
   })
 }
 
@@ -232,8 +232,8 @@ test "a broken tag doesn't hide the script after it" {
 }
 
 test "a script's string that's left open doesn't run into the HTML" {
-  parsed = Program("<p>\n<script>a = `b</script>\n<p>`</p>", :javascript)
-  expect parsed.slip()?.message == "The string on line 2 is never closed."
+  program = Program("<p>\n<script>a = `b</script>\n<p>`</p>", :javascript)
+  expect program.slip()?.message == "The string on line 2 is never closed."
 }
 
 const scraps = [
@@ -245,12 +245,12 @@ test "any jumble of HTML is cut between its characters, and loses none" (
   picks: List<u8>,
   language: Language,
 ) {
-  parsed = Program("<p>" + picks.map(pick => "{scraps[pick % scraps.size]}").join(""), language)
+  program = Program("<p>" + picks.map(pick => "{scraps[pick % scraps.size]}").join(""), language)
   var at = 0
-  for token in parsed.tokens {
-    expect parsed.source[at..token.start].is_blank() and parsed.source.is_boundary(token.end)
+  for token in program.tokens {
+    expect program.source[at..token.start].is_blank() and program.source.is_boundary(token.end)
     at = token.end
   }
 
-  expect parsed.source[at..].is_blank()
+  expect program.source[at..].is_blank()
 }

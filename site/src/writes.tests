@@ -53,8 +53,8 @@ table Paths  | language: Language | own: Str  | parts: Str {
 type Picks = List<u8> where it.size <= 3
 
 fn is_gathered(statement: Str, name: Str, language: Language) -> Bool {
-  parsed = Program("{statement};\nshow({name});", language)
-  support.gather(parsed, parsed.span_of(Lines { first: 2, last: 2 })).reasons.has(1)
+  program = Program("{statement};\nshow({name});", language)
+  support.gather(program, program.span_of(Lines { first: 2, last: 2 })).reasons.has(1)
 }
 
 test "every way to change a part of a variable is gathered for it, and for nothing that it reads" (
