@@ -7,26 +7,26 @@ import ./keywords
 import ./tokens { Token }
 
 // What a clause is the header of, besides any braces of its own.
-pub type Reach = nothing | next_statement | until_next_label
+pub type Headed = nothing | next_statement | until_next_label
 
 // The numbers are the positions of tokens. `lead` is the first that isn't in a label.
-pub data Clause { first: Int, lead: Int, last: Int, reach: Reach }
+pub data Clause { first: Int, lead: Int, last: Int, heads: Headed }
 
 pub fn cut(code: [Token], ends: [Int], from: Int, to: Int) -> List<Clause> {
   var found = List<Clause>(), first = from, lead = after_labels(code, from, to)
   for item in items(ends, from, to) {
     if item < lead { continue }
     is_final = ends[item] >= to
-    reach: Reach = if ends_case(code, ends, lead, item) {
+    heads: Headed = if ends_case(code, ends, lead, item) {
       :until_next_label
     } else if is_final or is_tail_of_do(code, found, lead) {
       :nothing
     } else {
-      reach_after(code, ends, lead, item)
+      headed_after(code, ends, lead, item)
     }
 
-    if is_final or reach != :nothing or stops_after(code, ends, lead, item) {
-      found.push(Clause { first, lead, last: ends[item], reach })
+    if is_final or heads != :nothing or stops_after(code, ends, lead, item) {
+      found.push(Clause { first, lead, last: ends[item], heads })
       first = ends[item] + 1
       lead = after_labels(code, first, to)
     }
@@ -107,10 +107,10 @@ fn ends_case(code: [Token], ends: [Int], lead: Int, item: Int) -> Bool {
 // With no semicolon, the `while (a)` after `do { … }` looks like the header of what follows it.
 fn is_tail_of_do(code: [Token], earlier: [Clause], lead: Int) -> Bool {
   previous = earlier.last() else return false
-  code[lead].text == "while" and code[previous.lead].text == "do" and previous.reach == :nothing
+  code[lead].text == "while" and code[previous.lead].text == "do" and previous.heads == :nothing
 }
 
-fn reach_after(code: [Token], ends: [Int], lead: Int, item: Int) -> Reach {
+fn headed_after(code: [Token], ends: [Int], lead: Int, item: Int) -> Headed {
   next = code[ends[item] + 1]
   if next.text is `{` | ";" or keywords.assigners.has(next.text) { return :nothing }
 

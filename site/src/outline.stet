@@ -172,7 +172,7 @@ fn join(code: [Token], ends: [Int], parts: [Clause]) -> List<Statement> {
   var lasts = List.filled(parts.size, 0), chain_lasts = List.filled(parts.size, 0)
   var next_label: Int = parts.size
   for at, part in reverse parts {
-    lasts[at] = match part.reach {
+    lasts[at] = match part.heads {
       :nothing => at
       :next_statement => chain_lasts[at + 1]
       :until_next_label => replace(edit next_label, at) - 1
@@ -194,7 +194,7 @@ fn join(code: [Token], ends: [Int], parts: [Clause]) -> List<Statement> {
       header_last: brace.map(index => header[index]) else part.last,
       last: parts[lasts[at]].last,
       chain_last: parts[chain_lasts[at]].last,
-      is_case: part.reach == :until_next_label,
+      is_case: part.heads == :until_next_label,
     }
   })
 }
