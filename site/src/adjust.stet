@@ -1,7 +1,7 @@
 // The controls that change which lines are in the excerpt.
 import ./bodies { Body }
 import ./draft
-import ./excerpt
+import ./excerpt { Look }
 import ./fitting { Fate }
 import ./program { Lines }
 import ./shown { Reason }
@@ -69,12 +69,12 @@ pub view LineChooser() {
   var opened: List<Lines> = []
 
   // A line that's been unticked stays listed, so that it can be ticked again.
-  live listed = List.filled_by(state.fates.size, index => {
+  live looks = List.filled_by(state.fates.size, index => {
     line = index + 1
     is_listed = state.fates[index] != :unused
       or state.current.removed.has(line)
       or @opened.any(run => run.has(line))
-    if is_listed { Fate.added } else { Fate.unused }
+    if is_listed { Look.plain } else { Look.hidden }
   })
 
   <section>
@@ -98,7 +98,7 @@ pub view LineChooser() {
     }
 
     <div class="choices" tabindex="-1">
-      for row in excerpt.rows(state.program.lines, @listed) key row.first() {
+      for row in excerpt.rows(state.program.lines, @looks) key row.first() {
         match row {
           :line(number, text, _) => <Choice number={number} text={text}/>
           :gap(first, last) => {

@@ -1,6 +1,8 @@
 // The numbered excerpt: the lines that are shown, and a marker for each run of those that aren't.
-import ./fitting { Fate }
 import ./tokens
+
+// How a line is to appear. A hidden one is only counted, in a gap.
+pub type Look = hidden | plain | selected
 
 pub type Row = line(number: Int, text: Text, is_selected: Bool) | gap(first: Int, last: Int)
 
@@ -16,28 +18,27 @@ pub fn Row.last(self) -> Int {
   }
 }
 
-pub fn rows(lines: [Text], fates: [Fate]) -> List<Row> {
-  require lines.size == fates.size
+pub fn rows(lines: [Text], looks: [Look]) -> List<Row> {
+  require lines.size == looks.size
 
   // Every line of the program is accounted for once, in order, by a row of its own or by a gap.
   claim covers(result, lines.size)
-  claim every row in result { is_true_to(row, lines, fates) }
+  claim every row in result { is_true_to(row, lines, looks) }
 
   // Each line that's to be shown has a row, and there are no others.
-  claim every i in 0..fates.size {
-    if fates[i].is_shown {
+  claim every i in 0..looks.size {
+    if looks[i] != :hidden {
       any row in result { row is :line(number, _, _) and number == i + 1 }
     }
   }
 
-  claim result.count(row => row is :line(_, _, _))
-    == fates.count(fate => fate is not :cut | :unused)
+  claim result.count(row => row is :line(_, _, _)) == looks.count(look => look != :hidden)
 
   var found = List<Row>()
-  for index, fate in fates {
+  for index, look in looks {
     number = index + 1
-    if fate.is_shown {
-      found.push(:line(number, lines[index], fate == :selected))
+    if look != :hidden {
+      found.push(:line(number, lines[index], look == :selected))
     } else if found.last() is some(:gap(first, _)) {
       found[found.size - 1] = :gap(first, number)
     } else {
@@ -56,12 +57,12 @@ pub spec fn covers(all: [Row], line_count: Int) -> Bool {
 }
 
 // A line has the number and the text that it had in the program, and a gap hides no line to show.
-pub spec fn is_true_to(row: Row, lines: [Text], fates: [Fate]) -> Bool {
+pub spec fn is_true_to(row: Row, lines: [Text], looks: [Look]) -> Bool {
   1 <= row.first() <= row.last() <= lines.size and match row {
     :line(number, text, is_selected) => text == lines[number - 1]
-      and fates[number - 1].is_shown
-      and is_selected == (fates[number - 1] == :selected)
-    :gap(first, last) => every i in first - 1..last { not fates[i].is_shown }
+      and looks[number - 1] != :hidden
+      and is_selected == (looks[number - 1] == :selected)
+    :gap(first, last) => every i in first - 1..last { looks[i] == :hidden }
   }
 }
 

@@ -12,7 +12,7 @@ pub table Fate | is_shown: Bool {
   unused       | false
 }
 
-// The claims here and in excerpt.stet all rest on this column.
+// The claims here and in message.stet all rest on this column.
 claim every fate: Fate { fate.is_shown == (fate is not :cut | :unused) }
 
 // What the writer has asked for. The lists hold line numbers.

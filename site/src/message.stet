@@ -1,7 +1,7 @@
 // The message that goes to the group chat.
 import json { Json }
 import ./bracket_lines
-import ./excerpt { Printed }
+import ./excerpt { Look, Printed }
 import ./fitting { Fate }
 import ./program { Program }
 import ./selection { Span }
@@ -18,10 +18,6 @@ pub spec fn Message.shows(self, line: Int) -> Bool {
 // Whether the line is shown with a >.
 pub spec fn Message.marks(self, line: Int) -> Bool {
   any printed in @rows { printed.row is :line(number, _, true) and number == line }
-}
-
-pub spec fn Message.line_count(self) -> Int {
-  @rows.map(printed => printed.row).count(row => row is :line(_, _, _))
 }
 
 // How many of its lines count toward the limit.
@@ -69,7 +65,6 @@ pub fn compose(program: Program, span: Span, fates: [Fate], wording: Wording) ->
       and result.marks(line) == (fates[line - 1] == :selected)
   }
 
-  claim result.line_count() == fates.count(fate => fate is not :cut | :unused)
   claim result.room(program.lines) == fitting.room(fates, program.bracket_lines)
 
   // Whatever the writer has said is there, under its own label.
@@ -86,10 +81,14 @@ pub fn compose(program: Program, span: Span, fates: [Fate], wording: Wording) ->
     .filter(((_, words)) => not words.is_blank())
     .map(((label, words)) => "{label}{words.trim()}")
   heading.push(place(program, span))
-  Message {
-    heading,
-    rows: excerpt.print(excerpt.rows(program.lines, fates), program.string_lines()),
-  }
+  rows = excerpt.rows(program.lines, fates.map(look_of))
+  Message { heading, rows: excerpt.print(rows, program.string_lines()) }
+}
+
+table look_of(fate: Fate) -> Look {
+  :selected             => :selected
+  :added or :supporting => :plain
+  :cut or :unused       => :hidden
 }
 
 // The excerpt marks whole lines, so this quotes a selection that's only a part of one.
