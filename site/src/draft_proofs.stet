@@ -1,8 +1,106 @@
-// Compares two fittings of one selection, for the rules about bracket lines. The second asks for
-// the same lines as the first, apart from free ones, and has at least the same lines free.
+// The rules that compare two messages, and their proofs. Nothing here runs.
 part of draft
 
-// The second has every line that takes room in the first.
+// Whatever line a message would have if no function came with its body, it still has when they do.
+pub proof fn bodies_push_nothing_out(draft: Draft, program: Program, span: Span, found: Support) {
+  require span.start <= program.source.size
+
+  claim if draft.compose(program, span, Support { ordinary: found.ordinary }) returns without {
+    if draft.compose(program, span, found) returns sent {
+      every line in 1..=program.lines.size { sent.shows(line) or not without.shows(line) }
+    }
+  }
+}
+
+// Whatever line a message would have if bracket lines counted toward the limit, it still has.
+pub proof fn not_counting_loses_nothing(
+  draft: Draft,
+  program: Program,
+  span: Span,
+  found: Support,
+) {
+  require span.start <= program.source.size
+
+  claim if program.lines_of(span) returns selected {
+    if draft.fit(program.lines.size, Set(), selected, found) returns counted {
+      if draft.compose(program, span, found) returns sent {
+        every line in 1..=program.lines.size { sent.shows(line) or not counted[line - 1].is_shown }
+      }
+    }
+  }
+
+  if program.lines_of(span) returns selected {
+    keeps_lines(
+      draft,
+      draft,
+      program.lines.size,
+      Set(),
+      program.bracket_lines,
+      selected,
+      found,
+      found,
+    )
+  }
+}
+
+// Whichever bracket lines are gathered, ticked or unticked, a message has the same other lines.
+pub proof fn bracket_lines_push_nothing_out(
+  draft: Draft,
+  other: Draft,
+  program: Program,
+  span: Span,
+  found: Support,
+  other_found: Support,
+) {
+  require span.start <= program.source.size
+  require asks_for_same(draft, found, other, other_found, program.bracket_lines)
+
+  claim if draft.compose(program, span, found) returns sent {
+    if other.compose(program, span, other_found) returns other_sent {
+      every line in 1..=program.lines.size {
+        if sent.shows(line) and not bracket_lines.is_bracket_line(program.lines[line - 1]) {
+          other_sent.shows(line)
+        }
+      }
+    }
+  }
+
+  if program.lines_of(span) returns selected {
+    keeps_lines(
+      draft, other, program.lines.size, program.bracket_lines, program.bracket_lines, selected,
+      found, other_found,
+    )
+  }
+}
+
+// Whether the limits, the ticks and the gathered lines are the same, apart from the free lines.
+spec fn asks_for_same(
+  draft: Draft,
+  found: Support,
+  other: Draft,
+  other_found: Support,
+  free: Set<Int>,
+) -> Bool {
+  draft.limit == other.limit
+    and draft.added_functions == other.added_functions
+    and draft.removed_functions == other.removed_functions
+    and found.bodies.size == other_found.bodies.size
+    and (every k in 0..found.bodies.size { found.bodies[k].first == other_found.bodies[k].first })
+    and every line: Int {
+      if not free.has(line) {
+        draft.added.has(line) == other.added.has(line)
+          and draft.removed.has(line) == other.removed.has(line)
+          and found.ordinary.has(line) == other_found.ordinary.has(line)
+          and every k in 0..found.bodies.size {
+            found.bodies[k].lines.has(line) == other_found.bodies[k].lines.has(line)
+          }
+      }
+    }
+}
+
+// Compares two fittings of one selection. The second asks for the same lines as the first, apart
+// from free ones, and has at least the same lines free. It has every line that takes room in the
+// first.
 proof fn keeps_lines(
   a: Draft,
   b: Draft,
