@@ -21,25 +21,18 @@ pub proof fn not_counting_loses_nothing(
 ) {
   require span.start <= program.source.size
 
-  claim if program.lines_of(span) returns selected {
-    if draft.fit(program.lines.size, Set(), selected, found) returns counted {
-      if draft.compose(program, span, found) returns sent {
-        every line in 1..=program.lines.size { sent.shows(line) or not counted[line - 1].is_shown }
-      }
-    }
+  claim if program.lines_of(span) returns selected
+      and draft.wishes(selected, found.ordinary) returns wishes
+      and draft.body_wishes(found.bodies) returns bodies
+      and fitting.fit(program.lines.size, wishes, bodies, Set()) returns counted
+      and draft.compose(program, span, found) returns sent {
+    every line in 1..=program.lines.size { sent.shows(line) or not counted[line - 1].is_shown }
   }
 
-  if program.lines_of(span) returns selected {
-    keeps_lines(
-      draft,
-      draft,
-      program.lines.size,
-      Set(),
-      program.bracket_lines,
-      selected,
-      found,
-      found,
-    )
+  if program.lines_of(span) returns selected
+      and draft.wishes(selected, found.ordinary) returns wishes
+      and draft.body_wishes(found.bodies) returns bodies {
+    keeps_lines(program.lines.size, wishes, bodies, Set(), wishes, bodies, program.bracket_lines)
   }
 }
 
@@ -66,10 +59,13 @@ pub proof fn bracket_lines_push_nothing_out(
   }
 
   if program.lines_of(span) returns selected {
-    keeps_lines(
-      draft, other, program.lines.size, program.bracket_lines, program.bracket_lines, selected,
-      found, other_found,
-    )
+    if draft.wishes(selected, found.ordinary) returns a
+        and draft.body_wishes(found.bodies) returns a_bodies
+        and other.wishes(selected, other_found.ordinary) returns b
+        and other.body_wishes(other_found.bodies) returns b_bodies {
+      free = program.bracket_lines
+      keeps_lines(program.lines.size, a, a_bodies, free, b, b_bodies, free)
+    }
   }
 }
 
@@ -98,98 +94,92 @@ spec fn asks_for_same(
     }
 }
 
-// Compares two fittings of one selection. The second asks for the same lines as the first, apart
-// from free ones, and has at least the same lines free. It has every line that takes room in the
-// first.
+// If a second fitting asks for the same lines, apart from free ones, and has at least the same
+// lines free, it has every line that takes room in the first.
 proof fn keeps_lines(
-  a: Draft,
-  b: Draft,
   line_count: Size,
+  a: Wishes,
+  a_bodies: BodyWishes,
   a_free: Set<Int>,
+  b: Wishes,
+  b_bodies: BodyWishes,
   b_free: Set<Int>,
-  selected: Lines,
-  a_found: Support,
-  b_found: Support,
 ) {
-  require asks_for_same(a, a_found, b, b_found, a_free)
+  require a.selected == b.selected and a.limit == b.limit
+  require are_same_shares(a_bodies.shares, b_bodies.shares, a_free)
+  require every line: Int {
+    if not a_free.has(line) {
+      a.added.has(line) == b.added.has(line)
+        and a.supporting.has(line) == b.supporting.has(line)
+        and a_bodies.pinned.has(line) == b_bodies.pinned.has(line)
+    }
+  }
+
   require every line in a_free { b_free.has(line) }
 
-  claim if a.fit(line_count, a_free, selected, a_found) returns first {
-    if b.fit(line_count, b_free, selected, b_found) returns second {
+  claim if fitting.fit(line_count, a, a_bodies, a_free) returns first {
+    if fitting.fit(line_count, b, b_bodies, b_free) returns second {
       every i in 0..line_count {
         if fitting.takes_room(first, a_free, i) { second[i].is_shown }
       }
     }
   }
 
-  if a.fit(line_count, a_free, selected, a_found) returns first {
-    if b.fit(line_count, b_free, selected, b_found) returns second {
-      if a.ordinary_fates(line_count, a_free, selected, a_found.ordinary) returns a_plain {
-        if b.ordinary_fates(line_count, b_free, selected, b_found.ordinary) returns b_plain {
-          // If the second cut a line that the first kept, it would take less room, and not be full.
-          prove every i in 0..line_count {
-            if fitting.takes_room(a_plain, a_free, i) { b_plain[i].is_shown }
-          } by {
-            if fitting.takes_room(a_plain, a_free, i) and not b_plain[i].is_shown {
-              prove a_plain[i] == :supporting and b_plain[i] == :cut
-              fitting.compare_room(b_plain, b_free, a_plain, a_free)
-            }
-          }
+  if fitting.fit(line_count, a, a_bodies, a_free) returns first
+      and fitting.fit(line_count, b, b_bodies, b_free) returns second
+      and fitting.fit_ordinary(line_count, a, a_free) returns a_plain
+      and fitting.fit_ordinary(line_count, b, b_free) returns b_plain {
+    // If the second cut a line that the first kept, it would take less room, and not be full.
+    prove every i in 0..line_count {
+      if fitting.takes_room(a_plain, a_free, i) { b_plain[i].is_shown }
+    } by {
+      if fitting.takes_room(a_plain, a_free, i) and not b_plain[i].is_shown {
+        prove a_plain[i] == :supporting and b_plain[i] == :cut
+        fitting.compare_room(b_plain, b_free, a_plain, a_free)
+      }
+    }
 
-          prove every line: Int {
-            if not a_free.has(line) { a.is_added(a_found, line) == b.is_added(b_found, line) }
-          }
-
-          // A body's line shows that the first had room to spare, so neither cut an ordinary line.
-          prove every i in 0..line_count {
-            if fitting.takes_room(first, a_free, i) { second[i].is_shown }
-          } by {
-            if fitting.takes_room(first, a_free, i)
-                and not a_plain[i].is_shown
-                and not a.is_added(a_found, i + 1) {
-              prove first[i] == :supporting and not a_found.ordinary.has(i + 1)
-              fitting.compare_room(a_plain, a_free, first, a_free)
-              prove not a_plain.has(:cut)
-              fitting.compare_room(b_plain, b_free, a_plain, a_free)
-              prove not b_plain.has(:cut)
-              fitting.compare_room(first, b_free, first, a_free)
-              prove fitting.has_room_for(first, b_plain, b.limit, b_free)
-              keeps_bodies(a, b, a_free, b_free, a_found, b_found, i + 1, first)
-              prove every j in 0..line_count {
-                if b.is_added(b_found, j + 1) and not b_free.has(j + 1) { first[j].is_shown }
-              }
-
-              prove second[i].is_shown
-            }
-
-            prove if fitting.takes_room(first, a_free, i) and a_plain[i].is_shown {
-              second[i].is_shown
-            }
-
-            prove if fitting.takes_room(first, a_free, i) and a.is_added(a_found, i + 1) {
-              second[i].is_shown
-            }
-          }
-        }
+    // A body's line shows that the first had room to spare, so neither cut an ordinary line.
+    prove every i in 0..line_count {
+      if fitting.takes_room(first, a_free, i) { second[i].is_shown }
+    } by {
+      if fitting.takes_room(first, a_free, i)
+          and not a_plain[i].is_shown
+          and not a_bodies.pinned.has(i + 1) {
+        prove fitting.room(first, a_free) <= a.limit
+        prove fitting.is_in_whole_share(i + 1, a_bodies.shares, first, Set())
+        fitting.compare_room(a_plain, a_free, first, a_free)
+        prove not a_plain.has(:cut)
+        fitting.compare_room(b_plain, b_free, a_plain, a_free)
+        prove not b_plain.has(:cut)
+        fitting.compare_room(first, b_free, first, a_free)
+        prove fitting.has_room_for(first, b_plain, b.limit, b_free)
+        keeps_shares(a_bodies.shares, a_free, b_bodies.shares, b_free, i + 1, first)
+        prove fitting.is_whole(b_bodies.pinned, first, b_free)
+        prove second[i].is_shown
       }
     }
   }
 }
 
 // What holds a function whole for the first does for the second, apart from the free lines.
-proof fn keeps_bodies(
-  a: Draft,
-  b: Draft,
+proof fn keeps_shares(
+  a: [List<Int>],
   a_free: Set<Int>,
+  b: [List<Int>],
   b_free: Set<Int>,
-  a_found: Support,
-  b_found: Support,
   line: Int,
   fates: [Fate],
 ) {
-  require asks_for_same(a, a_found, b, b_found, a_free)
+  require are_same_shares(a, b, a_free)
   require every number in a_free { b_free.has(number) }
-  require not a_free.has(line) and a.is_in_whole_body(a_found.bodies, line, fates)
+  require not a_free.has(line) and fitting.is_in_whole_share(line, a, fates, Set())
 
-  claim b.is_in_fitting_body(b_found.bodies, line, fates, b_free)
+  claim fitting.is_in_whole_share(line, b, fates, b_free)
+}
+
+spec fn are_same_shares(a: [List<Int>], b: [List<Int>], free: Set<Int>) -> Bool {
+  a.size == b.size and every k in 0..a.size {
+    every line: Int { free.has(line) or a[k].has(line) == b[k].has(line) }
+  }
 }

@@ -52,7 +52,7 @@ pub fn Draft.add_function(
 ) {
   // A function that's ticked is shown whole.
   claim if found.bodies.has(body) {
-    fitting.is_whole(body.lines, @fates(program, selected, found))
+    fitting.is_whole(body.lines, @fates(program, selected, found), Set())
   }
 
   @removed.retain(line => not body.lines.has(line))

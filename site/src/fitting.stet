@@ -15,10 +15,72 @@ pub table Fate | is_shown: Bool {
 // The claims here and in message.stet all rest on this column.
 claim every fate: Fate { fate.is_shown == (fate is not :cut | :unused) }
 
-// What the writer has asked for. The lists hold line numbers.
+// What the writer has asked for, apart from functions' bodies. The lists hold line numbers.
 pub data Wishes { selected: Lines, added: List<Int>, supporting: List<Int>, limit: Int }
 
-pub fn fit(line_count: Size, wishes: Wishes, free: Set<Int>) -> List<Fate> {
+pub data BodyWishes {
+  // Each share has the numbers of one function's lines, and the nearest function comes first.
+  shares: List<List<Int>> = [],
+  // The lines of the functions that were ticked.
+  pinned: List<Int> = [],
+}
+
+// The ordinary lines get room first, and the bodies get what's left. Each of those steps has its
+// own claims, and these are about the two together.
+pub fn fit(line_count: Size, wishes: Wishes, bodies: BodyWishes, free: Set<Int>) -> List<Fate> {
+  claim result.size == line_count
+
+  // An ordinary line that has room without the bodies has it with them.
+  claim if fit_ordinary(line_count, wishes, free) returns plain {
+    every i in 0..line_count {
+      if not plain[i].is_shown and bodies.pinned.has(i + 1) {
+        result[i] == :added
+      } else if plain[i] == :unused and any share in bodies.shares { share.has(i + 1) } {
+        result[i] is :supporting | :cut
+      } else {
+        result[i] == plain[i]
+      }
+    }
+  }
+
+  // An ordinary line is cut only from a full message, in which every supporting line is nearer.
+  claim every gone in 0..line_count {
+    if result[gone] == :cut and wishes.supporting.has(gone + 1) {
+      room(result, free) >= wishes.limit and every kept in 0..line_count {
+        if result[kept] == :supporting { is_nearer(kept + 1, gone + 1, wishes.selected) }
+      }
+    }
+  }
+
+  // A body is shown only within the limit, and only whole.
+  claim every i in 0..line_count {
+    if result[i] == :supporting and not wishes.supporting.has(i + 1) {
+      room(result, free) <= wishes.limit and is_in_whole_share(i + 1, bodies.shares, result, Set())
+    }
+  }
+
+  // A body is shown if any excerpt within the limit has it, the nearer ones, and all the lines that
+  // come before bodies.
+  claim if fit_ordinary(line_count, wishes, free) returns plain {
+    every other: List<Fate> {
+      every line in 1..=line_count {
+        if not plain.has(:cut)
+            and has_room_for(other, plain, wishes.limit, free)
+            and is_whole(bodies.pinned, other, free)
+            and is_in_whole_share(line, bodies.shares, other, free) {
+          result[line - 1].is_shown
+        }
+      }
+    }
+  }
+
+  // A function that was ticked comes on top of the ordinary lines, so that it can't push one out.
+  ticked = showing(fit_ordinary(line_count, wishes, free), bodies.pinned, :added)
+  add_bodies(ticked, bodies.shares, wishes.selected, wishes.limit, free)
+}
+
+// What the excerpt would be if no function had a body.
+pub fn fit_ordinary(line_count: Size, wishes: Wishes, free: Set<Int>) -> List<Fate> {
   claim result.size == line_count
 
   // The selected lines always stay, whatever the limit, and so do those that were added by hand.
@@ -122,9 +184,8 @@ fn with_free_lines(fates: [Fate], selected: Lines, free: Set<Int>) -> List<Fate>
   })
 }
 
-// Gives the room that `fates` leave to the functions' bodies. Each share has the numbers of one
-// function's lines, and the nearest function comes first.
-pub fn add_bodies(
+// Gives the room that `fates` leave to the functions' bodies.
+fn add_bodies(
   fates: [Fate],
   shares: [List<Int>],
   selected: Lines,
@@ -147,9 +208,7 @@ pub fn add_bodies(
   // A line gets in only with the whole of a share, and of every nearer one.
   claim every i in 0..fates.size {
     if result[i].is_shown and not fates[i].is_shown {
-      any k in 0..shares.size {
-        shares[k].has(i + 1) and every j in 0..=k { is_whole(shares[j], result) }
-      }
+      is_in_whole_share(i + 1, shares, result, Set())
     }
   }
 
@@ -166,7 +225,8 @@ pub fn add_bodies(
   }
 
   claim every k in 0..shares.size {
-    if not is_whole(shares[k], result) and every j in 0..k { is_whole(shares[j], result) } {
+    if not is_whole(shares[k], result, Set())
+        and every j in 0..k { is_whole(shares[j], result, Set()) } {
       room(result, free) + room_needed(shares[k], result, free) > limit or any i in 0..fates.size {
         shares[k].has(i + 1)
           and free.has(i + 1)
@@ -182,8 +242,8 @@ pub fn add_bodies(
     every k in 0..shares.size {
       if not fates.has(:cut)
           and has_room_for(other, fates, limit, free)
-          and every j in 0..=k { has_share(other, shares[j], free) } {
-        is_whole(shares[k], result)
+          and every j in 0..=k { is_whole(shares[j], other, free) } {
+        is_whole(shares[k], result, Set())
       }
     }
   }
@@ -193,7 +253,7 @@ pub fn add_bodies(
   while kept < shares.size {
     invariant 0 <= kept <= shares.size and fitted.size == fates.size
     invariant room(fates, free) <= room(fitted, free) <= max(limit, room(fates, free))
-    invariant every j in 0..kept { is_whole(shares[j], fitted) }
+    invariant every j in 0..kept { is_whole(shares[j], fitted, Set()) }
     invariant every i in 0..fates.size {
       fitted[i] == fates[i]
         or (fates[i] == :unused
@@ -207,12 +267,12 @@ pub fn add_bodies(
     prove room(wider, free) == room(fitted, free) + room_needed(shares[kept], fitted, free)
     prove every other: List<Fate> {
       if has_room_for(other, fates, limit, free)
-          and every j in 0..=kept { has_share(other, shares[j], free) } {
+          and every j in 0..=kept { is_whole(shares[j], other, free) } {
         room(wider, free) <= limit
       }
     } by {
       if has_room_for(other, fates, limit, free)
-          and every j in 0..=kept { has_share(other, shares[j], free) } {
+          and every j in 0..=kept { is_whole(shares[j], other, free) } {
         compare_room(wider, free, other, free)
       }
     }
@@ -258,13 +318,26 @@ fn marking_cut(fates: [Fate], shares: [List<Int>]) -> List<Fate> {
 }
 
 // Whether this line or a nearer one is cut.
-pub spec fn is_too_distant(line: Int, fates: [Fate], selected: Lines) -> Bool {
+spec fn is_too_distant(line: Int, fates: [Fate], selected: Lines) -> Bool {
   any i in 0..fates.size { fates[i] == :cut and not is_nearer(line, i + 1, selected) }
 }
 
-pub spec fn is_whole(share: [Int], fates: [Fate]) -> Bool {
+// Whether all of a function's lines are shown, apart from those in `except`.
+pub spec fn is_whole(share: [Int], fates: [Fate], except: Set<Int>) -> Bool {
   every i in 0..fates.size {
-    if share.has(i + 1) { fates[i].is_shown }
+    if share.has(i + 1) and not except.has(i + 1) { fates[i].is_shown }
+  }
+}
+
+// Whether a share has this line, and it and every nearer one are whole.
+pub spec fn is_in_whole_share(
+  line: Int,
+  shares: [List<Int>],
+  fates: [Fate],
+  except: Set<Int>,
+) -> Bool {
+  any k in 0..shares.size {
+    shares[k].has(line) and every j in 0..=k { is_whole(shares[j], fates, except) }
   }
 }
 
@@ -275,20 +348,13 @@ pub spec fn has_room_for(other: [Fate], fates: [Fate], limit: Int, free: Set<Int
   }
 }
 
-// Like `is_whole`, apart from the free lines.
-pub spec fn has_share(fates: [Fate], share: [Int], free: Set<Int>) -> Bool {
-  every i in 0..fates.size {
-    if share.has(i + 1) and not free.has(i + 1) { fates[i].is_shown }
-  }
-}
-
 spec fn room_needed(share: [Int], fates: [Fate], free: Set<Int>) -> Int {
   range_list(0, fates.size)
     .count(i => share.has(i + 1) and not fates[i].is_shown and not free.has(i + 1))
 }
 
 // Gives a fate to those of these lines that aren't shown yet.
-pub fn showing(fates: [Fate], lines: [Int], fate: Fate) -> List<Fate> {
+fn showing(fates: [Fate], lines: [Int], fate: Fate) -> List<Fate> {
   proved require fate.is_shown
 
   claim result.size == fates.size

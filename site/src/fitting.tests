@@ -1,7 +1,13 @@
+// The lines that are shown, out of ten.
+fn lines_for(wishes: Wishes, shares: [List<Int>], free: Set<Int>) -> List<Int> {
+  fates = fit(10, wishes, BodyWishes { shares: shares.list() }, free)
+  List.filled_by(10, index => Int(index) + 1).filter(line => fates[line - 1].is_shown)
+}
+
+// Lines 7 and 8 are selected.
 fn shown(limit: Int, added: List<Int> = [], supporting: List<Int> = [5, 1, 3]) -> List<Int> {
   wishes = Wishes { selected: Lines { first: 7, last: 8 }, added, supporting, limit }
-  fates = fit(10, wishes, Set())
-  List.filled_by(10, index => Int(index) + 1).filter(line => fates[line - 1].is_shown)
+  lines_for(wishes, [], Set())
 }
 
 test "the farthest supporting line goes first, and the selected lines never go" {
@@ -26,8 +32,7 @@ test "distance is counted from the nearest selected line, and at a tie the earli
 // Line 7 is selected, and lines 6 and 1 support it.
 fn shown_with(shares: [List<Int>], limit: Int) -> List<Int> {
   wishes = Wishes { selected: Lines { first: 7, last: 7 }, added: [], supporting: [6, 1], limit }
-  fates = add_bodies(fit(10, wishes, Set()), shares, wishes.selected, limit, Set())
-  List.filled_by(10, index => Int(index) + 1).filter(line => fates[line - 1].is_shown)
+  lines_for(wishes, shares, Set())
 }
 
 test "a share is cut whole, with every more distant one, before any ordinary line is" {
@@ -41,9 +46,7 @@ test "a share is cut whole, with every more distant one, before any ordinary lin
 // As above, but lines 5, 3 and 2 support it, and lines 5, 2 and 9 are free.
 fn shown_with_free(limit: Int, shares: [List<Int>] = [], added: List<Int> = []) -> List<Int> {
   wishes = Wishes { selected: Lines { first: 7, last: 7 }, added, supporting: [5, 3, 2], limit }
-  free = Set.of([5, 2, 9])
-  fates = add_bodies(fit(10, wishes, free), shares, wishes.selected, limit, free)
-  List.filled_by(10, index => Int(index) + 1).filter(line => fates[line - 1].is_shown)
+  lines_for(wishes, shares, Set.of([5, 2, 9]))
 }
 
 test "a free line stays in a full message, but not past a line that's cut, or over the limit" {

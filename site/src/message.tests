@@ -6,8 +6,12 @@ const source = "a;\nb \{\n\n\n        c;\n        d;\ne;\nf;\ng;\n\t\t\th(x);  \
 
 fn written(program: Program, span: Span, wording: Wording = Wording {}) -> Text {
   wishes = Wishes { selected: program.lines_of(span), added: [], supporting: [2, 5, 6], limit: 9 }
-  compose(program, span, fitting.fit(program.lines.size, wishes, program.bracket_lines), wording)
-    .text()
+  compose(
+    program,
+    span,
+    fitting.fit_ordinary(program.lines.size, wishes, program.bracket_lines),
+    wording,
+  ).text()
 }
 
 test "a message has its labels, the original numbers, and a marker for every gap" {
