@@ -1,6 +1,7 @@
 // Finds the ends of strings and comments, which are the parts of a program that aren't code.
-// Each function looks only at what its text begins with.
+// Each function reads the one that its text begins with, and knows nothing of what came before.
 import ./language { Language }
+import ./patterns
 import ./quotes { Quote }
 
 pub data Extent { size: Int, is_closed: Bool = true }
@@ -8,14 +9,8 @@ pub data Extent { size: Int, is_closed: Bool = true }
 // What a string's reader is in the middle of.
 type Nest = text(Quote) | hole
 
-const letters = ascii_set_where(c => c is 'a'..='z' | 'A'..='Z' | '0'..='9' | '_')
-const blanks = ascii_set(" \t")
-const spaces = ascii_set(" \t\n")
-
-const attribute_letters =
-  ascii_set_where(c => c is 'a'..='z' | 'A'..='Z' | '0'..='9' | '_' | '-' | ':')
-
-const byte_order_mark = "\u{feff}"
+pub const letters = ascii_set_where(c => c is 'a'..='z' | 'A'..='Z' | '0'..='9' | '_')
+pub const blanks = ascii_set(" \t")
 const heredoc_padding = ascii_set(" '\"")
 
 // How many one-line strings may be inside each other at a line end. With no such bound, each hole
@@ -31,28 +26,6 @@ pub fn comment(code: [u8], language: Language) -> Extent? {
     ['<', '!', '-', '-', ..] if language is :javascript | :css => through(code, "-->")
     else => none
   }
-}
-
-// C#'s #region or #endregion, with the title after it.
-pub fn region(code: [u8]) -> Extent? {
-  if directive(code) is not "region" | "endregion" { return none }
-  Extent { size: code.find('\n') else code.size }
-}
-
-// C# may be taken for another language, where a line that begins with #endregion gives it away.
-pub fn has_regions(source: [u8], language: Language) -> Bool {
-  match language {
-    :csharp => true
-    :css | :php => false
-    else => source.split('\n').list().any(line => directive(line.trim_start()) == "endregion")
-  }
-}
-
-// The word after a #, or else nothing.
-fn directive(code: [u8]) -> [u8] {
-  if code is not ['#', ..] { return [] }
-  start = code.skip(1, blanks)
-  code[start..code.skip(start, letters)]
 }
 
 pub fn through(code: [u8], closer: Str) -> Extent {
@@ -122,34 +95,6 @@ fn leaves_open(code: [u8], language: Language) -> Bool {
   false
 }
 
-// The value of a JSX attribute, if it runs over a line end. It has no escapes.
-pub fn wrapped_attribute(code: [u8]) -> Extent? {
-  claim if result is some(extent) { extent.size > 0 }
-
-  if code is not ['"' | '\'', ..] { return none }
-  size = 2 + try code[1..].find(code[0])
-
-  // If its own quote was forgotten, this one opens another string, and that string's text follows.
-  if code[..size].has('\n') and continues_tag(code[size..]) { Extent { size } } else { none }
-}
-
-// Whether a tag's end comes next, or an attribute's value does, after any that have none.
-fn continues_tag(code: [u8]) -> Bool {
-  var at = 0
-  loop {
-    start = code.skip(at, spaces)
-    match code[start..] {
-      ['>', ..] | ['/', '>', ..] | ['{', '.', '.', '.', ..] => return true
-      ['=', ..] => return at > 0 and code[code.skip(start + 1, spaces)..] is ['"' | '\'' | '{', ..]
-      else => if start == at { return false }
-    }
-
-    at = comment(code[start..], :javascript).map(it => start + it.size)
-      else code.skip(start, attribute_letters)
-    if at == start { return false }
-  }
-}
-
 // For each byte of a string, whether it's code in one of its holes.
 pub fn hole_mask(code: [u8], language: Language) -> List<Bool> {
   var is_code = List.filled(code.size, false)
@@ -213,8 +158,8 @@ fn step_in_text(code: [u8], quote: Quote, edit nests: List<Nest>) -> Int {
 
 fn step_in_hole(before: [u8], code: [u8], language: Language, edit nests: List<Nest>) -> Int {
   if comment(code, language) is some(found) { return found.size }
-  may_be_pattern = language == :javascript and code[0] == '/' and ends_in_operator(before)
-  if may_be_pattern and pattern(code) is some(found) { return found.size }
+  may_be_pattern = language == :javascript and code[0] == '/'
+  if may_be_pattern and patterns.read_in_hole(before, code) is some(found) { return found.size }
   if quotes.opening(code, language) is some(quote) {
     nests.push(:text(quote))
     return quote.opener.size
@@ -223,15 +168,6 @@ fn step_in_hole(before: [u8], code: [u8], language: Language, edit nests: List<N
   if code[0] == '{' { nests.push(:hole) }
   if code[0] == '}' { _ = nests.pop() }
   1
-}
-
-// A hole isn't cut into tokens, so this goes by its last characters. `</` and `/>` are in tags.
-fn ends_in_operator(code: [u8]) -> Bool {
-  written = code.trim_end()
-
-  // TypeScript's ! touches a value, and leaves it one.
-  last = written.find_last_where(byte => byte != '!') else return false
-  written[..last + 1].ends_with("=>") or written[last] <= ' ' or "([\{,=:?&|;".has(written[last])
 }
 
 // PHP's <<<END runs to the next line that begins with the word END.
@@ -247,58 +183,4 @@ fn heredoc(code: [u8]) -> Extent? {
   }
 
   Extent { size: code.size, is_closed: false }
-}
-
-// JavaScript's /pattern/flags. It's none if the line has no closing slash.
-pub fn pattern(code: [u8]) -> Extent? {
-  var at = 1, is_in_class = false
-  while at < code.size and code[at] != '\n' {
-    match code[at] {
-      '\\' => at += 1
-      '[' => is_in_class = true
-      ']' => is_in_class = false
-      '/' if not is_in_class => return Extent { size: code.skip(at + 1, letters) }
-      else => {}
-    }
-
-    at += 1
-  }
-
-  none
-}
-
-// The HTML of a PHP file, up to and including the tag that begins its next code.
-pub fn markup(code: [u8]) -> Extent {
-  at = code.find_bytes("<?") else return Extent { size: code.size }
-  tag = ["<?php", "<?="].first_where(start => code[at..].starts_with(start)) else "<?"
-  Extent { size: at + tag.size }
-}
-
-// Whether a PHP file begins with HTML, or has a `<?` before any `?>`.
-pub fn begins_with_text(file: [u8]) -> Bool {
-  source = file.strip_prefix(byte_order_mark) else file
-  if source.trim_start() is ['<', 'a'..='z' | 'A'..='Z' | '!', ..] { return true }
-  if not source.contains("<?") { return false }
-  var at = 0
-  while at < source.size and not source[at..].starts_with("?>") {
-    if source[at..].starts_with("<?") { return true }
-    found = comment(source[at..], :php) else string(source[at..], :php) else Extent { size: 1 }
-
-    // A tag counts even in what looks like a string, such as all that follows the it of "it's".
-    has_tag = source[at..at + found.size].contains("<?")
-    if has_tag and not fits_in_code(source, at, found) { return true }
-    at += found.size
-  }
-
-  false
-}
-
-// Whether a string or a comment stands where PHP could have one.
-fn fits_in_code(source: [u8], at: Int, found: Extent) -> Bool {
-  start = source[..at].find_last_where(byte => not blanks.has(byte)).map(last => last + 1) else 0
-  (before, after) = (source[..start], source[source.skip(at + found.size, blanks)..])
-  has_lead = "\n=([,.;\{}?>".has(before.last() else '\n')
-    or [" :", "echo", "print", "return", "case"].any(lead => before.ends_with(lead))
-  has_sequel = source[at] is '/' | '#' or "\n;,.)]:?=".has(after.first() else '\n')
-  found.is_closed and has_lead and has_sequel
 }

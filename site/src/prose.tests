@@ -65,6 +65,3 @@ test "holes that run over a line end nest four deep, and more are taken to be le
 expect first("'a>(x: &'a str)", :rust) is none
 expect first("'(')", :rust) == "'('"
 expect first("“a :)”);", :java) == "“a :)”"
-expect pattern(`/[/(]\//g.test(a)`) == Extent { size: 9 }
-expect pattern("/ 2\n/") is none
-expect markup("?> it's <?php a").size == 13

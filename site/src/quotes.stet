@@ -52,6 +52,8 @@ fn plain(code: [u8]) -> Quote? {
 }
 
 fn curly(code: [u8]) -> Quote? {
+  // This is asked of every token, and nearly all begin with ASCII.
+  if code is [0..=127, ..] { return none }
   for (left, right) in curly_pairs {
     if code.starts_with(left) {
       return Quote { opener: left, closer: right, other_closer: left }

@@ -1,8 +1,12 @@
 // Cuts a program into tokens. A string or a comment is one token, which doesn't keep its text. The
 // code that works out selections is given only tokens, so it can't see a bracket inside either.
+import ./jsx
 import ./keywords
 import ./language { Language }
-import ./prose { Extent }
+import ./patterns
+import ./php_text
+import ./prose { Extent, blanks }
+import ./regions
 import ./web_page
 
 pub table Shape | opener: Str | closer: Str {
@@ -57,7 +61,6 @@ pub fn are_chained(left: Token, right: Token) -> Bool {
   (is_operand(left) or left.text is ")" | "]") and (right.kind == :dot or right.text is "(" | "[")
 }
 
-const blanks = ascii_set(" \t")
 const css_letters = ascii_set_where(c => c is 'a'..='z' | 'A'..='Z' | '0'..='9' | '_' | '-')
 const no_break_space = "\u{a0}"
 const tab_width = 4
@@ -77,6 +80,21 @@ pub spec fn are_in_order(all: [Token]) -> Bool {
   }
 }
 
+// Where the next token begins.
+pub data Place {
+  // The source from here to the end of its section.
+  rest: [u8],
+  at: Int,
+  line: Int,
+  // The tokens so far, without any comments at their end.
+  before: [Token],
+  // Whether nothing has come yet, not even a comment.
+  is_first: Bool,
+}
+
+// What counts as a string or a comment.
+data Syntax { language: Language, rivals: [Language], has_regions: Bool }
+
 // `rivals` are other languages that the source may be in, whose strings and comments count too.
 // With `until`, it gives only the tokens that begin before that byte.
 pub fn scan(
@@ -91,7 +109,8 @@ pub fn scan(
   var tokens = List<Token>(), at = 0, line = 1, indent = indent_of(code)
   var code_end = 0, section = 0
   sections = web_page.sections(code, language)
-  has_regions = prose.has_regions(code, language)
+  for_code = Syntax { language, rivals, has_regions: regions.are_in_use(code, language) }
+  for_style = Syntax { language: :css, rivals: [], has_regions: false }
   stop = min(code.size, until else code.size)
   while at < stop {
     invariant 0 <= at and are_in_order(tokens) and every token in tokens { token.end <= at }
@@ -104,22 +123,13 @@ pub fn scan(
       continue
     }
 
-    // These are the tokens so far, without any comments at their end.
-    before = tokens[..code_end]
+    here = Place { rest, at, line, before: tokens[..code_end], is_first: tokens.is_empty() }
     content = sections[section].content
-    reading: Language = if content == :style { :css } else { language }
+    syntax = if content == :style { for_style } else { for_code }
     (kind, extent) = match content {
       :html => (Kind.html, Extent { size: web_page.piece_size(rest) })
       :comment => (Kind.comment, prose.through(rest, "-->"))
-      :style => read_prose(rest, before, at, line, :css) else read_code(rest, :css)
-      :code if language == :php and tokens.is_empty() and prose.begins_with_text(rest) =>
-        (Kind.markup, prose.markup(rest))
-      :code if has_regions and prose.region(rest) is some(title) => (Kind.comment, title)
-      :code if language == :javascript and read_attribute(rest, before) is some(value) =>
-        (Kind.string, value)
-      :code => read_rival_prose(rest, before.last(), at, rivals)
-        else read_prose(rest, before, at, line, language)
-        else read_code(rest, language)
+      :code | :style => read_prose(here, syntax) else read_code(rest, syntax.language)
     }
 
     end = at + extent.size
@@ -134,7 +144,7 @@ pub fn scan(
       last_line,
       indent,
       is_closed: extent.is_closed,
-      is_name: kind == :word and not keywords.is_reserved(text, reading),
+      is_name: kind == :word and not keywords.is_reserved(text, syntax.language),
       is_in_style: content == :style,
     })
 
@@ -166,78 +176,42 @@ fn space_size(code: [u8]) -> Int {
   }
 }
 
-fn read_prose(
-  code: [u8],
-  before: [Token],
-  at: Int,
-  line: Int,
-  language: Language,
-) -> (Kind, Extent)? {
+fn read_prose(here: Place, syntax: Syntax) -> (Kind, Extent)? {
   claim if result is some((_, extent)) { extent.size > 0 }
 
-  previous = before.last()
-  begins_with_tag = previous is none and code[0] == '<' and not code.starts_with("<<<")
-  if language == :php and (code.starts_with("?>") or begins_with_tag) {
-    return (:markup, prose.markup(code))
+  // These depend on what's around them, and each has a module with the whole of its rule.
+  in_context = match (syntax.language, here.rest[0]) {
+    (:php, _) => php_text.read(here).map(it => (Kind.markup, it))
+    (_, '#') if syntax.has_regions => regions.read(here.rest).map(it => (Kind.comment, it))
+    (:javascript, '/') => patterns.read(here).map(it => (Kind.string, it))
+    (:javascript, _) if jsx.is_apostrophe(here) and not jsx.follows_string_lead(here) => return none
+    (:javascript, '"' | '\'') => jsx.read_wrapped_attribute(here).map(it => (Kind.string, it))
+    else => none
   }
 
+  in_context
+    else read_rival_prose(here, syntax.rivals)
+    else read_plain_prose(here.rest, syntax.language)
+}
+
+// A string or a comment that's known by its first characters alone.
+fn read_plain_prose(code: [u8], language: Language) -> (Kind, Extent)? {
   if prose.comment(code, language) is some(extent) { return (:comment, extent) }
-  if language == :javascript {
-    if is_apostrophe(code, previous, at) and not leads_string(previous) { return none }
-    if code[0] == '/' and begins_pattern(code, before, at, line) {
-      return (:string, try prose.pattern(code))
-    }
-  }
-
   (:string, try prose.string(code, language))
 }
 
-// In JavaScript, only a JSX attribute's string may run over a line end.
-fn read_attribute(code: [u8], before: [Token]) -> Extent? {
-  claim if result is some(extent) { extent.size > 0 }
-
-  if before.last()?.text != "=" { return none }
-  extent = try prose.wrapped_attribute(code)
-  if is_in_tag(before) { extent } else { none }
-}
-
-// Whether these tokens end with the start of a tag, and then nothing but attributes.
-fn is_in_tag(before: [Token]) -> Bool {
-  var depth = 0
-  for at, token in reverse before {
-    if token.text == "}" { depth += 1 }
-    if depth > 0 {
-      if token.text == `{` { depth -= 1 }
-    } else if token.text == "<" {
-      return before[at + 1].kind == :word and before[at + 1].start == token.end
-    } else if token.kind is not :word | :number | :string | :comment | :dot
-        and token.text is not "=" | "-" | ":" {
-      return false
-    }
-  }
-
-  false
-}
-
 // The longest string or comment that any of these languages would read here.
-fn read_rival_prose(
-  code: [u8],
-  previous: read Token?,
-  at: Int,
-  rivals: [Language],
-) -> (Kind, Extent)? {
+fn read_rival_prose(here: Place, rivals: [Language]) -> (Kind, Extent)? {
   claim if result is some((_, extent)) { extent.size > 0 }
 
   // #include is far likelier to be C than a comment in PHP.
-  if rivals.is_empty() or code.starts_with("#include") or is_apostrophe(code, previous, at) {
+  if rivals.is_empty() or here.rest.starts_with("#include") or jsx.is_apostrophe(here) {
     return none
   }
 
   var longest: (Kind, Extent)? = none
   for rival in rivals {
-    found = prose.comment(code, rival).map(it => (Kind.comment, it))
-      else prose.string(code, rival).map(it => (Kind.string, it))
-    (kind, extent) = found else continue
+    (kind, extent) = read_plain_prose(here.rest, rival) else continue
 
     // A comment that this language never closes, such as /* src/*.c */, isn't in this language.
     if kind == :comment and not extent.is_closed { continue }
@@ -249,74 +223,13 @@ fn read_rival_prose(
 
 // Whether `scan` might cut this token differently if it were given these rivals.
 pub fn is_disputed(token: Token, source: Str, rivals: [Language]) -> Bool {
-  read_rival_prose(source.bytes[token.start..], none, token.start, rivals) is some((_, extent))
-    and token.start + extent.size != token.end
+  rest = source.bytes[token.start..]
+  alone = Place { rest, at: token.start, line: token.line, before: [], is_first: true }
+  read_rival_prose(alone, rivals) is some((_, extent)) and token.start + extent.size != token.end
 }
 
-// As in the text of some HTML or JSX, such as <p>Don't</p>.
-fn is_apostrophe(code: [u8], previous: read Token?, at: Int) -> Bool {
-  (code[0] == '\'' or code.starts_with("’"))
-    and previous?.end == at
-    and previous?.kind is some(:word | :number | :close(_))
-}
-
-// As in `return'a'` and `from'./a'`.
-fn leads_string(previous: read Token?) -> Bool {
-  token = previous else return false
-  leads_value(token) or token.text is "from" | "import"
-}
-
-fn leads_value(token: Token) -> Bool { keywords.leads.has(token.text) and not token.is_name }
-
-// Where a value has to come next, a slash begins a pattern. Elsewhere it divides, or is in a tag.
-fn begins_pattern(code: [u8], before: [Token], at: Int, line: Int) -> Bool {
-  // TypeScript's ! follows a value on its line, and leaves it one. Any other ! comes before a
-  // value.
-  place =
-    before.find_last_where(token => token.text != "!" and token.kind != :comment) else return true
-  last = before[place]
-  mark = before[place + 1..].first_where(token => token.text == "!")
-  may_be_value = last.kind is :word | :number | :string or last.text is ")" | "]"
-  if mark is some(first) and (first.line > last.last_line or not may_be_value) { return true }
-
-  match last.kind {
-    :open(_) | :arrow => true
-    :symbol => last.text is not "<" | ">" | "++" | "--"
-    :word if is_field(before, place) => false
-    // These may be variables too, so only the spacing tells.
-    :word if last.text is "of" | "await" | "yield" =>
-      last.end + 1 == (mark?.start else at) and code is not [_, ' ' | '=', ..]
-    :word => leads_value(last)
-    else => begins_statement(code, before[..place + 1], line)
-  }
-}
-
-// A field may have the name of any keyword.
-fn is_field(code: [Token], at: Int) -> Bool {
-  token = code[..at].last_where(it => it.kind != :comment) else return false
-  token.kind == :dot or token.text == "#"
-}
-
-// Whether this slash follows a header such as `if (a)`, or begins the line after a block.
-fn begins_statement(code: [u8], before: [Token], line: Int) -> Bool {
-  last = before.last() else return false
-
-  // In JSX, a line may begin with the end of a tag, or with a slash between two values.
-  if last.text == "}" { return last.line < line and code is not [_, '>' | ' ', ..] }
-
-  var depth = 0
-  for at, token in reverse before {
-    if token.text == ")" { depth += 1 }
-    if token.text == "(" { depth -= 1 }
-    if depth <= 0 {
-      return token.text == "("
-        and before.get(at - 1)?.text is some("if" | "for" | "while")
-        and not is_field(before, at - 1)
-    }
-  }
-
-  false
-}
+// Whether this is a keyword that a value comes after, such as `return`.
+pub fn leads_value(token: Token) -> Bool { keywords.leads.has(token.text) and not token.is_name }
 
 fn read_code(code: [u8], language: Language) -> (Kind, Extent) {
   claim result.1.size > 0
@@ -331,7 +244,8 @@ fn read_code(code: [u8], language: Language) -> (Kind, Extent) {
     return (:word, Extent { size: code.skip(0, css_letters) })
   }
 
-  if word_size(code) > 0 { return (:word, Extent { size: word_size(code) }) }
+  letter_count = word_size(code)
+  if letter_count > 0 { return (:word, Extent { size: letter_count }) }
   size = operators.first_where(operator => code.starts_with(operator))?.size else 1
   (operator_kind(code[..size].utf8_lossy(), language), Extent { size })
 }
