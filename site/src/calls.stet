@@ -1,6 +1,7 @@
 // Finds where a program uses its own functions, by calling them or passing them. It goes by their
 // names alone.
 import ./clauses
+import ./dots
 import ./functions
 import ./glossary { Glossary, is_prototype }
 import ./language { Language }
@@ -64,7 +65,7 @@ fn is_use(outline: Outline, at: Int, here: [Mention], known: Glossary) -> Bool {
     return false
   }
 
-  if not writes.is_member(outline, at) { return true }
+  if not dots.is_member(outline.code, at) { return true }
   if known.language == :kotlin and outline.text(after) == `{` { return true }
 
   // Only some languages let a method be passed as `shop.total`. In the rest that's a field.

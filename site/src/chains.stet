@@ -1,12 +1,13 @@
 // Finds the variable that a chain such as `all[i].best()!.score` begins with.
 import ./clauses
+import ./dots
 import ./functions
 import ./outline { Outline }
 
 // Its first and last tokens, given a word that follows a dot. Brackets stand for the variable
 // that's in them, as in `(*p).age`.
 pub fn variable_before(outline: Outline, field: Int) -> (Int, Int)? {
-  if outline.code[field].kind != :word or dot_before(outline, field) is none { return none }
+  if outline.code[field].kind != :word or dots.dot_before(outline.code, field) is none { return none }
   var first = field, second = field
   while step_before(outline, first) is some(earlier) { (first, second) = (earlier, first) }
 
@@ -20,16 +21,10 @@ pub fn variable_before(outline: Outline, field: Int) -> (Int, Int)? {
   (first, outline.ends[if outline.text(second) == "(" { second } else { first }])
 }
 
-// JavaScript's private fields have a # after the dot.
-fn dot_before(outline: Outline, at: Int) -> Int? {
-  dot = if outline.text(at - 1) == "#" { at - 2 } else { at - 1 }
-  if outline.code.get(dot)?.kind == :dot { dot } else { none }
-}
-
 // A step is a word, a literal, or a group in brackets. This goes from one's first token to that of
 // the one before it.
 fn step_before(outline: Outline, step: Int) -> Int? {
-  if dot_before(outline, step) is some(dot) {
+  if dots.dot_before(outline.code, step) is some(dot) {
     return step_ending_at(outline, cascade_start(outline, dot) - 1)
   }
 
@@ -40,7 +35,7 @@ fn step_before(outline: Outline, step: Int) -> Int? {
   earlier = try step_ending_at(outline, step - 1)
   goes_on = outline.code[earlier].is_name
     or outline.text(earlier) is "(" | "[" | "<"
-    or dot_before(outline, earlier) is not none
+    or dots.dot_before(outline.code, earlier) is not none
   if goes_on { earlier } else { none }
 }
 

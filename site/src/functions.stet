@@ -1,5 +1,6 @@
 // Finds the functions that a program defines, with or without a name.
 import ./clauses
+import ./dots
 import ./keywords
 import ./language { Language }
 import ./outline { Outline, Statement }
@@ -48,7 +49,7 @@ fn with_keyword(outline: Outline, at: Int, language: Language) -> Function? {
   word = outline.text(at)
   is_keyword = keywords.functions.has(outline.keyword(at))
     or (word, language) is ("fn", :php) | ("delegate", :csharp)
-  if not is_keyword or writes.is_member(outline, at) { return none }
+  if not is_keyword or dots.is_member(outline.code, at) { return none }
   rest = items_from(outline, at + 1)
   open = try rest.first_where(item => outline.text(item) is "(" | `{`)
   body = try rest.first_where(item => {
@@ -97,7 +98,7 @@ fn without_keyword(outline: Outline, at: Int, language: Language) -> Function? {
   } else if language == :dart
       and class_around(outline, at) is some(class)
       and outline.text(class)
-        == outline.text(if writes.is_member(outline, at) { at - 2 } else { at })
+        == outline.text(if dots.is_member(outline.code, at) { at - 2 } else { at })
       and outline.is_in_class(statement) {
     // Dart's constructors often have no body.
     statement.last

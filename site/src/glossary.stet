@@ -1,4 +1,5 @@
 // Tells which of a program's names are its functions, its types and its variables.
+import ./dots
 import ./functions { Function }
 import ./keywords
 import ./language { Language }
@@ -76,7 +77,7 @@ pub fn Glossary.declarations_of(self, outline: Outline, mention: Mention) -> Lis
     @language == :javascript or outline.text(outline.statement_at(place).lead) != "import"
   })
 
-  is_member = writes.is_member(outline, at)
+  is_member = dots.is_member(outline.code, at)
   if not is_member or keywords.selves.has(outline.text(at - 2)) {
     class = class_of(outline, at)
     own = all.filter(place => class_of(outline, place) == class)

@@ -1,5 +1,6 @@
 // Finds each mention of a name, and which variable it means.
 import ./clauses
+import ./dots
 import ./keywords
 import ./language { Language }
 import ./outline { Outline }
@@ -172,7 +173,7 @@ fn begins_values(outline: Outline, at: Int) -> Bool {
 
 // A method may use any field.
 fn fields_at(outline: Outline, at: Int) -> Fields {
-  is_field = writes.is_member(outline, at + 2) and outline.text(at + 3) != "("
+  is_field = dots.is_member(outline.code, at + 2) and outline.text(at + 3) != "("
   if is_field { :one(outline.text(at + 2)) } else { :all }
 }
 

@@ -1,6 +1,7 @@
 // A statement that's only a call of one of the program's functions may change what it's given.
 import ./calls { Call }
 import ./clauses
+import ./dots
 import ./functions
 import ./glossary { Glossary }
 import ./keywords
@@ -25,7 +26,7 @@ pub fn mark_changes(outline: Outline, edit mentions: [Mention], used: [Call], kn
   }
 }
 
-fn is_before_dot(outline: Outline, at: Int) -> Bool { writes.is_member(outline, at + 2) }
+fn is_before_dot(outline: Outline, at: Int) -> Bool { dots.is_member(outline.code, at + 2) }
 
 // The positions of the names that are whole arguments, and of the one before the dot.
 fn changed_by(outline: Outline, name: Int) -> List<Int> {
@@ -59,7 +60,7 @@ fn whole_variable(outline: Outline, argument: [Int]) -> Int? {
   name = match value {
     [only] => only
     [owner, _, field]
-      if keywords.selves.has(outline.text(owner)) and writes.is_member(outline, field) => field
+      if keywords.selves.has(outline.text(owner)) and dots.is_member(outline.code, field) => field
     else => return none
   }
 

@@ -1,5 +1,6 @@
 // JavaScript's /patterns/. A slash begins one where a value has to come next. Elsewhere it divides,
 // or is in a tag. Both readers are given the place of a slash.
+import ./dots
 import ./prose { Extent, letters }
 import ./tokens { Place, Token }
 
@@ -30,19 +31,13 @@ fn needs_value(here: Place) -> Bool {
   match last.kind {
     :open(_) | :arrow => true
     :symbol => last.text is not "<" | ">" | "++" | "--"
-    :word if is_field(before, place) => false
+    :word if dots.names_field(before, place) => false
     // These may be variables too, so only the spacing tells.
     :word if last.text is "of" | "await" | "yield" =>
       last.end + 1 == (mark?.start else here.at) and code is not [_, ' ' | '=', ..]
     :word => tokens.leads_value(last)
     else => begins_statement(code, before[..place + 1], here.line)
   }
-}
-
-// A field may have the name of any keyword.
-fn is_field(code: [Token], at: Int) -> Bool {
-  token = code[..at].last_where(it => it.kind != :comment) else return false
-  token.kind == :dot or token.text == "#"
 }
 
 // Whether this slash follows a header such as `if (a)`, or begins the line after a block.
@@ -59,7 +54,7 @@ fn begins_statement(code: [u8], before: [Token], line: Int) -> Bool {
     if depth <= 0 {
       return token.text == "("
         and before.get(at - 1)?.text is some("if" | "for" | "while")
-        and not is_field(before, at - 1)
+        and not dots.names_field(before, at - 1)
     }
   }
 

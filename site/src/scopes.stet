@@ -1,4 +1,5 @@
 // Where a declaration is known, and which declarations a name may mean.
+import ./dots
 import ./keywords
 import ./outline { Outline, Statement }
 import ./writes
@@ -30,7 +31,7 @@ pub fn Declarations.add(edit self, name: Str, declaration: Declaration) {
 // The scopes of the variables that a name may mean. Above a declaration, or in its value, there may
 // be several, since JavaScript means the new variable there and most languages mean the outer one.
 pub fn Declarations.look_up(self, outline: Outline, name: Str, at: Int) -> List<Scope> {
-  if writes.is_member(outline, at) { return [:everywhere] }
+  if dots.is_member(outline.code, at) { return [:everywhere] }
   var found = List<Scope>()
   var next: Int? = outline.owners[at]
   while next is some(index) {

@@ -1,5 +1,6 @@
 // Tells, from the tokens around a name, whether it's being declared or given a value.
 import ./clauses
+import ./dots
 import ./keywords
 import ./language { Language }
 import ./outline { Outline, Statement }
@@ -28,7 +29,7 @@ pub fn declares(outline: Outline, at: Int, left: LeftSide?) -> Bool {
   statement = outline.statement_at(at)
   lead = outline.text(statement.lead)
   if lead == "import" { return after != "." }
-  if is_member(outline, at) or marks_argument(outline, at - 1) or brings_in(outline, at) {
+  if dots.is_member(outline.code, at) or marks_argument(outline, at - 1) or brings_in(outline, at) {
     return false
   }
 
@@ -77,8 +78,6 @@ fn is_result(outline: Outline, statement: Statement) -> Bool {
     and outline.text(statement.last + 1) == "}"
     and outline.statements_around(statement.first).any(around => around.role == :value)
 }
-
-pub fn is_member(outline: Outline, at: Int) -> Bool { outline.code.get(at - 1)?.kind == :dot }
 
 // As `size` is in `{ size: 1 }` and `f(size: 1)`.
 pub fn is_label(outline: Outline, at: Int) -> Bool {
@@ -193,7 +192,7 @@ fn ends_type_arguments(outline: Outline, at: Int) -> Bool {
 // Whether the name, or a part of what it names, gets a new value here.
 pub fn assigns(outline: Outline, at: Int, language: Language) -> Bool {
   // `a.value = 1` is a write to a, and says nothing about `b.value`.
-  if is_member(outline, at) and not keywords.selves.has(outline.text(at - 2)) { return false }
+  if dots.is_member(outline.code, at) and not keywords.selves.has(outline.text(at - 2)) { return false }
 
   // In `let n: i32 = 1` it's a type, which would tie together all the variables that have it.
   if outline.text(at - 1) == ":" and outline.text(at + 1) == "=" {
@@ -210,7 +209,7 @@ pub fn assigns(outline: Outline, at: Int, language: Language) -> Bool {
     return changing_methods.has(outline.text(next - 1).lower_ascii())
   }
 
-  first = if is_member(outline, at) { at - 2 } else { at }
+  first = if dots.is_member(outline.code, at) { at - 2 } else { at }
   if marks_argument(outline, first - 1) { return outline.text(next) is "," | ")" | ";" }
   first > outline.statement_at(at).first and is_filled(outline, first, language)
 }
@@ -219,7 +218,7 @@ pub fn assigns(outline: Outline, at: Int, language: Language) -> Bool {
 fn after_part(outline: Outline, at: Int) -> Int? {
   if outline.text(at) == "[" { return outline.ends[at] + 1 }
   if outline.text(at) == "!" and (outline.text(at + 1) is "!" | "." | "[") { return at + 1 }
-  if not is_member(outline, at + 1) { return none }
+  if not dots.is_member(outline.code, at + 1) { return none }
   is_index = (outline.text(at + 1), outline.text(at + 2)) is ("at" | "get", "(")
   if is_index { outline.ends[at + 2] + 1 } else { at + 2 }
 }
