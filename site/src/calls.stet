@@ -41,7 +41,7 @@ pub fn find(outline: Outline, source: Str, mentions: [Mention], known: Glossary)
 // Whether a function's name stands here for the function. `here` has the mentions of this token.
 fn is_use(outline: Outline, at: Int, here: [Mention], known: Glossary) -> Bool {
   (before, name) = (outline.text(at - 1), outline.text(at))
-  after = functions.after_type_arguments(outline, at + 1)
+  after = outline.after_type_arguments(at + 1)
   if before == "new" { return outline.text(after) != "[" }
   if outline.text(after) == "(" {
     return not here.any(mention => is_prototype(outline, mention))

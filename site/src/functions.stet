@@ -74,7 +74,7 @@ fn without_keyword(outline: Outline, at: Int, language: Language) -> Function? {
   word = outline.text(at)
   if not outline.code[at].is_name and word != "delete" { return none }
   if language == :kotlin { return kotlin_constructor(outline, at) }
-  open = after_type_arguments(outline, at + 1)
+  open = outline.after_type_arguments(at + 1)
   if language is :go | :php | :rust or outline.text(open) != "(" { return none }
 
   statement = outline.statement_at(at)
@@ -267,24 +267,6 @@ fn items_from(outline: Outline, first: Int, past_commas: Bool = false) -> List<I
   }
 
   found
-}
-
-// Passes a list such as `<String, int[]>`, if one begins here.
-pub fn after_type_arguments(outline: Outline, first: Int) -> Int {
-  if outline.text(first) != "<" { return first }
-  var depth = 0
-  for offset, token in outline.code[first..] {
-    match token.text {
-      "<" => depth += 1
-      ">" => depth -= 1
-      "," | "[" | "]" | "?" | "*" => {}
-      else => if token.kind is not :word | :dot { break }
-    }
-
-    if depth == 0 { return first + offset + 1 }
-  }
-
-  first
 }
 
 // The position of the name of the class that a token is in.

@@ -126,6 +126,24 @@ pub fn Outline.group_start(self, at: Int) -> Int {
   if @openers[at] is some(open) and @ends[open] == at { open } else { at }
 }
 
+// Passes a list such as `<String, int[]>`, if one begins here.
+pub fn Outline.after_type_arguments(self, first: Int) -> Int {
+  if @text(first) != "<" { return first }
+  var depth = 0
+  for offset, token in @code[first..] {
+    match token.text {
+      "<" => depth += 1
+      ">" => depth -= 1
+      "," | "[" | "]" | "?" | "*" => {}
+      else => if token.kind is not :word | :dot { break }
+    }
+
+    if depth == 0 { return first + offset + 1 }
+  }
+
+  first
+}
+
 // The statements that a token is in, from the inside out.
 pub fn Outline.statements_around(self, at: Int) -> List<Statement> {
   var found = List<Statement>()

@@ -1,13 +1,12 @@
 // A statement that's only a call of one of the program's functions may change what it's given.
 import ./calls { Call }
+import ./chains
 import ./clauses
 import ./dots
-import ./functions
 import ./glossary { Glossary }
 import ./keywords
 import ./names { Mention }
 import ./outline { Outline }
-import ./tokens
 import ./writes
 
 // Turns those mentions from reads into assignments.
@@ -30,15 +29,9 @@ fn is_before_dot(outline: Outline, at: Int) -> Bool { dots.is_member(outline.cod
 
 // The positions of the names that are whole arguments, and of the one before the dot.
 fn changed_by(outline: Outline, name: Int) -> List<Int> {
-  open = functions.after_type_arguments(outline, name + 1)
+  open = outline.after_type_arguments(name + 1)
   if outline.text(open) != "(" or not ends_statement(outline, open) { return [] }
-  statement = outline.statement_at(name)
-  var first = name
-  while first > statement.first
-      and tokens.are_chained(outline.code[first - 1], outline.code[first]) {
-    first = outline.group_start(first - 1)
-  }
-
+  first = chains.start(outline, name, :call)
   if not begins_statement(outline, first) { return [] }
   var found = clauses.items(outline.ends, open + 1, outline.ends[open] - 1)
     .split_where(at => outline.text(at) == ",")

@@ -1,4 +1,5 @@
 // The selections that a tap can widen through, such as from word to brackets to block.
+import ./chains
 import ./outline { Outline }
 import ./tokens { Token }
 
@@ -125,7 +126,7 @@ fn candidates(outline: Outline, tapped: Span) -> List<Rung> {
     if pair.shape != :curly { found.push(expression_at(outline, pair.open)) }
   }
 
-  if touched is some(at) and tokens.is_operand(code[at]) { found.push(expression_at(outline, at)) }
+  if touched is some(at) and chains.is_operand(code[at]) { found.push(expression_at(outline, at)) }
   if not code.is_empty() { found.push(between(code, 0, code.size - 1, :everything)) }
   found
 }
@@ -146,15 +147,5 @@ fn is_later_branch(token: Token) -> Bool { token.text is "else" | "elseif" | "ca
 
 // The whole of a chain such as `class.students[i].name()`, from one of its words or openers.
 fn expression_at(outline: Outline, at: Int) -> Rung {
-  code = outline.code
-  var first = at, last = outline.ends[at]
-  while first > 0 and tokens.are_chained(code[first - 1], code[first]) {
-    first = outline.group_start(first - 1)
-  }
-
-  while last + 1 < code.size and tokens.are_chained(code[last], code[last + 1]) {
-    last = outline.ends[last + 1]
-  }
-
-  between(code, first, last, :expression)
+  between(outline.code, chains.start(outline, at, :widening), chains.end(outline, at), :expression)
 }

@@ -1,9 +1,9 @@
 // Finds the targets of the assignments that set several things at once. Those have a pattern on
 // the left, as in `[a, b] = pair`, or a bare list, as in `a, b = b, a`.
+import ./chains
 import ./clauses
 import ./keywords
 import ./outline { Outline }
-import ./tokens
 
 // The left of one such assignment, from its first token to its `=` or `:=`.
 pub data LeftSide { first: Int, assigner: Int, is_declaration: Bool }
@@ -107,19 +107,9 @@ fn is_type(outline: Outline, name: Int) -> Bool {
     and outline.text(name)[0] is 'A'..='Z'
 }
 
-// Where the operand that ends at `last` begins. A bracket that begins a line begins an operand.
+// Where the operand that ends at `last` begins.
 fn operand_start(outline: Outline, last: Int) -> Int {
-  var first = outline.group_start(last)
-  statement = outline.statement_at(first)
-  while first > statement.first {
-    (left, right) = (outline.code[first - 1], outline.code[first])
-    is_record = left.is_name and right.kind == :open(:curly)
-    if not (is_record or tokens.are_chained(left, right)) { break }
-    if right.kind is :open(_) and outline.begins_line(first) { break }
-    first = outline.group_start(first - 1)
-  }
-
-  first
+  chains.start(outline, outline.group_start(last), :target)
 }
 
 fn follows_binder(outline: Outline, first: Int) -> Bool {

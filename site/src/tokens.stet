@@ -51,16 +51,6 @@ pub type Token {
 }
   claim if @kind is :string | :comment | :markup | :html { @text == "" }
 
-pub fn is_operand(token: Token) -> Bool {
-  token.is_name or token.kind == :string or keywords.selves.has(token.text)
-}
-
-// Whether two neighbors are in one chain, such as `class.students[i].name()`.
-pub fn are_chained(left: Token, right: Token) -> Bool {
-  if left.kind == :dot { return right.kind == :word }
-  (is_operand(left) or left.text is ")" | "]") and (right.kind == :dot or right.text is "(" | "[")
-}
-
 const css_letters = ascii_set_where(c => c is 'a'..='z' | 'A'..='Z' | '0'..='9' | '_' | '-')
 const no_break_space = "\u{a0}"
 const tab_width = 4

@@ -1,10 +1,42 @@
-// What's gathered for a tap on a field's name.
+// Where a chain begins, and what's gathered for a tap on a field's name.
 import test_tabs { css }
 import ./helpers { copied_lines, open_as, picked, tap }
 import ./draft { Draft }
 import ./language { Language }
 import ./program { Program }
 import ./support
+import ./tokens
+
+// The text from a chain's start through its last `z`, for each purpose.
+fn chains_to_z(source: Str, language: Language) -> List<Text> {
+  outline = Outline(tokens.scan(source, language))
+  z = outline.code.find_last_where(token => token.text == "z") else panic("there's no z")
+  [Purpose.widening, :call, :target, :field].map(purpose => {
+    "{source[outline.code[start(outline, z, purpose)].start..outline.code[z].end]}"
+  })
+}
+
+test "a plain chain begins at the same place for every purpose" {
+  expect chains_to_z("x = a.b[i](c).z;", :javascript) == List.filled(4, "a.b[i](c).z")
+}
+
+test "the chain of a call or a target stays in its statement" {
+  expect chains_to_z("#define a.\nz(b);", :c) == ["a.\nz", "z", "z", "a.\nz"]
+}
+
+test "a bracket that begins a line begins the chain of a target or a field" {
+  expect chains_to_z("a\n[b].z", :javascript) == ["a\n[b].z", "a\n[b].z", "[b].z", "[b].z"]
+}
+
+test "only a field's chain passes a lambda, type arguments, a check for null or a private name" {
+  (source, plain, language) = each(
+    ("a.map \{ it }\n.z", ".z", Language.kotlin),
+    ("a.get<int>().z", "().z", Language.cpp),
+    ("a!.z", ".z", Language.dart),
+    ("a.#z", "z", Language.javascript),
+  )
+  expect chains_to_z(source, language) == [plain, plain, plain, source]
+}
 
 test "a tap on a field's name gathers its assignments, and selects just that word" with test_tabs {
   tab = open_as(
