@@ -156,7 +156,8 @@ view Choice(number: Int, text: Str) {
 
 fn explain(fate: Fate, reason: read Reason?) -> Text {
   why: Text = match reason {
-    some(:header) => "header"
+    // To a reader, the first line of a chain heads the rest.
+    some(:header | :begins_chain) => "header"
     some(:falls_through) => "falls through"
     some(:declares(name)) => "declares {name}"
     some(:sets(name)) => "sets {name}"

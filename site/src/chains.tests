@@ -72,6 +72,15 @@ test "so does a tap on a name after an arrow" with test_tabs {
   expect copied_lines(tab) == [1, 2, 4, 5]
 }
 
+test "a field brings the line that its chain begins on, which is labeled a header" with test_tabs {
+  // The statement is so long that only its first line comes as a header.
+  tab = open_as("JavaScript", "let pupil;\ntotal = 1 +\n2 +\npupil\n.best()\n.last()\n.score;")
+  tap(tab, 7, "score")
+  tab.click("Ask about this")
+  expect copied_lines(tab) == [1, 2, 4, 7]
+  expect tab.texts(css(".choice small")) == ["declares pupil", "header", "header", "selected"]
+}
+
 // The lines of the message, with nothing cut, after a tap on the first `word` from a line on.
 fn sent_for(word: Str, line: Int, program: Program) -> List<Int> {
   token = program.tokens.first_where(it => it.line >= line and it.text == word)

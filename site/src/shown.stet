@@ -5,7 +5,14 @@ import ./outline { Statement }
 import ./program { Program }
 
 // Why a line is gathered.
-pub type Reason = header | falls_through | declares(Text) | sets(Text) | in_body(Text)
+pub type Reason =
+  | header
+  | falls_through
+  | declares(Text)
+  | sets(Text)
+  | in_body(Text)
+  // It has the variable that the selected field's chain begins with.
+  | begins_chain
 
 // A statement that's longer than this, such as a table of data, is shown by its first line.
 const max_statement_lines = 5

@@ -29,7 +29,10 @@ pub fn gather(program: Program, span: Span) -> Support {
   if variable_span(program, span) is some(variable) {
     further = search_from(program, variable)
     for line, reason in further.found { _ = reasons.get_or_insert(line, reason) }
-    _ = reasons.get_or_insert(further.selected.first, :header)
+
+    // That search takes the variable's own line as selected, and so doesn't find it. But a chain
+    // may have several lines, and a tap on the variable would send that one too.
+    _ = reasons.get_or_insert(further.selected.first, :begins_chain)
     search.calls.extend(further.calls)
   }
 

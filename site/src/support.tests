@@ -10,6 +10,7 @@ fn check(marked: Str, language: Language = :java) {
   for index, line in program.lines {
     reason: Text? = found.get(index + 1).map(it => match it {
       :header => "header"
+      :begins_chain => "begins the chain"
       :falls_through => "falls through"
       :declares(name) => "declares {name}"
       :sets(name) => "sets {name}"
