@@ -1,5 +1,5 @@
 import test_tabs { css }
-import ./helpers { ask_about, copied_at, copied_lines, open_example, open_question, tap }
+import ./page_helpers { ask_about, copied_at, copied_lines, open_example, open_question, tap }
 
 with test_tabs
 

@@ -1,8 +1,8 @@
 import random
-import test_tabs { BrowserTab, css, open_tab }
-import ./helpers {
-  ask_about, copied_lines, copied_text, labeled_loop, open_example, open_question, open_with,
-  picked, short_php, tap,
+import test_tabs { css, open_tab }
+import ./page_helpers {
+  ask_about, ask_about_line, copied_lines, copied_text, labeled_loop, open_example, open_question,
+  open_with, paste_over, picked, short_php, tap,
 }
 
 with test_tabs
@@ -18,12 +18,6 @@ test "pasted code has its language guessed, which can be corrected" {
   tab.type("Your code", "")
   tab.type("Your code", "echo $a;")
   expect tab.value(css("select")) == "php"
-}
-
-fn paste_over(tab: BrowserTab, code: Str) {
-  tab.press_in("Your code", "ctrl+a")
-  tab.paste("Your code", code)
-  expect tab.value("Your code") == code
 }
 
 test "a chosen language outlasts a small change, but not another program" {
@@ -66,22 +60,19 @@ test "a paste drops the selection and the ticks, and keeps one's own words and t
   paste_over(tab, copying.replace("1", "2"))
   tab.click("Select a part")
   expect picked(tab) == "" and tab.is_disabled("Ask about this")
-  tab.click("Line 3")
-  tab.click("Ask about this")
+  ask_about_line(tab, 3)
   expect tab.is_visible("At most 5 lines") and copied_lines(tab) == [1, 2, 3]
   expect copied_text(tab).starts_with("Why?\nExpected: 2\nHappened: 1\nSee line 3 (JavaScript):\n")
 }
 
 test "a paste over an example drops its words, apart from those that were rewritten" {
   tab = open_example()
-  tab.click("Line 18")
-  tab.click("Ask about this")
+  ask_about_line(tab, 18)
   tab.type("What happened", "It crashes")
   tab.click(css("[role=tab]:first-child"))
   paste_over(tab, copying)
   tab.click("Select a part")
-  tab.click("Line 3")
-  tab.click("Ask about this")
+  ask_about_line(tab, 3)
   expect copied_text(tab).starts_with("Happened: It crashes\nSee line 3 (JavaScript):\n")
 }
 

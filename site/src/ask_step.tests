@@ -1,6 +1,7 @@
 import test_tabs { css }
-import ./copier { Copier }
-import ./helpers { ask_about, copied_text, open_example, open_question, open_with, tap }
+import ./page_helpers {
+  ask_about, ask_about_line, copied_text, open_example, open_question, open_with, tap,
+}
 
 with test_tabs
 
@@ -50,8 +51,7 @@ test "the spacing inside a string is sent as it is" {
         console.log(art);
     }
     """)
-  tab.click("Line 6")
-  tab.click("Ask about this")
+  ask_about_line(tab, 6)
   tab.click("Copy message")
   expect tab.copied() == """
     See line 6 (JavaScript):
@@ -95,8 +95,7 @@ test "a gap of over a thousand lines is counted with a comma, and the margins st
 
 test "the WhatsApp link carries the whole message" {
   tab = open_with("a = b & c + d % 2; // #1?")
-  tab.click("Line 1")
-  tab.click("Ask about this")
+  ask_about_line(tab, 1)
   sent = "See line 1 (JavaScript):\n```\n1> a = b & c + d % 2; // #1?\n```"
   expect tab.attribute("WhatsApp", "href") == "https://wa.me/?text={sent.percent_encode()}"
 }
@@ -106,16 +105,14 @@ test "an example's question doesn't stay with someone's own code" {
   tab.back()
   tab.type("Your code", "a;")
   tab.click("Select a part")
-  tab.click("Line 1")
-  tab.click("Ask about this")
+  ask_about_line(tab, 1)
   expect tab.value("Your question") == "" and tab.value("What happened") == ""
 }
 
 test "a phone shows the message under the question" {
   tab = open_with("x".repeat(200))
   tab.resize(320, 640)
-  tab.click("Line 1")
-  tab.click("Ask about this")
+  ask_about_line(tab, 1)
   expect tab.is_visible(css("main .bubble")) and not tab.overflows_horizontally(css("html"))
 }
 
@@ -128,8 +125,7 @@ RefusingCopier is Copier {
 test "if the browser won't copy, the message is offered to copy by hand"
     with Copier = RefusingCopier {} {
   tab = open_with("a;")
-  tab.click("Line 1")
-  tab.click("Ask about this")
+  ask_about_line(tab, 1)
   tab.click("Copy message")
   expect not tab.is_visible("Copied. Paste it into your chat.")
   expect tab.value(css("textarea[readonly]")) == "See line 1 (JavaScript):\n```\n1> a;\n```"
@@ -137,8 +133,7 @@ test "if the browser won't copy, the message is offered to copy by hand"
 
 test "a question of one's own outlasts a change to the code" {
   tab = open_with("a;")
-  tab.click("Line 1")
-  tab.click("Ask about this")
+  ask_about_line(tab, 1)
   tab.type("Your question", "Why?")
   tab.click(css("[role=tab]:first-child"))
   tab.type("Your code", "b = 1;\nb;")
@@ -151,8 +146,7 @@ test "a question of one's own outlasts a change to the code" {
 test "there's a warning only when the excerpt has a fence in it" {
   warning = "These lines have ``` in them, so the chat won't show them as code."
   tab = open_with("a;\n// ```")
-  tab.click("Line 1")
-  tab.click("Ask about this")
+  ask_about_line(tab, 1)
   expect not tab.is_visible(warning)
   tab.click("Show line 2")
   tab.click(css("#keep-2"))
@@ -173,8 +167,7 @@ test "rewording an example's question doesn't send its other words with someone'
 
 test "trying an example doesn't lose one's own question" {
   tab = open_with("a;")
-  tab.click("Line 1")
-  tab.click("Ask about this")
+  ask_about_line(tab, 1)
   tab.type("Your question", "Mine")
   tab.click(css("[role=tab]:first-child"))
   tab.type("Your code", "")

@@ -1,6 +1,6 @@
 // Programs whose mistake is in a function, from pasting them to copying the message.
 import test_tabs { BrowserTab, css, open_tab }
-import ./helpers { ask_about, copied_at, copied_lines, open_with }
+import ./page_helpers { ask_about, copied_at, copied_lines, open_with }
 
 with test_tabs
 

@@ -1,5 +1,5 @@
-import test_tabs { BrowserTab, css }
-import ./helpers { ask_about, copied_at, copied_lines, open_with }
+import test_tabs { css }
+import ./page_helpers { ask_about, ask_about_run, copied_at, copied_lines, open_with }
 
 test "a bracket line has a bracket, and nothing else but commas, semicolons and space" {
   expect has_only_brackets(each(`{`, "};", "});", "],", "(", "\t } , [ ] ", "\u{a0}\u{a0}}"))
@@ -77,12 +77,6 @@ test "a ticked bracket line pushes nothing out" with test_tabs {
 
   expect copied_lines(tab) == [2, 3, 4, 5, 6, 7, 8, 9, 10, 11]
   expect tab.is_visible("Nothing had to be cut.")
-}
-
-fn ask_about_run(tab: BrowserTab, first: Int, last: Int) {
-  tab.click("Line {first}")
-  tab.click("Line {last}")
-  tab.click("Ask about this")
 }
 
 test "a selected bracket line takes no room, with a semicolon or without" with test_tabs {

@@ -1,7 +1,6 @@
 // Which cases of a switch are gathered, against a record of how the switch was written.
-import ./language { Language }
-import ./program { Lines, Program }
-import ./support
+import ./code_helpers { gathered }
+import ./program { Program }
 
 table Dialect | language: Language | semicolon: Str {
   c           | :c                 | ";"
@@ -60,12 +59,6 @@ fn write(edit lines: List<Text>, text: Str) -> List<Int> {
   }
 
   numbers
-}
-
-fn gathered(program: Program, line: Int) -> List<Int> {
-  support.gather(program, program.span_of(Lines { first: line, last: line })).reasons
-    .keys()
-    .sorted()
 }
 
 test "a case comes with just the run of cases that fall through to it" (

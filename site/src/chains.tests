@@ -1,11 +1,11 @@
 // Where a chain begins, and what's gathered for a tap on a field's name.
 import test_tabs { css }
-import ./helpers { copied_lines, open_as, picked, tap }
+import ./code_helpers { line_numbers }
 import ./draft { Draft }
 import ./language { Language }
+import ./page_helpers { copied_lines, open_as, picked, tap }
 import ./program { Program }
 import ./support
-import ./tokens
 
 // The text from a chain's start through its last `z`, for each purpose.
 fn chains_to_z(source: Str, language: Language) -> List<Text> {
@@ -82,12 +82,11 @@ test "a field brings the line that its chain begins on, which is labeled a heade
 }
 
 // The lines of the message, with nothing cut, after a tap on the first `word` from a line on.
-fn sent_for(word: Str, line: Int, program: Program) -> List<Int> {
+fn sent_after_tap(word: Str, line: Int, program: Program) -> List<Int> {
   token = program.tokens.first_where(it => it.line >= line and it.text == word)
     else panic("there's no {word}")
   span = draft.ladder(program, :token(token.start))[0].span
-  sent = Draft { limit: 99 }.compose(program, span, support.gather(program, span))
-  sent.rows.filter(it => it.row is :line(_, _, _)).map(it => it.row.first())
+  line_numbers(Draft { limit: 99 }.compose(program, span, support.gather(program, span)))
 }
 
 // How a chain may begin and go on, with spaces between the ways. A line may end at any ~. The $ of
@@ -135,7 +134,8 @@ test "a tap on a field gathers all that a tap on its variable does, whatever is 
     code = if chain == :php { source.replace("->$", "->") } else { source.replace("$", "") }
     program = Program(code, chain.language)
     name = if chain == :php and not path.starts_with("$this") { "$pupil" } else { "pupil" }
-    (for_field, for_variable) = (sent_for("score", 6, program), sent_for(name, 6, program))
+    (for_field, for_variable) =
+      (sent_after_tap("score", 6, program), sent_after_tap(name, 6, program))
     expect for_variable.has(2) and for_variable.has(program.lines.size - 2)
     expect (code, for_variable.filter(line => not for_field.has(line))) == (code, [])
   }
@@ -155,7 +155,7 @@ test "a field still brings its own lines, and none for its variable's other fiel
       """,
     :java,
   )
-  expect sent_for("score", 8, program) == [1, 2, 5, 7, 8]
+  expect sent_after_tap("score", 8, program) == [1, 2, 5, 7, 8]
 }
 
 test "a name brings nothing more if no variable begins its chain" {
@@ -170,5 +170,5 @@ test "a name brings nothing more if no variable begins its chain" {
     ("show(other . score);", Language.php),
     ("show(other..score);", Language.rust),
   )
-  expect sent_for("score", 2, Program("other = 1;\n{line}", language)) == [2]
+  expect sent_after_tap("score", 2, Program("other = 1;\n{line}", language)) == [2]
 }

@@ -1,5 +1,6 @@
 // What's counted toward the limit, against a plain model of any mix of gathered lines and ticks.
 import ./bodies { Body }
+import ./code_helpers { line_numbers }
 import ./draft { Draft }
 import ./program { Lines, Program }
 import ./support { Support }
@@ -34,8 +35,7 @@ fn sent_lines(plans: [Plan], selected: Lines, pinned: Owner?, limit: Int) -> Lis
     added_functions: Owner.all.filter(owner => pinned == owner).map(owner => Int(owner)),
   }
 
-  sent = asked.compose(program, program.span_of(selected), found)
-  sent.rows.filter(it => it.row is :line(_, _, _)).map(it => it.row.first())
+  line_numbers(asked.compose(program, program.span_of(selected), found))
 }
 
 // It's lower for a nearer line.

@@ -1,6 +1,8 @@
 // Programs that students asked about, from pasting them to copying the message.
 import test_tabs { css }
-import ./helpers { ask_about, copied_at, copied_lines, labeled_loop, open_with, picked, tap }
+import ./page_helpers {
+  ask_about, ask_about_line, copied_at, copied_lines, labeled_loop, open_with, picked, tap,
+}
 
 with test_tabs
 
@@ -192,8 +194,7 @@ const quiz = """
 test "a bracket in a web page's text is no slip" {
   tab = open_with(quiz)
   expect tab.count(css(".alert")) == 0 and tab.value("Language") == "javascript"
-  tab.click("Line 7")
-  tab.click("Ask about this")
+  ask_about_line(tab, 7)
   expect copied_lines(tab) == [5, 6, 7]
 }
 
@@ -209,8 +210,7 @@ test "a web page's text can be selected, by its words and its lines" {
     expect picked(tab) == expected
   }
 
-  tab.click("Line 3")
-  tab.click("Ask about this")
+  ask_about_line(tab, 3)
   expect copied_lines(tab) == [3]
 }
 

@@ -1,5 +1,5 @@
-import ./program { Lines, Program }
-import ./support
+import ./code_helpers { gathered }
+import ./program { Program }
 
 // The words that each language's manual reserves, gives a meaning in some places, or has as a type.
 table taken(language: Language) -> Str {
@@ -31,8 +31,7 @@ test "any word that a language leaves free can name a variable, whose lines are 
       if reserved.has(word) { continue }
       lines = ["source = 1;", declaration(language), "other = 2;", "~ += 3;", "show(~);"]
       program = Program(lines.join("\n").replace("~", word), language)
-      found = support.gather(program, program.span_of(Lines { first: 5, last: 5 })).reasons
-      if found.keys().sorted() != [1, 2, 4] { missed.push(word) }
+      if gathered(program, 5) != [1, 2, 4] { missed.push(word) }
     }
 
     expect (language, missed) == (language, [])

@@ -1,4 +1,5 @@
 // Whatever a string or a pattern holds, and wherever it stands, it's read as one piece.
+import ./code_helpers { brackets }
 import ./guess
 import ./language { Language }
 import ./program { Program }
@@ -75,10 +76,6 @@ const holes = [
 
 type Holes = List<u8> where it.size <= 3
 
-fn brackets(source: Str, language: Language) -> List<Text> {
-  tokens.scan(source, language).filter(it => it.kind is :open(_) | :close(_)).map(it => it.text)
-}
-
 test "the brackets that are read are just those outside a string" (picks: List<u8>, nest: Holes) {
   set_time_limit(120s)
   for form in Form.all {
@@ -91,7 +88,8 @@ test "the brackets that are read are just those outside a string" (picks: List<u
     for place in if is_script { places[..] } else { places[..3] } {
       line = "{place}; g(a);\n"
       source = line.replace("~", value).repeat(2)
-      expected = line.repeat(2).bytes.filter(byte => "()[]\{}".has(byte)).map(it => "{Char(it)}")
+      expected =
+        line.repeat(2).bytes.filter(byte => "()[]\{}".has(byte)).map(it => "{Char(it)}").join("")
       expect (source, brackets(source, form.language)) == (source, expected)
     }
   }
@@ -230,13 +228,12 @@ test "whatever a region's title holds, it counts for nothing" (picks: List<u8>) 
     (source, untitled) = (form.replace("~", title), form.replace("~", ""))
     language = guess.language_of(source)
     expect language == guess.language_of(untitled)
-    expect (source, brackets(source, language)) == (source, [`{`, "[", "]", "}"])
+    expect (source, brackets(source, language)) == (source, `{[]}`)
     expect tokens.scan(source, language).all(token => token.is_closed)
   }
 }
 
 test "outside C#, a region may be a field or an id" {
-  expect brackets("class A \{\n#region = f();\n}\n// #endregion", :javascript)
-    == [`{`, "(", ")", "}"]
-  expect brackets("#region \{}\n#endregion \{}", :css) == [`{`, "}", `{`, "}"]
+  expect brackets("class A \{\n#region = f();\n}\n// #endregion", :javascript) == `{()}`
+  expect brackets("#region \{}\n#endregion \{}", :css) == `{}{}`
 }

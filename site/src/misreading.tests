@@ -1,21 +1,8 @@
 // Correct code that looks like something else, from pasting it to selecting in it.
-import test_tabs { BrowserTab, css }
-import ./helpers { copied_lines, open_as, picked, tap }
+import test_tabs
+import ./page_helpers { ask_about_line, copied_lines, open_as, picked_after, warnings }
 
 with test_tabs
-
-fn picked_after(taps: Int, tab: BrowserTab, line: Int, word: Str) -> Text {
-  for _ in 0..taps { tap(tab, line, word) }
-  picked(tab)
-}
-
-fn warnings(tab: BrowserTab) -> List<Text> { tab.texts(css(".alert")) }
-
-fn sent_for(line: Int, tab: BrowserTab) -> List<Int> {
-  tab.click("Line {line}")
-  tab.click("Ask about this")
-  copied_lines(tab)
-}
 
 const dividing = """
   const from = 200;
@@ -27,7 +14,9 @@ const dividing = """
 test "a variable named from is divided like any other" {
   expect picked_after(2, open_as("JavaScript", dividing), 3, "from") == "( from / to )"
   tab = open_as("JavaScript", dividing.replace("step 1) share", "percent"))
-  expect warnings(tab) == [] and sent_for(4, tab) == [1, 2, 3, 4]
+  expect warnings(tab) == []
+  ask_about_line(tab, 4)
+  expect copied_lines(tab) == [1, 2, 3, 4]
 }
 
 test "so is a field that's named as a keyword" {
@@ -78,7 +67,8 @@ test "a JSX attribute's string may run over a line end" {
 test "a string whose quote was forgotten is pointed out, and the lines below it are code" {
   tab = open_as("JavaScript", "let a=\"Ada;\nlet b=\"Obi\";\nconsole.log(b);")
   expect warnings(tab) == ["The string on line 1 is never closed. That may be your bug."]
-  expect sent_for(3, tab) == [2, 3]
+  ask_about_line(tab, 3)
+  expect copied_lines(tab) == [2, 3]
 }
 
 test "a Kotlin string's hole may have several lines" {
@@ -119,5 +109,7 @@ test "the text that a PHP file begins with is one piece" {
 }
 
 test "PHP with no opening tag is still code" {
-  expect sent_for(2, open_as("PHP", "$fee = 5;\necho $fee;")) == [1, 2]
+  tab = open_as("PHP", "$fee = 5;\necho $fee;")
+  ask_about_line(tab, 2)
+  expect copied_lines(tab) == [1, 2]
 }

@@ -1,13 +1,7 @@
 // Which variable a name means, as seen in the lines that are gathered for it.
+import ./code_helpers { gathered }
 import ./language { Language }
-import ./program { Lines, Program }
-import ./support
-
-fn gathered(program: Program, line: Int) -> List<Int> {
-  support.gather(program, program.span_of(Lines { first: line, last: line })).reasons
-    .keys()
-    .sorted()
-}
+import ./program { Program }
 
 // A ~ stands for the parameter, if there is one.
 table Dialect | language: Language | declaration: Str | parameter: Str | function: Str

@@ -1,5 +1,5 @@
 import test_tabs { css, open_blank_tab }
-import ./helpers { open_example, open_with, picked, short_php, tap }
+import ./page_helpers { open_example, open_with, picked, short_php, tap }
 
 with test_tabs
 

@@ -1,8 +1,8 @@
 // Which lines a message has, against a plain model of generated programs that call their functions.
+import ./code_helpers { line_numbers, support_of }
 import ./draft { Draft }
 import ./language { Language }
 import ./program { Lines, Program }
-import ./support
 
 // A ~ stands for the name. A header that doesn't end with a brace has one on the next line.
 table Dialect | language: Language | header: Str               | closer: Str | variable: Str {
@@ -140,11 +140,10 @@ test "a message has the lines that the rules give it, at every limit" (
 
   program = Program(sketch.lines.join("\n"), dialect.language)
   lines = Lines { first: selected, last: selected }
-  found = support.gather(program, program.span_of(lines))
+  found = support_of(program, selected)
   for limit in 1..=all.size + 1 {
     sent = Draft { limit }.compose(program, program.span_of(lines), found)
-    numbers = sent.rows.filter(it => it.row is :line(_, _, _)).map(it => it.row.first())
-    expect (program.source, limit, numbers)
+    expect (program.source, limit, line_numbers(sent))
       == (program.source, limit, sketch.fitted(selected, ordinary, ranked, limit))
   }
 

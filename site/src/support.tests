@@ -1,28 +1,8 @@
+import ./code_helpers { check_reasons, gathered, gathered_for, support_of }
 import ./language { Language }
 
-// Checks a program in which the selection is between « and », and each line that should be
-// gathered ends with a comment that gives its reason.
-fn check(marked: Str, language: Language = :java) {
-  start = marked.find_bytes("«") else panic("nothing is selected")
-  end = marked.replace("«", "").find_bytes("»") else panic("the selection has no end")
-  program = Program(marked.replace("«", "").replace("»", ""), language)
-  found = gather(program, Span { start, end }).reasons
-  for index, line in program.lines {
-    reason: Text? = found.get(index + 1).map(it => match it {
-      :header => "header"
-      :begins_chain => "begins the chain"
-      :falls_through => "falls through"
-      :declares(name) => "declares {name}"
-      :sets(name) => "sets {name}"
-      :in_body(name) => "in {name}"
-    })
-
-    expect "{line}: {reason else ""}" == "{line}: {line.cut_text("// ").1 else ""}"
-  }
-}
-
 test "headers and earlier assignments are gathered, and nothing else" {
-  check("""
+  check_reasons("""
     class Shop \{           // header
       void run() \{         // header
         int price = 5;     // declares price
@@ -37,7 +17,7 @@ test "headers and earlier assignments are gathered, and nothing else" {
 }
 
 test "an assignment brings what it depends on, and the condition that it's under" {
-  check("""
+  check_reasons("""
     int rate = 2;          // declares rate
     int unused = rate;
     boolean late = true;   // declares late
@@ -49,14 +29,14 @@ test "an assignment brings what it depends on, and the condition that it's under
 }
 
 test "selecting the name that's assigned follows its new value" {
-  check("""
+  check_reasons("""
     int a = 1;             // declares a
     int «b» = a;
     """)
 }
 
 test "another function's local and another loop's counter are left out, but a field isn't" {
-  check("""
+  check_reasons("""
     class A \{                         // header
       int total;                      // declares total
       void reset() \{                  // header
@@ -74,7 +54,7 @@ test "another function's local and another loop's counter are left out, but a fi
 }
 
 test "a name that's declared twice shows both places" {
-  check(
+  check_reasons(
     """
       let grade = "F"        // declares grade
       if (passed) \{          // header
@@ -87,7 +67,7 @@ test "a name that's declared twice shows both places" {
 }
 
 test "an else brings the conditions that failed, and a case its switch" {
-  check("""
+  check_reasons("""
     switch (a) \{           // header
       case 1:
         break;
@@ -104,7 +84,7 @@ test "an else brings the conditions that failed, and a case its switch" {
 }
 
 test "a write brings the cases that fall through to it, and their lines are followed" {
-  check("""
+  check_reasons("""
     int rate = 2;          // declares rate
     int fee;               // declares fee
     switch (age) \{         // header
@@ -117,7 +97,7 @@ test "a write brings the cases that fall through to it, and their lines are foll
 }
 
 test "a function that's called comes with its body" {
-  check(
+  check_reasons(
     """
       int twice(int n)       // declares twice
       \{                      // declares twice
@@ -130,7 +110,7 @@ test "a function that's called comes with its body" {
 }
 
 test "long data is shown by its first line, and nested calls by the lines that open them" {
-  check(
+  check_reasons(
     """
       final rows = [         // declares rows
         1,
@@ -151,7 +131,7 @@ test "long data is shown by its first line, and nested calls by the lines that o
 }
 
 test "a PHP variable belongs to its function" {
-  check(
+  check_reasons(
     """
       function a() \{
         $n = 1;
@@ -168,14 +148,14 @@ test "a PHP variable belongs to its function" {
 }
 
 test "a selection with no names uses those on its line" {
-  check("""
+  check_reasons("""
     int a = 1;             // declares a
     print(a / «2»);
     """)
 }
 
 test "a write to another field, or to another object's, is left out" {
-  check("""
+  check_reasons("""
     Form form = find();        // declares form
     form.title = "a";
     other.amount = 1;
@@ -187,7 +167,7 @@ test "a write to another field, or to another object's, is left out" {
 }
 
 test "a whole object depends on all of its fields" {
-  check("""
+  check_reasons("""
     s.name = "Ada";            // sets s
     s.marks.add(1);            // sets s
     «s.print();»
@@ -195,22 +175,11 @@ test "a whole object depends on all of its fields" {
 }
 
 test "a name that a header assigns is followed too" {
-  check("""
+  check_reasons("""
     int late = read();         // declares late
     if (late = 1)              // header
       «warn();»
     """)
-}
-
-// The lines of `body` that are gathered for a `show(name);` that follows it in a function. Names
-// are written with a $, which is dropped in every language but PHP.
-fn gathered_for(name: Str, body: [Text], language: Language) -> List<Text> {
-  lines: List<Text> = [`void run() {`] + body.list() + ["show({name});", "}"]
-  source = lines.join("\n")
-  program = Program(if language == :php { source } else { source.replace("$", "") }, language)
-  found =
-    gather(program, program.span_of(Lines { first: lines.size - 1, last: lines.size - 1 })).reasons
-  found.keys().sorted()[1..].map(line => lines[line - 1])
 }
 
 // The ways to assign several things, with a ~ for the targets, and what else each allows as a
@@ -430,7 +399,7 @@ test "a function comes with its body, even if it's assigned or its body is branc
 
 test "the subject of the branches around a selection is followed" {
   header = each(`val name = when (day) {`, `return when (day) {`, `fun name() = when (f(day)) {`)
-  check(
+  check_reasons(
     """
       val day = 2            // declares day
       val other = 3
@@ -465,8 +434,7 @@ test "lines can be gathered from any jumble of code" (picks: List<u8>, language:
   words = scraps.words().list().map(word => "{word} ") + ["\n", "\n  "]
   program = Program(picks.map(pick => words[pick % words.size]).join(""), language)
   for line in 1..=program.lines.size {
-    found = gather(program, program.span_of(Lines { first: line, last: line })).reasons
-    expect found.keys().all(other => 1 <= other <= program.lines.size and other != line)
+    expect gathered(program, line).all(other => 1 <= other <= program.lines.size and other != line)
   }
 }
 
@@ -511,8 +479,7 @@ test "a CSS variable brings every earlier rule that sets it, or sets one that it
 
   lines.push("p \{ color: var({css_name(asked)}); }")
   program = Program(lines.join("\n"), :css)
-  found = gather(program, program.span_of(Lines { first: lines.size, last: lines.size })).reasons
-  expect found.keys().sorted() == expected
+  expect gathered(program, lines.size) == expected
 }
 
 // The ways to show a variable ~ inside a string.
@@ -559,7 +526,7 @@ test "every name that a string shows is followed, and none of its words" (fillin
 }
 
 test "a variable may be named as another language's keyword" {
-  check(
+  check_reasons(
     """
       const char = word[0];  // declares char
       const long = at.lng;   // declares long
@@ -567,7 +534,7 @@ test "a variable may be named as another language's keyword" {
       """,
     language: :javascript,
   )
-  check(
+  check_reasons(
     """
       int echo = 7;          // declares echo
       «pinMode(echo, INPUT);»
@@ -577,7 +544,7 @@ test "a variable may be named as another language's keyword" {
 }
 
 test "a later change is gathered from every loop that holds the selection, and from no other" {
-  check("""
+  check_reasons("""
     int n = 1;                   // declares n
     int step = 2;                // declares step
     while (ready()) \{            // header
@@ -606,11 +573,11 @@ test "each kind of loop holds its own header" {
     (`'outer: while n < 9 {`, "}", Language.rust),
     ("while (n < 9)", "", Language.c),
   )
-  check("«{opener}»\nn += 1; // sets n\n{closer}\nn = 0;", language: language)
+  check_reasons("«{opener}»\nn += 1; // sets n\n{closer}\nn = 0;", language: language)
 }
 
 test "a loop that only a part of the selection is in doesn't hold it" {
-  check("""
+  check_reasons("""
     «int n = 1;
     while (n < 9) \{»
       n++;
@@ -619,7 +586,7 @@ test "a loop that only a part of the selection is in doesn't hold it" {
 }
 
 test "the do around a write brings its while, and what that tests" {
-  check("""
+  check_reasons("""
     int tries = 3;         // declares tries
     do                     // header
       pin = read();        // sets pin
@@ -631,11 +598,11 @@ test "the do around a write brings its while, and what that tests" {
 }
 
 test "a comment brings the while of a do that it's in, and not of one that follows it" {
-  check("do \{ // header\n«/* here */»\ndo \{\n} while (a);\n} while (b); // header")
+  check_reasons("do \{ // header\n«/* here */»\ndo \{\n} while (a);\n} while (b); // header")
 }
 
 test "the rest of the selection's own statement is followed, but isn't shown" {
-  check("""
+  check_reasons("""
     int b = 1;             // declares b
     «int a = 2 +»
       b;
@@ -643,7 +610,7 @@ test "the rest of the selection's own statement is followed, but isn't shown" {
 }
 
 test "a later line comes if it's outside the selection's function, with what it depends on" {
-  check("""
+  check_reasons("""
     class Shop \{                 // header
       void run() \{               // header
         «print(total);»
@@ -666,7 +633,7 @@ test "a later line comes if it's outside the selection's function, with what it 
 }
 
 test "all code outside functions counts as one function" {
-  check(
+  check_reasons(
     """
       let count = 0;               // declares count
       «show(count, button);»
@@ -677,16 +644,16 @@ test "all code outside functions counts as one function" {
       """,
     language: :javascript,
   )
-  check(`«a { color: var(--ink) }»` + "\n" + `:root { --ink: red }`, language: :css)
+  check_reasons(`«a { color: var(--ink) }»` + "\n" + `:root { --ink: red }`, language: :css)
 }
 
 test "a function holds its own header" {
   header = each(`function f(a = size) {`, `const f = (a = size) => {`)
-  check("«{header}»\nsize = 1;\n}\nlet size = 2; // declares size", language: :javascript)
+  check_reasons("«{header}»\nsize = 1;\n}\nlet size = 2; // declares size", language: :javascript)
 }
 
 test "a later function that a supporting line calls is shown with the headers around it" {
-  check("""
+  check_reasons("""
     class Main \{                   // header
       void run() \{                 // header
         unused();
@@ -703,11 +670,11 @@ test "a later function that a supporting line calls is shown with the headers ar
 }
 
 test "a call beside a selected name isn't followed" {
-  check("print(«a», f(1));\nint f(int n) \{ }")
+  check_reasons("print(«a», f(1));\nint f(int n) \{ }")
 }
 
 test "a body brings its outer variables' declarations, but not their changes or sources" {
-  check("""
+  check_reasons("""
     import java.util.Scanner;
     class Main \{                   // header
       static int base = 1;
@@ -736,7 +703,7 @@ test "a body brings its outer variables' declarations, but not their changes or 
 }
 
 test "a body's key or field isn't an outer variable of that name" {
-  check(
+  check_reasons(
     """
       const price = 1, a = 2;
       const total = 3;
@@ -753,7 +720,7 @@ test "a body's key or field isn't an outer variable of that name" {
 }
 
 test "a PHP body brings the line that makes a global, and a field's" {
-  check(
+  check_reasons(
     """
       class Shop \{                 // header
         private $rate;             // declares $rate
@@ -796,7 +763,7 @@ test "functions are ranked by calls away, then by their nearest call, then by th
     function shallow() \{ }
     """
   program = Program(source, :javascript)
-  found = gather(program, program.span_of(Lines { first: 15, last: 15 }))
+  found = support_of(program, 15)
   expect found.bodies.map(body => body.name)
     == ["near", "below", "above", "far", "shallow", "deep", "deepest"]
 }
@@ -811,7 +778,7 @@ test "a body with no braces is a body too, above or below" {
   (source, line, header) =
     each(("{function}\nshow(f(1));", 4, 1), ("show(f(1));\n{function}", 1, 2))
   program = Program(source, language)
-  found = gather(program, program.span_of(Lines { first: line, last: line }))
+  found = support_of(program, line)
   expect found.ordinary == [header]
   expect found.bodies.map(body => body.lines) == [[header, header + 1, header + 2]]
 }
@@ -824,7 +791,7 @@ test "functions can be gathered from any jumble of them" (picks: List<u8>, langu
   for source in [jumble, "function f() \{}\nclass A \{ void f() \{}\n{jumble}"] {
     program = Program(source, language)
     for line in 1..=program.lines.size {
-      found = gather(program, program.span_of(Lines { first: line, last: line }))
+      found = support_of(program, line)
       expect found.bodies.all(body => body.lines.all(other => found.reasons.has(other)))
       expect found.reasons.keys().all(other => 1 <= other <= program.lines.size and other != line)
     }

@@ -1,12 +1,7 @@
+import ./code_helpers { brackets }
+
 fn pieces(source: Str, language: Language) -> Text {
   scan(source, language).map(token => "{source[token.start..token.end]}").join(" | ")
-}
-
-fn brackets(source: Str, language: Language) -> Text {
-  scan(source, language)
-    .filter(token => token.kind is :open(_) | :close(_))
-    .map(token => token.text)
-    .join("")
 }
 
 test "code is cut into words, numbers and operators" {

@@ -1,6 +1,6 @@
 // Whatever the HTML around a script or a style holds, it counts for nothing.
+import ./code_helpers { brackets }
 import ./guess
-import ./language { Language }
 import ./program { Program }
 import ./selection
 import ./tokens
@@ -25,10 +25,6 @@ type Piece = text(place: u8, mark: u8) | code(Element)
 type Pieces = List<Piece> where it.size <= 12
 
 const starts = ["<!DOCTYPE html>", "\n  <html>", "<!-- a.html -->\n<P>", "\u{feff}<div>"]
-
-fn brackets(source: Str, language: Language) -> List<Text> {
-  tokens.scan(source, language).filter(it => it.kind is :open(_) | :close(_)).map(it => it.text)
-}
 
 test "only the brackets and quotes in a page's scripts and styles count" (
   start: u8,
@@ -146,8 +142,8 @@ test "code that isn't a page with a script or a style is read as code all throug
 
 test "a page with PHP in it is still guessed and read as PHP" {
   source = "<p>a) it's</p>\n<?php echo f($a, $b); ?>\n<script>g[0]</script>"
-  expect guess.language_of(source) == :php and brackets(source, :php) == ["(", ")"]
-  expect brackets(source, :javascript) == ["(", ")", "[", "]"]
+  expect guess.language_of(source) == :php and brackets(source, :php) == "()"
+  expect brackets(source, :javascript) == "()[]"
 }
 
 const text_scraps = [
@@ -228,7 +224,7 @@ test "a byte order mark doesn't hide the tag that a file with no PHP begins with
 
 test "a broken tag doesn't hide the script after it" {
   tag = each(`<a href="b>c</a>`, `<a href="b"`, "a <b")
-  expect brackets(`<p>~<script>f("d")</script>`.replace("~", tag), :javascript) == ["(", ")"]
+  expect brackets(`<p>~<script>f("d")</script>`.replace("~", tag), :javascript) == "()"
 }
 
 test "a script's string that's left open doesn't run into the HTML" {

@@ -192,7 +192,9 @@ fn ends_type_arguments(outline: Outline, at: Int) -> Bool {
 // Whether the name, or a part of what it names, gets a new value here.
 pub fn assigns(outline: Outline, at: Int, language: Language) -> Bool {
   // `a.value = 1` is a write to a, and says nothing about `b.value`.
-  if dots.is_member(outline.code, at) and not keywords.selves.has(outline.text(at - 2)) { return false }
+  if dots.is_member(outline.code, at) and not keywords.selves.has(outline.text(at - 2)) {
+    return false
+  }
 
   // In `let n: i32 = 1` it's a type, which would tie together all the variables that have it.
   if outline.text(at - 1) == ":" and outline.text(at + 1) == "=" {

@@ -1,6 +1,5 @@
-import ./language { Language }
-import ./program { Lines, Program }
-import ./support
+import ./code_helpers { gathered }
+import ./program { Program }
 
 // Each assignment operator that a language's manual has.
 table operators(language: Language) -> Str {
@@ -52,9 +51,9 @@ table Paths  | language: Language | own: Str  | parts: Str {
 
 type Picks = List<u8> where it.size <= 3
 
-fn is_gathered(statement: Str, name: Str, language: Language) -> Bool {
-  program = Program("{statement};\nshow({name});", language)
-  support.gather(program, program.span_of(Lines { first: 2, last: 2 })).reasons.has(1)
+// Whether a question about `name` brings the statement.
+fn writes_to(statement: Str, name: Str, language: Language) -> Bool {
+  gathered(Program("{statement};\nshow({name});", language), 2) == [1]
 }
 
 test "every way to change a part of a variable is gathered for it, and for nothing that it reads" (
@@ -69,8 +68,7 @@ test "every way to change a part of a variable is gathered for it, and for nothi
   target = name + picks.map(pick => "{parts[pick % parts.size]}").join("")
   assignments = operators(language).words().list().map(it => "{target} {it} {sigil}input")
   for statement in assignments + changes(language).map(form => form.replace("~", target)) {
-    changed =
-      [name, "{sigil}key", "{sigil}input"].filter(it => is_gathered(statement, it, language))
+    changed = [name, "{sigil}key", "{sigil}input"].filter(it => writes_to(statement, it, language))
     expect (statement, changed) == (statement, [name])
   }
 }
@@ -113,7 +111,7 @@ test "no operator changes what it reads, apart from C++'s >>" {
     for place in places {
       statement = place.replace("~", "n {operator} input")
       is_stream = language == :cpp and operator is ">>" | ">>>"
-      expect (statement, is_gathered(statement, "input", language)) == (statement, is_stream)
+      expect (statement, writes_to(statement, "input", language)) == (statement, is_stream)
     }
   }
 }

@@ -37,12 +37,25 @@ pub fn open_as(language: Str, code: Str) -> BrowserTab {
   tab
 }
 
+pub fn paste_over(tab: BrowserTab, code: Str) {
+  tab.press_in("Your code", "ctrl+a")
+  tab.paste("Your code", code)
+  expect tab.value("Your code") == code
+}
+
 pub fn tap(tab: BrowserTab, line: Int, text: Str) {
   tab.click(css("#line-{line} .token", text: text))
 }
 
 // The selected tokens, with a space between each two.
 pub fn picked(tab: BrowserTab) -> Text { tab.texts(css(".picked .token")).join(" ") }
+
+pub fn picked_after(taps: Int, tab: BrowserTab, line: Int, word: Str) -> Text {
+  for _ in 0..taps { tap(tab, line, word) }
+  picked(tab)
+}
+
+pub fn warnings(tab: BrowserTab) -> List<Text> { tab.texts(css(".alert")) }
 
 // The first example, at the last step, with the word `load` of line 18 selected.
 pub fn open_question() -> BrowserTab {
@@ -63,10 +76,19 @@ pub fn copied_lines(tab: BrowserTab) -> List<Int> {
   copied_text(tab).lines().filter_map(row => row.cut_in(ascii_set("|>")).0.trim().to_int())
 }
 
+// Selects a run of lines by tapping their numbers, and goes on to the Ask step.
+pub fn ask_about_run(tab: BrowserTab, first: Int, last: Int) {
+  tab.click("Line {first}")
+  if last != first { tab.click("Line {last}") }
+  tab.click("Ask about this")
+}
+
+pub fn ask_about_line(tab: BrowserTab, line: Int) { ask_about_run(tab, line, line) }
+
+// Opens the page with this code, and asks about one of its lines.
 pub fn ask_about(line: Int, code: Str) -> BrowserTab {
   tab = open_with(code)
-  tab.click("Line {line}")
-  tab.click("Ask about this")
+  ask_about_line(tab, line)
   tab
 }
 

@@ -1,0 +1,60 @@
+// Questions that several files' tests ask of a program, without opening the page.
+import ./language { Language }
+import ./message { Message }
+import ./program { Lines, Program }
+import ./selection { Span }
+import ./support { Support }
+import ./tokens
+
+// The brackets that are read as code.
+pub fn brackets(source: Str, language: Language) -> Text {
+  tokens.scan(source, language)
+    .filter(token => token.kind is :open(_) | :close(_))
+    .map(token => token.text)
+    .join("")
+}
+
+// All that's gathered when one line is selected.
+pub fn support_of(program: Program, line: Int) -> Support {
+  support.gather(program, program.span_of(Lines { first: line, last: line }))
+}
+
+// The numbers of those lines, in order.
+pub fn gathered(program: Program, line: Int) -> List<Int> {
+  support_of(program, line).reasons.keys().sorted()
+}
+
+// The lines of `body` that are gathered for a `show(name);` that follows it in a function. Names
+// are written with a $, which is dropped in every language but PHP.
+pub fn gathered_for(name: Str, body: [Text], language: Language) -> List<Text> {
+  lines: List<Text> = [`void run() {`] + body.list() + ["show({name});", "}"]
+  source = lines.join("\n")
+  program = Program(if language == :php { source } else { source.replace("$", "") }, language)
+  gathered(program, lines.size - 1)[1..].map(line => lines[line - 1])
+}
+
+// Checks a program in which the selection is between « and », and each line that should be
+// gathered ends with a comment that gives its reason.
+pub fn check_reasons(marked: Str, language: Language = :java) {
+  start = marked.find_bytes("«") else panic("nothing is selected")
+  end = marked.replace("«", "").find_bytes("»") else panic("the selection has no end")
+  program = Program(marked.replace("«", "").replace("»", ""), language)
+  found = support.gather(program, Span { start, end }).reasons
+  for index, line in program.lines {
+    reason: Text? = found.get(index + 1).map(it => match it {
+      :header => "header"
+      :begins_chain => "begins the chain"
+      :falls_through => "falls through"
+      :declares(name) => "declares {name}"
+      :sets(name) => "sets {name}"
+      :in_body(name) => "in {name}"
+    })
+
+    expect "{line}: {reason else ""}" == "{line}: {line.cut_text("// ").1 else ""}"
+  }
+}
+
+// The numbers of a message's lines.
+pub fn line_numbers(sent: Message) -> List<Int> {
+  sent.rows.filter(it => it.row is :line(_, _, _)).map(it => it.row.first())
+}
