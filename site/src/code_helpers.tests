@@ -1,6 +1,8 @@
 // Questions that several files' tests ask of a program, without opening the page.
 import ./language { Language }
 import ./message { Message }
+import ./names
+import ./outline { Outline }
 import ./program { Lines, Program }
 import ./selection { Span }
 import ./support { Support }
@@ -12,6 +14,12 @@ pub fn brackets(source: Str, language: Language) -> Text {
     .filter(token => token.kind is :open(_) | :close(_))
     .map(token => token.text)
     .join("")
+}
+
+// The names that are used in this way, with spaces between them.
+pub fn named(use: names.Use, source: Str, language: Language) -> Text {
+  found = names.mentions(Outline(tokens.scan(source, language)), source, language)
+  found.filter(mention => mention.use == use).map(mention => mention.variable.name).join(" ")
 }
 
 // All that's gathered when one line is selected.

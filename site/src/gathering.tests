@@ -6,63 +6,6 @@ import ./page_helpers {
 
 with test_tabs
 
-test "a swap of two elements changes their list" {
-  code = """
-    const marks = [70, 45, 62];
-    for (let i = 0; i < 3; i++) \{
-      if (marks[i] > marks[i + 1]) \{
-        [marks[i], marks[i + 1]] = [marks[i + 1], marks[i]];
-      }
-    }
-    console.log(marks);
-    """
-  expect copied_lines(ask_about(7, code)) == [1, 2, 3, 4, 7]
-}
-
-test "an index on the left isn't changed" {
-  code = """
-    let i = 0;
-    const xs = [1, 2];
-    [xs[i], xs[1]] = [5, 6];
-    console.log(i);
-    """
-  expect copied_lines(ask_about(4, code)) == [1, 4]
-}
-
-test "the first of Go's targets is changed" {
-  code = """
-    package main
-    func main() \{
-      a, b := 0, 1
-      for i := 0; i < 9; i++ \{
-        a, b = b, a+b
-      }
-      fmt.Println(a)
-    }
-    """
-  expect copied_lines(ask_about(7, code)) == [2, 3, 4, 5, 7]
-}
-
-test "PHP's list gives its names their values" {
-  code = """
-    <?php
-    $full = $_POST["name"];
-    list($first, $last) = explode(" ", $full);
-    echo $first;
-    """
-  expect copied_lines(ask_about(4, code)) == [2, 3, 4]
-}
-
-test "a name that's passed with out is changed" {
-  code = """
-    int age;
-    string typed = Console.ReadLine();
-    int.TryParse(typed, out age);
-    Console.WriteLine(age);
-    """
-  expect copied_lines(ask_about(4, code)) == [1, 2, 3, 4]
-}
-
 const graded = """
   fun main() \{
     val score = readln().toInt()
@@ -213,26 +156,6 @@ test "a web page's text can be selected, by its words and its lines" {
   ask_about_line(tab, 3)
   expect copied_lines(tab) == [3]
 }
-
-const pointers = """
-  #include <stdio.h>
-  int main() \{
-    struct node *head, *temp;
-    int bits = 2;
-    int n = 64;
-    int half = n >> bits;
-    printf("%d %d", temp->data, bits);
-  }
-  """
-
-test "the second of two pointers is declared too" {
-  tab = open_with(pointers)
-  tap(tab, 7, "temp")
-  tab.click("Ask about this")
-  expect copied_lines(tab) == [2, 3, 7]
-}
-
-test "a shift changes nothing" { expect copied_lines(ask_about(7, pointers)) == [2, 3, 4, 7] }
 
 test "a labeled loop with no braces keeps its header" {
   expect copied_lines(ask_about(5, labeled_loop)) == [1, 2, 3, 4, 5]

@@ -182,149 +182,6 @@ test "a name that a header assigns is followed too" {
     """)
 }
 
-// The ways to assign several things, with a ~ for the targets, and what else each allows as a
-// target.
-table Several | language: Language | form: Str                | special: Str {
-  array       | :javascript        | "[~] = $source;"         | "[, $target = $key]"
-  object      | :javascript        | `({ ~ } = $source);`     | `[$key]: { $target }`
-  bare        | :go                | "~ = $source"            | "*$target"
-  php_list    | :php               | "list(~) = $source;"     | "list(, $target)"
-  php_array   | :php               | "[~] = $source;"         | "$key => $target"
-  tuple       | :csharp            | "(~) = $source;"         | "(_, $target)"
-  record      | :dart              | "(~) = $source;"         | "$key: $target"
-  rust_tuple  | :rust              | "(~) = $source;"         | "[$target, ..]"
-  tie         | :cpp               | "std::tie(~) = $source;" | "*$target"
-}
-
-type Target = whole | element | field | own_field | special
-type Targets = List<Target> where 1 <= it.size <= 4
-
-// What may come before and after a statement. A header is gathered, and the rest isn't.
-table Setting | header: Str                | before: Str  | after: Str {
-  alone       | ""                         | ""           | ""
-  after_block | ""                         | `if (z) { }` | ""
-  in_block    | `if ($flag) {`             | "other();"   | "}"
-  bare_header | `if $flag[0] > $flag[1] {` | ""           | "}"
-  no_braces   | "while ($flag)"            | ""           | ""
-}
-
-fn present(lines: [Text]) -> List<Text> { lines.filter(line => line != "") }
-
-test "every target of an assignment is changed there, and no other name is" (targets: Targets) {
-  for several in Several.all {
-    dot = if several.language == :php { "->" } else { "." }
-    written = List.filled_by(targets.size, place => {
-      template: Text = match targets[place] {
-        :whole => "$target"
-        :element => "$target[$key + 1]"
-        :field => "$target{dot}rows[$key]{dot}mark"
-        :own_field => "$this{dot}target"
-        :special => several.special
-      }
-
-      label = if several == :object and targets[place] is not :whole | :special {
-        "key: "
-      } else {
-        ""
-      }
-
-      "{label}{template}".replace("target", "target{place}").replace("key", "key{place}")
-    })
-
-    assignment = several.form.replace("~", written.join(", "))
-    for setting in Setting.all {
-      body = present([
-        "$flag = 1;",
-        "$source = 2;",
-        setting.header,
-        setting.before,
-        assignment,
-        setting.after,
-      ])
-      flag: Text = if setting.header == "" { "" } else { "$flag = 1;" }
-      for place, target in targets {
-        name = if target == :own_field { written[place] } else { "$target{place}" }
-        expect gathered_for(name, body, several.language)
-          == present([flag, "$source = 2;", setting.header, assignment])
-        expect gathered_for("$key{place}", body, several.language) == []
-      }
-
-      expect gathered_for("$source", body, several.language) == ["$source = 2;"]
-    }
-  }
-}
-
-test "a name that's made in brackets on the left is known after its statement" {
-  (line, language) = each(
-    ("let (x, (y, a)) = f();", Language.rust),
-    (`let Point { x, y: a } = f();`, Language.rust),
-    (`const { x: { y: [a] } } = f();`, Language.javascript),
-    (`if (list($x, $a) = f()) { }`, Language.php),
-    (`if ($a = f()) { }`, Language.php),
-  )
-  expect gathered_for("$a", [line], language) == [line]
-}
-
-test "two lines aren't tied by throwing values away" {
-  expect gathered_for("b", ["a, _ = f()", "b, _ = g()"], :go) == ["b, _ = g()"]
-  lodash: List<Text> = [`const _ = require("lodash");`, "b = _.sum(a);"]
-  expect gathered_for("b", lodash, :javascript) == lodash
-}
-
-table Argument   | form: Str                             | is_changed: Bool {
-  plain          | "name"                                | false
-  product        | "out * name"                          | false
-  after_out      | "out, name"                           | false
-  index_of_ref   | "ref[name]"                           | false
-  read_only      | "in name"                             | false
-  by_out         | "out name"                            | true
-  by_ref         | "ref name"                            | true
-  labeled        | "result: out name"                    | true
-  element        | "ref name[key]"                       | true
-  field          | "out name.Rows[key].Mark"             | true
-  with_var       | "out var name"                        | true
-  with_type      | "out int name"                        | true
-  with_long_type | "out System.Map<string, int?>[] name" | true
-}
-
-type Arguments = List<Argument> where 1 <= it.size <= 4
-
-const call_forms = [
-  "Fill(~);", "bool ok = Reader.Fill(~);", "Check(1, Fill(~));", "if (!Fill(~)) return;",
-  `while (!Fill(~)) { }`, `do { } while (!Fill(~));`,
-]
-
-test "an argument is changed if it's marked out or ref, and not otherwise" (arguments: Arguments) {
-  written =
-    List.filled_by(arguments.size, place => arguments[place].form.replace("name", "name{place}"))
-  for form in call_forms {
-    call = form.replace("~", "{written.join(", ")}, source, 0")
-    body: List<Text> = ["string source = Read();", call]
-
-    // A few lines of C# may have no clue to their language.
-    for language in [Language.csharp, :javascript] {
-      for place, argument in arguments {
-        expect gathered_for("name{place}", body, language)
-          == if argument.is_changed { body } else { [] }
-      }
-
-      expect gathered_for("source", body, language) == body[..1]
-      expect gathered_for("key, out, ref", body, language) == []
-    }
-  }
-}
-
-test "an out or a ref that isn't before an argument changes nothing outside its statement" {
-  (line, language) = each(
-    (`void F(out int a) { a = 1; }`, Language.csharp),
-    ("delegate void F(out int a);", Language.csharp),
-    ("Reader f = (out int a) => a = 1;", Language.csharp),
-    (`match x { Some((ref a, y)) => a }`, Language.rust),
-    ("f(out to a)", Language.kotlin),
-  )
-  expect gathered_for("a", [line], language) == []
-}
-
 // Assignments whose values have braces or branches. A line may end at any ~.
 table assignments(language: Language) -> List<Text> {
   :kotlin            => [
@@ -416,16 +273,6 @@ test "what a PHP loop's header assigns is known after it, but not in another loo
   line = each(`while ($a = f()) { }`, `while (list($x, $a) = f()) { }`, `for ($a = 0; f();) { }`)
   expect gathered_for("$a", [line], :php) == [line]
   expect gathered_for("$a", [line, "while ($a = g())"], :php) == ["while ($a = g())"]
-}
-
-test "a pointer in brackets is a target" {
-  (line, language) = each(
-    ("(*a)[i], x = 1, 2", Language.go),
-    ("(*a).mark[i] = 1;", Language.c),
-    ("(*a)++;", Language.c),
-  )
-  expect gathered_for("a", [line], language) == [line]
-  expect gathered_for("i", [line, "f(*i).mark = 1;"], language) == []
 }
 
 const scraps = `( ) [ ] { } , , ; : . = = := => -> * & < > a A _ this "" if else for when switch try catch var new list out ref`
