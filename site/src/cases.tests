@@ -1,5 +1,7 @@
 // Which cases of a switch are gathered, against a record of how the switch was written.
-import ./code_helpers { gathered }
+import test_tabs { css }
+import ./code_helpers { check_reasons, gathered }
+import ./page_helpers { ask_about, copied_lines }
 import ./program { Program }
 
 table Dialect | language: Language | semicolon: Str {
@@ -135,4 +137,62 @@ test "an object's key isn't a case" {
   object = each(`{ default: { a: 1,`, `{ b: 1, default: { a: 1,`, `{ case: { a: 1,`)
   program = Program("x = {object}\nc: 2,\nd: 3 } };", :javascript)
   expect program.outline.statements.size == 1
+}
+
+test "a write brings the cases that fall through to it, and their lines are followed" {
+  check_reasons("""
+    int rate = 2;          // declares rate
+    int fee;               // declares fee
+    switch (age) \{         // header
+      case 1: f(); break;
+      case 2: g(rate);     // falls through
+      default: fee = 5;    // sets fee
+    }
+    «print(fee);»
+    """)
+}
+
+test "a missing break isn't hidden in a gap" with test_tabs {
+  code = """
+    #include <stdio.h>
+    int main() \{
+      int day = 2;
+      switch (day) \{
+        case 1:
+          printf("Mon");
+          break;
+        case 2:
+        case 3:
+          printf("Mid");
+          printf("week");
+        case 4:
+          printf("Thu");
+      }
+    }
+    """
+  tab = ask_about(13, code)
+  expect copied_lines(tab) == [2, 3, 4, 8, 9, 11, 12, 13]
+  expect tab.texts(css(".choice small"))[3..]
+    == ["header", "header", "falls through", "header", "selected"]
+  tab.type(css("#limit"), "4")
+  expect copied_lines(tab) == [9, 11, 12, 13]
+}
+
+test "in Go, a case falls through only if it says so" with test_tabs {
+  code = """
+    package main
+    func main() \{
+      day := 2
+      switch day \{
+      case 1:
+        fmt.Println("Mon")
+      case 2:
+        fmt.Println("Tue")
+        fallthrough
+      case 3:
+        fmt.Println("Wed")
+      }
+    }
+    """
+  expect copied_lines(ask_about(11, code)) == [2, 3, 4, 7, 9, 10, 11]
 }

@@ -1,12 +1,12 @@
 // Questions that several files' tests ask of a program, without opening the page.
 import ./language { Language }
 import ./message { Message }
-import ./names
 import ./outline { Outline }
 import ./program { Lines, Program }
 import ./selection { Span }
 import ./support { Support }
 import ./tokens
+import ./names
 
 // The brackets that are read as code.
 pub fn brackets(source: Str, language: Language) -> Text {
@@ -30,6 +30,13 @@ pub fn support_of(program: Program, line: Int) -> Support {
 // The numbers of those lines, in order.
 pub fn gathered(program: Program, line: Int) -> List<Int> {
   support_of(program, line).reasons.keys().sorted()
+}
+
+// The lines that are gathered for the one that calls `show`. A | stands for a line end.
+pub fn gathered_for_show(source: Str, language: Language) -> List<Int> {
+  program = Program(source.replace("|", "\n"), language)
+  index = program.lines.find_where(line => line.contains("show(")) else panic("nothing is shown")
+  gathered(program, index + 1)
 }
 
 // The lines of `body` that are gathered for a `show(name);` that follows it in a function. Names

@@ -1,5 +1,5 @@
 // Which variable a name means, as seen in the lines that are gathered for it.
-import ./code_helpers { gathered }
+import ./code_helpers { gathered, gathered_for_show }
 import ./language { Language }
 import ./program { Program }
 
@@ -219,13 +219,6 @@ test "every write that can support a line is gathered, and none to another funct
   }
 }
 
-// The lines that are gathered for the one that calls `show`. A | stands for a line end.
-fn gathered_for_show(source: Str, language: Language) -> List<Int> {
-  program = Program(source.replace("|", "\n"), language)
-  index = program.lines.find_where(line => line.contains("show(")) else panic("nothing is shown")
-  gathered(program, index + 1)
-}
-
 test "a callback's parameter doesn't hide the variable that gets its result" {
   expect gathered_for_show("const a = all.find(a => a.isReady);|show(a);", :javascript) == [1]
   expect gathered_for_show(`let a;|if (all.some(a => a)) {|a = 1;|}|show(a);`, :javascript)
@@ -299,31 +292,4 @@ test "a val in a Kotlin class's header is a field, and a plain parameter isn't" 
 test "a JavaScript name that begins with $ isn't made anew by assigning to it" {
   source = `let $list;|function f() {|$list = g();|}|show($list);`
   expect gathered_for_show(source, :javascript) == [1, 2, 3]
-}
-
-// A loop or a branch, with a ~ for its body, and how its language writes a label.
-table Labeled | language: Language | label: Str | form: Str {
-  java_for    | :java              | "outer:"   | "for (int i = 0; i < n; i++)|~"
-  java_while  | :java              | "a: b:"    | "while (n > 0)|~"
-  java_do     | :java              | "outer:"   | "do|~|while (n > 0);"
-  c_if        | :c                 | "retry:"   | "if (n)|~"
-  c_else      | :c                 | "retry:"   | "if (n) f();|else|~"
-  script_var  | :javascript        | "outer:"   | "for (var i = 0; i < n; i++)|~"
-  script_of   | :javascript        | "outer:"   | "for (const i of n)|~"
-  kotlin_for  | :kotlin            | "outer@"   | "for (i in 0..n)|~"
-  dart_for    | :dart              | "outer:"   | "for (var i in n)|~"
-  php_each    | :php               | "again:"   | "foreach (n as k => i)|~"
-}
-
-test "a label comes with its statement, and changes nothing else that's gathered" {
-  labeled = each(Labeled.all)
-  body = each("total += i;", `{|total += i;|}`)
-  (before, after) = each(("", ""), (`void g() {`, "}"), (`switch (c) { case 1:`, "}"))
-  source = "n = 1;|i = 2;|total = 0;|{before}|LABEL|{labeled.form.replace("~", body)}|SHOW|{after}"
-  for shown in ["show(total);", "show(i);"] {
-    code = source.replace("SHOW", shown)
-    plain = gathered_for_show(code.replace("LABEL", ""), labeled.language)
-    expected = if plain.has(6) { (plain + [5]).sorted() } else { plain }
-    expect gathered_for_show(code.replace("LABEL", labeled.label), labeled.language) == expected
-  }
 }

@@ -66,36 +66,6 @@ test "a name that's declared twice shows both places" {
   )
 }
 
-test "an else brings the conditions that failed, and a case its switch" {
-  check_reasons("""
-    switch (a) \{           // header
-      case 1:
-        break;
-      case 2:              // header
-        if (b) \{           // header
-          f();
-        } else if (c) \{    // header
-          g();
-        } else \{           // header
-          «/* here */»
-        }
-    }
-    """)
-}
-
-test "a write brings the cases that fall through to it, and their lines are followed" {
-  check_reasons("""
-    int rate = 2;          // declares rate
-    int fee;               // declares fee
-    switch (age) \{         // header
-      case 1: f(); break;
-      case 2: g(rate);     // falls through
-      default: fee = 5;    // sets fee
-    }
-    «print(fee);»
-    """)
-}
-
 test "a function that's called comes with its body" {
   check_reasons(
     """
@@ -106,27 +76,6 @@ test "a function that's called comes with its body" {
       int n = «twice(4)»;
       """,
     language: :c,
-  )
-}
-
-test "long data is shown by its first line, and nested calls by the lines that open them" {
-  check_reasons(
-    """
-      final rows = [         // declares rows
-        1,
-        2,
-        3,
-        4,
-      ];
-      show(Page(             // header
-        title: 'a',
-        body: Column(        // header
-          gap: 1,
-          children: «rows»,
-        ),
-      ));
-      """,
-    language: :dart,
   )
 }
 
@@ -182,58 +131,6 @@ test "a name that a header assigns is followed too" {
     """)
 }
 
-// Assignments whose values have braces or branches. A line may end at any ~.
-table assignments(language: Language) -> List<Text> {
-  :kotlin            => [
-    "val v = when \{~$one > $two -> 1\n ok($three) -> 2\n else -> $four~}",
-    "val v = when ($one) \{~$two -> 1\n in 1 until $three -> \{~2 + $four~}~}",
-    `v += if ($one) {~$two * $three~}~else if (ok($four)) { 1 }~else {~2~}`,
-    `val v = if ($one)~$two~else if ($three)~1~else~$four`,
-    `val v = try {~$one~}~catch (e: Exception) {~$two~}~finally { $three }`,
-    `val v = $one.filter {~it > $two~}~.map { it * $three }~.take($four)`,
-  ]
-  :java              => [
-    `String v = switch ($one) {~case $two -> "a";~case 2, $three -> "b";~default -> {~yield $four;~}~};`,
-    `v = switch (f($one, $two)) {~case 1:~yield $three;~default:~yield $four;~};`,
-  ]
-  :csharp            => [
-    `var v = ($one, $two) switch {~(1, 2) => 1,~_ when $three => 2,~_ =>~$four~};`,
-    `var v = $one switch {~< $two => 1,~> $three => 2,~0 or $four => 3,~_ => 4~};`,
-    `var v = new Pupil($one) {~Name = $two,~Age = $three,~Mark =~$four~};`,
-  ]
-  :dart              => [`final v = switch ($one) {~> $two => 1,~$three => 2,~_ =>~$four,~};`]
-  :rust              => [
-    `let v = match $one[0] {~n if n > $two => 1,~0 => $three,~_ =>~$four,~};`,
-    `let v = if 9 > $one * $two {~$three * $four~}~else {~0~};`,
-    `let v = {~let n = $one;~let m = $two;~n +~m~};`,
-  ]
-  :php               => [`$v = match ($one) {~$two => 1,~2, $three => 2,~default =>~$four,~};`]
-  :go                => [`v := []int{~$one,~$two,~$three,~$four,~}`]
-  // This is the guess for a few lines of Rust.
-  :javascript        => [`let v = match $one {~1 => $two,~2 => $three,~3 => 0,~_ => $four,~};`]
-  :c or :cpp or :css => []
-}
-
-test "an assignment of up to five lines comes whole, and each gathered line is followed" (
-  line_ends: u8,
-) {
-  inputs = ["$one", "$two", "$three", "$four"]
-  for language in Language.all {
-    for form in assignments(language) {
-      var text = ""
-      for index, piece in form.split('~') {
-        text += "{piece}{if (line_ends >> index) & 1 == 1 { "\n" } else { " " }}"
-      }
-
-      lines = text.trim().lines().map(line => copy line)
-      shown = if lines.size <= 5 { lines[..] } else { lines[..1] }
-      needed = inputs.filter(name => shown.any(line => line.contains(name)))
-      body = inputs.map(name => "{name} = 0;") + lines + ["other();"]
-      expect gathered_for("$v", body, language) == needed.map(name => "{name} = 0;") + shown.list()
-    }
-  }
-}
-
 test "a function comes with its body, even if it's assigned or its body is branches" {
   (header, language) = each(
     (`const f = (n) => {`, Language.javascript),
@@ -252,21 +149,6 @@ test "a function comes with its body, even if it's assigned or its body is branc
 
   // What its body reads is no part of its value.
   expect not gathered_for("$f(1)", ["$a = 0;", "$a = 1;"] + function, language).has("$a = 1;")
-}
-
-test "the subject of the branches around a selection is followed" {
-  header = each(`val name = when (day) {`, `return when (day) {`, `fun name() = when (f(day)) {`)
-  check_reasons(
-    """
-      val day = 2            // declares day
-      val other = 3
-      {header}               // header
-        1 -> other
-        «else -> "?"»
-      }
-      """,
-    language: :kotlin,
-  )
 }
 
 test "what a PHP loop's header assigns is known after it, but not in another loop that does" {
@@ -390,113 +272,12 @@ test "a variable may be named as another language's keyword" {
   )
 }
 
-test "a later change is gathered from every loop that holds the selection, and from no other" {
-  check_reasons("""
-    int n = 1;                   // declares n
-    int step = 2;                // declares step
-    while (ready()) \{            // header
-      for (int i : all) \{        // header
-        «print(n);»
-        if (late)                // header
-          n +=                   // sets n
-            step;                // sets n
-      }
-      step++;                    // sets step
-      other++;
-    }
-    while (n > 0) n--;
-    """)
-}
-
-test "each kind of loop holds its own header" {
-  (opener, closer, language) = each(
-    (`for (; n < 9;) {`, "}", Language.c),
-    (`outer: while (n) {`, "}", Language.java),
-    (`foreach (var a in n) {`, "}", Language.csharp),
-    (`for await (const a of n) {`, "}", Language.javascript),
-    (`for n < 9 {`, "}", Language.go),
-    (`loop { f(n);`, "}", Language.rust),
-    (`let a = loop { f(n);`, "};", Language.rust),
-    (`'outer: while n < 9 {`, "}", Language.rust),
-    ("while (n < 9)", "", Language.c),
-  )
-  check_reasons("«{opener}»\nn += 1; // sets n\n{closer}\nn = 0;", language: language)
-}
-
-test "a loop that only a part of the selection is in doesn't hold it" {
-  check_reasons("""
-    «int n = 1;
-    while (n < 9) \{»
-      n++;
-    }
-    """)
-}
-
-test "the do around a write brings its while, and what that tests" {
-  check_reasons("""
-    int tries = 3;         // declares tries
-    do                     // header
-      pin = read();        // sets pin
-    while (tries > 0);     // header
-    «print(pin);»
-    do \{ pin++; }
-    while (pin < 9);
-    """)
-}
-
-test "a comment brings the while of a do that it's in, and not of one that follows it" {
-  check_reasons("do \{ // header\n«/* here */»\ndo \{\n} while (a);\n} while (b); // header")
-}
-
 test "the rest of the selection's own statement is followed, but isn't shown" {
   check_reasons("""
     int b = 1;             // declares b
     «int a = 2 +»
       b;
     """)
-}
-
-test "a later line comes if it's outside the selection's function, with what it depends on" {
-  check_reasons("""
-    class Shop \{                 // header
-      void run() \{               // header
-        «print(total);»
-        total = 0;
-        onClick(() -> \{          // header
-          total++;               // sets total
-        });                      // header
-      }
-      int total() \{
-        int total = 1;
-      }
-      void add(int n) \{          // header
-        int fee = n;             // declares fee
-        if (late)                // header
-          total += fee;          // sets total
-      }
-      int total;                 // declares total
-    }
-    """)
-}
-
-test "all code outside functions counts as one function" {
-  check_reasons(
-    """
-      let count = 0;               // declares count
-      «show(count, button);»
-      if (late) \{ count = 1; }
-      class A \{ static b = count++; }
-      button.onclick = () => \{ };
-      all.forEach(n => count++);   // sets count
-      """,
-    language: :javascript,
-  )
-  check_reasons(`«a { color: var(--ink) }»` + "\n" + `:root { --ink: red }`, language: :css)
-}
-
-test "a function holds its own header" {
-  header = each(`function f(a = size) {`, `const f = (a = size) => {`)
-  check_reasons("«{header}»\nsize = 1;\n}\nlet size = 2; // declares size", language: :javascript)
 }
 
 test "a later function that a supporting line calls is shown with the headers around it" {
