@@ -1,5 +1,7 @@
-import test_tabs { css }
-import ./page_helpers { ask_about, copied_at, copied_lines, open_example, open_question, tap }
+import test_tabs { BrowserTab, css }
+import ./page_helpers {
+  ask_about, averaging, big_and_small, copied_at, copied_lines, open_example, open_question, tap,
+}
 
 with test_tabs
 
@@ -76,4 +78,87 @@ test "Make room finds the least limit for ordinary lines too, and leaves out tho
   tab.type(css("#limit"), "2")
   tab.click("Make room")
   expect tab.is_visible("At most 6 lines") and copied_lines(tab) == [2, 4, 7, 13, 15, 18]
+}
+
+test "a function that's cut is named, and Make room brings it back" {
+  tab = ask_about(5, averaging)
+  expect not tab.is_visible("Make room") and tab.count(css(".cut-functions")) == 0
+  tab.type(css("#limit"), "8")
+  expect tab.texts(css(".limit small"))
+    == ["4 distant lines were cut to fit.", "Function cut: average"]
+  tab.click("Make room")
+  expect tab.is_visible("At most 9 lines") and tab.is_visible("Nothing had to be cut.")
+  expect not tab.is_visible("Make room")
+  expect copied_lines(tab) == [1, 2, 3, 4, 5, 7, 8, 11, 12, 13]
+}
+
+test "Make room stops at 40, though a longer function is still cut" {
+  tab = ask_about(1, "f();\nfunction f() \{\n{"g();\n".repeat(39)}}")
+  tab.click("Make room")
+  expect tab.is_visible("At most 40 lines") and tab.is_visible("Function cut: f")
+  expect not tab.is_visible("Make room") and copied_lines(tab) == [1, 2]
+}
+
+test "a body's line is ticked and unticked like any other" {
+  tab = ask_about(5, averaging)
+  tab.click(css("#keep-8"))
+  expect copied_at(tab, 8) == [1, 2, 3, 4, 5, 7, 11, 12, 13]
+  expect copied_at(tab, 6) == [1, 2, 3, 4, 5, 7]
+  tab.click(css("#keep-12"))
+  expect copied_lines(tab) == [2, 3, 4, 5, 7, 12]
+}
+
+fn tick(tab: BrowserTab, name: Str) { tab.click(css(".function-choice code", text: name)) }
+
+test "a function's tick takes out all of its lines, and puts them back" {
+  tab = ask_about(11, big_and_small)
+  tab.type(css("#limit"), "8")
+  expect tab.texts(css(".function-choice")) == ["big lines 1-5", "small lines 6-8, cut to fit"]
+  tick(tab, "big")
+  expect copied_lines(tab) == [6, 7, 8, 9, 10, 11]
+  expect not tab.is_checked("big lines 1-5") and tab.is_checked("small lines 6-8")
+  expect tab.count(css(".cut-functions")) == 0 and not tab.is_checked(css("#keep-2"))
+  tab.reload()
+  tick(tab, "big")
+  expect copied_lines(tab) == [1, 2, 3, 4, 5, 6, 9, 10, 11] and tab.is_disabled("Reset")
+}
+
+test "a cut function that's ticked comes whole, and pushes out no ordinary line" {
+  tab = ask_about(5, averaging)
+  expect copied_at(tab, 4) == [3, 4, 5, 7]
+  tick(tab, "average")
+  expect copied_lines(tab) == [3, 4, 5, 7, 8, 11, 12, 13]
+  expect tab.is_visible("It's longer, since lines you chose always stay.")
+  tab.click(css("#keep-11"))
+  expect copied_lines(tab) == [3, 4, 5, 7, 8, 12, 13] and not tab.is_checked("average lines 7-13")
+  tab.click("Reset")
+  expect copied_lines(tab) == [3, 4, 5, 7]
+}
+
+test "a declaration goes with the last function that needs it" {
+  tab = ask_about(8, """
+    const rate = 2;
+    function fee() \{
+      return rate;
+    }
+    function tax() \{
+      return rate;
+    }
+    show(fee() + tax());
+    """)
+  tick(tab, "fee")
+  expect copied_lines(tab) == [1, 5, 6, 7, 8]
+  expect copied_at(tab, 3) == [5, 8] and tab.is_visible("Function cut: tax")
+  tick(tab, "tax")
+  tick(tab, "tax")
+  expect copied_at(tab, 12) == [8]
+}
+
+test "the functions and Make room fit a phone, however long their names are" {
+  name = "calculate{"AverageScore".repeat(5)}"
+  tab = ask_about(5, averaging.replace("average", name))
+  tab.resize(360, 740)
+  tab.type(css("#limit"), "8")
+  expect tab.is_visible("Make room") and tab.is_visible("Function cut: {name}")
+  for part in ["html", ".limit", ".functions"] { expect not tab.overflows_horizontally(css(part)) }
 }

@@ -1,9 +1,6 @@
 import random
 import test_tabs { css, open_tab }
-import ./page_helpers {
-  ask_about, ask_about_line, copied_lines, copied_text, labeled_loop, open_example, open_question,
-  open_with, paste_over, picked, short_php, tap,
-}
+import ./page_helpers { ask_about, ask_about_line, copied_lines, copied_text, labeled_loop, open_example, open_question, open_with, paste_over, picked, short_php, tap }
 
 with test_tabs
 
@@ -187,4 +184,12 @@ test "a saved selection that doesn't fit its code is ignored" {
 test "random use doesn't break the page" {
   set_time_limit(120s)
   open_question().run_random_steps(80)
+}
+
+test "a draft that was saved before functions had ticks still opens" {
+  tab = open_tab("/")
+  saved = `{"code":"f();\nfunction f() {\ng();\n}","anchor":{"lines":{"first":1,"last":1}},"rung":0,"limit":9,"added":[],"removed":[3]}`
+  tab.store(:local, "draft", saved)
+  tab.visit("/?step=ask")
+  expect copied_lines(tab) == [1, 2, 4] and tab.is_visible("At most 9 lines")
 }

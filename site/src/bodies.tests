@@ -1,27 +1,10 @@
-// Programs whose mistake is in a function, from pasting them to copying the message.
-import test_tabs { BrowserTab, css, open_tab }
-import ./page_helpers { ask_about, copied_at, copied_lines, open_with }
+// Which functions come with their bodies, in what order, and with which outer lines.
+import test_tabs { css }
+import ./code_helpers { check_reasons, gathered_for, support_of }
+import ./language { Language }
+import ./page_helpers { ask_about, averaging, big_and_small, copied_at, copied_lines, open_with }
 
-with test_tabs
-
-const averaging = """
-  public class Main \{
-    public static void main(String[] args) \{
-      int[] scores = \{70, 45, 62};
-      double avg = average(scores);
-      System.out.println(avg);
-    }
-    static double average(int[] xs) \{
-      int sum = 0;
-
-      // add them up
-      for (int x : xs) sum += x;
-      return sum / xs.length;
-    }
-  }
-  """
-
-test "a called function comes with its body, which is cut whole" {
+test "a called function comes with its body, which is cut whole" with test_tabs {
   tab = ask_about(5, averaging)
   expect copied_lines(tab) == [1, 2, 3, 4, 5, 7, 8, 11, 12, 13]
   expect tab.texts(css(".choice small"))[4..]
@@ -29,26 +12,7 @@ test "a called function comes with its body, which is cut whole" {
   expect copied_at(tab, 8) == [1, 2, 3, 4, 5, 7]
 }
 
-test "a function that's cut is named, and Make room brings it back" {
-  tab = ask_about(5, averaging)
-  expect not tab.is_visible("Make room") and tab.count(css(".cut-functions")) == 0
-  tab.type(css("#limit"), "8")
-  expect tab.texts(css(".limit small"))
-    == ["4 distant lines were cut to fit.", "Function cut: average"]
-  tab.click("Make room")
-  expect tab.is_visible("At most 9 lines") and tab.is_visible("Nothing had to be cut.")
-  expect not tab.is_visible("Make room")
-  expect copied_lines(tab) == [1, 2, 3, 4, 5, 7, 8, 11, 12, 13]
-}
-
-test "Make room stops at 40, though a longer function is still cut" {
-  tab = ask_about(1, "f();\nfunction f() \{\n{"g();\n".repeat(39)}}")
-  tab.click("Make room")
-  expect tab.is_visible("At most 40 lines") and tab.is_visible("Function cut: f")
-  expect not tab.is_visible("Make room") and copied_lines(tab) == [1, 2]
-}
-
-test "a body's lines turn green" {
+test "a body's lines turn green" with test_tabs {
   tab = open_with(averaging)
   tab.click("Line 5")
   expect tab.texts(css(".line.supporting .line-number"))
@@ -73,7 +37,8 @@ const arranging = """
   }
   """
 
-test "a call may change what it's passed, and the functions that it calls come in turn" {
+test "a call may change what it's passed, and the functions that it calls come in turn"
+    with test_tabs {
   tab = ask_about(13, arranging)
   expect copied_lines(tab) == [2, 3, 4, 5, 6, 7, 8, 9, 10, 11, 12, 13]
   expect copied_at(tab, 9) == [7, 8, 9, 10, 11, 12, 13]
@@ -96,7 +61,7 @@ const scoring = """
   }
   """
 
-test "a method may change its object, and one that isn't called is left out" {
+test "a method may change its object, and one that isn't called is left out" with test_tabs {
   expect copied_lines(ask_about(5, scoring)) == [1, 2, 3, 4, 5, 8, 9, 10, 11]
 }
 
@@ -112,29 +77,16 @@ const recursing = """
   console.log("unused()", fact(5));
   """
 
-test "a function that calls itself comes once, and one that a string names doesn't come" {
+test "a function that calls itself comes once, and one that a string names doesn't come"
+    with test_tabs {
   expect copied_lines(ask_about(9, recursing)) == [1, 2, 3, 4, 5, 9]
 }
 
-test "a selection in a function that calls itself brings the rest of it" {
+test "a selection in a function that calls itself brings the rest of it" with test_tabs {
   expect copied_lines(ask_about(4, recursing)) == [1, 2, 3, 4, 5]
 }
 
-const big_and_small = """
-  function big(x) \{
-    x = x + 1;
-    x = x * 2;
-    return x;
-  }
-  function small(y) \{
-    return y - 1;
-  }
-  const a = small(1);
-  const b = big(2);
-  console.log(a + b);
-  """
-
-test "once a function is cut, so is a more distant one that would fit" {
+test "once a function is cut, so is a more distant one that would fit" with test_tabs {
   tab = ask_about(11, big_and_small)
   expect copied_lines(tab) == [1, 2, 3, 4, 5, 6, 7, 8, 9, 10, 11]
   expect copied_at(tab, 7) == [1, 6, 9, 10, 11]
@@ -143,74 +95,160 @@ test "once a function is cut, so is a more distant one that would fit" {
   expect tab.is_visible("Function cut: small")
 }
 
-test "a body's line is ticked and unticked like any other" {
-  tab = ask_about(5, averaging)
-  tab.click(css("#keep-8"))
-  expect copied_at(tab, 8) == [1, 2, 3, 4, 5, 7, 11, 12, 13]
-  expect copied_at(tab, 6) == [1, 2, 3, 4, 5, 7]
-  tab.click(css("#keep-12"))
-  expect copied_lines(tab) == [2, 3, 4, 5, 7, 12]
+test "a function that's called comes with its body" {
+  check_reasons(
+    """
+      int twice(int n)       // declares twice
+      \{                      // declares twice
+        return n * 2;        // in twice
+      }                      // in twice
+      int n = «twice(4)»;
+      """,
+    language: :c,
+  )
 }
 
-fn tick(tab: BrowserTab, name: Str) { tab.click(css(".function-choice code", text: name)) }
+test "a function comes with its body, even if it's assigned or its body is branches" {
+  (header, language) = each(
+    (`const f = (n) => {`, Language.javascript),
+    (`$f = function ($n) {`, Language.php),
+    (`f := func(n int) int {`, Language.go),
+    (`auto f = [&](int n) -> int {`, Language.cpp),
+    (`let f = move |n| {`, Language.rust),
+    (`var f = (n) async {`, Language.dart),
+    (`Rule f = delegate (int n) {`, Language.csharp),
+    (`int f(int n) => n switch {`, Language.csharp),
+    (`Rule f = n -> switch (n) {`, Language.java),
+    (`fun f(n: Int) = when (n) {`, Language.kotlin),
+  )
+  function: List<Text> = [header, "g($a);", "};"]
+  expect gathered_for("$f(1)", function, language) == function
 
-test "a function's tick takes out all of its lines, and puts them back" {
-  tab = ask_about(11, big_and_small)
-  tab.type(css("#limit"), "8")
-  expect tab.texts(css(".function-choice")) == ["big lines 1-5", "small lines 6-8, cut to fit"]
-  tick(tab, "big")
-  expect copied_lines(tab) == [6, 7, 8, 9, 10, 11]
-  expect not tab.is_checked("big lines 1-5") and tab.is_checked("small lines 6-8")
-  expect tab.count(css(".cut-functions")) == 0 and not tab.is_checked(css("#keep-2"))
-  tab.reload()
-  tick(tab, "big")
-  expect copied_lines(tab) == [1, 2, 3, 4, 5, 6, 9, 10, 11] and tab.is_disabled("Reset")
+  // What its body reads is no part of its value.
+  expect not gathered_for("$f(1)", ["$a = 0;", "$a = 1;"] + function, language).has("$a = 1;")
 }
 
-test "a cut function that's ticked comes whole, and pushes out no ordinary line" {
-  tab = ask_about(5, averaging)
-  expect copied_at(tab, 4) == [3, 4, 5, 7]
-  tick(tab, "average")
-  expect copied_lines(tab) == [3, 4, 5, 7, 8, 11, 12, 13]
-  expect tab.is_visible("It's longer, since lines you chose always stay.")
-  tab.click(css("#keep-11"))
-  expect copied_lines(tab) == [3, 4, 5, 7, 8, 12, 13] and not tab.is_checked("average lines 7-13")
-  tab.click("Reset")
-  expect copied_lines(tab) == [3, 4, 5, 7]
+test "a body with no braces is a body too, above or below" {
+  (function, language) = each(
+    ("const f = (n) =>\nn +\n1;", Language.javascript),
+    ("int f(int n) =>\nn +\n1;", Language.csharp),
+    ("fun f(n: Int) =\nn +\n1", Language.kotlin),
+    ("val f = \{ n: Int ->\nn + 1\n}", Language.kotlin),
+  )
+  (source, line, header) =
+    each(("{function}\nshow(f(1));", 4, 1), ("show(f(1));\n{function}", 1, 2))
+  program = Program(source, language)
+  found = support_of(program, line)
+  expect found.ordinary == [header]
+  expect found.bodies.map(body => body.lines) == [[header, header + 1, header + 2]]
 }
 
-test "a declaration goes with the last function that needs it" {
-  tab = ask_about(8, """
-    const rate = 2;
-    function fee() \{
-      return rate;
+test "a body brings its outer variables' declarations, but not their changes or sources" {
+  check_reasons("""
+    import java.util.Scanner;
+    class Main \{                   // header
+      static int base = 1;
+      static int rate = base;      // declares rate
+      static int n = 0;
+      void run() \{                 // header
+        rate = 2;
+        «print(fee(1));»
+      }
+      int fee(int n) \{             // declares fee
+        Scanner in = open();       // in fee
+
+        /* Adults
+           pay more. */
+        return n * rate + cap();   // in fee
+      }                            // in fee
     }
-    function tax() \{
-      return rate;
+    class Rules \{                  // header
+      int rate;
+      int most;                    // declares most
+      int cap() \{                  // declares cap
+        return most + fee(0);      // in cap
+      }                            // in cap
     }
-    show(fee() + tax());
     """)
-  tick(tab, "fee")
-  expect copied_lines(tab) == [1, 5, 6, 7, 8]
-  expect copied_at(tab, 3) == [5, 8] and tab.is_visible("Function cut: tax")
-  tick(tab, "tax")
-  tick(tab, "tax")
-  expect copied_at(tab, 12) == [8]
 }
 
-test "the functions and Make room fit a phone, however long their names are" {
-  name = "calculate{"AverageScore".repeat(5)}"
-  tab = ask_about(5, averaging.replace("average", name))
-  tab.resize(360, 740)
-  tab.type(css("#limit"), "8")
-  expect tab.is_visible("Make room") and tab.is_visible("Function cut: {name}")
-  for part in ["html", ".limit", ".functions"] { expect not tab.overflows_horizontally(css(part)) }
+test "a body's key or field isn't an outer variable of that name" {
+  check_reasons(
+    """
+      const price = 1, a = 2;
+      const total = 3;
+      class Cart \{                           // header
+        count = 0;                           // declares count
+        sum(item) \{                          // declares sum
+          return \{ total: item.price * this.count }; // in sum
+        }                                    // in sum
+      }
+      «show(cart.sum(1));»
+      """,
+    language: :javascript,
+  )
 }
 
-test "a draft that was saved before functions had ticks still opens" {
-  tab = open_tab("/")
-  saved = `{"code":"f();\nfunction f() {\ng();\n}","anchor":{"lines":{"first":1,"last":1}},"rung":0,"limit":9,"added":[],"removed":[3]}`
-  tab.store(:local, "draft", saved)
-  tab.visit("/?step=ask")
-  expect copied_lines(tab) == [1, 2, 4] and tab.is_visible("At most 9 lines")
+test "a PHP body brings the line that makes a global, and a field's" {
+  check_reasons(
+    """
+      class Shop \{                 // header
+        private $rate;             // declares $rate
+        function fee() \{           // declares fee
+          global $count;           // in fee
+          $count += $this->rate;   // in fee
+          return $other;           // in fee
+        }                          // in fee
+      }
+      $count = 0;                  // declares $count
+      $count = 1;
+      «echo $shop->fee();»
+      """,
+    language: :php,
+  )
+}
+
+test "functions are ranked by calls away, then by their nearest call, then by their place" {
+  source = """
+    function deepest() \{ }
+    function below() \{
+    }
+    function deep() \{
+      deepest(); far();
+    }
+    function far() \{
+    }
+    function above() \{
+      deep();
+    }
+    let a = far() + above();
+    for (;;) \{
+      a += above();
+      show(a, near());
+      a += below();
+    }
+    function near() \{
+      shallow();
+    }
+    function shallow() \{ }
+    """
+  program = Program(source, :javascript)
+  found = support_of(program, 15)
+  expect found.bodies.map(body => body.name)
+    == ["near", "below", "above", "far", "shallow", "deep", "deepest"]
+}
+
+const function_scraps = `( ) ( ) { } { } f f f( f(a) a a, ; . : :: = => -> | || < > [ ] & * "f" function func fun fn class new this super do while else constructor init extends async val`
+
+test "functions can be gathered from any jumble of them" (picks: List<u8>, language: Language) {
+  words = function_scraps.words().list().map(word => "{word} ") + ["\n", "\n  "]
+  jumble = picks.map(pick => words[pick % words.size]).join("")
+  for source in [jumble, "function f() \{}\nclass A \{ void f() \{}\n{jumble}"] {
+    program = Program(source, language)
+    for line in 1..=program.lines.size {
+      found = support_of(program, line)
+      expect found.bodies.all(body => body.lines.all(other => found.reasons.has(other)))
+      expect found.reasons.keys().all(other => 1 <= other <= program.lines.size and other != line)
+    }
+  }
 }

@@ -1,4 +1,4 @@
-import ./code_helpers { gathered }
+import ./code_helpers { check_reasons, gathered, named }
 import ./program { Program }
 
 // The words that each language's manual reserves, gives a meaning in some places, or has as a type.
@@ -36,4 +36,29 @@ test "any word that a language leaves free can name a variable, whose lines are 
 
     expect (language, missed) == (language, [])
   }
+}
+
+test "a variable may be named as another language's keyword" {
+  check_reasons(
+    """
+      const char = word[0];  // declares char
+      const long = at.lng;   // declares long
+      «show(char, long);»
+      """,
+    language: :javascript,
+  )
+  check_reasons(
+    """
+      int echo = 7;          // declares echo
+      «pinMode(echo, INPUT);»
+      """,
+    language: :cpp,
+  )
+}
+
+test "one language's keyword is another's name" {
+  expect named(:declares, "Scanner in = f(); int val = a[i]; g(val, b, val[c]);", :java) == "in val"
+  expect named(:declares, `void fun(int n) {}`, :c) == "fun n"
+  expect named(:declares, `fun f() { val a = b }`, :kotlin) == "f a"
+  expect named(:declares, `for i, n := range all {}`, :go) == "i n"
 }

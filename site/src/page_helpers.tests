@@ -17,6 +17,37 @@ pub const labeled_loop = """
   System.out.println(total);
   """
 
+pub const averaging = """
+  public class Main \{
+    public static void main(String[] args) \{
+      int[] scores = \{70, 45, 62};
+      double avg = average(scores);
+      System.out.println(avg);
+    }
+    static double average(int[] xs) \{
+      int sum = 0;
+
+      // add them up
+      for (int x : xs) sum += x;
+      return sum / xs.length;
+    }
+  }
+  """
+
+pub const big_and_small = """
+  function big(x) \{
+    x = x + 1;
+    x = x * 2;
+    return x;
+  }
+  function small(y) \{
+    return y - 1;
+  }
+  const a = small(1);
+  const b = big(2);
+  console.log(a + b);
+  """
+
 pub fn open_example() -> BrowserTab {
   tab = open_tab("/")
   tab.click("A GPA that's too low")

@@ -1,7 +1,10 @@
 // Which variable a name means, as seen in the lines that are gathered for it.
-import ./code_helpers { gathered, gathered_for_show }
+import test_tabs
+import ./code_helpers { check_reasons, gathered, gathered_for, gathered_for_show }
 import ./language { Language }
-import ./program { Program }
+import ./page_helpers { ask_about, copied_lines }
+import ./program { Lines, Program }
+import ./support
 
 // A ~ stands for the parameter, if there is one.
 table Dialect | language: Language | declaration: Str | parameter: Str | function: Str
@@ -292,4 +295,117 @@ test "a val in a Kotlin class's header is a field, and a plain parameter isn't" 
 test "a JavaScript name that begins with $ isn't made anew by assigning to it" {
   source = `let $list;|function f() {|$list = g();|}|show($list);`
   expect gathered_for_show(source, :javascript) == [1, 2, 3]
+}
+
+test "another function's local and another loop's counter are left out, but a field isn't" {
+  check_reasons("""
+    class A \{                         // header
+      int total;                      // declares total
+      void reset() \{                  // header
+        int n = 0;
+        this.total = 0;               // sets total
+      }
+      void run(int n) \{               // header
+        for (int i = 0; i < 3; i++) \{ }
+        for (int i = 0; i < 5; i++) \{ // header
+          «total += n * i;»
+        }
+      }
+    }
+    """)
+}
+
+test "a name that's declared twice shows both places" {
+  check_reasons(
+    """
+      let grade = "F"        // declares grade
+      if (passed) \{          // header
+        let grade = "A"      // declares grade
+      }
+      show(«grade»)
+      """,
+    language: :javascript,
+  )
+}
+
+test "a PHP variable belongs to its function" {
+  check_reasons(
+    """
+      function a() \{
+        $n = 1;
+      }
+      function b() \{         // header
+        if (ready()) \{       // header
+          $n = 2;            // sets $n
+        }
+        echo «"got $n"»;
+      }
+      """,
+    language: :php,
+  )
+}
+
+test "what a PHP loop's header assigns is known after it, but not in another loop that does" {
+  line = each(`while ($a = f()) { }`, `while (list($x, $a) = f()) { }`, `for ($a = 0; f();) { }`)
+  expect gathered_for("$a", [line], :php) == [line]
+  expect gathered_for("$a", [line, "while ($a = g())"], :php) == ["while ($a = g())"]
+}
+
+test "a name that's declared at each of a thousand depths doesn't hang the page" {
+  program = Program(`{ a := f() `.repeat(1000) + "\n  g(a)", :go)
+  expect support.gather(program, program.span_of(Lines { first: 1, last: 2 })).reasons.is_empty()
+}
+
+// A rule that sets one of three CSS variables, perhaps from another. A line may end at any ~.
+table Rule     | form: Str {
+  root         | `:root {~SET;~}`
+  no_semicolon | `.dark {~SET~}`
+  among_others | `a:hover, input[type=text] { color: red; SET; margin: 0 auto; }`
+  nested       | `@media (min-width: 40em) {~#main {~SET;~}~}`
+}
+
+type Color = main | main_dark | ink
+data Setter { rule: Rule, target: Color, from: Color?, is_one_line: Bool }
+
+fn css_name(color: Color) -> Text { "--{color.name.replace("_", "-")}" }
+
+test "a CSS variable brings every earlier rule that sets it, or sets one that it's made from" (
+  setters: List<Setter>,
+  asked: Color,
+) {
+  var needed = Set.of([asked])
+  for _ in Color.all {
+    for setter in setters {
+      if needed.has(setter.target) and setter.from is some(from) { needed.add(from) }
+    }
+  }
+
+  var lines = List<Text>(), expected = List<Int>()
+  for setter in setters {
+    value = setter.from.map(from => "var({css_name(from)}, red)") else "#0b5c40"
+    rule = setter.rule.form.replace("SET", "{css_name(setter.target)}: {value}")
+    for line in rule.replace("~", if setter.is_one_line { " " } else { "\n" }).lines() {
+      lines.push(line)
+      if needed.has(setter.target) and line != "}" { expected.push(lines.size) }
+    }
+  }
+
+  lines.push("p \{ color: var({css_name(asked)}); }")
+  program = Program(lines.join("\n"), :css)
+  expect gathered(program, lines.size) == expected
+}
+
+test "a CSS variable comes from another rule" with test_tabs {
+  code = """
+    :root \{
+      --green: #0b5c40;
+      --gap: 1rem;
+      --link: var(--green);
+    }
+    a \{
+      margin: var(--gap);
+      color: var(--link);
+    }
+    """
+  expect copied_lines(ask_about(8, code)) == [1, 2, 4, 6, 8]
 }

@@ -1,6 +1,8 @@
 // Whatever the HTML around a script or a style holds, it counts for nothing.
+import test_tabs { css }
 import ./code_helpers { brackets }
 import ./guess
+import ./page_helpers { ask_about_line, copied_lines, open_with, picked, tap }
 import ./program { Program }
 import ./selection
 import ./tokens
@@ -249,4 +251,39 @@ test "any jumble of HTML is cut between its characters, and loses none" (
   }
 
   expect program.source[at..].is_blank()
+}
+
+const quiz = """
+  <!DOCTYPE html>
+  <p>a) Lagos</p>
+  <p>b) Abuja</p>
+  <script>
+  let score = 0;
+  function pick(answer) \{
+    alert(score + answer);
+  }
+  </script>
+  """
+
+test "a bracket in a web page's text is no slip" with test_tabs {
+  tab = open_with(quiz)
+  expect tab.count(css(".alert")) == 0 and tab.value("Language") == "javascript"
+  ask_about_line(tab, 7)
+  expect copied_lines(tab) == [5, 6, 7]
+}
+
+test "a slip in a web page's script is still found" with test_tabs {
+  tab = open_with(quiz.replace("}\n", ""))
+  expect tab.has_text(css(".alert"), `The { on line 6 seems to have no partner.`)
+}
+
+test "a web page's text can be selected, by its words and its lines" with test_tabs {
+  tab = open_with(quiz)
+  for expected in ["Lagos", "<p> a) Lagos </p>"] {
+    tap(tab, 2, "Lagos")
+    expect picked(tab) == expected
+  }
+
+  ask_about_line(tab, 3)
+  expect copied_lines(tab) == [3]
 }
