@@ -8,6 +8,9 @@ import ./support { Support }
 import ./tokens
 import ./names
 
+// What could be taken for a bracket, or for the start or the end of a string or a comment.
+pub const risky_marks = "()[]\{}\"'`/*\\#"
+
 // The brackets that are read as code.
 pub fn brackets(source: Str, language: Language) -> Text {
   tokens.scan(source, language)

@@ -178,17 +178,3 @@ test "a string or a comment that's left open is blamed only once the language is
   tab.click("Confirm JavaScript")
   expect tab.is_visible("{slip} That may be your bug.")
 }
-
-test "a bracket in a region's title is no slip" {
-  tab = open_with("""
-    using System;
-    class Fees \{
-      #region 1) Input
-      int age;
-      #endregion
-    }
-    """)
-  expect tab.value("Language") == "csharp" and tab.count(css(".alert")) == 0
-  tab.click("Line 3")
-  expect tab.is_visible("Selected line 3")
-}

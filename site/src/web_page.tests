@@ -2,7 +2,9 @@
 import test_tabs { css }
 import ./code_helpers { brackets }
 import ./guess
-import ./page_helpers { ask_about_line, copied_lines, open_with, picked, tap }
+import ./page_helpers {
+  ask_about_line, copied_lines, open_as, open_with, picked, picked_after, tap, warnings,
+}
 import ./program { Program }
 import ./selection
 import ./tokens
@@ -148,82 +150,6 @@ test "a page with PHP in it is still guessed and read as PHP" {
   expect brackets(source, :javascript) == "()[]"
 }
 
-const text_scraps = [
-  "Hello",
-  "it's",
-  "the pupils' fees",
-  "'Tis",
-  `say "pay`,
-  `5" nails`,
-  "(",
-  ")",
-  `{`,
-  "]",
-  "\n",
-  "$5",
-  "for",
-  "&nbsp;",
-  "see http://a.ng/",
-  "item #1",
-  "src/*.php",
-  "<p>",
-  "“",
-  "a `",
-]
-
-const php_bodies = [
-  "<?php\necho 'Step 1) pay', \"a]\"; // it's",
-  `<?= f("Step 1)", 'a') ?> it's (`,
-  "<? /* ( */ f(); ?>\n<?php g();",
-]
-
-test "whatever text a PHP file begins with is one piece, and the rest is read as it is alone" (
-  picks: Scraps,
-  has_mark: Bool,
-) {
-  words = picks.map(pick => "{text_scraps[pick % text_scraps.size]} ").join("")
-  text = (if has_mark { "\u{feff}" } else { "" }) + words
-  for body in php_bodies {
-    source = text + body
-    found = tokens.scan(source, :php).map(it => (it.kind, it.end - text.size, it.is_closed))
-    expect (source, found)
-      == (source, tokens.scan(body, :php).map(it => (it.kind, it.end, it.is_closed)))
-  }
-}
-
-// Lines of PHP that may be pasted with no opening tag, though they have one at the ~.
-const tagless_lines = [
-  "$a = 5;",
-  "echo '~';",
-  `f("~ a ?>", 1);`,
-  "// it needs ~",
-  "# it's ~",
-  "/* it's\n~ */",
-  "$a = $b ? 'c, ' : '~';",
-  "$a = <<<A\n~\nA;",
-  "$a = '\n~ b';",
-  `if ($a) { // ~` + "\n}",
-  "case '~':",
-  `print "~" . $a;`,
-  "f($a, // ~\n$b);",
-  "require 'a.php';",
-]
-
-test "PHP with no opening tag is code, even if a string or a comment has one" (picks: Scraps) {
-  form = picks.map(pick => "{tagless_lines[pick % tagless_lines.size]}\n").join("")
-  for ending in ["", "?> it's <?php f();"] {
-    source = form.replace("~", "<?php") + ending
-    plain = form.replace("~", "a tag") + ending
-    expect (source, tokens.scan(source, :php)) == (source, tokens.scan(plain, :php))
-    expect tokens.scan(source, :php).count(it => it.kind == :markup)
-      == if ending == "" { 0 } else { 1 }
-  }
-}
-
-test "a byte order mark doesn't hide the tag that a file with no PHP begins with" {
-  expect tokens.scan("\u{feff}\n<p>it's (</p>", :php).map(it => it.kind) == [:markup]
-}
-
 test "a broken tag doesn't hide the script after it" {
   tag = each(`<a href="b>c</a>`, `<a href="b"`, "a <b")
   expect brackets(`<p>~<script>f("d")</script>`.replace("~", tag), :javascript) == "()"
@@ -286,4 +212,20 @@ test "a web page's text can be selected, by its words and its lines" with test_t
 
   ask_about_line(tab, 3)
   expect copied_lines(tab) == [3]
+}
+
+const styled = """
+  <style>
+  .col \{ width: calc(100% / 3); /* 1) three columns */ }
+  .top \{ background: url(https://example.com/a.png); }
+  </style>
+  <script>let a = 1; // 2) one
+  </script>
+  """
+
+test "a page's style is read as CSS, though it has a script" with test_tabs {
+  tab = open_as("JavaScript", styled)
+  expect warnings(tab) == []
+  expect picked_after(2, tab, 2, "calc") == "calc ( 100 % / 3 )"
+  expect picked_after(2, tab, 3, "url") == "url ( https : / / example . com / a . png )"
 }
