@@ -1,7 +1,5 @@
 import test_tabs { BrowserTab, css }
-import ./page_helpers {
-  ask_about, averaging, big_and_small, copied_at, copied_lines, open_example, open_question, tap,
-}
+import ./page_helpers { ask_about, averaging, big_and_small, copied_at, copied_lines, open_example, open_question, tap }
 
 with test_tabs
 
@@ -72,7 +70,7 @@ test "a line that was taken out comes back once it's selected" {
   expect copied_lines(tab).has(13)
 }
 
-test "Make room finds the least limit for ordinary lines too, and leaves out those that are unticked" {
+test "Make room finds the least limit for ordinary lines, and leaves out those that are unticked" {
   tab = open_question()
   tab.click(css("#keep-1"))
   tab.type(css("#limit"), "2")
@@ -135,7 +133,7 @@ test "a cut function that's ticked comes whole, and pushes out no ordinary line"
   expect copied_lines(tab) == [3, 4, 5, 7]
 }
 
-test "a declaration goes with the last function that needs it" {
+test "an outer declaration is dropped when the last function that needs it is unticked" {
   tab = ask_about(8, """
     const rate = 2;
     function fee() \{

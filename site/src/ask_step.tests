@@ -1,7 +1,5 @@
 import test_tabs { css }
-import ./page_helpers {
-  ask_about, ask_about_line, copied_text, open_example, open_question, open_with, tap,
-}
+import ./page_helpers { ask_about_line, open_example, open_with, tap }
 
 with test_tabs
 
@@ -41,72 +39,11 @@ test "what's copied is the labeled excerpt that the preview shows" {
   expect previewed == expected.lines().filter(row => row != "```").map(row => row.replace(" ", ""))
 }
 
-test "the spacing inside a string is sent as it is" {
-  tab = open_with("""
-    function draw() \{
-        const art = `
-         *
-        ***
-       *****`;
-        console.log(art);
-    }
-    """)
-  ask_about_line(tab, 6)
-  tab.click("Copy message")
-  expect tab.copied() == """
-    See line 6 (JavaScript):
-    ```
-    1| function draw() \{
-    2|   const art = `
-    3|      *
-    4|     ***
-    5|    *****`;
-    6>   console.log(art);
-     : ... 1 line
-    ```
-    """
-}
-
-test "the heading quotes a selection of up to 48 characters, unless it has a backtick" {
-  longest = "\"{"a".repeat(46)}\""
-  (string, heading) = each(
-    (longest, "See `{longest}` on line 1 (JavaScript):"),
-    ("\"{"a".repeat(47)}\"", "See line 1 (JavaScript):"),
-    ("`a`", "See line 1 (JavaScript):"),
-  )
-  tab = open_with("show({string});")
-  tap(tab, 1, string)
-  tab.click("Ask about this")
-  expect copied_text(tab) == "{heading}\n```\n1> show({string});\n```"
-}
-
-test "a gap of over a thousand lines is counted with a comma, and the margins still line up" {
-  set_time_limit(120s)
-  tab = ask_about(1202, "let a = 1;\n{"\n".repeat(1200)}console.log(a);")
-  expect copied_text(tab) == """
-    See line 1202 (JavaScript):
-    ```
-       1| let a = 1;
-        : ... 1,200 lines
-    1202> console.log(a);
-    ```
-    """
-}
-
 test "the WhatsApp link carries the whole message" {
   tab = open_with("a = b & c + d % 2; // #1?")
   ask_about_line(tab, 1)
   sent = "See line 1 (JavaScript):\n```\n1> a = b & c + d % 2; // #1?\n```"
   expect tab.attribute("WhatsApp", "href") == "https://wa.me/?text={sent.percent_encode()}"
-}
-
-test "an example's question doesn't stay with someone's own code" {
-  tab = open_example()
-  tab.back()
-  tab.type("Your code", "a;")
-  tab.click("Select a part")
-  ask_about_line(tab, 1)
-  expect tab.value("Your question") == "" and tab.value("What happened") == ""
 }
 
 test "a phone shows the message under the question" {
@@ -131,18 +68,6 @@ test "if the browser won't copy, the message is offered to copy by hand"
   expect tab.value(css("textarea[readonly]")) == "See line 1 (JavaScript):\n```\n1> a;\n```"
 }
 
-test "a question of one's own outlasts a change to the code" {
-  tab = open_with("a;")
-  ask_about_line(tab, 1)
-  tab.type("Your question", "Why?")
-  tab.click(css("[role=tab]:first-child"))
-  tab.type("Your code", "b = 1;\nb;")
-  tab.click("Select a part")
-  tab.click("Line 2")
-  expect tab.texts(css("aside .bubble p")) == ["Why?", "See line 2 (JavaScript):"]
-  expect tab.texts(css("aside .selected .margin")) == ["2>"]
-}
-
 test "there's a warning only when the excerpt has a fence in it" {
   warning = "These lines have ``` in them, so the chat won't show them as code."
   tab = open_with("a;\n// ```")
@@ -153,25 +78,4 @@ test "there's a warning only when the excerpt has a fence in it" {
   expect tab.is_visible(warning)
   tab.click(css("#keep-2"))
   expect not tab.is_visible(warning)
-}
-
-test "rewording an example's question doesn't send its other words with someone's own code" {
-  tab = open_question()
-  tab.type("Your question", "Mine")
-  tab.click(css("[role=tab]:first-child"))
-  tab.type("Your code", "a;")
-  tab.click("Select a part")
-  tab.click("Line 1")
-  expect tab.texts(css("aside .bubble p")) == ["Mine", "See line 1 (JavaScript):"]
-}
-
-test "trying an example doesn't lose one's own question" {
-  tab = open_with("a;")
-  ask_about_line(tab, 1)
-  tab.type("Your question", "Mine")
-  tab.click(css("[role=tab]:first-child"))
-  tab.type("Your code", "")
-  tab.click("A GPA that's too low")
-  tab.click("Line 1")
-  expect tab.texts(css("aside .bubble p")) == ["Mine", "See line 1 (Java):"]
 }

@@ -128,7 +128,7 @@ test "a function comes with its body, even if it's assigned or its body is branc
   expect not gathered_for("$f(1)", ["$a = 0;", "$a = 1;"] + function, language).has("$a = 1;")
 }
 
-test "a body with no braces is a body too, above or below" {
+test "a function with no braces comes with its body, from above or below" {
   (function, language) = each(
     ("const f = (n) =>\nn +\n1;", Language.javascript),
     ("int f(int n) =>\nn +\n1;", Language.csharp),

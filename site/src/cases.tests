@@ -118,7 +118,7 @@ test "a case is found whatever its label and its switch look like" {
   expect gathered(Program(source, language), 4) == [1, 2, 3]
 }
 
-test "the first case of a PHP switch with no braces falls through too" {
+test "the first case of a PHP switch with no braces falls through" {
   source = "switch ($a):\ncase 1:\ncase 2:\nshow();\nendswitch;"
   expect gathered(Program(source, :php), 4) == [2, 3]
 }

@@ -55,7 +55,7 @@ test "a tap on a field's name gathers its assignments, and selects just that wor
   expect tab.texts(css("aside .bubble p")) == ["See `score` on line 4 (JavaScript):"]
 }
 
-test "so does a tap on a name after an arrow" with test_tabs {
+test "a tap on a field's name after -> gathers its assignments" with test_tabs {
   tab = open_as(
     "C",
     """
@@ -141,7 +141,7 @@ test "a tap on a field gathers all that a tap on its variable does, whatever is 
   }
 }
 
-test "a field still brings its own lines, and none for its variable's other fields or neighbors" {
+test "a field brings its own lines, and none for its variable's other fields or neighbors" {
   program = Program(
     """
       class Pupil \{
@@ -158,7 +158,7 @@ test "a field still brings its own lines, and none for its variable's other fiel
   expect sent_after_tap("score", 8, program) == [1, 2, 5, 7, 8]
 }
 
-test "a name brings nothing more if no variable begins its chain" {
+test "a field brings no variable's lines if no variable begins its chain" {
   (line, language) = each(
     ("show(other, this.score);", Language.java),
     (`show(other, "a".score);`, Language.java),

@@ -8,6 +8,10 @@ import ./support { Support }
 import ./tokens
 import ./names
 
+// A small program, and the offset of the `a` that it passes to `f`.
+pub const small_code = "int a = 1;\nint b = 2;\nif (c) \{\n  f(a);\n}"
+pub const read_of_a = 35
+
 // What could be taken for a bracket, or for the start or the end of a string or a comment.
 pub const risky_marks = "()[]\{}\"'`/*\\#"
 

@@ -1,4 +1,4 @@
-test "a few lines of each language are enough" {
+test "a few lines of each language are enough to guess it" {
   expect language_of("#include <stdio.h>\nint main() \{}") == :c
   expect language_of("#include <iostream>\nint main() \{ cout << 1; }") == :cpp
   expect language_of(`public class A { void Main() { Console.Write(1); } }`) == :csharp
@@ -12,11 +12,11 @@ test "a few lines of each language are enough" {
   expect language_of(`fn main() { let a = 1; }`) == :rust
 }
 
-test "strings and comments aren't clues" {
+test "strings and comments aren't clues to the language" {
   expect language_of("// fn main() \{ let mut\nprintf(\"func a := fmt.b\");") == :c
 }
 
-test "strings and comments that JavaScript doesn't have aren't clues either" {
+test "strings and comments that JavaScript doesn't have aren't clues to the language" {
   expect language_of("# printf(\n$a = f($b);") == :php
   expect language_of("val a = \"\"\"\nmalloc(\n\"\"\"") == :kotlin
   expect language_of("echo '<style>\np \{ color: red; margin: 0 }\n</style>';") == :php
@@ -52,7 +52,7 @@ test "Flutter's arguments and React's styles aren't CSS" {
   expect language_of(`const styles = { box: { padding: 4, margin: 2 } }; // :(`) == :javascript
 }
 
-test "a variable's name isn't a clue" {
+test "a variable's name isn't a clue to the language" {
   expect language_of(`var $out = $("#out"); $out.text(1); $out.show();`) == :javascript
   expect language_of("int val = 5;\n/* src/*.c ( */\ntwice(val);") != :kotlin
 }

@@ -1,5 +1,7 @@
+import test_tabs
 import ./fitting { Wishes }
 import ./language { Language }
+import ./page_helpers { ask_about, ask_about_line, copied_text, open_with, tap }
 import ./program { Lines }
 
 const source = "a;\nb \{\n\n\n        c;\n        d;\ne;\nf;\ng;\n\t\t\th(x);  \ni;"
@@ -115,4 +117,58 @@ test "a string's lines keep their leading space, and the code is narrowed as if 
   rows =
     sent.text().lines().filter_map(row => row.cut('|').1.map(text => "{text.trim_prefix(" ")}"))
   expect rows == narrowed
+}
+
+test "the spacing inside a string is sent as it is" with test_tabs {
+  tab = open_with("""
+    function draw() \{
+        const art = `
+         *
+        ***
+       *****`;
+        console.log(art);
+    }
+    """)
+  ask_about_line(tab, 6)
+  tab.click("Copy message")
+  expect tab.copied() == """
+    See line 6 (JavaScript):
+    ```
+    1| function draw() \{
+    2|   const art = `
+    3|      *
+    4|     ***
+    5|    *****`;
+    6>   console.log(art);
+     : ... 1 line
+    ```
+    """
+}
+
+test "the heading quotes a selection of up to 48 characters, unless it has a backtick"
+    with test_tabs {
+  longest = "\"{"a".repeat(46)}\""
+  (string, heading) = each(
+    (longest, "See `{longest}` on line 1 (JavaScript):"),
+    ("\"{"a".repeat(47)}\"", "See line 1 (JavaScript):"),
+    ("`a`", "See line 1 (JavaScript):"),
+  )
+  tab = open_with("show({string});")
+  tap(tab, 1, string)
+  tab.click("Ask about this")
+  expect copied_text(tab) == "{heading}\n```\n1> show({string});\n```"
+}
+
+test "a gap of over a thousand lines is counted with a comma, and the margins still line up"
+    with test_tabs {
+  set_time_limit(120s)
+  tab = ask_about(1202, "let a = 1;\n{"\n".repeat(1200)}console.log(a);")
+  expect copied_text(tab) == """
+    See line 1202 (JavaScript):
+    ```
+       1| let a = 1;
+        : ... 1,200 lines
+    1202> console.log(a);
+    ```
+    """
 }

@@ -1,4 +1,4 @@
-// Steps that several files' page tests take.
+// Programs and steps that several files' page tests share.
 import test_tabs { BrowserTab, css, open_tab }
 
 // It has so few clues that it's taken for JavaScript.

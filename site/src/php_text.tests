@@ -100,7 +100,7 @@ test "the text that a PHP file begins with is one piece" with test_tabs {
   expect picked_after(1, tab, 3, "'Step 1) pay'") == "'Step 1) pay'"
 }
 
-test "PHP with no opening tag is still code" with test_tabs {
+test "a line of PHP with no opening tag brings the lines that it depends on" with test_tabs {
   tab = open_as("PHP", "$fee = 5;\necho $fee;")
   ask_about_line(tab, 2)
   expect copied_lines(tab) == [1, 2]

@@ -43,12 +43,12 @@ test "the slip that's reported is the cause, and not what follows from it" {
   expect slip_in(`f(":("); // :)`) is none
 }
 
-test "any text can be read" (source: Text, language: Language) {
+test "any text can be read as a program, whose lines join to give its source" (source: Text, language: Language) {
   program = Program(source, language)
   expect program.lines.join("\n") == program.source
 }
 
-test "code from a web page, indented by no-break spaces, has its slip found too" {
+test "a slip is found in code that's indented by no-break spaces" {
   source = "if (a) \{\n  if (b) \{\n    c;\n  d;\n}".replace("  ", "\u{a0}\u{a0}")
   expect slip_in(source) == `The { on line 2 seems to have no partner.`
 }

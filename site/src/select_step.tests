@@ -52,18 +52,6 @@ test "a brace with no partner is pointed out" {
   expect tab.texts(css("#line-2 .slip")) == [`{`]
 }
 
-test "Back keeps the selection, but changing the code drops it" {
-  tab = open_with("a;\nb;")
-  tap(tab, 2, "b")
-  tab.back()
-  tab.click("Select a part")
-  expect picked(tab) == "b"
-  tab.back()
-  tab.type("Your code", "a;\nc;")
-  tab.click("Select a part")
-  expect picked(tab) == ""
-}
-
 test "on a small phone, a tap doesn't move the dock over what was tapped" {
   tab = open_example()
   tab.resize(320, 640)
@@ -162,7 +150,7 @@ test "once the guess is confirmed, a slip may be the bug, and the selection stay
   expect not tab.is_visible("Confirm JavaScript")
 }
 
-test "the language is shown with no warning too, and needs no confirming once it's chosen" {
+test "the language is shown though there's no warning, and needs no confirming once it's chosen" {
   tab = open_example()
   expect tab.value("Language") == "java" and tab.is_visible("Confirm Java")
   tab.type("Language", "Kotlin")

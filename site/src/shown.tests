@@ -184,11 +184,11 @@ const graded = """
   }
   """
 
-test "a short when comes whole, with what it tests" with test_tabs {
+test "a short when that's assigned comes whole, with what it tests" with test_tabs {
   expect copied_lines(ask_about(8, graded)) == [1, 2, 4, 5, 6, 7, 8]
 }
 
-test "branches are marked, unticked and cut like any supporting line" with test_tabs {
+test "the branches of an assigned when are marked, unticked and cut like any supporting line" with test_tabs {
   tab = ask_about(8, graded)
   expect tab.texts(css(".choice small")) == [
     "header", "declares score", "declares grade", "declares grade", "declares grade",
@@ -200,7 +200,7 @@ test "branches are marked, unticked and cut like any supporting line" with test_
   expect copied_lines(tab) == [5, 7, 8]
 }
 
-test "a short switch comes whole, with its subject" with test_tabs {
+test "a short switch that's assigned comes whole, with its subject" with test_tabs {
   code = """
     int day = 2;
     String name = switch (day) \{
@@ -212,7 +212,7 @@ test "a short switch comes whole, with its subject" with test_tabs {
   expect copied_lines(ask_about(6, code)) == [1, 2, 3, 4, 5, 6]
 }
 
-test "a long when is shown by its first line, with its subject" with test_tabs {
+test "a long when that's assigned is shown by its first line, with its subject" with test_tabs {
   code = """
     fun main() \{
       val day = 2

@@ -56,7 +56,7 @@ test "a write to another field, or to another object's, is left out" {
     """)
 }
 
-test "a whole object depends on all of its fields" {
+test "a question about a whole object brings the writes to all of its fields" {
   check_reasons("""
     s.name = "Ada";            // sets s
     s.marks.add(1);            // sets s
@@ -64,7 +64,7 @@ test "a whole object depends on all of its fields" {
     """)
 }
 
-test "a name that a header assigns is followed too" {
+test "a name that a header assigns is followed" {
   check_reasons("""
     int late = read();         // declares late
     if (late = 1)              // header

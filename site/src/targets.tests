@@ -156,7 +156,7 @@ test "a name that's only an index among an assignment's targets isn't changed" w
   expect copied_lines(ask_about(4, code)) == [1, 4]
 }
 
-test "the first of Go's targets is changed" with test_tabs {
+test "Go's a, b = … changes its first target" with test_tabs {
   code = """
     package main
     func main() \{

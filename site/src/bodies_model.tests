@@ -112,7 +112,7 @@ fn Sketch.fitted(self, selected: Int, ordinary: [Int], ranked: [Written], limit:
   kept.keys().sorted()
 }
 
-test "a message has the lines that the rules give it, at every limit" (
+test "a message about a program with functions has the model's lines, at every limit" (
   dialect: Dialect,
   above: Definitions,
   below: Definitions,
