@@ -92,3 +92,25 @@ test "a draft that was saved before functions had ticks still opens" {
   tab.visit("/?step=ask")
   expect copied_lines(tab) == [1, 2, 4] and tab.is_visible("At most 9 lines")
 }
+
+test "a saved draft opens with its selection, its words and its ticks on lines and functions" {
+  pasted = """
+    function big(x) \{
+      x = x + 1;
+      return x;
+    }
+    function small(y) \{
+      return y;
+    }
+    let a = small(1);
+    let c = 0;
+    let b = big(2);
+    show(f(a, b));
+    """
+  saved = `{"code":"~","anchor":{"token":131},"rung":1,"wording":{"question":"Why?","expected":"","happened":""},"limit":4,"added":[9],"removed":[5,6,7],"added_functions":[0],"removed_functions":[16]}`
+  tab = open_tab("/")
+  tab.store(:local, "draft", saved.replace("~", pasted.replace("\n", "\\n")))
+  tab.visit("/?step=ask")
+  expect copied_lines(tab) == [1, 2, 3, 4, 8, 9, 10, 11]
+  expect tab.texts(css("aside .bubble p")) == ["Why?", "See `(a, b)` on line 11 (JavaScript):"]
+}
