@@ -1,7 +1,41 @@
 import test_tabs { css, open_tab }
-import ./page_helpers { open_question, paste_over }
+import ./page_helpers { copied_text, open_question, paste_over, tap }
 
 with test_tabs
+
+test "README.md's example gives the message that it shows" {
+  tab = open_tab("/")
+  paste_over(tab, """
+    let total = 0;
+    const prices = ["200", "500"];
+    const shop = "Mama Put";
+    for (const price of prices) \{
+      total += price;
+    }
+    console.log(total);
+    """)
+  tab.click("Select a part")
+  tap(tab, 7, "total")
+  tab.click("Ask about this")
+  tab.type("Your question", "Why is my total so big?")
+  tab.type("What you expected", "700")
+  tab.type("What happened", "0200500")
+  expect copied_text(tab) == """
+    Why is my total so big?
+    Expected: 700
+    Happened: 0200500
+    See `total` on line 7 (JavaScript):
+    ```
+    1| let total = 0;
+    2| const prices = ["200", "500"];
+     : ... 1 line
+    4| for (const price of prices) \{
+    5|   total += price;
+     : ... 1 line
+    7> console.log(total);
+    ```
+    """
+}
 
 test "a wide screen shows a sample message until there's code, and then waits for a selection" {
   tab = open_tab("/")
