@@ -1,5 +1,7 @@
 import test_tabs { BrowserTab, css }
-import ./page_helpers { ask_about, averaging, big_and_small, copied_at, copied_lines, open_example, open_question, tap }
+import ./page_helpers {
+  ask_about, averaging, big_and_small, copied_at, copied_lines, open_example, open_question, tap,
+}
 
 with test_tabs
 

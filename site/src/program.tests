@@ -43,7 +43,10 @@ test "the slip that's reported is the cause, and not what follows from it" {
   expect slip_in(`f(":("); // :)`) is none
 }
 
-test "any text can be read as a program, whose lines join to give its source" (source: Text, language: Language) {
+test "any text can be read as a program, whose lines join to give its source" (
+  source: Text,
+  language: Language,
+) {
   program = Program(source, language)
   expect program.lines.join("\n") == program.source
 }

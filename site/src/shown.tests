@@ -188,7 +188,8 @@ test "a short when that's assigned comes whole, with what it tests" with test_ta
   expect copied_lines(ask_about(8, graded)) == [1, 2, 4, 5, 6, 7, 8]
 }
 
-test "the branches of an assigned when are marked, unticked and cut like any supporting line" with test_tabs {
+test "the branches of an assigned when are marked, unticked and cut like any supporting line"
+    with test_tabs {
   tab = ask_about(8, graded)
   expect tab.texts(css(".choice small")) == [
     "header", "declares score", "declares grade", "declares grade", "declares grade",
