@@ -48,6 +48,11 @@ pub fn Draft.fates(self, program: Program, selected: Lines, found: Support) -> L
 }
 
 fn Draft.wishes(self, selected: Lines, ordinary: [Int]) -> Wishes {
+  claim result.selected == selected and result.added == @added and result.limit == @limit
+  claim every line: Int {
+    result.supporting.has(line) == (ordinary.has(line) and not @removed.has(line))
+  }
+
   supporting = ordinary.filter(line => not @removed.has(line))
   Wishes { selected, added: @added, supporting, limit: @limit }
 }

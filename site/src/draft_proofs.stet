@@ -147,16 +147,15 @@ proof fn keeps_lines(
           and not a_plain[i].is_shown
           and not a_bodies.pinned.has(i + 1) {
         prove fitting.room(first, a_free) <= a.limit
-        prove fitting.is_in_whole_share(i + 1, a_bodies.shares, first, Set())
         fitting.compare_room(a_plain, a_free, first, a_free)
-        prove not a_plain.has(:cut)
         fitting.compare_room(b_plain, b_free, a_plain, a_free)
-        prove not b_plain.has(:cut)
+        prove not a_plain.has(:cut) and not b_plain.has(:cut)
+
+        // So the first is itself an excerpt that shows the second has room for that body.
         fitting.compare_room(first, b_free, first, a_free)
         prove fitting.has_room_for(first, b_plain, b.limit, b_free)
         keeps_shares(a_bodies.shares, a_free, b_bodies.shares, b_free, i + 1, first)
         prove fitting.is_whole(b_bodies.pinned, first, b_free)
-        prove second[i].is_shown
       }
     }
   }
